@@ -1,0 +1,48 @@
+// A tank's shape table, which turns a height of fuel into a volume.
+import ./units { Height, Milliliters }
+
+pub data Point { height: Height, volume: Milliliters }
+
+// Between two points, the volume follows a straight line.
+pub type Shape { points: List<Point> }
+  where points.size >= 2, every i in 1..points.size { points[i].may_follow(points[i - 1]) }
+
+// Whether a table can have this point next after `previous`.
+pub fn Point.may_follow(self, previous: Point) -> Bool {
+  @height > previous.height and @volume >= previous.volume
+}
+
+// Returns none unless there are at least two points, and they rise.
+pub fn Shape.of(points: [Point]) -> Shape? {
+  if points.size < 2 { return none }
+  for i in 1..points.size {
+    if not points[i].may_follow(points[i - 1]) { return none }
+  }
+
+  Shape { points }
+}
+
+fn Shape.bottom(self) -> Point { @points[0] }
+fn Shape.top(self) -> Point { @points[@points.size - 1] }
+
+// Whether a reading says how much fuel there is. A sensor that's at either end of the table may
+// be unplugged or under the surface, so the ends don't count.
+pub fn Shape.can_measure(self, height: Int) -> Bool { @bottom().height < height < @top().height }
+
+// The volume in milliliters, rounded down. Past an end of the table, it's the volume at that end.
+pub fn Shape.volume_at(self, height: Int) -> Int {
+  above = @points.partition_point(point => point.height <= height)
+  if above == 0 { return @bottom().volume }
+  if above == @points.size { return @top().volume }
+
+  low = @points[above - 1]
+  high = @points[above]
+  rise = Int(high.volume) - low.volume
+  low.volume + rise * (height - low.height) / (Int(high.height) - low.height)
+}
+
+// The most that the volume can be off by, if the height can be off by `margin` either way.
+pub fn Shape.volume_error(self, height: Int, margin: Int) -> Int {
+  volume = @volume_at(height)
+  max(@volume_at(height + margin) - volume, volume - @volume_at(height - margin))
+}

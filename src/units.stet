@@ -1,0 +1,29 @@
+// The units that the rest of the program counts in, and how they're read and shown.
+
+// A height of fuel, in tenths of a millimeter.
+pub type Height = u16
+
+// A volume that one row of input gives, in milliliters. Sums and differences are Ints.
+pub type Milliliters = u32
+
+// The forms that people write those in. Their `units` are a Height and Milliliters.
+pub type Millimeters = Decimal(1) where 0 <= it <= 6553.5, "must be from 0 to 6553.5"
+pub type Liters = Decimal(3) where 0 <= it <= 1_000_000, "must be from 0 to 1000000"
+
+// A share of something. Its `units` are basis points, which are hundredths of a percent.
+pub type Percent = Decimal(2) where 0 <= it <= 100, "must be from 0 to 100"
+pub const basis_points_in_whole = 10_000
+
+// A stretch of time, including both ends.
+pub data Span { from: Moment, to: Moment }
+
+// The given share of an amount, rounded up, so that an allowance is never too small.
+pub fn share_of(amount: Int, share: Percent) -> Int {
+  (amount * share.units).ceil_div(basis_points_in_whole)
+}
+
+test share_of {
+  400_000, 0.5 => 2000
+  1, 0.01      => 1
+  0, 2         => 0
+}
