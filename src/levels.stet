@@ -1,0 +1,95 @@
+// Finds steady fuel levels in a truck's sloshing sensor readings.
+import ./shape { Shape }
+import ./stats
+import ./units { Height, Span }
+
+// A shorter halt, such as one at a traffic light, gives no level.
+const min_stop = 3m
+
+// A level is the mean of a window of readings, which is at least this long and this full.
+const min_window = 1m
+const min_readings = 5
+
+// Heights are read to a tenth of a millimeter, and their mean is rounded to one.
+const rounding_margin = 2
+
+// The sensor's reading may be off by `accuracy` either way, even when the fuel is still.
+pub data Tank { name: Text, shape: Shape, accuracy: Height }
+
+// A truck's sensor log, in columns, so that a window of one tank's readings is one slice. The
+// times never go back. `heights` has a column for each tank, with 0 where there's no reading.
+pub data LevelLog { times: List<Moment>, is_moving: List<Bool>, heights: List<List<Height>> }
+
+// The fuel in all of a truck's tanks, in milliliters, give or take `uncertainty`. Levels from the
+// same stop have the same `stop`.
+pub data Level { time: Moment, stop: Int, volume: Int, uncertainty: Size }
+
+// The rows from `start` up to `end`, which is left out.
+data Rows { start: Size, end: Size }
+
+// The runs of rows in which the truck is moving, or those in which it isn't.
+fn LevelLog.runs(self, is_moving: Bool) -> List<Rows> {
+  var runs = List<Rows>(), end = 0
+  while @is_moving[end..].find(is_moving) is some(skipped) {
+    start = end + skipped
+    end = start + (@is_moving[start..].find(not is_moving) else (@is_moving.size - start))
+    runs.push(Rows { start, end })
+  }
+
+  runs
+}
+
+// The times when the truck may have been moving. Each reaches to the readings on either side of
+// it, since nothing says when between two readings the truck started or stopped.
+pub fn LevelLog.drives(self) -> List<Span> {
+  @runs(true).map(rows => Span {
+    from: @times[max(rows.start - 1, 0)],
+    to: @times[min(rows.end, @times.size - 1)],
+  })
+}
+
+// Returns a level for each window at a stop in which no tank's readings have a standard deviation
+// above `max_slosh`. That leaves out the slosh after braking, and fuel that's going in or out.
+pub fn LevelLog.steady_levels(self, tanks: [Tank], max_slosh: Height) -> List<Level> {
+  require tanks.size == @heights.size
+
+  var levels = List<Level>()
+  for stop, rows in @runs(false) {
+    if @times[rows.end - 1] - @times[rows.start] < min_stop { continue }
+    var start = rows.start
+    while @first_window(start, rows.end) is some(window) {
+      if @measure(window, stop, tanks, max_slosh) is some(level) { levels.push(level) }
+      start = window.end
+    }
+  }
+
+  levels
+}
+
+// The shortest window that begins at `start`, or none if it would reach past `limit`.
+fn LevelLog.first_window(self, start: Size, limit: Size) -> Rows? {
+  if limit - start < min_readings { return none }
+  earliest_end = @times[start] + min_window
+  for last in start + min_readings - 1..limit {
+    if @times[last] >= earliest_end { return Rows { start, end: last + 1 } }
+  }
+
+  none
+}
+
+fn LevelLog.measure(self, window: Rows, stop: Int, tanks: [Tank], max_slosh: Height) -> Level? {
+  var volume = 0, uncertainty = 0
+  for i, tank in tanks {
+    sums = stats.sums(@heights[i][window.start..window.end])
+    if sums.count < min_readings { return none }
+    height = sums.mean()
+    slosh = sums.deviation()
+    if slosh > max_slosh or not tank.shape.can_measure(height) { return none }
+
+    // Waves aren't independent samples, so the deviation isn't divided by the root of the count.
+    volume += tank.shape.volume_at(height)
+    uncertainty += tank.shape.volume_error(height, tank.accuracy + slosh + rounding_margin)
+  }
+
+  Level { time: @times[(window.start + window.end) / 2], stop, volume, uncertainty }
+}

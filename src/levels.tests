@@ -1,0 +1,97 @@
+import ./helpers { box_tank, minute }
+
+const max_slosh: Height = 30
+
+// Six readings make a minute: the window's seventh is the first that's a minute after its start.
+const interval = 10s
+
+fn empty_log() -> LevelLog { LevelLog { times: [], is_moving: [], heights: [[]] } }
+
+fn LevelLog.add(edit self, is_moving: Bool, count: Int, height: fn(Int) -> Int) {
+  for i in 0..count {
+    @times.push(minute(0) + interval * @times.size)
+    @is_moving.push(is_moving)
+    @heights[0].push(Height(height(i)))
+  }
+}
+
+fn LevelLog.volumes(self) -> List<Int> {
+  @steady_levels([box_tank()], max_slosh).map(level => level.volume)
+}
+
+test "a calm stop gives a level for each window" {
+  var log = empty_log()
+  log.add(false, 21, _ => 4000)
+  expect log.steady_levels([box_tank()], max_slosh) == [30s, 100s, 170s].map(offset => {
+    Level { time: minute(0) + offset, stop: 0, volume: 400_000, uncertainty: 3200 }
+  })
+}
+
+test "driving, a short halt and an empty log give no level" {
+  var log = empty_log()
+  expect log.volumes() == []
+  log.add(true, 50, _ => 4000)
+  log.add(false, 18, _ => 4000)
+  log.add(true, 50, _ => 4000)
+  expect log.volumes() == []
+}
+
+test "the slosh after braking is left out" {
+  var log = empty_log()
+  log.add(false, 14, i => if i % 2 == 0 { 4400 } else { 3700 })
+  log.add(false, 14, _ => 4000)
+  expect log.volumes() == [400_000, 400_000]
+}
+
+test "the slosh that remains adds to the uncertainty, up to the limit" {
+  for (wave, uncertainties) in [(32, [6200, 6200, 6200]), (33, [])] {
+    var log = empty_log()
+    log.add(false, 21, i => 4000 + [wave, -wave, wave, -wave, wave, -wave, 0][i % 7])
+    expect log.steady_levels([box_tank()], max_slosh).map(level => level.uncertainty)
+      == uncertainties
+  }
+}
+
+test "missing readings are skipped, but a window needs five" {
+  var log = empty_log()
+  log.add(false, 7, i => if i < 2 { 0 } else { 4000 })
+  log.add(false, 7, i => if i < 3 { 0 } else { 4100 })
+  log.add(false, 7, _ => 0)
+  expect log.volumes() == [400_000]
+}
+
+test "a sensor that's under the surface gives no level" {
+  var log = empty_log()
+  log.add(false, 21, _ => 7000)
+  expect log.volumes() == []
+}
+
+test "twin tanks are added up, and both have to be steady" {
+  var log = empty_log()
+  log.add(false, 21, _ => 4000)
+  log.heights.push(List.filled_by(21, i => if i == 20 { 1500 } else { 1000 }))
+  found = log.steady_levels([box_tank(), box_tank()], max_slosh)
+  expect found.map(level => (level.volume, level.uncertainty)) == [(500_000, 6400), (500_000, 6400)]
+}
+
+test "a logger that reads every ten minutes gets longer windows" {
+  log = LevelLog {
+    times: List.filled_by(11, i => minute(10 * i)),
+    is_moving: List.filled(11, false),
+    heights: [List.filled(11, 4000)],
+  }
+
+  expect log.steady_levels([box_tank()], max_slosh).map(level => level.time)
+    == [minute(20), minute(70)]
+}
+
+test "drives reach to the readings around them, and separate the stops" {
+  var log = empty_log()
+  log.add(true, 6, _ => 4000)
+  log.add(false, 19, _ => 4000)
+  log.add(true, 5, _ => 4000)
+  log.add(false, 19, _ => 4000)
+  expect log.drives()
+    == [Span { from: minute(0), to: minute(1) }, Span { from: minute(4), to: minute(5) }]
+  expect log.steady_levels([box_tank()], max_slosh).map(level => level.stop) == [0, 0, 1, 1]
+}
