@@ -1,0 +1,46 @@
+import ./helpers { minute }
+
+// An engine that logs half a liter at each of these minutes, and drives from minute 10 to 30.
+fn engine_with_rows(minutes: [Int]) -> Engine {
+  log = EngineLog { times: minutes.map(n => minute(n)), used: minutes.map(_ => Milliliters(500)) }
+  Engine(log, [Span { from: minute(10), to: minute(30) }], 2, 5m)
+}
+
+test "a row counts toward the stretch that it ends" {
+  engine = engine_with_rows([10, 15, 20, 25, 30])
+  expect engine.burned(minute(10), minute(20))
+    == Burn { volume: 1000, uncertainty: 20, is_complete: true }
+  expect engine.burned(minute(20), minute(20)).volume == 0
+  expect engine.burned(minute(0), minute(99)).volume == 2500
+}
+
+test "a row that straddles either end adds to the uncertainty" {
+  engine = engine_with_rows([10, 15, 20, 25, 30])
+  expect engine.burned(minute(12), minute(20)).uncertainty == 520
+  expect engine.burned(minute(10), minute(22)).uncertainty == 520
+  expect engine.burned(minute(10), minute(99)).uncertainty == 40
+}
+
+test "a log that misses a part of a drive is incomplete for that drive alone" {
+  rows: List<List<Int>> = [[], [10, 15, 21, 25, 30], [13, 15, 20, 25, 30], [10, 15, 20, 25, 27]]
+  engine = engine_with_rows(rows[each(0..4)])
+  expect not engine.burned(minute(0), minute(40)).is_complete
+  expect engine.burned(minute(0), minute(10)).is_complete
+  expect engine.burned(minute(30), minute(40)).is_complete
+}
+
+test "rows near the ends of a drive are enough" {
+  expect engine_with_rows([12, 17, 22, 27, 32]).burned(minute(0), minute(40)).is_complete
+}
+
+test "the fuel burned matches a plain loop" (rows: List<(u8, u32)>, a: u8, b: u8) {
+  var log = EngineLog { times: [], used: [] }, now = 0, expected = 0
+  for (gap, used) in rows {
+    now += 1 + Int(gap) % 20
+    log.times.push(minute(now))
+    log.used.push(used)
+    if min(a, b) < now <= max(a, b) { expected += used }
+  }
+
+  expect Engine(log, [], 2, 5m).burned(minute(min(a, b)), minute(max(a, b))).volume == expected
+}
