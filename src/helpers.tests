@@ -1,5 +1,6 @@
 // What the tests of several modules share.
-import ./levels { Tank }
+import ./engine { Engine, EngineLog }
+import ./levels { Level, Tank }
 import ./shape { Point, Shape }
 
 // Tests count time in minutes from midnight on Monday 2027-01-04.
@@ -10,4 +11,19 @@ pub fn box_tank() -> Tank {
   shape = Shape.of([Point { height: 0, volume: 0 }, Point { height: 7000, volume: 700_000 }])
     else panic("the points rise")
   Tank { name: "main", shape, accuracy: 30 }
+}
+
+// A level that's uncertain by 3 liters.
+pub fn level(at_minute: Int, stop: Int, liters: Int) -> Level {
+  Level { time: minute(at_minute), stop, volume: liters * 1000, uncertainty: 3000 }
+}
+
+// An exact engine, from rows of a minute and the liters burned by then since the last row.
+pub fn engine_burning(rows: [(Int, Int)]) -> Engine {
+  log = EngineLog {
+    times: rows.map(row => minute(row.0)),
+    used: rows.map(row => u32(row.1 * 1000)),
+  }
+
+  Engine(log, [], 0, 5m)
 }
