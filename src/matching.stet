@@ -1,0 +1,170 @@
+// Matches a truck's receipts to its fill-ups, although the tills' clocks differ from the truck's.
+import ./fill_ups { FillUp }
+import ./units { Milliliters, Percent, basis_points_in_whole, share_of }
+
+// How far off a certified pump may be.
+pub const pump_tolerance: Percent = 0.5
+
+// `time` is by the till's clock, which may be slow, fast or in another time zone.
+pub data Receipt { id: Text, place: Text, time: Moment, volume: Milliliters }
+
+// A fill-up, and the receipts that paid for it. A card limit can split one purchase into several.
+pub data Refueling { fill_up: FillUp, receipts: List<Receipt> }
+
+pub data Matching { refuelings: List<Refueling>, unmatched: List<Receipt> }
+
+pub fn Refueling.bought(self) -> Int { @receipts.sum(receipt => Int(receipt.volume)) }
+
+// How far the receipt's time is ahead of the fill-up. It's zero during it, and negative before.
+pub fn Receipt.clock_difference(self, fill_up: FillUp) -> Duration {
+  if @time < fill_up.before.time { return @time - fill_up.before.time }
+  if @time > fill_up.after.time { @time - fill_up.after.time } else { 0s }
+}
+
+// How far the volumes may disagree beyond their uncertainty, as a share of the larger. Matches are
+// made in this order, so that a doubtful one never takes a receipt from a sure one.
+table Fit | slack: Percent {
+  exact   | 0
+  near    | 15  // as with a sensor that reads high or low
+  far     | 50  // as when some of the fuel went into cans
+}
+
+fn Fit.accepts(self, fill_up: FillUp, bought: Int) -> Bool {
+  allowed = fill_up.uncertainty
+    + share_of(bought, pump_tolerance)
+    + share_of(max(bought, fill_up.added), @slack)
+  (bought - fill_up.added).abs() <= allowed
+}
+
+spec fn times_used(receipt: Receipt, refuelings: [Refueling], unmatched: [Receipt]) -> Int {
+  refuelings.sum(refueling => refueling.receipts.count(each => each == receipt))
+    + unmatched.count(each => each == receipt)
+}
+
+// The fill-ups have to be in order, and the receipts needn't be.
+pub fn match_receipts(
+  fill_ups: [FillUp],
+  receipts: [Receipt],
+  max_clock_difference: Duration,
+) -> Matching {
+  // Every fill-up is kept.
+  claim result.refuelings.size == fill_ups.size
+  claim every i in 0..fill_ups.size { result.refuelings[i].fill_up == fill_ups[i] }
+
+  // Every receipt ends up in exactly one place: with one fill-up, or among the unmatched.
+  claim every receipt: Receipt {
+    times_used(receipt, result.refuelings, result.unmatched)
+      == receipts.count(each => each == receipt)
+  }
+
+  in_order = receipts.sorted_by(receipt => receipt.time)
+  owners = choose_owners(fill_ups, in_order, max_clock_difference)
+  var refuelings = fill_ups.map(fill_up => Refueling { fill_up, receipts: [] })
+  var unmatched = List<Receipt>()
+  for i, receipt in in_order {
+    invariant every any_receipt: Receipt {
+      times_used(any_receipt, refuelings, unmatched)
+        == in_order[..i].count(each => each == any_receipt)
+    }
+
+    if owners[i] is some(owner) {
+      refuelings[owner].receipts.push(receipt)
+    } else {
+      unmatched.push(receipt)
+    }
+  }
+
+  Matching { refuelings, unmatched }
+}
+
+// Returns the position of each receipt's fill-up, if it has one.
+fn choose_owners(fill_ups: [FillUp], receipts: [Receipt], reach: Duration) -> List<Size?> {
+  var owners = List<Size?>.filled(receipts.size, none)
+  var open_fill_ups = List.filled_by(fill_ups.size, i => i)
+  var open_receipts = List.filled_by(receipts.size, i => i)
+  for fit in Fit.all {
+    // One alignment keeps both sides in order. But crossing into another time zone can swap two
+    // receipts, so what's left is aligned again.
+    loop {
+      pairs =
+        align(open_fill_ups.map(i => fill_ups[i]), open_receipts.map(i => receipts[i]), fit, reach)
+      if pairs.is_empty() { break }
+      for pair in reverse pairs {
+        owner = open_fill_ups.remove(pair.fill_up)
+        for i in open_receipts[pair.start..pair.end] { owners[i] = owner }
+        open_receipts.remove_range(pair.start, pair.end)
+      }
+    }
+  }
+
+  owners
+}
+
+// A fill-up, and the run of receipts from `start` up to `end`, by their positions.
+data Pair { fill_up: Size, start: Size, end: Size }
+
+// A series of pairs. Chains share their beginnings, so each is kept as the link that ends it.
+data Chain { size: Int = 0, cost: Int = 0, last_link: Size? = none }
+data Link { pair: Pair, previous: Size? }
+
+fn Chain.beats(self, other: Chain) -> Bool { (@size, -@cost) > (other.size, -other.cost) }
+
+// Returns, in order, the pairs that match the most fill-ups without crossing, at the least cost.
+fn align(fill_ups: [FillUp], receipts: [Receipt], fit: Fit, reach: Duration) -> List<Pair> {
+  // best[n] is the best chain so far that uses only the first n receipts.
+  var best: List<Chain> = [Chain {}], links = List<Link>()
+  for index, fill_up in fill_ups {
+    first = receipts.partition_point(receipt => receipt.time < fill_up.before.time - reach)
+    limit = receipts.partition_point(receipt => receipt.time <= fill_up.after.time + reach)
+    best.grow_to(limit + 1, best[best.size - 1])
+
+    // Going backward, best[start] can't have this fill-up in it yet.
+    for start in reverse first..limit {
+      var bought = 0
+      for end in start + 1..=limit {
+        bought += receipts[end - 1].volume
+        if not fit.accepts(fill_up, bought) {
+          if bought > fill_up.added { break }
+          continue
+        }
+
+        chain = Chain {
+          size: best[start].size + 1,
+          cost: best[start].cost + cost(fill_up, bought, receipts[start], receipts[end - 1]),
+          last_link: links.size,
+        }
+
+        if not chain.beats(best[end]) { continue }
+        links.push(Link {
+          pair: Pair { fill_up: index, start, end },
+          previous: best[start].last_link,
+        })
+
+        best[end] = chain
+      }
+    }
+
+    // A tie goes to the earlier receipt, so it's the repeat of a purchase that's left over.
+    for n in first + 1..best.size {
+      if not best[n].beats(best[n - 1]) { best[n] = best[n - 1] }
+    }
+  }
+
+  var pairs = List<Pair>(), next = best[best.size - 1].last_link
+  while next is some(at) {
+    pairs.push(links[at].pair)
+    next = links[at].previous
+  }
+
+  pairs.reversed()
+}
+
+// How unlikely a match is. A hundredth of a percent in volume counts as much as a minute in time.
+fn cost(fill_up: FillUp, bought: Int, first: Receipt, last: Receipt) -> Int {
+  mismatch = (bought - fill_up.added).abs() * basis_points_in_whole / max(bought, fill_up.added)
+  seconds = max(
+    first.clock_difference(fill_up).seconds().abs(),
+    last.clock_difference(fill_up).seconds().abs(),
+  )
+  mismatch + seconds / 60
+}

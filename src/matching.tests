@@ -1,0 +1,113 @@
+import ./helpers { level, minute }
+
+// A fill-up that takes ten minutes, and is uncertain by 6 liters.
+fn fill_up_at(start: Int, liters: Int) -> FillUp {
+  FillUp {
+    before: level(start, 0, 50),
+    after: level(start + 10, 0, 50 + liters),
+    added: liters * 1000,
+    uncertainty: 6000,
+  }
+}
+
+// Both sides are given as (minute, liters). Receipts are named a, b, c and so on.
+fn matching_of(fill_ups: [(Int, Int)], receipts: [(Int, Int)]) -> Matching {
+  named = List.filled_by(receipts.size, i => {
+    (at, liters) = receipts[i]
+    Receipt { id: "{Char(u8(97 + i))}", place: "", time: minute(at), volume: u32(liters * 1000) }
+  })
+
+  match_receipts(fill_ups.map(((at, liters)) => fill_up_at(at, liters)), named, 4h)
+}
+
+// Each fill-up's receipts in brackets, and then the unmatched ones.
+fn outcome(fill_ups: [(Int, Int)], receipts: [(Int, Int)]) -> Text {
+  matching = matching_of(fill_ups, receipts)
+  matching.refuelings.map(refueling => "[{ids(refueling.receipts)}]").join("")
+    + ids(matching.unmatched)
+}
+
+fn ids(receipts: [Receipt]) -> Text { receipts.map(receipt => receipt.id).join("") }
+
+test "either side may be empty" {
+  expect outcome([], []) == ""
+  expect outcome([(0, 400)], []) == "[]"
+  expect outcome([], [(0, 400)]) == "a"
+}
+
+test "the clocks may differ either way, up to the limit" {
+  expect [-241, -240, 5, 250, 251].map(at => outcome([(0, 400)], [(at, 400)]))
+    == ["[]a", "[a]", "[a]", "[a]", "[]a"]
+}
+
+test "the volumes may differ by about half" {
+  expect [190, 200, 800, 830].map(liters => outcome([(0, 400)], [(5, liters)]))
+    == ["[]a", "[a]", "[a]", "[]a"]
+}
+
+test "the right volume wins over the nearer time" {
+  expect outcome([(0, 400)], [(5, 300), (125, 401)]) == "[b]a"
+}
+
+test "a purchase that was billed twice matches once" {
+  expect outcome([(0, 400)], [(12, 400), (12, 400)]) == "[a]b"
+}
+
+test "one receipt doesn't pay for two fill-ups" {
+  expect outcome([(0, 400), (100, 400)], [(105, 400)]) == "[][a]"
+}
+
+test "a purchase that the card split matches one fill-up" {
+  expect outcome([(0, 400)], [(63, 150), (66, 150), (69, 100)]) == "[abc]"
+}
+
+test "a fast clock doesn't shift equal purchases along by one" {
+  expect outcome([(0, 200), (180, 200)], [(185, 200), (365, 200)]) == "[a][b]"
+}
+
+test "receipts that a change of time zone swapped still match" {
+  expect outcome([(0, 200), (40, 220)], [(125, 200), (105, 220)]) == "[a][b]"
+}
+
+test "a doubtful match doesn't take a receipt from a sure one" {
+  expect outcome([(0, 300), (200, 400)], [(5, 400), (400, 520)]) == "[][a]b"
+}
+
+type Events = List<(u8, u8)> where it.size <= 12
+
+// Spaces the fill-ups out so that they don't overlap, but many are within reach of one receipt.
+fn any_fill_ups(events: Events) -> List<(Int, Int)> {
+  var at = 0, fill_ups = List<(Int, Int)>()
+  for (gap, liters) in events {
+    fill_ups.push((at, 7 + Int(liters)))
+    at += 10 + Int(gap)
+  }
+
+  fill_ups
+}
+
+fn is_plausible(fill_up: FillUp, receipts: [Receipt]) -> Bool {
+  bought = receipts.sum(receipt => Int(receipt.volume))
+  allowed = max(bought, fill_up.added) / 2 + 6000 + bought / 200
+  (bought - fill_up.added).abs() <= allowed
+    and receipts.all(receipt => fill_up.before.time - 4h <= receipt.time <= fill_up.after.time + 4h)
+}
+
+test "every match is plausible, and none that is gets left over" (fills: Events, buys: Events) {
+  matching = matching_of(any_fill_ups(fills), buys.map(buy => (5 * Int(buy.0), 1 + Int(buy.1))))
+  for refueling in matching.refuelings {
+    if refueling.receipts.is_empty() {
+      expect not matching.unmatched.any(receipt => is_plausible(refueling.fill_up, [receipt]))
+    } else {
+      expect is_plausible(refueling.fill_up, refueling.receipts)
+    }
+  }
+}
+
+test "true receipts are all found, whatever the clock's offset" (fills: Events, offset: i8) {
+  fill_ups = any_fill_ups(fills)
+  receipts = fill_ups.map(((at, liters)) => (at + Int(offset), liters))
+  matching = matching_of(fill_ups, receipts)
+  expect matching.refuelings.map(refueling => ids(refueling.receipts))
+    == List.filled_by(fills.size, i => "{Char(u8(97 + i))}")
+}
