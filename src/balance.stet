@@ -1,0 +1,66 @@
+// The account of the fuel between two steady levels, and whether it shows a loss.
+import ./engine { Burn }
+import ./levels { Level }
+
+// The fuel that went in, in milliliters. `bought` is from receipts, and `unreceipted` is what the
+// sensor saw at fill-ups that have none.
+pub data Intake { bought: Int, unreceipted: Int, uncertainty: Size }
+
+// `unexplained` is positive if fuel is missing, and negative if there's more than there should be.
+pub type Balance {
+  pub readonly opening: Level,
+  pub readonly intake: Intake,
+  pub readonly burn: Burn,
+  pub readonly closing: Level,
+  pub readonly unexplained: Int,
+  pub readonly uncertainty: Int,
+}
+  // It balances to the milliliter.
+  claim @opening.volume + @intake.bought + @intake.unreceipted
+    == @burn.volume + @unexplained + @closing.volume
+
+  // The uncertainty covers every part of the account being off in the same direction.
+  claim @uncertainty
+    >= @opening.uncertainty + @intake.uncertainty + @burn.uncertainty + @closing.uncertainty
+
+pub fn Balance.new(opening: Level, intake: Intake, burn: Burn, closing: Level) -> Balance {
+  claim result.opening == opening, result.intake == intake
+  claim result.burn == burn, result.closing == closing
+  claim result.uncertainty
+    == opening.uncertainty + intake.uncertainty + burn.uncertainty + closing.uncertainty
+
+  expected = opening.volume + intake.bought + intake.unreceipted - burn.volume
+  Balance {
+    opening,
+    intake,
+    burn,
+    closing,
+    unexplained: expected - closing.volume,
+    uncertainty: opening.uncertainty + intake.uncertainty + burn.uncertainty + closing.uncertainty,
+  }
+}
+
+pub type Verdict = within_uncertainty | loss | surplus | engine_log_gap
+
+pub fn Balance.verdict(self) -> Verdict {
+  claim (result is :loss) == (@burn.is_complete and @unexplained > @uncertainty)
+
+  if not @burn.is_complete { return :engine_log_gap }
+  if @unexplained > @uncertainty { return :loss }
+  if @unexplained < -@uncertainty { :surplus } else { :within_uncertainty }
+}
+
+spec fn is_near(truth: Int, measured: Int, uncertainty: Int) -> Bool {
+  measured - uncertainty <= truth <= measured + uncertainty
+}
+
+// If no fuel really went missing, and each measurement is within its uncertainty of the truth,
+// then nobody is blamed.
+pub proof fn honest_trip_is_no_loss(trip: Balance, opening: Int, added: Int, burned: Int) {
+  require is_near(opening, trip.opening.volume, trip.opening.uncertainty)
+  require is_near(added, trip.intake.bought + trip.intake.unreceipted, trip.intake.uncertainty)
+  require is_near(burned, trip.burn.volume, trip.burn.uncertainty)
+  require is_near(opening + added - burned, trip.closing.volume, trip.closing.uncertainty)
+
+  claim trip.verdict() is not :loss
+}
