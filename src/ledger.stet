@@ -1,0 +1,110 @@
+// Divides a truck's history into trips, and balances each one.
+import ./balance { Balance, Intake }
+import ./engine { Engine }
+import ./levels { Level }
+import ./matching { Refueling, pump_tolerance }
+import ./units { Span, share_of }
+
+// The levels' times rise, and the refuelings begin and end at those levels, in order.
+pub data Ledger { levels: List<Level>, refuelings: List<Refueling>, engine: Engine }
+
+fn Ledger.refuelings_done_by(self, level: Level) -> Size {
+  @refuelings.partition_point(refueling => refueling.fill_up.after.time <= level.time)
+}
+
+fn Ledger.refuelings_between(self, opening: Level, closing: Level) -> [Refueling] {
+  @refuelings[@refuelings_done_by(opening)..@refuelings_done_by(closing)]
+}
+
+// A balance can't begin or end at such a level, since a receipt can't be divided.
+fn Ledger.is_during_fill_up(self, level: Level) -> Bool {
+  @refuelings.get(@refuelings_done_by(level)) is some(next)
+    and next.fill_up.before.time < level.time
+}
+
+fn intake_of(refuelings: [Refueling]) -> Intake {
+  var bought = 0, unreceipted = 0, uncertainty = 0
+  for refueling in refuelings {
+    if refueling.receipts.is_empty() {
+      unreceipted += refueling.fill_up.added
+      uncertainty += refueling.fill_up.uncertainty
+    } else {
+      bought += refueling.bought()
+    }
+  }
+
+  Intake { bought, unreceipted, uncertainty: uncertainty + share_of(bought, pump_tolerance) }
+}
+
+fn Ledger.balance(self, opening: Level, closing: Level) -> Balance {
+  claim result.opening == opening, result.closing == closing
+
+  intake = intake_of(@refuelings_between(opening, closing))
+  Balance(opening, intake, @engine.burned(opening.time, closing.time), closing)
+}
+
+// The balance from the first level to the last. The errors of the levels between them cancel out,
+// so this can show a steady leak that's too small to see in any one trip.
+pub fn Ledger.overall(self) -> Balance? {
+  if @levels.size < 2 { none } else { @balance(@levels[0], @levels[@levels.size - 1]) }
+}
+
+// A trip ends at the last level of a stop. The first one begins at the first level of all.
+pub fn Ledger.trips(self) -> List<Balance> {
+  // The trips reach from the first level to the last, and each opens where the one before closed.
+  claim result.is_empty() == (@levels.size < 2)
+  claim if not result.is_empty() {
+    result[0].opening == @levels[0] and result[result.size - 1].closing == @levels[@levels.size - 1]
+  }
+
+  claim every i in 1..result.size { result[i].opening == result[i - 1].closing }
+
+  var trips = List<Balance>()
+  if @levels.size < 2 { return trips }
+  var opening = @levels[0]
+  for i in 1..@levels.size - 1 {
+    level = @levels[i]
+    if @levels[i + 1].stop == level.stop or @is_during_fill_up(level) { continue }
+    trips.push(@balance(opening, level))
+    opening = level
+  }
+
+  trips.push(@balance(opening, @levels[@levels.size - 1]))
+  trips
+}
+
+pub type Place = on_the_road | parked | at_a_fill_up | on_the_road_or_parked
+
+// When and where most of a loss happened.
+pub data Whereabouts { span: Span, place: Place }
+
+// Follows the loss as it grows through the trip, and finds where it goes from a fifth of its final
+// size to four fifths.
+pub fn Ledger.locate_loss(self, trip: Balance) -> Whereabouts {
+  require trip.unexplained > 0
+
+  var from = trip.opening, to = trip.closing, levels_passed = 0
+  for level in @levels[@levels.partition_point(level => level.time <= trip.opening.time)..] {
+    if @is_during_fill_up(level) { continue }
+    lost_so_far = @balance(trip.opening, level).unexplained
+    if 5 * lost_so_far >= 4 * trip.unexplained {
+      to = level
+      break
+    }
+
+    levels_passed += 1
+    if 5 * lost_so_far <= trip.unexplained { (from, levels_passed) = (level, 0) }
+  }
+
+  place: Place = if not @refuelings_between(from, to).is_empty() {
+    :at_a_fill_up
+  } else if from.stop == to.stop {
+    :parked
+  } else if levels_passed == 0 {
+    :on_the_road
+  } else {
+    :on_the_road_or_parked
+  }
+
+  Whereabouts { span: Span { from: from.time, to: to.time }, place }
+}

@@ -1,0 +1,111 @@
+import ./fill_ups
+import ./helpers { engine_burning, level, minute }
+import ./matching { Receipt }
+
+// The burns and the receipts are given as (minute, liters).
+fn ledger_of(levels: [Level], burns: [(Int, Int)] = [], receipts: [(Int, Int)] = []) -> Ledger {
+  engine = engine_burning(burns)
+  bought = receipts.map(((at, liters)) => {
+    Receipt { id: "{at}", place: "", time: minute(at), volume: u32(liters * 1000) }
+  })
+
+  refuelings = matching.match_receipts(fill_ups.find(levels, engine), bought, 4h).refuelings
+  Ledger { levels, refuelings, engine }
+}
+
+// Opening, bought, unreceipted, burned, unexplained and closing, in liters.
+fn columns(trip: Balance) -> List<Int> {
+  [
+    trip.opening.volume,
+    trip.intake.bought,
+    trip.intake.unreceipted,
+    trip.burn.volume,
+    trip.unexplained,
+    trip.closing.volume,
+  ].map(milliliters => milliliters / 1000)
+}
+
+test "it takes two levels to make a trip" {
+  expect ledger_of([]).trips().is_empty() and ledger_of([level(0, 0, 50)]).overall() is none
+}
+
+test "a trip runs from leaving one stop to leaving the next" {
+  ledger = ledger_of(
+    [
+      level(0, 0, 200),
+      level(9, 0, 200),
+      level(100, 1, 150),
+      level(110, 1, 548),
+      level(300, 2, 400),
+    ],
+    [(9, 0), (100, 50), (110, 0), (300, 90)],
+    [(170, 400)],
+  )
+  expect ledger.trips().map(trip => columns(trip))
+    == [[200, 0, 0, 0, 0, 200], [200, 400, 0, 50, 2, 548], [548, 0, 0, 90, 58, 400]]
+  expect ledger.trips().map(trip => trip.uncertainty) == [6000, 8000, 6000]
+  expect ledger.overall().map(whole => columns(whole)) == [200, 400, 0, 140, 60, 400]
+}
+
+test "a fill-up with no receipt doesn't hide a loss at the same stop" {
+  trips = ledger_of([level(0, 0, 200), level(60, 0, 120), level(70, 0, 420)]).trips()
+  expect trips.map(trip => (columns(trip), trip.uncertainty))
+    == [([200, 0, 300, 0, 80, 420], 12_000)]
+}
+
+test "pulling forward to fill the second tank doesn't end the trip" {
+  ledger = ledger_of(
+    [level(0, 0, 100), level(5, 0, 300), level(8, 1, 300), level(14, 1, 500)],
+    receipts: [(15, 400)],
+  )
+  expect ledger.trips().map(trip => columns(trip)) == [[100, 400, 0, 0, 0, 500]]
+}
+
+test "a leak that's too small for any trip shows overall" {
+  ledger = ledger_of(List.filled_by(10, i => level(600 * i, i, 500 - 4 * i)))
+  expect ledger.trips().all(trip => trip.verdict() == :within_uncertainty)
+  expect ledger.overall()?.verdict() == :loss
+}
+
+// The truck leaves with 400 liters, and then has these at a stop, ten minutes apart.
+fn loss_at(liters: [Int], receipts: [(Int, Int)] = []) -> Whereabouts {
+  stop = List.filled_by(liters.size, i => level(10 + 10 * i, 1, liters[i]))
+  ledger = ledger_of([level(0, 0, 400)] + stop, receipts: receipts)
+  ledger.locate_loss(ledger.trips()[0])
+}
+
+fn between(from: Int, to: Int, place: Place) -> Whereabouts {
+  Whereabouts { span: Span { from: minute(from), to: minute(to) }, place }
+}
+
+test "a loss is traced to the part of the trip where it grew" {
+  expect loss_at([300, 301, 300]) == between(0, 10, :on_the_road)
+  expect loss_at([399, 400, 370, 340, 301, 300]) == between(20, 50, :parked)
+  expect loss_at([400, 400, 600, 600], [(25, 300)]) == between(20, 30, :at_a_fill_up)
+  expect loss_at([350, 350, 300]) == between(0, 30, :on_the_road_or_parked)
+}
+
+data Step { minutes: u8, drives: Bool, liters: u8, burned: u8, receipt: u8? }
+
+test "the trips add up to the overall balance, whatever happens" (steps: List<Step>) {
+  var levels: List<Level> = [level(0, 0, 100)], now = 0, stop = 0
+  var burns = List<(Int, Int)>(), receipts = List<(Int, Int)>()
+  for step in steps {
+    now += 1 + Int(step.minutes)
+    stop += Int(step.drives)
+    levels.push(level(now, stop, step.liters))
+    burns.push((now, Int(step.burned)))
+    if step.receipt is some(liters) { receipts.push((now, 1 + Int(liters))) }
+  }
+
+  ledger = ledger_of(levels, burns, receipts)
+  whole = ledger.overall() else return
+  trips = ledger.trips()
+  expect trips.sum(trip => trip.unexplained) == whole.unexplained
+  expect trips.sum(trip => trip.burn.volume) == 1000 * burns.sum(burn => burn.1)
+  expect trips.sum(trip => trip.intake.bought) == ledger.refuelings.sum(each => each.bought())
+  for trip in trips.filter(trip => trip.verdict() == :loss) {
+    span = ledger.locate_loss(trip).span
+    expect trip.opening.time <= span.from < span.to <= trip.closing.time
+  }
+}
