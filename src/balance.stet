@@ -23,11 +23,22 @@ pub type Balance {
   claim @uncertainty
     >= @opening.uncertainty + @intake.uncertainty + @burn.uncertainty + @closing.uncertainty
 
-pub fn Balance.new(opening: Level, intake: Intake, burn: Burn, closing: Level) -> Balance {
+// `bias_error` is how far off the change of level is, if the sensor is known to read high or low.
+pub fn Balance.new(
+  opening: Level,
+  intake: Intake,
+  burn: Burn,
+  closing: Level,
+  bias_error: Size = 0,
+) -> Balance {
   claim result.opening == opening, result.intake == intake
   claim result.burn == burn, result.closing == closing
   claim result.uncertainty
-    == opening.uncertainty + intake.uncertainty + burn.uncertainty + closing.uncertainty
+    == opening.uncertainty
+      + intake.uncertainty
+      + burn.uncertainty
+      + closing.uncertainty
+      + bias_error
 
   expected = opening.volume + intake.bought + intake.unreceipted - burn.volume
   Balance {
@@ -36,7 +47,11 @@ pub fn Balance.new(opening: Level, intake: Intake, burn: Burn, closing: Level) -
     burn,
     closing,
     unexplained: expected - closing.volume,
-    uncertainty: opening.uncertainty + intake.uncertainty + burn.uncertainty + closing.uncertainty,
+    uncertainty: opening.uncertainty
+      + intake.uncertainty
+      + burn.uncertainty
+      + closing.uncertainty
+      + bias_error,
   }
 }
 

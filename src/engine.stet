@@ -6,7 +6,7 @@ import ./units { Milliliters, Percent, Span, share_of }
 pub data EngineLog { times: List<Moment>, used: List<Milliliters> }
 
 // `unmetered_drives` are those that the log misses a part of, in order.
-pub type Engine { log: EngineLog, tolerance: Percent, unmetered_drives: List<Span> }
+pub type Engine { log: EngineLog, pub readonly tolerance: Percent, unmetered_drives: List<Span> }
 
 // Milliliters, give or take `uncertainty`. If it isn't complete, more may have been burned.
 pub data Burn { volume: Size, uncertainty: Size, is_complete: Bool }

@@ -1,12 +1,13 @@
 // Divides a truck's history into trips, and balances each one.
 import ./balance { Balance, Intake }
+import ./bias { Bias }
 import ./engine { Engine }
 import ./levels { Level }
 import ./matching { Refueling, pump_tolerance }
 import ./units { Span, share_of }
 
 // The levels' times rise, and the refuelings begin and end at those levels, in order.
-pub data Ledger { levels: List<Level>, refuelings: List<Refueling>, engine: Engine }
+pub data Ledger { levels: List<Level>, refuelings: List<Refueling>, engine: Engine, bias: Bias? }
 
 fn Ledger.refuelings_done_by(self, level: Level) -> Size {
   @refuelings.partition_point(refueling => refueling.fill_up.after.time <= level.time)
@@ -40,7 +41,11 @@ fn Ledger.balance(self, opening: Level, closing: Level) -> Balance {
   claim result.opening == opening, result.closing == closing
 
   intake = intake_of(@refuelings_between(opening, closing))
-  Balance(opening, intake, @engine.burned(opening.time, closing.time), closing)
+
+  // An unreceipted fill-up was measured by the same sensor, so its share of the error cancels out.
+  measured_change = closing.volume - opening.volume - intake.unreceipted
+  bias_error = if @bias is some(known) { known.error_in(measured_change) } else { 0 }
+  Balance(opening, intake, @engine.burned(opening.time, closing.time), closing, bias_error)
 }
 
 // The balance from the first level to the last. The errors of the levels between them cancel out,

@@ -10,7 +10,7 @@ fn ledger_of(levels: [Level], burns: [(Int, Int)] = [], receipts: [(Int, Int)] =
   })
 
   refuelings = matching.match_receipts(fill_ups.find(levels, engine), bought, 4h).refuelings
-  Ledger { levels, refuelings, engine }
+  Ledger { levels, refuelings, engine, bias: none }
 }
 
 // Opening, bought, unreceipted, burned, unexplained and closing, in liters.
@@ -65,6 +65,17 @@ test "a leak that's too small for any trip shows overall" {
   ledger = ledger_of(List.filled_by(10, i => level(600 * i, i, 500 - 4 * i)))
   expect ledger.trips().all(trip => trip.verdict() == :within_uncertainty)
   expect ledger.overall()?.verdict() == :loss
+}
+
+test "a sensor that's known to read high isn't taken for a loss, but a theft still is" {
+  bias = Bias { excess: 500, by_receipts: 500, by_engine: 500, fill_up_count: 3 }
+  ledger = ledger_of(
+    [level(0, 0, 630), level(300, 1, 420), level(600, 2, 180)],
+    [(0, 0), (300, 200), (600, 200)],
+  )
+  expect ledger.trips().map(trip => trip.verdict()) == [:loss, :loss]
+  expect Ledger { ..ledger, bias }.trips().map(trip => trip.verdict())
+    == [:within_uncertainty, :loss]
 }
 
 // The truck leaves with 400 liters, and then has these at a stop, ten minutes apart.

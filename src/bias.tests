@@ -1,0 +1,63 @@
+import ./fill_ups
+import ./helpers { engine_burning, level, minute }
+import ./matching { Receipt }
+
+// In each round, the engine logs 200 liters and then a receipt says that 200 were bought. A round
+// is given as the fall and the rise that the sensor showed.
+fn bias_after(rounds: [(Int, Int)]) -> Bias? {
+  var levels: List<Level> = [level(0, 0, 1000)], liters = 1000
+  var burns = List<(Int, Int)>(), receipts = List<Receipt>()
+  for i, (fall, rise) in rounds {
+    arrival = 1000 * (i + 1)
+    levels.push(level(arrival, i + 1, liters - fall))
+    liters += rise - fall
+    levels.push(level(arrival + 10, i + 1, liters))
+    burns.extend([(arrival - 990, 0), (arrival, 200), (arrival + 9, 0)])
+    receipts.push(Receipt { id: "{i}", place: "", time: minute(arrival), volume: 200_000 })
+  }
+
+  engine = engine_burning(burns)
+  find(
+    levels,
+    matching.match_receipts(fill_ups.find(levels, engine), receipts, 4h).refuelings,
+    engine,
+  )
+}
+
+test "a sensor that overstates or understates every change is found" {
+  expect bias_after([(210, 210), (212, 212), (208, 208)])
+    == Bias { excess: 500, by_receipts: 500, by_engine: 500, fill_up_count: 3 }
+  expect bias_after([(188, 188); 4])?.excess == -600
+}
+
+test "it takes three fill-ups and two percent" {
+  expect bias_after([]) is none
+  expect bias_after([(210, 210); 2]) is none
+  expect bias_after([(203, 203); 5]) is none
+  expect bias_after([(204, 204); 5])?.excess == 200
+}
+
+test "three fill-ups in four have to agree" {
+  expect bias_after([(210, 210), (210, 210), (210, 210), (200, 200)]) is not none
+  expect bias_after([(210, 210), (210, 210), (210, 210), (200, 200), (190, 190)]) is none
+}
+
+test "skimming every purchase isn't put down to the sensor" {
+  expect bias_after([(200, 188); 5]) is none
+}
+
+test "nor is siphoning between every two fill-ups" { expect bias_after([(220, 200); 5]) is none }
+
+test "a low sensor only excuses as much as the engine confirms" {
+  expect bias_after([(190, 170); 5])?.excess == -500
+}
+
+test "one theft doesn't hide a low sensor" {
+  expect bias_after([(190, 190), (270, 190), (190, 190), (190, 190)])?.excess == -500
+}
+
+test "the error is the difference from the true change" {
+  high = Bias { excess: 500, by_receipts: 500, by_engine: 500, fill_up_count: 3 }
+  expect high.error_in(-210_000) == 10_000
+  expect Bias { ..high, excess: -500 }.error_in(190_000) == 10_000
+}
