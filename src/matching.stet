@@ -13,7 +13,8 @@ pub data Refueling { fill_up: FillUp, receipts: List<Receipt> }
 
 pub data Matching { refuelings: List<Refueling>, unmatched: List<Receipt> }
 
-pub fn Refueling.bought(self) -> Int { @receipts.sum(receipt => Int(receipt.volume)) }
+pub fn volume_of(receipts: [Receipt]) -> Int { receipts.sum(receipt => Int(receipt.volume)) }
+pub fn Refueling.bought(self) -> Int { volume_of(@receipts) }
 
 // How far the receipt's time is ahead of the fill-up. It's zero during it, and negative before.
 pub fn Receipt.clock_difference(self, fill_up: FillUp) -> Duration {
@@ -21,8 +22,7 @@ pub fn Receipt.clock_difference(self, fill_up: FillUp) -> Duration {
   if @time > fill_up.after.time { @time - fill_up.after.time } else { 0s }
 }
 
-// How far the volumes may disagree beyond their uncertainty, as a share of the larger. Matches are
-// made in this order, so that a doubtful one never takes a receipt from a sure one.
+// How far the volumes may disagree beyond their uncertainty, as a share of the larger.
 table Fit | slack: Percent {
   exact   | 0
   near    | 15  // as with a sensor that reads high or low
@@ -36,7 +36,7 @@ fn Fit.accepts(self, fill_up: FillUp, bought: Int) -> Bool {
   (bought - fill_up.added).abs() <= allowed
 }
 
-spec fn times_used(receipt: Receipt, refuelings: [Refueling], unmatched: [Receipt]) -> Int {
+pub spec fn times_used(receipt: Receipt, refuelings: [Refueling], unmatched: [Receipt]) -> Int {
   refuelings.sum(refueling => refueling.receipts.count(each => each == receipt))
     + unmatched.count(each => each == receipt)
 }
@@ -79,10 +79,13 @@ pub fn match_receipts(
 
 // Returns the position of each receipt's fill-up, if it has one.
 fn choose_owners(fill_ups: [FillUp], receipts: [Receipt], reach: Duration) -> List<Size?> {
-  var owners = List<Size?>.filled(receipts.size, none)
+  var groups = List.filled(fill_ups.size, List<Int>())
   var open_fill_ups = List.filled_by(fill_ups.size, i => i)
   var open_receipts = List.filled_by(receipts.size, i => i)
-  for fit in Fit.all {
+
+  // Far fits come last, so that a doubtful match never takes a receipt from a sure one. Exact fits
+  // don't come first, since a sensor that's off makes the wrong receipt fit exactly now and then.
+  for fit in [Fit.near, :far] {
     // One alignment keeps both sides in order. But crossing into another time zone can swap two
     // receipts, so what's left is aligned again.
     loop {
@@ -90,14 +93,34 @@ fn choose_owners(fill_ups: [FillUp], receipts: [Receipt], reach: Duration) -> Li
         align(open_fill_ups.map(i => fill_ups[i]), open_receipts.map(i => receipts[i]), fit, reach)
       if pairs.is_empty() { break }
       for pair in reverse pairs {
-        owner = open_fill_ups.remove(pair.fill_up)
-        for i in open_receipts[pair.start..pair.end] { owners[i] = owner }
+        groups[open_fill_ups.remove(pair.fill_up)] = copy open_receipts[pair.start..pair.end]
         open_receipts.remove_range(pair.start, pair.end)
       }
     }
   }
 
+  // If two swapped receipts were of about the same size, they've gone to each other's fill-ups.
+  for i in 1..groups.size {
+    (first, second) = (groups[i - 1].map(n => receipts[n]), groups[i].map(n => receipts[n]))
+    are_right = is_exact(fill_ups[i - 1], first, reach) and is_exact(fill_ups[i], second, reach)
+    if not are_right
+        and is_exact(fill_ups[i - 1], second, reach)
+        and is_exact(fill_ups[i], first, reach) {
+      groups.swap(i - 1, i)
+    }
+  }
+
+  var owners = List<Size?>.filled(receipts.size, none)
+  for owner, group in groups {
+    for i in group { owners[i] = owner }
+  }
+
   owners
+}
+
+fn is_exact(fill_up: FillUp, receipts: [Receipt], reach: Duration) -> Bool {
+  Fit.exact.accepts(fill_up, volume_of(receipts))
+    and receipts.all(receipt => -reach <= receipt.clock_difference(fill_up) <= reach)
 }
 
 // A fill-up, and the run of receipts from `start` up to `end`, by their positions.

@@ -67,6 +67,11 @@ test "a fast clock doesn't shift equal purchases along by one" {
 
 test "receipts that a change of time zone swapped still match" {
   expect outcome([(0, 200), (40, 220)], [(125, 200), (105, 220)]) == "[a][b]"
+  expect outcome([(0, 50), (40, 400)], [(125, 50), (105, 400)]) == "[a][b]"
+}
+
+test "with a low sensor, a receipt that happens to fit the next fill-up stays with its own" {
+  expect outcome([(0, 366), (390, 378)], [(190, 378), (400, 390)]) == "[a][b]"
 }
 
 test "a doubtful match doesn't take a receipt from a sure one" {

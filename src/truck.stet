@@ -1,0 +1,79 @@
+// Reconciles one truck, from its logs and receipts to its findings.
+import ./balance { Balance }
+import ./bias { Bias }
+import ./engine { Engine, EngineLog }
+import ./fill_ups
+import ./ledger { Ledger, Whereabouts }
+import ./levels { LevelLog, Tank }
+import ./matching { Receipt, Refueling, times_used }
+import ./units { Height, Percent }
+
+pub data Limits {
+  max_clock_difference: Duration,
+  max_slosh: Height,
+  engine_tolerance: Percent,
+  max_engine_gap: Duration,
+}
+
+pub data Trip { balance: Balance, loss: Whereabouts? }
+
+// `overall` is none, and there are no trips, if the log has fewer than two steady levels.
+pub data Findings {
+  trips: List<Trip>,
+  overall: Balance?,
+  refuelings: List<Refueling>,
+  unmatched: List<Receipt>,
+  bias: Bias?,
+}
+
+pub fn reconcile(
+  tanks: [Tank],
+  level_log: LevelLog,
+  take engine_log: EngineLog,
+  receipts: [Receipt],
+  limits: Limits,
+) -> Findings {
+  // No receipt is counted twice or dropped.
+  claim every receipt: Receipt {
+    times_used(receipt, result.refuelings, result.unmatched)
+      == receipts.count(each => each == receipt)
+  }
+
+  // A trip has a loss exactly when the engine log covers it, and more than the uncertainty is gone.
+  claim every trip in result.trips {
+    (trip.loss is not none)
+      == (trip.balance.burn.is_complete and trip.balance.unexplained > trip.balance.uncertainty)
+  }
+
+  // No fuel falls between two trips.
+  claim every i in 1..result.trips.size {
+    result.trips[i].balance.opening == result.trips[i - 1].balance.closing
+  }
+
+  levels = level_log.steady_levels(tanks, limits.max_slosh)
+  engine = Engine(engine_log, level_log.drives(), limits.engine_tolerance, limits.max_engine_gap)
+  matches =
+    matching.match_receipts(fill_ups.find(levels, engine), receipts, limits.max_clock_difference)
+  refuelings = matches.refuelings.filter(refueling => is_confirmed(refueling))
+  ledger = Ledger { bias: bias.find(levels, refuelings, engine), levels, refuelings, engine }
+  trips = ledger.trips().map(balance => Trip {
+    balance,
+    loss: if balance.verdict() is :loss { ledger.locate_loss(balance) } else { none },
+  })
+
+  Findings {
+    trips,
+    overall: ledger.overall(),
+    refuelings: ledger.refuelings,
+    unmatched: matches.unmatched,
+    bias: ledger.bias,
+  }
+}
+
+// A level that merely fell too little on a drive may be a stuck float. It takes a receipt or a
+// real rise to call that a fill-up.
+fn is_confirmed(refueling: Refueling) -> Bool {
+  fill_up = refueling.fill_up
+  not refueling.receipts.is_empty()
+    or fill_up.rise() > fill_up.before.uncertainty + fill_up.after.uncertainty
+}

@@ -1,0 +1,145 @@
+import ./helpers { box_tank }
+import ./simulator { Simulator }
+
+const limits = Limits {
+  max_clock_difference: 4h,
+  max_slosh: 30,
+  engine_tolerance: 2,
+  max_engine_gap: 5m,
+}
+
+fn findings_of(truck: Simulator) -> Findings {
+  reconcile([box_tank()], truck.level_log, truck.engine_log, truck.receipts, limits)
+}
+
+fn losses(findings: Findings) -> List<Trip> { findings.trips.filter(trip => trip.loss is not none) }
+
+// A drive and the stop after it. The driver fills up whenever the tank is low.
+data Leg { drive: u8, rest: u8, is_idling: Bool, pumps_at_once: Bool, leaves_at_once: Bool }
+type Legs = List<Leg> where it.size <= 10
+
+fn travel(edit truck: Simulator, leg: Leg) {
+  truck.drive(1 + Int(leg.drive) % 200)
+  if truck.fuel < 250_000 {
+    liters = 600 - truck.fuel / 1000
+    truck.park(if leg.pumps_at_once { 0 } else { 5 })
+    truck.pump(liters)
+    truck.pay(liters)
+    if leg.leaves_at_once { truck.drive(30) }
+    truck.park(5)
+  }
+
+  truck.park(Int(leg.rest) % 40, leg.is_idling)
+}
+
+// Burns enough for a fill-up on every other leg.
+const long_leg = Leg {
+  drive: 190,
+  rest: 10,
+  is_idling: false,
+  pumps_at_once: false,
+  leaves_at_once: false,
+}
+
+fn parked_truck(seed: Int) -> Simulator {
+  var truck = Simulator(seed)
+  truck.park(5)
+  truck
+}
+
+test "an honest driver is never blamed" (seed: u32, meter_excess: i8, legs: Legs) {
+  var truck = Simulator { ..parked_truck(seed), meter_excess }
+  for leg in [long_leg] + legs { travel(edit truck, leg) }
+
+  findings = findings_of(truck)
+  expect findings.trips.all(trip => trip.balance.verdict() == :within_uncertainty)
+  expect findings.overall?.verdict() == :within_uncertainty
+  for refueling in findings.refuelings {
+    // A rise that's only seen after a drive may be the second tank of the fill-up before it, so
+    // the two are joined, and may then have two receipts.
+    spans_a_drive = refueling.fill_up.before.stop != refueling.fill_up.after.stop
+    expect refueling.receipts.size == 1 or (spans_a_drive and refueling.receipts.size > 1)
+  }
+
+  expect findings.refuelings.flat_map(refueling => refueling.receipts) == truck.receipts
+  expect findings.bias is none
+}
+
+test "a theft is found, measured and placed" (seed: u32, extra: u8, legs: Legs) {
+  stolen = 30 + Int(extra) % 100
+  var truck = parked_truck(seed)
+  for leg in legs { travel(edit truck, leg) }
+  truck.park(5)
+  truck.drive(20)
+  truck.park(30)
+  began = truck.now()
+  truck.siphon(stolen)
+  ended = truck.now()
+  truck.park(30)
+
+  [trip] = losses(findings_of(truck)) else panic("there should be one loss")
+  expect (trip.balance.unexplained - stolen * 1000).abs() <= trip.balance.uncertainty < 10_000
+  expect trip.loss is some(loss) and loss.span.from < ended and began < loss.span.to
+}
+
+test "a sensor that's 3% to 12% off is found, and nobody is blamed" (
+  seed: u32,
+  n: u8,
+  is_low: Bool,
+) {
+  sensor_excess = (300 + Int(n) * 900 / 255) * if is_low { -1 } else { 1 }
+  var truck = Simulator { ..Simulator(seed), sensor_excess }
+  truck.park(5)
+  for _ in 0..10 { travel(edit truck, long_leg) }
+
+  findings = findings_of(truck)
+  expect findings.bias is some(found) and (found.excess - sensor_excess).abs() <= 100
+  expect losses(findings).is_empty() and findings.unmatched.is_empty()
+}
+
+test "fuel that goes into cans at every fill-up is a loss each time" (seed: u32) {
+  var truck = parked_truck(seed)
+  for _ in 0..5 {
+    truck.drive(300)
+    truck.park(5)
+    truck.pump(300)
+    truck.pay(330)
+    truck.park(5)
+  }
+
+  findings = findings_of(truck)
+  expect findings.bias is none
+  expect losses(findings).size == 5
+}
+
+test "a drive that the engine log missed is no loss" {
+  var truck = parked_truck(1)
+  truck.is_engine_logged = false
+  travel(edit truck, Leg { ..long_leg, drive: 60 })
+  truck.is_engine_logged = true
+  travel(edit truck, Leg { ..long_leg, drive: 60 })
+
+  expect findings_of(truck).trips.map(trip => trip.balance.verdict())
+    == [:within_uncertainty, :engine_log_gap, :within_uncertainty]
+}
+
+test "a float that sticks for a drive isn't a fill-up, and cancels out overall" {
+  var truck = parked_truck(1)
+  truck.drive(60)
+  truck.tilt = 600
+  truck.park(10)
+  travel(edit truck, Leg { ..long_leg, drive: 10 })
+
+  findings = findings_of(truck)
+  expect findings.refuelings.is_empty()
+  expect findings.trips[1].balance.verdict() == :surplus
+  expect findings.overall?.verdict() == :within_uncertainty
+}
+
+test "a truck that never stops has no trips, and its receipts are unmatched" {
+  var truck = Simulator(1)
+  truck.drive(60)
+  truck.pay(100)
+  expect findings_of(truck)
+    == Findings { trips: [], overall: none, refuelings: [], unmatched: truck.receipts, bias: none }
+}
