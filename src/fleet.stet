@@ -1,0 +1,58 @@
+// Reads a fleet's folder, and reconciles its trucks on all cores.
+import cores
+import io
+import ./levels { Tank }
+import ./logs { BadLine, EngineLogReader, LevelLogReader }
+import ./matching { Receipt }
+import ./tables
+import ./truck { Findings, Limits }
+
+pub data Truck { name: Text, findings: Findings }
+
+// `strays` has the receipts of trucks that aren't in tanks.csv, by the name on the receipt.
+pub data Fleet { trucks: List<Truck>, strays: Map<Text, List<Receipt>> }
+
+// `file` is the file's name within the fleet's folder.
+pub data BadFile { file: Text, reason: BadLine }
+
+pub fn reconcile(folder: Path, limits: Limits) -> Fleet {
+  shapes = reading("shapes.csv", () => tables.read_shapes(io.read_text("{folder}/shapes.csv")))
+  tanks = reading("tanks.csv", () => tables.read_tanks(io.read_text("{folder}/tanks.csv"), shapes))
+  var receipts =
+    reading("receipts.csv", () => tables.read_receipts(io.read_text("{folder}/receipts.csv")))
+
+  trucks = cores.map(tanks.keys(), name => {
+    reconcile_truck(folder, name, tanks[name], receipts.get(name) else [], limits)
+  })
+
+  receipts.retain((name, _) => not tanks.has(name))
+  Fleet { trucks, strays: receipts }
+}
+
+fn reconcile_truck(
+  folder: Path,
+  name: Str,
+  tanks: [Tank],
+  receipts: [Receipt],
+  limits: Limits,
+) -> Truck {
+  file = "{name}.csv"
+  level_log = reading("levels/{file}", () => {
+    var reader = LevelLogReader(tanks.map(tank => tank.name))
+    io.reader("{folder}/levels/{file}").each_line(line => reader.add_line(line))
+    reader.finish()
+  })
+
+  engine_log = reading("engine/{file}", () => {
+    var reader = EngineLogReader()
+    io.reader("{folder}/engine/{file}").each_line(line => reader.add_line(line))
+    reader.finish()
+  })
+
+  Truck { name, findings: truck.reconcile(tanks, level_log, engine_log, receipts, limits) }
+}
+
+// Adds the file's name to a failure that only knows its line.
+fn reading<R>(file: Str, read: fn() -> R fails BadLine | io.Error) -> R {
+  read() catch BadLine(reason) { fail BadFile { file, reason } }
+}
