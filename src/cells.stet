@@ -20,6 +20,12 @@ pub fn clock_difference(difference: Duration) -> Text {
   "{sign}{minutes / 60}:{(minutes % 60).zero_pad(2)}"
 }
 
+// To the nearest tenth, as in +5.3%.
+pub fn signed_percent(basis_points: Int) -> Text {
+  tenths = (basis_points.abs() + 5) / 10
+  "{if basis_points < 0 { "-" } else { "+" }}{tenths / 10}.{tenths % 10}%"
+}
+
 pub data Column { heading: Str, align: Align }
 
 pub fn words(heading: Str) -> Column { Column { heading, align: :left } }
@@ -37,6 +43,11 @@ test liters {
   0       => "0.000"
   -7      => "-0.007"
   412_530 => "412.530"
+}
+
+test signed_percent {
+  534   => "+5.3%"
+  -1195 => "-12.0%"
 }
 
 test clock_difference {

@@ -15,6 +15,7 @@ type Interval = Duration where it >= 0s, "can't be negative"
 // Reconciles a fleet's tank levels with its fuel receipts and engine consumption.
 data Options {
   folder: cli.File,                 // has shapes.csv, tanks.csv, receipts.csv, levels/ and engine/
+  summary: Bool,                    // leave out each truck's trips and fill-ups
   clock_difference: Interval = 4h,  // how far a till's clock may be from the truck's
   max_slosh: Millimeters = 3,       // the largest standard deviation of a steady level
   engine_tolerance: Percent = 2,    // how far off an engine's fuel meter may be
@@ -50,7 +51,7 @@ fn main() -> u8 {
     }
   }
 
-  text = report.write(results)
+  text = report.write(results, options.summary)
   io.with_stdout(add => add(text)) catch e {
     return report_error(3, "the report is incomplete: {e.unquoted()}")
   }

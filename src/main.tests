@@ -62,6 +62,39 @@ test "the whole report for a day" with scenarios {
   })
 }
 
+test "a summary is the same, without the trips and fill-ups" with scenarios {
+  sections = expected_report.utf8_lossy().split_text("\n\n").map(section => "{section}")
+  expected = sections.filter(section => not section.contains(" of WGM1")).join("\n\n")
+  with_fleet(() => {
+    expect run_command("fleet --summary") == CommandResult { stdout: expected }
+  })
+}
+
+// Replaces the day with long stops, each given as the liters burned on the way and the height in
+// mm. Runs of spaces in the result are squeezed to one.
+fn summary_of_stops(stops: [(Int, Int)]) -> Text {
+  var levels = "time,speed_kmh,main\n", engine = "time,used_ml\n"
+  for i, (burned, height) in stops {
+    start = 600 * i
+    levels.add("{minute(start).seconds()},50,{height}\n")
+    engine.add("{minute(start).seconds()},{burned * 1000}\n{minute(start + 599).seconds()},0\n")
+    for n in [1, 2, 3, 4, 5, 599] { levels.add("{minute(start + n).seconds()},0,{height}\n") }
+  }
+
+  write_file("fleet/levels/WGM1.csv", levels)
+  write_file("fleet/engine/WGM1.csv", engine)
+  run_command("fleet --summary").stdout.words().list().join(" ")
+}
+
+test "a slow leak, a surplus and a log with no levels each get a line" with scenarios {
+  with_fleet(() => {
+    expect summary_of_stops([(0, 400), (0, 396), (0, 392)])
+      .contains("WGM1 all 8.000 6.400 2027-01-04 00:03 2027-01-04 20:03 a little at a time")
+    expect summary_of_stops([(0, 400), (50, 360)]).contains("-10.000 surplus")
+    expect summary_of_stops([]).contains("WGM1 790.500 too few steady levels")
+  })
+}
+
 fn refusal(message: Str) -> CommandResult {
   CommandResult { exit_code: 2, stderr: "fuel: {message}\n" }
 }

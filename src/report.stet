@@ -2,15 +2,29 @@
 import printf
 import ./balance { Balance, Verdict }
 import ./cells { Column, date_and_time, liters, numbers, section, words }
+import ./fill_ups { FillUp }
 import ./fleet { Fleet, Truck }
-import ./matching { Refueling }
+import ./ledger { Place }
+import ./matching { Receipt, Refueling, volume_of }
 
 const preamble = "Amounts are in liters, and times in UTC by the truck's clock.\n"
   + "Opening + Bought + No receipt - Burned - Unexplained = Closing\n"
 
-pub fn write(fleet: Fleet) -> Text {
+// The findings come last, so that they're what is left on the screen.
+pub fn write(fleet: Fleet, is_summary: Bool) -> Text {
   var sections: List<Text> = [preamble]
-  for truck in fleet.trucks { sections.extend([trips(truck), fill_ups(truck)]) }
+  if not is_summary {
+    for truck in fleet.trucks { sections.extend([trips(truck), refuelings(truck)]) }
+  }
+
+  sections.extend([
+    losses(fleet),
+    unmatched_purchases(fleet),
+    unreceipted_fill_ups(fleet),
+    doubtful_trips(fleet),
+    sensors(fleet),
+    totals(fleet),
+  ])
   sections.join("\n")
 }
 
@@ -61,7 +75,7 @@ fn trips(truck: Truck) -> Text {
   )
 }
 
-fn fill_ups(truck: Truck) -> Text {
+fn refuelings(truck: Truck) -> Text {
   section(
     "Fill-ups of {printf.replace_control_chars(truck.name)}",
     [
@@ -77,14 +91,14 @@ fn fill_ups(truck: Truck) -> Text {
   )
 }
 
+fn fill_up_cells(fill_up: FillUp) -> List<Text> {
+  [date_and_time(fill_up.before.time), date_and_time(fill_up.after.time), liters(fill_up.added)]
+}
+
 // A row for each receipt. Only the first shows the fill-up.
 fn refueling_rows(refueling: Refueling) -> List<List<Text>> {
   fill_up = refueling.fill_up
-  measured: List<Text> = [
-    date_and_time(fill_up.before.time),
-    date_and_time(fill_up.after.time),
-    liters(fill_up.added),
-  ]
+  measured = fill_up_cells(fill_up)
   if refueling.receipts.is_empty() { return [measured + ["none"]] }
 
   var rows = List<List<Text>>()
@@ -95,4 +109,199 @@ fn refueling_rows(refueling: Refueling) -> List<List<Text>> {
   }
 
   rows
+}
+
+table place_text(place: Place) -> Str {
+  :on_the_road           => "on the road"
+  :parked                => "parked"
+  :at_a_fill_up          => "at a fill-up"
+  :on_the_road_or_parked => "on the road or parked"
+}
+
+fn losses(fleet: Fleet) -> Text {
+  section(
+    "Unexplained losses",
+    [
+      words("Truck"),
+      numbers("Trip"),
+      numbers("Missing"),
+      numbers("Uncertainty"),
+      words("Mostly from"),
+      words("To"),
+      words("Where"),
+    ],
+    fleet.trucks.flat_map(truck => loss_rows(truck)),
+  )
+}
+
+fn loss_rows(truck: Truck) -> List<List<Text>> {
+  var rows = List<List<Text>>()
+  for i, trip in truck.findings.trips {
+    if trip.loss is some(loss) {
+      rows.push([
+        truck.name,
+        "{i + 1}",
+        liters(trip.balance.unexplained),
+        liters(trip.balance.uncertainty),
+        date_and_time(loss.span.from),
+        date_and_time(loss.span.to),
+        place_text(loss.place),
+      ])
+    }
+  }
+
+  // A truck that's short overall is listed even if no one trip accounts for it.
+  if rows.is_empty() and truck.findings.overall is some(overall) and overall.verdict() is :loss {
+    rows.push([
+      truck.name,
+      "all",
+      liters(overall.unexplained),
+      liters(overall.uncertainty),
+      date_and_time(overall.opening.time),
+      date_and_time(overall.closing.time),
+      "a little at a time",
+    ])
+  }
+
+  rows
+}
+
+fn unmatched_purchases(fleet: Fleet) -> Text {
+  var rows = List<List<Text>>()
+  for truck in fleet.trucks {
+    for receipt in truck.findings.unmatched {
+      is_logged = truck.findings.overall is some(overall)
+        and overall.opening.time <= receipt.time <= overall.closing.time
+      reason = if is_logged { "no fill-up fits" } else { "outside the logged time" }
+      rows.push(unmatched_row(truck.name, receipt, reason))
+    }
+  }
+
+  for name, receipts in fleet.strays {
+    for receipt in receipts { rows.push(unmatched_row(name, receipt, "unknown truck")) }
+  }
+
+  section(
+    "Unmatched purchases",
+    [
+      words("Truck"),
+      words("Receipt"),
+      words("Till's time"),
+      numbers("Bought"),
+      words("Place"),
+      words("Why"),
+    ],
+    rows,
+  )
+}
+
+fn unmatched_row(truck_name: Str, receipt: Receipt, reason: Str) -> List<Text> {
+  [
+    truck_name,
+    receipt.id,
+    date_and_time(receipt.time),
+    liters(receipt.volume),
+    receipt.place,
+    reason,
+  ]
+}
+
+fn unreceipted_fill_ups(fleet: Fleet) -> Text {
+  var rows = List<List<Text>>()
+  for truck in fleet.trucks {
+    for refueling in truck.findings.refuelings {
+      if refueling.receipts.is_empty() {
+        rows.push([truck.name] + fill_up_cells(refueling.fill_up))
+      }
+    }
+  }
+
+  section(
+    "Fill-ups with no receipt",
+    [words("Truck"), words("From"), words("To"), numbers("Measured")],
+    rows,
+  )
+}
+
+fn doubtful_trips(fleet: Fleet) -> Text {
+  var rows = List<List<Text>>()
+  for truck in fleet.trucks {
+    for i, trip in truck.findings.trips {
+      if trip.balance.verdict() is :surplus | :engine_log_gap {
+        rows.push([
+          truck.name,
+          "{i + 1}",
+          date_and_time(trip.balance.opening.time),
+          date_and_time(trip.balance.closing.time),
+          liters(trip.balance.unexplained),
+          verdict_text(trip.balance.verdict()),
+        ])
+      }
+    }
+  }
+
+  section(
+    "Other trips to check",
+    [
+      words("Truck"),
+      numbers("Trip"),
+      words("From"),
+      words("To"),
+      numbers("Unexplained"),
+      words("Why"),
+    ],
+    rows,
+  )
+}
+
+fn sensors(fleet: Fleet) -> Text {
+  var rows = List<List<Text>>()
+  for truck in fleet.trucks {
+    if truck.findings.bias is some(bias) {
+      rows.push([
+        truck.name,
+        if bias.excess > 0 { "high" } else { "low" },
+        cells.signed_percent(bias.by_receipts),
+        cells.signed_percent(bias.by_engine),
+        "{bias.fill_up_count}",
+      ])
+    }
+  }
+
+  section(
+    "Sensors that seem to read high or low",
+    [
+      words("Truck"),
+      words("Reads"),
+      numbers("Against receipts"),
+      numbers("Against engine"),
+      numbers("Fill-ups"),
+    ],
+    rows,
+  )
+}
+
+// A truck's receipts add up to its Unmatched and Bought.
+fn totals(fleet: Fleet) -> Text {
+  var rows = List<List<Text>>()
+  for truck in fleet.trucks {
+    var row: List<Text> = [truck.name, liters(volume_of(truck.findings.unmatched))]
+    if truck.findings.overall is some(overall) {
+      row.append(balance_cells(overall))
+    } else {
+      row.append(blank_balance_cells("too few steady levels"))
+    }
+
+    rows.push(row)
+  }
+
+  for name, receipts in fleet.strays {
+    rows.push([name, liters(volume_of(receipts))] + blank_balance_cells("unknown truck"))
+  }
+
+  section("Totals", [words("Truck"), numbers("Unmatched")] + balance_columns(), rows)
+}
+
+fn blank_balance_cells(verdict: Str) -> List<Text> {
+  List<Text>.filled(balance_columns().size - 1, "") + ["{verdict}"]
 }
