@@ -31,11 +31,21 @@ fn FillUp.is_certain(self) -> Bool {
   @added > @uncertainty + share_of(@added - @rise(), low_sensor_allowance)
 }
 
+// A slow pump leaves levels that look steady, each a little above the last. This tells such a step
+// from noise, though it may be too small to be certain of by itself.
+fn is_rising(before: Level, after: Level) -> Bool {
+  before.stop == after.stop
+    and 4 * (after.volume - before.volume) > before.uncertainty + after.uncertainty
+}
+
 // Returns the fill-ups in order. They don't overlap.
 pub fn find(levels: [Level], engine: Engine) -> List<FillUp> {
-  var fill_ups = List<FillUp>()
+  var fill_ups = List<FillUp>(), start = 0
   for i in 1..levels.size {
-    fill_up = FillUp.between(levels[i - 1], levels[i], engine)
+    keeps_rising = i + 1 < levels.size and is_rising(levels[i], levels[i + 1])
+    if keeps_rising and is_rising(levels[i - 1], levels[i]) { continue }
+    fill_up = FillUp.between(levels[start], levels[i], engine)
+    start = i
     if not fill_up.is_certain() { continue }
     if fill_ups.last() is some(last) and fill_up.before.time - last.after.time <= max_pause {
       joined = FillUp.between(last.before, fill_up.after, engine)

@@ -23,6 +23,11 @@ test "a pause at the pump doesn't split a fill-up, but a long wait does" {
     == [200_000, 150_000]
 }
 
+test "a pump so slow that no one step is certain is still seen, from end to end" {
+  pumping = List.filled_by(21, i => level(1 + i, 0, 100 + 5 * i))
+  expect added([level(0, 0, 100)] + pumping + [level(22, 0, 200)]) == [100_000]
+}
+
 test "two rises aren't joined if the fuel went out again between them" {
   expect added([level(0, 0, 100), level(5, 0, 200), level(9, 0, 20), level(15, 0, 100)])
     == [100_000, 80_000]
