@@ -89,9 +89,11 @@ pub fn Ledger.locate_loss(self, trip: Balance) -> Whereabouts {
   require trip.unexplained > 0
 
   var from = trip.opening, to = trip.closing, levels_passed = 0
+  var previous = trip.opening, lost_so_far = 0
   for level in @levels[@levels.partition_point(level => level.time <= trip.opening.time)..] {
     if @is_during_fill_up(level) { continue }
-    lost_so_far = @balance(trip.opening, level).unexplained
+    lost_so_far += @balance(previous, level).unexplained
+    previous = level
     if 5 * lost_so_far >= 4 * trip.unexplained {
       to = level
       break
