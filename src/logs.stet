@@ -5,6 +5,8 @@ import ./engine { EngineLog }
 import ./levels { LevelLog }
 import ./units { Height, Milliliters }
 
+must only panic explicitly
+
 // A GPS speed wanders a little even when the truck is parked. This is in tenths of a km/h.
 const min_moving_speed = 20
 

@@ -19,11 +19,13 @@ pub data Span { from: Moment, to: Moment }
 
 // The given share of an amount, rounded up, so that an allowance is never too small.
 pub fn share_of(amount: Int, share: Percent) -> Int {
-  (amount * share.units).ceil_div(basis_points_in_whole)
+  amount.mul_div(share.units, basis_points_in_whole, :ceiling)
+    else panic("a share is at most the whole")
 }
 
 test share_of {
-  400_000, 0.5 => 2000
-  1, 0.01      => 1
-  0, 2         => 0
+  400_000, 0.5                  => 2000
+  1, 0.01                       => 1
+  4_000_000_000_000_000_000, 25 => 1_000_000_000_000_000_000
+  0, 2                          => 0
 }
