@@ -299,7 +299,25 @@ fn totals(fleet: Fleet) -> Text {
     rows.push([name, liters(volume_of(receipts))] + blank_balance_cells("unknown truck"))
   }
 
+  if not rows.is_empty() { rows.push(fleet_row(fleet)) }
   section("Totals", [words("Truck"), numbers("Unmatched")] + balance_columns(), rows)
+}
+
+// It has no verdict, since one truck's surplus doesn't explain another's loss.
+fn fleet_row(fleet: Fleet) -> List<Text> {
+  balances = fleet.trucks.filter_map(truck => truck.findings.overall)
+  unmatched = fleet.trucks.sum(truck => volume_of(truck.findings.unmatched))
+    + fleet.strays.values().sum(receipts => volume_of(receipts))
+  [
+    "All",
+    liters(unmatched),
+    liters(balances.sum(balance => balance.opening.volume)),
+    liters(balances.sum(balance => balance.intake.bought)),
+    liters(balances.sum(balance => balance.intake.unreceipted)),
+    liters(balances.sum(balance => balance.burn.volume)),
+    liters(balances.sum(balance => balance.unexplained)),
+    liters(balances.sum(balance => balance.closing.volume)),
+  ]
 }
 
 fn blank_balance_cells(verdict: Str) -> List<Text> {

@@ -31,8 +31,12 @@ def milliliters(liters):
 receipts = rows_of("receipts")
 listed_receipts = [row[1] for row in sections["Unmatched purchases"]]
 loss_trips = []
-assert len(sections["Totals"]) == 4
-for truck, unmatched, *totals, _verdict in sections["Totals"]:
+*truck_totals, fleet_total = sections["Totals"]
+assert len(truck_totals) == 4
+for column in range(1, 8):
+    assert milliliters(fleet_total[column]) == sum(milliliters(row[column]) for row in truck_totals)
+
+for truck, unmatched, *totals, _verdict in truck_totals:
     opening, bought, unreceipted, burned, unexplained, closing, _ = map(milliliters, totals)
     assert burned == sum(int(row["used_ml"]) for row in rows_of(f"engine/{truck}"))
     assert bought + milliliters(unmatched) == sum(

@@ -36,3 +36,4 @@ Totals
 Truck  Unmatched  Opening   Bought  No receipt   Burned  Unexplained  Closing  Uncertainty  Verdict
 WGM1     390.000  200.000  400.500     100.000  175.000       80.500  445.000       18.303  LOSS
 WGM9     200.000                                                                            unknown truck
+All      590.000  200.000  400.500     100.000  175.000       80.500  445.000
