@@ -1,13 +1,7 @@
 # Notes
 
 ## Open questions about the spec
-SPEC.md is a brief, so these were decided here. The owner should confirm them.
-- **File formats.** None is given, so the program has its own CSV layout. Exports from a telematics box or a fuel card have to be converted to it.
-- **What is a trip?** It runs from leaving one stop to leaving the next, so that parked time belongs to a trip too and no fuel falls between two trips.
-- **What is a sensor's uncertainty?** The owner states each sensor's accuracy, and the slosh that's measured is added to it. The logs have no tilt or temperature, so the stated accuracy has to cover parking on a slope and diesel that expands.
-- **Is fuel that no meter sees a loss?** Yes, once it exceeds the uncertainty. That includes a cab heater's, and idling that the engine log misses.
-- **May a fill-up have several receipts?** Yes, since a card limit or a second tank often splits a purchase.
-- **What does "reads high or low" mean?** That the sensor overstates or understates changes of level. A constant offset cancels out of every balance, and can't be seen in this data.
+None.
 
 ## Rules that must always hold
 1. No receipt is counted twice or dropped: each matches one fill-up, or is listed as unmatched.
@@ -18,15 +12,19 @@ SPEC.md is a brief, so these were decided here. The owner should confirm them.
 6. A row that can't be read stops the run, with its file and line. It's never skipped or guessed at.
 
 ## Other rules
+**Files**
+- The program reads only its own CSV layout. Exports from a telematics box or a fuel card have to be converted to it.
+
 **Levels**
 - A stop is at least 3 minutes under 2 km/h. A gap in the log between two such readings is part of the stop.
 - A level is the mean of at least a minute and five readings at a stop. Every tank has to be steady, and strictly inside its shape table.
-- A level's uncertainty is the volume of the sensor's accuracy, plus one standard deviation, plus 0.2 mm for rounding.
+- A level's uncertainty is the volume of the sensor's accuracy, plus one standard deviation, plus 0.2 mm for rounding. The owner states the accuracy. The logs have no tilt or temperature, so it has to cover parking on a slope and diesel that expands.
 - A log row with the same time as the one before is taken as resent, and left out. In an engine log, it's refused if its amount differs.
 - Logs of trucks that aren't in tanks.csv are ignored. A truck that's there needs both of its logs.
 
 **Fill-ups and receipts**
 - A fill-up is a gain beyond the uncertainty. Across a drive it also has to exceed a quarter of the fuel burned, and either have a receipt or really raise the level.
+- A fill-up may have several receipts, since a card limit or a second tank often splits a purchase.
 - Rises within 15 minutes of each other are one fill-up. A longer pause makes two, and only one of them can have the receipt.
 - Receipts match a fill-up if their volume is within 15% of it, beyond the uncertainty. What's left then matches within 50%. The trip counts the receipts' volume, so a shortfall shows as a loss at the fill-up.
 - An unmatched purchase is in no trip's balance.
@@ -34,12 +32,15 @@ SPEC.md is a brief, so these were decided here. The owner should confirm them.
 - The same receipt number at the same place twice is refused. So is a receipt for no liters, or a credit note.
 
 **Balances**
+- A trip runs from leaving one stop to leaving the next, so parked time belongs to a trip too.
+- Fuel that no meter sees is a loss once it exceeds the uncertainty. That includes a cab heater's, and idling that the engine log misses.
 - A balance's uncertainty adds up those of its two levels, 0.5% of what was bought, the engine's tolerance, an engine row that straddles one of its ends, and the uncertainty of each fill-up with no receipt.
 - The first trip runs from the first steady level to leaving that stop. A trip never ends in the middle of a fill-up.
 - An engine log has a gap if some moment of a drive is more than half of `--engine-gap` from any row. A drive reaches to the readings at rest on either side of it. One gap also keeps the truck's total from being judged.
 - A truck whose total is a loss, though no one trip is, is listed as losing "a little at a time".
 
 **Sensors**
+- "High" and "low" mean that the sensor overstates or understates changes of level. A constant offset cancels out of every balance, and can't be seen in this data.
 - A sensor seems high or low if three in four of at least three fill-ups differ from their receipts by 2% or more in one direction, and the median of at least three stretches between fill-ups differs from the engine in that direction too. Changes under five times their uncertainty don't count.
 - Twin tanks' sensors are judged together.
 - Such a sensor's amounts aren't corrected. Its error is added to the uncertainty of each balance, as far as the engine confirms it.
