@@ -140,3 +140,107 @@ test "a reader that goes away ends the tool with 141" with scenarios {
     expect process.wait_for_exit(1m) == 141
   })
 }
+
+// A part of a truck's logs, without their headers.
+data LogRows { levels: Text = "", engine: Text = "" }
+
+// Each word of `readings` has the heights of one row, with - for an empty cell.
+fn standing(from_minute: Int, readings: Str, interval: Duration = 1m) -> LogRows {
+  var rows = LogRows {}
+  for i, heights in readings.words().list() {
+    rows.levels.add(
+      "{(minute(from_minute) + interval * i).seconds()},0,{heights.replace("-", "")}\n"
+    )
+  }
+
+  rows
+}
+
+// Just enough readings for one level.
+fn steady(from_minute: Int, heights: Str) -> LogRows {
+  standing(from_minute, "{heights} ".repeat(5))
+}
+
+// Burns 2.5 liters every five minutes, with no readings of the tanks.
+fn driving(from_minute: Int, to_minute: Int, tank_count: Int = 1) -> LogRows {
+  var rows = LogRows {}
+  for now in from_minute..=to_minute by 5 {
+    rows.levels.add("{minute(now).seconds()},80{",".repeat(tank_count)}\n")
+    rows.engine.add("{minute(now).seconds()},2500\n")
+  }
+
+  rows
+}
+
+const golden = embed "../test/golden/"
+
+// The trucks are named WA1, WA2 and so on. Their tanks have a liter for each millimeter, and a
+// table that ends at 600.
+fn expect_report(
+  golden_name: Str,
+  trucks: [List<LogRows>],
+  receipt_rows: Str = "",
+  tank_names: Str = "main",
+  bottom_mm: Int = 0,
+) {
+  (_, expected) = golden.first_where(file => file.0 == golden_name) else panic("no such report")
+  with_fleet(() => {
+    var tank_rows = ""
+    for i, parts in trucks {
+      name = "WA{i + 1}"
+      for tank in tank_names.split(',') { tank_rows.add("{name},{tank},box,3\n") }
+      levels = parts.map(rows => rows.levels).join("")
+      engine = parts.map(rows => rows.engine).join("")
+      write_file("fleet/levels/{name}.csv", "time,speed_kmh,{tank_names}\n{levels}")
+      write_file("fleet/engine/{name}.csv", "time,used_ml\n{engine}")
+    }
+
+    shape_rows = "box,{bottom_mm},{bottom_mm}\nbox,600,600\n"
+    write_file("fleet/shapes.csv", "shape,height_mm,liters\n{shape_rows}")
+    write_file("fleet/tanks.csv", "truck,tank,shape,accuracy_mm\n{tank_rows}")
+    write_file("fleet/receipts.csv", "receipt,truck,time,liters,place\n{receipt_rows}")
+    expect run_command("fleet") == CommandResult { stdout: expected.utf8_lossy() }
+  })
+}
+
+// The tank takes 420 liters, which is 20 more than its sensor can see.
+fn filled_to_the_brim() -> List<LogRows> {
+  [steady(0, "200"), standing(10, "600 600 599.5 600 600"), driving(15, 110), steady(111, "570")]
+}
+
+test "filling to the brim is no loss" with scenarios {
+  expect_report("brim.txt", [filled_to_the_brim()], "R1,WA1,2027-01-04 01:09,420,Kutno\n")
+}
+
+test "cans that are filled beside a brimming tank show at the next level" with scenarios {
+  expect_report("brim-and-cans.txt", [filled_to_the_brim()], "R1,WA1,2027-01-04 01:09,480,Kutno\n")
+}
+
+test "twin tanks give no level while one is at the brim" with scenarios {
+  logs = [
+    steady(0, "200,200"),
+    standing(10, "500,600 500,600 500,599.5 500,600 500,600"),
+    driving(15, 110, tank_count: 2),
+    steady(111, "500,570"),
+  ]
+  receipt = "R1,WA1,2027-01-04 01:09,720,Kutno\n"
+  expect_report("brim-of-one-twin.txt", [logs], receipt, tank_names: "left,right")
+}
+
+test "one reading at the top spoils a level, but one just under it or missing doesn't"
+    with scenarios {
+  just_under = [steady(0, "200"), steady(10, "599.9"), driving(15, 30), steady(31, "589.9")]
+  touching = [
+    steady(0, "200"),
+    standing(10, "599 599 600 599 599"),
+    driving(15, 30),
+    standing(31, "589 589 0 589 - 589 589 ".repeat(3), interval: 10s),
+  ]
+  bought = "R1,WA1,2027-01-04 01:09,399.9,Kutno\nR2,WA2,2027-01-04 01:09,399,Kutno\n"
+  expect_report("near-the-brim.txt", [just_under, touching], bought)
+}
+
+test "running below the bottom of the table is no loss" with scenarios {
+  logs = [steady(0, "80"), driving(5, 100), standing(101, "50 50 50.5 50 50"), steady(111, "430")]
+  expect_report("below-the-table.txt", [logs], "R1,WA1,2027-01-04 02:50,400,Kutno\n", bottom_mm: 50)
+}
