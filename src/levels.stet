@@ -78,6 +78,15 @@ fn LevelLog.first_window(self, start: Size, limit: Size) -> Rows? {
 }
 
 fn LevelLog.measure(self, window: Rows, stop: Int, tanks: [Tank], max_slosh: Height) -> Level? {
+  // No level rests on a reading at or beyond an end of its tank's table.
+  claim if result is not none {
+    every i in 0..tanks.size {
+      every reading in @heights[i][window.start..window.end] {
+        reading == 0 or tanks[i].shape.surrounds(reading)
+      }
+    }
+  }
+
   var volume = 0, uncertainty = 0
   for i, tank in tanks {
     sums = stats.sums(@heights[i][window.start..window.end])

@@ -1,4 +1,5 @@
 import ./helpers { box_tank, minute }
+import ./shape { Point }
 
 const max_slosh: Height = 30
 
@@ -64,6 +65,40 @@ test "a sensor that's under the surface gives no level" {
   var log = empty_log()
   log.add(false, 21, _ => 7000)
   expect log.volumes() == []
+}
+
+// A reading near an end of the table, and how far inside that end it is.
+data Flicker { tank: TankIndex, row: RowIndex, inside_by: Margin? }
+type TankIndex = Int where 0 <= it < 2
+type RowIndex = Int where 0 <= it < 21
+type Margin = Int where -2 <= it <= 2
+
+test "a window gives a level unless a reading reaches an end of its own tank's table" (
+  is_near_top: [Bool; 2],
+  flickers: [Flicker; 4],
+) {
+  var margins = List.filled(2, List<Margin?>.filled(21, 1))
+  for flicker in flickers { margins[flicker.tank][flicker.row] = flicker.inside_by }
+
+  var log = empty_log(), tanks = List<Tank>()
+  log.add(false, 21, _ => 0)
+  log.heights.clear()
+  for i, (bottom, top) in [(500, 6000), (300, 4500)] {
+    ends = [Point { height: u16(bottom), volume: 0 }, Point { height: u16(top), volume: 500_000 }]
+    tanks.push(Tank { ..box_tank(), shape: Shape.of(ends) else panic("the points rise") })
+    log.heights.push(margins[i].map(margin => match margin {
+      some(inside_by) => u16(if is_near_top[i] { top - inside_by } else { bottom + inside_by })
+      none => 0
+    }))
+  }
+
+  good_windows = [0, 7, 14].filter(start => margins.all(column => {
+    present = column[start..start + 7].filter_map(margin => margin)
+    present.size >= 5 and present.all(inside_by => inside_by > 0)
+  }))
+
+  expect log.steady_levels(tanks, max_slosh).map(level => level.time)
+    == good_windows.map(start => log.times[start + 3])
 }
 
 test "twin tanks are added up, and both have to be steady" {

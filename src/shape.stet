@@ -25,6 +25,11 @@ pub fn Shape.of(points: [Point]) -> Shape? {
 fn Shape.bottom(self) -> Point { @points[0] }
 fn Shape.top(self) -> Point { @points[@points.size - 1] }
 
+// Whether the table has a row below this height, and one above it.
+pub spec fn Shape.surrounds(self, height: Int) -> Bool {
+  @points.any(point => point.height < height) and @points.any(point => point.height > height)
+}
+
 // Whether a reading says how much fuel there is. A sensor that's at either end of the table may
 // be unplugged or under the surface, so the ends don't count.
 pub fn Shape.can_measure(self, height: Int) -> Bool { @bottom().height < height < @top().height }

@@ -40,9 +40,11 @@ fn Simulator.tick(edit self, is_moving: Bool, burned: Int, added: Int) {
     @engine_log.used.push(u32(burned * (10_000 + @meter_excess) / 10_000))
   }
 
+  // The float stops at the ends of its range. When it's covered, it still flickers.
+  highest = if @level_log.times.size % 5 == 0 { 6995 } else { 7000 }
   @level_log.times.push(@now())
   @level_log.is_moving.push(is_moving)
-  @level_log.heights[0].push(u16(height.clamp(0, 7000)))  // The float stops at the tank's ends.
+  @level_log.heights[0].push(u16(height.clamp(0, highest)))
 }
 
 // Burns about a liter a minute, and ends on a slope that's within the sensor's accuracy.

@@ -112,6 +112,29 @@ test "fuel that goes into cans at every fill-up is a loss each time" (seed: u32)
   expect losses(findings).size == 5
 }
 
+test "however full the tank gets, just what went into cans is a loss" (
+  seed: u32,
+  fullness: u8,
+  has_cans: Bool,
+) {
+  in_cans = if has_cans { 60 } else { 0 }
+  var truck = parked_truck(seed)
+  liters = 290 + Int(fullness) % 50  // The sensor is covered from 300 on.
+  truck.pump(liters)
+  truck.pay(liters + in_cans)
+  truck.park(10)
+  truck.drive(90)
+  truck.park(10)
+
+  findings = findings_of(truck)
+  expect findings.unmatched.is_empty()
+  expect findings.trips.all(trip => trip.balance.verdict() != :surplus)
+  expect losses(findings).size == Int(has_cans)
+  for trip in losses(findings) {
+    expect (trip.balance.unexplained - in_cans * 1000).abs() <= trip.balance.uncertainty
+  }
+}
+
 test "a drive that the engine log missed is no loss" {
   var truck = parked_truck(1)
   truck.is_engine_logged = false
