@@ -7,9 +7,10 @@ None.
 1. No receipt is counted twice or dropped: each matches one fill-up, or is listed as unmatched.
 2. Every trip balances to the milliliter, with its unexplained amount shown, and no fuel falls between trips.
 3. Nobody is blamed for a difference that's within the sensor's uncertainty.
-4. Fuel that's missing beyond the uncertainty is always listed: as a loss, or as a trip to check if the engine log has a gap.
+4. Fuel that's missing beyond the uncertainty between two good levels is always listed: as a loss, or as a trip to check if the engine log has a gap.
 5. The vector code's integer sums are exactly those of a plain loop.
 6. A row that can't be read stops the run, with its file and line. It's never skipped or guessed at.
+7. No level rests on a reading at or beyond an end of its tank's table.
 
 ## Other rules
 **Files**
@@ -17,7 +18,7 @@ None.
 
 **Levels**
 - A stop is at least 3 minutes under 2 km/h. A gap in the log between two such readings is part of the stop.
-- A level is the mean of at least a minute and five readings at a stop. Every tank has to be steady, and strictly inside its shape table.
+- A level is the mean of at least a minute and five readings at a stop. Every tank has to be steady. One reading at or beyond an end of its tank's table spoils the whole level, but a missing one (empty or 0) is just left out.
 - A level's uncertainty is the volume of the sensor's accuracy, plus one standard deviation, plus 0.2 mm for rounding. The owner states the accuracy. The logs have no tilt or temperature, so it has to cover parking on a slope and diesel that expands.
 - A log row with the same time as the one before is taken as resent, and left out. In an engine log, it's refused if its amount differs.
 - Logs of trucks that aren't in tanks.csv are ignored. A truck that's there needs both of its logs.

@@ -89,11 +89,15 @@ fn LevelLog.measure(self, window: Rows, stop: Int, tanks: [Tank], max_slosh: Hei
 
   var volume = 0, uncertainty = 0
   for i, tank in tanks {
-    sums = stats.sums(@heights[i][window.start..window.end])
+    readings = @heights[i][window.start..window.end]
+
+    // A covered sensor flickers, so its mean can be inside the table however much fuel there is.
+    if readings.any(reading => reading != 0 and not tank.shape.can_measure(reading)) { return none }
+    sums = stats.sums(readings)
     if sums.count < min_readings { return none }
     height = sums.mean()
     slosh = sums.deviation()
-    if slosh > max_slosh or not tank.shape.can_measure(height) { return none }
+    if slosh > max_slosh { return none }
 
     // Waves aren't independent samples, so the deviation isn't divided by the root of the count.
     volume += tank.shape.volume_at(height)
