@@ -244,3 +244,26 @@ test "running below the bottom of the table is no loss" with scenarios {
   logs = [steady(0, "80"), driving(5, 100), standing(101, "50 50 50.5 50 50"), steady(111, "430")]
   expect_report("below-the-table.txt", [logs], "R1,WA1,2027-01-04 02:50,400,Kutno\n", bottom_mm: 50)
 }
+
+// The logger is off from minute 4, while 60 liters go. It takes one reading before the drive.
+fn robbed_until(start: Int) -> List<LogRows> {
+  [
+    steady(0, "400"),
+    standing(start, "340"),
+    driving(start + 1, start + 16),
+    steady(start + 17, "330"),
+  ]
+}
+
+test "a theft while the logger is off isn't put down to the road alone" with scenarios {
+  expect_report("night.txt", [robbed_until(600)])
+}
+
+test "a theft from a brimming tank at night isn't put down to the fill-up alone" with scenarios {
+  logs = [steady(0, "200"), steady(10, "600"), steady(300, "600"), steady(600, "550")]
+  expect_report("night-at-the-brim.txt", [logs], "R1,WA1,2027-01-04 01:09,410,Kutno\n")
+}
+
+test "standing for 30 minutes of a loss's time isn't parking, but 31 is" with scenarios {
+  expect_report("half-an-hour.txt", [robbed_until(32), robbed_until(33)])
+}
