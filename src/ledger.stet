@@ -78,7 +78,12 @@ pub fn Ledger.trips(self) -> List<Balance> {
   trips
 }
 
-pub type Place = on_the_road | parked | at_a_fill_up | on_the_road_or_parked
+pub type Place =
+  | on_the_road
+  | parked
+  | at_a_fill_up
+  | on_the_road_or_parked
+  | at_a_fill_up_or_parked
 
 // When and where most of a loss happened.
 pub data Whereabouts { span: Span, place: Place }

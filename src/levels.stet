@@ -48,6 +48,20 @@ pub fn LevelLog.drives(self) -> List<Span> {
   })
 }
 
+pub spec fn LevelLog.is_in_order(self) -> Bool {
+  @is_moving.size == @times.size and @times.is_sorted()
+}
+
+// Whether some consecutive readings at rest reach across more than 30 minutes of the span.
+pub spec fn LevelLog.stood_long(self, span: Span) -> Bool {
+  any last in 0..@times.size {
+    any first in 0..=last {
+      min(@times[last], span.to) - max(@times[first], span.from) > 30m
+        and every row in first..=last { @is_moving.get(row) == false }
+    }
+  }
+}
+
 // Returns a level for each window at a stop in which no tank's readings have a standard deviation
 // above `max_slosh`. That leaves out the slosh after braking, and fuel that's going in or out.
 pub fn LevelLog.steady_levels(self, tanks: [Tank], max_slosh: Height) -> List<Level> {

@@ -112,10 +112,11 @@ fn refueling_rows(refueling: Refueling) -> List<List<Text>> {
 }
 
 table place_text(place: Place) -> Str {
-  :on_the_road           => "on the road"
-  :parked                => "parked"
-  :at_a_fill_up          => "at a fill-up"
-  :on_the_road_or_parked => "on the road or parked"
+  :on_the_road            => "on the road"
+  :parked                 => "parked"
+  :at_a_fill_up           => "at a fill-up"
+  :on_the_road_or_parked  => "on the road or parked"
+  :at_a_fill_up_or_parked => "at a fill-up or parked"
 }
 
 fn losses(fleet: Fleet) -> Text {

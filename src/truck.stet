@@ -45,6 +45,13 @@ pub fn reconcile(
       == (trip.balance.burn.is_complete and trip.balance.unexplained > trip.balance.uncertainty)
   }
 
+  // A loss is never put down to the road alone, or a fill-up alone, if the truck stood for long.
+  claim every trip in result.trips {
+    if level_log.is_in_order() and trip.loss is some(loss) and level_log.stood_long(loss.span) {
+      loss.place is not :on_the_road | :at_a_fill_up
+    }
+  }
+
   // No fuel falls between two trips.
   claim every i in 1..result.trips.size {
     result.trips[i].balance.opening == result.trips[i - 1].balance.closing

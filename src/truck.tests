@@ -1,4 +1,5 @@
-import ./helpers { box_tank }
+import ./helpers { box_tank, minute }
+import ./ledger { Place }
 import ./simulator { Simulator }
 
 const limits = Limits {
@@ -80,6 +81,68 @@ test "a theft is found, measured and placed" (seed: u32, extra: u8, legs: Legs) 
   [trip] = losses(findings_of(truck)) else panic("there should be one loss")
   expect (trip.balance.unexplained - stolen * 1000).abs() <= trip.balance.uncertainty < 10_000
   expect trip.loss is some(loss) and loss.span.from < ended and began < loss.span.to
+}
+
+// The times between two rows. Their sums often fall on half an hour, or just beside it.
+table Wait         | length: Duration {
+  second           | 1s
+  minute           | 1m
+  quarter_hour     | 15m
+  nearly_half_hour | 28m
+  half_hour        | 30m
+  night            | 10h
+}
+
+data BlankRow { wait: Wait, is_moving: Bool }
+type BlankRows = List<BlankRow> where it.size <= 8
+
+test "a loss may be a parked one just if the truck stood for over 30 minutes of its time" (
+  blank_rows: BlankRows,
+  fills_up: Bool,
+) {
+  // 60 liters go missing, across rows that have no reading of the tank.
+  rows = List.filled(5, (1m, false, 4000))
+    + blank_rows.map(row => (row.wait.length, row.is_moving, 0))
+    + List.filled(9, (1m, false, if fills_up { 5400 } else { 3400 }))
+  var log = LevelLog { times: [], is_moving: [], heights: [[]] }, now = minute(0)
+  for (wait, is_moving, height) in rows {
+    now += wait
+    log.times.push(now)
+    log.is_moving.push(is_moving)
+    log.heights[0].push(u16(height))
+  }
+
+  receipt = Receipt { id: "R1", place: "", time: now, volume: 200_000 }
+  findings = reconcile(
+    [box_tank()],
+    log,
+    EngineLog { times: log.times, used: List.filled(rows.size, 0) },
+    List.filled(Int(fills_up), receipt),
+    Limits { ..limits, max_engine_gap: 10h },
+  )
+  [trip] = losses(findings) else panic("there should be one loss")
+  loss = trip.loss else panic("a loss has a place")
+  expect trip.balance.unexplained == 60_000
+  expect (loss.span.from, loss.span.to) == (trip.balance.opening.time, trip.balance.closing.time)
+
+  // A level's time is a row's, so the wait before each row is all inside the span or all outside.
+  var stretch = 0s, longest = 0s
+  for i in 1..rows.size {
+    is_inside = loss.span.from < log.times[i] <= loss.span.to
+    is_still = not log.is_moving[i - 1] and not log.is_moving[i]
+    stretch = if is_inside and is_still { stretch + rows[i].0 } else { 0s }
+    longest = max(longest, stretch)
+  }
+
+  expect loss.place == expected_place(fills_up, log.is_moving.has(true), longest > 30m)
+}
+
+table expected_place(fills_up: Bool, moves: Bool, stands_long: Bool) -> Place {
+  true  | _     | false => :at_a_fill_up
+  true  | _     | true  => :at_a_fill_up_or_parked
+  false | true  | false => :on_the_road
+  false | true  | true  => :on_the_road_or_parked
+  false | false | _     => :parked
 }
 
 test "a sensor that's 3% to 12% off is found, and nobody is blamed" (
