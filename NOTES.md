@@ -11,6 +11,7 @@ None.
 5. The vector code's integer sums are exactly those of a plain loop.
 6. A row that can't be read stops the run, with its file and line. It's never skipped or guessed at.
 7. No level rests on a reading at or beyond an end of its tank's table.
+8. A loss is never put down to the road alone, or to a fill-up alone, if the truck stood for over 30 minutes at a stretch within its times.
 
 ## Other rules
 **Files**
@@ -38,6 +39,7 @@ None.
 - A balance's uncertainty adds up those of its two levels, 0.5% of what was bought, the engine's tolerance, an engine row that straddles one of its ends, and the uncertainty of each fill-up with no receipt.
 - The first trip runs from the first steady level to leaving that stop. A trip never ends in the middle of a fill-up.
 - An engine log has a gap if some moment of a drive is more than half of `--engine-gap` from any row. A drive reaches to the readings at rest on either side of it. One gap also keeps the truck's total from being judged.
+- A stand is measured against a loss's exact times, though the report shows them without their seconds.
 - A truck whose total is a loss, though no one trip is, is listed as losing "a little at a time".
 
 **Sensors**

@@ -2,7 +2,7 @@
 import ./balance { Balance, Intake }
 import ./bias { Bias }
 import ./engine { Engine }
-import ./levels { Level }
+import ./levels { Level, LevelLog }
 import ./matching { Refueling, pump_tolerance }
 import ./units { Span, share_of }
 
@@ -90,7 +90,7 @@ pub data Whereabouts { span: Span, place: Place }
 
 // Follows the loss as it grows through the trip, and finds where it goes from a fifth of its final
 // size to four fifths.
-pub fn Ledger.locate_loss(self, trip: Balance) -> Whereabouts {
+pub fn Ledger.locate_loss(self, trip: Balance, log: LevelLog) -> Whereabouts {
   require trip.unexplained > 0
 
   var from = trip.opening, to = trip.closing, levels_passed = 0
@@ -108,15 +108,18 @@ pub fn Ledger.locate_loss(self, trip: Balance) -> Whereabouts {
     if 5 * lost_so_far <= trip.unexplained { (from, levels_passed) = (level, 0) }
   }
 
+  // The levels don't show a night when the logger was off or the sensor covered, but the log does.
+  span = Span { from: from.time, to: to.time }
+  was_parked = log.was_parked_during(span)
   place: Place = if not @refuelings_between(from, to).is_empty() {
-    :at_a_fill_up
+    if was_parked { :at_a_fill_up_or_parked } else { :at_a_fill_up }
   } else if from.stop == to.stop {
     :parked
-  } else if levels_passed == 0 {
+  } else if levels_passed == 0 and not was_parked {
     :on_the_road
   } else {
     :on_the_road_or_parked
   }
 
-  Whereabouts { span: Span { from: from.time, to: to.time }, place }
+  Whereabouts { span, place }
 }

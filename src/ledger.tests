@@ -78,11 +78,14 @@ test "a sensor that's known to read high isn't taken for a loss, but a theft sti
     == [:within_uncertainty, :loss]
 }
 
+// With this log, a loss's place follows from the levels alone.
+const empty_log = LevelLog { times: [], is_moving: [], heights: [] }
+
 // The truck leaves with 400 liters, and then has these at a stop, ten minutes apart.
 fn loss_at(liters: [Int], receipts: [(Int, Int)] = []) -> Whereabouts {
   stop = List.filled_by(liters.size, i => level(10 + 10 * i, 1, liters[i]))
   ledger = ledger_of([level(0, 0, 400)] + stop, receipts: receipts)
-  ledger.locate_loss(ledger.trips()[0])
+  ledger.locate_loss(ledger.trips()[0], empty_log)
 }
 
 fn between(from: Int, to: Int, place: Place) -> Whereabouts {
@@ -116,7 +119,7 @@ test "the trips add up to the overall balance, whatever happens" (steps: List<St
   expect trips.sum(trip => trip.burn.volume) == 1000 * burns.sum(burn => burn.1)
   expect trips.sum(trip => trip.intake.bought) == ledger.refuelings.sum(each => each.bought())
   for trip in trips.filter(trip => trip.verdict() == :loss) {
-    span = ledger.locate_loss(trip).span
+    span = ledger.locate_loss(trip, empty_log).span
     expect trip.opening.time <= span.from < span.to <= trip.closing.time
   }
 }

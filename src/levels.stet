@@ -6,6 +6,9 @@ import ./units { Height, Span }
 // A shorter halt, such as one at a traffic light, gives no level.
 const min_stop = 3m
 
+// A truck that stands still for longer than this at a stretch counts as parked.
+const max_brief_stop = 30m
+
 // A level is the mean of a window of readings, which is at least this long and this full.
 const min_window = 1m
 const min_readings = 5
@@ -52,14 +55,46 @@ pub spec fn LevelLog.is_in_order(self) -> Bool {
   @is_moving.size == @times.size and @times.is_sorted()
 }
 
-// Whether some consecutive readings at rest reach across more than 30 minutes of the span.
+// Whether these rows and all between them are at rest, and take up over 30 minutes of the span.
+spec fn LevelLog.is_long_stand(self, first: Int, last: Int, span: Span) -> Bool {
+  0 <= first <= last < min(@times.size, @is_moving.size)
+    and min(@times[last], span.to) - max(@times[first], span.from) > 30m
+    and every row in first..=last { not @is_moving[row] }
+}
+
 pub spec fn LevelLog.stood_long(self, span: Span) -> Bool {
   any last in 0..@times.size {
-    any first in 0..=last {
-      min(@times[last], span.to) - max(@times[first], span.from) > 30m
-        and every row in first..=last { @is_moving.get(row) == false }
-    }
+    any first in 0..=last { @is_long_stand(first, last, span) }
   }
+}
+
+// Only the part of a stretch that's within the span counts, and it needn't have given any level.
+pub fn LevelLog.was_parked_during(self, span: Span) -> Bool {
+  claim if @is_in_order() { result == @stood_long(span) }
+
+  first_row = max(@times.partition_point(time => time <= span.from) - 1, 0)
+  var stretch_start = first_row
+  for row in first_row..@times.size {
+    invariant first_row <= stretch_start <= row
+    invariant every earlier in stretch_start..row { not @is_moving[earlier] }
+    invariant stretch_start == first_row or @is_moving[stretch_start - 1]
+    invariant if @is_in_order() {
+      every last in 0..row {
+        every first in 0..=last { not @is_long_stand(first, last, span) }
+      }
+    }
+
+    if @is_moving[row] {
+      stretch_start = row + 1
+    } else if min(@times[row], span.to) - max(@times[stretch_start], span.from) > max_brief_stop {
+      prove if @is_in_order() { @is_long_stand(stretch_start, row, span) }
+      return true
+    }
+
+    if @times[row] >= span.to { break }
+  }
+
+  false
 }
 
 // Returns a level for each window at a stop in which no tank's readings have a standard deviation

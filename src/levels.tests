@@ -120,6 +120,21 @@ test "a logger that reads every ten minutes gets longer windows" {
     == [minute(20), minute(70)]
 }
 
+test "parking takes over 30 minutes of the span, at one stretch" {
+  // The truck stands from minute 0 to 100, from 102 to 122, and from 124 to 300.
+  log = LevelLog {
+    times: [0, 100, 101, 102, 122, 123, 124, 300].map(n => minute(n)),
+    is_moving: [false, false, true, false, false, true, false, false],
+    heights: [],
+  }
+
+  expect not log.was_parked_during(Span { from: minute(70), to: minute(154) })
+  expect log.was_parked_during(Span { from: minute(70) - 1s, to: minute(154) })
+  expect log.was_parked_during(Span { from: minute(70), to: minute(154) + 1s })
+  expect not log.was_parked_during(Span { from: minute(270), to: minute(900) })
+  expect not empty_log().was_parked_during(Span { from: minute(0), to: minute(900) })
+}
+
 test "drives reach to the readings around them, and separate the stops" {
   var log = empty_log()
   log.add(true, 6, _ => 4000)

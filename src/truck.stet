@@ -65,7 +65,7 @@ pub fn reconcile(
   ledger = Ledger { bias: bias.find(levels, refuelings, engine), levels, refuelings, engine }
   trips = ledger.trips().map(balance => Trip {
     balance,
-    loss: if balance.verdict() is :loss { ledger.locate_loss(balance) } else { none },
+    loss: if balance.verdict() is :loss { ledger.locate_loss(balance, level_log) } else { none },
   })
 
   Findings {
