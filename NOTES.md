@@ -1,7 +1,9 @@
 # Notes
 
 ## Open questions about the spec
-None.
+A fill-up to the brim is measured at the next good level, under the same limits as any other. Should a covered sensor count as evidence of a fill-up, so that its receipt matches in these two cases? Today it doesn't.
+- **Over half of the purchase is stolen before the next good level.** With 200 liters, 410 bought and 250 stolen overnight, the report lists an unmatched purchase of 410 and a fill-up of 160 with no receipt. The 250 is only their difference, and the trip is "ok". If more goes than was bought, just the excess is a LOSS.
+- **A top-up is under about a quarter of what's burned before the next good level.** An honest top-up of 30 liters before a drive that burns 150 is listed as an unmatched purchase, beside a surplus of 30.
 
 ## Rules that must always hold
 1. No receipt is counted twice or dropped: each matches one fill-up, or is listed as unmatched.

@@ -198,6 +198,28 @@ test "however full the tank gets, just what went into cans is a loss" (
   }
 }
 
+test "a theft from a brimming tank is listed, as a loss or in an unmatched purchase" (
+  seed: u32,
+  extra: u8,
+) {
+  stolen = 40 + 2 * Int(extra)
+  var truck = parked_truck(seed)
+  truck.fuel += 320_000
+  truck.pay(320)
+  truck.park(60)
+  truck.fuel -= stolen * 1000
+  truck.park(10)
+
+  findings = findings_of(truck)
+  [trip] = findings.trips else panic("one stop makes one trip")
+  lost = if trip.loss is none { 0 } else { trip.balance.unexplained }
+  unaccounted = matching.volume_of(findings.unmatched) - trip.balance.intake.unreceipted
+  expect (lost + unaccounted - stolen * 1000).abs() <= 10_000
+  if stolen <= 160 {
+    expect trip.loss?.place == :at_a_fill_up_or_parked and unaccounted == 0
+  }
+}
+
 test "a drive that the engine log missed is no loss" {
   var truck = parked_truck(1)
   truck.is_engine_logged = false
