@@ -267,3 +267,33 @@ test "a theft from a brimming tank at night isn't put down to the fill-up alone"
 test "standing for 30 minutes of a loss's time isn't parking, but 31 is" with scenarios {
   expect_report("half-an-hour.txt", [robbed_until(32), robbed_until(33)])
 }
+
+// The sensor is covered for hours, and reads `height` in the morning.
+fn drained_to(height: Str) -> List<LogRows> {
+  [steady(0, "200"), steady(10, "600"), steady(300, "600"), steady(600, height)]
+}
+
+test "a full tank that's drained overnight is a loss of all that went" with scenarios {
+  (height, report) = each(("360", "drained.txt"), ("110", "drained-below-opening.txt"))
+  expect_report(report, [drained_to(height)], "R1,WA1,2027-01-04 01:09,410,Kutno\n")
+}
+
+test "a full tank takes just the receipts that fit it" with scenarios {
+  bought = """
+    R1,WA1,2027-01-04 01:06,250,Kutno
+    R2,WA1,2027-01-04 01:09,160,Kutno
+    R3,WA1,2027-01-04 03:20,75,Kutno
+    """
+  expect_report("drained-split-purchase.txt", [drained_to("360")], bought)
+}
+
+test "a full second tank joins the rise in the first" with scenarios {
+  logs = [
+    steady(0, "200,200"),
+    steady(10, "550,200"),
+    steady(20, "550,600"),
+    steady(600, "300,300"),
+  ]
+  receipt = "R1,WA1,2027-01-04 01:20,760,Kutno\n"
+  expect_report("drained-twins.txt", [logs], receipt, tank_names: "main,side")
+}

@@ -1,0 +1,30 @@
+Amounts are in liters, and times in UTC by the truck's clock.
+Opening + Bought + No receipt - Burned - Unexplained = Closing
+
+Trips of WA1
+Trip  From              To                Opening   Bought  No receipt  Burned  Unexplained  Closing  Uncertainty  Verdict
+   1  2027-01-04 00:02  2027-01-04 10:02  200.000  410.000       0.000   0.000      250.000  360.000        8.450  LOSS
+
+Fill-ups of WA1
+From              To                Measured  Receipt   Bought  Till's clock  Place
+2027-01-04 00:02  2027-01-04 10:02   400.000  R1       250.000         +0:00  Kutno
+                                              R2       160.000         +0:00  Kutno
+
+Unexplained losses
+Truck  Trip  Missing  Uncertainty  Mostly from       To                Where
+WA1       1  250.000        8.450  2027-01-04 00:02  2027-01-04 10:02  at a fill-up or parked
+
+Unmatched purchases
+Truck  Receipt  Till's time       Bought  Place  Why
+WA1    R3       2027-01-04 03:20  75.000  Kutno  no fill-up fits
+
+Fill-ups with no receipt: none
+
+Other trips to check: none
+
+Sensors that seem to read high or low: none
+
+Totals
+Truck  Unmatched  Opening   Bought  No receipt  Burned  Unexplained  Closing  Uncertainty  Verdict
+WA1       75.000  200.000  410.000       0.000   0.000      250.000  360.000        8.450  LOSS
+All       75.000  200.000  410.000       0.000   0.000      250.000  360.000
