@@ -198,25 +198,29 @@ test "however full the tank gets, just what went into cans is a loss" (
   }
 }
 
-test "a theft from a brimming tank is listed, as a loss or in an unmatched purchase" (
+test "a theft of any size from a brimming tank is a loss, unless the engine log has a gap" (
   seed: u32,
   extra: u8,
+  drives_off: Bool,
+  is_engine_logged: Bool,
 ) {
   stolen = 40 + 2 * Int(extra)
-  var truck = parked_truck(seed)
+  var truck = Simulator { ..parked_truck(seed), is_engine_logged }
   truck.fuel += 320_000
   truck.pay(320)
   truck.park(60)
   truck.fuel -= stolen * 1000
+  if drives_off { truck.drive(90) }
   truck.park(10)
 
   findings = findings_of(truck)
-  [trip] = findings.trips else panic("one stop makes one trip")
-  lost = if trip.loss is none { 0 } else { trip.balance.unexplained }
-  unaccounted = matching.volume_of(findings.unmatched) - trip.balance.intake.unreceipted
-  expect (lost + unaccounted - stolen * 1000).abs() <= 10_000
-  if stolen <= 160 {
-    expect trip.loss?.place == :at_a_fill_up_or_parked and unaccounted == 0
+  expect findings.refuelings.map(refueling => refueling.receipts) == [truck.receipts]
+  trip = findings.trips.last() else panic("there are levels on both sides of the theft")
+  if drives_off and not is_engine_logged {
+    expect trip.balance.verdict() == :engine_log_gap and losses(findings).is_empty()
+  } else {
+    expect losses(findings) == [trip] and trip.loss?.place == :at_a_fill_up_or_parked
+    expect (trip.balance.unexplained - stolen * 1000).abs() <= 10_000
   }
 }
 
