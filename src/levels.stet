@@ -1,4 +1,4 @@
-// Finds steady fuel levels in a truck's sloshing sensor readings.
+// Finds steady fuel levels and full tanks in a truck's sloshing sensor readings.
 import ./shape { Shape }
 import ./stats
 import ./units { Height, Span }
@@ -26,6 +26,15 @@ pub data LevelLog { times: List<Moment>, is_moving: List<Bool>, heights: List<Li
 // The fuel in all of a truck's tanks, in milliliters, give or take `uncertainty`. Levels from the
 // same stop have the same `stop`.
 pub data Level { time: Moment, stop: Int, volume: Int, uncertainty: Size }
+
+// What would have been a level, but for readings at or above the top of a tank's table. There may
+// be more fuel than `volume`, or the sensor may be faulty, so no balance can rest on it.
+pub data FullTank { time: Moment, volume: Int }
+
+// Both lists are in order of time.
+pub data Measurements { levels: List<Level>, full_tanks: List<FullTank> }
+
+type Measurement = level(Level) | full_tank(FullTank) | unusable
 
 // The rows from `start` up to `end`, which is left out.
 data Rows { start: Size, end: Size }
@@ -97,22 +106,27 @@ pub fn LevelLog.was_parked_during(self, span: Span) -> Bool {
   false
 }
 
-// Returns a level for each window at a stop in which no tank's readings have a standard deviation
-// above `max_slosh`. That leaves out the slosh after braking, and fuel that's going in or out.
-pub fn LevelLog.steady_levels(self, tanks: [Tank], max_slosh: Height) -> List<Level> {
+// Measures each window at a stop in which no tank's readings have a standard deviation above
+// `max_slosh`. That leaves out the slosh after braking, and fuel that's going in or out.
+pub fn LevelLog.measurements(self, tanks: [Tank], max_slosh: Height) -> Measurements {
   require tanks.size == @heights.size
 
-  var levels = List<Level>()
+  var levels = List<Level>(), full_tanks = List<FullTank>()
   for stop, rows in @runs(false) {
     if @times[rows.end - 1] - @times[rows.start] < min_stop { continue }
     var start = rows.start
     while @first_window(start, rows.end) is some(window) {
-      if @measure(window, stop, tanks, max_slosh) is some(level) { levels.push(level) }
+      match @measure(window, stop, tanks, max_slosh) {
+        :level(level) => levels.push(level)
+        :full_tank(full_tank) => full_tanks.push(full_tank)
+        :unusable => {}
+      }
+
       start = window.end
     }
   }
 
-  levels
+  Measurements { levels, full_tanks }
 }
 
 // The shortest window that begins at `start`, or none if it would reach past `limit`.
@@ -126,9 +140,15 @@ fn LevelLog.first_window(self, start: Size, limit: Size) -> Rows? {
   none
 }
 
-fn LevelLog.measure(self, window: Rows, stop: Int, tanks: [Tank], max_slosh: Height) -> Level? {
+fn LevelLog.measure(
+  self,
+  window: Rows,
+  stop: Int,
+  tanks: [Tank],
+  max_slosh: Height,
+) -> Measurement {
   // No level rests on a reading at or beyond an end of its tank's table.
-  claim if result is not none {
+  claim if result is :level(_) {
     every i in 0..tanks.size {
       every reading in @heights[i][window.start..window.end] {
         reading == 0 or tanks[i].shape.surrounds(reading)
@@ -136,22 +156,46 @@ fn LevelLog.measure(self, window: Rows, stop: Int, tanks: [Tank], max_slosh: Hei
     }
   }
 
-  var volume = 0, uncertainty = 0
+  // A full tank takes a reading at or above the top of a table, and has none at or below a bottom.
+  claim if result is :full_tank(_) {
+    any i in 0..tanks.size {
+      any reading in @heights[i][window.start..window.end] { tanks[i].shape.ends_by(reading) }
+    }
+  }
+
+  claim if result is :full_tank(_) {
+    every i in 0..tanks.size {
+      every reading in @heights[i][window.start..window.end] {
+        reading == 0 or tanks[i].shape.surrounds(reading) or tanks[i].shape.ends_by(reading)
+      }
+    }
+  }
+
+  var volume = 0, uncertainty = 0, is_full = false
   for i, tank in tanks {
     readings = @heights[i][window.start..window.end]
 
-    // A covered sensor flickers, so its mean can be inside the table however much fuel there is.
-    if readings.any(reading => reading != 0 and not tank.shape.can_measure(reading)) { return none }
+    // A sensor flickers at the end of its range, so its mean can be inside the table even then.
+    if readings.any(reading => reading != 0 and not tank.shape.can_measure(reading)) {
+      if readings.any(reading => reading != 0 and tank.shape.bottoms_out(reading)) {
+        return :unusable
+      }
+
+      is_full = true
+    }
+
     sums = stats.sums(readings)
-    if sums.count < min_readings { return none }
+    if sums.count < min_readings { return :unusable }
     height = sums.mean()
     slosh = sums.deviation()
-    if slosh > max_slosh { return none }
+    if slosh > max_slosh { return :unusable }
 
     // Waves aren't independent samples, so the deviation isn't divided by the root of the count.
     volume += tank.shape.volume_at(height)
     uncertainty += tank.shape.volume_error(height, tank.accuracy + slosh + rounding_margin)
   }
 
-  Level { time: @times[(window.start + window.end) / 2], stop, volume, uncertainty }
+  time = @times[(window.start + window.end) / 2]
+  if is_full { return :full_tank(FullTank { time, volume }) }
+  :level(Level { time, stop, volume, uncertainty })
 }

@@ -17,13 +17,13 @@ fn LevelLog.add(edit self, is_moving: Bool, count: Int, height: fn(Int) -> Int) 
 }
 
 fn LevelLog.volumes(self) -> List<Int> {
-  @steady_levels([box_tank()], max_slosh).map(level => level.volume)
+  @measurements([box_tank()], max_slosh).levels.map(level => level.volume)
 }
 
 test "a calm stop gives a level for each window" {
   var log = empty_log()
   log.add(false, 21, _ => 4000)
-  expect log.steady_levels([box_tank()], max_slosh) == [30s, 100s, 170s].map(offset => {
+  expect log.measurements([box_tank()], max_slosh).levels == [30s, 100s, 170s].map(offset => {
     Level { time: minute(0) + offset, stop: 0, volume: 400_000, uncertainty: 3200 }
   })
 }
@@ -48,7 +48,7 @@ test "the slosh that remains adds to the uncertainty, up to the limit" {
   for (wave, uncertainties) in [(32, [6200, 6200, 6200]), (33, [])] {
     var log = empty_log()
     log.add(false, 21, i => 4000 + [wave, -wave, wave, -wave, wave, -wave, 0][i % 7])
-    expect log.steady_levels([box_tank()], max_slosh).map(level => level.uncertainty)
+    expect log.measurements([box_tank()], max_slosh).levels.map(level => level.uncertainty)
       == uncertainties
   }
 }
@@ -65,6 +65,18 @@ test "a sensor that's under the surface gives no level" {
   var log = empty_log()
   log.add(false, 21, _ => 7000)
   expect log.volumes() == []
+}
+
+test "a full tank has to be steady, and its mean counts for no more than the table's top" {
+  var log = empty_log()
+  log.add(false, 7, _ => 8000)
+  log.add(false, 7, i => if i == 0 { 7000 } else { 6993 })
+  log.add(false, 7, i => if i % 2 == 0 { 7000 } else { 6900 })
+  log.add(false, 7, i => if i % 2 == 0 { 7000 } else { 7100 })
+  expect log.measurements([box_tank()], max_slosh).full_tanks == [
+    FullTank { time: minute(0) + 30s, volume: 700_000 },
+    FullTank { time: minute(0) + 100s, volume: 699_400 },
+  ]
 }
 
 // A reading near an end of the table, and how far inside that end it is.
@@ -97,15 +109,24 @@ test "a window gives a level unless a reading reaches an end of its own tank's t
     present.size >= 5 and present.all(inside_by => inside_by > 0)
   }))
 
-  expect log.steady_levels(tanks, max_slosh).map(level => level.time)
-    == good_windows.map(start => log.times[start + 3])
+  // The others show a full tank, if it's only readings at a top that spoil them.
+  full_windows = [0, 7, 14].filter(
+    start => not good_windows.has(start) and [0, 1].all(i => {
+      present = margins[i][start..start + 7].filter_map(margin => margin)
+      present.size >= 5 and (is_near_top[i] or present.all(inside_by => inside_by > 0))
+    })
+  )
+
+  found = log.measurements(tanks, max_slosh)
+  expect found.levels.map(level => level.time) == good_windows.map(start => log.times[start + 3])
+  expect found.full_tanks.map(full => full.time) == full_windows.map(start => log.times[start + 3])
 }
 
 test "twin tanks are added up, and both have to be steady" {
   var log = empty_log()
   log.add(false, 21, _ => 4000)
   log.heights.push(List.filled_by(21, i => if i == 20 { 1500 } else { 1000 }))
-  found = log.steady_levels([box_tank(), box_tank()], max_slosh)
+  found = log.measurements([box_tank(), box_tank()], max_slosh).levels
   expect found.map(level => (level.volume, level.uncertainty)) == [(500_000, 6400), (500_000, 6400)]
 }
 
@@ -116,7 +137,7 @@ test "a logger that reads every ten minutes gets longer windows" {
     heights: [List.filled(11, 4000)],
   }
 
-  expect log.steady_levels([box_tank()], max_slosh).map(level => level.time)
+  expect log.measurements([box_tank()], max_slosh).levels.map(level => level.time)
     == [minute(20), minute(70)]
 }
 
@@ -143,5 +164,5 @@ test "drives reach to the readings around them, and separate the stops" {
   log.add(false, 19, _ => 4000)
   expect log.drives()
     == [Span { from: minute(0), to: minute(1) }, Span { from: minute(4), to: minute(5) }]
-  expect log.steady_levels([box_tank()], max_slosh).map(level => level.stop) == [0, 0, 1, 1]
+  expect log.measurements([box_tank()], max_slosh).levels.map(level => level.stop) == [0, 0, 1, 1]
 }

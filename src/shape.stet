@@ -30,9 +30,14 @@ pub spec fn Shape.surrounds(self, height: Int) -> Bool {
   @points.any(point => point.height < height) and @points.any(point => point.height > height)
 }
 
+// Whether the table's last row is at or below this height.
+pub spec fn Shape.ends_by(self, height: Int) -> Bool { @points[@points.size - 1].height <= height }
+
 // Whether a reading says how much fuel there is. A sensor that's at either end of the table may
 // be unplugged or under the surface, so the ends don't count.
 pub fn Shape.can_measure(self, height: Int) -> Bool { @bottom().height < height < @top().height }
+
+pub fn Shape.bottoms_out(self, height: Int) -> Bool { height <= @bottom().height }
 
 // The volume in milliliters, rounded down. Past an end of the table, it's the volume at that end.
 pub fn Shape.volume_at(self, height: Int) -> Int {

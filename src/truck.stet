@@ -57,7 +57,7 @@ pub fn reconcile(
     result.trips[i].balance.opening == result.trips[i - 1].balance.closing
   }
 
-  levels = level_log.steady_levels(tanks, limits.max_slosh)
+  levels = level_log.measurements(tanks, limits.max_slosh).levels
   engine = Engine(engine_log, level_log.drives(), limits.engine_tolerance, limits.max_engine_gap)
   matches =
     matching.match_receipts(fill_ups.find(levels, engine), receipts, limits.max_clock_difference)
