@@ -50,8 +50,7 @@ pub fn find(levels: [Level], refuelings: [Refueling], engine: Engine) -> Bias? {
 fn excess_at_fill_up(refueling: Refueling) -> Excess? {
   if refueling.receipts.is_empty() { return none }
   fill_up = refueling.fill_up
-  burned = fill_up.added - fill_up.rise()
-  excess_of(fill_up.rise(), refueling.bought() - burned, fill_up.uncertainty)
+  excess_of(fill_up.rise(), refueling.bought() - fill_up.burned, fill_up.uncertainty)
 }
 
 fn excesses_between_fill_ups(

@@ -19,7 +19,7 @@ fn bias_after(rounds: [(Int, Int)]) -> Bias? {
   engine = engine_burning(burns)
   find(
     levels,
-    matching.match_receipts(fill_ups.find(levels, engine), receipts, 4h).refuelings,
+    matching.match_receipts(fill_ups.find(levels, [], engine), receipts, 4h).refuelings,
     engine,
   )
 }

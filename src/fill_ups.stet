@@ -1,6 +1,6 @@
 // Finds the times when fuel went into the tanks.
 import ./engine { Engine }
-import ./levels { Level }
+import ./levels { FullTank, Level, full_tanks_between }
 import ./units { Percent, share_of }
 
 // Rises this close together are one fill-up, as when the driver moves on to the second tank.
@@ -10,25 +10,53 @@ const max_pause = 15m
 // gain only counts if it's also more than this share of what was burned.
 const low_sensor_allowance: Percent = 25
 
-// `added` is the rise from one level to the other plus what was burned meanwhile, in milliliters.
-// The levels may be at different stops, if the driver left the pump before the fuel had settled.
-pub data FillUp { before: Level, after: Level, added: Int, uncertainty: Size }
+// A gain is a rise from `before` plus what was burned meanwhile, in milliliters. `gain_when_full`
+// is the largest gain to a full tank between the two levels, if there is one. The levels may be at
+// different stops, if the driver left the pump before the fuel had settled.
+pub data FillUp {
+  before: Level,
+  after: Level,
+  burned: Size = 0,
+  gain_when_full: Int? = none,
+  uncertainty: Size,
+}
 
-fn FillUp.between(before: Level, after: Level, engine: Engine) -> FillUp {
-  burn = engine.burned(before.time, after.time)
+fn FillUp.between(before: Level, after: Level, full_tanks: [FullTank], engine: Engine) -> FillUp {
+  FillUp { before, after: before, uncertainty: 0 }.extended_to(after, full_tanks, engine)
+}
+
+fn FillUp.extended_to(self, after: Level, full_tanks: [FullTank], engine: Engine) -> FillUp {
+  var gain_when_full = @gain_when_full, burned_so_far = @burned, counted_to = @after.time
+  for full_tank in full_tanks_between(full_tanks, @after, after) {
+    burned_so_far += engine.burned(counted_to, full_tank.time).volume
+    counted_to = full_tank.time
+    gain = full_tank.volume - @before.volume + burned_so_far
+    gain_when_full = max(gain, gain_when_full else gain)
+  }
+
+  burn = engine.burned(@before.time, after.time)
   FillUp {
-    before,
+    before: @before,
     after,
-    added: after.volume - before.volume + burn.volume,
-    uncertainty: before.uncertainty + after.uncertainty + burn.uncertainty,
+    burned: burn.volume,
+    gain_when_full,
+    uncertainty: @before.uncertainty + after.uncertainty + burn.uncertainty,
   }
 }
 
-// How much the level itself rose, which is negative if more was burned than added.
+pub fn FillUp.has_full_tank(self) -> Bool { @gain_when_full is not none }
+
+// How much the level itself rose, which is negative if more went out than in.
 pub fn FillUp.rise(self) -> Int { @after.volume - @before.volume }
 
+// The gain that the two levels show by themselves.
+fn FillUp.gain(self) -> Int { @rise() + @burned }
+
+// The fill-up's size, which receipts are matched against.
+pub fn FillUp.added(self) -> Int { max(@gain(), @gain_when_full else @gain()) }
+
 fn FillUp.is_certain(self) -> Bool {
-  @added > @uncertainty + share_of(@added - @rise(), low_sensor_allowance)
+  @added() > @uncertainty + share_of(@burned, low_sensor_allowance)
 }
 
 // A slow pump leaves levels that look steady, each a little above the last. This tells such a step
@@ -38,17 +66,17 @@ fn is_rising(before: Level, after: Level) -> Bool {
     and 4 * (after.volume - before.volume) > before.uncertainty + after.uncertainty
 }
 
-// Returns the fill-ups in order. They don't overlap.
-pub fn find(levels: [Level], engine: Engine) -> List<FillUp> {
+// Returns the fill-ups in order, taking each full tank at its word. They don't overlap.
+pub fn find(levels: [Level], full_tanks: [FullTank], engine: Engine) -> List<FillUp> {
   var fill_ups = List<FillUp>(), start = 0
   for i in 1..levels.size {
     keeps_rising = i + 1 < levels.size and is_rising(levels[i], levels[i + 1])
     if keeps_rising and is_rising(levels[i - 1], levels[i]) { continue }
-    fill_up = FillUp.between(levels[start], levels[i], engine)
+    fill_up = FillUp.between(levels[start], levels[i], full_tanks, engine)
     start = i
     if not fill_up.is_certain() { continue }
     if fill_ups.last() is some(last) and fill_up.before.time - last.after.time <= max_pause {
-      joined = FillUp.between(last.before, fill_up.after, engine)
+      joined = last.extended_to(fill_up.after, full_tanks, engine)
       if joined.is_certain() {
         fill_ups[fill_ups.size - 1] = joined
         continue

@@ -1,13 +1,14 @@
-import ./helpers { engine_burning, level }
+import ./helpers { engine_burning, full_tank, level, minute }
 
-fn added(levels: [Level], burns: [(Int, Int)] = []) -> List<Int> {
-  find(levels, engine_burning(burns)).map(fill_up => fill_up.added)
+fn added(levels: [Level], burns: [(Int, Int)] = [], full_tanks: [FullTank] = []) -> List<Int> {
+  find(levels, full_tanks, engine_burning(burns)).map(fill_up => fill_up.added())
 }
 
 test "a rise at a stop is a fill-up" {
   levels = [level(0, 0, 100), level(1, 0, 100), level(8, 0, 500), level(9, 0, 500)]
-  expect find(levels, engine_burning([]))
-    == [FillUp { before: levels[1], after: levels[2], added: 400_000, uncertainty: 6000 }]
+  expect find(levels, [], engine_burning([]))
+    == [FillUp { before: levels[1], after: levels[2], burned: 0, uncertainty: 6000 }]
+  expect added(levels) == [400_000]
 }
 
 test "a rise within the uncertainty isn't one, and nor is a fall" {
@@ -41,4 +42,52 @@ test "a fill-up is seen at the next stop if the driver left at once" {
 
 test "a sensor that reads low doesn't turn a drive into a fill-up" {
   expect added([level(0, 0, 400), level(200, 1, 240)], [(0, 0), (200, 200)]) == []
+}
+
+test "a full tank makes a fill-up if it's between two levels, and gains over their uncertainty" {
+  levels = [level(10, 0, 500), level(30, 0, 100)]
+  expect added(levels, full_tanks: [full_tank(20, 507)]) == [7000]
+  expect added(levels, full_tanks: [full_tank(20, 506)]) == []
+  expect added(levels, full_tanks: [full_tank(0, 600), full_tank(40, 600)]) == []
+}
+
+test "a full tank joins a rise within 15 minutes on either side" {
+  (pause, sizes) = each((15, "[500000]"), (16, "[100000, 200000, 200000]"))
+  levels = [
+    level(0, 0, 100),
+    level(30 - pause, 0, 200),
+    level(30, 0, 200),
+    level(40, 1, 400),
+    level(40 + pause, 1, 400),
+    level(70, 1, 600),
+  ]
+  expect "{added(levels, full_tanks: [full_tank(35, 390)])}" == sizes
+}
+
+data Step { minutes: u8, is_full: Bool, liters: u8, burned: u8 }
+
+test "a fill-up's size is its largest gain, to its last level or a full tank" (steps: List<Step>) {
+  var levels = List<Level>(), full_tanks = List<FullTank>(), burns = List<(Int, Int)>(), now = 0
+
+  // What the tank would have held at each step, had nothing been burned.
+  var unburned = List<(Moment, Int)>()
+  for step in steps {
+    now += 1 + Int(step.minutes) % 30
+    burns.push((now, Int(step.burned)))
+    unburned.push((minute(now), 1000 * (burns.sum(burn => burn.1) + step.liters)))
+    if step.is_full {
+      full_tanks.push(full_tank(now, step.liters))
+    } else {
+      levels.push(level(now, 0, step.liters))
+    }
+  }
+
+  for fill_up in find(levels, full_tanks, engine_burning(burns)) {
+    (from, to) = (fill_up.before.time, fill_up.after.time)
+    counted = unburned.filter(((time, _)) => {
+      time == from or time == to or (from < time < to and full_tanks.any(full => full.time == time))
+    })
+
+    expect counted.map(step => step.1 - counted[0].1).max() == fill_up.added()
+  }
 }

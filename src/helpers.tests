@@ -1,6 +1,6 @@
 // What the tests of several modules share.
 import ./engine { Engine, EngineLog }
-import ./levels { Level, Tank }
+import ./levels { FullTank, Level, Tank }
 import ./shape { Point, Shape }
 
 // Tests count time in minutes from midnight on Monday 2027-01-04.
@@ -16,6 +16,10 @@ pub fn box_tank() -> Tank {
 // A level that's uncertain by 3 liters.
 pub fn level(at_minute: Int, stop: Int, liters: Int) -> Level {
   Level { time: minute(at_minute), stop, volume: liters * 1000, uncertainty: 3000 }
+}
+
+pub fn full_tank(at_minute: Int, liters: Int) -> FullTank {
+  FullTank { time: minute(at_minute), volume: liters * 1000 }
 }
 
 // An exact engine, from rows of a minute and the liters burned by then since the last row.

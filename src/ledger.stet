@@ -27,7 +27,7 @@ fn intake_of(refuelings: [Refueling]) -> Intake {
   var bought = 0, unreceipted = 0, uncertainty = 0
   for refueling in refuelings {
     if refueling.receipts.is_empty() {
-      unreceipted += refueling.fill_up.added
+      unreceipted += refueling.fill_up.added()
       uncertainty += refueling.fill_up.uncertainty
     } else {
       bought += refueling.bought()

@@ -9,7 +9,7 @@ fn ledger_of(levels: [Level], burns: [(Int, Int)] = [], receipts: [(Int, Int)] =
     Receipt { id: "{at}", place: "", time: minute(at), volume: u32(liters * 1000) }
   })
 
-  refuelings = matching.match_receipts(fill_ups.find(levels, engine), bought, 4h).refuelings
+  refuelings = matching.match_receipts(fill_ups.find(levels, [], engine), bought, 4h).refuelings
   Ledger { levels, refuelings, engine, bias: none }
 }
 

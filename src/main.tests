@@ -297,3 +297,18 @@ test "a full second tank joins the rise in the first" with scenarios {
   receipt = "R1,WA1,2027-01-04 01:20,760,Kutno\n"
   expect_report("drained-twins.txt", [logs], receipt, tank_names: "main,side")
 }
+
+test "a full tank that no receipt matches counts for nothing" with scenarios {
+  logs = [steady(0, "200"), steady(10, "700"), steady(20, "200")]
+  expect_report("false-full.txt", [logs], "R1,WA1,2027-01-04 00:12,75,Kutno\n")
+}
+
+test "nor does it keep a smaller fill-up from its receipt" with scenarios {
+  logs = [steady(0, "200"), steady(10, "700"), steady(20, "300")]
+  expect_report("false-full-at-fill-up.txt", [logs], "R1,WA1,2027-01-04 00:17,100,Kutno\n")
+}
+
+test "slosh that touches the top isn't a full tank" with scenarios {
+  logs = [steady(0, "540"), standing(10, "600 560 600 540 600"), steady(20, "540")]
+  expect_report("slosh-at-the-top.txt", [logs], "R1,WA1,2027-01-04 00:12,50,Kutno\n")
+}

@@ -32,8 +32,8 @@ table Fit | slack: Percent {
 fn Fit.accepts(self, fill_up: FillUp, bought: Int) -> Bool {
   allowed = fill_up.uncertainty
     + share_of(bought, pump_tolerance)
-    + share_of(max(bought, fill_up.added), @slack)
-  (bought - fill_up.added).abs() <= allowed
+    + share_of(max(bought, fill_up.added()), @slack)
+  (bought - fill_up.added()).abs() <= allowed
 }
 
 pub spec fn times_used(receipt: Receipt, refuelings: [Refueling], unmatched: [Receipt]) -> Int {
@@ -147,7 +147,7 @@ fn align(fill_ups: [FillUp], receipts: [Receipt], fit: Fit, reach: Duration) -> 
       for end in start + 1..=limit {
         bought += receipts[end - 1].volume
         if not fit.accepts(fill_up, bought) {
-          if bought > fill_up.added { break }
+          if bought > fill_up.added() { break }
           continue
         }
 
@@ -184,7 +184,7 @@ fn align(fill_ups: [FillUp], receipts: [Receipt], fit: Fit, reach: Duration) -> 
 
 // How unlikely a match is. A hundredth of a percent in volume counts as much as a minute in time.
 fn cost(fill_up: FillUp, bought: Int, first: Receipt, last: Receipt) -> Int {
-  mismatch = (bought - fill_up.added).abs() * basis_points_in_whole / max(bought, fill_up.added)
+  mismatch = (bought - fill_up.added()).abs() * basis_points_in_whole / max(bought, fill_up.added())
   seconds = max(
     first.clock_difference(fill_up).seconds().abs(),
     last.clock_difference(fill_up).seconds().abs(),

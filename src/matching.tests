@@ -5,7 +5,6 @@ fn fill_up_at(start: Int, liters: Int) -> FillUp {
   FillUp {
     before: level(start, 0, 50),
     after: level(start + 10, 0, 50 + liters),
-    added: liters * 1000,
     uncertainty: 6000,
   }
 }
@@ -93,8 +92,8 @@ fn any_fill_ups(events: Events) -> List<(Int, Int)> {
 
 fn is_plausible(fill_up: FillUp, receipts: [Receipt]) -> Bool {
   bought = receipts.sum(receipt => Int(receipt.volume))
-  allowed = max(bought, fill_up.added) / 2 + 6000 + bought / 200
-  (bought - fill_up.added).abs() <= allowed
+  allowed = max(bought, fill_up.added()) / 2 + 6000 + bought / 200
+  (bought - fill_up.added()).abs() <= allowed
     and receipts.all(receipt => fill_up.before.time - 4h <= receipt.time <= fill_up.after.time + 4h)
 }
 

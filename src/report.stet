@@ -92,7 +92,7 @@ fn refuelings(truck: Truck) -> Text {
 }
 
 fn fill_up_cells(fill_up: FillUp) -> List<Text> {
-  [date_and_time(fill_up.before.time), date_and_time(fill_up.after.time), liters(fill_up.added)]
+  [date_and_time(fill_up.before.time), date_and_time(fill_up.after.time), liters(fill_up.added())]
 }
 
 // A row for each receipt. Only the first shows the fill-up.

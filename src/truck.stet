@@ -2,7 +2,7 @@
 import ./balance { Balance }
 import ./bias { Bias }
 import ./engine { Engine, EngineLog }
-import ./fill_ups
+import ./evidence
 import ./ledger { Ledger, Whereabouts }
 import ./levels { LevelLog, Tank }
 import ./matching { Receipt, Refueling, times_used }
@@ -57,10 +57,15 @@ pub fn reconcile(
     result.trips[i].balance.opening == result.trips[i - 1].balance.closing
   }
 
-  levels = level_log.measurements(tanks, limits.max_slosh).levels
+  // A fill-up with no receipt rests on its two levels alone.
+  claim every refueling in result.refuelings {
+    if refueling.receipts.is_empty() { refueling.fill_up.gain_when_full is none }
+  }
+
+  measured = level_log.measurements(tanks, limits.max_slosh)
+  levels = measured.levels
   engine = Engine(engine_log, level_log.drives(), limits.engine_tolerance, limits.max_engine_gap)
-  matches =
-    matching.match_receipts(fill_ups.find(levels, engine), receipts, limits.max_clock_difference)
+  matches = evidence.match_fill_ups(measured, engine, receipts, limits.max_clock_difference)
   refuelings = matches.refuelings.filter(refueling => is_confirmed(refueling))
   ledger = Ledger { bias: bias.find(levels, refuelings, engine), levels, refuelings, engine }
   trips = ledger.trips().map(balance => Trip {

@@ -224,6 +224,42 @@ test "a theft of any size from a brimming tank is a loss, unless the engine log 
   }
 }
 
+// Five readings of a parked truck, and perhaps a receipt. The volumes are in fifties of liters, and
+// with none in the tank, its sensor reads full.
+data Group { wait: Wait, in_tank: Fifties?, bought: Fifties? }
+type Fifties = Int where 1 <= it <= 13
+
+test "the full tanks that no receipt matches might as well not be logged" (groups: [Group; 12]) {
+  var truck = Simulator(0), now = minute(0)
+  for i, group in groups {
+    now += group.wait.length
+    for _ in 0..5 {
+      now += 1m
+      truck.level_log.times.push(now)
+      truck.level_log.is_moving.push(false)
+      truck.level_log.heights[0].push(u16(500 * (group.in_tank else 14)))
+    }
+
+    if group.bought is some(fifties) {
+      truck.receipts.push(Receipt {
+        id: "{i}",
+        place: "",
+        time: now,
+        volume: u32(50_000 * fifties),
+      })
+    }
+  }
+
+  findings = findings_of(truck)
+  paid = findings.refuelings.filter(each => each.fill_up.has_full_tank() and each.bought() > 0)
+  for row, time in truck.level_log.times {
+    is_matched = paid.any(each => each.fill_up.before.time < time < each.fill_up.after.time)
+    if groups[row / 5].in_tank is none and not is_matched { truck.level_log.heights[0][row] = 0 }
+  }
+
+  expect findings_of(truck) == findings
+}
+
 test "a drive that the engine log missed is no loss" {
   var truck = parked_truck(1)
   truck.is_engine_logged = false

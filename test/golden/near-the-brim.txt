@@ -16,7 +16,7 @@ Trip  From              To                Opening   Bought  No receipt  Burned  
 
 Fill-ups of WA2
 From              To                Measured  Receipt   Bought  Till's clock  Place
-2027-01-04 00:02  2027-01-04 00:31   399.000  R2       399.000         +0:38  Kutno
+2027-01-04 00:02  2027-01-04 00:31   399.200  R2       399.000         +0:38  Kutno
 
 Unexplained losses: none
 

@@ -7,7 +7,7 @@ Trip  From              To                Opening   Bought  No receipt  Burned  
 
 Fill-ups of WA1
 From              To                Measured  Receipt   Bought  Till's clock  Place
-2027-01-04 00:02  2027-01-04 10:02   350.000  R1       410.000         +0:00  Kutno
+2027-01-04 00:02  2027-01-04 10:02   400.000  R1       410.000         +0:00  Kutno
 
 Unexplained losses
 Truck  Trip  Missing  Uncertainty  Mostly from       To                Where
