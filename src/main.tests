@@ -312,3 +312,8 @@ test "slosh that touches the top isn't a full tank" with scenarios {
   logs = [steady(0, "540"), standing(10, "600 560 600 540 600"), steady(20, "540")]
   expect_report("slosh-at-the-top.txt", [logs], "R1,WA1,2027-01-04 00:12,50,Kutno\n")
 }
+
+test "a top-up to the brim before a long drive matches its receipt" with scenarios {
+  logs = [steady(0, "575"), steady(10, "600"), driving(15, 310), steady(311, "455")]
+  expect_report("top-up.txt", [logs], "R1,WA1,2027-01-04 01:09,30,Kutno\n")
+}
