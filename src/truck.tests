@@ -224,6 +224,25 @@ test "a theft of any size from a brimming tank is a loss, unless the engine log 
   }
 }
 
+test "an honest top-up to the brim matches its receipt, however long the next drive" (
+  seed: u32,
+  extra: u8,
+  drive: u8,
+) {
+  liters = 30 + Int(extra) % 100
+  var truck = Simulator { ..Simulator(seed), fuel: (705 - liters) * 1000 }
+  truck.park(5)
+  truck.pump(liters)
+  truck.pay(liters)
+  truck.park(5)
+  truck.drive(20 + 2 * Int(drive))
+  truck.park(10)
+
+  findings = findings_of(truck)
+  expect findings.refuelings.map(refueling => refueling.receipts) == [truck.receipts]
+  expect findings.trips.all(trip => trip.balance.verdict() == :within_uncertainty)
+}
+
 // Five readings of a parked truck, and perhaps a receipt. The volumes are in fifties of liters, and
 // with none in the tank, its sensor reads full.
 data Group { wait: Wait, in_tank: Fifties?, bought: Fifties? }
