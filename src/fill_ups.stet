@@ -7,7 +7,7 @@ import ./units { Percent, share_of }
 const max_pause = 15m
 
 // A sensor that reads low makes a long drive look as if fuel had been added. So across a drive, a
-// gain only counts if it's also more than this share of what was burned.
+// gain with no full tank only counts if it's also more than this share of what was burned.
 const low_sensor_allowance: Percent = 25
 
 // A gain is a rise from `before` plus what was burned meanwhile, in milliliters. `gain_when_full`
@@ -56,7 +56,8 @@ fn FillUp.gain(self) -> Int { @rise() + @burned }
 pub fn FillUp.added(self) -> Int { max(@gain(), @gain_when_full else @gain()) }
 
 fn FillUp.is_certain(self) -> Bool {
-  @added() > @uncertainty + share_of(@burned, low_sensor_allowance)
+  allowance = if @has_full_tank() { 0 } else { share_of(@burned, low_sensor_allowance) }
+  @added() > @uncertainty + allowance
 }
 
 // A slow pump leaves levels that look steady, each a little above the last. This tells such a step

@@ -51,6 +51,11 @@ test "a full tank makes a fill-up if it's between two levels, and gains over the
   expect added(levels, full_tanks: [full_tank(0, 600), full_tank(40, 600)]) == []
 }
 
+test "with a full tank, a gain needn't exceed a quarter of the burn" {
+  (levels, burns) = ([level(0, 0, 593), level(200, 1, 400)], [(0, 0), (200, 200)])
+  expect added(levels, burns, [full_tank(10, 600)]) == [7000]
+}
+
 test "a full tank joins a rise within 15 minutes on either side" {
   (pause, sizes) = each((15, "[500000]"), (16, "[100000, 200000, 200000]"))
   levels = [
