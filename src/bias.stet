@@ -47,8 +47,10 @@ pub fn find(levels: [Level], refuelings: [Refueling], engine: Engine) -> Bias? {
   Bias { excess, by_receipts, by_engine, fill_up_count: at_fill_ups.size }
 }
 
+// Receipts that only a full tank accounts for say nothing of the sensor, since the fuel was gone
+// before the next level.
 fn excess_at_fill_up(refueling: Refueling) -> Excess? {
-  if refueling.receipts.is_empty() { return none }
+  if refueling.receipts.is_empty() or not refueling.fits_its_levels() { return none }
   fill_up = refueling.fill_up
   excess_of(fill_up.rise(), refueling.bought() - fill_up.burned, fill_up.uncertainty)
 }

@@ -1,15 +1,18 @@
 import ./fill_ups
-import ./helpers { engine_burning, level, minute }
+import ./helpers { engine_burning, full_tank, level, minute }
+import ./levels { FullTank }
 import ./matching { Receipt }
 
 // In each round, the engine logs 200 liters and then a receipt says that 200 were bought. A round
-// is given as the fall and the rise that the sensor showed.
-fn bias_after(rounds: [(Int, Int)]) -> Bias? {
+// is given as the fall and the rise that the sensor showed. With `full_at`, each fill-up also has a
+// full tank of that many liters.
+fn bias_after(rounds: [(Int, Int)], full_at: Int? = none) -> Bias? {
   var levels: List<Level> = [level(0, 0, 1000)], liters = 1000
-  var burns = List<(Int, Int)>(), receipts = List<Receipt>()
+  var burns = List<(Int, Int)>(), receipts = List<Receipt>(), full_tanks = List<FullTank>()
   for i, (fall, rise) in rounds {
     arrival = 1000 * (i + 1)
     levels.push(level(arrival, i + 1, liters - fall))
+    if full_at is some(full) { full_tanks.push(full_tank(arrival + 5, full)) }
     liters += rise - fall
     levels.push(level(arrival + 10, i + 1, liters))
     burns.extend([(arrival - 990, 0), (arrival, 200), (arrival + 9, 0)])
@@ -19,7 +22,7 @@ fn bias_after(rounds: [(Int, Int)]) -> Bias? {
   engine = engine_burning(burns)
   find(
     levels,
-    matching.match_receipts(fill_ups.find(levels, [], engine), receipts, 4h).refuelings,
+    matching.match_receipts(fill_ups.find(levels, full_tanks, engine), receipts, 4h).refuelings,
     engine,
   )
 }
@@ -54,6 +57,11 @@ test "a low sensor only excuses as much as the engine confirms" {
 
 test "one theft doesn't hide a low sensor" {
   expect bias_after([(190, 190), (270, 190), (190, 190), (190, 190)])?.excess == -500
+}
+
+test "a full tank's volume has no say in it" {
+  rounds = [(210, 210), (212, 212), (208, 208)]
+  expect bias_after(rounds, full_at: 1060) == bias_after(rounds)
 }
 
 test "the error is the difference from the true change" {

@@ -36,6 +36,11 @@ fn Fit.accepts(self, fill_up: FillUp, bought: Int) -> Bool {
   (bought - fill_up.added()).abs() <= allowed
 }
 
+// Whether the receipts are within the limits of the gain that the two levels show by themselves.
+pub fn Refueling.fits_its_levels(self) -> Bool {
+  Fit.far.accepts(FillUp { ..@fill_up, gain_when_full: none }, @bought())
+}
+
 pub spec fn times_used(receipt: Receipt, refuelings: [Refueling], unmatched: [Receipt]) -> Int {
   refuelings.sum(refueling => refueling.receipts.count(each => each == receipt))
     + unmatched.count(each => each == receipt)

@@ -160,6 +160,27 @@ test "a sensor that's 3% to 12% off is found, and nobody is blamed" (
   expect losses(findings).is_empty() and findings.unmatched.is_empty()
 }
 
+test "large thefts from full tanks don't hide a sensor that reads high" (seed: u32, extra: u8) {
+  var truck = Simulator { ..Simulator(seed), sensor_excess: 600 }
+  truck.park(5)
+  for day in 0..5 {
+    truck.drive(truck.fuel / 1000 - 100)
+    truck.park(20)
+    is_robbed = day >= 3
+    liters = (if is_robbed { 680 } else { 600 }) - truck.fuel / 1000
+    truck.fuel += liters * 1000
+    truck.pay(liters)
+    truck.park(300)
+    if is_robbed { truck.fuel -= (350 + Int(extra) % 100) * 1000 }
+    truck.park(20)
+  }
+
+  findings = findings_of(truck)
+  expect findings.bias is some(found) and (found.excess - 600).abs() <= 100
+  expect findings.bias?.fill_up_count == 3
+  expect losses(findings).size == 2 and findings.unmatched.is_empty()
+}
+
 test "fuel that goes into cans at every fill-up is a loss each time" (seed: u32) {
   var truck = parked_truck(seed)
   for _ in 0..5 {
