@@ -21,7 +21,12 @@ pub data FillUp {
   uncertainty: Size,
 }
 
-fn FillUp.between(before: Level, after: Level, full_tanks: [FullTank], engine: Engine) -> FillUp {
+pub fn FillUp.between(
+  before: Level,
+  after: Level,
+  full_tanks: [FullTank],
+  engine: Engine,
+) -> FillUp {
   FillUp { before, after: before, uncertainty: 0 }.extended_to(after, full_tanks, engine)
 }
 
@@ -50,7 +55,7 @@ pub fn FillUp.has_full_tank(self) -> Bool { @gain_when_full is not none }
 pub fn FillUp.rise(self) -> Int { @after.volume - @before.volume }
 
 // The gain that the two levels show by themselves.
-fn FillUp.gain(self) -> Int { @rise() + @burned }
+pub fn FillUp.gain(self) -> Int { @rise() + @burned }
 
 // The fill-up's size, which receipts are matched against.
 pub fn FillUp.added(self) -> Int { max(@gain(), @gain_when_full else @gain()) }

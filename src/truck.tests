@@ -245,6 +245,32 @@ test "a theft of any size from a brimming tank is a loss, unless the engine log 
   }
 }
 
+test "filling up again at once doesn't hide a theft from a full tank" (
+  seed: u32,
+  extra: u8,
+  drives_to_pump: Bool,
+) {
+  stolen = 40 + 2 * Int(extra)
+  var truck = parked_truck(seed)
+  truck.fuel += 320_000
+  truck.pay(320)
+  truck.park(600)
+  truck.fuel -= stolen * 1000
+  truck.park(5)
+  if drives_to_pump { truck.drive(30) }
+  liters = 720 - truck.fuel / 1000
+  truck.fuel += liters * 1000
+  truck.pay(liters)
+  truck.park(5)
+  truck.drive(60)
+  truck.park(10)
+
+  findings = findings_of(truck)
+  expect findings.unmatched.is_empty()
+  [trip] = losses(findings) else panic("there should be one loss")
+  expect (trip.balance.unexplained - stolen * 1000).abs() <= trip.balance.uncertainty < 15_000
+}
+
 test "an honest top-up to the brim matches its receipt, however long the next drive" (
   seed: u32,
   extra: u8,
