@@ -47,17 +47,26 @@ fn EngineLog.pending_at(self, moment: Moment) -> Size {
 }
 
 // Adds up the rows that are after `from`, and not after `to`.
+pub fn Engine.volume_burned(self, from: Moment, to: Moment) -> Size {
+  require from <= to
+
+  stats.total(@log.used[@log.first_row_after(from)..@log.first_row_after(to)])
+}
+
+// How far off the volume that was burned between these moments may be.
+pub fn Engine.uncertainty_of(self, volume: Size, from: Moment, to: Moment) -> Size {
+  // What's pending at the start makes the sum too large, and what's pending at the end too small.
+  share_of(volume, @tolerance) + max(@log.pending_at(from), @log.pending_at(to))
+}
+
 pub fn Engine.burned(self, from: Moment, to: Moment) -> Burn {
   require from <= to
 
-  volume = stats.total(@log.used[@log.first_row_after(from)..@log.first_row_after(to)])
-
-  // What's pending at the start makes the sum too large, and what's pending at the end too small.
-  timing_error = max(@log.pending_at(from), @log.pending_at(to))
+  volume = @volume_burned(from, to)
   next_unmetered = @unmetered_drives.get(@unmetered_drives.partition_point(d => d.to <= from))
   Burn {
     volume,
-    uncertainty: share_of(volume, @tolerance) + timing_error,
+    uncertainty: @uncertainty_of(volume, from, to),
     is_complete: not (next_unmetered is some(drive) and drive.from < to),
   }
 }

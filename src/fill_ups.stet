@@ -30,22 +30,24 @@ pub fn FillUp.between(
   FillUp { before, after: before, uncertainty: 0 }.extended_to(after, full_tanks, engine)
 }
 
+// This reads only the new part of the logs, since a faulty sensor can join fill-ups for months.
 fn FillUp.extended_to(self, after: Level, full_tanks: [FullTank], engine: Engine) -> FillUp {
-  var gain_when_full = @gain_when_full, burned_so_far = @burned, counted_to = @after.time
+  var gain_when_full = @gain_when_full, burned = @burned, counted_to = @after.time
   for full_tank in full_tanks_between(full_tanks, @after, after) {
-    burned_so_far += engine.burned(counted_to, full_tank.time).volume
+    burned += engine.volume_burned(counted_to, full_tank.time)
     counted_to = full_tank.time
-    gain = full_tank.volume - @before.volume + burned_so_far
+    gain = full_tank.volume - @before.volume + burned
     gain_when_full = max(gain, gain_when_full else gain)
   }
 
-  burn = engine.burned(@before.time, after.time)
+  burned += engine.volume_burned(counted_to, after.time)
+  burn_uncertainty = engine.uncertainty_of(burned, @before.time, after.time)
   FillUp {
     before: @before,
     after,
-    burned: burn.volume,
+    burned,
     gain_when_full,
-    uncertainty: @before.uncertainty + after.uncertainty + burn.uncertainty,
+    uncertainty: @before.uncertainty + after.uncertainty + burn_uncertainty,
   }
 }
 
