@@ -1,7 +1,7 @@
 // Decides which full tanks to believe. A faulty sensor can read full too, so it takes a receipt.
 import ./engine { Engine }
 import ./fill_ups { FillUp }
-import ./levels { FullTank, Level, Measurements, full_tanks_between }
+import ./levels { FullTank, Level, Measurements }
 import ./matching { Matching, Receipt, Refueling, times_used }
 
 // Finds the fill-ups, and matches the receipts to them. A till's clock may be off by `reach`.
@@ -18,24 +18,43 @@ pub fn match_fill_ups(
 
   claim every refueling in result.refuelings { not is_unpaid_full_tank(refueling) }
 
-  var full_tanks = measured.full_tanks
+  var candidates = measured.full_tanks
   loop {
-    found = fill_ups.find(measured.levels, full_tanks, engine)
-    joined = matching.match_receipts(found, receipts, reach)
-    parts = joined.refuelings.flat_map(refueling => {
-      parts_of(refueling, joined.unmatched, measured.levels, full_tanks, engine, reach)
-    })
+    with_all = match_with(candidates, measured.levels, engine, receipts, reach)
+    if not with_all.refuelings.any(refueling => is_unpaid_full_tank(refueling)) { return with_all }
 
-    matches = matching.match_receipts(parts, receipts, reach)
+    // An unpaid full tank may have hidden smaller fill-ups, so everything is matched afresh.
+    matches =
+      match_with(without_unpaid(candidates, with_all), measured.levels, engine, receipts, reach)
     if not matches.refuelings.any(refueling => is_unpaid_full_tank(refueling)) { return matches }
 
-    // Such a full tank may have hidden smaller fill-ups, which can take receipts from any other. So
-    // everything is matched afresh, with fewer full tanks each time.
-    paid = matches.refuelings.filter(refueling => not refueling.receipts.is_empty())
-    full_tanks = paid.flat_map(refueling => {
-      copy full_tanks_between(full_tanks, refueling.fill_up.before, refueling.fill_up.after)
-    })
+    // Those took receipts back from other full tanks, which now go for good. The ones that they had
+    // left unpaid get another try.
+    candidates = without_unpaid(candidates, matches)
   }
+}
+
+fn match_with(
+  full_tanks: [FullTank],
+  levels: [Level],
+  engine: Engine,
+  receipts: [Receipt],
+  reach: Duration,
+) -> Matching {
+  joined = matching.match_receipts(fill_ups.find(levels, full_tanks, engine), receipts, reach)
+  parts = joined.refuelings.flat_map(refueling => {
+    parts_of(refueling, joined.unmatched, levels, full_tanks, engine, reach)
+  })
+
+  matching.match_receipts(parts, receipts, reach)
+}
+
+fn without_unpaid(full_tanks: [FullTank], matches: Matching) -> List<FullTank> {
+  unpaid = matches.refuelings.filter(refueling => is_unpaid_full_tank(refueling))
+  full_tanks.filter(full_tank => {
+    next = unpaid.get(unpaid.partition_point(each => each.fill_up.after.time < full_tank.time))
+    not (next is some(refueling) and refueling.fill_up.before.time < full_tank.time)
+  })
 }
 
 fn is_unpaid_full_tank(refueling: Refueling) -> Bool {
@@ -62,7 +81,7 @@ fn parts_of(
   var parts = List<FillUp>(), start = first, hides_loss = false
   for i in first + 1..last {
     step = FillUp.between(levels[i - 1], levels[i], full_tanks, engine)
-    is_drained = step.added() - step.gain() > step.uncertainty
+    is_drained = step.is_certain() and step.added() - step.gain() > step.uncertainty
     if not is_drained { continue }
     if -step.gain() > shortfall + step.uncertainty { hides_loss = true }
     parts.append(fill_ups.find(levels[start..=i], full_tanks, engine))

@@ -1,20 +1,26 @@
 import ./helpers { engine_burning, full_tank, level, minute }
 
-// A tank has 200 liters, reads full at 600, has `lowest` by `at_minute`, and then rises to 590. The
-// receipts are given as (minute, liters). Returns each fill-up's size and what was bought for it.
-fn refilled(at_minute: Int, lowest: Int, receipts: [(Int, Int)]) -> List<(Int, Int)> {
-  measured = Measurements {
-    levels: [level(0, 0, 200), level(at_minute, 0, lowest), level(at_minute + 10, 0, 590)],
-    full_tanks: [full_tank(10, 600)],
-  }
-
+// The receipts are given as (minute, liters). Returns each fill-up's size and what was bought.
+fn outcome(levels: [Level], full_tanks: [FullTank], receipts: [(Int, Int)]) -> List<(Int, Int)> {
   bought = receipts.map(((at, liters)) => {
     Receipt { id: "{at}", place: "", time: minute(at), volume: u32(liters * 1000) }
   })
 
-  match_fill_ups(measured, engine_burning([]), bought, 4h).refuelings.map(refueling => {
-    (refueling.fill_up.added() / 1000, refueling.bought() / 1000)
-  })
+  matches = match_fill_ups(Measurements { levels, full_tanks }, engine_burning([]), bought, 4h)
+  matches.refuelings.map(each => (each.fill_up.added() / 1000, each.bought() / 1000))
+}
+
+test "a full tank that holds a receipt at first, and then loses it, changes nothing" {
+  // The second full tank fits the receipt better than the first, but worse than the plain rise.
+  levels = [level(0, 0, 50), level(20, 0, 320), level(60, 0, 320), level(80, 0, 320)]
+  expect outcome(levels, [full_tank(10, 600)], [(10, 270)]) == [(550, 270)]
+  expect outcome(levels, [full_tank(10, 600), full_tank(70, 600)], [(10, 270)]) == [(550, 270)]
+}
+
+// A tank has 200 liters, reads full at 600, has `lowest` by `at_minute`, and then rises to 590.
+fn refilled(at_minute: Int, lowest: Int, receipts: [(Int, Int)]) -> List<(Int, Int)> {
+  levels = [level(0, 0, 200), level(at_minute, 0, lowest), level(at_minute + 10, 0, 590)]
+  outcome(levels, [full_tank(10, 600)], receipts)
 }
 
 test "a drained tank and its refill are two fill-ups if each has a receipt" {

@@ -1,6 +1,6 @@
 // Finds the times when fuel went into the tanks.
 import ./engine { Engine }
-import ./levels { FullTank, Level, full_tanks_between }
+import ./levels { FullTank, Level }
 import ./units { Percent, share_of }
 
 // Rises this close together are one fill-up, as when the driver moves on to the second tank.
@@ -51,6 +51,13 @@ fn FillUp.extended_to(self, after: Level, full_tanks: [FullTank], engine: Engine
   }
 }
 
+// The full tanks have to be in order of time.
+fn full_tanks_between(full_tanks: [FullTank], from: Level, to: Level) -> [FullTank] {
+  start = full_tanks.partition_point(full_tank => full_tank.time < from.time)
+  end = full_tanks.partition_point(full_tank => full_tank.time < to.time)
+  full_tanks[start..end]
+}
+
 pub fn FillUp.has_full_tank(self) -> Bool { @gain_when_full is not none }
 
 // How much the level itself rose, which is negative if more went out than in.
@@ -62,7 +69,7 @@ pub fn FillUp.gain(self) -> Int { @rise() + @burned }
 // The fill-up's size, which receipts are matched against.
 pub fn FillUp.added(self) -> Int { max(@gain(), @gain_when_full else @gain()) }
 
-fn FillUp.is_certain(self) -> Bool {
+pub fn FillUp.is_certain(self) -> Bool {
   allowance = if @has_full_tank() { 0 } else { share_of(@burned, low_sensor_allowance) }
   @added() > @uncertainty + allowance
 }

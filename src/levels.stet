@@ -31,13 +31,6 @@ pub data Level { time: Moment, stop: Int, volume: Int, uncertainty: Size }
 // be more fuel than `volume`, or the sensor may be faulty, so no balance can rest on it.
 pub data FullTank { time: Moment, volume: Int }
 
-// The full tanks have to be in order of time.
-pub fn full_tanks_between(full_tanks: [FullTank], from: Level, to: Level) -> [FullTank] {
-  start = full_tanks.partition_point(full_tank => full_tank.time < from.time)
-  end = full_tanks.partition_point(full_tank => full_tank.time < to.time)
-  full_tanks[start..end]
-}
-
 // Both lists are in order of time.
 pub data Measurements { levels: List<Level>, full_tanks: List<FullTank> }
 

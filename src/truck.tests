@@ -318,12 +318,22 @@ test "the full tanks that no receipt matches might as well not be logged" (group
 
   findings = findings_of(truck)
   paid = findings.refuelings.filter(each => each.fill_up.has_full_tank() and each.bought() > 0)
-  for row, time in truck.level_log.times {
-    is_matched = paid.any(each => each.fill_up.before.time < time < each.fill_up.after.time)
-    if groups[row / 5].in_tank is none and not is_matched { truck.level_log.heights[0][row] = 0 }
-  }
+  fulls = List.filled_by(groups.size, i => i).filter(i => groups[i].in_tank is none)
+  within_paid = fulls.filter(i => paid.any(each => {
+    each.fill_up.before.time < truck.level_log.times[5 * i] < each.fill_up.after.time
+  }))
 
-  expect findings_of(truck) == findings
+  // The findings don't say which of a paid fill-up's full tanks were believed, so this looks for
+  // them. Nearly always it's all, which is the first choice.
+  expect List.filled_by(1 << within_paid.size, n => n).any(choice => {
+    var bare = copy truck
+    for i in fulls {
+      if within_paid.find(i) is some(bit) and ((choice >> bit) & 1) == 0 { continue }
+      for row in 5 * i..5 * i + 5 { bare.level_log.heights[0][row] = 0 }
+    }
+
+    findings_of(bare) == findings
+  })
 }
 
 test "a drive that the engine log missed is no loss" {
