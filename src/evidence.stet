@@ -75,21 +75,11 @@ fn parts_of(
   whole = refueling.fill_up
   if not whole.has_full_tank() or refueling.receipts.is_empty() { return [whole] }
 
-  shortfall = max(refueling.bought() - whole.gain(), 0)
-  first = levels.partition_point(level => level.time < whole.before.time)
-  last = levels.partition_point(level => level.time < whole.after.time)
-  var parts = List<FillUp>(), start = first, hides_loss = false
-  for i in first + 1..last {
-    step = FillUp.between(levels[i - 1], levels[i], full_tanks, engine)
-    is_drained = step.is_certain() and step.added() - step.gain() > step.uncertainty
-    if not is_drained { continue }
-    if -step.gain() > shortfall + step.uncertainty { hides_loss = true }
-    parts.append(fill_ups.find(levels[start..=i], full_tanks, engine))
-    start = i
-  }
+  parts = whole.cut_at_drains(levels, full_tanks, engine)
+  if parts.size < 2 { return [whole] }
 
-  if start == first { return [whole] }
-  parts.append(fill_ups.find(levels[start..=last], full_tanks, engine))
+  shortfall = max(refueling.bought() - whole.gain(), 0)
+  hides_loss = whole.largest_loss(levels, engine) > shortfall + whole.uncertainty
   apart = matching.match_receipts(parts, refueling.receipts + unmatched, reach)
   hides_purchase = apart.unmatched.size < unmatched.size
     and apart.refuelings.all(part => not part.receipts.is_empty())

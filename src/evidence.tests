@@ -30,6 +30,13 @@ test "a drained tank and its refill are two fill-ups if each has a receipt" {
 
 test "a refill with no receipt doesn't cancel a loss that two levels show" {
   expect refilled(600, 110, [(5, 400)]) == [(400, 400), (480, 0)]
+
+  // The refill may be to the brim too, or the loss may be in a pause between the two.
+  levels = [level(0, 0, 200), level(600, 0, 110), level(610, 0, 590)]
+  expect outcome(levels, [full_tank(10, 600), full_tank(605, 600)], [(5, 400)])
+    == [(400, 400), (480, 0)]
+  paused = [levels[0], level(590, 0, 598), level(595, 0, 350)] + levels[1..]
+  expect outcome(paused, [full_tank(10, 600)], [(5, 400)]) == [(400, 400), (480, 0)]
 }
 
 test "they stay joined if that hides neither a purchase nor such a loss" {

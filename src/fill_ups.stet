@@ -21,14 +21,8 @@ pub data FillUp {
   uncertainty: Size,
 }
 
-pub fn FillUp.between(
-  before: Level,
-  after: Level,
-  full_tanks: [FullTank],
-  engine: Engine,
-) -> FillUp {
-  FillUp { before, after: before, uncertainty: 0 }.extended_to(after, full_tanks, engine)
-}
+// A fill-up of no length, for `extended_to` to start from.
+fn FillUp.at(level: Level) -> FillUp { FillUp { before: level, after: level, uncertainty: 0 } }
 
 // This reads only the new part of the logs, since a faulty sensor can join fill-ups for months.
 fn FillUp.extended_to(self, after: Level, full_tanks: [FullTank], engine: Engine) -> FillUp {
@@ -69,7 +63,7 @@ pub fn FillUp.gain(self) -> Int { @rise() + @burned }
 // The fill-up's size, which receipts are matched against.
 pub fn FillUp.added(self) -> Int { max(@gain(), @gain_when_full else @gain()) }
 
-pub fn FillUp.is_certain(self) -> Bool {
+fn FillUp.is_certain(self) -> Bool {
   allowance = if @has_full_tank() { 0 } else { share_of(@burned, low_sensor_allowance) }
   @added() > @uncertainty + allowance
 }
@@ -87,7 +81,7 @@ pub fn find(levels: [Level], full_tanks: [FullTank], engine: Engine) -> List<Fil
   for i in 1..levels.size {
     keeps_rising = i + 1 < levels.size and is_rising(levels[i], levels[i + 1])
     if keeps_rising and is_rising(levels[i - 1], levels[i]) { continue }
-    fill_up = FillUp.between(levels[start], levels[i], full_tanks, engine)
+    fill_up = FillUp.at(levels[start]).extended_to(levels[i], full_tanks, engine)
     start = i
     if not fill_up.is_certain() { continue }
     if fill_ups.last() is some(last) and fill_up.before.time - last.after.time <= max_pause {
@@ -102,4 +96,44 @@ pub fn find(levels: [Level], full_tanks: [FullTank], engine: Engine) -> List<Fil
   }
 
   fill_ups
+}
+
+// Those of a truck's levels that are within this fill-up, including its ends.
+fn FillUp.own_levels(self, levels: [Level]) -> [Level] {
+  start = levels.partition_point(level => level.time < @before.time)
+  end = levels.partition_point(level => level.time <= @after.time)
+  levels[start..end]
+}
+
+// The fill-ups that this one was joined from, if none may go on past a level at which fuel is
+// missing from its full tank.
+pub fn FillUp.cut_at_drains(
+  self,
+  levels: [Level],
+  full_tanks: [FullTank],
+  engine: Engine,
+) -> List<FillUp> {
+  own = @own_levels(levels)
+  var parts = List<FillUp>(), start = 0, part = FillUp.at(@before)
+  for i in 1..own.size - 1 {
+    part = part.extended_to(own[i], full_tanks, engine)
+    if part.is_certain() and part.added() - part.gain() > part.uncertainty {
+      parts.append(find(own[start..=i], full_tanks, engine))
+      (start, part) = (i, FillUp.at(own[i]))
+    }
+  }
+
+  parts + find(own[start..], full_tanks, engine)
+}
+
+// The most fuel that went missing from one of its levels to a later one.
+pub fn FillUp.largest_loss(self, levels: [Level], engine: Engine) -> Int {
+  own = @own_levels(levels)
+  var largest = 0, missing = 0
+  for i in 1..own.size {
+    missing = max(missing - FillUp.at(own[i - 1]).extended_to(own[i], [], engine).gain(), 0)
+    largest = max(largest, missing)
+  }
+
+  largest
 }
