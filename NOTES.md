@@ -1,9 +1,8 @@
 # Notes
 
 ## Open questions about the spec
-A fill-up to the brim is measured at the next good level, under the same limits as any other. Should a covered sensor count as evidence of a fill-up, so that its receipt matches in these two cases? Today it doesn't.
-- **Over half of the purchase is stolen before the next good level.** With 200 liters, 410 bought and 250 stolen overnight, the report lists an unmatched purchase of 410 and a fill-up of 160 with no receipt. The 250 is only their difference, and the trip is "ok". If more goes than was bought, just the excess is a LOSS.
-- **A top-up is under about a quarter of what's burned before the next good level.** An honest top-up of 30 liters before a drive that burns 150 is listed as an unmatched purchase, beside a surplus of 30.
+- **Is it right to keep a drained tank apart from its refill?** The owner's rule joins a full tank to any fill-up within 15 minutes. But with 200 liters, 400 bought, 490 stolen and 488 bought in the morning, that gives one fill-up of 400, an unmatched purchase and a trip that's "ok", against rules 4 and 9. So they're kept apart where joining would hide a purchase or a loss (see below).
+- **Should a real rise come before a full tank when both fit one receipt?** Today the better fit wins, as between any two fill-ups. So a faulty sensor that reads full within hours of a real fill-up can take its receipt, which shows as a loss beside a fill-up with no receipt.
 
 ## Rules that must always hold
 1. No receipt is counted twice or dropped: each matches one fill-up, or is listed as unmatched.
@@ -14,6 +13,8 @@ A fill-up to the brim is measured at the next good level, under the same limits 
 6. A row that can't be read stops the run, with its file and line. It's never skipped or guessed at.
 7. No level rests on a reading at or beyond an end of its tank's table.
 8. A loss is never put down to the road alone, or to a fill-up alone, if the truck stood for over 30 minutes at a stretch within its times.
+9. If a receipt matches a full tank, all the fuel that's then missing beyond the uncertainty is listed, however much it is: as a loss, or as a trip to check if the engine log has a gap.
+10. A full tank that no receipt matches changes nothing in the report.
 
 ## Other rules
 **Files**
@@ -27,9 +28,12 @@ A fill-up to the brim is measured at the next good level, under the same limits 
 - Logs of trucks that aren't in tanks.csv are ignored. A truck that's there needs both of its logs.
 
 **Fill-ups and receipts**
-- A fill-up is a gain beyond the uncertainty. Across a drive it also has to exceed a quarter of the fuel burned, and either have a receipt or really raise the level.
+- A fill-up is a gain beyond the uncertainty. Across a drive, one with no full tank also has to exceed a quarter of the fuel burned, and either have a receipt or really raise the level.
 - A fill-up may have several receipts, since a card limit or a second tank often splits a purchase.
-- Rises within 15 minutes of each other are one fill-up. A longer pause makes two, and only one of them can have the receipt.
+- Fill-ups within 15 minutes of each other are one, if each is beyond its own uncertainty. A longer pause makes two, and only one of them can have the receipt.
+- A fill-up's uncertainty comes from its two levels and the burn between them. A full tank adds none.
+- If a joined fill-up has no receipt, none of its full tanks counts.
+- A joined fill-up is cut at each level where fuel is missing from its full tank, if every part then has a receipt and fewer are unmatched, or if its levels show a larger loss than it would whole. Otherwise a refill with no receipt is set against the theft.
 - Receipts match a fill-up if their volume is within 15% of it, beyond the uncertainty. What's left then matches within 50%. The trip counts the receipts' volume, so a shortfall shows as a loss at the fill-up.
 - An unmatched purchase is in no trip's balance.
 - A till's time with no zone is read and shown as if it were UTC.
@@ -47,5 +51,6 @@ A fill-up to the brim is measured at the next good level, under the same limits 
 **Sensors**
 - "High" and "low" mean that the sensor overstates or understates changes of level. A constant offset cancels out of every balance, and can't be seen in this data.
 - A sensor seems high or low if three in four of at least three fill-ups differ from their receipts by 2% or more in one direction, and the median of at least three stretches between fill-ups differs from the engine in that direction too. Changes under five times their uncertainty don't count.
+- Sensors are judged by good levels alone. A fill-up isn't compared with its receipts if only its full tank brings it within 50% of them, though it still separates two stretches.
 - Twin tanks' sensors are judged together.
 - Such a sensor's amounts aren't corrected. Its error is added to the uncertainty of each balance, as far as the engine confirms it.
