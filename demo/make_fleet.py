@@ -98,6 +98,18 @@ class Truck:
         self.run(START + (day + 1) * 24 * HOUR - self.now)
 
 
+def write_tables(folder, tanks_by_truck, receipts):
+    tables = {
+        "shapes.csv": ["shape,height_mm,liters\n"]
+        + [f"D600,{mm},{liters_at(mm):.3f}\n" for mm in range(0, TANK_MM + 1, 20)],
+        "tanks.csv": ["truck,tank,shape,accuracy_mm\n"]
+        + [f"{truck},{tank},D600,3\n" for truck, tanks in tanks_by_truck.items() for tank in tanks],
+        "receipts.csv": ["receipt,truck,time,liters,place\n"] + receipts,
+    }
+    for name, rows in tables.items():
+        (folder / name).write_text("".join(rows))
+
+
 def main():
     parser = argparse.ArgumentParser(description=__doc__,
                                      formatter_class=argparse.RawDescriptionHelpFormatter)
@@ -119,16 +131,8 @@ def main():
             for day in range(args.days):
                 truck.work_day(day)
 
-    tables = {
-        "shapes.csv": ["shape,height_mm,liters\n"]
-        + [f"D600,{mm},{liters_at(mm):.3f}\n" for mm in range(0, TANK_MM + 1, 20)],
-        "tanks.csv": ["truck,tank,shape,accuracy_mm\n"]
-        + [f"{truck.name},{tank},D600,3\n" for truck in trucks for tank in truck.tanks],
-        "receipts.csv": ["receipt,truck,time,liters,place\n"]
-        + [row for truck in trucks for row in truck.receipts],
-    }
-    for name, rows in tables.items():
-        (args.folder / name).write_text("".join(rows))
+    write_tables(args.folder, {truck.name: truck.tanks for truck in trucks},
+                 [row for truck in trucks for row in truck.receipts])
 
 
 if __name__ == "__main__":
