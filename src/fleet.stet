@@ -37,8 +37,8 @@ fn reconcile_truck(
   limits: Limits,
 ) -> Truck {
   file = "{name}.csv"
-  level_log = reading("levels/{file}", () => {
-    var reader = LevelLogReader(tanks.map(tank => tank.name))
+  survey = reading("levels/{file}", () => {
+    var reader = LevelLogReader(tanks, limits.max_slosh)
     io.reader("{folder}/levels/{file}").each_line(line => reader.add_line(line))
     reader.finish()
   })
@@ -49,7 +49,7 @@ fn reconcile_truck(
     reader.finish()
   })
 
-  Truck { name, findings: truck.reconcile(tanks, level_log, engine_log, receipts, limits) }
+  Truck { name, findings: truck.reconcile(survey, engine_log, receipts, limits) }
 }
 
 // Adds the file's name to a failure that only knows its line.

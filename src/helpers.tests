@@ -1,6 +1,7 @@
 // What the tests of several modules share.
 import ./engine { Engine, EngineLog }
-import ./levels { FullTank, Level, Tank }
+import ./levels { FullTank, Level, Survey, Surveyor, Tank }
+import ./plain { LevelLog }
 import ./shape { Point, Shape }
 
 // Tests count time in minutes from midnight on Monday 2027-01-04.
@@ -30,4 +31,20 @@ pub fn engine_burning(rows: [(Int, Int)]) -> Engine {
   }
 
   Engine(log, [], 0, 5m)
+}
+
+// What the program keeps of a sensor log, if it measures after every `batch_size` rows.
+pub fn survey_of(
+  log: LevelLog,
+  tanks: [Tank],
+  max_slosh: u16 = 30,
+  batch_size: Int = 50,
+) -> Survey {
+  var surveyor = Surveyor(tanks, max_slosh)
+  for i, time in log.times {
+    surveyor.add_row(time, log.is_moving[i], log.heights.map(column => column[i]))
+    if i % batch_size == 0 { surveyor.measure_waiting() }
+  }
+
+  surveyor.finish()
 }

@@ -2,8 +2,9 @@
 import ./balance { Balance, Intake }
 import ./bias { Bias }
 import ./engine { Engine }
-import ./levels { Level, LevelLog }
+import ./levels { Level }
 import ./matching { Refueling, pump_tolerance }
+import ./motion { Motion }
 import ./units { Span, share_of }
 
 // The levels' times rise, and the refuelings begin and end at those levels, in order.
@@ -90,7 +91,7 @@ pub data Whereabouts { span: Span, place: Place }
 
 // Follows the loss as it grows through the trip, and finds where it goes from a fifth of its final
 // size to four fifths.
-pub fn Ledger.locate_loss(self, trip: Balance, log: LevelLog) -> Whereabouts {
+pub fn Ledger.locate_loss(self, trip: Balance, motion: Motion) -> Whereabouts {
   require trip.unexplained > 0
 
   var from = trip.opening, to = trip.closing, levels_passed = 0
@@ -110,7 +111,7 @@ pub fn Ledger.locate_loss(self, trip: Balance, log: LevelLog) -> Whereabouts {
 
   // The levels don't show a night when the logger was off or the sensor covered, but the log does.
   span = Span { from: from.time, to: to.time }
-  was_parked = log.was_parked_during(span)
+  was_parked = motion.was_parked_during(span)
   place: Place = if not @refuelings_between(from, to).is_empty() {
     if was_parked { :at_a_fill_up_or_parked } else { :at_a_fill_up }
   } else if from.stop == to.stop {

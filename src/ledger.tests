@@ -79,7 +79,7 @@ test "a sensor that's known to read high isn't taken for a loss, but a theft sti
 }
 
 // With this log, a loss's place follows from the levels alone.
-const empty_log = LevelLog { times: [], is_moving: [], heights: [] }
+const empty_log = Motion()
 
 // The truck leaves with 400 liters, and then has these at a stop, ten minutes apart.
 fn loss_at(liters: [Int], receipts: [(Int, Int)] = []) -> Whereabouts {

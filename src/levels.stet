@@ -1,13 +1,11 @@
 // Finds steady fuel levels and full tanks in a truck's sloshing sensor readings.
+import ./motion { Motion }
 import ./shape { Shape }
 import ./stats
 import ./units { Height, Span }
 
 // A shorter halt, such as one at a traffic light, gives no level.
 const min_stop = 3m
-
-// A truck that stands still for longer than this at a stretch counts as parked.
-const max_brief_stop = 30m
 
 // A level is the mean of a window of readings, which is at least this long and this full.
 const min_window = 1m
@@ -19,9 +17,9 @@ const rounding_margin = 2
 // The sensor's reading may be off by `accuracy` either way, even when the fuel is still.
 pub data Tank { name: Text, shape: Shape, accuracy: Height }
 
-// A truck's sensor log, in columns, so that a window of one tank's readings is one slice. The
-// times never go back. `heights` has a column for each tank, with 0 where there's no reading.
-pub data LevelLog { times: List<Moment>, is_moving: List<Bool>, heights: List<List<Height>> }
+// Rows of a sensor log, in columns, so that a window of one tank's readings is one slice. The
+// times rise. `heights` has a column for each tank, with 0 where there's no reading.
+pub data Readings { times: List<Moment>, heights: List<List<Height>> }
 
 // The fuel in all of a truck's tanks, in milliliters, give or take `uncertainty`. Levels from the
 // same stop have the same `stop`.
@@ -34,113 +32,92 @@ pub data FullTank { time: Moment, volume: Int }
 // Both lists are in order of time.
 pub data Measurements { levels: List<Level>, full_tanks: List<FullTank> }
 
+// All that's kept of a truck's sensor log.
+pub data Survey { measured: Measurements, motion: Motion }
+
 type Measurement = level(Level) | full_tank(FullTank) | unusable
 
 // The rows from `start` up to `end`, which is left out.
 data Rows { start: Size, end: Size }
 
-// The runs of rows in which the truck is moving, or those in which it isn't.
-fn LevelLog.runs(self, is_moving: Bool) -> List<Rows> {
-  var runs = List<Rows>(), end = 0
-  while @is_moving[end..].find(is_moving) is some(skipped) {
-    start = end + skipped
-    end = start + (@is_moving[start..].find(not is_moving) else (@is_moving.size - start))
-    runs.push(Rows { start, end })
-  }
+// Makes a survey as the log is read, so that only a few of its rows are in memory at once. The
+// reader adds rows at rest to `waiting`, and passes the others to `drive`.
+pub type Surveyor { tanks: [Tank], max_slosh: Height, pub waiting: Readings, survey: Survey }
 
-  runs
-}
-
-// The times when the truck may have been moving. Each reaches to the readings on either side of
-// it, since nothing says when between two readings the truck started or stopped.
-pub fn LevelLog.drives(self) -> List<Span> {
-  @runs(true).map(rows => Span {
-    from: @times[max(rows.start - 1, 0)],
-    to: @times[min(rows.end, @times.size - 1)],
-  })
-}
-
-pub spec fn LevelLog.is_in_order(self) -> Bool {
-  @is_moving.size == @times.size and @times.is_sorted()
-}
-
-// Whether these rows and all between them are at rest, and take up over 30 minutes of the span.
-spec fn LevelLog.is_long_stand(self, first: Int, last: Int, span: Span) -> Bool {
-  0 <= first <= last < min(@times.size, @is_moving.size)
-    and min(@times[last], span.to) - max(@times[first], span.from) > 30m
-    and every row in first..=last { not @is_moving[row] }
-}
-
-pub spec fn LevelLog.stood_long(self, span: Span) -> Bool {
-  any last in 0..@times.size {
-    any first in 0..=last { @is_long_stand(first, last, span) }
+// A window is only measured if no tank's readings have a standard deviation above `max_slosh`.
+// That leaves out the slosh after braking, and fuel that's going in or out.
+pub fn Surveyor.new(tanks: [Tank], max_slosh: Height) -> Surveyor {
+  Surveyor {
+    tanks,
+    max_slosh,
+    waiting: Readings { times: [], heights: tanks.map(_ => List<Height>()) },
+    survey: Survey { measured: Measurements { levels: [], full_tanks: [] }, motion: Motion() },
   }
 }
 
-// Only the part of a stretch that's within the span counts, and it needn't have given any level.
-pub fn LevelLog.was_parked_during(self, span: Span) -> Bool {
-  claim if @is_in_order() { result == @stood_long(span) }
+pub fn Surveyor.add_row(edit self, time: Moment, is_moving: Bool, heights: [Height]) {
+  if is_moving {
+    @drive(Span { from: time, to: time })
+  } else {
+    @waiting.times.push(time)
+    for i, height in heights { @waiting.heights[i].push(height) }
+  }
+}
 
-  first_row = max(@times.partition_point(time => time <= span.from) - 1, 0)
-  var stretch_start = first_row
-  for row in first_row..@times.size {
-    invariant first_row <= stretch_start <= row
-    invariant every earlier in stretch_start..row { not @is_moving[earlier] }
-    invariant stretch_start == first_row or @is_moving[stretch_start - 1]
-    invariant if @is_in_order() {
-      every last in 0..row {
-        every first in 0..=last { not @is_long_stand(first, last, span) }
-      }
+// Adds rows in which the truck is moving, which end any stop.
+pub fn Surveyor.drive(edit self, rows: Span) {
+  if not @waiting.times.is_empty() {
+    @measure_waiting()
+    @waiting.remove_first(@waiting.times.size)
+  }
+
+  @survey.motion.add(rows, true)
+}
+
+// Measures and removes the whole windows that are waiting, once their stop is long enough. How
+// often this is called makes no difference to the survey.
+pub fn Surveyor.measure_waiting(edit self) {
+  last = @waiting.times.last() else return
+  @survey.motion.add(Span { from: @waiting.times[0], to: last }, false)
+  stop = @survey.motion.stands.size - 1
+  if last - @survey.motion.stands[stop].from < min_stop { return }
+
+  var start = 0
+  while @waiting.first_window(start) is some(window) {
+    match @waiting.measure(window, stop, @tanks, @max_slosh) {
+      :level(level) => @survey.measured.levels.push(level)
+      :full_tank(full_tank) => @survey.measured.full_tanks.push(full_tank)
+      :unusable => {}
     }
 
-    if @is_moving[row] {
-      stretch_start = row + 1
-    } else if min(@times[row], span.to) - max(@times[stretch_start], span.from) > max_brief_stop {
-      prove if @is_in_order() { @is_long_stand(stretch_start, row, span) }
-      return true
-    }
-
-    if @times[row] >= span.to { break }
+    start = window.end
   }
 
-  false
+  @waiting.remove_first(start)
 }
 
-// Measures each window at a stop in which no tank's readings have a standard deviation above
-// `max_slosh`. That leaves out the slosh after braking, and fuel that's going in or out.
-pub fn LevelLog.measurements(self, tanks: [Tank], max_slosh: Height) -> Measurements {
-  require tanks.size == @heights.size
-
-  var levels = List<Level>(), full_tanks = List<FullTank>()
-  for stop, rows in @runs(false) {
-    if @times[rows.end - 1] - @times[rows.start] < min_stop { continue }
-    var start = rows.start
-    while @first_window(start, rows.end) is some(window) {
-      match @measure(window, stop, tanks, max_slosh) {
-        :level(level) => levels.push(level)
-        :full_tank(full_tank) => full_tanks.push(full_tank)
-        :unusable => {}
-      }
-
-      start = window.end
-    }
-  }
-
-  Measurements { levels, full_tanks }
+pub fn Surveyor.finish(take self) -> Survey {
+  @measure_waiting()
+  take @survey
 }
 
-// The shortest window that begins at `start`, or none if it would reach past `limit`.
-fn LevelLog.first_window(self, start: Size, limit: Size) -> Rows? {
-  if limit - start < min_readings { return none }
+fn Readings.remove_first(edit self, count: Size) {
+  @times.remove_range(0, count)
+  for edit column in @heights { column.remove_range(0, count) }
+}
+
+// The shortest window that begins at `start`, or none if it would reach past the last row.
+fn Readings.first_window(self, start: Size) -> Rows? {
+  if @times.size - start < min_readings { return none }
   earliest_end = @times[start] + min_window
-  for last in start + min_readings - 1..limit {
+  for last in start + min_readings - 1..@times.size {
     if @times[last] >= earliest_end { return Rows { start, end: last + 1 } }
   }
 
   none
 }
 
-fn LevelLog.measure(
+fn Readings.measure(
   self,
   window: Rows,
   stop: Int,
@@ -148,7 +125,7 @@ fn LevelLog.measure(
   max_slosh: Height,
 ) -> Measurement {
   // No level rests on a reading at or beyond an end of its tank's table.
-  claim if result is :level(_) {
+  tested claim if result is :level(_) {
     every i in 0..tanks.size {
       every reading in @heights[i][window.start..window.end] {
         reading == 0 or tanks[i].shape.surrounds(reading)
@@ -157,13 +134,13 @@ fn LevelLog.measure(
   }
 
   // A full tank takes a reading at or above the top of a table, and has none at or below a bottom.
-  claim if result is :full_tank(_) {
+  tested claim if result is :full_tank(_) {
     any i in 0..tanks.size {
       any reading in @heights[i][window.start..window.end] { tanks[i].shape.ends_by(reading) }
     }
   }
 
-  claim if result is :full_tank(_) {
+  tested claim if result is :full_tank(_) {
     every i in 0..tanks.size {
       every reading in @heights[i][window.start..window.end] {
         reading == 0 or tanks[i].shape.surrounds(reading) or tanks[i].shape.ends_by(reading)

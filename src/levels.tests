@@ -1,4 +1,6 @@
-import ./helpers { box_tank, minute }
+import random
+import ./helpers { box_tank, minute, survey_of }
+import ./plain { LevelLog }
 import ./shape { Point }
 
 const max_slosh: Height = 30
@@ -15,6 +17,12 @@ fn LevelLog.add(edit self, is_moving: Bool, count: Int, height: fn(Int) -> Int) 
     @heights[0].push(Height(height(i)))
   }
 }
+
+fn LevelLog.measurements(self, tanks: [Tank], limit: Height) -> Measurements {
+  survey_of(self, tanks, limit).measured
+}
+
+fn LevelLog.motion(self) -> Motion { survey_of(self, @heights.map(_ => box_tank())).motion }
 
 fn LevelLog.volumes(self) -> List<Int> {
   @measurements([box_tank()], max_slosh).levels.map(level => level.volume)
@@ -149,11 +157,11 @@ test "parking takes over 30 minutes of the span, at one stretch" {
     heights: [],
   }
 
-  expect not log.was_parked_during(Span { from: minute(70), to: minute(154) })
-  expect log.was_parked_during(Span { from: minute(70) - 1s, to: minute(154) })
-  expect log.was_parked_during(Span { from: minute(70), to: minute(154) + 1s })
-  expect not log.was_parked_during(Span { from: minute(270), to: minute(900) })
-  expect not empty_log().was_parked_during(Span { from: minute(0), to: minute(900) })
+  expect not log.motion().was_parked_during(Span { from: minute(70), to: minute(154) })
+  expect log.motion().was_parked_during(Span { from: minute(70) - 1s, to: minute(154) })
+  expect log.motion().was_parked_during(Span { from: minute(70), to: minute(154) + 1s })
+  expect not log.motion().was_parked_during(Span { from: minute(270), to: minute(900) })
+  expect not empty_log().motion().was_parked_during(Span { from: minute(0), to: minute(900) })
 }
 
 test "drives reach to the readings around them, and separate the stops" {
@@ -162,7 +170,43 @@ test "drives reach to the readings around them, and separate the stops" {
   log.add(false, 19, _ => 4000)
   log.add(true, 5, _ => 4000)
   log.add(false, 19, _ => 4000)
-  expect log.drives()
+  expect log.motion().drives()
     == [Span { from: minute(0), to: minute(1) }, Span { from: minute(4), to: minute(5) }]
   expect log.measurements([box_tank()], max_slosh).levels.map(level => level.stop) == [0, 0, 1, 1]
+}
+
+// Rows that are the same time apart. The heights are around the bottom, middle or top of the tank.
+data Stretch { is_moving: Bool, rows: u8, pace: u8, base: u8, noise: u8 }
+type Stretches = List<Stretch> where it.size <= 8
+
+test "a survey matches the plain version, however often it's brought up to date" (
+  stretches: Stretches,
+  batch_size: u8,
+  from: u8,
+  length: u8,
+) {
+  var log = LevelLog { times: [], is_moving: [], heights: [[], []] }, now = minute(0)
+  var rng = random.new(Int(from))
+  for stretch in stretches {
+    for _ in 0..stretch.rows {
+      now += [1s, 10s, 700ms, 15s, 1m, 30m][stretch.pace % 6]
+      log.times.push(now)
+      log.is_moving.push(stretch.is_moving)
+      for edit column in log.heights {
+        column.push(
+          u16([4000, 0, 6950, 65_280][stretch.base % 4] + rng.below(1 + Int(stretch.noise)))
+        )
+      }
+    }
+  }
+
+  points = [(2, 0), (4010, 300_000), (4050, 301_777), (7100, 500_000)]
+  shape = Shape.of(points.map(point => Point { height: u16(point.0), volume: u32(point.1) }))
+    else panic("the points rise")
+  tanks = [box_tank(), Tank { ..box_tank(), shape }]
+  survey = survey_of(log, tanks, max_slosh, 1 + Int(batch_size))
+  span = Span { from: minute(from), to: minute(Int(from) + length) }
+  expect survey.measured == plain.measurements(log, tanks, max_slosh)
+  expect survey.motion.drives() == plain.drives(log)
+  expect survey.motion.was_parked_during(span) == plain.stood_long(log, span)
 }

@@ -1,8 +1,8 @@
 // Reads the sensor and engine logs. They can have millions of rows, so they're read a line at a
-// time, straight into columns.
+// time.
 import time
 import ./engine { EngineLog }
-import ./levels { LevelLog }
+import ./levels { Survey, Surveyor, Tank }
 import ./units { Height, Milliliters }
 
 must only panic explicitly
@@ -39,23 +39,33 @@ fn Lines.bad_header(self) -> BadLine {
   BadLine { line: 1, problem: "the header should be {@header}" }
 }
 
-pub type LevelLogReader { lines: Lines, log: LevelLog }
+// `heights` and `last_time` are those of the latest row.
+pub type LevelLogReader {
+  lines: Lines,
+  surveyor: Surveyor,
+  heights: List<Height>,
+  last_time: Moment? = none,
+}
 
-pub fn LevelLogReader.new(tank_names: [Text]) -> LevelLogReader {
+pub fn LevelLogReader.new(tanks: [Tank], max_slosh: Height) -> LevelLogReader {
   LevelLogReader {
-    lines: Lines { header: "time,speed_kmh,{tank_names.join(",")}" },
-    log: LevelLog { times: [], is_moving: [], heights: tank_names.map(_ => List<Height>()) },
+    lines: Lines { header: "time,speed_kmh,{tanks.map(tank => tank.name).join(",")}" },
+    surveyor: Surveyor(tanks, max_slosh),
+    heights: List.filled(tanks.size, 0),
   }
 }
 
 pub fn LevelLogReader.add_line(edit self, line: [u8]) {
-  edit log = @log
-  @lines.add(line, row => add_level_row(edit log, row))
+  edit surveyor = @surveyor
+  edit heights = @heights
+  edit last_time = @last_time
+  @lines.add(line, row => add_level_row(edit surveyor, edit heights, edit last_time, row))
+  if @lines.count % 4096 == 0 { @surveyor.measure_waiting() }
 }
 
-pub fn LevelLogReader.finish(take self) -> LevelLog {
+pub fn LevelLogReader.finish(take self) -> Survey {
   if @lines.count == 0 { fail @lines.bad_header() }
-  take @log
+  @surveyor.finish()
 }
 
 pub type EngineLogReader { lines: Lines, log: EngineLog }
@@ -78,13 +88,18 @@ pub fn EngineLogReader.finish(take self) -> EngineLog {
 }
 
 // Loggers send a row again after a lost connection, so a row whose time repeats is left out.
-inline fn add_level_row(edit log: LevelLog, row: [u8]) {
+inline fn add_level_row(
+  edit surveyor: Surveyor,
+  edit heights: [Height],
+  edit last_time: Moment?,
+  row: [u8],
+) {
   var at: Size = 0
   moment = read_time(row, edit at)
-  is_repeat = repeats_last(log.times, moment)
+  is_repeat = repeats_last(last_time, moment)
   skip_comma(row, edit at)
   speed = read_tenths(row, edit at) else fail RowProblem.bad_speed
-  for edit column in log.heights {
+  for edit height in heights {
     skip_comma(row, edit at)
     tenths = if ends_cell(row, at) {
       0
@@ -93,13 +108,12 @@ inline fn add_level_row(edit log: LevelLog, row: [u8]) {
     }
 
     height = Height.of(tenths) else fail RowProblem.bad_height
-    if not is_repeat { column.push(height) }
   }
 
   if at < row.size { fail RowProblem.wrong_width }
   if is_repeat { return }
-  log.times.push(moment)
-  log.is_moving.push(speed >= min_moving_speed)
+  last_time = moment
+  surveyor.add_row(moment, speed >= min_moving_speed, heights)
 }
 
 inline fn add_engine_row(edit log: EngineLog, row: [u8]) {
@@ -111,7 +125,7 @@ inline fn add_engine_row(edit log: EngineLog, row: [u8]) {
   used = Milliliters.of(number) else fail RowProblem.bad_amount
   if at < row.size { fail RowProblem.wrong_width }
 
-  if not repeats_last(log.times, moment) {
+  if not repeats_last(log.times.last(), moment) {
     log.times.push(moment)
     log.used.push(used)
   } else if log.used.last() != used {
@@ -119,8 +133,8 @@ inline fn add_engine_row(edit log: EngineLog, row: [u8]) {
   }
 }
 
-inline fn repeats_last(times: [Moment], moment: Moment) -> Bool {
-  last = times.last() else return false
+inline fn repeats_last(last_time: Moment?, moment: Moment) -> Bool {
+  last = last_time else return false
   if moment < last { fail RowProblem.time_goes_back }
   moment == last
 }

@@ -1,9 +1,14 @@
-import ./helpers { minute }
+import ./helpers { box_tank, minute }
+import ./levels { Readings }
+import ./units { Span }
 
-fn level_log(text: Str, tank_names: [Text] = ["main"]) -> LevelLog {
-  var reader = LevelLogReader(tank_names)
+// Returns the readings since the truck last moved, and its drives.
+fn level_log(text: Str, tank_names: [Text] = ["main"]) -> (Readings, List<Span>) {
+  tanks = tank_names.map(name => Tank { ..box_tank(), name })
+  var reader = LevelLogReader(tanks, 30)
   for line in text.lines() { reader.add_line(line) }
-  reader.finish()
+  waiting = reader.surveyor.waiting
+  (waiting, reader.finish().motion.drives())
 }
 
 fn engine_log(text: Str) -> EngineLog {
@@ -19,13 +24,16 @@ test "a level log with every kind of cell" {
 
     2027-01-04T01:01:00+01:00,1.99,412.57,
     2027-01-04T00:01:00Z,80,1,1
-    2027-01-04T00:02:00Z,2,,6553.5
+    2027-01-04T00:02:00Z,1,,6553.5
     """
-  expect level_log(text, ["left", "right"]) == LevelLog {
+  readings = Readings {
     times: [minute(0), minute(1), minute(2)],
-    is_moving: [false, false, true],
     heights: [[4120, 4125, 0], [5, 0, 65_535]],
   }
+
+  expect level_log(text, ["left", "right"]) == (readings, [])
+  expect level_log("{text}\n2027-01-04T00:03:00Z,2,,6553.5", ["left", "right"]).1
+    == [Span { from: minute(2), to: minute(3) }]
 }
 
 test "a row that's sent twice isn't burned twice" {
@@ -94,7 +102,12 @@ test "what's written is read back" (
 ) {
   moment = Moment.from_seconds(seconds)
   cell = if is_unix { "{seconds}" } else { time.format(moment) }
-  expect level_log("time,speed_kmh,main\n{cell},{speed},{height / 10}.{height % 10}")
-    == LevelLog { times: [moment], is_moving: [speed >= 2], heights: [[height]] }
+  millimeters = "{height / 10}.{height % 10}"
+  at_rest = (Readings { times: [moment], heights: [[height]] }, List<Span>())
+  moving =
+    (Readings { times: [], heights: [[]] }, List.filled(1, Span { from: moment, to: moment }))
+  expect level_log("time,speed_kmh,main\n{cell},0,{millimeters}") == at_rest
+  expect level_log("time,speed_kmh,main\n{cell},{speed},{millimeters}")
+    == if speed >= 2 { moving } else { at_rest }
   expect engine_log("time,used_ml\n{cell},{used}") == EngineLog { times: [moment], used: [used] }
 }

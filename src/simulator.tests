@@ -3,8 +3,8 @@
 import random
 import ./engine { EngineLog }
 import ./helpers { minute }
-import ./levels { LevelLog }
 import ./matching { Receipt }
+import ./plain { LevelLog }
 
 const seconds_per_reading = 10
 const readings_per_minute = 60 / seconds_per_reading

@@ -4,7 +4,7 @@ import ./bias { Bias }
 import ./engine { Engine, EngineLog }
 import ./evidence
 import ./ledger { Ledger, Whereabouts }
-import ./levels { LevelLog, Tank }
+import ./levels { Survey }
 import ./matching { Receipt, Refueling, times_used }
 import ./units { Height, Percent }
 
@@ -27,8 +27,7 @@ pub data Findings {
 }
 
 pub fn reconcile(
-  tanks: [Tank],
-  level_log: LevelLog,
+  survey: Survey,
   take engine_log: EngineLog,
   receipts: [Receipt],
   limits: Limits,
@@ -46,8 +45,10 @@ pub fn reconcile(
   }
 
   // A loss is never put down to the road alone, or a fill-up alone, if the truck stood for long.
-  claim every trip in result.trips {
-    if level_log.is_in_order() and trip.loss is some(loss) and level_log.stood_long(loss.span) {
+  tested claim every trip in result.trips {
+    if survey.motion.is_in_order()
+        and trip.loss is some(loss)
+        and survey.motion.stood_long(loss.span) {
       loss.place is not :on_the_road | :at_a_fill_up
     }
   }
@@ -62,15 +63,20 @@ pub fn reconcile(
     if refueling.receipts.is_empty() { refueling.fill_up.gain_when_full is none }
   }
 
-  measured = level_log.measurements(tanks, limits.max_slosh)
+  measured = survey.measured
   levels = measured.levels
-  engine = Engine(engine_log, level_log.drives(), limits.engine_tolerance, limits.max_engine_gap)
+  engine =
+    Engine(engine_log, survey.motion.drives(), limits.engine_tolerance, limits.max_engine_gap)
   matches = evidence.match_fill_ups(measured, engine, receipts, limits.max_clock_difference)
   refuelings = matches.refuelings.filter(refueling => is_confirmed(refueling))
   ledger = Ledger { bias: bias.find(levels, refuelings, engine), levels, refuelings, engine }
   trips = ledger.trips().map(balance => Trip {
     balance,
-    loss: if balance.verdict() is :loss { ledger.locate_loss(balance, level_log) } else { none },
+    loss: if balance.verdict() is :loss {
+      ledger.locate_loss(balance, survey.motion)
+    } else {
+      none
+    },
   })
 
   Findings {

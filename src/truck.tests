@@ -1,5 +1,6 @@
-import ./helpers { box_tank, minute }
+import ./helpers { box_tank, minute, survey_of }
 import ./ledger { Place }
+import ./plain { LevelLog }
 import ./simulator { Simulator }
 
 const limits = Limits {
@@ -10,7 +11,7 @@ const limits = Limits {
 }
 
 fn findings_of(truck: Simulator) -> Findings {
-  reconcile([box_tank()], truck.level_log, truck.engine_log, truck.receipts, limits)
+  reconcile(survey_of(truck.level_log, [box_tank()]), truck.engine_log, truck.receipts, limits)
 }
 
 fn losses(findings: Findings) -> List<Trip> { findings.trips.filter(trip => trip.loss is not none) }
@@ -114,8 +115,7 @@ test "a loss may be a parked one just if the truck stood for over 30 minutes of 
 
   receipt = Receipt { id: "R1", place: "", time: now, volume: 200_000 }
   findings = reconcile(
-    [box_tank()],
-    log,
+    survey_of(log, [box_tank()]),
     EngineLog { times: log.times, used: List.filled(rows.size, 0) },
     List.filled(Int(fills_up), receipt),
     Limits { ..limits, max_engine_gap: 10h },

@@ -1,0 +1,84 @@
+// The plain version of the work on a truck's logs, which keeps every row in memory. Tests compare
+// the program's own version with it.
+import ./levels { FullTank, Level, Measurements, Tank }
+import ./units { Height, Span }
+
+// A whole sensor log. `heights` has a column for each tank, with 0 where there's no reading.
+pub data LevelLog { times: List<Moment>, is_moving: List<Bool>, heights: List<List<Height>> }
+
+// The rows from `start` up to `end`, which is left out.
+data Rows { start: Size, end: Size }
+
+// The runs of rows in which the truck is moving, or those in which it isn't.
+fn runs(log: LevelLog, is_moving: Bool) -> List<Rows> {
+  var found = List<Rows>(), end = 0
+  while log.is_moving[end..].find(is_moving) is some(skipped) {
+    start = end + skipped
+    end = start + (log.is_moving[start..].find(not is_moving) else (log.is_moving.size - start))
+    found.push(Rows { start, end })
+  }
+
+  found
+}
+
+pub fn drives(log: LevelLog) -> List<Span> {
+  runs(log, true).map(rows => Span {
+    from: log.times[max(rows.start - 1, 0)],
+    to: log.times[min(rows.end, log.times.size - 1)],
+  })
+}
+
+pub fn stood_long(log: LevelLog, span: Span) -> Bool {
+  runs(log, false).any(rows => {
+    min(log.times[rows.end - 1], span.to) - max(log.times[rows.start], span.from) > 30m
+  })
+}
+
+pub fn measurements(log: LevelLog, tanks: [Tank], max_slosh: Height) -> Measurements {
+  var found = Measurements { levels: [], full_tanks: [] }
+  for stop, rows in runs(log, false) {
+    if log.times[rows.end - 1] - log.times[rows.start] < 3m { continue }
+    var start = rows.start
+    for last in rows.start..rows.end {
+      if last - start < 4 or log.times[last] - log.times[start] < 1m { continue }
+      measure(edit found, log, Rows { start, end: last + 1 }, stop, tanks, max_slosh)
+      start = last + 1
+    }
+  }
+
+  found
+}
+
+fn measure(
+  edit found: Measurements,
+  log: LevelLog,
+  window: Rows,
+  stop: Int,
+  tanks: [Tank],
+  max_slosh: Height,
+) {
+  var volume = 0, uncertainty = 0, is_full = false
+  for i, tank in tanks {
+    readings = log.heights[i][window.start..window.end].filter(reading => reading != 0)
+    count = readings.size
+    if count < 5 or readings.any(reading => tank.shape.bottoms_out(reading)) { return }
+    if readings.any(reading => not tank.shape.can_measure(reading)) { is_full = true }
+
+    sum = readings.sum(reading => Int(reading))
+    squares = readings.sum(reading => Int(reading) * Int(reading))
+    variance = (count * squares - sum * sum).ceil_div(count * count)
+    slosh = if variance == 0 { 0 } else { (variance - 1).isqrt() + 1 }
+    if slosh > max_slosh { return }
+
+    height = (sum + count / 2) / count
+    volume += tank.shape.volume_at(height)
+    uncertainty += tank.shape.volume_error(height, tank.accuracy + slosh + 2)
+  }
+
+  time = log.times[(window.start + window.end) / 2]
+  if is_full {
+    found.full_tanks.push(FullTank { time, volume })
+  } else {
+    found.levels.push(Level { time, stop, volume, uncertainty })
+  }
+}
