@@ -5,58 +5,125 @@ import ./units { Milliliters, Percent, Span, share_of }
 // Each row has the fuel that was burned since the row before it. The times rise.
 pub data EngineLog { times: List<Moment>, used: List<Milliliters> }
 
-// `unmetered_drives` are those that the log misses a part of, in order.
-pub type Engine { log: EngineLog, pub readonly tolerance: Percent, unmetered_drives: List<Span> }
+// A row of the log that was kept. `total` is the sum of all the rows up to and including it.
+data Checkpoint { previous_row: Moment?, time: Moment, used: Milliliters, total: Size }
+
+// An engine can only be asked about the moments that its meter was given. It has a checkpoint for
+// the first row at or after each of those, and one for the last row. `unmetered_drives` are those
+// that the log misses a part of, in order.
+pub type Engine {
+  checkpoints: List<Checkpoint>,
+  pub readonly tolerance: Percent,
+  unmetered_drives: List<Span>,
+}
 
 // Milliliters, give or take `uncertainty`. If it isn't complete, more may have been burned.
 pub data Burn { volume: Size, uncertainty: Size, is_complete: Bool }
 
-// `tolerance` is how far off the engine's meter may be. While the truck drives, the log is expected
-// to have a row at least once in `max_gap`.
-pub fn Engine.new(
-  take log: EngineLog,
-  drives: [Span],
-  tolerance: Percent,
-  max_gap: Duration,
-) -> Engine {
-  unmetered_drives = drives.filter(drive => not log.covers(drive, max_gap / 2))
-  Engine { log, tolerance, unmetered_drives }
+// Adds up an engine log as it's read. `covered` has the times that are within `reach` of a row.
+pub type Meter {
+  moments_ahead: [Moment],
+  reach: Duration,
+  checkpoints: List<Checkpoint> = [],
+  last_row: Checkpoint? = none,
+  covered: List<Span> = [],
 }
 
-// Whether every moment of the drive is within `reach` of a row.
-fn EngineLog.covers(self, drive: Span, reach: Duration) -> Bool {
-  var covered_to = drive.from
-  for time in @times[@times.partition_point(time => time < drive.from - reach)..] {
-    if time - reach > covered_to { return false }
-    covered_to = time + reach
-    if covered_to >= drive.to { return true }
+// The moments have to be in order. While the truck drives, the log is expected to have a row at
+// least once in `max_gap`.
+pub fn Meter.new(moments: [Moment], max_gap: Duration) -> Meter {
+  Meter { moments_ahead: moments, reach: max_gap / 2 }
+}
+
+// Adds the log's next rows.
+pub fn Meter.add(edit self, rows: EngineLog) {
+  if rows.times.is_empty() { return }
+  @cover(rows.times)
+
+  var start = 0
+  while start < rows.times.size {
+    end = if @moments_ahead.first() is some(moment) {
+      min(rows.times.partition_point(time => time < moment) + 1, rows.times.size)
+    } else {
+      rows.times.size
+    }
+
+    row = Checkpoint {
+      previous_row: if end > 1 { rows.times[end - 2] } else { @last_row?.time },
+      time: rows.times[end - 1],
+      used: rows.used[end - 1],
+      total: (@last_row?.total else 0) + stats.total(rows.used[start..end]),
+    }
+
+    passed = @moments_ahead.find_where(moment => moment > row.time) else @moments_ahead.size
+    if passed > 0 { @checkpoints.push(row) }
+    @moments_ahead = @moments_ahead[passed..]
+    @last_row = row
+    start = end
+  }
+}
+
+fn Meter.cover(edit self, times: [Moment]) {
+  // Nearly always there's no gap among the rows, and they can be taken together.
+  step = if longest_wait(times) <= (@reach * 2).micros() { times.size } else { 1 }
+  for rows in times.chunks(step) {
+    span = Span { from: rows[0] - @reach, to: rows[rows.size - 1] + @reach }
+    if @covered.last() is some(last) and span.from <= last.to {
+      @covered[@covered.size - 1].to = span.to
+    } else {
+      @covered.push(span)
+    }
+  }
+}
+
+// The longest time between two rows, in microseconds.
+simd fn longest_wait(times: [Moment]) -> Int {
+  var longest = 0
+  for i in 1..times.size {
+    longest = max(longest, times[i].micros() - times[i - 1].micros())
   }
 
-  false
+  longest
 }
 
-fn EngineLog.first_row_after(self, moment: Moment) -> Size {
-  @times.partition_point(time => time <= moment)
+// `tolerance` is how far off the engine's meter may be.
+pub fn Meter.finish(take self, drives: [Span], tolerance: Percent) -> Engine {
+  if @last_row is some(row) and @checkpoints.last() != row { @checkpoints.push(row) }
+  unmetered_drives = drives.filter(drive => not @covers(drive))
+  Engine { checkpoints: take @checkpoints, tolerance, unmetered_drives }
 }
 
-// The most fuel that may have been burned before this moment, but logged after it.
-fn EngineLog.pending_at(self, moment: Moment) -> Size {
-  row = @first_row_after(moment)
-  is_on_a_row = row > 0 and @times[row - 1] == moment
-  if is_on_a_row or row == @times.size { 0 } else { @used[row] }
+fn Meter.covers(self, drive: Span) -> Bool {
+  @covered.get(@covered.partition_point(span => span.to < drive.to)) is some(around)
+    and around.from <= drive.from
+}
+
+// `logged` adds up the rows that aren't after some moment. `pending` is the most fuel that may have
+// been burned before that moment, but logged after it.
+data Consumption { logged: Size, pending: Size = 0 }
+
+fn Engine.consumption_at(self, moment: Moment) -> Consumption {
+  row = @checkpoints.get(@checkpoints.partition_point(each => each.time < moment))
+    else return Consumption { logged: @checkpoints.last()?.total else 0 }
+  if row.time == moment { return Consumption { logged: row.total } }
+  if row.previous_row is some(previous) and moment <= previous {
+    panic("the meter was given every moment that's asked about")
+  }
+
+  Consumption { logged: row.total - row.used, pending: row.used }
 }
 
 // Adds up the rows that are after `from`, and not after `to`.
 pub fn Engine.volume_burned(self, from: Moment, to: Moment) -> Size {
   require from <= to
 
-  stats.total(@log.used[@log.first_row_after(from)..@log.first_row_after(to)])
+  @consumption_at(to).logged - @consumption_at(from).logged
 }
 
 // How far off the volume that was burned between these moments may be.
 pub fn Engine.uncertainty_of(self, volume: Size, from: Moment, to: Moment) -> Size {
   // What's pending at the start makes the sum too large, and what's pending at the end too small.
-  share_of(volume, @tolerance) + max(@log.pending_at(from), @log.pending_at(to))
+  share_of(volume, @tolerance) + max(@consumption_at(from).pending, @consumption_at(to).pending)
 }
 
 pub fn Engine.burned(self, from: Moment, to: Moment) -> Burn {

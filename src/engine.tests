@@ -1,9 +1,10 @@
-import ./helpers { minute }
+import ./helpers { engine_of, minute }
+import ./plain
 
 // An engine that logs half a liter at each of these minutes, and drives from minute 10 to 30.
 fn engine_with_rows(minutes: [Int]) -> Engine {
   log = EngineLog { times: minutes.map(n => minute(n)), used: minutes.map(_ => Milliliters(500)) }
-  Engine(log, [Span { from: minute(10), to: minute(30) }], 2, 5m)
+  engine_of(log, log.times, [Span { from: minute(10), to: minute(30) }], 2, 5m)
 }
 
 test "a row counts toward the stretch that it ends" {
@@ -42,5 +43,40 @@ test "the fuel burned matches a plain loop" (rows: List<(u8, u32)>, a: u8, b: u8
     if min(a, b) < now <= max(a, b) { expected += used }
   }
 
-  expect Engine(log, [], 2, 5m).burned(minute(min(a, b)), minute(max(a, b))).volume == expected
+  expect engine_of(log, log.times, [], 2, 5m).burned(minute(min(a, b)), minute(max(a, b))).volume
+    == expected
+}
+
+test "a meter matches the plain version, whichever rows it keeps and however they arrive" (
+  rows: List<(u8, u32)>,
+  asked: [u8; 4],
+  batch_size: u8,
+  max_gap: u8,
+) {
+  var log = EngineLog { times: [], used: [] }, now = 0
+  for (gap, used) in rows {
+    now += 1 + Int(gap) % 6
+    log.times.push(minute(now))
+    log.used.push(used)
+  }
+
+  moments = asked.map(n => minute(Int(n) % (now + 3))).sorted()
+  gap = 1m * (Int(max_gap) % 8)
+  size = 1 + Int(batch_size) % 9
+  var meter = Meter(moments, gap)
+  for start in 0..rows.size by size {
+    end = min(start + size, rows.size)
+    meter.add(EngineLog { times: log.times[start..end], used: log.used[start..end] })
+  }
+
+  for i, from in moments {
+    for to in moments[i..] {
+      drive = Span { from, to }
+      engine = (copy meter).finish([drive], 0)
+      expect engine.unmetered_drives.is_empty() == plain.covers(log, drive, gap / 2)
+      expect engine.volume_burned(from, to) == plain.volume_burned(log, from, to)
+      expect engine.burned(from, to).uncertainty
+        == max(plain.pending_at(log, from), plain.pending_at(log, to))
+    }
+  }
 }

@@ -1,6 +1,7 @@
 // Reads a fleet's folder, and reconciles its trucks on all cores.
 import cores
 import io
+import ./engine { Meter }
 import ./levels { Tank }
 import ./logs { BadLine, EngineLogReader, LevelLogReader }
 import ./matching { Receipt }
@@ -43,13 +44,14 @@ fn reconcile_truck(
     reader.finish()
   })
 
-  engine_log = reading("engine/{file}", () => {
-    var reader = EngineLogReader()
+  moments = survey.measured.times()
+  engine = reading("engine/{file}", () => {
+    var reader = EngineLogReader(Meter(moments, limits.max_engine_gap))
     io.reader("{folder}/engine/{file}").each_line(line => reader.add_line(line))
-    reader.finish()
+    reader.finish().finish(survey.motion.drives(), limits.engine_tolerance)
   })
 
-  Truck { name, findings: truck.reconcile(survey, engine_log, receipts, limits) }
+  Truck { name, findings: truck.reconcile(survey, engine, receipts, limits) }
 }
 
 // Adds the file's name to a failure that only knows its line.

@@ -1,8 +1,9 @@
 // What the tests of several modules share.
-import ./engine { Engine, EngineLog }
+import ./engine { Engine, EngineLog, Meter }
 import ./levels { FullTank, Level, Survey, Surveyor, Tank }
 import ./plain { LevelLog }
 import ./shape { Point, Shape }
+import ./units { Percent, Span }
 
 // Tests count time in minutes from midnight on Monday 2027-01-04.
 pub fn minute(n: Int) -> Moment { Moment.from_seconds(1_799_020_800 + 60 * n) }
@@ -30,7 +31,20 @@ pub fn engine_burning(rows: [(Int, Int)]) -> Engine {
     used: rows.map(row => u32(row.1 * 1000)),
   }
 
-  Engine(log, [], 0, 5m)
+  engine_of(log, log.times, [], 0, 5m)
+}
+
+// Given the times of all its rows as the moments, an engine can be asked about any time.
+pub fn engine_of(
+  log: EngineLog,
+  moments: [Moment],
+  drives: [Span],
+  tolerance: Percent,
+  max_gap: Duration,
+) -> Engine {
+  var meter = Meter(moments, max_gap)
+  meter.add(log)
+  meter.finish(drives, tolerance)
 }
 
 // What the program keeps of a sensor log, if it measures after every `batch_size` rows.

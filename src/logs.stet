@@ -1,7 +1,7 @@
 // Reads the sensor and engine logs. They can have millions of rows, so they're read a line at a
 // time.
 import time
-import ./engine { EngineLog }
+import ./engine { EngineLog, Meter }
 import ./levels { Survey, Surveyor, Tank }
 import ./units { Height, Milliliters }
 
@@ -68,23 +68,41 @@ pub fn LevelLogReader.finish(take self) -> Survey {
   @surveyor.finish()
 }
 
-pub type EngineLogReader { lines: Lines, log: EngineLog }
+data EngineRow { time: Moment, used: Milliliters }
 
-pub fn EngineLogReader.new() -> EngineLogReader {
+// `waiting` has the rows that the meter hasn't been given yet.
+pub type EngineLogReader {
+  lines: Lines,
+  meter: Meter,
+  waiting: EngineLog,
+  last_row: EngineRow? = none,
+}
+
+pub fn EngineLogReader.new(take meter: Meter) -> EngineLogReader {
   EngineLogReader {
     lines: Lines { header: "time,used_ml" },
-    log: EngineLog { times: [], used: [] },
+    meter,
+    waiting: EngineLog { times: [], used: [] },
   }
 }
 
 pub fn EngineLogReader.add_line(edit self, line: [u8]) {
-  edit log = @log
-  @lines.add(line, row => add_engine_row(edit log, row))
+  edit waiting = @waiting
+  edit last_row = @last_row
+  @lines.add(line, row => add_engine_row(edit waiting, edit last_row, row))
+  if @lines.count % 4096 == 0 { @flush() }
 }
 
-pub fn EngineLogReader.finish(take self) -> EngineLog {
+fn EngineLogReader.flush(edit self) {
+  @meter.add(@waiting)
+  @waiting.times.clear()
+  @waiting.used.clear()
+}
+
+pub fn EngineLogReader.finish(take self) -> Meter {
   if @lines.count == 0 { fail @lines.bad_header() }
-  take @log
+  @flush()
+  take @meter
 }
 
 // Loggers send a row again after a lost connection, so a row whose time repeats is left out.
@@ -116,7 +134,7 @@ inline fn add_level_row(
   surveyor.add_row(moment, speed >= min_moving_speed, heights)
 }
 
-inline fn add_engine_row(edit log: EngineLog, row: [u8]) {
+inline fn add_engine_row(edit log: EngineLog, edit last_row: EngineRow?, row: [u8]) {
   var at: Size = 0
   moment = read_time(row, edit at)
   skip_comma(row, edit at)
@@ -125,10 +143,11 @@ inline fn add_engine_row(edit log: EngineLog, row: [u8]) {
   used = Milliliters.of(number) else fail RowProblem.bad_amount
   if at < row.size { fail RowProblem.wrong_width }
 
-  if not repeats_last(log.times.last(), moment) {
+  if not repeats_last(last_row?.time, moment) {
     log.times.push(moment)
     log.used.push(used)
-  } else if log.used.last() != used {
+    last_row = EngineRow { time: moment, used }
+  } else if last_row?.used != used {
     fail RowProblem.time_repeats
   }
 }

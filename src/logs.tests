@@ -12,9 +12,11 @@ fn level_log(text: Str, tank_names: [Text] = ["main"]) -> (Readings, List<Span>)
 }
 
 fn engine_log(text: Str) -> EngineLog {
-  var reader = EngineLogReader()
+  var reader = EngineLogReader(Meter([], 5m))
   for line in text.lines() { reader.add_line(line) }
-  reader.finish()
+  waiting = reader.waiting
+  _ = reader.finish()
+  waiting
 }
 
 test "a level log with every kind of cell" {

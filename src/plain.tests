@@ -1,5 +1,6 @@
 // The plain version of the work on a truck's logs, which keeps every row in memory. Tests compare
 // the program's own version with it.
+import ./engine { EngineLog }
 import ./levels { FullTank, Level, Measurements, Tank }
 import ./units { Height, Span }
 
@@ -81,4 +82,31 @@ fn measure(
   } else {
     found.levels.push(Level { time, stop, volume, uncertainty })
   }
+}
+
+// Whether every moment of the drive is within `reach` of a row.
+pub fn covers(log: EngineLog, drive: Span, reach: Duration) -> Bool {
+  var covered_to = drive.from
+  for time in log.times[log.times.partition_point(time => time < drive.from - reach)..] {
+    if time - reach > covered_to { return false }
+    covered_to = time + reach
+    if covered_to >= drive.to { return true }
+  }
+
+  false
+}
+
+fn first_row_after(log: EngineLog, moment: Moment) -> Size {
+  log.times.partition_point(time => time <= moment)
+}
+
+// The most fuel that may have been burned before this moment, but logged after it.
+pub fn pending_at(log: EngineLog, moment: Moment) -> Size {
+  row = first_row_after(log, moment)
+  is_on_a_row = row > 0 and log.times[row - 1] == moment
+  if is_on_a_row or row == log.times.size { 0 } else { log.used[row] }
+}
+
+pub fn volume_burned(log: EngineLog, from: Moment, to: Moment) -> Int {
+  log.used[first_row_after(log, from)..first_row_after(log, to)].sum(used => Int(used))
 }

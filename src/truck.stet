@@ -1,7 +1,7 @@
 // Reconciles one truck, from its logs and receipts to its findings.
 import ./balance { Balance }
 import ./bias { Bias }
-import ./engine { Engine, EngineLog }
+import ./engine { Engine }
 import ./evidence
 import ./ledger { Ledger, Whereabouts }
 import ./levels { Survey }
@@ -28,7 +28,7 @@ pub data Findings {
 
 pub fn reconcile(
   survey: Survey,
-  take engine_log: EngineLog,
+  take engine: Engine,
   receipts: [Receipt],
   limits: Limits,
 ) -> Findings {
@@ -65,8 +65,6 @@ pub fn reconcile(
 
   measured = survey.measured
   levels = measured.levels
-  engine =
-    Engine(engine_log, survey.motion.drives(), limits.engine_tolerance, limits.max_engine_gap)
   matches = evidence.match_fill_ups(measured, engine, receipts, limits.max_clock_difference)
   refuelings = matches.refuelings.filter(refueling => is_confirmed(refueling))
   ledger = Ledger { bias: bias.find(levels, refuelings, engine), levels, refuelings, engine }

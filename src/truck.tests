@@ -1,4 +1,5 @@
-import ./helpers { box_tank, minute, survey_of }
+import ./engine { EngineLog }
+import ./helpers { box_tank, engine_of, minute, survey_of }
 import ./ledger { Place }
 import ./plain { LevelLog }
 import ./simulator { Simulator }
@@ -10,8 +11,20 @@ const limits = Limits {
   max_engine_gap: 5m,
 }
 
+fn reconcile_logs(
+  level_log: LevelLog,
+  engine_log: EngineLog,
+  receipts: [Receipt],
+  given: Limits,
+) -> Findings {
+  survey = survey_of(level_log, [box_tank()], given.max_slosh)
+  (moments, drives) = (survey.measured.times(), survey.motion.drives())
+  engine = engine_of(engine_log, moments, drives, given.engine_tolerance, given.max_engine_gap)
+  reconcile(survey, engine, receipts, given)
+}
+
 fn findings_of(truck: Simulator) -> Findings {
-  reconcile(survey_of(truck.level_log, [box_tank()]), truck.engine_log, truck.receipts, limits)
+  reconcile_logs(truck.level_log, truck.engine_log, truck.receipts, limits)
 }
 
 fn losses(findings: Findings) -> List<Trip> { findings.trips.filter(trip => trip.loss is not none) }
@@ -114,8 +127,8 @@ test "a loss may be a parked one just if the truck stood for over 30 minutes of 
   }
 
   receipt = Receipt { id: "R1", place: "", time: now, volume: 200_000 }
-  findings = reconcile(
-    survey_of(log, [box_tank()]),
+  findings = reconcile_logs(
+    log,
     EngineLog { times: log.times, used: List.filled(rows.size, 0) },
     List.filled(Int(fills_up), receipt),
     Limits { ..limits, max_engine_gap: 10h },
