@@ -3,8 +3,9 @@ import cores
 import io
 import ./engine { Meter }
 import ./levels { Tank }
-import ./logs { BadLine, EngineLogReader, LevelLogReader }
+import ./logs { BadLine }
 import ./matching { Receipt }
+import ./pieces
 import ./tables
 import ./truck { Findings, Limits }
 
@@ -39,16 +40,16 @@ fn reconcile_truck(
 ) -> Truck {
   file = "{name}.csv"
   survey = reading("levels/{file}", () => {
-    var reader = LevelLogReader(tanks, limits.max_slosh)
-    io.reader("{folder}/levels/{file}").each_line(line => reader.add_line(line))
-    reader.finish()
+    var reader = logs.level_reader(tanks, limits.max_slosh)
+    last_line = pieces.read("{folder}/levels/{file}", text => reader.add(text))
+    reader.finish(last_line).into_survey()
   })
 
   moments = survey.measured.times()
   engine = reading("engine/{file}", () => {
-    var reader = EngineLogReader(Meter(moments, limits.max_engine_gap))
-    io.reader("{folder}/engine/{file}").each_line(line => reader.add_line(line))
-    reader.finish().finish(survey.motion.drives(), limits.engine_tolerance)
+    var reader = logs.engine_reader(Meter(moments, limits.max_engine_gap))
+    last_line = pieces.read("{folder}/engine/{file}", text => reader.add(text))
+    reader.finish(last_line).into_meter().finish(survey.motion.drives(), limits.engine_tolerance)
   })
 
   Truck { name, findings: truck.reconcile(survey, engine, receipts, limits) }

@@ -1,22 +1,31 @@
+import time
 import ./helpers { box_tank, minute }
 import ./levels { Readings }
 import ./units { Span }
 
+// The text arrives `piece_size` bytes at a time.
+fn read_all<S: Sink>(take reader: LogReader<S>, text: [u8], piece_size: Int = 1000) -> S {
+  var at = 0
+  for end in 0..text.size + piece_size by piece_size {
+    at += reader.add(text[at..min(end, text.size)])
+  }
+
+  reader.finish(text[at..])
+}
+
 // Returns the readings since the truck last moved, and its drives.
 fn level_log(text: Str, tank_names: [Text] = ["main"]) -> (Readings, List<Span>) {
   tanks = tank_names.map(name => Tank { ..box_tank(), name })
-  var reader = LevelLogReader(tanks, 30)
-  for line in text.lines() { reader.add_line(line) }
-  waiting = reader.surveyor.waiting
-  (waiting, reader.finish().motion.drives())
+  sink = read_all(level_reader(tanks, 30), text)
+  waiting = sink.surveyor.waiting
+  (waiting, sink.into_survey().motion.drives())
 }
 
+// This never flushes, so all the rows are still waiting.
 fn engine_log(text: Str) -> EngineLog {
-  var reader = EngineLogReader(Meter([], 5m))
+  var reader = engine_reader(Meter([], 5m))
   for line in text.lines() { reader.add_line(line) }
-  waiting = reader.waiting
-  _ = reader.finish()
-  waiting
+  reader.finish("").waiting
 }
 
 test "a level log with every kind of cell" {
@@ -36,6 +45,12 @@ test "a level log with every kind of cell" {
   expect level_log(text, ["left", "right"]) == (readings, [])
   expect level_log("{text}\n2027-01-04T00:03:00Z,2,,6553.5", ["left", "right"]).1
     == [Span { from: minute(2), to: minute(3) }]
+}
+
+test "a byte-order mark only counts at the start, and a carriage return only before a line feed" {
+  expect level_log("\u{feff}time,speed_kmh,main\r\n\r\n60,0,5\r\n").0.heights == [[50]]
+  row = each("60,0,5\r", "60,0,5\r\r\n", "\r", "\u{feff}60,0,5\n")
+  expect level_log("time,speed_kmh,main\n{row}") fails BadLine { line: 2, .. }
 }
 
 test "a row that's sent twice isn't burned twice" {

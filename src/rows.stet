@@ -1,0 +1,115 @@
+// Reads one row of a log. This decides which rows are valid, and what's wrong with the others.
+import time
+import ./units { Height, Milliliters }
+
+must only panic explicitly
+
+// A GPS speed wanders a little even when the truck is parked. This is in tenths of a km/h.
+const min_moving_speed = 20
+
+pub table RowProblem | message: Str {
+  bad_time           | "the time should be Unix seconds, or like 2027-01-04T06:30:00Z"
+  time_goes_back     | "the time is earlier than the previous row's"
+  time_repeats       | "the previous row has the same time, but another amount"
+  bad_speed          | "the speed should be a number of km/h, like 82.5"
+  bad_height         | "a height should be empty, or a number of millimeters from 0 to 6553.5"
+  bad_amount         | "the fuel used should be a whole number of milliliters, up to 4294967295"
+  wrong_width        | "the row doesn't have a cell for each column of the header"
+}
+
+pub data LevelRow { time: Moment, is_moving: Bool }
+pub data EngineRow { time: Moment, used: Milliliters }
+
+// Loggers send a row again after a lost connection, so a row whose time repeats gives none.
+pub inline fn read_level_row(row: [u8], last_time: Moment?, edit heights: [Height]) -> LevelRow? {
+  var at: Size = 0
+  moment = read_time(row, edit at)
+  is_repeat = repeats_last(last_time, moment)
+  skip_comma(row, edit at)
+  speed = read_tenths(row, edit at) else fail RowProblem.bad_speed
+  for edit height in heights {
+    skip_comma(row, edit at)
+    tenths = if ends_cell(row, at) {
+      0
+    } else {
+      read_tenths(row, edit at) else fail RowProblem.bad_height
+    }
+
+    height = Height.of(tenths) else fail RowProblem.bad_height
+  }
+
+  if at < row.size { fail RowProblem.wrong_width }
+  if is_repeat {
+    none
+  } else {
+    LevelRow { time: moment, is_moving: speed >= min_moving_speed }
+  }
+}
+
+// A row that repeats the last one gives none.
+pub inline fn read_engine_row(row: [u8], last_row: EngineRow?) -> EngineRow? {
+  var at: Size = 0
+  moment = read_time(row, edit at)
+  skip_comma(row, edit at)
+  number = read_digits(row, edit at) else fail RowProblem.bad_amount
+  if not ends_cell(row, at) { fail RowProblem.bad_amount }
+  used = Milliliters.of(number) else fail RowProblem.bad_amount
+  if at < row.size { fail RowProblem.wrong_width }
+
+  if not repeats_last(last_row?.time, moment) { return EngineRow { time: moment, used } }
+  if last_row?.used != used { fail RowProblem.time_repeats }
+  none
+}
+
+inline fn repeats_last(last_time: Moment?, moment: Moment) -> Bool {
+  last = last_time else return false
+  if moment < last { fail RowProblem.time_goes_back }
+  moment == last
+}
+
+// The functions below read from `at`, and move it past what they've read.
+
+inline fn ends_cell(row: [u8], at: Size) -> Bool { at >= row.size or row[at] == ',' }
+
+inline fn skip_comma(row: [u8], edit at: Size) {
+  if at >= row.size { fail RowProblem.wrong_width }
+  at += 1
+}
+
+inline fn read_time(row: [u8], edit at: Size) -> Moment {
+  if read_digits(row, edit at) is some(seconds) and ends_cell(row, at) {
+    // This also refuses Unix milliseconds, which would be tens of thousands of years away.
+    if seconds > time.max_millis / 1000 { fail RowProblem.bad_time }
+    return Moment.from_seconds(seconds)
+  }
+
+  at = row.find_or_end(',')
+  time.parse(row[..at]) else fail RowProblem.bad_time
+}
+
+// Reads a whole cell such as 412 or 412.57. Digits after the tenths are dropped.
+inline fn read_tenths(row: [u8], edit at: Size) -> Int? {
+  var tenths = 10 * try read_digits(row, edit at)
+  if at + 1 < row.size and row[at] == '.' and row[at + 1].is_digit() {
+    tenths += row[at + 1] - '0'
+    at += 2
+    while at < row.size and row[at].is_digit() { at += 1 }
+  }
+
+  if ends_cell(row, at) { tenths } else { none }
+}
+
+// No cell can validly hold a number this large, and ten times it still fits in an Int.
+const too_large = 1 << 48
+
+inline fn read_digits(row: [u8], edit at: Size) -> Int? {
+  start = at
+  var number = 0
+  while at < row.size and row[at].is_digit() {
+    number = 10 * number + (row[at] - '0')
+    if number >= too_large { return none }
+    at += 1
+  }
+
+  if at > start { number } else { none }
+}
