@@ -56,7 +56,13 @@ pub fn survey_of(
 ) -> Survey {
   var surveyor = Surveyor(tanks, max_slosh)
   for i, time in log.times {
-    surveyor.add_row(time, log.is_moving[i], log.heights.map(column => column[i]))
+    if log.is_moving[i] {
+      surveyor.drive(Span { from: time, to: time })
+    } else {
+      surveyor.waiting.times.push(time)
+      for tank, column in log.heights { surveyor.waiting.heights[tank].push(column[i]) }
+    }
+
     if i % batch_size == 0 { surveyor.measure_waiting() }
   }
 

@@ -72,15 +72,6 @@ pub fn Surveyor.new(tanks: [Tank], max_slosh: Height) -> Surveyor {
   }
 }
 
-pub fn Surveyor.add_row(edit self, time: Moment, is_moving: Bool, heights: [Height]) {
-  if is_moving {
-    @drive(Span { from: time, to: time })
-  } else {
-    @waiting.times.push(time)
-    for i, height in heights { @waiting.heights[i].push(height) }
-  }
-}
-
 // Adds rows in which the truck is moving, which end any stop.
 pub fn Surveyor.drive(edit self, rows: Span) {
   if not @waiting.times.is_empty() {

@@ -2,38 +2,95 @@
 // time, and each piece's rows are passed on before the next.
 import ./engine { EngineLog, Meter }
 import ./levels { Survey, Surveyor, Tank }
+import ./patterns { Pattern, Run }
 import ./rows { EngineRow, RowProblem }
-import ./units { Height }
+import ./units { Height, Span }
 
 must only panic explicitly
 
 const byte_order_mark: [u8; 3] = [0xef, 0xbb, 0xbf]
+
+// A log seldom needs more than a few patterns at a time.
+const max_patterns = 32
+
+// Making a pattern takes as long as reading several rows without one. So once the first
+// `max_patterns` are made, each takes this many more lines, in case no two rows look alike.
+const lines_per_pattern = 32
 
 // Lines are counted from 1.
 pub data BadLine { line: Int, problem: Text }
 
 // What's done with the rows of one kind of log.
 pub trait Sink {
+  has_speed(self) -> Bool
+  latest_time(self) -> Moment?
   add_row(edit self, row: [u8]) fails RowProblem
+
+  // This has to do just what `add_row` would do for each row of the run.
+  add_run(edit self, pattern: Pattern, run: Run)
 
   // Passes on the rows that have gathered.
   flush(edit self)
 }
 
 // Passes every line but the header and blank ones to its sink.
-pub type LogReader<S: Sink> { header: Text, sink: S, line_count: Int = 0 }
+pub type LogReader<S: Sink> {
+  header: Text,
+  sink: S,
+  line_count: Int = 0,
+  known: List<Pattern> = [],
+  patterns_made: Int = 0,
+}
 
 // Reads the whole lines at the start of the text, and returns how many bytes they take.
 pub fn LogReader.add(edit self, text: [u8]) -> Size {
+  size = @add_lines(text)
+  @sink.flush()
+  size
+}
+
+fn LogReader.add_lines(edit self, text: [u8]) -> Size {
   var at: Size = 0
-  while text[at..].find('\n') is some(size) {
+  loop {
+    at += @add_runs(text[at..])
+    size = text[at..].find('\n') else break
     line = text[at..at + size]
-    @add_line(line.strip_suffix("\r") else line)
+    row = line.strip_suffix("\r") else line
+    @add_line(row)
+    if @line_count > 1 and not row.is_empty() { @learn(text[at..], size + 1) }
     at += size + 1
   }
 
-  @sink.flush()
   at
+}
+
+// Reads rows for as long as they fit a known pattern and their times rise, and returns their bytes.
+simd fn LogReader.add_runs(edit self, text: [u8]) -> Size {
+  var at: Size = 0, last_time = @sink.latest_time() else return 0
+  while text.size - at >= patterns.view_size and patterns.find(@known, text[at..]) is some(i) {
+    pattern = @known[i]
+    run = pattern.run(text[at..], last_time) else break
+    @sink.add_run(pattern, run)
+    @line_count += run.count
+    at += run.count * pattern.size
+    last_time = run.span.to
+  }
+
+  at
+}
+
+// Makes a pattern of the valid row that was just read, which takes the text's first `size` bytes.
+simd fn LogReader.learn(edit self, text: [u8], size: Size) {
+  if @patterns_made >= max_patterns + @line_count / lines_per_pattern { return }
+  if text.size < patterns.view_size or patterns.find(@known, text) is not none { return }
+  @patterns_made += 1
+  time = @sink.latest_time() else panic("a row was just read")
+  pattern = Pattern.of(text[..size], time, @sink.has_speed()) else return
+  if @known.size == max_patterns or @known.any(older => older.is_outdated_by(pattern)) {
+    @known.clear()
+  }
+
+  @known.push(pattern)
 }
 
 fn LogReader.add_line(edit self, line: [u8]) {
@@ -55,21 +112,39 @@ pub fn LogReader.finish(take self, last_line: [u8]) -> S {
   take @sink
 }
 
-// `heights` and `last_time` are those of the latest row.
-pub type LevelSink { surveyor: Surveyor, heights: List<Height>, last_time: Moment? = none }
+pub type LevelSink { surveyor: Surveyor, last_time: Moment? = none }
 
 pub fn level_reader(tanks: [Tank], max_slosh: Height) -> LogReader<LevelSink> {
   LogReader {
     header: "time,speed_kmh,{tanks.map(tank => tank.name).join(",")}",
-    sink: LevelSink { surveyor: Surveyor(tanks, max_slosh), heights: List.filled(tanks.size, 0) },
+    sink: LevelSink { surveyor: Surveyor(tanks, max_slosh) },
   }
 }
 
 pub LevelSink is Sink {
+  fn has_speed(self) -> Bool { true }
+  fn latest_time(self) -> Moment? { @last_time }
+
   fn add_row(edit self, row: [u8]) {
-    parsed = rows.read_level_row(row, @last_time, edit @heights) else return
+    parsed = rows.read_level_row(row, @last_time, edit @surveyor.waiting.heights) else return
     @last_time = parsed.time
-    @surveyor.add_row(parsed.time, parsed.is_moving, @heights)
+    if parsed.is_moving {
+      @surveyor.drive(Span { from: parsed.time, to: parsed.time })
+    } else {
+      @surveyor.waiting.times.push(parsed.time)
+    }
+  }
+
+  fn add_run(edit self, pattern: Pattern, run: Run) {
+    @last_time = run.span.to
+    if pattern.is_moving {
+      @surveyor.drive(run.span)
+      return
+    }
+
+    edit waiting = @surveyor.waiting
+    pattern.append_times(run, edit waiting.times)
+    for i, cell in pattern.cells { pattern.append_tenths(run, cell, edit waiting.heights[i]) }
   }
 
   fn flush(edit self) { @surveyor.measure_waiting() }
@@ -88,11 +163,21 @@ pub fn engine_reader(take meter: Meter) -> LogReader<EngineSink> {
 }
 
 pub EngineSink is Sink {
+  fn has_speed(self) -> Bool { false }
+  fn latest_time(self) -> Moment? { @last_row?.time }
+
   fn add_row(edit self, row: [u8]) {
     parsed = rows.read_engine_row(row, @last_row) else return
     @last_row = parsed
     @waiting.times.push(parsed.time)
     @waiting.used.push(parsed.used)
+  }
+
+  fn add_run(edit self, pattern: Pattern, run: Run) {
+    pattern.append_times(run, edit @waiting.times)
+    pattern.append_wholes(run, pattern.cells[0], edit @waiting.used)
+    used = @waiting.used.last() else panic("a run has a row")
+    @last_row = EngineRow { time: run.span.to, used }
   }
 
   fn flush(edit self) {

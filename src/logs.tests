@@ -1,3 +1,4 @@
+import random { Rng }
 import time
 import ./helpers { box_tank, minute }
 import ./levels { Readings }
@@ -127,4 +128,172 @@ test "what's written is read back" (
   expect level_log("time,speed_kmh,main\n{cell},{speed},{millimeters}")
     == if speed >= 2 { moving } else { at_rest }
   expect engine_log("time,used_ml\n{cell},{used}") == EngineLog { times: [moment], used: [used] }
+}
+
+// The plain version, which makes no patterns.
+fn LogReader.add_plainly(edit self, text: [u8]) {
+  for line in text.lines() { @add_line(line) }
+}
+
+fn failure_of(read: fn() fails BadLine) -> BadLine? {
+  read() catch e { return e }
+  none
+}
+
+// The text has to end with a line ending. Neither sink is flushed, so they still have their rows.
+fn agrees_with_plain<S: Sink + Equal + Copy>(
+  reader: LogReader<S>,
+  text: [u8],
+  piece_size: Int = 1000,
+) -> Bool {
+  var fast = copy reader, plain = copy reader, at = 0
+  failure = failure_of(() => {
+    for end in 0..text.size + piece_size by piece_size {
+      at += fast.add_lines(text[at..min(end, text.size)])
+    }
+  })
+
+  failure == failure_of(() => plain.add_plainly(text))
+    and (fast.sink, fast.line_count) == (plain.sink, plain.line_count)
+}
+
+// Blank lines, which keep the last rows of a log far enough from its end for a pattern to be tried.
+const padding = "\n".repeat(patterns.view_size)
+
+const neighboring_times = [
+  ("1799020809", "1799020810"),
+  ("99999998", "99999999"),
+  ("253402300798", "253402300799"),
+  ("2027-02-28T19:09:58Z", "2027-02-28T19:09:59Z"),
+  ("2016-12-31 23:59:49z", "2016-12-31 23:59:50z"),
+  ("2027-01-04T20:00:00.1234567+01:00", "2027-01-04T20:00:01.1234567+01:00"),
+  ("2027-01-04T00:00:00.000Z", "2027-01-04T00:00:01.000Z"),
+  ("9999-12-31T21:00:00-01", "9999-12-31T21:00:01-01"),
+]
+
+// Passes on two rows, once for each way of changing a byte of the second to one of interest.
+fn each_change(first: Str, second: Str, check: fn([u8])) {
+  for at in 0..second.size {
+    for byte in concat(["/01234569:,. \r\n", [0xb5]]) {
+      var text = concat([first, second, padding])
+      text[first.size + at] = byte
+      check(text)
+    }
+  }
+}
+
+test "a level row that's one byte from fitting a pattern is read as it would be alone" {
+  (earlier, later) = neighboring_times[each(0..neighboring_times.size)]
+  cells = each(",1.5,412.57,\n", ",00,5553.6,7\r\n", ",10,0.1,1600\n", ",2,,\n")
+  tanks = [box_tank(), box_tank()]
+  var reader = level_reader(tanks, 30)
+  reader.add_line("time,speed_kmh,main,main")
+  each_change("{earlier}{cells}", "{later}{cells}", text => {
+    expect agrees_with_plain(reader, text)
+  })
+}
+
+test "so is an engine row" {
+  (earlier, later) = neighboring_times[each(0..neighboring_times.size)]
+  cell = each(",7\n", ",10\r\n", ",9876\n", ",98765\n")
+  var reader = engine_reader(Meter([], 5m))
+  reader.add_line("time,used_ml")
+  each_change("{earlier}{cell}", "{later}{cell}", text => {
+    expect agrees_with_plain(reader, text)
+  })
+}
+
+table TimeStyle | ending: Str | offset: Duration {
+  unix          | ""          | 0s
+  utc           | "Z"         | 0s
+  local         | "+01:00"    | 1h
+  zeros         | ".000Z"     | 0s
+  fraction      | "-0330"     | -210m
+}
+
+fn TimeStyle.write(self, moment: Moment, edit rng: Rng) -> Text {
+  if self is :unix { return "{moment.seconds()}" }
+  fraction = if self is :fraction { ".{rng.below(1000).zero_pad(3)}" } else { "" }
+  "{time.format(moment + @offset).first_bytes(19)}{fraction}{@ending}"
+}
+
+// `pace` is the usual wait between rows. About one row in `calm` is irregular in some way.
+data Logger {
+  style: TimeStyle,
+  is_windows: Bool,
+  start: u8,
+  pace: u8,
+  calm: u8,
+  seed: u32,
+  damage: (u16, u8)?,
+}
+
+// Shortly before a new day, the tenth hour, and a carry out of a Unix time's last eight digits.
+const starts = [minute(-1), minute(599), Moment.from_seconds(1_799_999_950)]
+
+fn Logger.write(self, header: Str, cells: fn(edit Rng) -> Text) -> List<u8> {
+  var rng = random.new(@seed), now = starts[@start % 3], text = "{header}\n"
+  for _ in 0..300 {
+    is_irregular = rng.below(3 + Int(@calm)) == 0
+    now += if is_irregular { 1s * rng.between(1, 4000) } else { [1s, 1s, 7s][@pace % 3] }
+    row = "{@style.write(now, edit rng)},{cells(edit rng)}{if @is_windows { "\r\n" } else { "\n" }}"
+    text.add(row)
+    if is_irregular { text.add([row, "\n", ""][rng.below(3)]) }
+  }
+
+  var bytes = text.into_bytes()
+  if @damage is some((at, byte)) { bytes[Int(at) * 97 % (bytes.size - 1)] = byte }
+  bytes
+}
+
+fn any_height(edit rng: Rng, usual: Int) -> Text {
+  tenths = usual + rng.below(30)
+  match rng.below(40) {
+    0 => ""
+    1 => "{tenths / 10}"
+    2 => "0{tenths / 10}.{tenths % 10}{rng.below(1000)}"
+    else => "{tenths / 10}.{tenths % 10}"
+  }
+}
+
+test "a level log is read as the plain version reads it" (
+  logger: Logger,
+  size: u8,
+  level: u8,
+  piece_size: u16,
+) {
+  tanks = List.filled(1 + Int(size) % 7, box_tank())
+  usual = [4000, 990, 80, 9990, 59_990, 65_500][level % 6]
+  reader = level_reader(tanks, 30)
+  var speed = 0
+  text = logger.write(reader.header, (edit rng) => {
+    if rng.below(100) == 0 { speed = [0, 0, 1, 9, 99][rng.below(5)] }
+    var cells = "{speed + rng.below(2)}.{rng.below(10)}"
+    for _ in tanks { cells.add(",{any_height(edit rng, usual)}") }
+    cells
+  })
+
+  expect agrees_with_plain(reader, text, 100 + Int(piece_size))
+}
+
+test "so is an engine log" (logger: Logger, level: u8, piece_size: u16) {
+  usual = [4, 95, 9995, 99_999_995][level % 4]
+  text = logger.write("time,used_ml", (edit rng) => "{usual + rng.below(7)}")
+  expect agrees_with_plain(engine_reader(Meter([], 5m)), text, 100 + Int(piece_size))
+}
+
+test "after one ordinary row, those like it are read by its pattern" {
+  style = each(TimeStyle.all)
+  ending = each("\n", "\r\n")
+  var rng = random.new(1)
+  times = List.filled_by(9, i => style.write(minute(300 + i), edit rng))
+  tanks = [box_tank()]
+  var levels = level_reader(tanks, 30), engine = engine_reader(Meter([], 5m))
+  _ = levels.add("time,speed_kmh,main\n{times[0]},0,400.0{ending}{padding}")
+  _ = engine.add("time,used_ml\n{times[0]},7{ending}{padding}")
+
+  level_rows = times[1..].map(cell => "{cell},1,399.5{ending}").join("")
+  engine_rows = times[1..].map(cell => "{cell},8{ending}").join("")
+  expect levels.add_runs("{level_rows}{padding}") == level_rows.size
+  expect engine.add_runs("{engine_rows}{padding}") == engine_rows.size
 }

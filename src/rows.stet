@@ -20,14 +20,20 @@ pub table RowProblem | message: Str {
 pub data LevelRow { time: Moment, is_moving: Bool }
 pub data EngineRow { time: Moment, used: Milliliters }
 
-// Loggers send a row again after a lost connection, so a row whose time repeats gives none.
-pub inline fn read_level_row(row: [u8], last_time: Moment?, edit heights: [Height]) -> LevelRow? {
+// Loggers send a row again after a lost connection, so a row whose time repeats gives none. The
+// heights of any other row at rest are added to `columns`.
+pub inline fn read_level_row(
+  row: [u8],
+  last_time: Moment?,
+  edit columns: [List<Height>],
+) -> LevelRow? {
   var at: Size = 0
   moment = read_time(row, edit at)
   is_repeat = repeats_last(last_time, moment)
   skip_comma(row, edit at)
   speed = read_tenths(row, edit at) else fail RowProblem.bad_speed
-  for edit height in heights {
+  is_moving = speed >= min_moving_speed
+  for edit column in columns {
     skip_comma(row, edit at)
     tenths = if ends_cell(row, at) {
       0
@@ -36,14 +42,11 @@ pub inline fn read_level_row(row: [u8], last_time: Moment?, edit heights: [Heigh
     }
 
     height = Height.of(tenths) else fail RowProblem.bad_height
+    if not is_repeat and not is_moving { column.push(height) }
   }
 
   if at < row.size { fail RowProblem.wrong_width }
-  if is_repeat {
-    none
-  } else {
-    LevelRow { time: moment, is_moving: speed >= min_moving_speed }
-  }
+  if is_repeat { none } else { LevelRow { time: moment, is_moving } }
 }
 
 // A row that repeats the last one gives none.
