@@ -65,7 +65,12 @@ pub inline fn Clock.has_whole_seconds(self) -> Bool { @fraction_mask == 0 }
 // The time of the row that begins at `row_at`.
 pub inline fn Clock.time(self, text: [u8], row_at: Size) -> Moment {
   word = text.load_le64(row_at + @at)
-  if @is_unix { return @base + 1s * digits.eight(word & every_digit) }
-  micros = digits.eight(text.load_le64(row_at + fraction_word_at) & @fraction_mask)
-  @base + 1us * (1_000_000 * Int(digits.seconds_of_day(word & time_of_day_digits)) + micros)
+  micros = if @is_unix {
+    1_000_000 * Int(digits.eight(word & every_digit))
+  } else {
+    1_000_000 * Int(digits.seconds_of_day(word & time_of_day_digits))
+      + digits.eight(text.load_le64(row_at + fraction_word_at) & @fraction_mask)
+  }
+
+  Moment.checked_from_micros(@base.micros() + micros) else panic("it's before the year 10000")
 }

@@ -17,14 +17,28 @@ pub fn mask(start: Int, end: Int) -> u64 {
 // Each byte becomes ten times its digit, plus the next.
 inline fn pairs(word: u64) -> u64 { (word *% ((10 << 8) + 1)) >> 8 }
 
-// 1234 gives 1234.
-pub inline fn first_four(word: u64) -> u16 {
-  u16.wrap(((pairs(word) & 0x00ff_00ff) *% ((100 << 16) + 1)) >> 16)
+// Reads one to four digits and then a line ending, from a word that isn't masked or checked yet.
+// Returns the number, and how many bytes it takes with the ending.
+pub inline fn number_and_line_ending(word: u64) -> (u16, Size)? {
+  // Bit 4 is set in every digit, and in neither byte of a line ending.
+  width = (~word & 0x10_1010_1010).trailing_zeros() >> 3
+  if width < 1 or width > 4 { return none }
+
+  // Adding 0x76 sets the top bit of a byte that's over 9.
+  values = u32.wrap((word ^ 0x3030_3030) <<% (32 - 8 * width))
+  if ((values | (values +% 0x7676_7676)) & 0x8080_8080) != 0 { return none }
+
+  number = u16.wrap(((pairs(values) & 0x00ff_00ff) *% ((100 << 16) + 1)) >> 16)
+  ending = u16.wrap(word >> (8 * width))
+  if (ending & 0xff) == '\n' { return (number, width + 1) }
+  if ending == 0x0a0d { (number, width + 2) } else { none }
 }
 
 // 1234.5 gives 12345. The number has to be at most 6553.5.
 pub inline fn tenths(word: u64) -> u16 {
-  u16.wrap(((pairs(word) & 0x00ff_00ff_00ff) *% ((1000 << 32) + (10 << 16) + 1)) >> 32)
+  // Vectors multiply 32 bits much faster than 64.
+  halves = ((u32.wrap(word) *% ((10 << 8) + 1)) >> 8) & 0x00ff_00ff
+  u16.wrap(((halves *% ((1000 << 16) + 10)) >> 16) + (u32(word >> 32) >> 8))
 }
 
 // 12345678 gives 12345678.

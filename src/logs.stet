@@ -22,12 +22,13 @@ pub data BadLine { line: Int, problem: Text }
 
 // What's done with the rows of one kind of log.
 pub trait Sink {
-  has_speed(self) -> Bool
-  latest_time(self) -> Moment?
   add_row(edit self, row: [u8]) fails RowProblem
 
-  // This has to do just what `add_row` would do for each row of the run.
-  add_run(edit self, pattern: Pattern, run: Run)
+  // The pattern of the row that was just added, given with its line ending.
+  pattern_of(self, line: [u8]) -> Pattern?
+
+  // Adds a run of rows from the start of the text, just as `add_row` would add each of them.
+  add_run(edit self, pattern: Pattern, text: [u8]) -> Run?
 
   // Passes on the rows that have gathered.
   flush(edit self)
@@ -66,14 +67,11 @@ fn LogReader.add_lines(edit self, text: [u8]) -> Size {
 
 // Reads rows for as long as they fit a known pattern and their times rise, and returns their bytes.
 simd fn LogReader.add_runs(edit self, text: [u8]) -> Size {
-  var at: Size = 0, last_time = @sink.latest_time() else return 0
+  var at: Size = 0
   while text.size - at >= patterns.view_size and patterns.find(@known, text[at..]) is some(i) {
-    pattern = @known[i]
-    run = pattern.run(text[at..], last_time) else break
-    @sink.add_run(pattern, run)
+    run = @sink.add_run(@known[i], text[at..]) else break
     @line_count += run.count
-    at += run.count * pattern.size
-    last_time = run.span.to
+    at += run.size
   }
 
   at
@@ -84,8 +82,7 @@ simd fn LogReader.learn(edit self, text: [u8], size: Size) {
   if @patterns_made >= max_patterns + @line_count / lines_per_pattern { return }
   if text.size < patterns.view_size or patterns.find(@known, text) is not none { return }
   @patterns_made += 1
-  time = @sink.latest_time() else panic("a row was just read")
-  pattern = Pattern.of(text[..size], time, @sink.has_speed()) else return
+  pattern = @sink.pattern_of(text[..size]) else return
   if @known.size == max_patterns or @known.any(older => older.is_outdated_by(pattern)) {
     @known.clear()
   }
@@ -122,9 +119,6 @@ pub fn level_reader(tanks: [Tank], max_slosh: Height) -> LogReader<LevelSink> {
 }
 
 pub LevelSink is Sink {
-  fn has_speed(self) -> Bool { true }
-  fn latest_time(self) -> Moment? { @last_time }
-
   fn add_row(edit self, row: [u8]) {
     parsed = rows.read_level_row(row, @last_time, edit @surveyor.waiting.heights) else return
     @last_time = parsed.time
@@ -135,16 +129,18 @@ pub LevelSink is Sink {
     }
   }
 
-  fn add_run(edit self, pattern: Pattern, run: Run) {
+  fn pattern_of(self, line: [u8]) -> Pattern? { Pattern.of_level_row(line, try @last_time) }
+
+  inline fn add_run(edit self, pattern: Pattern, text: [u8]) -> Run? {
+    run = try pattern.level_run(text, try @last_time)
     @last_time = run.span.to
     if pattern.is_moving {
       @surveyor.drive(run.span)
-      return
+    } else {
+      pattern.add_readings(text, run, edit @surveyor.waiting)
     }
 
-    edit waiting = @surveyor.waiting
-    pattern.append_times(run, edit waiting.times)
-    for i, cell in pattern.cells { pattern.append_tenths(run, cell, edit waiting.heights[i]) }
+    run
   }
 
   fn flush(edit self) { @surveyor.measure_waiting() }
@@ -163,9 +159,6 @@ pub fn engine_reader(take meter: Meter) -> LogReader<EngineSink> {
 }
 
 pub EngineSink is Sink {
-  fn has_speed(self) -> Bool { false }
-  fn latest_time(self) -> Moment? { @last_row?.time }
-
   fn add_row(edit self, row: [u8]) {
     parsed = rows.read_engine_row(row, @last_row) else return
     @last_row = parsed
@@ -173,11 +166,12 @@ pub EngineSink is Sink {
     @waiting.used.push(parsed.used)
   }
 
-  fn add_run(edit self, pattern: Pattern, run: Run) {
-    pattern.append_times(run, edit @waiting.times)
-    pattern.append_wholes(run, pattern.cells[0], edit @waiting.used)
-    used = @waiting.used.last() else panic("a run has a row")
-    @last_row = EngineRow { time: run.span.to, used }
+  fn pattern_of(self, line: [u8]) -> Pattern? { Pattern.of_time(line, try @last_row?.time) }
+
+  inline fn add_run(edit self, pattern: Pattern, text: [u8]) -> Run? {
+    run = try pattern.add_engine_run(text, try @last_row?.time, edit @waiting)
+    @last_row = EngineRow { time: run.span.to, used: @waiting.used[@waiting.used.size - 1] }
+    run
   }
 
   fn flush(edit self) {

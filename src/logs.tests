@@ -293,7 +293,7 @@ test "after one ordinary row, those like it are read by its pattern" {
   _ = engine.add("time,used_ml\n{times[0]},7{ending}{padding}")
 
   level_rows = times[1..].map(cell => "{cell},1,399.5{ending}").join("")
-  engine_rows = times[1..].map(cell => "{cell},8{ending}").join("")
+  engine_rows = times[1..].map(cell => "{cell},{rng.below(20)}{ending}").join("")
   expect levels.add_runs("{level_rows}{padding}") == level_rows.size
   expect engine.add_runs("{engine_rows}{padding}") == engine_rows.size
 }

@@ -1,63 +1,70 @@
 // Reads many rows of a log at once. Nearly every row looks like an earlier one, with other digits
 // in the same places. So a valid row becomes a pattern, which gives a range for each byte, and one
 // vector comparison then checks a whole row. Every row that fits a pattern has to be valid.
+import arrays
+import hint
 import masks
 import ./clocks { Clock }
 import ./digits
-import ./units { Span }
+import ./engine { EngineLog }
+import ./levels { Readings }
+import ./units { Height, Span }
 
 // A row is checked together with what follows it, up to this many bytes.
 pub const view_size = 64
 
 // This leaves room to load eight bytes around any cell.
-type RowSize = Int where 1 <= it <= view_size - 4
+type RowSize = Int where 1 <= it <= view_size - 8
 
 // The eight bytes from `at` have up to four whole digits, and then the point and the tenths.
 // `mask` picks the digits that the cell has.
-pub type Cell { at: digits.Offset, mask: u64 }
+type Cell { at: digits.Offset, mask: u64 }
 
-// Byte k may be from `lowest[k]` to `lowest[k] + spread[k]`. `size` includes the line ending.
-// `cells` are the heights of a sensor log's row, or the amount of an engine log's.
+// Byte k may be from `lowest[k]` to `lowest[k] + spread[k]`. Those from `size` on may be
+// anything. `cells` are the heights of a sensor log's row.
 pub type Pattern {
   lowest: [u8; view_size] = [0; view_size],
   spread: [u8; view_size] = [255; view_size],
   clock: Clock,
-  pub readonly size: RowSize,
+  size: RowSize,
   pub readonly is_moving: Bool = false,
-  pub readonly cells: List<Cell> = [],
+  cells: List<Cell> = [],
 }
 
-// `line` has to be a valid row with its line ending, and `time` its time. Returns none if it's too
-// unusual for a pattern.
-pub fn Pattern.of(line: [u8], time: Moment, has_speed: Bool) -> Pattern? {
-  size = try RowSize.of(line.size)
-  var end = line.find_or_end(',')
-  var pattern = Pattern { size, clock: try Clock.of(line[..end], time) }
-  pattern.lowest[..size].copy_from(line)
-  pattern.spread[..size].fill(0)
-  clock = pattern.clock
+// A pattern for just a row's time and the comma after it. `line` has to be a valid row, and `time`
+// its time. Returns none if it's too unusual for a pattern.
+pub fn Pattern.of_time(line: [u8], time: Moment) -> Pattern? {
+  size = try RowSize.of(line.find_or_end(',') + 1)
+  clock = try Clock.of(line[..size - 1], time)
+  var pattern = Pattern { size, clock }
+  for at, byte in line[..size] { pattern.allow(at, byte, byte) }
   clock.each_changing_digit(line, (at, highest) => pattern.allow(at, '0', highest))
+  pattern
+}
 
-  var is_speed = has_speed
-  while line[end] == ',' {
-    start = end + 1
+// The same for a whole row of a sensor log, with its line ending.
+pub fn Pattern.of_level_row(line: [u8], time: Moment) -> Pattern? {
+  size = try RowSize.of(line.size)
+  var pattern = try Pattern.of_time(line, time)
+  speed_at = replace(edit pattern.size, size)
+  for at in speed_at..size {
+    byte = line[at]
+    if byte.is_digit() { pattern.allow(at, '0', '9') } else { pattern.allow(at, byte, byte) }
+  }
+
+  for start in speed_at..size {
+    if line[start - 1] != ',' { continue }
     point = line.skip(start, digits.all)
-    end = if line[point] == '.' { line.skip(point + 1, digits.all) } else { point }
     if point - start > 4 { return none }
-    for at in start..end {
-      if at != point { pattern.allow(at, '0', '9') }
-    }
-
-    if is_speed {
+    if start == speed_at {
       pattern.fix_motion(line, start, point)
-    } else {
-      // Any four digits could be above the largest height.
-      if has_speed and point - start == 4 { pattern.allow(start, '0', '5') }
-      tenths = digits.mask(5, if end > point { 6 } else { 5 })
-      pattern.cells.push(Cell { at: point - 4, mask: digits.mask(4 + start - point, 4) | tenths })
+      continue
     }
 
-    is_speed = false
+    // Any four digits could be above the largest height.
+    if point - start == 4 { pattern.allow(start, '0', '5') }
+    tenths = if line[point] == '.' { digits.mask(5, 6) } else { 0 }
+    pattern.cells.push(Cell { at: point - 4, mask: digits.mask(4 + start - point, 4) | tenths })
   }
 
   pattern
@@ -102,21 +109,20 @@ pub inline fn find(patterns: [Pattern], text: [u8]) -> Int? {
   none
 }
 
-// Consecutive rows at the start of `text`, which fit one pattern and whose times rise.
-pub type Run { text: [u8], pub readonly count: Size, pub readonly span: Span }
+// Consecutive rows at the start of a text, which fit one pattern and whose times rise. They take
+// `size` bytes. A run stops short of any row that begins in the text's last `view_size` bytes.
+pub data Run { count: Size, size: Size, span: Span }
 
-// The longest run that ends within `view_size` of the text's end. The first row has to fit. Returns
-// none unless it's later than `last_time`.
-pub inline fn Pattern.run(self, text: [u8], last_time: Moment) -> Run? {
+// The longest run of a sensor log's rows. The first has to fit, and this returns none unless it's
+// later than `last_time`.
+pub inline fn Pattern.level_run(self, text: [u8], last_time: Moment) -> Run? {
   require text.size >= view_size
 
   from = @clock.time(text, 0)
   if from <= last_time { return none }
 
-  var lowest = [u8(0); view_size], spread = [u8(0); view_size]
-  for k in 0..view_size { (lowest[k], spread[k]) = (@lowest[k], @spread[k]) }
-
-  (size, clock_at) = (@size, @clock.at)
+  // The copies stay in registers.
+  (lowest, spread, size, clock_at) = (@lowest, @spread, @size, @clock.at)
   var at: Size = size, count = 1, last_digits = text.load_be64(clock_at)
   while at <= text.size - view_size and fits(text, at, lowest, spread) {
     // Digits are in the same order as the times that they stand for.
@@ -127,26 +133,101 @@ pub inline fn Pattern.run(self, text: [u8], last_time: Moment) -> Run? {
     count += 1
   }
 
-  Run { text, count, span: Span { from, to: @clock.time(text, at - size) } }
+  Run { count, size: at, span: Span { from, to: @clock.time(text, at - size) } }
 }
 
-pub simd fn Pattern.append_times(self, run: Run, edit times: List<Moment>) {
-  // Times that rise by whole seconds, and no more in all than this, rise by one each.
-  if @clock.has_whole_seconds() and run.span.to - run.span.from == 1s * (run.count - 1) {
-    for i in 0..run.count { times.push(run.span.from + 1s * i) }
+// Adds the times and heights of a run that `level_run` found in this text.
+pub simd fn Pattern.add_readings(self, text: [u8], run: Run, edit readings: Readings) {
+  hint.no_inline()
+  if @has_every_second(run) {
+    add_seconds(run, edit readings.times)
   } else {
-    for i in 0..run.count { times.push(@clock.time(run.text, i * @size)) }
+    for row in 0..run.count { readings.times.push(@clock.time(text, row * @size)) }
+  }
+
+  for tank, cell in @cells {
+    add_heights(text[cell.at..], @size, run.count, cell.mask, edit readings.heights[tank])
   }
 }
 
-pub simd fn Pattern.append_tenths(self, run: Run, cell: Cell, edit column: List<u16>) {
-  for i in 0..run.count {
-    column.push(digits.tenths(run.text.load_le64(i * @size + cell.at) & cell.mask))
+simd fn add_heights(text: [u8], step: RowSize, count: Size, mask: u64, edit heights: List<Height>) {
+  hint.no_inline()
+  var at: Size = 0
+  end = heights.size + count
+  while heights.size < end and at + 16 * view_size <= text.size {
+    var words = [u64(0); 16], values = [u16(0); 16]
+    for k in 0..16 { words[k] = text.load_le64(at + k * step) }
+    for k in 0..16 { values[k] = digits.tenths(words[k] & mask) }
+    heights.extend(values)
+    at += 16 * step
+  }
+
+  heights.truncate(end)
+  while heights.size < end {
+    heights.push(digits.tenths(text.load_le64(at) & mask))
+    at += step
   }
 }
 
-pub simd fn Pattern.append_wholes(self, run: Run, cell: Cell, edit column: List<u32>) {
-  for i in 0..run.count {
-    column.push(digits.first_four(run.text.load_le64(i * @size + cell.at) & cell.mask))
+// Like `level_run`, for an engine log and a pattern of its time alone, and it also adds the rows to
+// `log`. An amount that hovers around 10 or 100 keeps changing its width, so that's found afresh in
+// each row, with no branch.
+pub simd fn Pattern.add_engine_run(
+  self,
+  text: [u8],
+  last_time: Moment,
+  edit log: EngineLog,
+) -> Run? {
+  require text.size >= view_size
+
+  hint.no_inline()
+  from = @clock.time(text, 0)
+  if from <= last_time { return none }
+
+  (lowest, spread, amount_at, clock_at) = (@lowest, @spread, @size, @clock.at)
+  var amounts = replace(edit log.used, [])
+  var at: Size = 0, last_at: Size = 0, last_digits: u64 = 0
+  while at <= text.size - view_size and fits(text, at, lowest, spread) {
+    next_digits = text.load_be64(at + clock_at)
+    if next_digits <= last_digits { break }
+    (amount, size) = digits.number_and_line_ending(text.load_le64(at + amount_at)) else break
+    amounts.push(amount)
+    (last_at, last_digits) = (at, next_digits)
+    at += amount_at + size
   }
+
+  log.used = amounts
+  if at == 0 { return none }
+  count = log.used.size - log.times.size
+  run = Run { count, size: at, span: Span { from, to: @clock.time(text, last_at) } }
+  if @has_every_second(run) {
+    add_seconds(run, edit log.times)
+  } else {
+    var row_at = 0
+    for _ in 0..count {
+      log.times.push(@clock.time(text, row_at))
+      row_at += text[row_at..].find_or_end('\n') + 1
+    }
+  }
+
+  run
+}
+
+// Times that rise by whole seconds, and no more in all than this, rise by one each.
+inline fn Pattern.has_every_second(self, run: Run) -> Bool {
+  @clock.has_whole_seconds() and (run.span.to - run.span.from).seconds() == run.count - 1
+}
+
+const first_seconds = arrays.map([0, 1, 2, 3, 4, 5, 6, 7], n => 1s * n)
+
+simd fn add_seconds(run: Run, edit times: List<Moment>) {
+  end = times.size + run.count
+  var next = [run.span.from; 8]
+  for k in 0..8 { next[k] += first_seconds[k] }
+  while times.size < end {
+    times.extend(next)
+    for k in 0..8 { next[k] += 8s }
+  }
+
+  times.truncate(end)
 }
