@@ -57,9 +57,17 @@ type Measurement = level(Level) | full_tank(FullTank) | unusable
 // The rows from `start` up to `end`, which is left out.
 data Rows { start: Size, end: Size }
 
+type WindowSize = Int where min_readings <= it <= 1 << 56
+
 // Makes a survey as the log is read, so that only a few of its rows are in memory at once. The
 // reader adds rows at rest to `waiting`, and passes the others to `drive`.
-pub type Surveyor { tanks: [Tank], max_slosh: Height, pub waiting: Readings, survey: Survey }
+pub type Surveyor {
+  tanks: [Tank],
+  max_slosh: Height,
+  pub waiting: Readings,
+  survey: Survey,
+  usual_window_size: WindowSize = min_readings,
+}
 
 // A window is only measured if no tank's readings have a standard deviation above `max_slosh`.
 // That leaves out the slosh after braking, and fuel that's going in or out.
@@ -91,13 +99,14 @@ pub fn Surveyor.measure_waiting(edit self) {
   if last - @survey.motion.stands[stop].from < min_stop { return }
 
   var start = 0
-  while @waiting.first_window(start) is some(window) {
+  while @waiting.first_window(start, @usual_window_size) is some(window) {
     match @waiting.measure(window, stop, @tanks, @max_slosh) {
       :level(level) => @survey.measured.levels.push(level)
       :full_tank(full_tank) => @survey.measured.full_tanks.push(full_tank)
       :unusable => {}
     }
 
+    @usual_window_size = window.end - start
     start = window.end
   }
 
@@ -115,9 +124,15 @@ fn Readings.remove_first(edit self, count: Size) {
 }
 
 // The shortest window that begins at `start`, or none if it would reach past the last row.
-fn Readings.first_window(self, start: Size) -> Rows? {
+fn Readings.first_window(self, start: Size, likely_size: WindowSize) -> Rows? {
   if @times.size - start < min_readings { return none }
   earliest_end = @times[start] + min_window
+  end = start + likely_size
+  if end <= @times.size and @times[end - 2] < earliest_end <= @times[end - 1] {
+    return Rows { start, end }
+  }
+
+  if @times[@times.size - 1] < earliest_end { return none }
   for last in start + min_readings - 1..@times.size {
     if @times[last] >= earliest_end { return Rows { start, end: last + 1 } }
   }
@@ -158,26 +173,21 @@ fn Readings.measure(
 
   var volume = 0, uncertainty = 0, is_full = false
   for i, tank in tanks {
-    readings = @heights[i][window.start..window.end]
+    found = stats.summary(@heights[i][window.start..], window.end - window.start)
+    if found.sums.count < min_readings { return :unusable }
 
     // A sensor flickers at the end of its range, so its mean can be inside the table even then.
-    if readings.any(reading => reading != 0 and not tank.shape.can_measure(reading)) {
-      if readings.any(reading => reading != 0 and tank.shape.bottoms_out(reading)) {
-        return :unusable
-      }
+    if tank.shape.bottoms_out(found.lowest) { return :unusable }
+    if not tank.shape.can_measure(found.highest) { is_full = true }
 
-      is_full = true
-    }
-
-    sums = stats.sums(readings)
-    if sums.count < min_readings { return :unusable }
-    height = sums.mean()
-    slosh = sums.deviation()
+    height = found.sums.mean()
+    slosh = found.sums.deviation()
     if slosh > max_slosh { return :unusable }
 
     // Waves aren't independent samples, so the deviation isn't divided by the root of the count.
-    volume += tank.shape.volume_at(height)
-    uncertainty += tank.shape.volume_error(height, tank.accuracy + slosh + rounding_margin)
+    (amount, error) = tank.shape.volume_and_error(height, tank.accuracy + slosh + rounding_margin)
+    volume += amount
+    uncertainty += error
   }
 
   time = @times[(window.start + window.end) / 2]

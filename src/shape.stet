@@ -40,8 +40,13 @@ pub fn Shape.can_measure(self, height: Int) -> Bool { @bottom().height < height 
 pub fn Shape.bottoms_out(self, height: Int) -> Bool { height <= @bottom().height }
 
 // The volume in milliliters, rounded down. Past an end of the table, it's the volume at that end.
-pub fn Shape.volume_at(self, height: Int) -> Int {
-  above = @points.partition_point(point => point.height <= height)
+pub fn Shape.volume_at(self, height: Int) -> Int { @interpolate(height, @first_above(height)) }
+
+inline fn Shape.first_above(self, height: Int) -> Size {
+  @points.partition_point(point => point.height <= height)
+}
+
+inline fn Shape.interpolate(self, height: Int, above: Size) -> Int {
   if above == 0 { return @bottom().volume }
   if above == @points.size { return @top().volume }
 
@@ -55,4 +60,19 @@ pub fn Shape.volume_at(self, height: Int) -> Int {
 pub fn Shape.volume_error(self, height: Int, margin: Int) -> Int {
   volume = @volume_at(height)
   max(@volume_at(height + margin) - volume, volume - @volume_at(height - margin))
+}
+
+// `volume_at` and `volume_error` together. The margin seldom reaches another row of the table, so
+// one search usually serves for all three heights.
+pub fn Shape.volume_and_error(self, height: Int, margin: Size) -> (Int, Int) {
+  above = @first_above(height)
+  volume = @interpolate(height, above)
+  if 0 < above < @points.size
+      and @points[above - 1].height <= height - margin
+      and height + margin < @points[above].height {
+    (least, most) = (@interpolate(height - margin, above), @interpolate(height + margin, above))
+    return (volume, max(most - volume, volume - least))
+  }
+
+  (volume, @volume_error(height, margin))
 }

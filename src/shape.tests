@@ -38,3 +38,15 @@ test "a table that's too short or doesn't rise is refused" {
   expect Shape.of([low, Point { height: 11, volume: 4 }]) is none
   expect Shape.of([low, Point { height: 11, volume: 5 }]) is not none
 }
+
+test "one search gives the same volume and error as three" {
+  points = [(3, 0), (10, 700), (20, 711), (22, 9000)]
+  uneven = Shape.of(points.map(point => Point { height: u16(point.0), volume: u32(point.1) }))
+    else panic("the points rise")
+  for height in 0..26 {
+    for margin in 0..12 {
+      expect uneven.volume_and_error(height, margin)
+        == (uneven.volume_at(height), uneven.volume_error(height, margin))
+    }
+  }
+}

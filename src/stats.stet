@@ -7,7 +7,7 @@ pub data Sums { count: Int, sum: Int, squares: Int }
 // A block this long can't overflow the narrow lanes that its readings are counted and added in.
 const block_size = 1 << 15
 
-pub fn sums(readings: [u16]) -> Sums {
+pub simd fn sums(readings: [u16]) -> Sums {
   claim result.count == readings.count(reading => reading != 0)
   claim result.sum == readings.sum()
   claim result.squares == readings.sum(reading => Int(reading) * Int(reading))
@@ -25,7 +25,7 @@ pub fn sums(readings: [u16]) -> Sums {
   Sums { count, sum, squares }
 }
 
-simd fn block_sums(readings: [u16]) -> Sums {
+inline fn block_sums(readings: [u16]) -> Sums {
   require readings.size <= block_size
 
   var count = u16(0), sum = u32(0), squares = u64(0)
@@ -36,6 +36,41 @@ simd fn block_sums(readings: [u16]) -> Sums {
   }
 
   Sums { count, sum, squares: Int(squares) }
+}
+
+// `lowest` and `highest` leave out missing readings, and mean nothing if there are no others.
+pub data Summary { sums: Sums, lowest: Int, highest: Int }
+
+// A minute of readings at one a second fits in this many lanes.
+const short_window = 64
+
+// Summarizes the first `size` readings. Passing those after them too lets it load whole vectors.
+pub simd fn summary(readings: [u16], size: Size) -> Summary {
+  require size <= readings.size
+
+  if size > short_window or readings.size < short_window {
+    (lowest, highest) = extremes(readings[..size])
+    return Summary { sums: sums(readings[..size]), lowest, highest }
+  }
+
+  var padded = [u16(0); short_window]
+  for k in 0..short_window {
+    padded[k] = if u16(k) < u16(size) { readings[k] } else { 0 }
+  }
+
+  (lowest, highest) = extremes(padded)
+  Summary { sums: block_sums(padded), lowest, highest }
+}
+
+inline fn extremes(readings: [u16]) -> (Int, Int) {
+  // Taking 1 from a missing reading wraps it to the largest value, where it lowers nothing.
+  var below_lowest = u16.max_value(), highest = u16(0)
+  for reading in readings {
+    below_lowest = min(below_lowest, reading -% 1)
+    highest = max(highest, reading)
+  }
+
+  (Int(below_lowest) + 1, highest)
 }
 
 // The mean, rounded to the nearest whole number.
@@ -49,6 +84,11 @@ pub fn Sums.mean(self) -> Int {
 // isn't lost to cancellation.
 pub fn Sums.variance(self) -> Int {
   require @count > 0
+
+  // The products of one block fit in an Int, which is much quicker to divide.
+  if @count <= block_size {
+    return (@count * @squares - @sum * @sum).ceil_div(@count * @count)
+  }
 
   count = i128(@count)
   scaled = count * i128(@squares) - i128(@sum) * i128(@sum)

@@ -30,6 +30,26 @@ test "the largest values don't overflow a lane, at the edges of a vector or a bl
   }
 }
 
+test "a summary matches the plain version, whatever follows its window" (
+  readings: [u16; 70],
+  size: u8,
+  spare: u8,
+) {
+  window = readings[..Int(size) % 71]
+  found = summary(readings.first_items(window.size + spare), window.size)
+  present = window.filter(reading => reading != 0).map(reading => Int(reading))
+  expect found.sums == plain_sums(window)
+  if not present.is_empty() {
+    expect present.min() == found.lowest and present.max() == found.highest
+  }
+}
+
+test "the widest spread is exact on either side of a block's size" {
+  size = each(block_size, block_size + 2, 4 * block_size)
+  expect sums(List.filled_by(size, i => u16(1 + i % 2 * 65_534))).deviation() == 32_767
+  expect sums(List.filled(size, u16.max_value())).deviation() == 0
+}
+
 test "a mean and a variance, worked by hand" {
   window = sums([2, 4, 4, 4, 5, 5, 7, 9])
   expect (window.mean(), window.variance(), window.deviation()) == (5, 4, 2)
