@@ -102,14 +102,22 @@ fn Meter.covers(self, drive: Span) -> Bool {
 // been burned before that moment, but logged after it.
 data Consumption { logged: Size, pending: Size = 0 }
 
-fn Engine.consumption_at(self, moment: Moment) -> Consumption {
-  row = @checkpoints.get(@checkpoints.partition_point(each => each.time < moment))
-    else return Consumption { logged: @checkpoints.last()?.total else 0 }
-  if row.time == moment { return Consumption { logged: row.total } }
+fn Engine.first_row_from(self, moment: Moment) -> Checkpoint? {
+  row = try @checkpoints.get(@checkpoints.partition_point(each => each.time < moment))
   if row.previous_row is some(previous) and moment <= previous {
     panic("the meter was given every moment that's asked about")
   }
 
+  row
+}
+
+// The time of the first row at or after this moment.
+pub fn Engine.next_row_time(self, moment: Moment) -> Moment? { @first_row_from(moment)?.time }
+
+fn Engine.consumption_at(self, moment: Moment) -> Consumption {
+  row = @first_row_from(moment)
+    else return Consumption { logged: @checkpoints.last()?.total else 0 }
+  if row.time == moment { return Consumption { logged: row.total } }
   Consumption { logged: row.total - row.used, pending: row.used }
 }
 

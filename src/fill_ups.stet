@@ -75,14 +75,28 @@ fn is_rising(before: Level, after: Level) -> Bool {
     and 4 * (after.volume - before.volume) > before.uncertainty + after.uncertainty
 }
 
+// The time of the first engine row or full tank from one level on, or else that of the last level.
+fn end_of_quiet(from: Level, last: Level, full_tanks: [FullTank], engine: Engine) -> Moment {
+  next_full = full_tanks_between(full_tanks, from, last).first()?.time else last.time
+  min(next_full, engine.next_row_time(from.time) else last.time)
+}
+
 // Returns the fill-ups in order, taking each full tank at its word. They don't overlap.
 pub fn find(levels: [Level], full_tanks: [FullTank], engine: Engine) -> List<FillUp> {
-  var fill_ups = List<FillUp>(), start = 0
+  if levels.is_empty() { return [] }
+  var fill_ups = List<FillUp>(), start = 0, quiet_until = levels[0].time
   for i in 1..levels.size {
     keeps_rising = i + 1 < levels.size and is_rising(levels[i], levels[i + 1])
     if keeps_rising and is_rising(levels[i - 1], levels[i]) { continue }
-    fill_up = FillUp.at(levels[start]).extended_to(levels[i], full_tanks, engine)
+    (before, after) = (levels[start], levels[i])
     start = i
+
+    // Most levels are a parked truck's, with no engine row or full tank to add to their rise.
+    is_flat = after.volume - before.volume <= before.uncertainty + after.uncertainty
+    if is_flat and after.time < quiet_until { continue }
+    quiet_until = end_of_quiet(after, levels[levels.size - 1], full_tanks, engine)
+
+    fill_up = FillUp.at(before).extended_to(after, full_tanks, engine)
     if not fill_up.is_certain() { continue }
     if fill_ups.last() is some(last) and fill_up.before.time - last.after.time <= max_pause {
       joined = last.extended_to(fill_up.after, full_tanks, engine)

@@ -69,6 +69,14 @@ test "a full tank joins a rise within 15 minutes on either side" {
   expect "{added(levels, full_tanks: [full_tank(35, 390)])}" == sizes
 }
 
+test "a long quiet stretch doesn't hide a burn, a full tank or a rise that follows it" {
+  parked = List.filled_by(5, i => level(10 * i, 0, 100))
+  at = each(1..=40)
+  expect added(parked, [(at - 1, 0), (at, 50)]) == [50_000]
+  expect added(parked, full_tanks: [full_tank(each(1, 11, 29, 39), 600)]) == [500_000]
+  expect added(parked + [level(50, 0, 107), level(60, 0, 107)]) == [7000]
+}
+
 data Step { minutes: u8, is_full: Bool, liters: u8, burned: u8 }
 
 test "a fill-up's size is its largest gain, to its last level or a full tank" (steps: List<Step>) {

@@ -27,7 +27,7 @@ pub data Findings {
 }
 
 pub fn reconcile(
-  survey: Survey,
+  take survey: Survey,
   take engine: Engine,
   receipts: [Receipt],
   limits: Limits,
@@ -63,18 +63,14 @@ pub fn reconcile(
     if refueling.receipts.is_empty() { refueling.fill_up.gain_when_full is none }
   }
 
-  measured = survey.measured
-  levels = measured.levels
+  Survey { measured, motion } = take survey
   matches = evidence.match_fill_ups(measured, engine, receipts, limits.max_clock_difference)
   refuelings = matches.refuelings.filter(refueling => is_confirmed(refueling))
+  levels = take measured.levels
   ledger = Ledger { bias: bias.find(levels, refuelings, engine), levels, refuelings, engine }
   trips = ledger.trips().map(balance => Trip {
     balance,
-    loss: if balance.verdict() is :loss {
-      ledger.locate_loss(balance, survey.motion)
-    } else {
-      none
-    },
+    loss: if balance.verdict() is :loss { ledger.locate_loss(balance, motion) } else { none },
   })
 
   Findings {
