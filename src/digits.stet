@@ -17,21 +17,24 @@ pub fn mask(start: Int, end: Int) -> u64 {
 // Each byte becomes ten times its digit, plus the next.
 inline fn pairs(word: u64) -> u64 { (word *% ((10 << 8) + 1)) >> 8 }
 
-// Reads one to four digits and then a line ending, from a word that isn't masked or checked yet.
-// Returns the number, and how many bytes it takes with the ending.
-pub inline fn number_and_line_ending(word: u64) -> (u16, Size)? {
-  // Bit 4 is set in every digit, and in neither byte of a line ending.
-  width = (~word & 0x10_1010_1010).trailing_zeros() >> 3
-  if width < 1 or width > 4 { return none }
+pub const no_number = u32.max_value()
+
+// Reads the last `size` bytes of a word that ends with a line feed, and isn't masked or checked
+// yet. Returns `no_number` unless they're one to four digits and a line ending. It has no branch,
+// so that it can run in a vector's lanes.
+pub inline fn last_number(word: u64, size: u32) -> u32 {
+  (low, high) = (u32.wrap(word), u32(word >> 32))
+  has_return = (high >> 16) == 0x0a0d
+  four = if has_return { (low >> 16) | (high <<% 16) } else { (low >> 24) | (high <<% 8) }
+
+  // This counts the bytes before the number, and wraps around if the number is too long.
+  spare = (if has_return { u32(6) } else { u32(5) }) -% size
+  values = (four ^ 0x3030_3030) & (u32.max_value() <<% Int(8 * (spare & 3)))
 
   // Adding 0x76 sets the top bit of a byte that's over 9.
-  values = u32.wrap((word ^ 0x3030_3030) <<% (32 - 8 * width))
-  if ((values | (values +% 0x7676_7676)) & 0x8080_8080) != 0 { return none }
-
-  number = u16.wrap(((pairs(values) & 0x00ff_00ff) *% ((100 << 16) + 1)) >> 16)
-  ending = u16.wrap(word >> (8 * width))
-  if (ending & 0xff) == '\n' { return (number, width + 1) }
-  if ending == 0x0a0d { (number, width + 2) } else { none }
+  is_valid = (spare < 4) & (((values | (values +% 0x7676_7676)) & 0x8080_8080) == 0)
+  halves = ((values *% ((10 << 8) + 1)) >> 8) & 0x00ff_00ff
+  if is_valid { (halves *% ((100 << 16) + 1)) >> 16 } else { no_number }
 }
 
 // 1234.5 gives 12345. The number has to be at most 6553.5.

@@ -35,10 +35,12 @@ pub fn Meter.new(moments: [Moment], max_gap: Duration) -> Meter {
   Meter { moments_ahead: moments, reach: max_gap / 2 }
 }
 
+// Rows are searched for a gap this many at a time, and only taken singly where there is one.
+const rows_per_gap_search = 257
+
 // Adds the log's next rows.
 pub fn Meter.add(edit self, rows: EngineLog) {
-  if rows.times.is_empty() { return }
-  @cover(rows.times)
+  for times in rows.times.chunks(rows_per_gap_search) { @cover(times) }
 
   var start = 0
   while start < rows.times.size {

@@ -2,7 +2,7 @@
 // time, and each piece's rows are passed on before the next.
 import ./engine { EngineLog, Meter }
 import ./levels { Survey, Surveyor, Tank }
-import ./patterns { Pattern, Run }
+import ./patterns { Block, Pattern, Run }
 import ./rows { EngineRow, RowProblem }
 import ./units { Height, Span }
 
@@ -28,7 +28,7 @@ pub trait Sink {
   pattern_of(self, line: [u8]) -> Pattern?
 
   // Adds a run of rows from the start of the text, just as `add_row` would add each of them.
-  add_run(edit self, pattern: Pattern, text: [u8]) -> Run?
+  add_run(edit self, pattern: Pattern, text: [u8], edit scratch: Block) -> Run?
 
   // Passes on the rows that have gathered.
   flush(edit self)
@@ -41,6 +41,7 @@ pub type LogReader<S: Sink> {
   line_count: Int = 0,
   known: List<Pattern> = [],
   patterns_made: Int = 0,
+  scratch: Block = Block(),
 }
 
 // Reads the whole lines at the start of the text, and returns how many bytes they take.
@@ -69,7 +70,7 @@ fn LogReader.add_lines(edit self, text: [u8]) -> Size {
 simd fn LogReader.add_runs(edit self, text: [u8]) -> Size {
   var at: Size = 0
   while text.size - at >= patterns.view_size and patterns.find(@known, text[at..]) is some(i) {
-    run = @sink.add_run(@known[i], text[at..]) else break
+    run = @sink.add_run(@known[i], text[at..], edit @scratch) else break
     @line_count += run.count
     at += run.size
   }
@@ -131,7 +132,7 @@ pub LevelSink is Sink {
 
   fn pattern_of(self, line: [u8]) -> Pattern? { Pattern.of_level_row(line, try @last_time) }
 
-  inline fn add_run(edit self, pattern: Pattern, text: [u8]) -> Run? {
+  inline fn add_run(edit self, pattern: Pattern, text: [u8], edit _scratch: Block) -> Run? {
     run = try pattern.level_run(text, try @last_time)
     @last_time = run.span.to
     if pattern.is_moving {
@@ -168,8 +169,8 @@ pub EngineSink is Sink {
 
   fn pattern_of(self, line: [u8]) -> Pattern? { Pattern.of_time(line, try @last_row?.time) }
 
-  inline fn add_run(edit self, pattern: Pattern, text: [u8]) -> Run? {
-    run = try pattern.add_engine_run(text, try @last_row?.time, edit @waiting)
+  inline fn add_run(edit self, pattern: Pattern, text: [u8], edit scratch: Block) -> Run? {
+    run = try pattern.add_engine_run(text, try @last_row?.time, edit scratch, edit @waiting)
     @last_row = EngineRow { time: run.span.to, used: @waiting.used[@waiting.used.size - 1] }
     run
   }

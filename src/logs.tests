@@ -157,8 +157,8 @@ fn agrees_with_plain<S: Sink + Equal + Copy>(
     and (fast.sink, fast.line_count) == (plain.sink, plain.line_count)
 }
 
-// Blank lines, which keep the last rows of a log far enough from its end for a pattern to be tried.
-const padding = "\n".repeat(patterns.view_size)
+// A bad row, which keeps those before it far enough from the log's end for a pattern to be tried.
+const padding = "{"x".repeat(3 * patterns.view_size)}\n"
 
 const neighboring_times = [
   ("1799020809", "1799020810"),
@@ -231,14 +231,14 @@ data Logger {
 // Shortly before a new day, the tenth hour, and a carry out of a Unix time's last eight digits.
 const starts = [minute(-1), minute(599), Moment.from_seconds(1_799_999_950)]
 
-fn Logger.write(self, header: Str, cells: fn(edit Rng) -> Text) -> List<u8> {
+fn Logger.write(self, header: Str, row_count: Int, cells: fn(edit Rng) -> Text) -> List<u8> {
   var rng = random.new(@seed), now = starts[@start % 3], text = "{header}\n"
-  for _ in 0..300 {
+  for _ in 0..row_count {
     is_irregular = rng.below(3 + Int(@calm)) == 0
     now += if is_irregular { 1s * rng.between(1, 4000) } else { [1s, 1s, 7s][@pace % 3] }
     row = "{@style.write(now, edit rng)},{cells(edit rng)}{if @is_windows { "\r\n" } else { "\n" }}"
     text.add(row)
-    if is_irregular { text.add([row, "\n", ""][rng.below(3)]) }
+    if is_irregular { text.add([row, "\n", "\n".repeat(9), ""][rng.below(4)]) }
   }
 
   var bytes = text.into_bytes()
@@ -266,7 +266,7 @@ test "a level log is read as the plain version reads it" (
   usual = [4000, 990, 80, 9990, 59_990, 65_500][level % 6]
   reader = level_reader(tanks, 30)
   var speed = 0
-  text = logger.write(reader.header, (edit rng) => {
+  text = logger.write(reader.header, 300, (edit rng) => {
     if rng.below(100) == 0 { speed = [0, 0, 1, 9, 99][rng.below(5)] }
     var cells = "{speed + rng.below(2)}.{rng.below(10)}"
     for _ in tanks { cells.add(",{any_height(edit rng, usual)}") }
@@ -278,7 +278,7 @@ test "a level log is read as the plain version reads it" (
 
 test "so is an engine log" (logger: Logger, level: u8, piece_size: u16) {
   usual = [4, 95, 9995, 99_999_995][level % 4]
-  text = logger.write("time,used_ml", (edit rng) => "{usual + rng.below(7)}")
+  text = logger.write("time,used_ml", 1000, (edit rng) => "{usual + rng.below(7)}")
   expect agrees_with_plain(engine_reader(Meter([], 5m)), text, 100 + Int(piece_size))
 }
 
@@ -289,11 +289,19 @@ test "after one ordinary row, those like it are read by its pattern" {
   times = List.filled_by(9, i => style.write(minute(300 + i), edit rng))
   tanks = [box_tank()]
   var levels = level_reader(tanks, 30), engine = engine_reader(Meter([], 5m))
-  _ = levels.add("time,speed_kmh,main\n{times[0]},0,400.0{ending}{padding}")
-  _ = engine.add("time,used_ml\n{times[0]},7{ending}{padding}")
+  _ = levels.add("time,speed_kmh,main\n{times[0]},0,400.0{ending}{padding.trim()}")
+  _ = engine.add("time,used_ml\n{times[0]},7{ending}{padding.trim()}")
 
   level_rows = times[1..].map(cell => "{cell},1,399.5{ending}").join("")
   engine_rows = times[1..].map(cell => "{cell},{rng.below(20)}{ending}").join("")
   expect levels.add_runs("{level_rows}{padding}") == level_rows.size
   expect engine.add_runs("{engine_rows}{padding}") == engine_rows.size
+}
+
+test "the shortest rows that fit a pattern fill many blocks, and one wide amount ends a run" {
+  wide_row = each(0, 15, 16, 17, 1500, 3000)
+  lines =
+    List.filled_by(3000, i => "{10_000_000 + i},{if i == wide_row { 12_345 } else { i % 10 }}\n")
+  text = "time,used_ml\n{lines.join("")}"
+  expect agrees_with_plain(engine_reader(Meter([], 5m)), text, text.size)
 }

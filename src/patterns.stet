@@ -1,8 +1,12 @@
 // Reads many rows of a log at once. Nearly every row looks like an earlier one, with other digits
 // in the same places. So a valid row becomes a pattern, which gives a range for each byte, and one
 // vector comparison then checks a whole row. Every row that fits a pattern has to be valid.
-import arrays
+//
+// The loops that say `no_inline` get narrower vectors or fewer registers if they share a function.
 import hint
+
+part engine_runs, level_runs
+
 import masks
 import ./clocks { Clock }
 import ./digits
@@ -12,6 +16,9 @@ import ./units { Height, Span }
 
 // A row is checked together with what follows it, up to this many bytes.
 pub const view_size = 64
+
+// Numbers are converted for this many rows at once.
+const batch_size = 16
 
 // This leaves room to load eight bytes around any cell.
 type RowSize = Int where 1 <= it <= view_size - 8
@@ -113,120 +120,18 @@ pub inline fn find(patterns: [Pattern], text: [u8]) -> Int? {
 // `size` bytes. A run stops short of any row that begins in the text's last `view_size` bytes.
 pub data Run { count: Size, size: Size, span: Span }
 
-// The longest run of a sensor log's rows. The first has to fit, and this returns none unless it's
-// later than `last_time`.
-pub inline fn Pattern.level_run(self, text: [u8], last_time: Moment) -> Run? {
-  require text.size >= view_size
-
-  from = @clock.time(text, 0)
-  if from <= last_time { return none }
-
-  // The copies stay in registers.
-  (lowest, spread, size, clock_at) = (@lowest, @spread, @size, @clock.at)
-  var at: Size = size, count = 1, last_digits = text.load_be64(clock_at)
-  while at <= text.size - view_size and fits(text, at, lowest, spread) {
-    // Digits are in the same order as the times that they stand for.
-    next_digits = text.load_be64(at + clock_at)
-    if next_digits <= last_digits { break }
-    last_digits = next_digits
-    at += size
-    count += 1
-  }
-
-  Run { count, size: at, span: Span { from, to: @clock.time(text, at - size) } }
-}
-
-// Adds the times and heights of a run that `level_run` found in this text.
-pub simd fn Pattern.add_readings(self, text: [u8], run: Run, edit readings: Readings) {
-  hint.no_inline()
-  if @has_every_second(run) {
-    add_seconds(run, edit readings.times)
-  } else {
-    for row in 0..run.count { readings.times.push(@clock.time(text, row * @size)) }
-  }
-
-  for tank, cell in @cells {
-    add_heights(text[cell.at..], @size, run.count, cell.mask, edit readings.heights[tank])
-  }
-}
-
-simd fn add_heights(text: [u8], step: RowSize, count: Size, mask: u64, edit heights: List<Height>) {
-  hint.no_inline()
-  var at: Size = 0
-  end = heights.size + count
-  while heights.size < end and at + 16 * view_size <= text.size {
-    var words = [u64(0); 16], values = [u16(0); 16]
-    for k in 0..16 { words[k] = text.load_le64(at + k * step) }
-    for k in 0..16 { values[k] = digits.tenths(words[k] & mask) }
-    heights.extend(values)
-    at += 16 * step
-  }
-
-  heights.truncate(end)
-  while heights.size < end {
-    heights.push(digits.tenths(text.load_le64(at) & mask))
-    at += step
-  }
-}
-
-// Like `level_run`, for an engine log and a pattern of its time alone, and it also adds the rows to
-// `log`. An amount that hovers around 10 or 100 keeps changing its width, so that's found afresh in
-// each row, with no branch.
-pub simd fn Pattern.add_engine_run(
-  self,
-  text: [u8],
-  last_time: Moment,
-  edit log: EngineLog,
-) -> Run? {
-  require text.size >= view_size
-
-  hint.no_inline()
-  from = @clock.time(text, 0)
-  if from <= last_time { return none }
-
-  (lowest, spread, amount_at, clock_at) = (@lowest, @spread, @size, @clock.at)
-  var amounts = replace(edit log.used, [])
-  var at: Size = 0, last_at: Size = 0, last_digits: u64 = 0
-  while at <= text.size - view_size and fits(text, at, lowest, spread) {
-    next_digits = text.load_be64(at + clock_at)
-    if next_digits <= last_digits { break }
-    (amount, size) = digits.number_and_line_ending(text.load_le64(at + amount_at)) else break
-    amounts.push(amount)
-    (last_at, last_digits) = (at, next_digits)
-    at += amount_at + size
-  }
-
-  log.used = amounts
-  if at == 0 { return none }
-  count = log.used.size - log.times.size
-  run = Run { count, size: at, span: Span { from, to: @clock.time(text, last_at) } }
-  if @has_every_second(run) {
-    add_seconds(run, edit log.times)
-  } else {
-    var row_at = 0
-    for _ in 0..count {
-      log.times.push(@clock.time(text, row_at))
-      row_at += text[row_at..].find_or_end('\n') + 1
-    }
-  }
-
-  run
-}
-
 // Times that rise by whole seconds, and no more in all than this, rise by one each.
 inline fn Pattern.has_every_second(self, run: Run) -> Bool {
   @clock.has_whole_seconds() and (run.span.to - run.span.from).seconds() == run.count - 1
 }
 
-const first_seconds = arrays.map([0, 1, 2, 3, 4, 5, 6, 7], n => 1s * n)
-
-simd fn add_seconds(run: Run, edit times: List<Moment>) {
+inline fn add_seconds(run: Run, edit times: List<Moment>) {
   end = times.size + run.count
-  var next = [run.span.from; 8]
-  for k in 0..8 { next[k] += first_seconds[k] }
+  var next = [run.span.from; batch_size]
+  for k in 0..batch_size { next[k] += 1s * k }
   while times.size < end {
     times.extend(next)
-    for k in 0..8 { next[k] += 8s }
+    for k in 0..batch_size { next[k] += 1s * batch_size }
   }
 
   times.truncate(end)
