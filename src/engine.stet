@@ -1,4 +1,5 @@
 // How much fuel the engine burned between two moments.
+import ./levels { Measurements }
 import ./stats
 import ./units { Milliliters, Percent, Span, share_of }
 
@@ -8,9 +9,9 @@ pub data EngineLog { times: List<Moment>, used: List<Milliliters> }
 // A row of the log that was kept. `total` is the sum of all the rows up to and including it.
 data Checkpoint { previous_row: Moment?, time: Moment, used: Milliliters, total: Size }
 
-// An engine can only be asked about the moments that its meter was given. It has a checkpoint for
-// the first row at or after each of those, and one for the last row. `unmetered_drives` are those
-// that the log misses a part of, in order.
+// An engine can only be asked about the times of its truck's levels and full tanks. It has a
+// checkpoint for the first row at or after each of those, and one for the last row.
+// `unmetered_drives` are those that the log misses a part of, in order.
 pub type Engine {
   checkpoints: List<Checkpoint>,
   pub readonly tolerance: Percent,
@@ -22,17 +23,17 @@ pub data Burn { volume: Size, uncertainty: Size, is_complete: Bool }
 
 // Adds up an engine log as it's read. `covered` has the times that are within `reach` of a row.
 pub type Meter {
-  moments_ahead: [Moment],
+  measured: read Measurements,
+  next_measured: Moment?,
   reach: Duration,
   checkpoints: List<Checkpoint> = [],
   last_row: Checkpoint? = none,
   covered: List<Span> = [],
 }
 
-// The moments have to be in order. While the truck drives, the log is expected to have a row at
-// least once in `max_gap`.
-pub fn Meter.new(moments: [Moment], max_gap: Duration) -> Meter {
-  Meter { moments_ahead: moments, reach: max_gap / 2 }
+// While the truck drives, the log is expected to have a row at least once in `max_gap`.
+pub fn Meter.new(measured: Measurements, max_gap: Duration) -> Meter {
+  Meter { measured, next_measured: measured.next_time(none), reach: max_gap / 2 }
 }
 
 // Rows are searched for a gap this many at a time, and only taken singly where there is one.
@@ -44,7 +45,7 @@ pub fn Meter.add(edit self, rows: EngineLog) {
 
   var start = 0
   while start < rows.times.size {
-    end = if @moments_ahead.first() is some(moment) {
+    end = if @next_measured is some(moment) {
       min(rows.times.partition_point(time => time < moment) + 1, rows.times.size)
     } else {
       rows.times.size
@@ -57,9 +58,11 @@ pub fn Meter.add(edit self, rows: EngineLog) {
       total: (@last_row?.total else 0) + stats.total(rows.used[start..end]),
     }
 
-    passed = @moments_ahead.find_where(moment => moment > row.time) else @moments_ahead.size
-    if passed > 0 { @checkpoints.push(row) }
-    @moments_ahead = @moments_ahead[passed..]
+    if @next_measured is some(moment) and moment <= row.time {
+      @checkpoints.push(row)
+      @next_measured = @measured.next_time(row.time)
+    }
+
     @last_row = row
     start = end
   }
@@ -107,7 +110,7 @@ data Consumption { logged: Size, pending: Size = 0 }
 fn Engine.first_row_from(self, moment: Moment) -> Checkpoint? {
   row = try @checkpoints.get(@checkpoints.partition_point(each => each.time < moment))
   if row.previous_row is some(previous) and moment <= previous {
-    panic("the meter was given every moment that's asked about")
+    panic("only the times of levels and full tanks are asked about")
   }
 
   row

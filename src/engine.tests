@@ -1,10 +1,10 @@
-import ./helpers { engine_of, minute }
+import ./helpers { engine_of, measured_at, minute }
 import ./plain
 
 // An engine that logs half a liter at each of these minutes, and drives from minute 10 to 30.
 fn engine_with_rows(minutes: [Int]) -> Engine {
   log = EngineLog { times: minutes.map(n => minute(n)), used: minutes.map(_ => Milliliters(500)) }
-  engine_of(log, log.times, [Span { from: minute(10), to: minute(30) }], 2, 5m)
+  engine_of(log, measured_at(log.times), [Span { from: minute(10), to: minute(30) }], 2, 5m)
 }
 
 test "a row counts toward the stretch that it ends" {
@@ -43,7 +43,8 @@ test "the fuel burned matches a plain loop" (rows: List<(u8, u32)>, a: u8, b: u8
     if min(a, b) < now <= max(a, b) { expected += used }
   }
 
-  expect engine_of(log, log.times, [], 2, 5m).burned(minute(min(a, b)), minute(max(a, b))).volume
+  expect engine_of(log, measured_at(log.times), [], 2, 5m)
+      .burned(minute(min(a, b)), minute(max(a, b))).volume
     == expected
 }
 
@@ -63,7 +64,8 @@ test "a meter matches the plain version, whichever rows it keeps and however the
   moments = asked.map(n => minute(Int(n) % (now + 3))).sorted()
   gap = 1m * (Int(max_gap) % 8)
   size = 1 + Int(batch_size) % 9
-  var meter = Meter(moments, gap)
+  measured = measured_at(moments)
+  var meter = Meter(measured, gap)
   for start in 0..rows.size by size {
     end = min(start + size, rows.size)
     meter.add(EngineLog { times: log.times[start..end], used: log.used[start..end] })

@@ -45,9 +45,8 @@ fn reconcile_truck(
     reader.finish(last_line).into_survey()
   })
 
-  moments = survey.measured.times()
   engine = reading("engine/{file}", () => {
-    var reader = logs.engine_reader(Meter(moments, limits.max_engine_gap))
+    var reader = logs.engine_reader(Meter(survey.measured, limits.max_engine_gap))
     last_line = pieces.read("{folder}/engine/{file}", text => reader.add(text))
     reader.finish(last_line).into_meter().finish(survey.motion.drives(), limits.engine_tolerance)
   })

@@ -1,6 +1,6 @@
 // What the tests of several modules share.
 import ./engine { Engine, EngineLog, Meter }
-import ./levels { FullTank, Level, Survey, Surveyor, Tank }
+import ./levels { FullTank, Level, Measurements, Survey, Surveyor, Tank }
 import ./plain { LevelLog }
 import ./shape { Point, Shape }
 import ./units { Percent, Span }
@@ -31,18 +31,32 @@ pub fn engine_burning(rows: [(Int, Int)]) -> Engine {
     used: rows.map(row => u32(row.1 * 1000)),
   }
 
-  engine_of(log, log.times, [], 0, 5m)
+  engine_of(log, measured_at(log.times), [], 0, 5m)
 }
 
-// Given the times of all its rows as the moments, an engine can be asked about any time.
+// A level or a full tank at each of these times.
+pub fn measured_at(times: [Moment]) -> Measurements {
+  var measured = Measurements { levels: [], full_tanks: [] }
+  for time in times {
+    if time.seconds() % 180 == 0 {
+      measured.full_tanks.push(FullTank { time, volume: 0 })
+    } else {
+      measured.levels.push(Level { time, stop: 0, volume: 0, uncertainty: 0 })
+    }
+  }
+
+  measured
+}
+
+// With a measurement at each of its rows, an engine can be asked about any time.
 pub fn engine_of(
   log: EngineLog,
-  moments: [Moment],
+  measured: Measurements,
   drives: [Span],
   tolerance: Percent,
   max_gap: Duration,
 ) -> Engine {
-  var meter = Meter(moments, max_gap)
+  var meter = Meter(measured, max_gap)
   meter.add(log)
   meter.finish(drives, tolerance)
 }

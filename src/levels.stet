@@ -32,21 +32,13 @@ pub data FullTank { time: Moment, volume: Int }
 // Both lists are in order of time.
 pub data Measurements { levels: List<Level>, full_tanks: List<FullTank> }
 
-// The times of the levels and full tanks together, in order.
-pub fn Measurements.times(self) -> List<Moment> {
-  var times = List<Moment>(), next_full = 0
-  times.reserve(@levels.size + @full_tanks.size)
-  for level in @levels {
-    while @full_tanks.get(next_full) is some(full_tank) and full_tank.time < level.time {
-      times.push(full_tank.time)
-      next_full += 1
-    }
-
-    times.push(level.time)
-  }
-
-  for full_tank in @full_tanks[next_full..] { times.push(full_tank.time) }
-  times
+// The time of the first level or full tank after this moment, or with none, the first of all.
+pub fn Measurements.next_time(self, after: Moment?) -> Moment? {
+  level = @levels.get(@levels.partition_point(each => after is some(time) and each.time <= time))
+  full_tank = @full_tanks.get(
+    @full_tanks.partition_point(each => after is some(time) and each.time <= time)
+  ) else return level?.time
+  min(full_tank.time, level?.time else full_tank.time)
 }
 
 // All that's kept of a truck's sensor log.

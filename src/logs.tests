@@ -1,8 +1,10 @@
 import random { Rng }
 import time
-import ./helpers { box_tank, minute }
+import ./helpers { box_tank, measured_at, minute }
 import ./levels { Readings }
 import ./units { Span }
+
+const no_levels = measured_at([])
 
 // The text arrives `piece_size` bytes at a time.
 fn read_all<S: Sink>(take reader: LogReader<S>, text: [u8], piece_size: Int = 1000) -> S {
@@ -24,7 +26,7 @@ fn level_log(text: Str, tank_names: [Text] = ["main"]) -> (Readings, List<Span>)
 
 // This never flushes, so all the rows are still waiting.
 fn engine_log(text: Str) -> EngineLog {
-  var reader = engine_reader(Meter([], 5m))
+  var reader = engine_reader(Meter(no_levels, 5m))
   for line in text.lines() { reader.add_line(line) }
   reader.finish("").waiting
 }
@@ -196,7 +198,7 @@ test "a level row that's one byte from fitting a pattern is read as it would be 
 test "so is an engine row" {
   (earlier, later) = neighboring_times[each(0..neighboring_times.size)]
   cell = each(",7\n", ",10\r\n", ",9876\n", ",98765\n")
-  var reader = engine_reader(Meter([], 5m))
+  var reader = engine_reader(Meter(no_levels, 5m))
   reader.add_line("time,used_ml")
   each_change("{earlier}{cell}", "{later}{cell}", text => {
     expect agrees_with_plain(reader, text)
@@ -279,7 +281,7 @@ test "a level log is read as the plain version reads it" (
 test "so is an engine log" (logger: Logger, level: u8, piece_size: u16) {
   usual = [4, 95, 9995, 99_999_995][level % 4]
   text = logger.write("time,used_ml", 1000, (edit rng) => "{usual + rng.below(7)}")
-  expect agrees_with_plain(engine_reader(Meter([], 5m)), text, 100 + Int(piece_size))
+  expect agrees_with_plain(engine_reader(Meter(no_levels, 5m)), text, 100 + Int(piece_size))
 }
 
 test "after one ordinary row, those like it are read by its pattern" {
@@ -288,7 +290,7 @@ test "after one ordinary row, those like it are read by its pattern" {
   var rng = random.new(1)
   times = List.filled_by(9, i => style.write(minute(300 + i), edit rng))
   tanks = [box_tank()]
-  var levels = level_reader(tanks, 30), engine = engine_reader(Meter([], 5m))
+  var levels = level_reader(tanks, 30), engine = engine_reader(Meter(no_levels, 5m))
   _ = levels.add("time,speed_kmh,main\n{times[0]},0,400.0{ending}{padding.trim()}")
   _ = engine.add("time,used_ml\n{times[0]},7{ending}{padding.trim()}")
 
@@ -303,5 +305,5 @@ test "the shortest rows that fit a pattern fill many blocks, and one wide amount
   lines =
     List.filled_by(3000, i => "{10_000_000 + i},{if i == wide_row { 12_345 } else { i % 10 }}\n")
   text = "time,used_ml\n{lines.join("")}"
-  expect agrees_with_plain(engine_reader(Meter([], 5m)), text, text.size)
+  expect agrees_with_plain(engine_reader(Meter(no_levels, 5m)), text, text.size)
 }

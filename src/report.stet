@@ -1,4 +1,5 @@
 // Writes the report.
+import parallel
 import printf
 import ./balance { Balance, Verdict }
 import ./cells { Column, date_and_time, liters, numbers, section, words }
@@ -14,7 +15,7 @@ const preamble = "Amounts are in liters, and times in UTC by the truck's clock.\
 pub fn write(fleet: Fleet, is_summary: Bool) -> Text {
   var sections: List<Text> = [preamble]
   if not is_summary {
-    for truck in fleet.trucks { sections.extend([trips(truck), refuelings(truck)]) }
+    sections.append(parallel.map(fleet.trucks, truck => "{trips(truck)}\n{refuelings(truck)}"))
   }
 
   sections.extend([

@@ -18,8 +18,8 @@ fn reconcile_logs(
   given: Limits,
 ) -> Findings {
   survey = survey_of(level_log, [box_tank()], given.max_slosh)
-  (moments, drives) = (survey.measured.times(), survey.motion.drives())
-  engine = engine_of(engine_log, moments, drives, given.engine_tolerance, given.max_engine_gap)
+  (measured, drives) = (survey.measured, survey.motion.drives())
+  engine = engine_of(engine_log, measured, drives, given.engine_tolerance, given.max_engine_gap)
   reconcile(survey, engine, receipts, given)
 }
 
