@@ -86,6 +86,7 @@ pub fn find(levels: [Level], full_tanks: [FullTank], engine: Engine) -> List<Fil
   if levels.is_empty() { return [] }
   var fill_ups = List<FillUp>(), start = 0, quiet_until = levels[0].time
   for i in 1..levels.size {
+    levels.prefetch(i + 64)
     keeps_rising = i + 1 < levels.size and is_rising(levels[i], levels[i + 1])
     if keeps_rising and is_rising(levels[i - 1], levels[i]) { continue }
     (before, after) = (levels[start], levels[i])

@@ -49,6 +49,10 @@ type Measurement = level(Level) | full_tank(FullTank) | unusable
 // The rows from `start` up to `end`, which is left out.
 data Rows { start: Size, end: Size }
 
+// The levels are most of a truck's memory, and a list that grows leaves its old space behind. So it
+// starts with room for a month, which costs nothing until it's used.
+const likely_levels = 31 * 24 * 60
+
 type WindowSize = Int where min_readings <= it <= 1 << 56
 
 // Makes a survey as the log is read, so that only a few of its rows are in memory at once. The
@@ -64,11 +68,13 @@ pub type Surveyor {
 // A window is only measured if no tank's readings have a standard deviation above `max_slosh`.
 // That leaves out the slosh after braking, and fuel that's going in or out.
 pub fn Surveyor.new(tanks: [Tank], max_slosh: Height) -> Surveyor {
+  var levels = List<Level>()
+  levels.reserve(likely_levels)
   Surveyor {
     tanks,
     max_slosh,
     waiting: Readings { times: [], heights: tanks.map(_ => List<Height>()) },
-    survey: Survey { measured: Measurements { levels: [], full_tanks: [] }, motion: Motion() },
+    survey: Survey { measured: Measurements { levels, full_tanks: [] }, motion: Motion() },
   }
 }
 
