@@ -146,7 +146,7 @@ fn Readings.measure(
   max_slosh: Height,
 ) -> Measurement {
   // No level rests on a reading at or beyond an end of its tank's table.
-  tested claim if result is :level(_) {
+  claim if result is :level(_) {
     every i in 0..tanks.size {
       every reading in @heights[i][window.start..window.end] {
         reading == 0 or tanks[i].shape.surrounds(reading)
@@ -155,13 +155,13 @@ fn Readings.measure(
   }
 
   // A full tank takes a reading at or above the top of a table, and has none at or below a bottom.
-  tested claim if result is :full_tank(_) {
+  claim if result is :full_tank(_) {
     any i in 0..tanks.size {
       any reading in @heights[i][window.start..window.end] { tanks[i].shape.ends_by(reading) }
     }
   }
 
-  tested claim if result is :full_tank(_) {
+  claim if result is :full_tank(_) {
     every i in 0..tanks.size {
       every reading in @heights[i][window.start..window.end] {
         reading == 0 or tanks[i].shape.surrounds(reading) or tanks[i].shape.ends_by(reading)

@@ -55,11 +55,11 @@ fn LogReader.add_lines(edit self, text: [u8]) -> Size {
   var at: Size = 0
   loop {
     at += @add_runs(text[at..])
-    size = text[at..].find('\n') else break
-    line = text[at..at + size]
-    row = line.strip_suffix("\r") else line
+    rest = text.slice(at, text.size) else panic("runs end within their text")
+    size = rest.find('\n') else break
+    row = rest[..size].strip_suffix("\r") else rest[..size]
     @add_line(row)
-    if @line_count > 1 and not row.is_empty() { @learn(text[at..], size + 1) }
+    if @line_count > 1 and not row.is_empty() { @learn(rest[..size + 1], rest) }
     at += size + 1
   }
 
@@ -71,19 +71,19 @@ simd fn LogReader.add_runs(edit self, text: [u8]) -> Size {
   var at: Size = 0
   while text.size - at >= patterns.view_size and patterns.find(@known, text[at..]) is some(i) {
     run = @sink.add_run(@known[i], text[at..], edit @scratch) else break
-    @line_count += run.count
+    @line_count = @line_count.checked_add(run.count) else panic("each line takes a byte")
     at += run.size
   }
 
   at
 }
 
-// Makes a pattern of the valid row that was just read, which takes the text's first `size` bytes.
-simd fn LogReader.learn(edit self, text: [u8], size: Size) {
+// Makes a pattern of the valid row that was just read, which is the start of the text.
+simd fn LogReader.learn(edit self, line: [u8], text: [u8]) {
   if @patterns_made >= max_patterns + @line_count / lines_per_pattern { return }
   if text.size < patterns.view_size or patterns.find(@known, text) is not none { return }
   @patterns_made += 1
-  pattern = @sink.pattern_of(text[..size]) else return
+  pattern = @sink.pattern_of(line) else return
   if @known.size == max_patterns or @known.any(older => older.is_outdated_by(pattern)) {
     @known.clear()
   }

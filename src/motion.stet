@@ -43,7 +43,7 @@ pub spec fn Motion.stood_long(self, span: Span) -> Bool {
 
 // Only the part of a stand that's within the span counts, and it needn't have given any level.
 pub fn Motion.was_parked_during(self, span: Span) -> Bool {
-  tested claim if @is_in_order() { result == @stood_long(span) }
+  claim if @is_in_order() { result == @stood_long(span) }
 
   for stand in @stands[@stands.partition_point(stand => stand.to <= span.from)..] {
     if min(stand.to, span.to) - max(stand.from, span.from) > max_brief_stop { return true }

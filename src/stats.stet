@@ -47,6 +47,14 @@ const short_window = 64
 // Summarizes the first `size` readings. Passing those after them too lets it load whole vectors.
 pub simd fn summary(readings: [u16], size: Size) -> Summary {
   require size <= readings.size
+  claim result.sums.count == readings[..size].count(reading => reading != 0)
+  claim result.sums.sum == readings[..size].sum()
+  claim result.sums.squares == readings[..size].sum(reading => Int(reading) * Int(reading))
+  claim every reading in readings[..size] {
+    reading == 0 or result.lowest <= reading <= result.highest
+  }
+
+  claim result.highest == 0 or any reading in readings[..size] { reading == result.highest }
 
   if size > short_window or readings.size < short_window {
     (lowest, highest) = extremes(readings[..size])
@@ -58,11 +66,32 @@ pub simd fn summary(readings: [u16], size: Size) -> Summary {
     padded[k] = if u16(k) < u16(size) { readings[k] } else { 0 }
   }
 
+  prove padded[..size] == readings[..size]
+  proof zeros_add_nothing(padded, size, short_window)
   (lowest, highest) = extremes(padded)
+  prove every k in 0..size {
+    padded[k] == readings[k] and (padded[k] == 0 or lowest <= padded[k] <= highest)
+  }
+
   Summary { sums: block_sums(padded), lowest, highest }
 }
 
+proof fn zeros_add_nothing(readings: [u16], size: Size, end: Size) {
+  require size <= end <= readings.size, every k in size..end { readings[k] == 0 }
+  decreases end
+  claim readings[..end].count(reading => reading != 0)
+    == readings[..size].count(reading => reading != 0)
+  claim readings[..end].sum() == readings[..size].sum()
+  claim readings[..end].sum(reading => Int(reading) * Int(reading))
+    == readings[..size].sum(reading => Int(reading) * Int(reading))
+
+  if end > size { zeros_add_nothing(readings, size, end - 1) }
+}
+
 inline fn extremes(readings: [u16]) -> (Int, Int) {
+  claim every reading in readings { reading == 0 or result.0 <= reading <= result.1 }
+  claim result.1 == 0 or any reading in readings { reading == result.1 }
+
   // Taking 1 from a missing reading wraps it to the largest value, where it lowers nothing.
   var below_lowest = u16.max_value(), highest = u16(0)
   for reading in readings {

@@ -45,7 +45,7 @@ pub fn reconcile(
   }
 
   // A loss is never put down to the road alone, or a fill-up alone, if the truck stood for long.
-  tested claim every trip in result.trips {
+  claim every trip in result.trips {
     if survey.motion.is_in_order()
         and trip.loss is some(loss)
         and survey.motion.stood_long(loss.span) {
