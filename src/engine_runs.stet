@@ -79,6 +79,7 @@ simd fn Block.find_lines(edit self, text: [u8], views: Int) -> Size {
   hint.no_inline()
   var count: Size = 0
   for view in 0..views {
+    // This shows that the writes below are in range, so they need no guards.
     invariant count <= view * max_rows_per_view
 
     at = view * view_size
