@@ -26,15 +26,13 @@ pub fn Block.new() -> Block {
 
 // Like `level_run`, for an engine log and a pattern of its time alone, and it also adds the rows to
 // `log`.
-pub simd fn Pattern.add_engine_run(
+pub fn Pattern.add_engine_run(
   self,
   text: [u8],
   last_time: Moment,
   edit block: Block,
   edit log: EngineLog,
 ) -> Run? {
-  hint.no_inline()
-
   // The blocks start small, so that little work is wasted if the run is short.
   var at: Size = 0, count = 0, latest = last_time, views = 2
   while @add_engine_block(text[at..], views, latest, edit block, edit log) is some(part) {
@@ -47,7 +45,7 @@ pub simd fn Pattern.add_engine_run(
   Run { count, size: at, span: Span { from: log.times[log.times.size - count], to: latest } }
 }
 
-inline fn Pattern.add_engine_block(
+fn Pattern.add_engine_block(
   self,
   text: [u8],
   views: Size,
@@ -76,7 +74,6 @@ inline fn Pattern.add_engine_block(
 simd fn Block.find_lines(edit self, text: [u8], views: Int) -> Size {
   require views <= max_block_views, views * view_size <= text.size
 
-  hint.no_inline()
   var count: Size = 0
   for view in 0..views {
     // This shows that the writes below are in range, so they need no guards.
@@ -104,7 +101,6 @@ simd fn Block.find_lines(edit self, text: [u8], views: Int) -> Size {
 simd fn Pattern.check_times(self, text: [u8], lines: Size, edit block: Block) -> Size {
   require lines <= max_block_rows
 
-  hint.no_inline()
   (lowest, spread, clock_at) = (@lowest, @spread, @clock.at)
   var at: Size = 0, last_digits: u64 = 0
   for row in 0..lines {
@@ -123,7 +119,6 @@ simd fn Pattern.check_times(self, text: [u8], lines: Size, edit block: Block) ->
 simd fn Block.read_amounts(edit self, rows: Size, time_size: RowSize) -> Size {
   require rows <= max_block_rows
 
-  hint.no_inline()
   for first in 0..rows by batch_size {
     var amounts = [u32(0); batch_size]
     for k in 0..batch_size {

@@ -3,9 +3,8 @@ part of patterns
 
 // The longest run of a sensor log's rows. The first has to fit, and this returns none unless it's
 // later than `last_time`.
-pub inline fn Pattern.level_run(self, text: [u8], last_time: Moment) -> Run? {
-  require text.size >= view_size
-
+pub simd fn Pattern.level_run(self, text: [u8], last_time: Moment) -> Run? {
+  if text.size < view_size { return none }
   from = @clock.time(text, 0)
   if from <= last_time { return none }
 
@@ -25,8 +24,7 @@ pub inline fn Pattern.level_run(self, text: [u8], last_time: Moment) -> Run? {
 }
 
 // Adds the times and heights of a run that `level_run` found in this text.
-pub simd fn Pattern.add_readings(self, text: [u8], run: Run, edit readings: Readings) {
-  hint.no_inline()
+pub fn Pattern.add_readings(self, text: [u8], run: Run, edit readings: Readings) {
   if @has_every_second(run) {
     add_seconds(run, edit readings.times)
   } else {
@@ -39,7 +37,6 @@ pub simd fn Pattern.add_readings(self, text: [u8], run: Run, edit readings: Read
 }
 
 simd fn add_heights(text: [u8], step: RowSize, count: Size, mask: u64, edit heights: List<Height>) {
-  hint.no_inline()
   var at: Size = 0
   end = heights.size + count
   while heights.size < end and at + batch_size * view_size <= text.size {

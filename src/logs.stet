@@ -67,7 +67,7 @@ fn LogReader.add_lines(edit self, text: [u8]) -> Size {
 }
 
 // Reads rows for as long as they fit a known pattern and their times rise, and returns their bytes.
-simd fn LogReader.add_runs(edit self, text: [u8]) -> Size {
+fn LogReader.add_runs(edit self, text: [u8]) -> Size {
   var at: Size = 0
   while text.size - at >= patterns.view_size and patterns.find(@known, text[at..]) is some(i) {
     run = @sink.add_run(@known[i], text[at..], edit @scratch) else break
@@ -79,7 +79,7 @@ simd fn LogReader.add_runs(edit self, text: [u8]) -> Size {
 }
 
 // Makes a pattern of the valid row that was just read, which is the start of the text.
-simd fn LogReader.learn(edit self, line: [u8], text: [u8]) {
+fn LogReader.learn(edit self, line: [u8], text: [u8]) {
   if @patterns_made >= max_patterns + @line_count / lines_per_pattern { return }
   if text.size < patterns.view_size or patterns.find(@known, text) is not none { return }
   @patterns_made += 1
@@ -132,7 +132,7 @@ pub LevelSink is Sink {
 
   fn pattern_of(self, line: [u8]) -> Pattern? { Pattern.of_level_row(line, try @last_time) }
 
-  inline fn add_run(edit self, pattern: Pattern, text: [u8], edit _scratch: Block) -> Run? {
+  fn add_run(edit self, pattern: Pattern, text: [u8], edit _scratch: Block) -> Run? {
     run = try pattern.level_run(text, try @last_time)
     @last_time = run.span.to
     if pattern.is_moving {
@@ -169,7 +169,7 @@ pub EngineSink is Sink {
 
   fn pattern_of(self, line: [u8]) -> Pattern? { Pattern.of_time(line, try @last_row?.time) }
 
-  inline fn add_run(edit self, pattern: Pattern, text: [u8], edit scratch: Block) -> Run? {
+  fn add_run(edit self, pattern: Pattern, text: [u8], edit scratch: Block) -> Run? {
     run = try pattern.add_engine_run(text, try @last_row?.time, edit scratch, edit @waiting)
     @last_row = EngineRow { time: run.span.to, used: @waiting.used[@waiting.used.size - 1] }
     run

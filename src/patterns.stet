@@ -2,9 +2,8 @@
 // in the same places. So a valid row becomes a pattern, which gives a range for each byte, and one
 // vector comparison then checks a whole row. Every row that fits a pattern has to be valid.
 //
-// The loops that say `no_inline` get narrower vectors or fewer registers if they share a function.
-import hint
-
+// Each hot loop is a `simd fn` that's called from ordinary code, so that it isn't inlined. They get
+// narrower vectors or fewer registers if they share a function.
 part engine_runs, level_runs
 
 import masks
@@ -106,7 +105,7 @@ inline fn fits(text: [u8], at: Size, lowest: [u8; view_size], spread: [u8; view_
 }
 
 // The position of a pattern that the text's first row fits.
-pub inline fn find(patterns: [Pattern], text: [u8]) -> Int? {
+pub simd fn find(patterns: [Pattern], text: [u8]) -> Int? {
   require text.size >= view_size
 
   for i, pattern in patterns {
@@ -125,7 +124,7 @@ inline fn Pattern.has_every_second(self, run: Run) -> Bool {
   @clock.has_whole_seconds() and (run.span.to - run.span.from).seconds() == run.count - 1
 }
 
-inline fn add_seconds(run: Run, edit times: List<Moment>) {
+simd fn add_seconds(run: Run, edit times: List<Moment>) {
   end = times.size + run.count
   var next = [run.span.from; batch_size]
   for k in 0..batch_size { next[k] += 1s * k }
