@@ -17,6 +17,14 @@ const rounding_margin = 2
 // The sensor's reading may be off by `accuracy` either way, even when the fuel is still.
 pub data Tank { name: Text, shape: Shape, accuracy: Height }
 
+// The fuel in these tanks, if it stands at these heights.
+spec fn fuel_in(tanks: [Tank], heights: [Height]) -> Int {
+  require tanks.size <= heights.size
+
+  last = tanks.last() else return 0
+  fuel_in(tanks[..tanks.size - 1], heights) + last.shape.volume_at(heights[tanks.size - 1])
+}
+
 // Rows of a sensor log, in columns, so that a window of one tank's readings is one slice. The
 // times rise. `heights` has a column for each tank, with 0 where there's no reading.
 pub data Readings { times: List<Moment>, heights: List<List<Height>> }
@@ -138,6 +146,16 @@ fn Readings.first_window(self, start: Size, likely_size: WindowSize) -> Rows? {
   none
 }
 
+// Whether each tank's fuel may stand at its height: one that differs from the mean of its readings
+// by no more than the sensor's accuracy, a standard deviation and the tenth that reading them
+// drops.
+spec fn Readings.allows(self, window: Rows, tanks: [Tank], heights: [Height]) -> Bool {
+  heights.size == tanks.size and every i in 0..tanks.size {
+    @heights.get(i)?.slice(window.start, window.end) is some(readings)
+      and stats.is_near_mean(heights[i], readings, tanks[i].accuracy + 1)
+  }
+}
+
 fn Readings.measure(
   self,
   window: Rows,
@@ -169,8 +187,21 @@ fn Readings.measure(
     }
   }
 
+  // A level's uncertainty covers every amount of fuel that its readings allow.
+  claim every heights: List<Height> {
+    if result is :level(level) and @allows(window, tanks, heights) {
+      (fuel_in(tanks, heights) - level.volume).abs() <= level.uncertainty
+    }
+  }
+
   var volume = 0, uncertainty = 0, is_full = false
   for i, tank in tanks {
+    invariant every heights: List<Height> {
+      if @allows(window, tanks, heights) {
+        (fuel_in(tanks[..i], heights) - volume).abs() <= uncertainty
+      }
+    }
+
     found = stats.summary(@heights[i][window.start..], window.end - window.start)
     if found.sums.count < min_readings { return :unusable }
 
@@ -184,6 +215,16 @@ fn Readings.measure(
 
     // Waves aren't independent samples, so the deviation isn't divided by the root of the count.
     (amount, error) = tank.shape.volume_and_error(height, tank.accuracy + slosh + rounding_margin)
+    spec readings = @heights[i][window.start..window.end]
+    proof stats.variance_is_mean_squared_distance(found.sums, readings)
+    prove every truth: Height {
+      if stats.is_near_mean(truth, readings, tank.accuracy + 1) {
+        (tank.shape.volume_at(truth) - amount).abs() <= error
+      }
+    } by {
+      stats.rounding_is_covered(found.sums, readings, height, slosh, truth, tank.accuracy + 1)
+    }
+
     volume += amount
     uncertainty += error
   }

@@ -40,7 +40,41 @@ pub fn Shape.can_measure(self, height: Int) -> Bool { @bottom().height < height 
 pub fn Shape.bottoms_out(self, height: Int) -> Bool { height <= @bottom().height }
 
 // The volume in milliliters, rounded down. Past an end of the table, it's the volume at that end.
-pub fn Shape.volume_at(self, height: Int) -> Int { @interpolate(height, @first_above(height)) }
+pub fn Shape.volume_at(self, height: Int) -> Int {
+  claim if height <= @points[0].height { result == @points[0].volume }
+  claim if @ends_by(height) { result == @points[@points.size - 1].volume }
+  claim every i in 1..@points.size {
+    if @points[i - 1].height <= height < @points[i].height {
+      result == on_line(@points[i - 1], @points[i], height)
+    }
+  }
+
+  proof points_rise(self)
+  @interpolate(height, @first_above(height))
+}
+
+spec fn on_line(low: Point, high: Point, height: Int) -> Int {
+  require low.height <= height < high.height, low.volume <= high.volume
+  claim low.volume <= result <= high.volume
+
+  low.volume
+    + (Int(high.volume) - low.volume) * (height - low.height) / (Int(high.height) - low.height)
+}
+
+proof fn points_rise(shape: Shape) {
+  claim every later in 0..shape.points.size {
+    every earlier in 0..later { shape.points[later].may_follow(shape.points[earlier]) }
+  }
+}
+
+pub proof fn more_height_is_no_less_fuel(shape: Shape, lower: Int, higher: Int) {
+  require lower <= higher
+  claim shape.volume_at(lower) <= shape.volume_at(higher)
+
+  points_rise(shape)
+  prove shape.first_above(lower) <= shape.first_above(higher)
+  cases shape.first_above(lower) == shape.first_above(higher)
+}
 
 inline fn Shape.first_above(self, height: Int) -> Size {
   @points.partition_point(point => point.height <= height)
@@ -62,9 +96,28 @@ pub fn Shape.volume_error(self, height: Int, margin: Int) -> Int {
   max(@volume_at(height + margin) - volume, volume - @volume_at(height - margin))
 }
 
+// The error covers every height within the margin, and not only the two at its ends.
+pub proof fn error_covers_the_margin(shape: Shape, height: Int, margin: Int, truth: Int) {
+  require Int.min_value() <= height - margin, height + margin <= Int.max_value()
+  require height - margin <= truth <= height + margin
+  claim (shape.volume_at(truth) - shape.volume_at(height)).abs()
+    <= shape.volume_error(height, margin)
+
+  more_height_is_no_less_fuel(shape, height - margin, truth)
+  more_height_is_no_less_fuel(shape, truth, height + margin)
+}
+
 // `volume_at` and `volume_error` together. The margin seldom reaches another row of the table, so
 // one search usually serves for all three heights.
 pub fn Shape.volume_and_error(self, height: Int, margin: Size) -> (Int, Int) {
+  claim result == (@volume_at(height), @volume_error(height, margin))
+  claim every truth: Height {
+    if (truth - height).abs() <= margin { (@volume_at(truth) - result.0).abs() <= result.1 }
+  } by {
+    error_covers_the_margin(self, height, margin, truth)
+  }
+
+  proof points_rise(self)
   above = @first_above(height)
   volume = @interpolate(height, above)
   if 0 < above < @points.size

@@ -4,6 +4,12 @@
 // adds nothing to `sum` or `squares`, so only `count` has to leave it out, and no lane branches.
 pub data Sums { count: Int, sum: Int, squares: Int }
 
+pub spec fn Sums.are_of(self, readings: [u16]) -> Bool {
+  @count == readings.count(reading => reading != 0)
+    and @sum == readings.sum()
+    and @squares == readings.sum(reading => Int(reading) * Int(reading))
+}
+
 // A block this long can't overflow the narrow lanes that its readings are counted and added in.
 const block_size = 1 << 15
 
@@ -102,17 +108,54 @@ inline fn extremes(readings: [u16]) -> (Int, Int) {
   (Int(below_lowest) + 1, highest)
 }
 
+// Whether this is within a half of the exact mean.
+pub spec fn Sums.has_mean(self, mean: Int) -> Bool {
+  (2 * mean - 1) * @count <= 2 * @sum < (2 * mean + 1) * @count
+}
+
 // The mean, rounded to the nearest whole number.
 pub fn Sums.mean(self) -> Int {
   require @count > 0
+  claim if @sum >= 0 { @has_mean(result) }
 
   (@sum + @count / 2) / @count
+}
+
+// The variance times the square of the count, which makes it a whole number.
+pub spec fn Sums.scaled_variance(self) -> Int { @count * @squares - @sum * @sum }
+
+// The shortcut gives the variance as it's defined: the mean of the readings' squared distances from
+// their mean. Both sides are multiplied by the cube of the count.
+pub proof fn variance_is_mean_squared_distance(found: Sums, readings: [u16]) {
+  require found.are_of(readings), found.count > 0
+  claim found.count * found.scaled_variance() == squared_distances(readings, found.count, found.sum)
+  claim found.scaled_variance() >= 0
+
+  expand_squares(readings, found.count, found.sum)
+}
+
+spec fn squared_distances(readings: [u16], scale: Int, center: Int) -> Int {
+  readings.sum(reading => if reading == 0 { 0 } else { square(scale * reading - center) })
+}
+
+proof fn expand_squares(readings: [u16], scale: Int, center: Int) {
+  decreases readings.size
+  claim squared_distances(readings, scale, center) >= 0
+  claim squared_distances(readings, scale, center)
+    == scale * scale * readings.sum(reading => Int(reading) * Int(reading))
+      - 2 * scale * center * readings.sum()
+      + center * center * readings.count(reading => reading != 0)
+
+  if readings.size > 0 { expand_squares(readings[..readings.size - 1], scale, center) }
 }
 
 // The variance, rounded up. It's worked out in integers, so a small spread on top of a high level
 // isn't lost to cancellation.
 pub fn Sums.variance(self) -> Int {
   require @count > 0
+  claim if @scaled_variance() >= 0 {
+    (result - 1) * @count * @count < @scaled_variance() <= result * @count * @count
+  }
 
   // The products of one block fit in an Int, which is much quicker to divide.
   if @count <= block_size {
@@ -124,13 +167,67 @@ pub fn Sums.variance(self) -> Int {
   Int((scaled + count * count - 1) / (count * count))
 }
 
+// Whether this is the least whole number whose square reaches the variance.
+pub spec fn Sums.has_deviation(self, deviation: Int) -> Bool {
+  @scaled_variance() <= square(deviation * @count)
+    and (deviation == 0 or deviation > 0 and square((deviation - 1) * @count) < @scaled_variance())
+}
+
+spec fn square(n: Int) -> Int { n * n }
+
 // The standard deviation, rounded up.
 pub fn Sums.deviation(self) -> Int {
   require @count > 0
+  claim result >= 0
+  claim if @scaled_variance() >= 0 { @has_deviation(result) }
 
   variance = @variance()
   root = variance.isqrt()
   if root * root == variance { root } else { root + 1 }
+}
+
+// Whether `value` is no further from the readings' exact mean than `slack` plus their exact
+// standard deviation.
+pub spec fn is_near_mean(value: Int, readings: [u16], slack: Int) -> Bool {
+  opaque
+  count = readings.count(reading => reading != 0)
+  squares = readings.sum(reading => Int(reading) * Int(reading))
+  beyond = (value * count - readings.sum()).abs() - slack * count
+  beyond <= 0 or square(beyond) <= count * squares - square(readings.sum())
+}
+
+// Rounding the mean and the deviation takes at most one more unit of slack.
+pub proof fn rounding_is_covered(
+  found: Sums,
+  readings: [u16],
+  mean: Int,
+  deviation: Int,
+  value: Int,
+  slack: Int,
+) {
+  require found.are_of(readings),
+    found.count > 0,
+    found.has_mean(mean),
+    found.has_deviation(deviation)
+  require is_near_mean(value, readings, slack)
+  claim (value - mean).abs() <= slack + deviation + 1
+
+  unfold is_near_mean(value, readings, slack)
+  beyond = (value * found.count - found.sum).abs() - slack * found.count
+  prove beyond <= 0 or square(beyond) <= found.scaled_variance()
+  if beyond > 0 { smaller_square(beyond, deviation * found.count) }
+  cancel_count(value, mean, found.sum, found.count, slack + deviation)
+}
+
+proof fn smaller_square(a: Int, b: Int) {
+  require b >= 0, square(a) <= square(b)
+  claim a <= b
+}
+
+proof fn cancel_count(value: Int, mean: Int, sum: Int, count: Int, reach: Int) {
+  require count > 0, (2 * mean - 1) * count <= 2 * sum < (2 * mean + 1) * count
+  require (value * count - sum).abs() <= reach * count
+  claim (value - mean).abs() <= reach + 1
 }
 
 pub fn total(amounts: [u32]) -> Int {
