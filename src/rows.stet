@@ -1,5 +1,8 @@
 // Reads one row of a log. This decides which rows are valid, and what's wrong with the others.
 import time
+import ./row_format {
+  amount_of_row, cell_end, cell_start, digits_end, height_at, is_sensor_row, tenths_at, time_of_row,
+}
 import ./units { Height, Milliliters }
 
 must only panic explicitly
@@ -27,13 +30,45 @@ pub inline fn read_level_row(
   last_time: Moment?,
   edit columns: [List<Height>],
 ) -> LevelRow? {
+  // It accepts just the valid rows whose time doesn't go back, and reads what they say.
+  claim succeeds == (is_sensor_row(row, columns.size) and not goes_back(row, last_time))
+  claim if succeeds {
+    time_of_row(row) == (result?.time else last_time).map(time => time.micros())
+  }
+
+  claim if succeeds and result is some(parsed) {
+    parsed.is_moving == row_format.is_moving(row) and last_time != parsed.time
+  }
+
+  claim columns.size == old columns.size
+  claim every tank in 0..columns.size {
+    if fails {
+      (old columns)[tank].is_prefix_of(columns[tank])
+    } else if result is some(parsed) and not parsed.is_moving {
+      has_gained(columns[tank], (old columns)[tank], height_at(row, cell_start(row, tank + 2)))
+    } else {
+      columns[tank] == (old columns)[tank]
+    }
+  }
+
   var at: Size = 0
   moment = read_time(row, edit at)
   is_repeat = repeats_last(last_time, moment)
   skip_comma(row, edit at)
   speed = read_tenths(row, edit at) else fail RowProblem.bad_speed
   is_moving = speed >= min_moving_speed
-  for edit column in columns {
+  for tank in 0..columns.size {
+    invariant at <= row.size, at + 1 == cell_start(row, tank + 2), columns.size == old columns.size
+    invariant every later in tank..columns.size { columns[later] == (old columns)[later] }
+    invariant every done in 0..tank { height_at(row, cell_start(row, done + 2)) is not none }
+    invariant every done in 0..tank {
+      if is_repeat or is_moving {
+        columns[done] == (old columns)[done]
+      } else {
+        has_gained(columns[done], (old columns)[done], height_at(row, cell_start(row, done + 2)))
+      }
+    }
+
     skip_comma(row, edit at)
     tenths = if ends_cell(row, at) {
       0
@@ -42,15 +77,39 @@ pub inline fn read_level_row(
     }
 
     height = Height.of(tenths) else fail RowProblem.bad_height
-    if not is_repeat and not is_moving { column.push(height) }
+    if not is_repeat and not is_moving { columns[tank].push(height) }
   }
 
   if at < row.size { fail RowProblem.wrong_width }
   if is_repeat { none } else { LevelRow { time: moment, is_moving } }
 }
 
+pub spec fn has_gained(column: [Height], before: [Height], height: Int?) -> Bool {
+  column.size == before.size + 1
+    and column[..before.size] == before
+    and height == Int(column[before.size])
+}
+
+spec fn goes_back(row: [u8], last_time: Moment?) -> Bool {
+  last_time is some(last) and time_of_row(row) is some(micros) and micros < last.micros()
+}
+
+pub spec fn EngineRow.is_spelled_by(self, row: [u8]) -> Bool {
+  time_of_row(row) == @time.micros() and amount_of_row(row) == Int(@used)
+}
+
 // A row that repeats the last one gives none.
 pub inline fn read_engine_row(row: [u8], last_row: EngineRow?) -> EngineRow? {
+  // It accepts just the valid rows that are later than the last or repeat it, and reads what they
+  // say.
+  spec is_repeat = last_row is some(last) and last.is_spelled_by(row)
+  spec is_later = not goes_back(row, last_row?.time)
+    and time_of_row(row) != last_row.map(last => last.time.micros())
+  claim succeeds == (is_repeat or is_later and amount_of_row(row) is not none)
+  claim if succeeds {
+    if result is some(parsed) { is_later and parsed.is_spelled_by(row) } else { is_repeat }
+  }
+
   var at: Size = 0
   moment = read_time(row, edit at)
   skip_comma(row, edit at)
@@ -80,6 +139,18 @@ inline fn skip_comma(row: [u8], edit at: Size) {
 }
 
 inline fn read_time(row: [u8], edit at: Size) -> Moment {
+  proved require at == 0
+  claim succeeds == (time_of_row(row) is not none)
+  claim if succeeds {
+    time_of_row(row) == result.micros() and at == cell_end(row, 0)
+  }
+
+  spec cell = row[..cell_end(row, 0)]
+  proof unfold row_format.time_of(cell)
+  proof row_format.same_digits(cell, row, 0, 0, cell.size)
+  proof row_format.timestamp_layout(cell)
+  prove row_format.are_digits(cell, 0, cell.size)
+    == (0 < digits_end(row, 0) and digits_end(row, 0) == cell.size)
   if read_digits(row, edit at) is some(seconds) and ends_cell(row, at) {
     // This also refuses Unix milliseconds, which would be tens of thousands of years away.
     if seconds > time.max_millis / 1000 { fail RowProblem.bad_time }
@@ -92,6 +163,10 @@ inline fn read_time(row: [u8], edit at: Size) -> Moment {
 
 // Reads a whole cell such as 412 or 412.57. Digits after the tenths are dropped.
 inline fn read_tenths(row: [u8], edit at: Size) -> Int? {
+  proved require at <= row.size
+  claim result == tenths_at(row, old at)
+  claim if result is not none { at == cell_end(row, old at) }
+
   var tenths = 10 * try read_digits(row, edit at)
   if at + 1 < row.size and row[at] == '.' and row[at + 1].is_digit() {
     tenths += row[at + 1] - '0'
@@ -106,9 +181,20 @@ inline fn read_tenths(row: [u8], edit at: Size) -> Int? {
 const too_large = 1 << 48
 
 inline fn read_digits(row: [u8], edit at: Size) -> Int? {
+  spec end = digits_end(row, old at)
+  spec value = row_format.number(row, old at, end)
+  claim if end > old at and value < too_large {
+    result == value and at == end
+  } else {
+    result is none
+  }
+
   start = at
   var number = 0
   while at < row.size and row[at].is_digit() {
+    invariant start <= at <= end, number == row_format.number(row, start, at), number < too_large
+
+    proof row_format.more_digits_are_no_less(row, start, at + 1, end)
     number = 10 * number + (row[at] - '0')
     if number >= too_large { return none }
     at += 1
