@@ -25,15 +25,50 @@ pub spec fn pair(word: u64, k: Int) -> Int {
   10 * byte(word, k) + byte(word, k + 1)
 }
 
+pub spec fn picks_bytes(picks: u64, start: Int, end: Int) -> Bool {
+  every k in 0..8 {
+    byte(picks, k) == if start <= k < end { 0x0f } else { 0 }
+  }
+}
+
 // Keeps the values of the digits in a word's bytes from `start` up to `end`.
 pub fn mask(start: Int, end: Int) -> u64 {
-  claim every k in 0..8 {
-    byte(result, k) == if start <= k < end { 0x0f } else { 0 }
-  }
+  claim picks_bytes(result, start, end)
 
   var bits: u64 = 0
   for k in start..end { bits |= u64(0x0f) << (8 * k) }
   bits
+}
+
+// Loads eight bytes, and keeps the values of the digits that a mask picks.
+pub inline fn load(text: [u8], at: Int, picks: u64) -> u64 {
+  claim 0 <= at <= text.size - 8 and every k in 0..8 {
+    if byte(picks, k) == 0 {
+      byte(result, k) == 0
+    } else if byte(picks, k) == 0x0f and text[at + k].is_digit() {
+      byte(result, k) == text[at + k] - '0'
+    }
+  }
+
+  word = text.load_le64(at)
+  proof loaded_bytes(text, at)
+  proof masked_bytes(word, picks)
+  word & picks
+}
+
+pub proof fn loaded_bytes(text: [u8], at: Int) {
+  require 0 <= at <= text.size - 8
+  claim every k in 0..8 { byte(text.load_le64(at), k) == text[at + k] }
+}
+
+// A mask leaves the value of each digit that it picks, and 0 for the bytes that it doesn't.
+proof fn masked_bytes(word: u64, picks: u64) {
+  claim every k in 0..8 {
+    (byte(picks, k) != 0 or byte(word & picks, k) == 0)
+      and (byte(picks, k) != 0x0f
+        or not 48 <= byte(word, k) <= 57
+        or byte(word & picks, k) == byte(word, k) - 48)
+  }
 }
 
 // Each byte becomes ten times its digit, plus the next.

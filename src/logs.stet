@@ -3,6 +3,7 @@
 import ./engine { EngineLog, Meter }
 import ./levels { Survey, Surveyor, Tank }
 import ./patterns { Block, Pattern, Run }
+import ./row_format { time_of_row }
 import ./rows { EngineRow, RowProblem }
 import ./units { Height, Span }
 
@@ -23,12 +24,18 @@ pub data BadLine { line: Int, problem: Text }
 // What's done with the rows of one kind of log.
 pub trait Sink {
   add_row(edit self, row: [u8]) fails RowProblem
+    claim if succeeds { @has_just_read(row) }
 
-  // The pattern of the row that was just added, given with its line ending.
-  pattern_of(self, line: [u8]) -> Pattern?
+  spec has_just_read(self, row: [u8]) -> Bool
+
+  // The pattern of the row that was just added, which may have had a carriage return.
+  pattern_of(self, row: [u8], has_return: Bool) -> Pattern?
+    proved require @has_just_read(row)
 
   // Adds a run of rows from the start of the text, just as `add_row` would add each of them.
   add_run(edit self, pattern: Pattern, text: [u8], edit scratch: Block) -> Run?
+    proved require pattern.fits_at(text, 0)
+    claim if result is some(run) { run.size <= text.size }
 
   // Passes on the rows that have gathered.
   flush(edit self)
@@ -59,7 +66,7 @@ fn LogReader.add_lines(edit self, text: [u8]) -> Size {
     size = rest.find('\n') else break
     row = rest[..size].strip_suffix("\r") else rest[..size]
     @add_line(row)
-    if @line_count > 1 and not row.is_empty() { @learn(rest[..size + 1], rest) }
+    if @line_count > 1 and not row.is_empty() { @learn(row, row.size < size, rest) }
     at += size + 1
   }
 
@@ -79,11 +86,13 @@ fn LogReader.add_runs(edit self, text: [u8]) -> Size {
 }
 
 // Makes a pattern of the valid row that was just read, which is the start of the text.
-fn LogReader.learn(edit self, line: [u8], text: [u8]) {
+fn LogReader.learn(edit self, row: [u8], has_return: Bool, text: [u8]) {
+  proved require @sink.has_just_read(row)
+
   if @patterns_made >= max_patterns + @line_count / lines_per_pattern { return }
   if text.size < patterns.view_size or patterns.find(@known, text) is not none { return }
   @patterns_made += 1
-  pattern = @sink.pattern_of(line) else return
+  pattern = @sink.pattern_of(row, has_return) else return
   if @known.size == max_patterns or @known.any(older => older.is_outdated_by(pattern)) {
     @known.clear()
   }
@@ -130,7 +139,13 @@ pub LevelSink is Sink {
     }
   }
 
-  fn pattern_of(self, line: [u8]) -> Pattern? { Pattern.of_level_row(line, try @last_time) }
+  spec fn has_just_read(self, row: [u8]) -> Bool {
+    @last_time is some(time) and time_of_row(row) == time.micros()
+  }
+
+  fn pattern_of(self, row: [u8], has_return: Bool) -> Pattern? {
+    Pattern.of_level_row(row, has_return, try @last_time)
+  }
 
   fn add_run(edit self, pattern: Pattern, text: [u8], edit _scratch: Block) -> Run? {
     run = try pattern.level_run(text, try @last_time)
@@ -167,7 +182,13 @@ pub EngineSink is Sink {
     @waiting.used.push(parsed.used)
   }
 
-  fn pattern_of(self, line: [u8]) -> Pattern? { Pattern.of_time(line, try @last_row?.time) }
+  spec fn has_just_read(self, row: [u8]) -> Bool {
+    @last_row is some(last) and last.is_spelled_by(row)
+  }
+
+  fn pattern_of(self, row: [u8], _has_return: Bool) -> Pattern? {
+    Pattern.of_time(row, try @last_row?.time)
+  }
 
   fn add_run(edit self, pattern: Pattern, text: [u8], edit scratch: Block) -> Run? {
     run = try pattern.add_engine_run(text, try @last_row?.time, edit scratch, edit @waiting)

@@ -4,13 +4,14 @@
 //
 // Each hot loop is a `simd fn` that's called from ordinary code, so that it isn't inlined. They get
 // narrower vectors or fewer registers if they share a function.
-part engine_runs, level_runs
+part engine_runs, level_runs, proofs/patterns
 
 import masks
 import ./clocks { Clock }
 import ./digits
 import ./engine { EngineLog }
 import ./levels { Readings }
+import ./row_format { cell_end, time_of_row }
 import ./units { Height, Span }
 
 // A row is checked together with what follows it, up to this many bytes.
@@ -26,72 +27,132 @@ type RowSize = Int where 1 <= it <= view_size - 8
 // `mask` picks the digits that the cell has.
 type Cell { at: digits.Offset, mask: u64 }
 
-// Byte k may be from `lowest[k]` to `lowest[k] + spread[k]`. Those from `size` on may be
-// anything. `cells` are the heights of a sensor log's row.
+// Byte k may be from `lowest[k]` to `lowest[k] + spread[k]`.
+type Bounds { lowest: [u8; view_size] = [0; view_size], spread: [u8; view_size] = [255; view_size] }
+
+spec fn Bounds.are_within(self, at: Int, lowest: u8, highest: u8) -> Bool {
+  0 <= at < view_size and lowest <= @lowest[at] and Int(@lowest[at]) + @spread[at] <= highest
+}
+
+// Whether they only allow the clock's times, and a comma after each.
+spec fn Bounds.hold_time(self, clock: Clock) -> Bool {
+  @are_within(clock.known.size, ',', ',') and every at in 0..clock.known.size {
+    clock.known[at] != ',' and @are_within(at, clock.range(at).0, clock.range(at).1)
+  }
+}
+
+// The bytes from `size` on may be anything. `cells` are the heights of a sensor log's row.
 pub type Pattern {
-  lowest: [u8; view_size] = [0; view_size],
-  spread: [u8; view_size] = [255; view_size],
+  bounds: Bounds,
   clock: Clock,
   size: RowSize,
   pub readonly is_moving: Bool = false,
   cells: List<Cell> = [],
 }
+  claim @clock.known.size < @size, @bounds.hold_time(@clock)
 
-// A pattern for just a row's time and the comma after it. `line` has to be a valid row, and `time`
-// its time. Returns none if it's too unusual for a pattern.
-pub fn Pattern.of_time(line: [u8], time: Moment) -> Pattern? {
-  size = try RowSize.of(line.find_or_end(',') + 1)
-  clock = try Clock.of(line[..size - 1], time)
-  var pattern = Pattern { size, clock }
-  for at, byte in line[..size] { pattern.allow(at, byte, byte) }
-  clock.each_changing_digit(line, (at, highest) => pattern.allow(at, '0', highest))
-  pattern
+pub spec fn Pattern.fits_at(self, text: [u8], at: Int) -> Bool {
+  opaque
+
+  claim if result { 0 <= at <= text.size - @size }
+
+  0 <= at <= text.size - @size
+    and every k in 0..@size { text[at + k] -% @bounds.lowest[k] <= @bounds.spread[k] }
 }
 
-// The same for a whole row of a sensor log, with its line ending.
-pub fn Pattern.of_level_row(line: [u8], time: Moment) -> Pattern? {
-  size = try RowSize.of(line.size)
-  var pattern = try Pattern.of_time(line, time)
-  speed_at = replace(edit pattern.size, size)
-  for at in speed_at..size {
-    byte = line[at]
-    if byte.is_digit() { pattern.allow(at, '0', '9') } else { pattern.allow(at, byte, byte) }
+// The time of a row that fits.
+pub spec fn Pattern.time_at(self, text: [u8], at: Int) -> Moment {
+  opaque
+  Moment.checked_from_micros(@clock.micros(@clock.cell_at(text, at))) else Moment.epoch()
+}
+
+// A pattern for just a row's time and the comma after it. Returns none if the time is too unusual
+// for a pattern.
+pub fn Pattern.of_time(row: [u8], time: Moment) -> Pattern? {
+  proved require time_of_row(row) == time.micros()
+  claim if result is some(pattern) {
+    pattern.size == cell_end(row, 0) + 1 == pattern.clock.known.size + 1
   }
 
-  for start in speed_at..size {
-    if line[start - 1] != ',' { continue }
-    point = line.skip(start, digits.all)
+  cell = row[..row.find_or_end(',')]
+  prove cell.size == cell_end(row, 0)
+  size = try RowSize.of(cell.size + 1)
+  clock = try Clock.of(cell, time)
+  var bounds = Bounds {}
+  for at in 0..cell.size {
+    invariant every k in 0..at { bounds.are_within(k, clock.range(k).0, clock.range(k).1) }
+
+    (lowest, highest) = clock.range_at(cell, at)
+    bounds.allow(at, lowest, highest)
+  }
+
+  bounds.allow(cell.size, ',', ',')
+  Pattern { bounds, clock, size }
+}
+
+// The same for a whole row of a sensor log, and its line ending.
+pub fn Pattern.of_level_row(row: [u8], has_return: Bool, time: Moment) -> Pattern? {
+  proved require time_of_row(row) == time.micros()
+
+  size = try RowSize.of(row.size + 1 + Int(has_return))
+  of_time = try Pattern.of_time(row, time)
+  speed_at = of_time.size
+  var bounds = of_time.bounds, is_moving = false, cells = List<Cell>()
+  for at in speed_at..size {
+    invariant bounds.hold_time(of_time.clock)
+
+    byte = row.get(at) else if at == size - 1 { '\n' } else { '\r' }
+    if byte.is_digit() { bounds.allow(at, '0', '9') } else { bounds.allow(at, byte, byte) }
+  }
+
+  for start in speed_at..row.size + 1 {
+    invariant bounds.hold_time(of_time.clock)
+
+    if row[start - 1] != ',' { continue }
+    point = row.skip(start, digits.all)
     if point - start > 4 { return none }
     if start == speed_at {
-      pattern.fix_motion(line, start, point)
+      is_moving = bounds.fix_motion(row, start, point)
       continue
     }
 
     // Any four digits could be above the largest height.
-    if point - start == 4 { pattern.allow(start, '0', '5') }
-    tenths = if line[point] == '.' { digits.mask(5, 6) } else { 0 }
-    pattern.cells.push(Cell { at: point - 4, mask: digits.mask(4 + start - point, 4) | tenths })
+    if point - start == 4 { bounds.allow(start, '0', '5') }
+    tenths = if row.get(point) == '.' { digits.mask(5, 6) } else { 0 }
+    cells.push(Cell { at: point - 4, mask: digits.mask(4 + start - point, 4) | tenths })
   }
 
-  pattern
+  Pattern { bounds, clock: of_time.clock, size, is_moving, cells }
 }
 
-fn Pattern.allow(edit self, at: Int, lowest: u8, highest: u8) {
+fn Bounds.allow(edit self, at: Int, lowest: u8, highest: u8) {
   @lowest[at] = lowest
   @spread[at] = highest - lowest
 }
 
 // Narrows the speed's whole digits, so that the rows that fit are all under 2 km/h, or none is.
-fn Pattern.fix_motion(edit self, line: [u8], start: Int, point: Int) {
+// Returns whether they're moving.
+fn Bounds.fix_motion(edit self, row: [u8], start: Int, point: Int) -> Bool {
+  claim @only_differ_within(old self, start, point)
+
   for at in start..point {
+    invariant @only_differ_within(old self, start, at)
+
     least_moving: u8 = if at == point - 1 { '2' } else { '1' }
-    if line[at] >= least_moving {
+    if row[at] >= least_moving {
       @allow(at, least_moving, '9')
-      @is_moving = true
-      return
+      return true
     }
 
     @allow(at, '0', least_moving - 1)
+  }
+
+  false
+}
+
+spec fn Bounds.only_differ_within(self, other: Bounds, start: Int, end: Int) -> Bool {
+  every k in 0..view_size {
+    start <= k < end or @lowest[k] == other.lowest[k] and @spread[k] == other.spread[k]
   }
 }
 
@@ -100,6 +161,9 @@ pub fn Pattern.is_outdated_by(self, newer: Pattern) -> Bool { @clock.base < newe
 
 inline fn fits(text: [u8], at: Size, lowest: [u8; view_size], spread: [u8; view_size]) -> Bool {
   require at + view_size <= text.size
+  claim if result {
+    every k in 0..view_size { text[at + k] -% lowest[k] <= spread[k] }
+  }
 
   masks.bitmask_x64(k => text[at + k] -% lowest[k] > spread[k]) == 0
 }
@@ -107,9 +171,12 @@ inline fn fits(text: [u8], at: Size, lowest: [u8; view_size], spread: [u8; view_
 // The position of a pattern that the text's first row fits.
 pub simd fn find(patterns: [Pattern], text: [u8]) -> Int? {
   require text.size >= view_size
+  claim if result is some(i) {
+    patterns.get(i) is some(pattern) and pattern.fits_at(text, 0)
+  }
 
   for i, pattern in patterns {
-    if fits(text, 0, pattern.lowest, pattern.spread) { return i }
+    if fits(text, 0, pattern.bounds.lowest, pattern.bounds.spread) { return i }
   }
 
   none
@@ -119,16 +186,54 @@ pub simd fn find(patterns: [Pattern], text: [u8]) -> Int? {
 // `size` bytes. A run stops short of any row that begins in the text's last `view_size` bytes.
 pub data Run { count: Size, size: Size, span: Span }
 
+// Whether these are the times of the run's rows, which rise.
+spec fn Pattern.run_has_times(self, run: Run, times: [Moment]) -> Bool {
+  times.size == run.count
+    and times.first() == run.span.from
+    and times.last() == run.span.to
+    and are_spaced(times, @least_step())
+}
+
+// In microseconds.
+spec fn Pattern.least_step(self) -> Int {
+  if @clock.has_whole_seconds() { 1_000_000 } else { 1 }
+}
+
+spec fn Pattern.is_later(self, text: [u8], earlier: Int, later: Int) -> Bool {
+  @time_at(text, earlier).micros() + @least_step() <= @time_at(text, later).micros()
+}
+
 // Times that rise by whole seconds, and no more in all than this, rise by one each.
 inline fn Pattern.has_every_second(self, run: Run) -> Bool {
-  @clock.has_whole_seconds() and (run.span.to - run.span.from).seconds() == run.count - 1
+  @clock.has_whole_seconds()
+    and (run.span.to - run.span.from).micros() == 1_000_000 * (run.count - 1)
+}
+
+// In microseconds, up to the last that a Moment can have.
+spec fn seconds_after(from: Moment, seconds: Int) -> Int {
+  min(from.micros() + 1_000_000 * seconds, 1 << 59)
 }
 
 simd fn add_seconds(run: Run, edit times: List<Moment>) {
+  spec start = old times.size
+  claim times.size == start + run.count, times[..start] == old times
+  claim every i in start..times.size {
+    times[i].micros() == seconds_after(run.span.from, i - start)
+  }
+
   end = times.size + run.count
   var next = [run.span.from; batch_size]
   for k in 0..batch_size { next[k] += 1s * k }
   while times.size < end {
+    invariant times.size >= start, times[..start] == old times
+    invariant every i in start..times.size {
+      times[i].micros() == seconds_after(run.span.from, i - start)
+    }
+
+    invariant every k in 0..batch_size {
+      next[k].micros() == seconds_after(run.span.from, times.size - start + k)
+    }
+
     times.extend(next)
     for k in 0..batch_size { next[k] += 1s * batch_size }
   }
