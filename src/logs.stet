@@ -140,14 +140,17 @@ pub LevelSink is Sink {
   }
 
   spec fn has_just_read(self, row: [u8]) -> Bool {
-    @last_time is some(time) and time_of_row(row) == time.micros()
+    @last_time is some(time)
+      and time_of_row(row) == time.micros()
+      and row_format.is_sensor_row(row, @surveyor.waiting.heights.size)
   }
 
   fn pattern_of(self, row: [u8], has_return: Bool) -> Pattern? {
-    Pattern.of_level_row(row, has_return, try @last_time)
+    Pattern.of_level_row(row, has_return, try @last_time, @surveyor.waiting.heights.size)
   }
 
   fn add_run(edit self, pattern: Pattern, text: [u8], edit _scratch: Block) -> Run? {
+    if not 0 < pattern.tank_count() == @surveyor.waiting.heights.size { return none }
     run = try pattern.level_run(text, try @last_time)
     @last_time = run.span.to
     if pattern.is_moving {

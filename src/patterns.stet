@@ -4,14 +4,17 @@
 //
 // Each hot loop is a `simd fn` that's called from ordinary code, so that it isn't inlined. They get
 // narrower vectors or fewer registers if they share a function.
-part engine_runs, level_runs, proofs/patterns
+part engine_runs, level_runs, proofs/level_runs, proofs/patterns
 
 import masks
 import ./clocks { Clock }
 import ./digits
 import ./engine { EngineLog }
 import ./levels { Readings }
-import ./row_format { cell_end, time_of_row }
+import ./row_format {
+  SensorRow, cell_end, cell_start, digit_at, digits_end, height_at, is_digit_at, number,
+  row_between, time_of_row,
+}
 import ./units { Height, Span }
 
 // A row is checked together with what follows it, up to this many bytes.
@@ -22,10 +25,6 @@ const batch_size = 16
 
 // This leaves room to load eight bytes around any cell.
 type RowSize = Int where 1 <= it <= view_size - 8
-
-// The eight bytes from `at` have up to four whole digits, and then the point and the tenths.
-// `mask` picks the digits that the cell has.
-type Cell { at: digits.Offset, mask: u64 }
 
 // Byte k may be from `lowest[k]` to `lowest[k] + spread[k]`.
 type Bounds { lowest: [u8; view_size] = [0; view_size], spread: [u8; view_size] = [255; view_size] }
@@ -48,8 +47,10 @@ pub type Pattern {
   size: RowSize,
   pub readonly is_moving: Bool = false,
   cells: List<Cell> = [],
+  known_row: ProofOnly<List<u8>> = proof_only([]),
 }
   claim @clock.known.size < @size, @bounds.hold_time(@clock)
+  claim @cells.is_empty() or @bounds.hold_sensor_row(@known_row, @size, @is_moving, @cells)
 
 pub spec fn Pattern.fits_at(self, text: [u8], at: Int) -> Bool {
   opaque
@@ -71,7 +72,8 @@ pub spec fn Pattern.time_at(self, text: [u8], at: Int) -> Moment {
 pub fn Pattern.of_time(row: [u8], time: Moment) -> Pattern? {
   proved require time_of_row(row) == time.micros()
   claim if result is some(pattern) {
-    pattern.size == cell_end(row, 0) + 1 == pattern.clock.known.size + 1
+    pattern.clock.known == row[..cell_end(row, 0)]
+      and pattern.size == cell_end(row, 0) + 1 == pattern.clock.known.size + 1
   }
 
   cell = row[..row.find_or_end(',')]
@@ -90,70 +92,9 @@ pub fn Pattern.of_time(row: [u8], time: Moment) -> Pattern? {
   Pattern { bounds, clock, size }
 }
 
-// The same for a whole row of a sensor log, and its line ending.
-pub fn Pattern.of_level_row(row: [u8], has_return: Bool, time: Moment) -> Pattern? {
-  proved require time_of_row(row) == time.micros()
-
-  size = try RowSize.of(row.size + 1 + Int(has_return))
-  of_time = try Pattern.of_time(row, time)
-  speed_at = of_time.size
-  var bounds = of_time.bounds, is_moving = false, cells = List<Cell>()
-  for at in speed_at..size {
-    invariant bounds.hold_time(of_time.clock)
-
-    byte = row.get(at) else if at == size - 1 { '\n' } else { '\r' }
-    if byte.is_digit() { bounds.allow(at, '0', '9') } else { bounds.allow(at, byte, byte) }
-  }
-
-  for start in speed_at..row.size + 1 {
-    invariant bounds.hold_time(of_time.clock)
-
-    if row[start - 1] != ',' { continue }
-    point = row.skip(start, digits.all)
-    if point - start > 4 { return none }
-    if start == speed_at {
-      is_moving = bounds.fix_motion(row, start, point)
-      continue
-    }
-
-    // Any four digits could be above the largest height.
-    if point - start == 4 { bounds.allow(start, '0', '5') }
-    tenths = if row.get(point) == '.' { digits.mask(5, 6) } else { 0 }
-    cells.push(Cell { at: point - 4, mask: digits.mask(4 + start - point, 4) | tenths })
-  }
-
-  Pattern { bounds, clock: of_time.clock, size, is_moving, cells }
-}
-
 fn Bounds.allow(edit self, at: Int, lowest: u8, highest: u8) {
   @lowest[at] = lowest
   @spread[at] = highest - lowest
-}
-
-// Narrows the speed's whole digits, so that the rows that fit are all under 2 km/h, or none is.
-// Returns whether they're moving.
-fn Bounds.fix_motion(edit self, row: [u8], start: Int, point: Int) -> Bool {
-  claim @only_differ_within(old self, start, point)
-
-  for at in start..point {
-    invariant @only_differ_within(old self, start, at)
-
-    least_moving: u8 = if at == point - 1 { '2' } else { '1' }
-    if row[at] >= least_moving {
-      @allow(at, least_moving, '9')
-      return true
-    }
-
-    @allow(at, '0', least_moving - 1)
-  }
-
-  false
-}
-
-spec fn Bounds.only_differ_within(self, other: Bounds, start: Int, end: Int) -> Bool {
-  every k in 0..view_size {
-    start <= k < end or @lowest[k] == other.lowest[k] and @spread[k] == other.spread[k]
-  }
 }
 
 // Whether the log has moved on from the times that this pattern allows.

@@ -39,9 +39,15 @@ pub spec fn amount_of_row(row: [u8]) -> Int? {
 
 // A line without its line feed, or a carriage return before that. It's empty if there's no line
 // feed.
-pub spec fn row_of(line: [u8]) -> [u8] {
+spec fn row_of(line: [u8]) -> [u8] {
   if line.size < 2 or line[line.size - 1] != '\n' { return [] }
   if line[line.size - 2] == '\r' { line[..line.size - 2] } else { line[..line.size - 1] }
+}
+
+// The row whose line is from `start` up to `end`.
+pub spec fn row_between(text: [u8], start: Int, end: Int) -> [u8] {
+  opaque
+  if 0 <= start <= end <= text.size { row_of(text[start..end]) } else { [] }
 }
 
 pub spec fn time_of_row(row: [u8]) -> Int? { time_of(row[..cell_end(row, 0)]) }

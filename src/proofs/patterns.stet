@@ -37,3 +37,38 @@ proof fn no_second_is_skipped(times: [Moment]) {
     }
   }
 }
+
+// Any row that begins as the pattern does has a valid time in its first cell.
+proof fn row_has_time(pattern: Pattern, text: [u8], at: Int, size: Int) {
+  spec row = text[at..at + size]
+
+  require pattern.fits_at(text, at), pattern.clock.known.size < size <= text.size - at
+
+  claim time_of_row(row) == pattern.time_at(text, at).micros()
+  claim cell_start(row, 1) == pattern.clock.known.size + 1
+
+  time_fits(pattern, text, at)
+  clocks.allowed_time_is_valid(pattern.clock, pattern.clock.cell_at(text, at))
+  prove every k in 0..=pattern.clock.known.size {
+    (row[k] == ',') == (k == pattern.clock.known.size)
+  } by {
+    unfold pattern.fits_at(text, at)
+  }
+
+  prove cell_end(row, 0) == pattern.clock.known.size
+  prove row[..cell_end(row, 0)] == pattern.clock.cell_at(text, at)
+}
+
+spec fn short_number(text: [u8], start: Int, end: Int) -> Int {
+  (if end - start > 0 { digit_at(text, end - 1) } else { 0 })
+    + (if end - start > 1 { 10 * digit_at(text, end - 2) } else { 0 })
+    + (if end - start > 2 { 100 * digit_at(text, end - 3) } else { 0 })
+    + (if end - start > 3 { 1000 * digit_at(text, end - 4) } else { 0 })
+}
+
+proof fn number_is_short(text: [u8], start: Int, end: Int) {
+  require end - start <= 4
+  claim number(text, start, end) == short_number(text, start, end)
+
+  unfold number(text, start, end) 5
+}
