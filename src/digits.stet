@@ -80,13 +80,7 @@ pub const no_number = u32.max_value()
 // yet. Returns `no_number` unless they're one to four digits and a line ending. It has no branch,
 // so that it can run in a vector's lanes.
 pub inline fn last_number(word: u64, size: u32) -> u32 {
-  claim if byte(word, 7) == 10 {
-    if byte(word, 6) == 13 {
-      is_number(result, word, 8 - size, 6)
-    } else {
-      is_number(result, word, 8 - size, 7)
-    }
-  }
+  claim if byte(word, 7) == 10 { is_last_number(result, word, size) }
 
   (low, high) = (u32.wrap(word), u32(word >> 32))
   has_return = (high >> 16) == 0x0a0d
@@ -98,6 +92,14 @@ pub inline fn last_number(word: u64, size: u32) -> u32 {
 
   // This counts the bytes before the number, and wraps around if the number is too long.
   number_after(four, (if has_return { u32(6) } else { u32(5) }) -% size)
+}
+
+pub spec fn is_last_number(value: Int, word: u64, size: Int) -> Bool {
+  if byte(word, 6) == 13 {
+    is_number(value, word, 8 - size, 6)
+  } else {
+    is_number(value, word, 8 - size, 7)
+  }
 }
 
 // Whether `value` is `no_number`, or else these bytes are one to four digits that spell it.

@@ -34,20 +34,63 @@ pub fn Pattern.add_engine_run(
   edit block: Block,
   edit log: EngineLog,
 ) -> Run? {
-  claim if result is some(run) { run.size <= text.size and log.used.size > 0 }
+  proved require @tank_count() == 0, log.times.size == log.used.size
+  claim if result is some(run) {
+    run.lines_fill_it()
+      and run.size <= text.size
+      and log.times.last() == run.span.to
+      and has_added(log, old log, text, run.starts)
+      and rise_after(log.times[old log.times.size..], last_time)
+  } else {
+    log == old log
+  }
 
   // The blocks start small, so that little work is wasted if the run is short.
   var at: Size = 0, count = 0, latest = last_time, views = 2
-  while @add_engine_block(text[at..], views, latest, edit block, edit log) is some(part) {
-    invariant at <= text.size, 0 <= count <= log.used.size
+  spec var starts: List<Int> = [0]
+  loop {
+    invariant at <= text.size,
+      count >= 0,
+      starts.size == count + 1,
+      starts[0] == 0,
+      starts[count] == at
+    invariant every start in starts { 0 <= start <= text.size }
+    invariant has_added(log, old log, text, starts),
+      rise_after(log.times[old log.times.size..], last_time)
+    invariant if count == 0 {
+      latest == last_time and log == old log
+    } else {
+      log.times.last() == latest
+    }
 
+    spec before = log
+    part = @add_engine_block(text[at..], views, latest, edit block, edit log) else break
+    proof blocks_join(old log, before, log, text, starts, part.starts)
+    spec starts = joined(starts, part.starts)
     (at, count, latest) = (at + part.size, count + part.count, part.span.to)
     if part.size <= (views - 1) * view_size { break }
     views = min(2 * views, max_block_views)
   }
 
   if count == 0 { return none }
-  Run { count, size: at, span: Span { from: log.times[log.times.size - count], to: latest } }
+  span = Span { from: log.times[log.times.size - count], to: latest }
+  Run { count, size: at, span, starts: proof_only(starts) }
+}
+
+// Whether the log is what it was before, and then what these lines say.
+pub spec fn has_added(log: EngineLog, before: EngineLog, text: [u8], starts: [Int]) -> Bool {
+  first = before.times.size
+  log.used.size == log.times.size == first + starts.size - 1
+    and starts.size > 0
+    and log.times[..first] == before.times
+    and log.used[..first] == before.used
+    and every row in 0..starts.size - 1 {
+      row_format.engine_row_says(
+        row_at(text, starts, row),
+        log.times[first + row],
+        log.used[first + row],
+      )
+    }
 }
 
 fn Pattern.add_engine_block(
@@ -58,12 +101,14 @@ fn Pattern.add_engine_block(
   edit block: Block,
   edit log: EngineLog,
 ) -> Run? {
+  proved require @tank_count() == 0, log.times.size == log.used.size
   claim if result is some(run) {
-    log.times == old log.times + @block_times(text, block, run.count)
-      and @run_has_times(run, @block_times(text, block, run.count))
-      and last_time < run.span.from
-      and run.size <= text.size
-      and log.used.size == old log.used.size + run.count
+    run.lines_fill_it()
+      and run.count > 0
+      and (every start in run.starts { 0 <= start <= text.size })
+      and log.times.last() == run.span.to
+      and has_added(log, old log, text, run.starts)
+      and rise_after(log.times[old log.times.size..], last_time)
   } else {
     log == old log
   }
@@ -76,8 +121,30 @@ fn Pattern.add_engine_block(
   span = Span { from: @clock.time(text, 0), to: @clock.time(text, block.starts[count - 1]) }
   if span.from <= last_time { return none }
 
-  run = Run { count, size: block.starts[count], span }
+  run = Run {
+    count,
+    size: block.starts[count],
+    span,
+    starts: proof_only(block.starts[..=count].map(start => Int(start))),
+  }
+
   @add_block_times(text, block, run, edit log.times)
+  prove every row in 0..count {
+    row_format.engine_row_says(
+      run.row(text, row),
+      @time_at(text, block.starts[row]),
+      block.amounts[row],
+    )
+  } by {
+    fitting_engine_row_is_valid(
+      self,
+      text,
+      block.starts[row],
+      block.starts[row + 1],
+      block.amounts[row],
+    )
+  }
+
   log.used.extend(block.amounts[..count])
   run
 }
@@ -149,9 +216,16 @@ simd fn Block.find_lines(edit self, text: [u8], views: Int) -> Size {
   count
 }
 
+spec fn Block.has_tail(self, text: [u8], row: Int) -> Bool {
+  require 0 <= row < max_block_rows
+
+  8 <= @starts[row + 1] <= text.size and @tails[row] == text.load_le64(@starts[row + 1] - 8)
+}
+
 spec fn Pattern.are_checked(self, text: [u8], block: Block, count: Int) -> Bool {
   count <= max_block_rows and every row in 0..count {
-    @fits_at(text, block.starts[row])
+    block.has_tail(text, row)
+      and @fits_at(text, block.starts[row])
       and (row == 0 or @is_later(text, block.starts[row - 1], block.starts[row]))
   }
 }
@@ -185,16 +259,46 @@ simd fn Pattern.check_times(self, text: [u8], lines: Size, edit block: Block) ->
   lines
 }
 
+spec fn Block.has_amounts(self, count: Int, time_size: RowSize) -> Bool {
+  count <= max_block_rows and every row in 0..count {
+    @amounts[row] != digits.no_number
+      and is_amount(@amounts[row], @tails[row], @starts[row], @starts[row + 1], time_size)
+  }
+}
+
 // Fills in `amounts`, and returns how many of the first rows have one.
 simd fn Block.read_amounts(edit self, rows: Size, time_size: RowSize) -> Size {
   require rows <= max_block_rows
+  claim result <= rows,
+    @starts == old @starts,
+    @tails == old @tails,
+    @has_amounts(result, time_size)
 
   for first in 0..rows by batch_size {
+    invariant @starts == old @starts, @tails == old @tails, @has_amounts(first, time_size)
+
     var amounts = [u32(0); batch_size]
     for k in 0..batch_size {
+      invariant every done in 0..k {
+        is_amount(
+          amounts[done],
+          @tails[first + done],
+          @starts[first + done],
+          @starts[first + done + 1],
+          time_size,
+        )
+      }
+
       // Lanes past the last row have what an earlier block left, so their sizes may wrap.
       size = u32(@starts[first + k + 1]) -% u32(@starts[first + k]) -% u32(time_size)
       amounts[k] = digits.last_number(@tails[first + k], size)
+      proof unfold is_amount(
+        amounts[k],
+        @tails[first + k],
+        @starts[first + k],
+        @starts[first + k + 1],
+        time_size,
+      )
     }
 
     for k in 0..batch_size { @amounts[first + k] = amounts[k] }

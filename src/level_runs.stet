@@ -19,7 +19,7 @@ pub fn Pattern.of_level_row(
   speed_at = of_time.size
   speed_end = row.skip(speed_at, digits.all)
   prove speed_at == cell_start(row, 1), speed_end == digits_end(row, speed_at)
-  if speed_end - speed_at > 4 { return none }
+  if speed_end - speed_at > 4 or tank_count == 0 { return none }
 
   var bounds = of_time.bounds
   proof time_is_like(bounds, of_time.clock, row)
@@ -154,7 +154,9 @@ pub proof fn fitting_level_row_is_valid(pattern: Pattern, text: [u8], row: Int) 
 }
 
 pub spec fn Pattern.is_level_run(self, text: [u8], run: Run) -> Bool {
-  run.size == @row_start(run.count) <= text.size
+  run.lines_fill_it()
+    and run.size <= text.size
+    and (every row, start in run.starts { start == @row_start(row) })
     and @run_has_times(run, @level_times(text, run.count))
     and every row in 0..run.count { @fits_at(text, @row_start(row)) }
 }
@@ -191,7 +193,12 @@ pub simd fn Pattern.level_run(self, text: [u8], last_time: Moment) -> Run? {
   }
 
   proof time_fits(self, text, at - size)
-  Run { count, size: at, span: Span { from, to: @clock.time(text, at - size) } }
+  Run {
+    count,
+    size: at,
+    span: Span { from, to: @clock.time(text, at - size) },
+    starts: proof_only(range_list(0, count + 1).map(row => @row_start(row))),
+  }
 }
 
 // Adds the times and heights of a run that `level_run` found in this text.

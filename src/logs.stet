@@ -169,6 +169,7 @@ pub fn LevelSink.into_survey(take self) -> Survey { @surveyor.finish() }
 
 // `waiting` has the rows that the meter hasn't been given yet.
 pub type EngineSink { meter: Meter, waiting: EngineLog, last_row: EngineRow? = none }
+  claim @waiting.times.size == @waiting.used.size
 
 pub fn engine_reader(take meter: Meter) -> LogReader<EngineSink> {
   LogReader {
@@ -194,6 +195,7 @@ pub EngineSink is Sink {
   }
 
   fn add_run(edit self, pattern: Pattern, text: [u8], edit scratch: Block) -> Run? {
+    if pattern.tank_count() > 0 { return none }
     run = try pattern.add_engine_run(text, try @last_row?.time, edit scratch, edit @waiting)
     @last_row = EngineRow { time: run.span.to, used: @waiting.used[@waiting.used.size - 1] }
     run

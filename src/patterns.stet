@@ -4,7 +4,7 @@
 //
 // Each hot loop is a `simd fn` that's called from ordinary code, so that it isn't inlined. They get
 // narrower vectors or fewer registers if they share a function.
-part engine_runs, level_runs, proofs/level_runs, proofs/patterns
+part engine_runs, level_runs, proofs/engine_runs, proofs/level_runs, proofs/patterns
 
 import masks
 import ./clocks { Clock }
@@ -50,7 +50,11 @@ pub type Pattern {
   known_row: ProofOnly<List<u8>> = proof_only([]),
 }
   claim @clock.known.size < @size, @bounds.hold_time(@clock)
-  claim @cells.is_empty() or @bounds.hold_sensor_row(@known_row, @size, @is_moving, @cells)
+  claim if @cells.is_empty() {
+    @size == @clock.known.size + 1
+  } else {
+    @bounds.hold_sensor_row(@known_row, @size, @is_moving, @cells)
+  }
 
 pub spec fn Pattern.fits_at(self, text: [u8], at: Int) -> Bool {
   opaque
@@ -125,7 +129,18 @@ pub simd fn find(patterns: [Pattern], text: [u8]) -> Int? {
 
 // Consecutive rows at the start of a text, which fit one pattern and whose times rise. They take
 // `size` bytes. A run stops short of any row that begins in the text's last `view_size` bytes.
-pub data Run { count: Size, size: Size, span: Span }
+// `starts` has where each line begins, and then where the last one ends.
+pub data Run { count: Size, size: Size, span: Span, starts: ProofOnly<List<Int>> }
+
+pub spec fn Run.lines_fill_it(self) -> Bool {
+  @starts.size == @count + 1 and @starts[0] == 0 and @starts[@count] == @size
+}
+
+pub spec fn Run.row(self, text: [u8], row: Int) -> [u8] { row_at(text, @starts, row) }
+
+spec fn row_at(text: [u8], starts: [Int], row: Int) -> [u8] {
+  if 0 <= row < starts.size - 1 { row_between(text, starts[row], starts[row + 1]) } else { [] }
+}
 
 // Whether these are the times of the run's rows, which rise.
 spec fn Pattern.run_has_times(self, run: Run, times: [Moment]) -> Bool {

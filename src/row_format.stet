@@ -30,6 +30,11 @@ pub spec fn is_moving(row: [u8]) -> Bool {
   tenths_at(row, cell_start(row, 1)) is some(speed) and speed >= 20
 }
 
+pub spec fn engine_row_says(row: [u8], moment: Moment, used: Int) -> Bool {
+  opaque
+  time_of_row(row) == moment.micros() and amount_of_row(row) == used
+}
+
 // The milliliters in a row of an engine log, or none if the row isn't valid.
 pub spec fn amount_of_row(row: [u8]) -> Int? {
   start = cell_start(row, 1)

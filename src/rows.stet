@@ -95,7 +95,7 @@ spec fn goes_back(row: [u8], last_time: Moment?) -> Bool {
 }
 
 pub spec fn EngineRow.is_spelled_by(self, row: [u8]) -> Bool {
-  time_of_row(row) == @time.micros() and amount_of_row(row) == Int(@used)
+  row_format.engine_row_says(row, @time, @used)
 }
 
 // A row that repeats the last one gives none.

@@ -26,6 +26,10 @@ spec fn are_spaced(times: [Moment], step: Int) -> Bool {
   every i in 1..times.size { times[i - 1].micros() + step <= times[i].micros() }
 }
 
+pub spec fn rise_after(times: [Moment], last_time: Moment) -> Bool {
+  are_spaced(times, 1) and (times.size == 0 or last_time < times[0])
+}
+
 proof fn no_second_is_skipped(times: [Moment]) {
   require are_spaced(times, 1_000_000), times.size > 0
   require times[times.size - 1].micros() - times[0].micros() == 1_000_000 * (times.size - 1)
