@@ -71,7 +71,7 @@ pub fn survey_of(
   var surveyor = Surveyor(tanks, max_slosh)
   for i, time in log.times {
     if log.is_moving[i] {
-      surveyor.drive(Span { from: time, to: time })
+      surveyor.drive(Span { from: time, to: time }, proof_only([]))
     } else {
       surveyor.waiting.times.push(time)
       for tank, column in log.heights { surveyor.waiting.heights[tank].push(column[i]) }

@@ -128,8 +128,44 @@ pub spec fn Pattern.sensor_row(self, text: [u8], row: Int) -> SensorRow {
   SensorRow { time: @time_at(text, at), is_moving: @is_moving, heights }
 }
 
+pub spec fn Pattern.sensor_rows(self, text: [u8], run: Run) -> [SensorRow] {
+  opaque
+
+  claim result.size == run.count
+
+  range_list(0, run.count).map(row => @sensor_row(text, row))
+}
+
+// Whether the run's lines are valid, and say these rows.
+pub spec fn Run.says(self, text: [u8], tank_count: Int, rows: [SensorRow]) -> Bool {
+  @lines_fill_it()
+    and rows.size == @count
+    and every i, row in rows { row_format.sensor_row_says(@row(text, i), tank_count, row) }
+}
+
+pub proof fn level_run_is_valid(pattern: Pattern, text: [u8], run: Run) {
+  spec rows = pattern.sensor_rows(text, run)
+
+  require pattern.tank_count() > 0, pattern.is_level_run(text, run)
+
+  claim run.says(text, pattern.tank_count(), rows),
+    motion.times_rise(rows),
+    motion.span_of(rows) == run.span
+  claim every row in rows { row.is_moving == pattern.is_moving }
+
+  unfold pattern.sensor_rows(text, run)
+  prove every i, row in rows {
+    row_format.sensor_row_says(run.row(text, i), pattern.tank_count(), row)
+  } by {
+    fitting_level_row_is_valid(pattern, text, i)
+  }
+
+  prove every i, row in rows { row.time == pattern.level_times(text, run.count)[i] }
+  spaced_times_rise(pattern.level_times(text, run.count))
+}
+
 // Every row that fits a pattern is valid, and says what the pattern makes of it.
-pub proof fn fitting_level_row_is_valid(pattern: Pattern, text: [u8], row: Int) {
+proof fn fitting_level_row_is_valid(pattern: Pattern, text: [u8], row: Int) {
   require pattern.tank_count() > 0, pattern.fits_at(text, pattern.row_start(row))
   claim row_format.sensor_row_says(
     row_between(text, pattern.row_start(row), pattern.row_start(row + 1)),
@@ -203,14 +239,9 @@ pub simd fn Pattern.level_run(self, text: [u8], last_time: Moment) -> Run? {
 
 // Adds the times and heights of a run that `level_run` found in this text.
 pub fn Pattern.add_readings(self, text: [u8], run: Run, edit readings: Readings) {
-  proved require readings.heights.size == @cells.size
-  proved require @is_level_run(text, run)
-  claim readings.times == old readings.times + @level_times(text, run.count)
-  claim readings.heights.size == @cells.size
-  claim every tank, cell in @cells {
-    readings.heights[tank]
-      == (old readings.heights)[tank] + heights_in(text, cell, @size, run.count)
-  }
+  proved require readings.has_columns(@cells.size), not @is_moving, @is_level_run(text, run)
+  claim readings.has_columns(@cells.size),
+    readings.rows() == (old readings).rows() + @sensor_rows(text, run)
 
   @add_level_times(text, run, edit readings.times)
   for tank, cell in @cells {
@@ -230,6 +261,11 @@ pub fn Pattern.add_readings(self, text: [u8], run: Run, edit readings: Readings)
 
     add_heights(text, cell, @size, run.count, edit readings.heights[tank])
   }
+
+  spec kept = old readings.times.size
+  prove every row in 0..kept { readings.row(row) == (old readings).row(row) }
+  prove every row in 0..run.count { readings.row(kept + row) == @sensor_row(text, row) }
+  proof unfold @sensor_rows(text, run)
 }
 
 inline fn Pattern.add_level_times(self, text: [u8], run: Run, edit times: List<Moment>) {

@@ -1,5 +1,6 @@
 // Finds steady fuel levels and full tanks in a truck's sloshing sensor readings.
-import ./motion { Motion }
+import ./motion { Motion, span_of, times_rise }
+import ./row_format { SensorRow }
 import ./shape { Shape }
 import ./stats
 import ./units { Height, Span }
@@ -28,6 +29,20 @@ spec fn fuel_in(tanks: [Tank], heights: [Height]) -> Int {
 // Rows of a sensor log, in columns, so that a window of one tank's readings is one slice. The
 // times rise. `heights` has a column for each tank, with 0 where there's no reading.
 pub data Readings { times: List<Moment>, heights: List<List<Height>> }
+
+pub spec fn Readings.rows(self) -> [SensorRow] { range_list(0, @times.size).map(at => @row(at)) }
+
+pub spec fn Readings.row(self, at: Int) -> SensorRow {
+  SensorRow {
+    time: @times.get(at) else Moment.epoch(),
+    is_moving: false,
+    heights: @heights.map(column => column.get(at) else 0),
+  }
+}
+
+pub spec fn Readings.has_columns(self, count: Int) -> Bool {
+  @heights.size == count and every column in @heights { column.size == @times.size }
+}
 
 // The fuel in all of a truck's tanks, in milliliters, give or take `uncertainty`. Levels from the
 // same stop have the same `stop`.
@@ -66,7 +81,7 @@ type WindowSize = Int where min_readings <= it <= 1 << 56
 // Makes a survey as the log is read, so that only a few of its rows are in memory at once. The
 // reader adds rows at rest to `waiting`, and passes the others to `drive`.
 pub type Surveyor {
-  tanks: [Tank],
+  pub readonly tanks: [Tank],
   max_slosh: Height,
   pub waiting: Readings,
   survey: Survey,
@@ -76,6 +91,8 @@ pub type Surveyor {
 // A window is only measured if no tank's readings have a standard deviation above `max_slosh`.
 // That leaves out the slosh after braking, and fuel that's going in or out.
 pub fn Surveyor.new(tanks: [Tank], max_slosh: Height) -> Surveyor {
+  claim result.is_ready(), result.log().size == 0
+
   var levels = List<Level>()
   levels.reserve(likely_levels)
   Surveyor {
@@ -86,23 +103,41 @@ pub fn Surveyor.new(tanks: [Tank], max_slosh: Height) -> Surveyor {
   }
 }
 
+// Every row that it has been given.
+pub spec fn Surveyor.log(self) -> [SensorRow] { @survey.motion.rows + @waiting.rows() }
+
+// What the reader has to keep true of the rows that it adds.
+pub spec fn Surveyor.is_ready(self) -> Bool {
+  @waiting.has_columns(@tanks.size) and times_rise(@log())
+}
+
 // Adds rows in which the truck is moving, which end any stop.
-pub fn Surveyor.drive(edit self, rows: Span) {
+pub fn Surveyor.drive(edit self, span: Span, rows: ProofOnly<List<SensorRow>>) {
+  proved require @is_ready(),
+    span_of(rows) == span,
+    times_rise(@log() + rows),
+    every row in rows { row.is_moving }
+  claim @is_ready(), @log() == (old self).log() + rows, @tanks == old @tanks
+
   if not @waiting.times.is_empty() {
     @measure_waiting()
-    @waiting.remove_first(@waiting.times.size)
+    @waiting.pass_on(@waiting.times.size, edit @survey.motion)
   }
 
-  @survey.motion.add(rows, true)
+  prove @survey.motion.rows == (old self).log()
+  @survey.motion.add(span, true, rows)
 }
 
 // Measures and removes the whole windows that are waiting, once their stop is long enough. How
 // often this is called makes no difference to the survey.
 pub fn Surveyor.measure_waiting(edit self) {
+  proved require @is_ready()
+  claim @is_ready(), @log() == (old self).log(), @tanks == old @tanks
+
   last = @waiting.times.last() else return
-  @survey.motion.add(Span { from: @waiting.times[0], to: last }, false)
-  stop = @survey.motion.stands.size - 1
-  if last - @survey.motion.stands[stop].from < min_stop { return }
+  earlier_part = @survey.motion.open_stand()
+  if last - (earlier_part?.from else @waiting.times[0]) < min_stop { return }
+  stop = @survey.motion.stands.size - Int(earlier_part is not none)
 
   var start = 0
   while @waiting.first_window(start, @usual_window_size) is some(window) {
@@ -116,17 +151,30 @@ pub fn Surveyor.measure_waiting(edit self) {
     start = window.end
   }
 
-  @waiting.remove_first(start)
+  @waiting.pass_on(start, edit @survey.motion)
 }
 
 pub fn Surveyor.finish(take self) -> Survey {
+  proved require @is_ready()
+  claim result.motion.rows == @log()
+
   @measure_waiting()
+  @waiting.pass_on(@waiting.times.size, edit @survey.motion)
   take @survey
 }
 
-fn Readings.remove_first(edit self, count: Size) {
+// Removes the first rows, and adds them to the motion, so that it gets each row of the log once.
+fn Readings.pass_on(edit self, count: Size, edit motion: Motion) {
+  proved require @has_columns(@heights.size), times_rise(motion.rows + @rows())
+  claim @has_columns(old @heights.size)
+  claim motion.rows == old motion.rows + (old self).rows()[..count],
+    @rows() == (old self).rows()[count..]
+
+  if count == 0 { return }
+  motion.add(Span { from: @times[0], to: @times[count - 1] }, false, proof_only(@rows()[..count]))
   @times.remove_range(0, count)
   for edit column in @heights { column.remove_range(0, count) }
+  prove every at in 0..@times.size { @row(at) == (old self).row(at + count) }
 }
 
 // The shortest window that begins at `start`, or none if it would reach past the last row.

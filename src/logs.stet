@@ -1,10 +1,10 @@
 // Reads the sensor and engine logs. They can have millions of rows, so they're read a piece at a
 // time, and each piece's rows are passed on before the next.
 import ./engine { EngineLog, Meter }
-import ./levels { Survey, Surveyor, Tank }
+import ./levels { Readings, Survey, Surveyor, Tank }
 import ./patterns { Block, Pattern, Run }
-import ./row_format { time_of_row }
-import ./rows { EngineRow, RowProblem }
+import ./row_format { SensorRow, time_of_row }
+import ./rows { EngineRow, LevelRow, RowProblem }
 import ./units { Height, Span }
 
 must only panic explicitly
@@ -120,6 +120,13 @@ pub fn LogReader.finish(take self, last_line: [u8]) -> S {
 }
 
 pub type LevelSink { surveyor: Surveyor, last_time: Moment? = none }
+  claim @surveyor.is_ready(), @last_time == @surveyor.log().last()?.time
+
+// The rows that it has kept since it was `before`, or none if it has lost or changed any.
+spec fn LevelSink.rows_since(self, before: LevelSink) -> List<SensorRow>? {
+  (now, earlier) = (@surveyor.log(), before.surveyor.log())
+  if earlier.is_prefix_of(now) { now[earlier.size..] } else { none }
+}
 
 pub fn level_reader(tanks: [Tank], max_slosh: Height) -> LogReader<LevelSink> {
   LogReader {
@@ -130,12 +137,20 @@ pub fn level_reader(tanks: [Tank], max_slosh: Height) -> LogReader<LevelSink> {
 
 pub LevelSink is Sink {
   fn add_row(edit self, row: [u8]) {
-    parsed = rows.read_level_row(row, @last_time, edit @surveyor.waiting.heights) else return
+    // A row is kept as it's written, unless its time repeats or it's refused.
+    claim @rows_since(old self) is some(added)
+      and if fails or @last_time == old @last_time {
+        added.size == 0
+      } else {
+        added.size == 1 and row_format.sensor_row_says(row, @surveyor.tanks.size, added[0])
+      }
+
+    parsed = read_into(edit @surveyor.waiting, row, @last_time) else return
     @last_time = parsed.time
     if parsed.is_moving {
-      @surveyor.drive(Span { from: parsed.time, to: parsed.time })
-    } else {
-      @surveyor.waiting.times.push(parsed.time)
+      spec moving = SensorRow { time: parsed.time, is_moving: true, heights: [] }
+      proof unfold row_format.sensor_row_says(row, @surveyor.tanks.size, moving)
+      @surveyor.drive(Span { from: parsed.time, to: parsed.time }, proof_only([moving]))
     }
   }
 
@@ -150,11 +165,19 @@ pub LevelSink is Sink {
   }
 
   fn add_run(edit self, pattern: Pattern, text: [u8], edit _scratch: Block) -> Run? {
+    claim @rows_since(old self) is some(added)
+      and if result is some(run) {
+        run.says(text, @surveyor.tanks.size, added)
+      } else {
+        added.size == 0
+      }
+
     if not 0 < pattern.tank_count() == @surveyor.waiting.heights.size { return none }
     run = try pattern.level_run(text, try @last_time)
+    proof patterns.level_run_is_valid(pattern, text, run)
     @last_time = run.span.to
     if pattern.is_moving {
-      @surveyor.drive(run.span)
+      @surveyor.drive(run.span, proof_only(pattern.sensor_rows(text, run)))
     } else {
       pattern.add_readings(text, run, edit @surveyor.waiting)
     }
@@ -165,7 +188,40 @@ pub LevelSink is Sink {
   fn flush(edit self) { @surveyor.measure_waiting() }
 }
 
-pub fn LevelSink.into_survey(take self) -> Survey { @surveyor.finish() }
+// Reads a row, and adds it to the readings if it's at rest.
+inline fn read_into(edit readings: Readings, row: [u8], last_time: Moment?) -> LevelRow? {
+  spec kept = old readings.times.size
+  spec tank_count = old readings.heights.size
+  proved require readings.has_columns(tank_count)
+  claim readings.has_columns(tank_count)
+  claim if succeeds and result is some(parsed) and not parsed.is_moving {
+    readings.rows() == (old readings).rows() + [readings.row(kept)]
+      and readings.row(kept).time == parsed.time
+      and row_format.sensor_row_says(row, tank_count, readings.row(kept))
+  } else {
+    readings == old readings
+  }
+
+  read = rows.read_level_row(row, last_time, edit readings.heights) catch problem {
+    for edit column in readings.heights { column.truncate(readings.times.size) }
+    fail problem
+  }
+
+  parsed = try read
+  if not parsed.is_moving {
+    readings.times.push(parsed.time)
+    prove every at in 0..kept { readings.row(at) == (old readings).row(at) }
+    proof unfold row_format.sensor_row_says(row, tank_count, readings.row(kept))
+  }
+
+  parsed
+}
+
+pub fn LevelSink.into_survey(take self) -> Survey {
+  claim result.motion.rows == @surveyor.log()
+
+  @surveyor.finish()
+}
 
 // `waiting` has the rows that the meter hasn't been given yet.
 pub type EngineSink { meter: Meter, waiting: EngineLog, last_row: EngineRow? = none }

@@ -11,6 +11,7 @@ import ./clocks { Clock }
 import ./digits
 import ./engine { EngineLog }
 import ./levels { Readings }
+import ./motion
 import ./row_format {
   SensorRow, cell_end, cell_start, digit_at, digits_end, height_at, is_digit_at, number,
   row_between, time_of_row,

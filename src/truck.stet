@@ -6,6 +6,7 @@ import ./evidence
 import ./ledger { Ledger, Whereabouts }
 import ./levels { Survey }
 import ./matching { Receipt, Refueling, times_used }
+import ./motion { stood_long }
 import ./units { Height, Percent }
 
 pub data Limits {
@@ -46,9 +47,7 @@ pub fn reconcile(
 
   // A loss is never put down to the road alone, or a fill-up alone, if the truck stood for long.
   claim every trip in result.trips {
-    if survey.motion.is_in_order()
-        and trip.loss is some(loss)
-        and survey.motion.stood_long(loss.span) {
+    if trip.loss is some(loss) and stood_long(survey.motion.rows, loss.span) {
       loss.place is not :on_the_road | :at_a_fill_up
     }
   }

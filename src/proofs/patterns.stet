@@ -30,6 +30,13 @@ pub spec fn rise_after(times: [Moment], last_time: Moment) -> Bool {
   are_spaced(times, 1) and (times.size == 0 or last_time < times[0])
 }
 
+proof fn spaced_times_rise(times: [Moment]) {
+  require are_spaced(times, 1)
+  claim every later in 0..times.size {
+    every earlier in 0..later { times[earlier] < times[later] }
+  }
+}
+
 proof fn no_second_is_skipped(times: [Moment]) {
   require are_spaced(times, 1_000_000), times.size > 0
   require times[times.size - 1].micros() - times[0].micros() == 1_000_000 * (times.size - 1)
