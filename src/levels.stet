@@ -1,4 +1,6 @@
 // Finds steady fuel levels and full tanks in a truck's sloshing sensor readings.
+part proofs/levels
+
 import ./motion { Motion, span_of, times_rise }
 import ./row_format { SensorRow }
 import ./shape { Shape }
@@ -52,8 +54,23 @@ pub data Level { time: Moment, stop: Int, volume: Int, uncertainty: Size }
 // be more fuel than `volume`, or the sensor may be faulty, so no balance can rest on it.
 pub data FullTank { time: Moment, volume: Int }
 
-// Both lists are in order of time.
 pub data Measurements { levels: List<Level>, full_tanks: List<FullTank> }
+
+pub spec fn Measurements.is_in_order(self) -> Bool {
+  are_in_order(@levels) and full_tanks_are_in_order(@full_tanks)
+}
+
+pub spec fn are_in_order(levels: [Level]) -> Bool {
+  every later in 0..levels.size {
+    every earlier in 0..later { levels[earlier].time < levels[later].time }
+  }
+}
+
+pub spec fn full_tanks_are_in_order(full_tanks: [FullTank]) -> Bool {
+  every later in 0..full_tanks.size {
+    every earlier in 0..later { full_tanks[earlier].time < full_tanks[later].time }
+  }
+}
 
 // The time of the first level or full tank after this moment, or with none, the first of all.
 pub fn Measurements.next_time(self, after: Moment?) -> Moment? {
@@ -65,9 +82,88 @@ pub fn Measurements.next_time(self, after: Moment?) -> Moment? {
 }
 
 // All that's kept of a truck's sensor log.
-pub data Survey { measured: Measurements, motion: Motion }
+pub type Survey {
+  pub readonly measured: Measurements,
+  pub readonly motion: Motion,
+  pub readonly tanks: ProofOnly<List<Tank>>,
+}
+  claim @measured.is_in_order()
+
+  // Each level and full tank comes from a window of the log's rows that shows it.
+  claim @measured.come_from(@motion.rows, @tanks)
+
+pub fn Survey.into_parts(take self) -> (Measurements, Motion) {
+  claim result.0 == @measured, result.1.rows == @motion.rows
+
+  (take @measured, take @motion)
+}
 
 type Measurement = level(Level) | full_tank(FullTank) | unusable
+
+spec fn Measurements.come_from(self, log: [SensorRow], tanks: [Tank]) -> Bool {
+  (every level in @levels { Measurement.level(level).comes_from(log, tanks) })
+    and every full in @full_tanks { Measurement.full_tank(full).comes_from(log, tanks) }
+}
+
+spec fn Measurement.comes_from(self, log: [SensorRow], tanks: [Tank]) -> Bool {
+  opaque
+  any end in 0..=log.size {
+    any start in 0..end { @is_shown_by(log[start..end], tanks) }
+  }
+}
+
+// Whether these rows, which are at rest, show this level or full tank at the middle one's time.
+spec fn Measurement.is_shown_by(self, rows: [SensorRow], tanks: [Tank]) -> Bool {
+  opaque
+  middle = rows.get(rows.size / 2)?.time
+  rows.size >= 5
+    and (every row in rows { not row.is_moving and row.heights.size == tanks.size })
+    and match self {
+      :level(level) =>
+        middle == level.time and are_inside_tables(rows, tanks) and level.covers(rows, tanks)
+      :full_tank(full_tank) => middle == full_tank.time and reach_only_a_top(rows, tanks)
+      :unusable => true
+    }
+}
+
+spec fn readings_of(rows: [SensorRow], tank: Int) -> [Height] {
+  rows.map(row => row.heights.get(tank) else 0)
+}
+
+// No reading is at or beyond an end of its tank's table.
+spec fn are_inside_tables(rows: [SensorRow], tanks: [Tank]) -> Bool {
+  every i, tank in tanks {
+    every reading in readings_of(rows, i) { reading == 0 or tank.shape.surrounds(reading) }
+  }
+}
+
+// Some reading is at or above the top of its table, and none is at or below the bottom.
+spec fn reach_only_a_top(rows: [SensorRow], tanks: [Tank]) -> Bool {
+  (any i, tank in tanks {
+    any reading in readings_of(rows, i) { tank.shape.ends_by(reading) }
+  })
+    and every i, tank in tanks {
+      every reading in readings_of(rows, i) {
+        reading == 0 or tank.shape.surrounds(reading) or tank.shape.ends_by(reading)
+      }
+    }
+}
+
+// Whether its uncertainty covers every amount of fuel that the readings allow.
+spec fn Level.covers(self, rows: [SensorRow], tanks: [Tank]) -> Bool {
+  every heights: List<Height> {
+    if allow(rows, tanks, heights) { (fuel_in(tanks, heights) - @volume).abs() <= @uncertainty }
+  }
+}
+
+// Whether each tank's fuel may stand at its height: one that differs from the mean of its readings
+// by no more than the sensor's accuracy, a standard deviation and the tenth that reading them
+// drops.
+spec fn allow(rows: [SensorRow], tanks: [Tank], heights: [Height]) -> Bool {
+  heights.size == tanks.size and every i, tank in tanks {
+    stats.is_near_mean(heights[i], readings_of(rows, i), tank.accuracy + 1)
+  }
+}
 
 // The rows from `start` up to `end`, which is left out.
 data Rows { start: Size, end: Size }
@@ -84,9 +180,11 @@ pub type Surveyor {
   pub readonly tanks: [Tank],
   max_slosh: Height,
   pub waiting: Readings,
-  survey: Survey,
+  measured: Measurements,
+  motion: Motion = Motion(),
   usual_window_size: WindowSize = min_readings,
 }
+  claim @measured.is_in_order(), @measured.come_from(@motion.rows, @tanks)
 
 // A window is only measured if no tank's readings have a standard deviation above `max_slosh`.
 // That leaves out the slosh after braking, and fuel that's going in or out.
@@ -99,12 +197,12 @@ pub fn Surveyor.new(tanks: [Tank], max_slosh: Height) -> Surveyor {
     tanks,
     max_slosh,
     waiting: Readings { times: [], heights: tanks.map(_ => List<Height>()) },
-    survey: Survey { measured: Measurements { levels, full_tanks: [] }, motion: Motion() },
+    measured: Measurements { levels, full_tanks: [] },
   }
 }
 
 // Every row that it has been given.
-pub spec fn Surveyor.log(self) -> [SensorRow] { @survey.motion.rows + @waiting.rows() }
+pub spec fn Surveyor.log(self) -> [SensorRow] { @motion.rows + @waiting.rows() }
 
 // What the reader has to keep true of the rows that it adds.
 pub spec fn Surveyor.is_ready(self) -> Bool {
@@ -119,13 +217,9 @@ pub fn Surveyor.drive(edit self, span: Span, rows: ProofOnly<List<SensorRow>>) {
     every row in rows { row.is_moving }
   claim @is_ready(), @log() == (old self).log() + rows, @tanks == old @tanks
 
-  if not @waiting.times.is_empty() {
-    @measure_waiting()
-    @waiting.pass_on(@waiting.times.size, edit @survey.motion)
-  }
-
-  prove @survey.motion.rows == (old self).log()
-  @survey.motion.add(span, true, rows)
+  @end_stop()
+  proof more_rows_change_nothing(@measured, @motion.rows, @motion.rows + rows, @tanks)
+  @motion.add(span, true, rows)
 }
 
 // Measures and removes the whole windows that are waiting, once their stop is long enough. How
@@ -135,15 +229,24 @@ pub fn Surveyor.measure_waiting(edit self) {
   claim @is_ready(), @log() == (old self).log(), @tanks == old @tanks
 
   last = @waiting.times.last() else return
-  earlier_part = @survey.motion.open_stand()
+  earlier_part = @motion.open_stand()
   if last - (earlier_part?.from else @waiting.times[0]) < min_stop { return }
-  stop = @survey.motion.stands.size - Int(earlier_part is not none)
+  stop = @motion.stands.size - Int(earlier_part is not none)
 
+  spec log = @log()
+  spec passed = @motion.rows.size
   var start = 0
   while @waiting.first_window(start, @usual_window_size) is some(window) {
-    match @waiting.measure(window, stop, @tanks, @max_slosh) {
-      :level(level) => @survey.measured.levels.push(level)
-      :full_tank(full_tank) => @survey.measured.full_tanks.push(full_tank)
+    invariant 0 <= start <= @waiting.times.size,
+      @measured.is_in_order(),
+      @measured.come_from(log[..passed + start], @tanks)
+
+    measurement = @waiting.measure(window, stop, @tanks, @max_slosh)
+    prove log[passed + start..passed + window.end] == @waiting.rows()[start..window.end]
+    proof next_window(@measured, measurement, log, passed + start, passed + window.end, @tanks)
+    match measurement {
+      :level(level) => @measured.levels.push(level)
+      :full_tank(full_tank) => @measured.full_tanks.push(full_tank)
       :unusable => {}
     }
 
@@ -151,16 +254,30 @@ pub fn Surveyor.measure_waiting(edit self) {
     start = window.end
   }
 
-  @waiting.pass_on(start, edit @survey.motion)
+  @waiting.pass_on(start, edit @motion)
+  prove @motion.rows == log[..passed + start]
+}
+
+// Passes on the rows at the end of a stop, which are too few for a window.
+fn Surveyor.end_stop(edit self) {
+  proved require @is_ready()
+  claim @is_ready(),
+    @motion.rows == (old self).log(),
+    @waiting.times.is_empty(),
+    @tanks == old @tanks
+
+  if @waiting.times.is_empty() { return }
+  @measure_waiting()
+  proof more_rows_change_nothing(@measured, @motion.rows, @log(), @tanks)
+  @waiting.pass_on(@waiting.times.size, edit @motion)
 }
 
 pub fn Surveyor.finish(take self) -> Survey {
   proved require @is_ready()
-  claim result.motion.rows == @log()
+  claim result.motion.rows == @log(), result.tanks == @tanks
 
-  @measure_waiting()
-  @waiting.pass_on(@waiting.times.size, edit @survey.motion)
-  take @survey
+  @end_stop()
+  Survey { measured: take @measured, motion: take @motion, tanks: proof_only(@tanks) }
 }
 
 // Removes the first rows, and adds them to the motion, so that it gets each row of the log once.
@@ -179,6 +296,10 @@ fn Readings.pass_on(edit self, count: Size, edit motion: Motion) {
 
 // The shortest window that begins at `start`, or none if it would reach past the last row.
 fn Readings.first_window(self, start: Size, likely_size: WindowSize) -> Rows? {
+  claim if result is some(window) {
+    window.start == start and start + 5 <= window.end <= @times.size
+  }
+
   if @times.size - start < min_readings { return none }
   earliest_end = @times[start] + min_window
   end = start + likely_size
@@ -194,16 +315,6 @@ fn Readings.first_window(self, start: Size, likely_size: WindowSize) -> Rows? {
   none
 }
 
-// Whether each tank's fuel may stand at its height: one that differs from the mean of its readings
-// by no more than the sensor's accuracy, a standard deviation and the tenth that reading them
-// drops.
-spec fn Readings.allows(self, window: Rows, tanks: [Tank], heights: [Height]) -> Bool {
-  heights.size == tanks.size and every i in 0..tanks.size {
-    @heights.get(i)?.slice(window.start, window.end) is some(readings)
-      and stats.is_near_mean(heights[i], readings, tanks[i].accuracy + 1)
-  }
-}
-
 fn Readings.measure(
   self,
   window: Rows,
@@ -211,45 +322,26 @@ fn Readings.measure(
   tanks: [Tank],
   max_slosh: Height,
 ) -> Measurement {
-  // No level rests on a reading at or beyond an end of its tank's table.
-  claim if result is :level(_) {
-    every i in 0..tanks.size {
-      every reading in @heights[i][window.start..window.end] {
-        reading == 0 or tanks[i].shape.surrounds(reading)
-      }
-    }
-  }
+  spec rows = @rows()[window.start..window.end]
+  proved require @has_columns(tanks.size), window.start + 5 <= window.end <= @times.size
+  claim result.is_shown_by(rows, tanks) by { unfold result.is_shown_by(rows, tanks) }
 
-  // A full tank takes a reading at or above the top of a table, and has none at or below a bottom.
-  claim if result is :full_tank(_) {
-    any i in 0..tanks.size {
-      any reading in @heights[i][window.start..window.end] { tanks[i].shape.ends_by(reading) }
-    }
-  }
-
-  claim if result is :full_tank(_) {
-    every i in 0..tanks.size {
-      every reading in @heights[i][window.start..window.end] {
-        reading == 0 or tanks[i].shape.surrounds(reading) or tanks[i].shape.ends_by(reading)
-      }
-    }
-  }
-
-  // A level's uncertainty covers every amount of fuel that its readings allow.
-  claim every heights: List<Height> {
-    if result is :level(level) and @allows(window, tanks, heights) {
-      (fuel_in(tanks, heights) - level.volume).abs() <= level.uncertainty
-    }
-  }
-
+  prove every row in rows { not row.is_moving and row.heights.size == tanks.size }
   var volume = 0, uncertainty = 0, is_full = false
   for i, tank in tanks {
+    invariant if is_full {
+      reach_only_a_top(rows, tanks[..i])
+    } else {
+      are_inside_tables(rows, tanks[..i])
+    }
+
     invariant every heights: List<Height> {
-      if @allows(window, tanks, heights) {
+      if allow(rows, tanks, heights) {
         (fuel_in(tanks[..i], heights) - volume).abs() <= uncertainty
       }
     }
 
+    prove readings_of(rows, i) == @heights[i][window.start..window.end]
     found = stats.summary(@heights[i][window.start..], window.end - window.start)
     if found.sums.count < min_readings { return :unusable }
 

@@ -218,7 +218,7 @@ inline fn read_into(edit readings: Readings, row: [u8], last_time: Moment?) -> L
 }
 
 pub fn LevelSink.into_survey(take self) -> Survey {
-  claim result.motion.rows == @surveyor.log()
+  claim result.motion.rows == @surveyor.log(), result.tanks == @surveyor.tanks
 
   @surveyor.finish()
 }

@@ -62,7 +62,7 @@ pub fn reconcile(
     if refueling.receipts.is_empty() { refueling.fill_up.gain_when_full is none }
   }
 
-  Survey { measured, motion } = take survey
+  (measured, motion) = survey.into_parts()
   matches = evidence.match_fill_ups(measured, engine, receipts, limits.max_clock_difference)
   refuelings = matches.refuelings.filter(refueling => is_confirmed(refueling))
   levels = take measured.levels
