@@ -4,8 +4,9 @@
 // or a driver with a can. But a low sensor also falls too slowly as the engine burns fuel, and an
 // honest one doesn't. So the receipts and the engine both have to point the same way.
 import ./engine { Engine }
+import ./fill_ups { are_among }
 import ./levels { Level }
-import ./matching { Refueling }
+import ./matching { Refueling, fill_ups_of }
 import ./units { basis_points_in_whole }
 
 const min_observations = 3
@@ -27,6 +28,8 @@ pub fn Bias.error_in(self, measured_change: Int) -> Int {
 }
 
 pub fn find(levels: [Level], refuelings: [Refueling], engine: Engine) -> Bias? {
+  proved require engine.knows_all(levels, []), are_among(fill_ups_of(refuelings), levels)
+
   at_fill_ups = refuelings.filter_map(refueling => excess_at_fill_up(refueling))
   between_fill_ups = excesses_between_fill_ups(levels, refuelings, engine)
   if min(at_fill_ups.size, between_fill_ups.size) < min_observations { return none }
@@ -60,6 +63,8 @@ fn excesses_between_fill_ups(
   refuelings: [Refueling],
   engine: Engine,
 ) -> List<Excess> {
+  proved require engine.knows_all(levels, []), are_among(fill_ups_of(refuelings), levels)
+
   if levels.is_empty() { return [] }
   starts = [levels[0]] + refuelings.map(refueling => refueling.fill_up.after)
   ends = refuelings.map(refueling => refueling.fill_up.before) + [levels[levels.size - 1]]

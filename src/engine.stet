@@ -1,13 +1,75 @@
 // How much fuel the engine burned between two moments.
-import ./levels { Measurements }
+part proofs/engine
+
+import ./levels { FullTank, Level, Measurements, are_in_order, full_tanks_are_in_order }
+import ./rows { EngineRow }
 import ./stats
 import ./units { Milliliters, Percent, Span, share_of }
 
 // Each row has the fuel that was burned since the row before it. The times rise.
 pub data EngineLog { times: List<Moment>, used: List<Milliliters> }
 
+pub spec fn EngineLog.rows(self) -> [EngineRow] {
+  range_list(0, @times.size)
+    .map(at => EngineRow { time: @times.get(at) else Moment.epoch(), used: @used.get(at) else 0 })
+}
+
+pub spec fn times_rise(rows: [EngineRow]) -> Bool {
+  every later in 0..rows.size {
+    every earlier in 0..later { rows[earlier].time < rows[later].time }
+  }
+}
+
+// The sum of the rows that are after `from`, and not after `to`.
+pub spec fn logged_between(rows: [EngineRow], from: Moment, to: Moment) -> Int {
+  opaque
+  rows.sum(row => if from < row.time <= to { Int(row.used) } else { 0 })
+}
+
+// What the first row after this moment has, unless there's a row at the moment itself.
+pub spec fn pending_at(rows: [EngineRow], moment: Moment) -> Int {
+  opaque
+  at = rows.find_where(row => row.time >= moment) else return 0
+  if rows[at].time == moment { 0 } else { rows[at].used }
+}
+
+// Every row so far. Only proofs have them, so they make no difference to `==`.
+type WholeLog { rows: ProofOnly<List<EngineRow>> = proof_only([]) }
+  claim times_rise(@rows)
+
+WholeLog is Equal {
+  fn equals(self, _other: WholeLog) -> Bool { true }
+}
+
 // A row of the log that was kept. `total` is the sum of all the rows up to and including it.
 data Checkpoint { previous_row: Moment?, time: Moment, used: Milliliters, total: Size }
+
+spec fn Checkpoint.is_row(self, rows: [EngineRow], at: Int) -> Bool {
+  rows.get(at) == EngineRow { time: @time, used: @used }
+    and @previous_row == rows.get(at - 1)?.time
+    and @total == rows[..at + 1].sum(row => Int(row.used))
+}
+
+spec fn Checkpoint.is_from(self, rows: [EngineRow]) -> Bool {
+  opaque
+  any at in 0..rows.size { @is_row(rows, at) }
+}
+
+// Whether it's the first row at or after this moment.
+spec fn Checkpoint.follows(self, moment: Moment) -> Bool {
+  moment <= @time and not (@previous_row is some(previous) and moment <= previous)
+}
+
+spec fn are_from(checkpoints: [Checkpoint], rows: [EngineRow]) -> Bool {
+  (every checkpoint in checkpoints { checkpoint.is_from(rows) })
+    and every later in 0..checkpoints.size {
+      every earlier in 0..later { checkpoints[earlier].time <= checkpoints[later].time }
+    }
+}
+
+spec fn is_kept(checkpoints: [Checkpoint], moment: Moment) -> Bool {
+  any checkpoint in checkpoints { checkpoint.follows(moment) }
+}
 
 // An engine can only be asked about the times of its truck's levels and full tanks. It has a
 // checkpoint for the first row at or after each of those, and one for the last row.
@@ -16,6 +78,24 @@ pub type Engine {
   checkpoints: List<Checkpoint>,
   pub readonly tolerance: Percent,
   unmetered_drives: List<Span>,
+  log: WholeLog,
+}
+  claim are_from(@checkpoints, @log.rows), @checkpoints.last()?.time == @log.rows.last()?.time
+
+pub spec fn Engine.rows(self) -> [EngineRow] { @log.rows }
+
+// Whether it can be asked about this moment.
+pub spec fn Engine.knows(self, moment: Moment) -> Bool {
+  opaque
+  is_kept(@checkpoints, moment) or every row in @log.rows { row.time < moment }
+}
+
+// Whether these are in order of time, and it can be asked about each.
+pub spec fn Engine.knows_all(self, levels: [Level], full_tanks: [FullTank]) -> Bool {
+  are_in_order(levels)
+    and full_tanks_are_in_order(full_tanks)
+    and (every level in levels { @knows(level.time) })
+    and every full_tank in full_tanks { @knows(full_tank.time) }
 }
 
 // Milliliters, give or take `uncertainty`. If it isn't complete, more may have been burned.
@@ -23,16 +103,44 @@ pub data Burn { volume: Size, uncertainty: Size, is_complete: Bool }
 
 // Adds up an engine log as it's read. `covered` has the times that are within `reach` of a row.
 pub type Meter {
-  measured: read Measurements,
+  pub readonly measured: read Measurements,
   next_measured: Moment?,
   reach: Duration,
   checkpoints: List<Checkpoint> = [],
   last_row: Checkpoint? = none,
   covered: List<Span> = [],
+  log: WholeLog = WholeLog {},
+}
+  claim @measured.is_in_order(), has_added(@log.rows, @checkpoints, @last_row)
+  claim has_kept(@measured, @checkpoints, @last_row, @next_measured)
+
+pub spec fn Meter.rows(self) -> [EngineRow] { @log.rows }
+
+spec fn has_added(rows: [EngineRow], checkpoints: [Checkpoint], last_row: Checkpoint?) -> Bool {
+  last = last_row else return rows.size == 0 and checkpoints.size == 0
+  last.is_row(rows, rows.size - 1)
+    and are_from(checkpoints, rows)
+    and every each in checkpoints { each.time <= last.time }
+}
+
+// Whether every measured time before `next` has its checkpoint, and no row has reached `next` yet.
+spec fn has_kept(
+  measured: Measurements,
+  checkpoints: [Checkpoint],
+  last_row: Checkpoint?,
+  next: Moment?,
+) -> Bool {
+  not (last_row is some(last) and next is some(moment) and moment <= last.time)
+    and every time in measured.times() {
+      is_kept(checkpoints, time) or next is some(first) and first <= time
+    }
 }
 
 // While the truck drives, the log is expected to have a row at least once in `max_gap`.
 pub fn Meter.new(measured: Measurements, max_gap: Duration) -> Meter {
+  proved require measured.is_in_order()
+  claim result.rows().size == 0, result.measured == measured
+
   Meter { measured, next_measured: measured.next_time(none), reach: max_gap / 2 }
 }
 
@@ -41,10 +149,23 @@ const rows_per_gap_search = 257
 
 // Adds the log's next rows.
 pub fn Meter.add(edit self, rows: EngineLog) {
+  proved require rows.used.size == rows.times.size, times_rise(@rows() + rows.rows())
+  claim @rows() == (old self).rows() + rows.rows(), @measured == old @measured
+
   for times in rows.times.chunks(rows_per_gap_search) { @cover(times) }
+
+  spec earlier = @log.rows.size
+  spec all = @log.rows + rows.rows()
+  prove every at in 0..rows.times.size {
+    all[earlier + at].time == rows.times[at] and all[earlier + at].used == rows.used[at]
+  }
 
   var start = 0
   while start < rows.times.size {
+    invariant 0 <= start <= rows.times.size,
+      has_added(all[..earlier + start], @checkpoints, @last_row)
+    invariant has_kept(@measured, @checkpoints, @last_row, @next_measured)
+
     end = if @next_measured is some(moment) {
       min(rows.times.partition_point(time => time < moment) + 1, rows.times.size)
     } else {
@@ -58,6 +179,10 @@ pub fn Meter.add(edit self, rows: EngineLog) {
       total: (@last_row?.total else 0) + stats.total(rows.used[start..end]),
     }
 
+    prove start < end
+    proof total_goes_on(all, earlier + start, rows.used[start..end])
+    prove row.is_row(all[..earlier + end], earlier + end - 1)
+    proof checkpoints_stay(@checkpoints, row, all[..earlier + start], all[..earlier + end])
     if @next_measured is some(moment) and moment <= row.time {
       @checkpoints.push(row)
       @next_measured = @measured.next_time(row.time)
@@ -66,6 +191,8 @@ pub fn Meter.add(edit self, rows: EngineLog) {
     @last_row = row
     start = end
   }
+
+  @log = WholeLog { rows: proof_only(all) }
 }
 
 fn Meter.cover(edit self, times: [Moment]) {
@@ -93,9 +220,20 @@ simd fn longest_wait(times: [Moment]) -> Int {
 
 // `tolerance` is how far off the engine's meter may be.
 pub fn Meter.finish(take self, drives: [Span], tolerance: Percent) -> Engine {
-  if @last_row is some(row) and @checkpoints.last() != row { @checkpoints.push(row) }
+  claim result.rows() == @rows(), result.knows_all(@measured.levels, @measured.full_tanks)
+
   unmetered_drives = drives.filter(drive => not @covers(drive))
-  Engine { checkpoints: take @checkpoints, tolerance, unmetered_drives }
+  spec rows = @log.rows
+  spec times = @measured.times()
+  var checkpoints = take @checkpoints
+  if @last_row is some(row) and checkpoints.last() != row {
+    proof unfold row.is_from(rows)
+    checkpoints.push(row)
+  }
+
+  engine = Engine { checkpoints, tolerance, unmetered_drives, log: @log }
+  prove every time in times { engine.knows(time) } by { unfold engine.knows(time) }
+  engine
 }
 
 fn Meter.covers(self, drive: Span) -> Bool {
@@ -108,20 +246,39 @@ fn Meter.covers(self, drive: Span) -> Bool {
 data Consumption { logged: Size, pending: Size = 0 }
 
 fn Engine.first_row_from(self, moment: Moment) -> Checkpoint? {
-  row = try @checkpoints.get(@checkpoints.partition_point(each => each.time < moment))
-  if row.previous_row is some(previous) and moment <= previous {
-    panic("only the times of levels and full tanks are asked about")
+  proved require @knows(moment)
+  claim if result is some(row) {
+    row.is_from(@log.rows) and row.follows(moment)
+  } else {
+    every row in @log.rows { row.time < moment }
   }
 
-  row
+  at = @checkpoints.partition_point(each => each.time < moment)
+  proof first_checkpoint_follows(self, moment, at)
+  @checkpoints.get(at)
 }
 
 // The time of the first row at or after this moment.
-pub fn Engine.next_row_time(self, moment: Moment) -> Moment? { @first_row_from(moment)?.time }
+pub fn Engine.next_row_time(self, moment: Moment) -> Moment? {
+  proved require @knows(moment)
+  claim every row in @rows() {
+    row.time < moment or result is some(next) and next <= row.time
+  }
+
+  row = try @first_row_from(moment)
+  proof checkpoint_answers(row, @log.rows, moment)
+  row.time
+}
 
 fn Engine.consumption_at(self, moment: Moment) -> Consumption {
+  proved require @knows(moment)
+  claim result.logged == logged_by(@log.rows, moment),
+    result.pending == pending_at(@log.rows, moment)
+
+  proof after_the_last_row(self, moment)
   row = @first_row_from(moment)
     else return Consumption { logged: @checkpoints.last()?.total else 0 }
+  proof checkpoint_answers(row, @log.rows, moment)
   if row.time == moment { return Consumption { logged: row.total } }
   Consumption { logged: row.total - row.used, pending: row.used }
 }
@@ -129,18 +286,27 @@ fn Engine.consumption_at(self, moment: Moment) -> Consumption {
 // Adds up the rows that are after `from`, and not after `to`.
 pub fn Engine.volume_burned(self, from: Moment, to: Moment) -> Size {
   require from <= to
+  proved require @knows(from), @knows(to)
+  claim result == logged_between(@rows(), from, to)
 
+  proof difference_of_totals(@log.rows, from, to)
   @consumption_at(to).logged - @consumption_at(from).logged
 }
 
 // How far off the volume that was burned between these moments may be.
 pub fn Engine.uncertainty_of(self, volume: Size, from: Moment, to: Moment) -> Size {
+  proved require @knows(from), @knows(to)
+  claim result
+    == share_of(volume, @tolerance) + max(pending_at(@rows(), from), pending_at(@rows(), to))
+
   // What's pending at the start makes the sum too large, and what's pending at the end too small.
   share_of(volume, @tolerance) + max(@consumption_at(from).pending, @consumption_at(to).pending)
 }
 
 pub fn Engine.burned(self, from: Moment, to: Moment) -> Burn {
   require from <= to
+  proved require @knows(from), @knows(to)
+  claim result.volume == logged_between(@rows(), from, to)
 
   volume = @volume_burned(from, to)
   next_unmetered = @unmetered_drives.get(@unmetered_drives.partition_point(d => d.to <= from))

@@ -1,8 +1,8 @@
 // Decides which full tanks to believe. A faulty sensor can read full too, so it takes a receipt.
 import ./engine { Engine }
-import ./fill_ups { FillUp }
-import ./levels { FullTank, Level, Measurements }
-import ./matching { Matching, Receipt, Refueling, times_used }
+import ./fill_ups { FillUp, are_among }
+import ./levels { FullTank, Level, Measurements, full_tanks_are_in_order }
+import ./matching { Matching, Receipt, Refueling, fill_ups_of, times_used }
 
 // Finds the fill-ups, and matches the receipts to them. A till's clock may be off by `reach`.
 pub fn match_fill_ups(
@@ -11,6 +11,8 @@ pub fn match_fill_ups(
   receipts: [Receipt],
   reach: Duration,
 ) -> Matching {
+  proved require engine.knows_all(measured.levels, measured.full_tanks)
+  claim are_among(fill_ups_of(result.refuelings), measured.levels)
   claim every receipt: Receipt {
     times_used(receipt, result.refuelings, result.unmatched)
       == receipts.count(each => each == receipt)
@@ -20,6 +22,8 @@ pub fn match_fill_ups(
 
   var candidates = measured.full_tanks
   loop {
+    invariant engine.knows_all(measured.levels, candidates)
+
     with_all = match_with(candidates, measured.levels, engine, receipts, reach)
     if not with_all.refuelings.any(refueling => is_unpaid_full_tank(refueling)) { return with_all }
 
@@ -41,15 +45,27 @@ fn match_with(
   receipts: [Receipt],
   reach: Duration,
 ) -> Matching {
+  proved require engine.knows_all(levels, full_tanks)
+  claim are_among(fill_ups_of(result.refuelings), levels)
+
   joined = matching.match_receipts(fill_ups.find(levels, full_tanks, engine), receipts, reach)
-  parts = joined.refuelings.flat_map(refueling => {
-    parts_of(refueling, joined.unmatched, levels, full_tanks, engine, reach)
-  })
+  var parts = List<FillUp>()
+  for i, refueling in joined.refuelings {
+    invariant are_among(parts, levels)
+    invariant every part in parts {
+      i > 0 and part.after.time <= joined.refuelings[i - 1].fill_up.after.time
+    }
+
+    parts.append(parts_of(refueling, joined.unmatched, levels, full_tanks, engine, reach))
+  }
 
   matching.match_receipts(parts, receipts, reach)
 }
 
 fn without_unpaid(full_tanks: [FullTank], matches: Matching) -> List<FullTank> {
+  claim every full_tank in result { full_tanks.has(full_tank) }
+  claim if full_tanks_are_in_order(full_tanks) { full_tanks_are_in_order(result) }
+
   unpaid = matches.refuelings.filter(refueling => is_unpaid_full_tank(refueling))
   full_tanks.filter(full_tank => {
     next = unpaid.get(unpaid.partition_point(each => each.fill_up.after.time < full_tank.time))
@@ -72,6 +88,9 @@ fn parts_of(
   engine: Engine,
   reach: Duration,
 ) -> List<FillUp> {
+  proved require engine.knows_all(levels, full_tanks), refueling.fill_up.is_among(levels)
+  claim are_among(result, levels), refueling.fill_up.spans(result)
+
   whole = refueling.fill_up
   if not whole.has_full_tank() or refueling.receipts.is_empty() { return [whole] }
 

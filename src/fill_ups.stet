@@ -1,6 +1,6 @@
 // Finds the times when fuel went into the tanks.
 import ./engine { Engine }
-import ./levels { FullTank, Level }
+import ./levels { FullTank, Level, are_in_order }
 import ./units { Percent, share_of }
 
 // Rises this close together are one fill-up, as when the driver moves on to the second tank.
@@ -21,11 +21,32 @@ pub data FillUp {
   uncertainty: Size,
 }
 
+pub spec fn FillUp.is_among(self, levels: [Level]) -> Bool {
+  levels.has(@before) and levels.has(@after) and @before.time < @after.time
+}
+
+// Whether each runs from one of these levels to a later one, and they're in order without overlap.
+pub spec fn are_among(fill_ups: [FillUp], levels: [Level]) -> Bool {
+  (every fill_up in fill_ups { fill_up.is_among(levels) }) and every later in 0..fill_ups.size {
+    every earlier in 0..later { fill_ups[earlier].after.time <= fill_ups[later].before.time }
+  }
+}
+
+pub spec fn FillUp.spans(self, parts: [FillUp]) -> Bool {
+  every part in parts {
+    @before.time <= part.before.time and part.after.time <= @after.time
+  }
+}
+
 // A fill-up of no length, for `extended_to` to start from.
 fn FillUp.at(level: Level) -> FillUp { FillUp { before: level, after: level, uncertainty: 0 } }
 
 // This reads only the new part of the logs, since a faulty sensor can join fill-ups for months.
 fn FillUp.extended_to(self, after: Level, full_tanks: [FullTank], engine: Engine) -> FillUp {
+  proved require engine.knows(@before.time), engine.knows(@after.time), engine.knows(after.time)
+  proved require every full_tank in full_tanks { engine.knows(full_tank.time) }
+  claim result.before == @before, result.after == after
+
   var gain_when_full = @gain_when_full, burned = @burned, counted_to = @after.time
   for full_tank in full_tanks_between(full_tanks, @after, after) {
     burned += engine.volume_burned(counted_to, full_tank.time)
@@ -77,15 +98,23 @@ fn is_rising(before: Level, after: Level) -> Bool {
 
 // The time of the first engine row or full tank from one level on, or else that of the last level.
 fn end_of_quiet(from: Level, last: Level, full_tanks: [FullTank], engine: Engine) -> Moment {
+  proved require engine.knows(from.time)
+
   next_full = full_tanks_between(full_tanks, from, last).first()?.time else last.time
   min(next_full, engine.next_row_time(from.time) else last.time)
 }
 
 // Returns the fill-ups in order, taking each full tank at its word. They don't overlap.
 pub fn find(levels: [Level], full_tanks: [FullTank], engine: Engine) -> List<FillUp> {
+  proved require engine.knows_all(levels, full_tanks)
+  claim are_among(result, levels)
+
   if levels.is_empty() { return [] }
   var fill_ups = List<FillUp>(), start = 0, quiet_until = levels[0].time
   for i in 1..levels.size {
+    invariant 0 <= start < i, are_among(fill_ups, levels)
+    invariant every each in fill_ups { each.after.time <= levels[start].time }
+
     levels.prefetch(i + 64)
     keeps_rising = i + 1 < levels.size and is_rising(levels[i], levels[i + 1])
     if keeps_rising and is_rising(levels[i - 1], levels[i]) { continue }
@@ -115,6 +144,12 @@ pub fn find(levels: [Level], full_tanks: [FullTank], engine: Engine) -> List<Fil
 
 // Those of a truck's levels that are within this fill-up, including its ends.
 fn FillUp.own_levels(self, levels: [Level]) -> [Level] {
+  proved require are_in_order(levels)
+  claim are_in_order(result),
+    every level in result {
+      levels.has(level) and @before.time <= level.time <= @after.time
+    }
+
   start = levels.partition_point(level => level.time < @before.time)
   end = levels.partition_point(level => level.time <= @after.time)
   levels[start..end]
@@ -128,9 +163,16 @@ pub fn FillUp.cut_at_drains(
   full_tanks: [FullTank],
   engine: Engine,
 ) -> List<FillUp> {
+  proved require engine.knows_all(levels, full_tanks), @is_among(levels)
+  claim are_among(result, levels), @spans(result)
+
   own = @own_levels(levels)
+  prove engine.knows_all(own, full_tanks)
   var parts = List<FillUp>(), start = 0, part = FillUp.at(@before)
   for i in 1..own.size - 1 {
+    invariant 0 <= start < i, engine.knows(part.before.time), engine.knows(part.after.time)
+    invariant are_among(parts, own), every each in parts { each.after.time <= own[start].time }
+
     part = part.extended_to(own[i], full_tanks, engine)
     if part.is_certain() and part.added() - part.gain() > part.uncertainty {
       parts.append(find(own[start..=i], full_tanks, engine))
@@ -143,6 +185,8 @@ pub fn FillUp.cut_at_drains(
 
 // The most fuel that went missing from one of its levels to a later one.
 pub fn FillUp.largest_loss(self, levels: [Level], engine: Engine) -> Int {
+  proved require engine.knows_all(levels, [])
+
   own = @own_levels(levels)
   var largest = 0, missing = 0
   for i in 1..own.size {

@@ -2,13 +2,18 @@
 import ./balance { Balance, Intake }
 import ./bias { Bias }
 import ./engine { Engine }
+import ./fill_ups { are_among }
 import ./levels { Level }
-import ./matching { Refueling, pump_tolerance }
+import ./matching { Refueling, fill_ups_of, pump_tolerance }
 import ./motion { Motion }
 import ./units { Span, share_of }
 
-// The levels' times rise, and the refuelings begin and end at those levels, in order.
 pub data Ledger { levels: List<Level>, refuelings: List<Refueling>, engine: Engine, bias: Bias? }
+
+// The levels' times rise, and the refuelings begin and end at those levels, in order.
+pub spec fn Ledger.is_consistent(self) -> Bool {
+  @engine.knows_all(@levels, []) and are_among(fill_ups_of(@refuelings), @levels)
+}
 
 fn Ledger.refuelings_done_by(self, level: Level) -> Size {
   @refuelings.partition_point(refueling => refueling.fill_up.after.time <= level.time)
@@ -39,6 +44,7 @@ fn intake_of(refuelings: [Refueling]) -> Intake {
 }
 
 fn Ledger.balance(self, opening: Level, closing: Level) -> Balance {
+  proved require @engine.knows(opening.time), @engine.knows(closing.time)
   claim result.opening == opening, result.closing == closing
 
   intake = intake_of(@refuelings_between(opening, closing))
@@ -52,11 +58,15 @@ fn Ledger.balance(self, opening: Level, closing: Level) -> Balance {
 // The balance from the first level to the last. The errors of the levels between them cancel out,
 // so this can show a steady leak that's too small to see in any one trip.
 pub fn Ledger.overall(self) -> Balance? {
+  proved require @is_consistent()
+
   if @levels.size < 2 { none } else { @balance(@levels[0], @levels[@levels.size - 1]) }
 }
 
 // A trip ends at the last level of a stop. The first one begins at the first level of all.
 pub fn Ledger.trips(self) -> List<Balance> {
+  proved require @is_consistent()
+
   // The trips reach from the first level to the last, and each opens where the one before closed.
   claim result.is_empty() == (@levels.size < 2)
   claim if not result.is_empty() {
@@ -65,10 +75,22 @@ pub fn Ledger.trips(self) -> List<Balance> {
 
   claim every i in 1..result.size { result[i].opening == result[i - 1].closing }
 
+  claim every trip in result { @levels.has(trip.opening) }
+
   var trips = List<Balance>()
   if @levels.size < 2 { return trips }
   var opening = @levels[0]
   for i in 1..@levels.size - 1 {
+    invariant @engine.knows(opening.time)
+    invariant if trips.is_empty() {
+      opening == @levels[0]
+    } else {
+      trips[0].opening == @levels[0] and trips[trips.size - 1].closing == opening
+    }
+
+    invariant every k in 1..trips.size { trips[k].opening == trips[k - 1].closing }
+    invariant @levels.has(opening), every trip in trips { @levels.has(trip.opening) }
+
     level = @levels[i]
     if @levels[i + 1].stop == level.stop or @is_during_fill_up(level) { continue }
     trips.push(@balance(opening, level))
@@ -93,6 +115,7 @@ pub data Whereabouts { span: Span, place: Place }
 // size to four fifths.
 pub fn Ledger.locate_loss(self, trip: Balance, motion: Motion) -> Whereabouts {
   require trip.unexplained > 0
+  proved require @is_consistent(), @levels.has(trip.opening)
 
   var from = trip.opening, to = trip.closing, levels_passed = 0
   var previous = trip.opening, lost_so_far = 0

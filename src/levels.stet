@@ -72,8 +72,21 @@ pub spec fn full_tanks_are_in_order(full_tanks: [FullTank]) -> Bool {
   }
 }
 
+pub spec fn Measurements.times(self) -> [Moment] {
+  claim every i, level in @levels { result.get(i) == level.time }
+  claim every i, full_tank in @full_tanks { result.get(@levels.size + i) == full_tank.time }
+
+  @levels.map(level => level.time) + @full_tanks.map(full_tank => full_tank.time)
+}
+
 // The time of the first level or full tank after this moment, or with none, the first of all.
 pub fn Measurements.next_time(self, after: Moment?) -> Moment? {
+  proved require @is_in_order()
+  claim if result is some(next) and after is some(moment) { moment < next }
+  claim every time in @times() {
+    after is some(moment) and time <= moment or result is some(next) and next <= time
+  }
+
   level = @levels.get(@levels.partition_point(each => after is some(time) and each.time <= time))
   full_tank = @full_tanks.get(
     @full_tanks.partition_point(each => after is some(time) and each.time <= time)

@@ -185,7 +185,11 @@ pub LevelSink is Sink {
     run
   }
 
-  fn flush(edit self) { @surveyor.measure_waiting() }
+  fn flush(edit self) {
+    claim @surveyor.log() == (old @surveyor).log()
+
+    @surveyor.measure_waiting()
+  }
 }
 
 // Reads a row, and adds it to the readings if it's at rest.
@@ -226,8 +230,18 @@ pub fn LevelSink.into_survey(take self) -> Survey {
 // `waiting` has the rows that the meter hasn't been given yet.
 pub type EngineSink { meter: Meter, waiting: EngineLog, last_row: EngineRow? = none }
   claim @waiting.times.size == @waiting.used.size
+  claim engine.times_rise(@log()), @last_row == @log().last()
+
+// Every row that it has kept.
+spec fn EngineSink.log(self) -> [EngineRow] { @meter.rows() + @waiting.rows() }
+
+spec fn EngineSink.rows_since(self, before: EngineSink) -> List<EngineRow>? {
+  if before.log().is_prefix_of(@log()) { @log()[before.log().size..] } else { none }
+}
 
 pub fn engine_reader(take meter: Meter) -> LogReader<EngineSink> {
+  proved require meter.rows().size == 0
+
   LogReader {
     header: "time,used_ml",
     sink: EngineSink { meter, waiting: EngineLog { times: [], used: [] } },
@@ -236,6 +250,13 @@ pub fn engine_reader(take meter: Meter) -> LogReader<EngineSink> {
 
 pub EngineSink is Sink {
   fn add_row(edit self, row: [u8]) {
+    claim @rows_since(old self) is some(added)
+      and if fails or @last_row == old @last_row {
+        added.size == 0
+      } else {
+        added.size == 1 and added[0].is_spelled_by(row)
+      }
+
     parsed = rows.read_engine_row(row, @last_row) else return
     @last_row = parsed
     @waiting.times.push(parsed.time)
@@ -251,6 +272,15 @@ pub EngineSink is Sink {
   }
 
   fn add_run(edit self, pattern: Pattern, text: [u8], edit scratch: Block) -> Run? {
+    claim @rows_since(old self) is some(added)
+      and if result is some(run) {
+        run.lines_fill_it()
+          and added.size == run.count
+          and every i, row in added { row.is_spelled_by(run.row(text, i)) }
+      } else {
+        added.size == 0
+      }
+
     if pattern.tank_count() > 0 { return none }
     run = try pattern.add_engine_run(text, try @last_row?.time, edit scratch, edit @waiting)
     @last_row = EngineRow { time: run.span.to, used: @waiting.used[@waiting.used.size - 1] }
@@ -258,6 +288,8 @@ pub EngineSink is Sink {
   }
 
   fn flush(edit self) {
+    claim @log() == (old self).log()
+
     @meter.add(@waiting)
     @waiting.times.clear()
     @waiting.used.clear()
@@ -265,6 +297,8 @@ pub EngineSink is Sink {
 }
 
 pub fn EngineSink.into_meter(take self) -> Meter {
+  claim result.rows() == @log()
+
   @flush()
   take @meter
 }

@@ -13,6 +13,10 @@ pub data Refueling { fill_up: FillUp, receipts: List<Receipt> }
 
 pub data Matching { refuelings: List<Refueling>, unmatched: List<Receipt> }
 
+pub spec fn fill_ups_of(refuelings: [Refueling]) -> [FillUp] {
+  refuelings.map(refueling => refueling.fill_up)
+}
+
 pub fn volume_of(receipts: [Receipt]) -> Int { receipts.sum(receipt => Int(receipt.volume)) }
 pub fn Refueling.bought(self) -> Int { volume_of(@receipts) }
 

@@ -33,6 +33,8 @@ pub fn reconcile(
   receipts: [Receipt],
   limits: Limits,
 ) -> Findings {
+  proved require engine.knows_all(survey.measured.levels, survey.measured.full_tanks)
+
   // No receipt is counted twice or dropped.
   claim every receipt: Receipt {
     times_used(receipt, result.refuelings, result.unmatched)
