@@ -1,6 +1,8 @@
 // Finds the times when fuel went into the tanks.
-import ./engine { Engine }
-import ./levels { FullTank, Level, are_in_order }
+part proofs/fill_ups
+
+import ./engine { Engine, logged_between }
+import ./levels { FullTank, Level, are_in_order, full_tanks_are_in_order }
 import ./units { Percent, share_of }
 
 // Rises this close together are one fill-up, as when the driver moves on to the second tank.
@@ -46,6 +48,11 @@ fn FillUp.extended_to(self, after: Level, full_tanks: [FullTank], engine: Engine
   proved require engine.knows(@before.time), engine.knows(@after.time), engine.knows(after.time)
   proved require every full_tank in full_tanks { engine.knows(full_tank.time) }
   claim result.before == @before, result.after == after
+  claim result.uncertainty >= @before.uncertainty + after.uncertainty
+  claim if full_tanks_between(full_tanks, @after, after).is_empty() {
+    result.gain_when_full == @gain_when_full
+      and result.burned == @burned + logged_between(engine.rows(), @after.time, after.time)
+  }
 
   var gain_when_full = @gain_when_full, burned = @burned, counted_to = @after.time
   for full_tank in full_tanks_between(full_tanks, @after, after) {
@@ -96,9 +103,18 @@ fn is_rising(before: Level, after: Level) -> Bool {
     and 4 * (after.volume - before.volume) > before.uncertainty + after.uncertainty
 }
 
+// Whether there's no engine row or full tank from one moment until just before another.
+spec fn is_quiet(from: Moment, until: Moment, full_tanks: [FullTank], engine: Engine) -> Bool {
+  (every row in engine.rows() { not from <= row.time < until })
+    and every full_tank in full_tanks { not from <= full_tank.time < until }
+}
+
 // The time of the first engine row or full tank from one level on, or else that of the last level.
 fn end_of_quiet(from: Level, last: Level, full_tanks: [FullTank], engine: Engine) -> Moment {
-  proved require engine.knows(from.time)
+  proved require engine.knows(from.time),
+    full_tanks_are_in_order(full_tanks),
+    from.time <= last.time
+  claim is_quiet(from.time, result, full_tanks, engine)
 
   next_full = full_tanks_between(full_tanks, from, last).first()?.time else last.time
   min(next_full, engine.next_row_time(from.time) else last.time)
@@ -109,11 +125,16 @@ pub fn find(levels: [Level], full_tanks: [FullTank], engine: Engine) -> List<Fil
   proved require engine.knows_all(levels, full_tanks)
   claim are_among(result, levels)
 
+  // Passing over flat levels loses no fill-up.
+  claim same as plain_find
+
   if levels.is_empty() { return [] }
   var fill_ups = List<FillUp>(), start = 0, quiet_until = levels[0].time
   for i in 1..levels.size {
     invariant 0 <= start < i, are_among(fill_ups, levels)
     invariant every each in fill_ups { each.after.time <= levels[start].time }
+    invariant is_quiet(levels[start].time, quiet_until, full_tanks, engine)
+    invariant fill_ups == plain_find.after(i - 1).fill_ups, start == plain_find.after(i - 1).start
 
     levels.prefetch(i + 64)
     keeps_rising = i + 1 < levels.size and is_rising(levels[i], levels[i + 1])
@@ -123,7 +144,11 @@ pub fn find(levels: [Level], full_tanks: [FullTank], engine: Engine) -> List<Fil
 
     // Most levels are a parked truck's, with no engine row or full tank to add to their rise.
     is_flat = after.volume - before.volume <= before.uncertainty + after.uncertainty
-    if is_flat and after.time < quiet_until { continue }
+    if is_flat and after.time < quiet_until {
+      proof nothing_is_added(before, after, quiet_until, full_tanks, engine)
+      continue
+    }
+
     quiet_until = end_of_quiet(after, levels[levels.size - 1], full_tanks, engine)
 
     fill_up = FillUp.at(before).extended_to(after, full_tanks, engine)
