@@ -89,7 +89,16 @@ pub fn FillUp.rise(self) -> Int { @after.volume - @before.volume }
 pub fn FillUp.gain(self) -> Int { @rise() + @burned }
 
 // The fill-up's size, which receipts are matched against.
-pub fn FillUp.added(self) -> Int { max(@gain(), @gain_when_full else @gain()) }
+pub fn FillUp.added(self) -> Int {
+  claim result == @size()
+
+  max(@gain(), @gain_when_full else @gain())
+}
+
+pub spec fn FillUp.size(self) -> Int {
+  gain = @after.volume - @before.volume + @burned
+  if @gain_when_full is some(when_full) and when_full > gain { when_full } else { gain }
+}
 
 fn FillUp.is_certain(self) -> Bool {
   allowance = if @has_full_tank() { 0 } else { share_of(@burned, low_sensor_allowance) }

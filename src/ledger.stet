@@ -1,11 +1,14 @@
 // Divides a truck's history into trips, and balances each one.
+part proofs/ledger
+
 import ./balance { Balance, Intake }
 import ./bias { Bias }
-import ./engine { Engine }
-import ./fill_ups { are_among }
+import ./engine { Engine, logged_between }
+import ./fill_ups { FillUp, are_among }
 import ./levels { Level }
 import ./matching { Refueling, fill_ups_of, pump_tolerance }
 import ./motion { Motion }
+import ./rows { EngineRow }
 import ./units { Span, share_of }
 
 pub data Ledger { levels: List<Level>, refuelings: List<Refueling>, engine: Engine, bias: Bias? }
@@ -15,23 +18,87 @@ pub spec fn Ledger.is_consistent(self) -> Bool {
   @engine.knows_all(@levels, []) and are_among(fill_ups_of(@refuelings), @levels)
 }
 
+// A balance has what happens after its opening, up to and including its closing.
+pub spec fn has_moment(balance: Balance, moment: Moment) -> Bool {
+  balance.opening.time < moment <= balance.closing.time
+}
+
+pub spec fn has_fill_up(balance: Balance, fill_up: FillUp) -> Bool {
+  is_between(fill_up, balance.opening, balance.closing)
+}
+
+spec fn is_between(fill_up: FillUp, opening: Level, closing: Level) -> Bool {
+  opening.time <= fill_up.before.time and fill_up.after.time <= closing.time
+}
+
+// Whether a balance adds up just the engine rows, receipts and unpaid fill-ups of its own time.
+pub spec fn counts_its_own(balance: Balance, refuelings: [Refueling], rows: [EngineRow]) -> Bool {
+  opaque
+  own = refuelings.filter(each => is_between(each.fill_up, balance.opening, balance.closing))
+  balance.burn.volume == logged_between(rows, balance.opening.time, balance.closing.time)
+    and is_intake_of(balance.intake, own)
+}
+
+spec fn is_intake_of(intake: Intake, refuelings: [Refueling]) -> Bool {
+  intake.bought == refuelings.sum(each => each.receipts.sum(receipt => Int(receipt.volume)))
+    and intake.unreceipted
+      == refuelings.sum(each => if each.receipts.is_empty() { each.fill_up.size() } else { 0 })
+}
+
+// Whether the trips reach from the first level to the last, each opening where the one before
+// closed.
+pub spec fn are_chained(trips: [Balance], levels: [Level]) -> Bool {
+  if levels.size < 2 { return trips.size == 0 }
+  trips.size > 0
+    and trips[0].opening == levels[0]
+    and trips[trips.size - 1].closing == levels[levels.size - 1]
+    and every i in 1..trips.size { trips[i].opening == trips[i - 1].closing }
+}
+
+// Whether a balance may begin or end here.
+spec fn Ledger.can_cut_at(self, level: Level) -> Bool {
+  @levels.has(level) and every each in @refuelings {
+    not each.fill_up.before.time < level.time < each.fill_up.after.time
+  }
+}
+
+spec fn Ledger.is_trip(self, trip: Balance) -> Bool {
+  @can_cut_at(trip.opening)
+    and @can_cut_at(trip.closing)
+    and trip.opening.time < trip.closing.time
+    and counts_its_own(trip, @refuelings, @engine.rows())
+}
+
 fn Ledger.refuelings_done_by(self, level: Level) -> Size {
+  proved require @is_consistent()
+  claim result <= @refuelings.size
+  claim every i, each in @refuelings { (i < result) == (each.fill_up.after.time <= level.time) }
+
   @refuelings.partition_point(refueling => refueling.fill_up.after.time <= level.time)
 }
 
 fn Ledger.refuelings_between(self, opening: Level, closing: Level) -> [Refueling] {
+  proved require @is_consistent()
+
   @refuelings[@refuelings_done_by(opening)..@refuelings_done_by(closing)]
 }
 
 // A balance can't begin or end at such a level, since a receipt can't be divided.
 fn Ledger.is_during_fill_up(self, level: Level) -> Bool {
+  proved require @is_consistent(), @levels.has(level)
+  claim result == not @can_cut_at(level)
+
   @refuelings.get(@refuelings_done_by(level)) is some(next)
     and next.fill_up.before.time < level.time
 }
 
 fn intake_of(refuelings: [Refueling]) -> Intake {
+  claim is_intake_of(result, refuelings)
+
   var bought = 0, unreceipted = 0, uncertainty = 0
-  for refueling in refuelings {
+  for i, refueling in refuelings {
+    invariant is_intake_of(Intake { bought, unreceipted, uncertainty: 0 }, refuelings[..i])
+
     if refueling.receipts.is_empty() {
       unreceipted += refueling.fill_up.added()
       uncertainty += refueling.fill_up.uncertainty
@@ -44,9 +111,20 @@ fn intake_of(refuelings: [Refueling]) -> Intake {
 }
 
 fn Ledger.balance(self, opening: Level, closing: Level) -> Balance {
-  proved require @engine.knows(opening.time), @engine.knows(closing.time)
+  proved require @is_consistent(), @can_cut_at(opening), @can_cut_at(closing)
+  claim counts_its_own(result, @refuelings, @engine.rows()) by {
+    unfold counts_its_own(result, @refuelings, @engine.rows())
+  }
+
   claim result.opening == opening, result.closing == closing
 
+  proof those_between_are_a_run(
+    @refuelings,
+    opening,
+    closing,
+    @refuelings_done_by(opening),
+    @refuelings_done_by(closing),
+  )
   intake = intake_of(@refuelings_between(opening, closing))
 
   // An unreceipted fill-up was measured by the same sensor, so its share of the error cancels out.
@@ -59,6 +137,13 @@ fn Ledger.balance(self, opening: Level, closing: Level) -> Balance {
 // so this can show a steady leak that's too small to see in any one trip.
 pub fn Ledger.overall(self) -> Balance? {
   proved require @is_consistent()
+  claim if result is some(whole) {
+    are_chained([whole], @levels)
+      and counts_its_own(whole, @refuelings, @engine.rows())
+      and every each in @refuelings { has_fill_up(whole, each.fill_up) }
+  } else {
+    @levels.size < 2
+  }
 
   if @levels.size < 2 { none } else { @balance(@levels[0], @levels[@levels.size - 1]) }
 }
@@ -66,22 +151,13 @@ pub fn Ledger.overall(self) -> Balance? {
 // A trip ends at the last level of a stop. The first one begins at the first level of all.
 pub fn Ledger.trips(self) -> List<Balance> {
   proved require @is_consistent()
-
-  // The trips reach from the first level to the last, and each opens where the one before closed.
-  claim result.is_empty() == (@levels.size < 2)
-  claim if not result.is_empty() {
-    result[0].opening == @levels[0] and result[result.size - 1].closing == @levels[@levels.size - 1]
-  }
-
-  claim every i in 1..result.size { result[i].opening == result[i - 1].closing }
-
-  claim every trip in result { @levels.has(trip.opening) }
+  claim are_chained(result, @levels), every trip in result { @is_trip(trip) }
 
   var trips = List<Balance>()
   if @levels.size < 2 { return trips }
   var opening = @levels[0]
   for i in 1..@levels.size - 1 {
-    invariant @engine.knows(opening.time)
+    invariant @can_cut_at(opening), opening.time < @levels[i].time
     invariant if trips.is_empty() {
       opening == @levels[0]
     } else {
@@ -89,7 +165,7 @@ pub fn Ledger.trips(self) -> List<Balance> {
     }
 
     invariant every k in 1..trips.size { trips[k].opening == trips[k - 1].closing }
-    invariant @levels.has(opening), every trip in trips { @levels.has(trip.opening) }
+    invariant every trip in trips { @is_trip(trip) }
 
     level = @levels[i]
     if @levels[i + 1].stop == level.stop or @is_during_fill_up(level) { continue }
@@ -99,6 +175,40 @@ pub fn Ledger.trips(self) -> List<Balance> {
 
   trips.push(@balance(opening, @levels[@levels.size - 1]))
   trips
+}
+
+// Whether each fill-up, and each moment from the first level to the last, is in exactly one trip.
+pub spec fn share_everything(trips: [Balance], levels: [Level], refuelings: [Refueling]) -> Bool {
+  (every each in refuelings { trips.count(trip => has_fill_up(trip, each.fill_up)) == 1 })
+    and every moment: Moment {
+      trips.count(trip => has_moment(trip, moment))
+        == Int(levels.size > 0 and levels[0].time < moment <= levels[levels.size - 1].time)
+    }
+}
+
+pub proof fn nothing_falls_between_trips(ledger: Ledger, trips: [Balance]) {
+  require ledger.is_consistent(),
+    are_chained(trips, ledger.levels),
+    every trip in trips { ledger.is_trip(trip) }
+  claim share_everything(trips, ledger.levels, ledger.refuelings)
+
+  prove every moment: Moment {
+    trips.count(trip => has_moment(trip, moment)) == Int(reach(trips, moment))
+  } by {
+    one_trip_has_it(trips, moment)
+  }
+
+  prove every each in ledger.refuelings {
+    trips.count(trip => has_fill_up(trip, each.fill_up)) == 1
+  } by {
+    one_trip_has_it(trips, each.fill_up.after.time)
+    prove each.fill_up.is_among(ledger.levels), reach(trips, each.fill_up.after.time)
+    count_same(
+      trips,
+      trip => has_fill_up(trip, each.fill_up),
+      trip => has_moment(trip, each.fill_up.after.time),
+    )
+  }
 }
 
 pub type Place =
@@ -115,11 +225,13 @@ pub data Whereabouts { span: Span, place: Place }
 // size to four fifths.
 pub fn Ledger.locate_loss(self, trip: Balance, motion: Motion) -> Whereabouts {
   require trip.unexplained > 0
-  proved require @is_consistent(), @levels.has(trip.opening)
+  proved require @is_consistent(), @can_cut_at(trip.opening)
 
   var from = trip.opening, to = trip.closing, levels_passed = 0
   var previous = trip.opening, lost_so_far = 0
   for level in @levels[@levels.partition_point(level => level.time <= trip.opening.time)..] {
+    invariant @can_cut_at(previous)
+
     if @is_during_fill_up(level) { continue }
     lost_so_far += @balance(previous, level).unexplained
     previous = level

@@ -3,7 +3,10 @@ import ./balance { Balance }
 import ./bias { Bias }
 import ./engine { Engine }
 import ./evidence
-import ./ledger { Ledger, Whereabouts }
+import ./ledger {
+  Ledger, Whereabouts, are_chained, counts_its_own, has_fill_up, nothing_falls_between_trips,
+  share_everything,
+}
 import ./levels { Survey }
 import ./matching { Receipt, Refueling, times_used }
 import ./motion { stood_long }
@@ -33,6 +36,7 @@ pub fn reconcile(
   receipts: [Receipt],
   limits: Limits,
 ) -> Findings {
+  spec balances = result.trips.map(trip => trip.balance)
   proved require engine.knows_all(survey.measured.levels, survey.measured.full_tanks)
 
   // No receipt is counted twice or dropped.
@@ -54,9 +58,22 @@ pub fn reconcile(
     }
   }
 
-  // No fuel falls between two trips.
-  claim every i in 1..result.trips.size {
-    result.trips[i].balance.opening == result.trips[i - 1].balance.closing
+  // No fuel falls between trips. They reach from the first level to the last, each fill-up and
+  // engine row of that time is in exactly one, and each counts just its own.
+  claim are_chained(balances, survey.measured.levels)
+  claim share_everything(balances, survey.measured.levels, result.refuelings)
+  claim every trip in balances { counts_its_own(trip, result.refuelings, engine.rows()) }
+
+  // No trip ends at a full tank, so what's missing after one is measured from its receipts.
+  claim every trip in balances { survey.measured.levels.has(trip.closing) }
+
+  // The truck's total counts all of them.
+  claim if result.overall is some(whole) {
+    are_chained([whole], survey.measured.levels)
+      and counts_its_own(whole, result.refuelings, engine.rows())
+      and every each in result.refuelings { has_fill_up(whole, each.fill_up) }
+  } else {
+    result.trips.is_empty()
   }
 
   // A fill-up with no receipt rests on its two levels alone.
@@ -69,11 +86,14 @@ pub fn reconcile(
   refuelings = matches.refuelings.filter(refueling => is_confirmed(refueling))
   levels = take measured.levels
   ledger = Ledger { bias: bias.find(levels, refuelings, engine), levels, refuelings, engine }
-  trips = ledger.trips().map(balance => Trip {
+  accounts = ledger.trips()
+  proof nothing_falls_between_trips(ledger, accounts)
+  trips = accounts.map(balance => Trip {
     balance,
     loss: if balance.verdict() is :loss { ledger.locate_loss(balance, motion) } else { none },
   })
 
+  prove trips.map(trip => trip.balance) == accounts
   Findings {
     trips,
     overall: ledger.overall(),
