@@ -4,7 +4,7 @@ import io
 import ./engine { Meter }
 import ./levels { Tank }
 import ./logs { BadLine }
-import ./matching { Receipt }
+import ./matching { Receipt, times_used }
 import ./pieces
 import ./tables
 import ./truck { Findings, Limits }
@@ -17,18 +17,102 @@ pub data Fleet { trucks: List<Truck>, strays: Map<Text, List<Receipt>> }
 // `file` is the file's name within the fleet's folder.
 pub data BadFile { file: Text, reason: BadLine }
 
+// How often a receipt is listed under this name: with a fill-up, as unmatched or as a stray.
+spec fn Fleet.times_listed(self, name: Text, receipt: Receipt) -> Int {
+  @trucks.sum(each => if each.name == name { each.times_listed(receipt) } else { 0 })
+    + times_given(@strays, name, receipt)
+}
+
+spec fn Truck.times_listed(self, receipt: Receipt) -> Int {
+  times_used(receipt, @findings.refuelings, @findings.unmatched)
+}
+
+spec fn times_given(receipts: Map<Text, List<Receipt>>, name: Text, receipt: Receipt) -> Int {
+  if receipts.get(name) is some(own) { own.count(each => each == receipt) } else { 0 }
+}
+
+spec fn Fleet.lists_just(self, receipts: Map<Text, List<Receipt>>) -> Bool {
+  every name: Text {
+    every receipt: Receipt {
+      @times_listed(name, receipt) == times_given(receipts, name, receipt)
+    }
+  }
+}
+
 pub fn reconcile(folder: Path, limits: Limits) -> Fleet {
+  // Each receipt that was read is listed once, under its own truck's name, known or not.
+  claim if succeeds {
+    any tables.read_receipts(_) returned read { result.lists_just(read) }
+  }
+
   shapes = reading("shapes.csv", () => tables.read_shapes(io.read_text("{folder}/shapes.csv")))
   tanks = reading("tanks.csv", () => tables.read_tanks(io.read_text("{folder}/tanks.csv"), shapes))
-  var receipts =
+  receipts =
     reading("receipts.csv", () => tables.read_receipts(io.read_text("{folder}/receipts.csv")))
+  reconcile_trucks(folder, tanks, receipts, limits)
+}
 
-  trucks = cores.map(tanks.keys(), name => {
+fn reconcile_trucks(
+  folder: Path,
+  tanks: Map<Text, List<Tank>>,
+  take receipts: Map<Text, List<Receipt>>,
+  limits: Limits,
+) -> Fleet {
+  claim if succeeds { result.lists_just(old receipts) }
+
+  names = tanks.keys()
+  trucks = cores.map(names, name => {
     reconcile_truck(folder, name, tanks[name], receipts.get(name) else [], limits)
   })
 
+  prove every later in 0..names.size {
+    every earlier in 0..later { names[earlier] != names[later] }
+  }
+
+  prove trucks.size == names.size, every i, each in trucks { each.name == names[i] }
+  prove every each in trucks {
+    every receipt: Receipt {
+      each.times_listed(receipt) == times_given(receipts, each.name, receipt)
+    }
+  }
+
+  prove every name: Text {
+    every receipt: Receipt {
+      trucks.sum(each => if each.name == name { each.times_listed(receipt) } else { 0 })
+        == if names.has(name) { times_given(receipts, name, receipt) } else { 0 }
+    }
+  } by {
+    one_truck_has_the_name(trucks, names, name, receipt, times_given(receipts, name, receipt))
+  }
+
   receipts.retain((name, _) => not tanks.has(name))
   Fleet { trucks, strays: receipts }
+}
+
+proof fn one_truck_has_the_name(
+  trucks: [Truck],
+  names: [Text],
+  name: Text,
+  receipt: Receipt,
+  times: Int,
+) {
+  require trucks.size == names.size,
+    every later in 0..names.size {
+      every earlier in 0..later { names[earlier] != names[later] }
+    }
+
+  require every i, each in trucks {
+    each.name == names[i] and (each.name != name or each.times_listed(receipt) == times)
+  }
+
+  decreases trucks.size
+  claim trucks.sum(each => if each.name == name { each.times_listed(receipt) } else { 0 })
+    == if names.has(name) { times } else { 0 }
+
+  last = trucks.size - 1
+  if last >= 0 {
+    one_truck_has_the_name(trucks[..last], names[..last], name, receipt, times)
+  }
 }
 
 fn reconcile_truck(
@@ -38,6 +122,12 @@ fn reconcile_truck(
   receipts: [Receipt],
   limits: Limits,
 ) -> Truck {
+  claim if succeeds {
+    result.name == name and every receipt: Receipt {
+      result.times_listed(receipt) == receipts.count(each => each == receipt)
+    }
+  }
+
   file = "{name}.csv"
   survey = reading("levels/{file}", () => {
     var reader = logs.level_reader(tanks, limits.max_slosh)

@@ -88,8 +88,32 @@ pub fn read_tanks(text: Str, shapes: Map<Text, Shape>) -> Map<Text, List<Tank>> 
 // Returns each truck's receipts. Two stations may use the same number, but a receipt that's
 // entered twice is refused, since its copy could match a second fill-up.
 pub fn read_receipts(text: Str) -> Map<Text, List<Receipt>> {
+  group_receipts(rows_of<ReceiptRow>(text))
+}
+
+// Whether there's one receipt for each row, with its truck, number and liters, and no other.
+spec fn are_grouped(by_truck: Map<Text, List<Receipt>>, rows: [(Int, ReceiptRow)]) -> Bool {
+  every wanted: (Text, Text, Int) {
+    (if by_truck.get(wanted.0) is some(own) {
+      own.count(each => each.id == wanted.1 and each.volume == wanted.2)
+    } else {
+      0
+    })
+      == rows.count(
+        ((_, row)) => row.truck == wanted.0
+          and row.receipt == wanted.1
+          and row.liters.units == wanted.2
+      )
+  }
+}
+
+fn group_receipts(rows: [(Int, ReceiptRow)]) -> Map<Text, List<Receipt>> {
+  claim if succeeds { are_grouped(result, rows) }
+
   var by_truck = Map<Text, List<Receipt>>(), first_lines = Map<(Text, Text), Int>()
-  for (line, row) in rows_of<ReceiptRow>(text) {
+  for i, (line, row) in rows {
+    invariant are_grouped(by_truck, rows[..i])
+
     moment = parse_till_time(row.time)
       else fail BadLine { line, problem: "time: should be like 2027-01-04 06:30" }
     if row.liters == 0 { fail BadLine { line, problem: "liters: can't be 0" } }
