@@ -1,6 +1,9 @@
 # Notes
 
 ## Open questions about the spec
+- **Should rule 10 hold of each unmatched full tank alone?** It holds of them all together. Alone, it has two exceptions, which src/evidence.tests shows.
+  - Full tanks in one possible fill-up are matched as one, by the owner's rule. Take 650 liters, a faulty full reading, 400, 300 bought to the brim, and then 50. The joined fill-up is too small for the receipt, so the 300 are an unmatched purchase. Without the faulty reading they're part of the loss. Trying each full tank alone would mend that, but a flickering sensor could then take real fill-ups' receipts and get honest drivers blamed, so it isn't done.
+  - An unmatched full tank can change the outcome for two or more others that are within reach of the same receipts. Ruling that out would take a search of every combination.
 - **Is it right to keep a drained tank apart from its refill?** The owner's rule joins a full tank to any fill-up within 15 minutes. But with 200 liters, 400 bought, 490 stolen and 488 bought in the morning, that gives one fill-up of 400, an unmatched purchase and a trip that's "ok", against rules 4 and 9. So they're kept apart where joining would hide a purchase or a loss (see below).
 - **Should a real rise come before a full tank when both fit one receipt?** Today the better fit wins, as between any two fill-ups. So a faulty sensor that reads full within hours of a real fill-up can take its receipt, which shows as a loss beside a fill-up with no receipt.
 
@@ -33,6 +36,7 @@
 - Fill-ups within 15 minutes of each other are one, if each is beyond its own uncertainty. A longer pause makes two, and only one of them can have the receipt.
 - A fill-up's uncertainty comes from its two levels and the burn between them. A full tank adds none.
 - If a joined fill-up has no receipt, none of its full tanks counts.
+- A fill-up whose full tanks were dropped is tried again beside those that are believed, in order of time. It's believed after all if every one of them then has a receipt.
 - A joined fill-up is cut at each level where fuel is missing from its full tank, if every part then has a receipt and fewer are unmatched, or if its levels show a larger loss than it would whole. Otherwise a refill with no receipt is set against the theft.
 - Receipts match a fill-up if their volume is within 15% of it, beyond the uncertainty. What's left then matches within 50%. The trip counts the receipts' volume, so a shortfall shows as a loss at the fill-up.
 - An unmatched purchase is in no trip's balance.

@@ -20,22 +20,89 @@ pub fn match_fill_ups(
 
   claim every refueling in result.refuelings { not is_unpaid_full_tank(refueling) }
 
-  var candidates = measured.full_tanks
-  loop {
-    invariant engine.knows_all(measured.levels, candidates)
+  (levels, full_tanks) = (measured.levels[..], measured.full_tanks[..])
+  var belief = drop_unpaid(full_tanks, levels, engine, receipts, reach)
+  if belief.full_tanks.size == full_tanks.size { return belief.matches }
 
-    with_all = match_with(candidates, measured.levels, engine, receipts, reach)
-    if not with_all.refuelings.any(refueling => is_unpaid_full_tank(refueling)) { return with_all }
+  // A full tank may have been unpaid only because a faulty one was in the way, and have gone with
+  // it. So each fill-up that was dropped is tried again, beside just those that are believed.
+  near_a_receipt = fill_ups.find(levels, full_tanks, engine).filter(fill_up => {
+    receipts.any(receipt => receipt.clock_difference(fill_up).abs() <= reach)
+  })
+
+  loop {
+    invariant belief.is_sound(levels, engine, receipts)
+
+    count = belief.full_tanks.size
+    for fill_up in near_a_receipt {
+      invariant belief.is_sound(levels, engine, receipts)
+
+      more = with_those_of(fill_up, belief.full_tanks, full_tanks) else continue
+      matches = match_with(more, levels, engine, receipts, reach)
+      if are_all_paid(matches) { belief = Belief { full_tanks: more, matches } }
+    }
+
+    if belief.full_tanks.size == count { return belief.matches }
+  }
+}
+
+// The full tanks that are believed, and the matches that follow from them.
+data Belief { full_tanks: List<FullTank>, matches: Matching }
+
+spec fn Belief.is_sound(self, levels: [Level], engine: Engine, receipts: [Receipt]) -> Bool {
+  engine.knows_all(levels, @full_tanks)
+    and are_among(fill_ups_of(@matches.refuelings), levels)
+    and (every refueling in @matches.refuelings { not is_unpaid_full_tank(refueling) })
+    and every receipt: Receipt {
+      times_used(receipt, @matches.refuelings, @matches.unmatched)
+        == receipts.count(each => each == receipt)
+    }
+}
+
+fn drop_unpaid(
+  full_tanks: [FullTank],
+  levels: [Level],
+  engine: Engine,
+  receipts: [Receipt],
+  reach: Duration,
+) -> Belief {
+  proved require engine.knows_all(levels, full_tanks)
+  claim result.is_sound(levels, engine, receipts)
+
+  var candidates = copy full_tanks
+  loop {
+    invariant engine.knows_all(levels, candidates)
+
+    with_all = match_with(candidates, levels, engine, receipts, reach)
+    if are_all_paid(with_all) { return Belief { full_tanks: candidates, matches: with_all } }
 
     // An unpaid full tank may have hidden smaller fill-ups, so everything is matched afresh.
-    matches =
-      match_with(without_unpaid(candidates, with_all), measured.levels, engine, receipts, reach)
-    if not matches.refuelings.any(refueling => is_unpaid_full_tank(refueling)) { return matches }
+    paid = without_unpaid(candidates, with_all)
+    matches = match_with(paid, levels, engine, receipts, reach)
+    if are_all_paid(matches) { return Belief { full_tanks: paid, matches } }
 
-    // Those took receipts back from other full tanks, which now go for good. The ones that they had
-    // left unpaid get another try.
+    // Those took receipts back from other full tanks, which now go. The ones that they had left
+    // unpaid get another try.
     candidates = without_unpaid(candidates, matches)
   }
+}
+
+// Adds a fill-up's full tanks to those that are believed. Returns none if it has no full tank, or
+// one that's believed already.
+fn with_those_of(fill_up: FillUp, believed: [FullTank], all: [FullTank]) -> List<FullTank>? {
+  proved require full_tanks_are_in_order(believed), full_tanks_are_in_order(all)
+  claim if result is some(more) {
+    full_tanks_are_in_order(more)
+      and every full_tank in more { believed.has(full_tank) or all.has(full_tank) }
+  }
+
+  own = fill_ups.full_tanks_between(all, fill_up.before, fill_up.after)
+  at = believed.partition_point(full_tank => full_tank.time < fill_up.before.time)
+  if own.is_empty() or believed.get(at) is some(next) and next.time < fill_up.after.time {
+    return none
+  }
+
+  believed[..at] + own + believed[at..]
 }
 
 fn match_with(
@@ -71,6 +138,10 @@ fn without_unpaid(full_tanks: [FullTank], matches: Matching) -> List<FullTank> {
     next = unpaid.get(unpaid.partition_point(each => each.fill_up.after.time < full_tank.time))
     not (next is some(refueling) and refueling.fill_up.before.time < full_tank.time)
   })
+}
+
+fn are_all_paid(matches: Matching) -> Bool {
+  not matches.refuelings.any(refueling => is_unpaid_full_tank(refueling))
 }
 
 fn is_unpaid_full_tank(refueling: Refueling) -> Bool {

@@ -1,12 +1,17 @@
 import ./helpers { engine_burning, full_tank, level, minute }
 
-// The receipts are given as (minute, liters). Returns each fill-up's size and what was bought.
-fn outcome(levels: [Level], full_tanks: [FullTank], receipts: [(Int, Int)]) -> List<(Int, Int)> {
+// The receipts are given as (minute, liters).
+fn matches_of(levels: [Level], full_tanks: [FullTank], receipts: [(Int, Int)]) -> Matching {
   bought = receipts.map(((at, liters)) => {
     Receipt { id: "{at}", place: "", time: minute(at), volume: u32(liters * 1000) }
   })
 
-  matches = match_fill_ups(Measurements { levels, full_tanks }, engine_burning([]), bought, 4h)
+  match_fill_ups(Measurements { levels, full_tanks }, engine_burning([]), bought, 4h)
+}
+
+// Returns each fill-up's size and what was bought.
+fn outcome(levels: [Level], full_tanks: [FullTank], receipts: [(Int, Int)]) -> List<(Int, Int)> {
+  matches = matches_of(levels, full_tanks, receipts)
   matches.refuelings.map(each => (each.fill_up.added() / 1000, each.bought() / 1000))
 }
 
@@ -43,4 +48,96 @@ test "they stay joined if that hides neither a purchase nor such a loss" {
   expect refilled(20, 300, [(25, 390)]) == [(400, 390)]
   expect refilled(20, 400, [(15, 200), (25, 190)]) == [(400, 390)]
   expect refilled(20, 110, [(25, 480)]) == [(400, 480)]
+}
+
+// A parked truck's levels, given as (minute, liters).
+fn parked(levels: [(Int, Int)]) -> List<Level> {
+  levels.map(((at, liters)) => level(at, 0, liters))
+}
+
+test "a faulty full tank doesn't take a real one with it" {
+  // While the first is believed, the rise behind it can't have the receipt for 600. That one then
+  // separates the two receipts of the real full tank.
+  levels = parked([(200, 450), (240, 50), (260, 450), (280, 450), (500, 650)])
+  receipts = [(200, 50), (240, 600), (500, 100)]
+  (faulty, real) = (full_tank(220, 700), full_tank(300, 700))
+  expect outcome(levels, [real], receipts) == [(400, 600), (250, 150)]
+  expect outcome(levels, [faulty, real], receipts) == [(400, 600), (250, 150)]
+}
+
+// The next three tests show where rule 10 doesn't hold of a full tank alone. See NOTES.md.
+test "two full tanks that are joined go together, though one alone would match" {
+  levels = parked([(20, 650), (45, 400), (85, 50)])
+  expect outcome(levels, [full_tank(65, 700)], [(45, 300)]) == [(300, 300)]
+  expect outcome(levels, [full_tank(40, 700), full_tank(65, 700)], [(45, 300)]) == []
+}
+
+test "an unmatched full tank can decide which of two others gets a receipt" {
+  levels =
+    parked([(200, 250), (420, 550), (440, 100), (460, 100), (665, 400), (685, 350), (725, 500)])
+  (rivals, receipts) = ([full_tank(400, 700), full_tank(465, 700)], [(465, 500), (725, 150)])
+  expect outcome(levels, rivals, receipts) == [(450, 500), (300, 0), (150, 150)]
+  expect outcome(levels, rivals + [full_tank(705, 700)], receipts)
+    == [(300, 0), (600, 500), (150, 150)]
+}
+
+test "or keep out two others that only match together" {
+  levels =
+    parked([(20, 100), (220, 500), (420, 200), (620, 550), (820, 50), (1020, 50), (1040, 200)])
+  receipts = [(20, 150), (220, 150), (420, 100), (620, 150), (820, 150)]
+  pair = [full_tank(219, 700), full_tank(619, 700)]
+  expect outcome(levels, pair, receipts) == [(600, 300), (500, 250), (150, 150)]
+  expect outcome(levels, pair + [full_tank(1039, 700)], receipts)
+    == [(400, 400), (350, 0), (150, 150)]
+}
+
+// A level, perhaps with a full tank and a receipt just before it. Volumes are in fifties of liters.
+data Event { pause: Pause, is_full: Bool, bought: Fifties?, in_tank: Fifties }
+type Fifties = Int where 1 <= it <= 13
+
+table Pause | minutes: Int {
+  short     | 5
+  long      | 20
+  hours     | 200
+}
+
+fn believes(matches: Matching, full: FullTank) -> Bool {
+  matches.refuelings.any(
+    each => each.fill_up.has_full_tank()
+      and each.fill_up.before.time < full.time < each.fill_up.after.time
+  )
+}
+
+test "each unmatched full tank changes nothing by itself" (events: [Event; 7]) {
+  var levels = List<Level>(), full_tanks = List<FullTank>(), receipts = List<(Int, Int)>(), now = 0
+  for event in events {
+    now += event.pause.minutes
+    levels.push(level(now, 0, 50 * event.in_tank))
+    if event.bought is some(fifties) { receipts.push((now, 50 * fifties)) }
+    if event.is_full { full_tanks.push(full_tank(now - 1, 700)) }
+  }
+
+  // This leaves out the first case above.
+  while joined_full_tank(levels, full_tanks) is some(joined) {
+    full_tanks.retain(each => each != joined)
+  }
+
+  with_all = matches_of(levels, full_tanks, receipts)
+  for unmatched in full_tanks.filter(each => not believes(with_all, each)) {
+    without = matches_of(levels, full_tanks.filter(each => each != unmatched), receipts)
+
+    // No dropped full tank would be paid if it were put back, so two outcomes can only differ if
+    // they do on at least two others, as in the last two cases above.
+    disputed = full_tanks.count(each => believes(with_all, each) != believes(without, each))
+    expect without == with_all or disputed >= 2
+  }
+}
+
+fn joined_full_tank(levels: [Level], full_tanks: [FullTank]) -> FullTank? {
+  for fill_up in fill_ups.find(levels, full_tanks, engine_burning([])) {
+    own = fill_ups.full_tanks_between(full_tanks, fill_up.before, fill_up.after)
+    if own.size > 1 { return own[1] }
+  }
+
+  none
 }

@@ -74,7 +74,7 @@ fn FillUp.extended_to(self, after: Level, full_tanks: [FullTank], engine: Engine
 }
 
 // The full tanks have to be in order of time.
-fn full_tanks_between(full_tanks: [FullTank], from: Level, to: Level) -> [FullTank] {
+pub fn full_tanks_between(full_tanks: [FullTank], from: Level, to: Level) -> [FullTank] {
   start = full_tanks.partition_point(full_tank => full_tank.time < from.time)
   end = full_tanks.partition_point(full_tank => full_tank.time < to.time)
   full_tanks[start..end]
