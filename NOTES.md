@@ -54,7 +54,7 @@
 
 **Sensors**
 - "High" and "low" mean that the sensor overstates or understates changes of level. A constant offset cancels out of every balance, and can't be seen in this data.
-- A sensor seems high or low if three in four of at least three fill-ups differ from their receipts by 2% or more in one direction, and the median of at least three stretches between fill-ups differs from the engine in that direction too. Changes under five times their uncertainty don't count.
+- A sensor seems high or low if three in four of at least three fill-ups differ from their receipts by 2% or more in one direction, and the median of at least three stretches between fill-ups differs from the engine in that direction too. Changes under five times their uncertainty don't count, and nor do those across a gap in the engine log.
 - Sensors are judged by good levels alone. A fill-up isn't compared with its receipts if only its full tank brings it within 50% of them, though it still separates two stretches.
 - Twin tanks' sensors are judged together.
 - Such a sensor's amounts aren't corrected. Its error is added to the uncertainty of each balance, as far as the engine confirms it.

@@ -30,7 +30,7 @@ pub fn Bias.error_in(self, measured_change: Int) -> Int {
 pub fn find(levels: [Level], refuelings: [Refueling], engine: Engine) -> Bias? {
   proved require engine.knows_all(levels, []), are_among(fill_ups_of(refuelings), levels)
 
-  at_fill_ups = refuelings.filter_map(refueling => excess_at_fill_up(refueling))
+  at_fill_ups = refuelings.filter_map(refueling => excess_at_fill_up(refueling, engine))
   between_fill_ups = excesses_between_fill_ups(levels, refuelings, engine)
   if min(at_fill_ups.size, between_fill_ups.size) < min_observations { return none }
 
@@ -51,10 +51,14 @@ pub fn find(levels: [Level], refuelings: [Refueling], engine: Engine) -> Bias? {
 }
 
 // Receipts that only a full tank accounts for say nothing of the sensor, since the fuel was gone
-// before the next level.
-fn excess_at_fill_up(refueling: Refueling) -> Excess? {
+// before the next level. Nor does a fill-up across a drive that the engine log missed.
+fn excess_at_fill_up(refueling: Refueling, engine: Engine) -> Excess? {
+  proved require engine.knows(refueling.fill_up.before.time),
+    engine.knows(refueling.fill_up.after.time)
+
   if refueling.receipts.is_empty() or not refueling.fits_its_levels() { return none }
   fill_up = refueling.fill_up
+  if not engine.burned(fill_up.before.time, fill_up.after.time).is_complete { return none }
   excess_of(fill_up.rise(), refueling.bought() - fill_up.burned, fill_up.uncertainty)
 }
 

@@ -360,6 +360,27 @@ test "a drive that the engine log missed is no loss" {
     == [:within_uncertainty, :engine_log_gap, :within_uncertainty]
 }
 
+test "fuel that's burned unlogged during fill-ups isn't put down to a low sensor" {
+  var truck = parked_truck(1)
+  for _ in 0..4 {
+    // The slopes make each logged drive look a few liters short, which is within the accuracy.
+    truck.drive(60)
+    truck.tilt = 20
+    truck.park(20)
+    truck.pump(160)
+    truck.pay(160)
+    truck.is_engine_logged = false
+    truck.drive(40)
+    truck.is_engine_logged = true
+    truck.tilt = -20
+    truck.park(480)
+  }
+
+  findings = findings_of(truck)
+  expect findings.unmatched.is_empty()
+  expect findings.bias is none
+}
+
 test "a float that sticks for a drive isn't a fill-up, and cancels out overall" {
   var truck = parked_truck(1)
   truck.drive(60)
