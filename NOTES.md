@@ -6,6 +6,7 @@
   - An unmatched full tank can change the outcome for two or more others that are within reach of the same receipts. Ruling that out would take a search of every combination.
 - **Is it right to keep a drained tank apart from its refill?** The owner's rule joins a full tank to any fill-up within 15 minutes. But with 200 liters, 400 bought, 490 stolen and 488 bought in the morning, that gives one fill-up of 400, an unmatched purchase and a trip that's "ok", against rules 4 and 9. So they're kept apart where joining would hide a purchase or a loss (see below).
 - **Should a real rise come before a full tank when both fit one receipt?** Today the better fit wins, as between any two fill-ups. So a faulty sensor that reads full within hours of a real fill-up can take its receipt, which shows as a loss beside a fill-up with no receipt.
+- **Should it take larger changes to judge a sensor?** A change of five times its uncertainty can be 20% off by chance, and 2% counts as evidence. So three drives of 40 liters, and 40 stolen at each of two fill-ups, can make a good sensor seem low. That more than doubled the uncertainty in a simulation.
 
 ## Rules that must always hold
 1. No receipt is counted twice or dropped: each matches one fill-up, or is listed as unmatched.

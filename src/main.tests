@@ -278,6 +278,13 @@ test "a full tank that's drained overnight is a loss of all that went" with scen
   expect_report(report, [drained_to(height)], "R1,WA1,2027-01-04 01:09,410,Kutno\n")
 }
 
+test "a drained full tank is a trip to check if the engine log misses the drive after it"
+    with scenarios {
+  unmetered = LogRows { ..driving(15, 110), engine: "" }
+  logs = [steady(0, "200"), steady(10, "600"), unmetered, steady(111, "110")]
+  expect_report("drained-with-a-gap.txt", [logs], "R1,WA1,2027-01-04 01:09,410,Kutno\n")
+}
+
 test "a full tank takes just the receipts that fit it" with scenarios {
   bought = """
     R1,WA1,2027-01-04 01:06,250,Kutno

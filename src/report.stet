@@ -136,7 +136,23 @@ fn losses(fleet: Fleet) -> Text {
   )
 }
 
+// Whether some row is about this trip, and has its unexplained amount in that column.
+spec fn lists(rows: [List<Text>], truck: Truck, trip: Int, column: Int) -> Bool {
+  truck.findings.trips.get(trip) is some(listed) and any row in rows {
+    row.get(0) == truck.name
+      and row.get(1) == "{trip + 1}"
+      and row.get(column) == liters(listed.balance.unexplained)
+  }
+}
+
 fn loss_rows(truck: Truck) -> List<List<Text>> {
+  // Each loss is listed, and nothing else is but a truck's total.
+  claim every i, trip in truck.findings.trips { trip.loss is none or lists(result, truck, i, 2) }
+  claim result.size == max(
+    truck.findings.trips.count(trip => trip.loss is not none),
+    Int(truck.findings.overall is some(whole) and whole.verdict() is :loss),
+  )
+
   var rows = List<List<Text>>()
   for i, trip in truck.findings.trips {
     if trip.loss is some(loss) {
@@ -225,23 +241,30 @@ fn unreceipted_fill_ups(fleet: Fleet) -> Text {
   )
 }
 
-fn doubtful_trips(fleet: Fleet) -> Text {
+fn doubtful_rows(truck: Truck) -> List<List<Text>> {
+  // A trip that can't be judged is listed too.
+  claim every i, trip in truck.findings.trips {
+    trip.balance.burn.is_complete or lists(result, truck, i, 4)
+  }
+
   var rows = List<List<Text>>()
-  for truck in fleet.trucks {
-    for i, trip in truck.findings.trips {
-      if trip.balance.verdict() is :surplus | :engine_log_gap {
-        rows.push([
-          truck.name,
-          "{i + 1}",
-          date_and_time(trip.balance.opening.time),
-          date_and_time(trip.balance.closing.time),
-          liters(trip.balance.unexplained),
-          verdict_text(trip.balance.verdict()),
-        ])
-      }
+  for i, trip in truck.findings.trips {
+    if trip.balance.verdict() is :surplus | :engine_log_gap {
+      rows.push([
+        truck.name,
+        "{i + 1}",
+        date_and_time(trip.balance.opening.time),
+        date_and_time(trip.balance.closing.time),
+        liters(trip.balance.unexplained),
+        verdict_text(trip.balance.verdict()),
+      ])
     }
   }
 
+  rows
+}
+
+fn doubtful_trips(fleet: Fleet) -> Text {
   section(
     "Other trips to check",
     [
@@ -252,7 +275,7 @@ fn doubtful_trips(fleet: Fleet) -> Text {
       numbers("Unexplained"),
       words("Why"),
     ],
-    rows,
+    fleet.trucks.flat_map(truck => doubtful_rows(truck)),
   )
 }
 

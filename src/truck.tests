@@ -284,6 +284,56 @@ test "filling up again at once doesn't hide a theft from a full tank" (
   expect (trip.balance.unexplained - stolen * 1000).abs() <= trip.balance.uncertainty < 15_000
 }
 
+// A drive, a fill-up to the brim and a wait. Fuel may then be stolen, before or
+// after the truck drives on to its next level.
+data BrimDay { wait: u8, theft: u8?, drives_first: Bool, is_engine_logged: Bool, is_split: Bool }
+type BrimDays = List<BrimDay> where it.size <= 4
+
+test "every theft from a paid full tank is listed in full, and nothing else is" (
+  seed: u32,
+  days: BrimDays,
+) {
+  var truck = parked_truck(seed), expected = List<(Moment, Int, Bool)>()
+  for day in days {
+    truck.drive(40)
+    truck.park(20)
+    liters = 720 - truck.fuel / 1000
+    truck.fuel += liters * 1000
+    for part in if day.is_split { [liters / 2, liters - liters / 2] } else { [liters, 0] } {
+      if part > 0 { truck.pay(part) }
+    }
+
+    paid_at = truck.now()
+    truck.park(5 + Int(day.wait))
+    stolen = if day.theft is some(size) { 40_000 + 2000 * Int(size) } else { 0 }
+    if not day.drives_first { truck.fuel -= stolen }
+    truck.is_engine_logged = day.is_engine_logged
+    truck.drive(60)
+    truck.is_engine_logged = true
+    if day.drives_first { truck.fuel -= stolen }
+    truck.park(480)
+    expected.push((paid_at, stolen, day.is_engine_logged))
+  }
+
+  findings = findings_of(truck)
+  expect findings.unmatched.is_empty() and findings.refuelings.size == days.size
+  expect losses(findings)
+    .all(loss => expected.any(day => loss.balance.opening.time < day.0 < loss.balance.closing.time))
+  for (paid_at, stolen, is_engine_logged) in expected {
+    trip = findings.trips.first_where(each => each.balance.closing.time > paid_at)?.balance
+      else panic("each day ends with levels")
+    if is_engine_logged {
+      // Small thefts and short drives can make the sensor seem low, which adds to the uncertainty.
+      expect trip.uncertainty < 15_000 or findings.bias is not none
+      expect (trip.unexplained - stolen).abs() <= min(trip.uncertainty, 15_000)
+      expect trip.verdict()
+        == if trip.unexplained > trip.uncertainty { :loss } else { :within_uncertainty }
+    } else {
+      expect trip.verdict() == :engine_log_gap and trip.unexplained > stolen
+    }
+  }
+}
+
 test "an honest top-up to the brim matches its receipt, however long the next drive" (
   seed: u32,
   extra: u8,

@@ -1,0 +1,27 @@
+Amounts are in liters, and times in UTC by the truck's clock.
+Opening + Bought + No receipt - Burned - Unexplained = Closing
+
+Trips of WA1
+Trip  From              To                Opening   Bought  No receipt  Burned  Unexplained  Closing  Uncertainty  Verdict
+   1  2027-01-04 00:02  2027-01-04 01:53  200.000  410.000       0.000   0.000      500.000  110.000        8.450  engine log gap
+
+Fill-ups of WA1
+From              To                Measured  Receipt   Bought  Till's clock  Place
+2027-01-04 00:02  2027-01-04 01:53   400.000  R1       410.000         +0:00  Kutno
+
+Unexplained losses: none
+
+Unmatched purchases: none
+
+Fill-ups with no receipt: none
+
+Other trips to check
+Truck  Trip  From              To                Unexplained  Why
+WA1       1  2027-01-04 00:02  2027-01-04 01:53      500.000  engine log gap
+
+Sensors that seem to read high or low: none
+
+Totals
+Truck  Unmatched  Opening   Bought  No receipt  Burned  Unexplained  Closing  Uncertainty  Verdict
+WA1        0.000  200.000  410.000       0.000   0.000      500.000  110.000        8.450  engine log gap
+All        0.000  200.000  410.000       0.000   0.000      500.000  110.000
