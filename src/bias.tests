@@ -1,7 +1,9 @@
+import ./engine { EngineLog }
 import ./fill_ups
-import ./helpers { engine_burning, full_tank, level, minute }
+import ./helpers { engine_burning, engine_of, full_tank, level, measured_at, minute }
 import ./levels { FullTank }
 import ./matching { Receipt }
+import ./units { Span }
 
 // In each round, the engine logs 200 liters and then a receipt says that 200 were bought. A round
 // is given as the fall and the rise that the sensor showed. With `full_at`, each fill-up also has a
@@ -59,6 +61,21 @@ test "one theft doesn't hide a low sensor" {
   expect bias_after([(190, 190), (270, 190), (190, 190), (190, 190)])?.excess == -500
 }
 
+test "a stretch whose drive the engine log missed says nothing" {
+  levels = [level(0, 0, 400), level(100, 1, 190)]
+  log = EngineLog { times: [minute(0), minute(100)], used: [0, 200_000] }
+  for (max_gap, excesses) in [(100m, "[500]"), (99m, "[]")] {
+    engine = engine_of(
+      log,
+      measured_at(log.times),
+      [Span { from: minute(0), to: minute(100) }],
+      0,
+      max_gap,
+    )
+    expect "{excesses_between_fill_ups(levels, [], engine)}" == excesses
+  }
+}
+
 test "a full tank's volume has no say in it" {
   rounds = [(210, 210), (212, 212), (208, 208)]
   expect bias_after(rounds, full_at: 1060) == bias_after(rounds)
@@ -67,5 +84,6 @@ test "a full tank's volume has no say in it" {
 test "the error is the difference from the true change" {
   high = Bias { excess: 500, by_receipts: 500, by_engine: 500, fill_up_count: 3 }
   expect high.error_in(-210_000) == 10_000
+  expect high.error_in(1) == 1
   expect Bias { ..high, excess: -500 }.error_in(190_000) == 10_000
 }

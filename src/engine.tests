@@ -3,6 +3,8 @@ import ./plain
 
 // An engine that logs half a liter at each of these minutes, and drives from minute 10 to 30.
 fn engine_with_rows(minutes: [Int]) -> Engine {
+  require every i in 1..minutes.size { 0 <= minutes[i - 1] < minutes[i] <= 1000 }
+
   log = EngineLog { times: minutes.map(n => minute(n)), used: minutes.map(_ => Milliliters(500)) }
   engine_of(log, measured_at(log.times), [Span { from: minute(10), to: minute(30) }], 2, 5m)
 }
@@ -32,6 +34,15 @@ test "a log that misses a part of a drive is incomplete for that drive alone" {
 
 test "rows near the ends of a drive are enough" {
   expect engine_with_rows([12, 17, 22, 27, 32]).burned(minute(0), minute(40)).is_complete
+}
+
+test "a gap is found wherever it is among many rows" {
+  rows = List.filled_by(600, i => minute(i))
+  drive = Span { from: minute(0), to: minute(599) }
+  for missing in 0..600 {
+    log = EngineLog { times: rows[..missing] + rows[missing + 1..], used: List.filled(599, 1) }
+    expect engine_of(log, measured_at([]), [drive], 0, 1m).unmetered_drives == [drive]
+  }
 }
 
 test "the fuel burned matches a plain loop" (rows: List<(u8, u32)>, a: u8, b: u8) {

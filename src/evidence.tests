@@ -44,6 +44,11 @@ test "a refill with no receipt doesn't cancel a loss that two levels show" {
   expect outcome(paused, [full_tank(10, 600)], [(5, 400)]) == [(400, 400), (480, 0)]
 }
 
+test "such a loss has to exceed the uncertainty and the joined fill-up's own shortfall" {
+  expect refilled(600, 184, [(5, 400)]) == [(400, 400)]
+  expect refilled(600, 183, [(5, 400)]) == [(400, 400), (407, 0)]
+}
+
 test "they stay joined if that hides neither a purchase nor such a loss" {
   expect refilled(20, 300, [(25, 390)]) == [(400, 390)]
   expect refilled(20, 400, [(15, 200), (25, 190)]) == [(400, 390)]

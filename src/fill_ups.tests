@@ -1,4 +1,5 @@
-import ./helpers { engine_burning, full_tank, level, minute }
+import ./engine { EngineLog }
+import ./helpers { engine_burning, engine_of, full_tank, level, measured_at, minute }
 
 fn added(levels: [Level], burns: [(Int, Int)] = [], full_tanks: [FullTank] = []) -> List<Int> {
   find(levels, full_tanks, engine_burning(burns)).map(fill_up => fill_up.added())
@@ -38,6 +39,13 @@ test "a fill-up is seen at the next stop if the driver left at once" {
   burns = [(0, 0), (200, 100)]
   expect added([level(0, 0, 100), level(200, 1, 400)], burns) == [400_000]
   expect added([level(0, 0, 100), level(200, 1, 80)], burns) == [80_000]
+}
+
+test "its uncertainty has the engine's tolerance, and a row that straddles an end" {
+  log = EngineLog { times: [minute(1), minute(200)], used: [700, 99_300] }
+  engine = engine_of(log, measured_at(log.times), [], 2, 5m)
+  expect find([level(0, 0, 100), level(200, 1, 400)], [], engine).map(each => each.uncertainty)
+    == [6000 + 2000 + 700]
 }
 
 test "a sensor that reads low doesn't turn a drive into a fill-up" {

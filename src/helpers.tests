@@ -34,10 +34,11 @@ pub fn engine_burning(rows: [(Int, Int)]) -> Engine {
   engine_of(log, measured_at(log.times), [], 0, 5m)
 }
 
-// A level or a full tank at each of these times.
+// A level or a full tank at each of these times. As in a survey, no time has two.
 pub fn measured_at(times: [Moment]) -> Measurements {
   var measured = Measurements { levels: [], full_tanks: [] }
-  for time in times {
+  for i, time in times {
+    if times.get(i - 1) == time { continue }
     if time.seconds() % 180 == 0 {
       measured.full_tanks.push(FullTank { time, volume: 0 })
     } else {

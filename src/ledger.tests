@@ -78,6 +78,12 @@ test "a sensor that's known to read high isn't taken for a loss, but a theft sti
     == [:within_uncertainty, :loss]
 }
 
+test "each fill-up with no receipt adds its uncertainty, but no error of a sensor that's off" {
+  bias = Bias { excess: 500, by_receipts: 500, by_engine: 500, fill_up_count: 3 }
+  ledger = ledger_of([level(0, 0, 100), level(5, 0, 200), level(60, 0, 200), level(65, 0, 300)])
+  expect Ledger { ..ledger, bias }.trips().map(trip => trip.uncertainty) == [18_000]
+}
+
 // With this log, a loss's place follows from the levels alone.
 const empty_log = Motion()
 
@@ -97,6 +103,10 @@ test "a loss is traced to the part of the trip where it grew" {
   expect loss_at([399, 400, 370, 340, 301, 300]) == between(20, 50, :parked)
   expect loss_at([400, 400, 600, 600], [(25, 300)]) == between(20, 30, :at_a_fill_up)
   expect loss_at([350, 350, 300]) == between(0, 30, :on_the_road_or_parked)
+}
+
+test "a loss is followed through a fill-up that has a pause" {
+  expect loss_at([400, 500, 500, 600, 600, 600, 500], [(25, 200)]) == between(60, 70, :parked)
 }
 
 data Step { minutes: u8, drives: Bool, liters: u8, burned: u8, receipt: u8? }

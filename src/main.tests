@@ -133,6 +133,15 @@ test "the options take effect, and are checked" with scenarios {
   })
 }
 
+test "--max-slosh decides which readings are steady" with scenarios {
+  with_fleet(() => {
+    waves = standing(0, "396 404 ".repeat(5))
+    write_file("fleet/levels/WGM1.csv", "time,speed_kmh,main\n{waves.levels}")
+    expect run_command("fleet --max-slosh 3.9").stdout.contains("too few steady levels")
+    expect run_command("fleet --max-slosh 4").stdout.contains(" 14.400  ok")
+  })
+}
+
 test "a reader that goes away ends the tool with 141" with scenarios {
   with_fleet(() => {
     process = start_command("fleet")
@@ -323,4 +332,37 @@ test "slosh that touches the top isn't a full tank" with scenarios {
 test "a top-up to the brim before a long drive matches its receipt" with scenarios {
   logs = [steady(0, "575"), steady(10, "600"), driving(15, 310), steady(311, "455")]
   expect_report("top-up.txt", [logs], "R1,WA1,2027-01-04 01:09,30,Kutno\n")
+}
+
+// Three times, it burns 100 liters and buys 100, which its sensor shows as `fall` and `rise`. Then
+// it loses 80, takes on 50 with no receipt, and drives with no engine log.
+fn with_every_finding(fall: Int, rise: Int) -> List<LogRows> {
+  var height = 400, logs: List<LogRows> = [steady(0, "400")]
+  for start in [0, 600, 1200] {
+    logs.extend([driving(start + 5, start + 200), steady(start + 201, "{height - fall}")])
+    height += rise - fall
+    logs.extend([steady(start + 210, "{height}"), steady(start + 600, "{height}")])
+  }
+
+  logs + [
+    steady(1830, "{height - 80}"),
+    steady(1860, "{height - 30}"),
+    LogRows { ..driving(1865, 1900), engine: "" },
+    steady(1901, "{height - 50}"),
+  ]
+}
+
+test "every section has the rows of every truck, and every stray receipt" with scenarios {
+  var bought = ""
+  for truck in ["WA1", "WA2", "WX8", "WX9"] {
+    for i, time in ["04 03:25", "04 13:25", "04 23:25", "06 12:00"] {
+      bought.add("{truck}-{i},{truck},2027-01-{time},100,Kutno\n")
+    }
+  }
+
+  expect_report(
+    "every-finding.txt",
+    [with_every_finding(106, 105), with_every_finding(93, 95)],
+    bought,
+  )
 }

@@ -1,5 +1,6 @@
 import ./engine { EngineLog }
-import ./helpers { box_tank, engine_of, minute, survey_of }
+import ./fill_ups { FillUp }
+import ./helpers { box_tank, engine_of, level, minute, survey_of }
 import ./ledger { Place }
 import ./plain { LevelLog }
 import ./simulator { Simulator }
@@ -442,6 +443,19 @@ test "a float that sticks for a drive isn't a fill-up, and cancels out overall" 
   expect findings.refuelings.is_empty()
   expect findings.trips[1].balance.verdict() == :surplus
   expect findings.overall?.verdict() == :within_uncertainty
+}
+
+test "with no receipt, a fill-up has to raise the level by more than both uncertainties" {
+  for (liters, counts) in [(106, false), (107, true)] {
+    fill_up = FillUp {
+      before: level(0, 0, 100),
+      after: level(60, 1, liters),
+      burned: 50_000,
+      uncertainty: 7000,
+    }
+
+    expect is_confirmed(Refueling { fill_up, receipts: [] }) == counts
+  }
 }
 
 test "a truck that never stops has no trips, and its receipts are unmatched" {
