@@ -307,6 +307,7 @@ pub fn Engine.burned(self, from: Moment, to: Moment) -> Burn {
   require from <= to
   proved require @knows(from), @knows(to)
   claim result.volume == logged_between(@rows(), from, to)
+  claim result.uncertainty == @uncertainty_of(result.volume, from, to)
 
   volume = @volume_burned(from, to)
   next_unmetered = @unmetered_drives.get(@unmetered_drives.partition_point(d => d.to <= from))

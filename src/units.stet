@@ -19,6 +19,8 @@ pub data Span { from: Moment, to: Moment }
 
 // The given share of an amount, rounded up, so that an allowance is never too small.
 pub fn share_of(amount: Int, share: Percent) -> Int {
+  claim 10_000 * (result - 1) < amount * share.units <= 10_000 * result
+
   amount.mul_div(share.units, basis_points_in_whole, :ceiling)
     else panic("a share is at most the whole")
 }
