@@ -71,12 +71,10 @@ pub fn Clock.of(cell: [u8], moment: Moment) -> Clock? {
     0
   }
 
-  prove written == places_of(cell)
   if written > max_places { return none }
 
   // A fraction of zero is most likely the same in every row, and then needn't be read.
   whole = moment.round_down(1s)
-  prove whole.micros() == moment.micros() - fraction(cell, written)
   places = if moment == whole { 0 } else { written }
   base = whole - 1s * read_time_of_day(cell, at)
   Clock {
@@ -198,7 +196,6 @@ inline fn Clock.read_fraction(self, text: [u8], row_at: Size) -> Int {
   proved require @allows_at(text, row_at)
   claim result == fraction(@cell_at(text, row_at), @places)
 
-  proof allowed_digits(self, @cell_at(text, row_at))
   word = digits.load(text, row_at + fraction_word_at, @fraction_mask)
   prove every k in 0..8 {
     digits.byte(word, k) == if k < 2 { 0 } else { place(@cell_at(text, row_at), k - 2, @places) }

@@ -51,24 +51,7 @@ pub inline fn load(text: [u8], at: Int, picks: u64) -> u64 {
   }
 
   word = text.load_le64(at)
-  proof loaded_bytes(text, at)
-  proof masked_bytes(word, picks)
   word & picks
-}
-
-pub proof fn loaded_bytes(text: [u8], at: Int) {
-  require 0 <= at <= text.size - 8
-  claim every k in 0..8 { byte(text.load_le64(at), k) == text[at + k] }
-}
-
-// A mask leaves the value of each digit that it picks, and 0 for the bytes that it doesn't.
-proof fn masked_bytes(word: u64, picks: u64) {
-  claim every k in 0..8 {
-    (byte(picks, k) != 0 or byte(word & picks, k) == 0)
-      and (byte(picks, k) != 0x0f
-        or not 48 <= byte(word, k) <= 57
-        or byte(word & picks, k) == byte(word, k) - 48)
-  }
 }
 
 // Each byte becomes ten times its digit, plus the next.
@@ -85,7 +68,6 @@ pub inline fn last_number(word: u64, size: u32) -> u32 {
   (low, high) = (u32.wrap(word), u32(word >> 32))
   has_return = (high >> 16) == 0x0a0d
   four = if has_return { (low >> 16) | (high <<% 16) } else { (low >> 24) | (high <<% 8) }
-  prove has_return == (byte(word, 7) == 10 and byte(word, 6) == 13)
   prove every k in 0..4 {
     byte(four, k) == if has_return { byte(word, k + 2) } else { byte(word, k + 3) }
   }

@@ -181,7 +181,6 @@ pub fn Meter.add(edit self, rows: EngineLog) {
 
     prove start < end
     proof total_goes_on(all, earlier + start, rows.used[start..end])
-    prove row.is_row(all[..earlier + end], earlier + end - 1)
     proof checkpoints_stay(@checkpoints, row, all[..earlier + start], all[..earlier + end])
     if @next_measured is some(moment) and moment <= row.time {
       @checkpoints.push(row)
@@ -223,16 +222,10 @@ pub fn Meter.finish(take self, drives: [Span], tolerance: Percent) -> Engine {
   claim result.rows() == @rows(), result.knows_all(@measured.levels, @measured.full_tanks)
 
   unmetered_drives = drives.filter(drive => not @covers(drive))
-  spec rows = @log.rows
-  spec times = @measured.times()
   var checkpoints = take @checkpoints
-  if @last_row is some(row) and checkpoints.last() != row {
-    proof unfold row.is_from(rows)
-    checkpoints.push(row)
-  }
+  if @last_row is some(row) and checkpoints.last() != row { checkpoints.push(row) }
 
   engine = Engine { checkpoints, tolerance, unmetered_drives, log: @log }
-  prove every time in times { engine.knows(time) } by { unfold engine.knows(time) }
   engine
 }
 
@@ -254,7 +247,6 @@ fn Engine.first_row_from(self, moment: Moment) -> Checkpoint? {
   }
 
   at = @checkpoints.partition_point(each => each.time < moment)
-  proof first_checkpoint_follows(self, moment, at)
   @checkpoints.get(at)
 }
 
@@ -266,7 +258,6 @@ pub fn Engine.next_row_time(self, moment: Moment) -> Moment? {
   }
 
   row = try @first_row_from(moment)
-  proof checkpoint_answers(row, @log.rows, moment)
   row.time
 }
 
@@ -275,7 +266,6 @@ fn Engine.consumption_at(self, moment: Moment) -> Consumption {
   claim result.logged == logged_by(@log.rows, moment),
     result.pending == pending_at(@log.rows, moment)
 
-  proof after_the_last_row(self, moment)
   row = @first_row_from(moment)
     else return Consumption { logged: @checkpoints.last()?.total else 0 }
   proof checkpoint_answers(row, @log.rows, moment)
@@ -289,7 +279,6 @@ pub fn Engine.volume_burned(self, from: Moment, to: Moment) -> Size {
   proved require @knows(from), @knows(to)
   claim result == logged_between(@rows(), from, to)
 
-  proof difference_of_totals(@log.rows, from, to)
   @consumption_at(to).logged - @consumption_at(from).logged
 }
 

@@ -54,7 +54,6 @@ pub fn Pattern.add_engine_run(
       starts.size == count + 1,
       starts[0] == 0,
       starts[count] == at
-    invariant every start in starts { 0 <= start <= text.size }
     invariant has_added(log, old log, text, starts),
       rise_after(log.times[old log.times.size..], last_time)
     invariant if count == 0 {
@@ -170,9 +169,7 @@ inline fn Pattern.add_block_times(
     return add_seconds(run, edit times)
   }
 
-  for row, start in block.starts[..run.count] {
-    invariant times == old times + @block_times(text, block, row)
-
+  for start in block.starts[..run.count] {
     proof time_fits(self, text, start)
     times.push(@clock.time(text, start))
   }
@@ -192,7 +189,6 @@ simd fn Block.find_lines(edit self, text: [u8], views: Int) -> Size {
   for view in 0..views {
     // This shows that the writes below are in range, so they need no guards.
     invariant count <= view * max_rows_per_view
-    invariant has_lines(@starts, text, count), @starts[0] == 0
 
     at = view * view_size
     var ends = masks.bitmask_x64(k => text[at + k] == '\n')
@@ -249,7 +245,6 @@ simd fn Pattern.check_times(self, text: [u8], lines: Size, edit block: Block) ->
     if not fits(text, at, lowest, spread) { return row }
     next_digits = text.load_be64(at + clock_at)
     if next_digits <= last_digits { return row }
-    prove @fits_at(text, at)
     proof if row > 0 { later_digits(self, text, block.starts[row - 1], at) }
     last_digits = next_digits
     at = block.starts[row + 1]
@@ -275,8 +270,6 @@ simd fn Block.read_amounts(edit self, rows: Size, time_size: RowSize) -> Size {
     @has_amounts(result, time_size)
 
   for first in 0..rows by batch_size {
-    invariant @starts == old @starts, @tails == old @tails, @has_amounts(first, time_size)
-
     var amounts = [u32(0); batch_size]
     for k in 0..batch_size {
       invariant every done in 0..k {
@@ -292,13 +285,6 @@ simd fn Block.read_amounts(edit self, rows: Size, time_size: RowSize) -> Size {
       // Lanes past the last row have what an earlier block left, so their sizes may wrap.
       size = u32(@starts[first + k + 1]) -% u32(@starts[first + k]) -% u32(time_size)
       amounts[k] = digits.last_number(@tails[first + k], size)
-      proof unfold is_amount(
-        amounts[k],
-        @tails[first + k],
-        @starts[first + k],
-        @starts[first + k + 1],
-        time_size,
-      )
     }
 
     for k in 0..batch_size { @amounts[first + k] = amounts[k] }

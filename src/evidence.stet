@@ -35,8 +35,6 @@ pub fn match_fill_ups(
 
     count = belief.full_tanks.size
     for fill_up in near_a_receipt {
-      invariant belief.is_sound(levels, engine, receipts)
-
       more = with_those_of(fill_up, belief.full_tanks, full_tanks) else continue
       matches = match_with(more, levels, engine, receipts, reach)
       if are_all_paid(matches) { belief = Belief { full_tanks: more, matches } }
@@ -71,8 +69,6 @@ fn drop_unpaid(
 
   var candidates = copy full_tanks
   loop {
-    invariant engine.knows_all(levels, candidates)
-
     with_all = match_with(candidates, levels, engine, receipts, reach)
     if are_all_paid(with_all) { return Belief { full_tanks: candidates, matches: with_all } }
 

@@ -81,38 +81,10 @@ fn reconcile_trucks(
       trucks.sum(each => if each.name == name { each.times_listed(receipt) } else { 0 })
         == if names.has(name) { times_given(receipts, name, receipt) } else { 0 }
     }
-  } by {
-    one_truck_has_the_name(trucks, names, name, receipt, times_given(receipts, name, receipt))
   }
 
   receipts.retain((name, _) => not tanks.has(name))
   Fleet { trucks, strays: receipts }
-}
-
-proof fn one_truck_has_the_name(
-  trucks: [Truck],
-  names: [Text],
-  name: Text,
-  receipt: Receipt,
-  times: Int,
-) {
-  require trucks.size == names.size,
-    every later in 0..names.size {
-      every earlier in 0..later { names[earlier] != names[later] }
-    }
-
-  require every i, each in trucks {
-    each.name == names[i] and (each.name != name or each.times_listed(receipt) == times)
-  }
-
-  decreases trucks.size
-  claim trucks.sum(each => if each.name == name { each.times_listed(receipt) } else { 0 })
-    == if names.has(name) { times } else { 0 }
-
-  last = trucks.size - 1
-  if last >= 0 {
-    one_truck_has_the_name(trucks[..last], names[..last], name, receipt, times)
-  }
 }
 
 fn reconcile_truck(

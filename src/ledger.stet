@@ -96,9 +96,7 @@ fn intake_of(refuelings: [Refueling]) -> Intake {
   claim is_intake_of(result, refuelings)
 
   var bought = 0, unreceipted = 0, uncertainty = 0
-  for i, refueling in refuelings {
-    invariant is_intake_of(Intake { bought, unreceipted, uncertainty: 0 }, refuelings[..i])
-
+  for refueling in refuelings {
     if refueling.receipts.is_empty() {
       unreceipted += refueling.fill_up.added()
       uncertainty += refueling.fill_up.uncertainty
@@ -112,9 +110,7 @@ fn intake_of(refuelings: [Refueling]) -> Intake {
 
 fn Ledger.balance(self, opening: Level, closing: Level) -> Balance {
   proved require @is_consistent(), @can_cut_at(opening), @can_cut_at(closing)
-  claim counts_its_own(result, @refuelings, @engine.rows()) by {
-    unfold counts_its_own(result, @refuelings, @engine.rows())
-  }
+  claim counts_its_own(result, @refuelings, @engine.rows())
 
   claim result.opening == opening, result.closing == closing
 
@@ -165,7 +161,6 @@ pub fn Ledger.trips(self) -> List<Balance> {
     }
 
     invariant every k in 1..trips.size { trips[k].opening == trips[k - 1].closing }
-    invariant every trip in trips { @is_trip(trip) }
 
     level = @levels[i]
     if @levels[i + 1].stop == level.stop or @is_during_fill_up(level) { continue }
@@ -201,8 +196,6 @@ pub proof fn nothing_falls_between_trips(ledger: Ledger, trips: [Balance]) {
   prove every each in ledger.refuelings {
     trips.count(trip => has_fill_up(trip, each.fill_up)) == 1
   } by {
-    one_trip_has_it(trips, each.fill_up.after.time)
-    prove each.fill_up.is_among(ledger.levels), reach(trips, each.fill_up.after.time)
     count_same(
       trips,
       trip => has_fill_up(trip, each.fill_up),
@@ -230,8 +223,6 @@ pub fn Ledger.locate_loss(self, trip: Balance, motion: Motion) -> Whereabouts {
   var from = trip.opening, to = trip.closing, levels_passed = 0
   var previous = trip.opening, lost_so_far = 0
   for level in @levels[@levels.partition_point(level => level.time <= trip.opening.time)..] {
-    invariant @can_cut_at(previous)
-
     if @is_during_fill_up(level) { continue }
     lost_so_far += @balance(previous, level).unexplained
     previous = level

@@ -34,13 +34,11 @@ pub fn Pattern.of_level_row(
     invariant bounds.hold_time(of_time.clock),
       bounds.are_like(row, row.size),
       bounds.end_line(row.size, size)
-    invariant bounds.hold_motion(speed_at, speed_end, is_moving)
     invariant every done in 0..tank {
       bounds.hold_cell(row, cell_start(row, done + 2), cells[done])
     }
 
     start += row[start..].find_or_end(',') + 1
-    prove start == cell_start(row, tank + 2)
     point = row.skip(start, digits.all)
     prove point == digits_end(row, start)
     if point - start > 4 { return none }
@@ -69,8 +67,6 @@ fn Bounds.allow_like(edit self, row: [u8], start: Size, size: RowSize) {
     @only_differ_within(old self, start, size)
 
   for at in start..row.size {
-    invariant @are_like(row, at), @only_differ_within(old self, start, at)
-
     if row[at].is_digit() { @allow(at, '0', '9') } else { @allow(at, row[at], row[at]) }
   }
 
@@ -87,13 +83,9 @@ fn Bounds.fix_motion(edit self, row: [u8], start: Int, point: Int) -> Bool {
   claim @hold_motion(start, point, result), @only_differ_within(old self, start, point)
 
   for at in start..point {
-    invariant @only_differ_within(old self, start, at)
-    invariant every done in start..at { @are_within(done, '0', least_moving(done, point) - 1) }
-
     least = least_moving(at, point)
     if row[at] >= least {
       @allow(at, least, '9')
-      prove @are_within(at, least_moving(at, point), '9')
       return true
     }
 
@@ -174,7 +166,6 @@ proof fn fitting_level_row_is_valid(pattern: Pattern, text: [u8], row: Int) {
   )
 
   at = pattern.row_start(row)
-  prove pattern.row_start(row + 1) == at + pattern.size
   bytes = row_between(text, at, at + pattern.size)
   row_is_alike(pattern, text, at)
   row_has_time(pattern, text, at, pattern.known_row.size)
@@ -185,8 +176,6 @@ proof fn fitting_level_row_is_valid(pattern: Pattern, text: [u8], row: Int) {
   } by {
     height_fits(pattern, text, at, tank)
   }
-
-  unfold row_format.sensor_row_says(bytes, pattern.tank_count(), pattern.sensor_row(text, row))
 }
 
 pub spec fn Pattern.is_level_run(self, text: [u8], run: Run) -> Bool {
@@ -308,11 +297,6 @@ simd fn add_heights(
     invariant every i in 0..min(heights.size, end) { heights[i] == wanted[i] }
 
     values = read_batch(text, at, step, mask)
-    prove every k in 0..batch_size {
-      heights.size + k >= end or values[k] == wanted[heights.size + k]
-    } by {
-      row_is_readable(text, cell, step, count, heights.size - start + k, at + k * step)
-    }
 
     heights.extend(values)
     at += batch_size * step
@@ -321,7 +305,6 @@ simd fn add_heights(
   heights.truncate(end)
   while heights.size < end {
     invariant start <= heights.size <= end, heights == wanted[..heights.size]
-    invariant heights.size == end or at == (heights.size - start) * step + cell.at
 
     proof row_is_readable(text, cell, step, count, heights.size - start, at)
     heights.push(digits.tenths(text.load_le64(at) & mask))

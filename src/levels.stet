@@ -255,7 +255,6 @@ pub fn Surveyor.measure_waiting(edit self) {
       @measured.come_from(log[..passed + start], @tanks)
 
     measurement = @waiting.measure(window, stop, @tanks, @max_slosh)
-    prove log[passed + start..passed + window.end] == @waiting.rows()[start..window.end]
     proof next_window(@measured, measurement, log, passed + start, passed + window.end, @tanks)
     match measurement {
       :level(level) => @measured.levels.push(level)
@@ -268,7 +267,6 @@ pub fn Surveyor.measure_waiting(edit self) {
   }
 
   @waiting.pass_on(start, edit @motion)
-  prove @motion.rows == log[..passed + start]
 }
 
 // Passes on the rows at the end of a stop, which are too few for a window.
@@ -337,9 +335,8 @@ fn Readings.measure(
 ) -> Measurement {
   spec rows = @rows()[window.start..window.end]
   proved require @has_columns(tanks.size), window.start + 5 <= window.end <= @times.size
-  claim result.is_shown_by(rows, tanks) by { unfold result.is_shown_by(rows, tanks) }
+  claim result.is_shown_by(rows, tanks)
 
-  prove every row in rows { not row.is_moving and row.heights.size == tanks.size }
   var volume = 0, uncertainty = 0, is_full = false
   for i, tank in tanks {
     invariant if is_full {

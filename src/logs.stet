@@ -149,7 +149,6 @@ pub LevelSink is Sink {
     @last_time = parsed.time
     if parsed.is_moving {
       spec moving = SensorRow { time: parsed.time, is_moving: true, heights: [] }
-      proof unfold row_format.sensor_row_says(row, @surveyor.tanks.size, moving)
       @surveyor.drive(Span { from: parsed.time, to: parsed.time }, proof_only([moving]))
     }
   }
@@ -212,11 +211,7 @@ inline fn read_into(edit readings: Readings, row: [u8], last_time: Moment?) -> L
   }
 
   parsed = try read
-  if not parsed.is_moving {
-    readings.times.push(parsed.time)
-    prove every at in 0..kept { readings.row(at) == (old readings).row(at) }
-    proof unfold row_format.sensor_row_says(row, tank_count, readings.row(kept))
-  }
+  if not parsed.is_moving { readings.times.push(parsed.time) }
 
   parsed
 }

@@ -150,28 +150,4 @@ proof fn stands_are_in_order(motion: Motion) {
 
 proof fn stands_agree_with_rows(motion: Motion, span: Span) {
   claim motion.has_long_stand(span) == stood_long(motion.rows, span)
-
-  unfold stood_long(motion.rows, span)
-  if motion.stands.find_where(stand => min(stand.to, span.to) - max(stand.from, span.from) > 30m)
-      is some(i) {
-    prove is_long_stand(motion.rows, motion.stretches[i].first, motion.stretches[i].last, span)
-  } else {
-    prove every last in 0..motion.rows.size {
-      every first in 0..=last { not is_long_stand(motion.rows, first, last, span) }
-    } by {
-      long_stretch_has_a_stand(motion, first, last, span)
-    }
-  }
-}
-
-proof fn long_stretch_has_a_stand(motion: Motion, first: Int, last: Int, span: Span) {
-  claim if is_long_stand(motion.rows, first, last, span) { motion.has_long_stand(span) }
-
-  if is_long_stand(motion.rows, first, last, span)
-      and motion.stretches.find_where(stretch => stretch.first <= first <= stretch.last)
-        is some(i) {
-    prove last <= motion.stretches[i].last
-    prove motion.stands[i].from <= motion.rows[first].time,
-      motion.rows[last].time <= motion.stands[i].to
-  }
 }

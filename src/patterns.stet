@@ -82,13 +82,10 @@ pub fn Pattern.of_time(row: [u8], time: Moment) -> Pattern? {
   }
 
   cell = row[..row.find_or_end(',')]
-  prove cell.size == cell_end(row, 0)
   size = try RowSize.of(cell.size + 1)
   clock = try Clock.of(cell, time)
   var bounds = Bounds {}
   for at in 0..cell.size {
-    invariant every k in 0..at { bounds.are_within(k, clock.range(k).0, clock.range(k).1) }
-
     (lowest, highest) = clock.range_at(cell, at)
     bounds.allow(at, lowest, highest)
   }
@@ -182,11 +179,6 @@ simd fn add_seconds(run: Run, edit times: List<Moment>) {
   var next = [run.span.from; batch_size]
   for k in 0..batch_size { next[k] += 1s * k }
   while times.size < end {
-    invariant times.size >= start, times[..start] == old times
-    invariant every i in start..times.size {
-      times[i].micros() == seconds_after(run.span.from, i - start)
-    }
-
     invariant every k in 0..batch_size {
       next[k].micros() == seconds_after(run.span.from, times.size - start + k)
     }

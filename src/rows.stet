@@ -59,15 +59,7 @@ pub inline fn read_level_row(
   is_moving = speed >= min_moving_speed
   for tank in 0..columns.size {
     invariant at <= row.size, at + 1 == cell_start(row, tank + 2), columns.size == old columns.size
-    invariant every later in tank..columns.size { columns[later] == (old columns)[later] }
     invariant every done in 0..tank { height_at(row, cell_start(row, done + 2)) is not none }
-    invariant every done in 0..tank {
-      if is_repeat or is_moving {
-        columns[done] == (old columns)[done]
-      } else {
-        has_gained(columns[done], (old columns)[done], height_at(row, cell_start(row, done + 2)))
-      }
-    }
 
     skip_comma(row, edit at)
     tenths = if ends_cell(row, at) {
@@ -146,11 +138,7 @@ inline fn read_time(row: [u8], edit at: Size) -> Moment {
   }
 
   spec cell = row[..cell_end(row, 0)]
-  proof unfold row_format.time_of(cell)
   proof row_format.same_digits(cell, row, 0, 0, cell.size)
-  proof row_format.timestamp_layout(cell)
-  prove row_format.are_digits(cell, 0, cell.size)
-    == (0 < digits_end(row, 0) and digits_end(row, 0) == cell.size)
   if read_digits(row, edit at) is some(seconds) and ends_cell(row, at) {
     // This also refuses Unix milliseconds, which would be tens of thousands of years away.
     if seconds > time.max_millis / 1000 { fail RowProblem.bad_time }
@@ -194,7 +182,6 @@ inline fn read_digits(row: [u8], edit at: Size) -> Int? {
   while at < row.size and row[at].is_digit() {
     invariant start <= at <= end, number == row_format.number(row, start, at), number < too_large
 
-    proof row_format.more_digits_are_no_less(row, start, at + 1, end)
     number = 10 * number + (row[at] - '0')
     if number >= too_large { return none }
     at += 1

@@ -73,7 +73,6 @@ pub proof fn more_height_is_no_less_fuel(shape: Shape, lower: Int, higher: Int) 
 
   points_rise(shape)
   prove shape.first_above(lower) <= shape.first_above(higher)
-  cases shape.first_above(lower) == shape.first_above(higher)
 }
 
 inline fn Shape.first_above(self, height: Int) -> Size {
@@ -117,7 +116,6 @@ pub fn Shape.volume_and_error(self, height: Int, margin: Size) -> (Int, Int) {
     error_covers_the_margin(self, height, margin, truth)
   }
 
-  proof points_rise(self)
   above = @first_above(height)
   volume = @interpolate(height, above)
   if 0 < above < @points.size

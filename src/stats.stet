@@ -212,22 +212,13 @@ pub proof fn rounding_is_covered(
   require is_near_mean(value, readings, slack)
   claim (value - mean).abs() <= slack + deviation + 1
 
-  unfold is_near_mean(value, readings, slack)
   beyond = (value * found.count - found.sum).abs() - slack * found.count
-  prove beyond <= 0 or square(beyond) <= found.scaled_variance()
   if beyond > 0 { smaller_square(beyond, deviation * found.count) }
-  cancel_count(value, mean, found.sum, found.count, slack + deviation)
 }
 
 proof fn smaller_square(a: Int, b: Int) {
   require b >= 0, square(a) <= square(b)
   claim a <= b
-}
-
-proof fn cancel_count(value: Int, mean: Int, sum: Int, count: Int, reach: Int) {
-  require count > 0, (2 * mean - 1) * count <= 2 * sum < (2 * mean + 1) * count
-  require (value * count - sum).abs() <= reach * count
-  claim (value - mean).abs() <= reach + 1
 }
 
 pub fn total(amounts: [u32]) -> Int {

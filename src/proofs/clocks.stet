@@ -66,31 +66,7 @@ proof fn timestamp_fraction(cell: [u8]) {
     prove time.parsed_timestamp(cell) is some((_, nanos, _))
       and nanos == time.fraction_nanos(cell[20..end])
     prove end == digits_end(cell, 20)
-    nanos_of_fraction(cell, end - 20)
   }
-}
-
-proof fn nanos_of_fraction(cell: [u8], places: Int) {
-  require 0 <= places <= cell.size - 20, every at in 20..20 + places { is_digit_at(cell, at) }
-  claim time.fraction_nanos(cell[20..20 + places]) / 1000 == fraction(cell, places)
-
-  padded = (cell[20..20 + places] + "000000000")[..9]
-  prove every k in 0..9 { digit_of(padded[k]) == place(cell, k, places) }
-  nine_digits(padded)
-}
-
-proof fn nine_digits(text: [u8]) {
-  require text.size == 9
-  claim value_of_digits(text, 10)
-    == 1_000_000 * three_digits(text, 0) + 1000 * three_digits(text, 3) + three_digits(text, 6)
-
-  unfold value_of_digits(text, 10) 10
-}
-
-spec fn three_digits(text: [u8], at: Int) -> Int {
-  require 0 <= at <= text.size - 3
-
-  100 * digit_of(text[at]) + 10 * digit_of(text[at + 1]) + digit_of(text[at + 2])
 }
 
 // Whether `cell` is the timestamp `known`, but for its time of day and any fraction up to `end`.
@@ -132,8 +108,6 @@ proof fn last_eight_digits(cell: [u8]) {
   require cell.size >= 8
   claim number(cell, 0, cell.size)
     == 100_000_000 * number(cell, 0, cell.size - 8) + eight_digits(cell, cell.size - 8)
-
-  unfold number(cell, 0, cell.size) 8
 }
 
 proof fn allowed_digits(clock: Clock, cell: [u8]) {
@@ -141,8 +115,6 @@ proof fn allowed_digits(clock: Clock, cell: [u8]) {
   claim cell.size == clock.known.size
   claim if clock.is_unix { are_digits(cell, 0, cell.size) } else { has_time_of_day(cell, 59) }
   claim every at in 20..20 + clock.places { is_digit_at(cell, at) }
-
-  unfold clock.allows(cell)
 }
 
 // Every cell that a clock allows is a valid time, and the one that the clock makes of it.
@@ -152,22 +124,15 @@ pub proof fn allowed_time_is_valid(clock: Clock, cell: [u8]) {
 
   known = clock.known
   allowed_digits(clock, cell)
-  unfold clock.allows(cell)
-  unfold time_of(cell)
   if clock.is_unix {
     row_format.same_digits(cell, known, 0, 0, clock.at)
-    last_eight_digits(cell)
   } else {
     prove cell[..10] == known[..10], cell[4] == '-', cell[19] == known[19]
     if known[19] == '.' {
       end = digits_end(known, 20)
-      prove cell[end..] == known[end..]
-      prove every at in 20..end { '0' <= cell[at] <= '9' }
       prove not is_digit_at(cell, end)
-      prove digits_end(cell, 20) == end
       other_time_and_fraction(known, cell, end)
     } else {
-      prove cell[19..] == known[19..]
       other_time_of_day(known, cell)
     }
 
@@ -182,10 +147,6 @@ pub proof fn digits_rise_with_time(clock: Clock, text: [u8], earlier: Int, later
   require text.load_be64(earlier + clock.at) < text.load_be64(later + clock.at)
   claim clock.seconds(clock.cell_at(text, earlier)) < clock.seconds(clock.cell_at(text, later))
 
-  allowed_digits(clock, clock.cell_at(text, earlier))
-  allowed_digits(clock, clock.cell_at(text, later))
-  unfold clock.seconds(clock.cell_at(text, earlier))
-  unfold clock.seconds(clock.cell_at(text, later))
   if clock.is_unix {
     unix_digits_rise(clock.cell_at(text, earlier), clock.cell_at(text, later), clock.at)
   } else {

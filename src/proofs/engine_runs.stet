@@ -24,15 +24,10 @@ proof fn fitting_engine_row_is_valid(
   )
 
   row_end = if text[end - 2] == '\r' { end - 2 } else { end - 1 }
-  unfold is_amount(amount, text.load_le64(end - 8), start, end, pattern.size)
   tail_has_digits(text, start + pattern.size, end, amount)
   row = text[start..row_end]
-  prove row_between(text, start, end) == row by { unfold row_between(text, start, end) }
   row_has_time(pattern, text, start, row.size)
   number_is_short(row, pattern.size, row.size)
-  prove row_format.are_digits(row, pattern.size, row.size),
-    number(row, pattern.size, row.size) == amount
-  unfold row_format.engine_row_says(row, pattern.time_at(text, start), amount)
 }
 
 proof fn tail_has_digits(text: [u8], start: Int, end: Int, amount: u32) {
@@ -45,9 +40,6 @@ proof fn tail_has_digits(text: [u8], start: Int, end: Int, amount: u32) {
   claim row_end - start <= 4,
     row_format.are_digits(text, start, row_end),
     amount == short_number(text, start, row_end)
-
-  digits.loaded_bytes(text, end - 8)
-  cases text[end - 2] == '\r'
 }
 
 // The starts of two blocks' lines, if the second begins where the first ends.
@@ -73,22 +65,4 @@ proof fn blocks_join(
   require second[0] == 0, every each in second { 0 <= each <= text.size - at }
 
   claim has_added(end, start, text, joined(first, second))
-
-  prove every row in 0..first.size - 1 {
-    row_at(text, joined(first, second), row) == row_at(text, first, row)
-  }
-
-  prove every row in 0..second.size - 1 {
-    row_at(text, joined(first, second), first.size - 1 + row) == row_at(text[at..], second, row)
-  } by {
-    row_further_on(text, at, second[row], second[row + 1])
-  }
-}
-
-proof fn row_further_on(text: [u8], at: Int, start: Int, end: Int) {
-  require 0 <= at <= text.size, start >= 0
-  claim row_between(text[at..], start, end) == row_between(text, at + start, at + end)
-
-  unfold row_between(text[at..], start, end)
-  unfold row_between(text, at + start, at + end)
 }

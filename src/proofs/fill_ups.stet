@@ -41,6 +41,4 @@ proof fn nothing_is_added(
     full_tanks_are_in_order(full_tanks)
   claim logged_between(engine.rows(), before.time, after.time) == 0
   claim full_tanks_between(full_tanks, before, after).is_empty()
-
-  unfold logged_between(engine.rows(), before.time, after.time)
 }

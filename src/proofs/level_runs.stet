@@ -99,8 +99,6 @@ proof fn tenths_are_height(text: [u8], at: Int, mask: u64) {
   require is_readable(text, at, mask), 0 <= at <= text.size - 8
   claim digits.tenths(text.load_le64(at) & mask) == height_in(text, at, mask)
 
-  unfold is_readable(text, at, mask)
-  unfold height_in(text, at, mask)
   word = digits.load(text, at, mask)
   prove word == text.load_le64(at) & mask
   prove every k in 0..8 { digits.byte(word, k) == picked(text, at, mask, k) }
@@ -121,10 +119,7 @@ proof fn alike_cell_start(a: [u8], b: [u8], cell: Int) {
   decreases cell
   claim cell_start(a, cell) == cell_start(b, cell)
 
-  if cell > 0 {
-    alike_cell_start(a, b, cell - 1)
-    alike_ends(a, b, cell_start(a, cell - 1))
-  }
+  if cell > 0 { alike_cell_start(a, b, cell - 1) }
 }
 
 // The value of a cell that's like a valid one with up to four whole digits.
@@ -147,7 +142,6 @@ proof fn last_byte_is_no_return(row: [u8], tank_count: Int) {
 
   start = cell_start(row, tank_count - 1 + 2)
   prove height_at(row, start) is not none, cell_end(row, start) == row.size
-  prove start > 0 and row[start - 1] == ','
 }
 
 proof fn time_is_like(bounds: Bounds, clock: Clock, row: [u8]) {
@@ -163,10 +157,8 @@ proof fn row_is_alike(pattern: Pattern, text: [u8], at: Int) {
   claim are_alike(row_between(text, at, at + pattern.size), pattern.known_row)
   claim pattern.clock.known.size < pattern.known_row.size
 
-  unfold pattern.fits_at(text, at)
   unfold row_between(text, at, at + pattern.size)
   last_byte_is_no_return(pattern.known_row, pattern.cells.size)
-  prove are_alike(text[at..at + pattern.known_row.size], pattern.known_row)
 }
 
 proof fn speed_fits(pattern: Pattern, text: [u8], at: Int) {
@@ -180,9 +172,7 @@ proof fn speed_fits(pattern: Pattern, text: [u8], at: Int) {
   start = cell_start(pattern.known_row, 1)
   point = digits_end(pattern.known_row, start)
   row_is_alike(pattern, text, at)
-  alike_cell_start(row, pattern.known_row, 1)
   alike_tenths(row, pattern.known_row, start, point)
-  unfold pattern.fits_at(text, at)
   motion_is_held(pattern.bounds, row, start, point, pattern.is_moving)
 }
 
@@ -203,13 +193,6 @@ proof fn height_fits(pattern: Pattern, text: [u8], at: Int, tank: Int) {
 
   start = cell_start(pattern.known_row, tank + 2)
   row_is_alike(pattern, text, at)
-  alike_cell_start(row, pattern.known_row, tank + 2)
-  prove pattern.bounds.hold_cell(pattern.known_row, start, cell)
-  prove not pattern.bounds.are_within(start, '0', '5')
-      or start >= pattern.size
-      or digit_at(text, at + start) <= 5 by {
-    unfold pattern.fits_at(text, at)
-  }
 
   alike_height(text, at, pattern.known_row, start, cell)
 }
@@ -228,13 +211,5 @@ proof fn alike_height(text: [u8], at: Int, known: [u8], start: Int, cell: Cell) 
   claim is_readable(text, at + cell.at, cell.mask)
   claim height_at(row, start) == Int(height_in(text, at + cell.at, cell.mask))
 
-  unfold is_readable(text, at + cell.at, cell.mask)
-  unfold height_in(text, at + cell.at, cell.mask)
-  if not row_format.ends_cell(known, start) {
-    alike_tenths(row, known, start, point)
-    prove every k in start..point { is_digit_at(row, k) }
-    prove row_format.tenths_at(row, start) == tenths_in(text, at + cell.at, cell.mask) by {
-      cases point - start
-    }
-  }
+  if not row_format.ends_cell(known, start) { alike_tenths(row, known, start, point) }
 }

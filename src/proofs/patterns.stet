@@ -5,10 +5,6 @@ proof fn time_fits(pattern: Pattern, text: [u8], at: Int) {
   require pattern.fits_at(text, at)
   claim pattern.clock.allows_at(text, at), at + pattern.size <= text.size
   claim pattern.time_at(text, at).micros() == pattern.clock.micros(pattern.clock.cell_at(text, at))
-
-  unfold pattern.fits_at(text, at)
-  unfold pattern.clock.allows(pattern.clock.cell_at(text, at))
-  unfold pattern.time_at(text, at)
 }
 
 proof fn later_digits(pattern: Pattern, text: [u8], earlier: Int, later: Int) {
@@ -17,7 +13,6 @@ proof fn later_digits(pattern: Pattern, text: [u8], earlier: Int, later: Int) {
   claim pattern.is_later(text, earlier, later)
 
   time_fits(pattern, text, earlier)
-  time_fits(pattern, text, later)
   clocks.digits_rise_with_time(pattern.clock, text, earlier, later)
 }
 
@@ -41,12 +36,6 @@ proof fn no_second_is_skipped(times: [Moment]) {
   require are_spaced(times, 1_000_000), times.size > 0
   require times[times.size - 1].micros() - times[0].micros() == 1_000_000 * (times.size - 1)
   claim every i, time in times { time.micros() == times[0].micros() + 1_000_000 * i }
-
-  prove every later in 0..times.size {
-    every earlier in 0..later {
-      times[earlier].micros() + 1_000_000 * (later - earlier) <= times[later].micros()
-    }
-  }
 }
 
 // Any row that begins as the pattern does has a valid time in its first cell.
@@ -58,16 +47,10 @@ proof fn row_has_time(pattern: Pattern, text: [u8], at: Int, size: Int) {
   claim time_of_row(row) == pattern.time_at(text, at).micros()
   claim cell_start(row, 1) == pattern.clock.known.size + 1
 
-  time_fits(pattern, text, at)
   clocks.allowed_time_is_valid(pattern.clock, pattern.clock.cell_at(text, at))
   prove every k in 0..=pattern.clock.known.size {
     (row[k] == ',') == (k == pattern.clock.known.size)
-  } by {
-    unfold pattern.fits_at(text, at)
   }
-
-  prove cell_end(row, 0) == pattern.clock.known.size
-  prove row[..cell_end(row, 0)] == pattern.clock.cell_at(text, at)
 }
 
 spec fn short_number(text: [u8], start: Int, end: Int) -> Int {
@@ -80,6 +63,4 @@ spec fn short_number(text: [u8], start: Int, end: Int) -> Int {
 proof fn number_is_short(text: [u8], start: Int, end: Int) {
   require end - start <= 4
   claim number(text, start, end) == short_number(text, start, end)
-
-  unfold number(text, start, end) 5
 }
