@@ -171,7 +171,10 @@ pub LevelSink is Sink {
         added.size == 0
       }
 
-    if not 0 < pattern.tank_count() == @surveyor.waiting.heights.size { return none }
+    if not 0 < pattern.tank_count() == @surveyor.waiting.heights.size {
+      panic("a sink only gets its own patterns")
+    }
+
     run = try pattern.level_run(text, try @last_time)
     proof patterns.level_run_is_valid(pattern, text, run)
     @last_time = run.span.to
@@ -276,7 +279,7 @@ pub EngineSink is Sink {
         added.size == 0
       }
 
-    if pattern.tank_count() > 0 { return none }
+    if pattern.tank_count() > 0 { panic("a sink only gets its own patterns") }
     run = try pattern.add_engine_run(text, try @last_row?.time, edit scratch, edit @waiting)
     @last_row = EngineRow { time: run.span.to, used: @waiting.used[@waiting.used.size - 1] }
     run

@@ -170,6 +170,8 @@ const neighboring_times = [
   ("2016-12-31 23:59:49z", "2016-12-31 23:59:50z"),
   ("2027-01-04T20:00:00.1234567+01:00", "2027-01-04T20:00:01.1234567+01:00"),
   ("2027-01-04T00:00:00.000Z", "2027-01-04T00:00:01.000Z"),
+  ("2027-01-04T00:00:00.123456789Z", "2027-01-04T00:00:01.987654321Z"),
+  ("2027-01-04T00:00:00.1234567891Z", "2027-01-04T00:00:01.9876543219Z"),
   ("9999-12-31T21:00:00-01", "9999-12-31T21:00:01-01"),
 ]
 
