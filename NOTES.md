@@ -4,6 +4,7 @@
 - **Should rule 10 hold of each unmatched full tank alone?** It holds of them all together. Alone, it has two exceptions, which src/evidence.tests shows.
   - Full tanks in one possible fill-up are matched as one, by the owner's rule. Take 650 liters, a faulty full reading, 400, 300 bought to the brim, and then 50. The joined fill-up is too small for the receipt, so the 300 are an unmatched purchase. Without the faulty reading they're part of the loss. Trying each full tank alone would mend that, but a flickering sensor could then take real fill-ups' receipts and get honest drivers blamed, so it isn't done.
   - An unmatched full tank can change the outcome for two or more others that are within reach of the same receipts. Ruling that out would take a search of every combination.
+- **Should rule 4 judge any two levels, and not only a trip's ends?** Today "the uncertainty" is the whole trip's. So after a drive that burned 300 liters, 12 that vanish while parked are "ok" within 14.9, though the two levels around them are good to 6.4. Listing such a loss would need a new kind of row in the report.
 - **Is it right to keep a drained tank apart from its refill?** The owner's rule joins a full tank to any fill-up within 15 minutes. But with 200 liters, 400 bought, 490 stolen and 488 bought in the morning, that gives one fill-up of 400, an unmatched purchase and a trip that's "ok", against rules 4 and 9. So they're kept apart where joining would hide a purchase or a loss (see below).
 - **Should a real rise come before a full tank when both fit one receipt?** Today the better fit wins, as between any two fill-ups. So a faulty sensor that reads full within hours of a real fill-up can take its receipt, which shows as a loss beside a fill-up with no receipt.
 - **Should it take larger changes to judge a sensor?** A change of five times its uncertainty can be 20% off by chance, and 2% counts as evidence. So three drives of 40 liters, and 40 stolen at each of two fill-ups, can make a good sensor seem low. That more than doubled the uncertainty in a simulation.
