@@ -70,3 +70,8 @@ test "a bad receipt is refused with its line" {
       "3: liters: must be a number with at most 3 decimal places",
     ]
 }
+
+test "a receipt with no header above it isn't taken for the header" {
+  expect problem_of(() => read_receipts("1,A,2027-01-04 01:30,400,Lodz\n"))
+    == "1: the header has no column called receipt"
+}
