@@ -75,3 +75,24 @@ test "a receipt with no header above it isn't taken for the header" {
   expect problem_of(() => read_receipts("1,A,2027-01-04 01:30,400,Lodz\n"))
     == "1: the header has no column called receipt"
 }
+
+fn problem_with_table(name: Str, text: Str) -> Text {
+  match name {
+    "shapes" => problem_of(() => read_shapes(text))
+    "tanks" => problem_of(() => read_tanks(text, read_shapes(box)))
+    else => problem_of(() => read_receipts(text))
+  }
+}
+
+test "every table needs each of its columns but the place, even if it has no rows" {
+  (name, header) = each(
+    ("shapes", "shape, height_mm, liters"),
+    ("tanks", "truck;tank;shape;accuracy_mm"),
+    ("receipts", "receipt,truck,time,liters,place"),
+  )
+  expect problem_with_table(name, "\u{feff}{header}\r\n") == "accepted"
+  for column in header.replace(",", " ").replace(";", " ").words() {
+    expect problem_with_table(name, header.replace(column, "other"))
+      == if column == "place" { "accepted" } else { "1: the header has no column called {column}" }
+  }
+}
