@@ -31,6 +31,13 @@ fn rows_of<T: csv.Csv + Owned>(text: Str) -> List<(Int, T)> {
   {
     var reader = csv.named_reader(text, separator)
     if reader.names.is_empty() { fail BadLine { line: 1, problem: "the header is missing" } }
+    for column in csv.column_names<T>() {
+      if not options.allow_missing.has(column)
+          and not reader.names.any(name => name.trim() == column) {
+        fail BadLine { line: 1, problem: "the header has no column called {column}" }
+      }
+    }
+
     while reader.next() { rows.push((reader.line, reader.decode<T>(options))) }
   } catch e {
     match e {
