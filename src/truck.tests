@@ -465,3 +465,20 @@ test "a truck that never stops has no trips, and its receipts are unmatched" {
   expect findings_of(truck)
     == Findings { trips: [], overall: none, refuelings: [], unmatched: truck.receipts, bias: none }
 }
+
+// A meter that has no value sends the largest amount that a row can have. At one a second, this
+// many rows take under a week.
+fn log_no_value(edit truck: Simulator) {
+  for i in 0..500_000 {
+    truck.engine_log.times.push(truck.now() - 1s + 1us * i)
+    truck.engine_log.used.push(u32.max_value())
+  }
+}
+
+test "a meter that has no value for days shows as a surplus" {
+  var truck = parked_truck(1)
+  truck.drive(60)
+  log_no_value(edit truck)
+  truck.park(10)
+  expect findings_of(truck).overall?.verdict() == :surplus
+}
