@@ -466,11 +466,11 @@ test "a truck that never stops has no trips, and its receipts are unmatched" {
     == Findings { trips: [], overall: none, refuelings: [], unmatched: truck.receipts, bias: none }
 }
 
-// A meter that has no value sends the largest amount that a row can have. At one a second, this
-// many rows take under a week.
-fn log_no_value(edit truck: Simulator) {
-  for i in 0..500_000 {
-    truck.engine_log.times.push(truck.now() - 1s + 1us * i)
+// A meter that has no value sends the largest amount that a row can have. This logs as many
+// such rows as there are seconds in those days.
+fn log_no_value(edit truck: Simulator, days: Int) {
+  for i in 0..days * 24 * 3600 {
+    truck.engine_log.times.push(truck.now() - 5s + 1us * i)
     truck.engine_log.used.push(u32.max_value())
   }
 }
@@ -478,7 +478,28 @@ fn log_no_value(edit truck: Simulator) {
 test "a meter that has no value for days shows as a surplus" {
   var truck = parked_truck(1)
   truck.drive(60)
-  log_no_value(edit truck)
+  log_no_value(edit truck, 5)
   truck.park(10)
   expect findings_of(truck).overall?.verdict() == :surplus
+}
+
+test "a month of the largest amounts is accounted for, wherever it falls" {
+  (is_at_pump, is_paid) = (each(false, true), each(false, true))
+  var truck = Simulator { ..Simulator(1), sensor_excess: 1200 }
+  truck.park(5)
+  for _ in 0..10 { travel(edit truck, long_leg) }
+  truck.drive(100)
+  if not is_at_pump { log_no_value(edit truck, 31) }
+  truck.park(20)
+  truck.pump(100)
+  if is_at_pump { log_no_value(edit truck, 31) }
+  if is_paid { truck.pay(100) }
+  truck.park(20)
+
+  given = Limits { ..limits, engine_tolerance: each(2, 60) }
+  findings = reconcile_logs(truck.level_log, truck.engine_log, truck.receipts, given)
+  whole = findings.overall else panic("there are levels")
+  expect whole.burn.volume == truck.engine_log.used.sum(used => Int(used))
+  expect findings.trips.sum(trip => trip.balance.unexplained) == whole.unexplained
+  expect findings.bias is some(found) and (found.excess - 1200).abs() <= 100
 }
