@@ -7,7 +7,7 @@ import ./engine { Engine }
 import ./fill_ups { are_among }
 import ./levels { Level }
 import ./matching { Refueling, fill_ups_of }
-import ./units { basis_points_in_whole }
+import ./units { basis_points, basis_points_in_whole }
 
 const min_observations = 3
 const min_bias = 200  // in basis points
@@ -24,7 +24,8 @@ pub data Bias { excess: Excess, by_receipts: Excess, by_engine: Excess, fill_up_
 
 // How far off a change that the sensor measured is, rounded up.
 pub fn Bias.error_in(self, measured_change: Int) -> Int {
-  (measured_change.abs() * @excess.abs()).ceil_div(basis_points_in_whole + @excess)
+  measured_change.abs().mul_div(@excess.abs(), basis_points_in_whole + @excess, :ceiling)
+    else panic("the true change fits in an Int")
 }
 
 pub fn find(levels: [Level], refuelings: [Refueling], engine: Engine) -> Bias? {
@@ -90,7 +91,7 @@ fn excesses_between_fill_ups(
 // Returns none if the change is too small to judge by, or the sensor didn't follow it at all.
 fn excess_of(measured: Int, expected: Int, uncertainty: Size) -> Excess? {
   if measured <= 0 or expected <= min_change_to_uncertainty * uncertainty { return none }
-  (measured - expected) * basis_points_in_whole / expected
+  basis_points(measured - expected, expected)
 }
 
 // Of two middle values, this takes the one that's nearer to zero.

@@ -1,6 +1,6 @@
 // Matches a truck's receipts to its fill-ups, although the tills' clocks differ from the truck's.
 import ./fill_ups { FillUp }
-import ./units { Milliliters, Percent, basis_points_in_whole, share_of }
+import ./units { Milliliters, Percent, basis_points, share_of }
 
 // How far off a certified pump may be.
 pub const pump_tolerance: Percent = 0.5
@@ -193,7 +193,7 @@ fn align(fill_ups: [FillUp], receipts: [Receipt], fit: Fit, reach: Duration) -> 
 
 // How unlikely a match is. A hundredth of a percent in volume counts as much as a minute in time.
 fn cost(fill_up: FillUp, bought: Int, first: Receipt, last: Receipt) -> Int {
-  mismatch = (bought - fill_up.added()).abs() * basis_points_in_whole / max(bought, fill_up.added())
+  mismatch = basis_points((bought - fill_up.added()).abs(), max(bought, fill_up.added()))
   seconds = max(
     first.clock_difference(fill_up).seconds().abs(),
     last.clock_difference(fill_up).seconds().abs(),

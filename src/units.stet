@@ -25,6 +25,13 @@ pub fn share_of(amount: Int, share: Percent) -> Int {
     else panic("a share is at most the whole")
 }
 
+// How many basis points of the whole this part is, rounded toward zero.
+pub fn basis_points(part: Int, whole: Int) -> Int {
+  require whole > 0
+
+  Int(i128(part) * basis_points_in_whole / whole)
+}
+
 test share_of {
   400_000, 0.5                  => 2000
   1, 0.01                       => 1
