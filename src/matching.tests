@@ -69,6 +69,10 @@ test "receipts that a change of time zone swapped still match" {
   expect outcome([(0, 50), (40, 400)], [(125, 50), (105, 400)]) == "[a][b]"
 }
 
+test "so do swapped purchases of which one was split" {
+  expect outcome([(0, 227), (40, 276)], [(125, 227), (105, 193), (107, 83)]) == "[a][bc]"
+}
+
 test "with a low sensor, a receipt that happens to fit the next fill-up stays with its own" {
   expect outcome([(0, 366), (390, 378)], [(190, 378), (400, 390)]) == "[a][b]"
 }
