@@ -119,3 +119,26 @@ test "true receipts are all found, whatever the clock's offset" (fills: Events, 
   expect matching.refuelings.map(refueling => ids(refueling.receipts))
     == List.filled_by(fills.size, i => "{Char(u8(97 + i))}")
 }
+
+// What each of its receipts is for, and its till's time zone.
+data Purchase { first: u8, others: [u8?; 2], zone: Zone }
+type Zone = Int where 0 <= it <= 3
+
+test "two honest purchases are both paid in full, however they're split and whatever their zones" (
+  purchases: [Purchase; 2],
+  gap: u8,
+) {
+  var fill_ups = List<(Int, Int)>(), receipts = List<(Int, Int)>()
+  for i, purchase in purchases {
+    at = i * (30 + Int(gap))
+    parts = ([purchase.first] + purchase.others.filter_map(part => part)).map(n => 20 + Int(n))
+    fill_ups.push((at, parts.sum()))
+    receipts.extend(parts.map(liters => (at + 60 * purchase.zone, liters)))
+  }
+
+  matching = matching_of(fill_ups, receipts)
+  expect matching.unmatched.is_empty()
+  for each in matching.refuelings {
+    expect (each.bought() - each.fill_up.added()).abs() <= 6000 + each.bought() / 200
+  }
+}
