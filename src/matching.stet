@@ -26,6 +26,10 @@ pub fn Receipt.clock_difference(self, fill_up: FillUp) -> Duration {
   if @time > fill_up.after.time { @time - fill_up.after.time } else { 0s }
 }
 
+pub fn Receipt.is_near(self, fill_up: FillUp, reach: Duration) -> Bool {
+  @clock_difference(fill_up).abs() <= reach
+}
+
 // How far the volumes may disagree beyond their uncertainty, as a share of the larger.
 table Fit | slack: Percent {
   exact   | 0
@@ -108,15 +112,23 @@ fn choose_owners(fill_ups: [FillUp], receipts: [Receipt], reach: Duration) -> Li
     }
   }
 
-  // If two swapped receipts were of about the same size, they've gone to each other's fill-ups.
+  // Swapped receipts may also have gone to each other's fill-ups, if they fit those nearly.
   for i in 1..groups.size {
-    (first, second) = (groups[i - 1].map(n => receipts[n]), groups[i].map(n => receipts[n]))
-    are_right = is_exact(fill_ups[i - 1], first, reach) and is_exact(fill_ups[i], second, reach)
-    if not are_right
-        and is_exact(fill_ups[i - 1], second, reach)
-        and is_exact(fill_ups[i], first, reach) {
-      groups.swap(i - 1, i)
+    (earlier, later) = (fill_ups[i - 1], fill_ups[i])
+    own = groups[i - 1] + groups[i]
+    if own.is_empty() { continue }
+    if is_exact(earlier, groups[i - 1], receipts, reach)
+        and is_exact(later, groups[i], receipts, reach) {
+      continue
     }
+
+    nearby =
+      open_receipts.filter(n => [earlier, later].any(each => receipts[n].is_near(each, reach)))
+    (first, second) = share_exactly(earlier, later, own.sorted(), receipts, reach)
+      else share_exactly(earlier, later, (own + nearby).sorted(), receipts, reach)
+      else continue
+    open_receipts.retain(n => not first.has(n) and not second.has(n))
+    (groups[i - 1], groups[i]) = (first, second)
   }
 
   var owners = List<Size?>.filled(receipts.size, none)
@@ -127,9 +139,38 @@ fn choose_owners(fill_ups: [FillUp], receipts: [Receipt], reach: Duration) -> Li
   owners
 }
 
-fn is_exact(fill_up: FillUp, receipts: [Receipt], reach: Duration) -> Bool {
-  Fit.exact.accepts(fill_up, volume_of(receipts))
-    and receipts.all(receipt => -reach <= receipt.clock_difference(fill_up) <= reach)
+// `group` has positions in `receipts`.
+fn is_exact(fill_up: FillUp, group: [Int], receipts: [Receipt], reach: Duration) -> Bool {
+  Fit.exact.accepts(fill_up, group.sum(n => Int(receipts[n].volume)))
+    and group.all(n => receipts[n].is_near(fill_up, reach))
+}
+
+// Divides all the receipts at these positions between two fill-ups, so that both fit exactly. The
+// earlier gets a run of them, and the later gets the rest.
+fn share_exactly(
+  earlier: FillUp,
+  later: FillUp,
+  positions: [Int],
+  receipts: [Receipt],
+  reach: Duration,
+) -> (List<Int>, List<Int>)? {
+  total = positions.sum(n => Int(receipts[n].volume))
+  for start in 0..positions.size {
+    var bought = 0
+    for end in start + 1..=positions.size {
+      bought += receipts[positions[end - 1]].volume
+      if not Fit.exact.accepts(earlier, bought) or not Fit.exact.accepts(later, total - bought) {
+        continue
+      }
+
+      (run, rest) = (positions[start..end], positions[..start] + positions[end..])
+      if is_exact(earlier, run, receipts, reach) and is_exact(later, rest, receipts, reach) {
+        return (run, rest)
+      }
+    }
+  }
+
+  none
 }
 
 // A fill-up, and the run of receipts from `start` up to `end`, by their positions.
