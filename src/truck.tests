@@ -98,6 +98,28 @@ test "a theft is found, measured and placed" (seed: u32, extra: u8, legs: Legs) 
   expect trip.loss is some(loss) and loss.span.from < ended and began < loss.span.to
 }
 
+test "fuel that has no receipt doesn't cancel a theft that night" {
+  var truck = parked_truck(1)
+  truck.drive(200)
+  truck.park(5)
+  truck.pump(400)
+  truck.pay(300)
+  truck.park(300)
+  truck.siphon(100)
+  truck.park(100)
+  expect losses(findings_of(truck)).map(trip => trip.loss?.place) == [:parked]
+}
+
+test "nor does the uncertainty of a long drive" {
+  var truck = Simulator { ..parked_truck(1), meter_excess: 150 }
+  truck.drive(300)
+  truck.tilt = 0
+  truck.park(60)
+  truck.siphon(12)
+  truck.park(60)
+  expect losses(findings_of(truck)).map(trip => trip.loss?.place) == [:parked]
+}
+
 // The times between two rows. Their sums often fall on half an hour, or just beside it.
 table Wait         | length: Duration {
   second           | 1s
