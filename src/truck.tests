@@ -4,6 +4,7 @@ import ./helpers { box_tank, engine_of, level, minute, survey_of }
 import ./ledger { Place }
 import ./plain { LevelLog }
 import ./simulator { Simulator }
+import ./units { Span }
 
 const limits = Limits {
   max_clock_difference: 4h,
@@ -118,6 +119,67 @@ test "nor does the uncertainty of a long drive" {
   truck.siphon(12)
   truck.park(60)
   expect losses(findings_of(truck)).map(trip => trip.loss?.place) == [:parked]
+}
+
+// A drive, and a stop at which the driver may pump twice, with a theft after each time. `paid` is
+// the share of the fuel, out of 255, that has a receipt.
+data Call { drive: u8, pumped: [u8?; 2], stolen: [u8?; 2], paid: u8, pumps_at_once: Bool }
+type Calls = List<Call> where it.size <= 6
+
+fn after_calls(seed: Int, sensor_excess: Int, calls: [Call]) -> Simulator {
+  var truck = Simulator { ..Simulator(seed), sensor_excess }
+  truck.park(5)
+  for call in calls {
+    truck.drive(min(Int(call.drive), truck.fuel / 2000))
+    if not call.pumps_at_once { truck.park(5) }
+    for i in 0..2 {
+      liters = min(Int(call.pumped[i] else 0), 720 - truck.fuel / 1000)
+      truck.pump(liters)
+      if liters * call.paid >= 255 { truck.pay(liters * call.paid / 255) }
+      truck.park(5)
+      truck.siphon(min(Int(call.stolen[i] else 0), truck.fuel / 2000))
+      truck.park(5)
+    }
+  }
+
+  truck
+}
+
+// For every two good levels, the fuel that went between them beyond all that could explain it.
+fn sure_losses(truck: Simulator, bias: Bias?) -> List<(Span, Int)> {
+  good = plain.measurements(truck.level_log, [box_tank()], limits.max_slosh).levels
+  burned_by = good.map(each => plain.volume_burned(truck.engine_log, minute(-1), each.time))
+  largest_row = Int(truck.engine_log.used.max() else 0)
+  var found = List<(Span, Int)>()
+  for j, later in good {
+    for i, earlier in good[..j] {
+      (fall, burned) = (earlier.volume - later.volume, burned_by[j] - burned_by[i])
+      sensor_error = if bias is some(known) { known.error_in(fall) } else { 0 }
+      engine_error = burned.ceil_div(50) + 2 * largest_row
+      sure = fall - burned - earlier.uncertainty - later.uncertainty - sensor_error - engine_error
+      if sure > 0 {
+        found.push((Span { from: earlier.time, to: later.time }, sure))
+      }
+    }
+  }
+
+  found
+}
+
+test "whatever is surely missing between two levels of a trip is listed" (
+  seed: u32,
+  sensor_excess: i8,
+  calls: Calls,
+) {
+  truck = after_calls(seed, 10 * Int(sensor_excess), calls)
+  findings = findings_of(truck)
+  for (span, sure) in sure_losses(truck, findings.bias) {
+    [trip] = findings.trips.filter(each => {
+      each.balance.opening.time < span.to and span.from < each.balance.closing.time
+    }) else continue
+
+    expect trip.loss is not none and trip.balance.unexplained >= sure
+  }
 }
 
 // The times between two rows. Their sums often fall on half an hour, or just beside it.
