@@ -4,7 +4,6 @@
 - **Should rule 10 hold of each unmatched full tank alone?** It holds of them all together. Alone, it has two exceptions, which src/evidence.tests shows.
   - Full tanks in one possible fill-up are matched as one, by the owner's rule. Take 650 liters, a faulty full reading, 400, 300 bought to the brim, and then 50. The joined fill-up is too small for the receipt, so the 300 are an unmatched purchase. Without the faulty reading they're part of the loss. Trying each full tank alone would mend that, but a flickering sensor could then take real fill-ups' receipts and get honest drivers blamed, so it isn't done.
   - An unmatched full tank can change the outcome for two or more others that are within reach of the same receipts. Ruling that out would take a search of every combination.
-- **Should rule 4 judge any two levels, and not only a trip's ends?** Today "the uncertainty" is the whole trip's. So after a drive that burned 300 liters, 12 that vanish while parked are "ok" within 14.9, though the two levels around them are good to 6.4. Listing such a loss would need a new kind of row in the report.
 - **Is it right to keep a drained tank apart from its refill?** The owner's rule joins a full tank to any fill-up within 15 minutes. But with 200 liters, 400 bought, 490 stolen and 488 bought in the morning, that gives one fill-up of 400, an unmatched purchase and a trip that's "ok", against rules 4 and 9. So they're kept apart where joining would hide a purchase or a loss (see below).
 - **Should a real rise come before a full tank when both fit one receipt?** Today the better fit wins, as between any two fill-ups. So a faulty sensor that reads full within hours of a real fill-up can take its receipt, which shows as a loss beside a fill-up with no receipt.
 - **Should it take larger changes to judge a sensor?** A change of five times its uncertainty can be 20% off by chance, and 2% counts as evidence. So three drives of 40 liters, and 40 stolen at each of two fill-ups, can make a good sensor seem low. That more than doubled the uncertainty in a simulation.
@@ -41,6 +40,7 @@
 - A fill-up whose full tanks were dropped is tried again beside those that are believed, in order of time. It's believed after all if every one of them then has a receipt.
 - A joined fill-up is cut at each level where fuel is missing from its full tank, if every part then has a receipt and fewer are unmatched, or if its levels show a larger loss than it would whole. Otherwise a refill with no receipt is set against the theft.
 - Receipts match a fill-up if their volume is within 15% of it, beyond the uncertainty. What's left then matches within 50%. The trip counts the receipts' volume, so a shortfall shows as a loss at the fill-up.
+- Two neighboring fill-ups that don't both fit their receipts exactly share them out again, if that makes both exact. Unmatched receipts within reach may join in.
 - An unmatched purchase is in no trip's balance.
 - A till's time with no zone is read and shown as if it were UTC.
 - The same receipt number at the same place twice is refused. So is a receipt for no liters, or a credit note.
@@ -51,6 +51,7 @@
 - A balance's uncertainty adds up those of its two levels, 0.5% of what was bought, the engine's tolerance, an engine row that straddles one of its ends, and the uncertainty of each fill-up with no receipt.
 - The first trip runs from the first steady level to leaving that stop. A trip never ends in the middle of a fill-up.
 - An engine log has a gap if some moment of a drive is more than half of `--engine-gap` from any row. A drive reaches to the readings at rest on either side of it. One gap also keeps the truck's total from being judged.
+- A drain that's beyond its uncertainty by less than an engine row may be missed. None is looked for in a trip whose engine log has a gap.
 - A stand is measured against a loss's exact times, though the report shows them without their seconds.
 - A truck whose total is a loss, though no one trip is, is listed as losing "a little at a time".
 

@@ -55,6 +55,9 @@ pub fn Balance.new(
   }
 }
 
+// What's missing even if every part of the account is off. It may be negative.
+pub fn Balance.surely_missing(self) -> Int { @unexplained - @uncertainty }
+
 pub type Verdict = within_uncertainty | loss | surplus | engine_log_gap
 
 pub fn Balance.verdict(self) -> Verdict {
@@ -70,10 +73,10 @@ spec fn is_near(truth: Int, measured: Int, uncertainty: Int) -> Bool {
 }
 
 // If no fuel really went missing, and each measurement is within its uncertainty of the truth,
-// then nobody is blamed.
+// then nobody is blamed. That holds even if more went in than the balance counts.
 pub proof fn honest_trip_is_no_loss(trip: Balance, opening: Int, added: Int, burned: Int) {
   require is_near(opening, trip.opening.volume, trip.opening.uncertainty)
-  require is_near(added, trip.intake.bought + trip.intake.unreceipted, trip.intake.uncertainty)
+  require added >= trip.intake.bought + trip.intake.unreceipted - trip.intake.uncertainty
   require is_near(burned, trip.burn.volume, trip.burn.uncertainty)
   require is_near(opening + added - burned, trip.closing.volume, trip.closing.uncertainty)
 

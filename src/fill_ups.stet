@@ -2,7 +2,7 @@
 part proofs/fill_ups
 
 import ./engine { Engine, logged_between }
-import ./levels { FullTank, Level, are_in_order, full_tanks_are_in_order }
+import ./levels { FullTank, Level, full_tanks_are_in_order, levels_from_to }
 import ./units { Percent, share_of }
 
 // Rises this close together are one fill-up, as when the driver moves on to the second tank.
@@ -176,19 +176,6 @@ pub fn find(levels: [Level], full_tanks: [FullTank], engine: Engine) -> List<Fil
   fill_ups
 }
 
-// Those of a truck's levels that are within this fill-up, including its ends.
-fn FillUp.own_levels(self, levels: [Level]) -> [Level] {
-  proved require are_in_order(levels)
-  claim are_in_order(result),
-    every level in result {
-      levels.has(level) and @before.time <= level.time <= @after.time
-    }
-
-  start = levels.partition_point(level => level.time < @before.time)
-  end = levels.partition_point(level => level.time <= @after.time)
-  levels[start..end]
-}
-
 // The fill-ups that this one was joined from, if none may go on past a level at which fuel is
 // missing from its full tank.
 pub fn FillUp.cut_at_drains(
@@ -200,7 +187,7 @@ pub fn FillUp.cut_at_drains(
   proved require engine.knows_all(levels, full_tanks), @is_among(levels)
   claim are_among(result, levels), @spans(result)
 
-  own = @own_levels(levels)
+  own = levels_from_to(levels, @before, @after)
   prove engine.knows_all(own, full_tanks)
   var parts = List<FillUp>(), start = 0, part = FillUp.at(@before)
   for i in 1..own.size - 1 {
@@ -221,7 +208,7 @@ pub fn FillUp.cut_at_drains(
 pub fn FillUp.largest_loss(self, levels: [Level], engine: Engine) -> Int {
   proved require engine.knows_all(levels, [])
 
-  own = @own_levels(levels)
+  own = levels_from_to(levels, @before, @after)
   var largest = 0, missing = 0
   for i in 1..own.size {
     missing = max(missing - FillUp.at(own[i - 1]).extended_to(own[i], [], engine).gain(), 0)

@@ -3,9 +3,10 @@ part proofs/ledger
 
 import ./balance { Balance, Intake }
 import ./bias { Bias }
+import ./drains { is_drain, no_intake }
 import ./engine { Engine, logged_between }
 import ./fill_ups { FillUp, are_among }
-import ./levels { Level }
+import ./levels { Level, levels_from_to }
 import ./matching { Refueling, fill_ups_of, pump_tolerance }
 import ./motion { Motion }
 import ./rows { EngineRow }
@@ -204,6 +205,32 @@ pub proof fn nothing_falls_between_trips(ledger: Ledger, trips: [Balance]) {
   }
 }
 
+// Whether this is a loss, and is either the whole balance or a drain within it.
+pub spec fn is_loss_in(loss: Balance, whole: Balance, levels: [Level], engine: Engine) -> Bool {
+  whole.burn.is_complete
+    and loss.burn.is_complete
+    and loss.unexplained > loss.uncertainty
+    and whole.opening.time <= loss.opening.time
+    and loss.closing.time <= whole.closing.time
+    and (loss == whole or is_drain(loss, levels, engine))
+}
+
+// A surplus or the uncertainty in one part of a balance can hide a theft in another. So its loss is
+// its largest drain, if that's surely more than it shows as a whole.
+pub fn Ledger.loss_in(self, whole: Balance) -> Balance? {
+  proved require @is_consistent()
+  claim if result is some(loss) { is_loss_in(loss, whole, @levels, @engine) }
+  claim if whole.verdict() is :loss {
+    result is some(loss) and loss.unexplained >= whole.unexplained
+  }
+
+  if not whole.burn.is_complete { return none }
+  shown = if whole.verdict() is :loss { whole } else { none }
+  drain = drains.largest(levels_from_to(@levels, whole.opening, whole.closing), @engine, @bias)
+    else return shown
+  if drain.surely_missing() > (shown?.unexplained else 0) { drain } else { shown }
+}
+
 pub type Place =
   | on_the_road
   | parked
@@ -211,28 +238,34 @@ pub type Place =
   | on_the_road_or_parked
   | at_a_fill_up_or_parked
 
-// When and where most of a loss happened.
-pub data Whereabouts { span: Span, place: Place }
+// The balance that shows a loss, and when and where most of it happened.
+pub data Loss { balance: Balance, span: Span, place: Place }
 
-// Follows the loss as it grows through the trip, and finds where it goes from a fifth of its final
-// size to four fifths.
-pub fn Ledger.locate_loss(self, trip: Balance, motion: Motion) -> Whereabouts {
-  require trip.unexplained > 0
-  proved require @is_consistent(), @can_cut_at(trip.opening)
+// Follows the loss of a trip or a drain as it grows, and finds where it goes from a fifth of its
+// final size to four fifths.
+pub fn Ledger.locate_loss(self, loss: Balance, motion: Motion) -> Loss {
+  require loss.unexplained > 0
+  proved require @is_consistent(), @levels.has(loss.opening)
+  proved require loss.intake == no_intake or @can_cut_at(loss.opening)
 
-  var from = trip.opening, to = trip.closing, levels_passed = 0
-  var previous = trip.opening, lost_so_far = 0
-  for level in @levels[@levels.partition_point(level => level.time <= trip.opening.time)..] {
-    if @is_during_fill_up(level) { continue }
-    lost_so_far += @balance(previous, level).unexplained
+  var from = loss.opening, to = loss.closing, levels_passed = 0
+  var previous = loss.opening, lost_so_far = 0
+  for level in @levels[@levels.partition_point(level => level.time <= loss.opening.time)..] {
+    if loss.intake == no_intake {
+      lost_so_far += drains.between(previous, level, @engine, @bias).unexplained
+    } else {
+      if @is_during_fill_up(level) { continue }
+      lost_so_far += @balance(previous, level).unexplained
+    }
+
     previous = level
-    if 5 * lost_so_far >= 4 * trip.unexplained {
+    if 5 * lost_so_far >= 4 * loss.unexplained {
       to = level
       break
     }
 
     levels_passed += 1
-    if 5 * lost_so_far <= trip.unexplained { (from, levels_passed) = (level, 0) }
+    if 5 * lost_so_far <= loss.unexplained { (from, levels_passed) = (level, 0) }
   }
 
   // The levels don't show a night when the logger was off or the sensor covered, but the log does.
@@ -248,5 +281,5 @@ pub fn Ledger.locate_loss(self, trip: Balance, motion: Motion) -> Whereabouts {
     :on_the_road_or_parked
   }
 
-  Whereabouts { span, place }
+  Loss { balance: loss, span, place }
 }

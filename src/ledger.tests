@@ -88,14 +88,15 @@ test "each fill-up with no receipt adds its uncertainty, but no error of a senso
 const empty_log = Motion()
 
 // The truck leaves with 400 liters, and then has these at a stop, ten minutes apart.
-fn loss_at(liters: [Int], receipts: [(Int, Int)] = []) -> Whereabouts {
+fn loss_at(liters: [Int], receipts: [(Int, Int)] = []) -> (Span, Place) {
   stop = List.filled_by(liters.size, i => level(10 + 10 * i, 1, liters[i]))
   ledger = ledger_of([level(0, 0, 400)] + stop, receipts: receipts)
-  ledger.locate_loss(ledger.trips()[0], empty_log)
+  loss = ledger.locate_loss(ledger.trips()[0], empty_log)
+  (loss.span, loss.place)
 }
 
-fn between(from: Int, to: Int, place: Place) -> Whereabouts {
-  Whereabouts { span: Span { from: minute(from), to: minute(to) }, place }
+fn between(from: Int, to: Int, place: Place) -> (Span, Place) {
+  (Span { from: minute(from), to: minute(to) }, place)
 }
 
 test "a loss is traced to the part of the trip where it grew" {

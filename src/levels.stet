@@ -72,6 +72,17 @@ pub spec fn full_tanks_are_in_order(full_tanks: [FullTank]) -> Bool {
   }
 }
 
+// Those of a truck's levels that are from one to another, including both.
+pub fn levels_from_to(levels: [Level], first: Level, last: Level) -> [Level] {
+  proved require are_in_order(levels)
+  claim are_in_order(result),
+    every level in result { levels.has(level) and first.time <= level.time <= last.time }
+
+  start = levels.partition_point(level => level.time < first.time)
+  end = levels.partition_point(level => level.time <= last.time)
+  levels[start..end]
+}
+
 pub spec fn Measurements.times(self) -> [Moment] {
   claim every i, level in @levels { result.get(i) == level.time }
   claim every i, full_tank in @full_tanks { result.get(@levels.size + i) == full_tank.time }

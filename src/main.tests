@@ -334,6 +334,28 @@ test "a top-up to the brim before a long drive matches its receipt" with scenari
   expect_report("top-up.txt", [logs], "R1,WA1,2027-01-04 01:09,30,Kutno\n")
 }
 
+test "a theft that the rest of its trip hides is listed by its own two levels" with scenarios {
+  robbed: List<LogRows> = [
+    steady(0, "150"),
+    steady(10, "550"),
+    steady(300, "550"),
+    steady(320, "450"),
+  ]
+  in_a_pause: List<LogRows> = [
+    steady(0, "100"),
+    steady(5, "400"),
+    steady(10, "250"),
+    steady(15, "400"),
+  ]
+  bought = """
+    R1,WA1,2027-01-04 01:09,300,Kutno
+    R2,WA2,2027-01-04 01:09,320,Kutno
+    R3,WA3,2027-01-04 01:09,280,Kutno
+    R4,WA4,2027-01-04 01:09,300,Kutno
+    """
+  expect_report("hidden-in-a-trip.txt", [robbed, robbed, robbed, in_a_pause], bought)
+}
+
 // Three times, it burns 100 liters and buys 100, which its sensor shows as `fall` and `rise`. Then
 // it loses 80, takes on 50 with no receipt, and drives with no engine log.
 fn with_every_finding(fall: Int, rise: Int) -> List<LogRows> {

@@ -7,6 +7,7 @@ import ./fill_ups { FillUp }
 import ./fleet { Fleet, Truck }
 import ./ledger { Place }
 import ./matching { Receipt, Refueling, volume_of }
+import ./truck { Trip }
 
 const preamble = "Amounts are in liters, and times in UTC by the truck's clock.\n"
   + "Opening + Bought + No receipt - Burned - Unexplained = Closing\n"
@@ -49,7 +50,7 @@ fn balance_columns() -> List<Column> {
   ]
 }
 
-fn balance_cells(balance: Balance) -> List<Text> {
+fn balance_cells(balance: Balance, verdict: Str) -> List<Text> {
   [
     liters(balance.opening.volume),
     liters(balance.intake.bought),
@@ -58,15 +59,24 @@ fn balance_cells(balance: Balance) -> List<Text> {
     liters(balance.unexplained),
     liters(balance.closing.volume),
     liters(balance.uncertainty),
-    verdict_text(balance.verdict()),
+    verdict,
   ]
+}
+
+fn trip_verdict(trip: Trip) -> Str {
+  verdict = trip.balance.verdict()
+  if trip.loss is not none and verdict is not :loss {
+    "LOSS in part"
+  } else {
+    verdict_text(verdict)
+  }
 }
 
 fn trips(truck: Truck) -> Text {
   var rows = List<List<Text>>()
   for i, trip in truck.findings.trips {
     times = [trip.balance.opening.time, trip.balance.closing.time].map(time => date_and_time(time))
-    rows.push(["{i + 1}"] + times + balance_cells(trip.balance))
+    rows.push(["{i + 1}"] + times + balance_cells(trip.balance, trip_verdict(trip)))
   }
 
   section(
@@ -136,18 +146,21 @@ fn losses(fleet: Fleet) -> Text {
   )
 }
 
-// Whether some row is about this trip, and has its unexplained amount in that column.
-spec fn lists(rows: [List<Text>], truck: Truck, trip: Int, column: Int) -> Bool {
-  truck.findings.trips.get(trip) is some(listed) and any row in rows {
+// Whether some row is about this trip, and has the balance's unexplained amount in that column.
+spec fn lists(rows: [List<Text>], truck: Truck, trip: Int, balance: Balance, column: Int) -> Bool {
+  any row in rows {
     row.get(0) == truck.name
       and row.get(1) == "{trip + 1}"
-      and row.get(column) == liters(listed.balance.unexplained)
+      and row.get(column) == liters(balance.unexplained)
   }
 }
 
 fn loss_rows(truck: Truck) -> List<List<Text>> {
   // Each loss is listed, and nothing else is but a truck's total.
-  claim every i, trip in truck.findings.trips { trip.loss is none or lists(result, truck, i, 2) }
+  claim every i, trip in truck.findings.trips {
+    if trip.loss is some(loss) { lists(result, truck, i, loss.balance, 2) }
+  }
+
   claim result.size == max(
     truck.findings.trips.count(trip => trip.loss is not none),
     Int(truck.findings.overall is some(whole) and whole.verdict() is :loss),
@@ -159,8 +172,8 @@ fn loss_rows(truck: Truck) -> List<List<Text>> {
       rows.push([
         truck.name,
         "{i + 1}",
-        liters(trip.balance.unexplained),
-        liters(trip.balance.uncertainty),
+        liters(loss.balance.unexplained),
+        liters(loss.balance.uncertainty),
         date_and_time(loss.span.from),
         date_and_time(loss.span.to),
         place_text(loss.place),
@@ -244,7 +257,7 @@ fn unreceipted_fill_ups(fleet: Fleet) -> Text {
 fn doubtful_rows(truck: Truck) -> List<List<Text>> {
   // A trip that can't be judged is listed too.
   claim every i, trip in truck.findings.trips {
-    trip.balance.burn.is_complete or lists(result, truck, i, 4)
+    trip.balance.burn.is_complete or lists(result, truck, i, trip.balance, 4)
   }
 
   var rows = List<List<Text>>()
@@ -312,7 +325,7 @@ fn totals(fleet: Fleet) -> Text {
   for truck in fleet.trucks {
     var row: List<Text> = [truck.name, liters(volume_of(truck.findings.unmatched))]
     if truck.findings.overall is some(overall) {
-      row.append(balance_cells(overall))
+      row.append(balance_cells(overall, verdict_text(overall.verdict())))
     } else {
       row.append(blank_balance_cells("too few steady levels"))
     }

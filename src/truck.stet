@@ -4,7 +4,7 @@ import ./bias { Bias }
 import ./engine { Engine }
 import ./evidence
 import ./ledger {
-  Ledger, Whereabouts, are_chained, counts_its_own, has_fill_up, nothing_falls_between_trips,
+  Ledger, Loss, are_chained, counts_its_own, has_fill_up, is_loss_in, nothing_falls_between_trips,
   share_everything,
 }
 import ./levels { Survey }
@@ -19,7 +19,7 @@ pub data Limits {
   max_engine_gap: Duration,
 }
 
-pub data Trip { balance: Balance, loss: Whereabouts? }
+pub data Trip { balance: Balance, loss: Loss? }
 
 // `overall` is none, and there are no trips, if the log has fewer than two steady levels.
 pub data Findings {
@@ -45,10 +45,18 @@ pub fn reconcile(
       == receipts.count(each => each == receipt)
   }
 
-  // A trip has a loss exactly when the engine log covers it, and more than the uncertainty is gone.
+  // If the engine log covers a trip, and more than the uncertainty is gone, all of that is a loss.
   claim every trip in result.trips {
-    (trip.loss is not none)
-      == (trip.balance.burn.is_complete and trip.balance.unexplained > trip.balance.uncertainty)
+    if trip.balance.burn.is_complete and trip.balance.unexplained > trip.balance.uncertainty {
+      trip.loss is some(loss) and loss.balance.unexplained >= trip.balance.unexplained
+    }
+  }
+
+  // Every loss is beyond the uncertainty, either of its trip or of a drain within it.
+  claim every trip in result.trips {
+    if trip.loss is some(loss) {
+      is_loss_in(loss.balance, trip.balance, survey.measured.levels, engine)
+    }
   }
 
   // A loss is never put down to the road alone, or a fill-up alone, if the truck stood for long.
@@ -90,7 +98,7 @@ pub fn reconcile(
   proof nothing_falls_between_trips(ledger, accounts)
   trips = accounts.map(balance => Trip {
     balance,
-    loss: if balance.verdict() is :loss { ledger.locate_loss(balance, motion) } else { none },
+    loss: ledger.loss_in(balance).map(loss => ledger.locate_loss(loss, motion)),
   })
 
   prove trips.map(trip => trip.balance) == accounts

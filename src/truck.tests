@@ -178,8 +178,17 @@ test "whatever is surely missing between two levels of a trip is listed" (
       each.balance.opening.time < span.to and span.from < each.balance.closing.time
     }) else continue
 
-    expect trip.loss is not none and trip.balance.unexplained >= sure
+    expect trip.loss is some(loss) and loss.balance.unexplained >= sure
   }
+}
+
+test "with no theft there's no drain, however the fuel went in and was paid for" (
+  seed: u32,
+  calls: Calls,
+) {
+  findings =
+    findings_of(after_calls(seed, 0, calls.map(call => Call { ..call, stolen: [none; 2] })))
+  expect losses(findings).all(trip => trip.loss?.balance == trip.balance)
 }
 
 // The times between two rows. Their sums often fall on half an hour, or just beside it.
