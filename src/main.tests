@@ -95,6 +95,16 @@ test "a slow leak, a surplus and a log with no levels each get a line" with scen
   })
 }
 
+test "one trip's loss doesn't hide a slow leak in the others" with scenarios {
+  with_fleet(() => {
+    summary = summary_of_stops([400, 390, 385, 380, 375].map(height => (0, height)))
+    expect summary.contains("WGM1 1 10.000 6.400")
+    expect summary.contains(
+      "WGM1 2-4 15.000 6.400 2027-01-04 10:03 2027-01-05 16:03 a little at a time"
+    )
+  })
+}
+
 fn refusal(message: Str) -> CommandResult {
   CommandResult { exit_code: 2, stderr: "fuel: {message}\n" }
 }
