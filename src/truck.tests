@@ -1,8 +1,10 @@
 import ./engine { EngineLog }
 import ./fill_ups { FillUp }
+import ./fleet { Fleet, Truck }
 import ./helpers { box_tank, engine_of, level, minute, survey_of }
 import ./ledger { Place }
 import ./plain { LevelLog }
+import ./report
 import ./simulator { Simulator }
 import ./units { Span }
 
@@ -166,6 +168,10 @@ fn sure_losses(truck: Simulator, bias: Bias?) -> List<(Span, Int)> {
   found
 }
 
+fn overlaps(balance: Balance, span: Span) -> Bool {
+  balance.opening.time < span.to and span.from < balance.closing.time
+}
+
 test "whatever is surely missing between two levels of a trip is listed" (
   seed: u32,
   sensor_excess: i8,
@@ -174,11 +180,40 @@ test "whatever is surely missing between two levels of a trip is listed" (
   truck = after_calls(seed, 10 * Int(sensor_excess), calls)
   findings = findings_of(truck)
   for (span, sure) in sure_losses(truck, findings.bias) {
-    [trip] = findings.trips.filter(each => {
-      each.balance.opening.time < span.to and span.from < each.balance.closing.time
-    }) else continue
+    [trip] = findings.trips.filter(each => overlaps(each.balance, span)) else continue
 
     expect trip.loss is some(loss) and loss.balance.unexplained >= sure
+  }
+}
+
+fn has_leak_row(findings: Findings) -> Bool {
+  fleet = Fleet { trucks: [Truck { name: "A", findings }], strays: Map() }
+  report.write(fleet, true).contains("a little at a time")
+}
+
+// A short drive, and a stop at which a few liters may go.
+data Errand { drive: u8, skimmed: u8, incident: Incident? }
+type Incident = theft | engine_gap | unpaid_top_up
+
+test "whatever surely leaks away over trips with no finding of their own is listed" (
+  seed: u32,
+  errands: [Errand; 12],
+) {
+  var truck = parked_truck(seed)
+  for errand in errands {
+    truck.is_engine_logged = errand.incident != :engine_gap
+    truck.drive(1 + Int(errand.drive) % 8)
+    if errand.incident == :unpaid_top_up { truck.fuel += 12_000 }
+    truck.park(5)
+    truck.siphon(if errand.incident == :theft { 20 } else { Int(errand.skimmed) % 7 })
+    truck.park(5)
+  }
+
+  findings = findings_of(truck)
+  for (span, _) in sure_losses(truck, findings.bias) {
+    trips = findings.trips.filter(trip => overlaps(trip.balance, span))
+    if trips.any(trip => trip.loss is not none or not trip.balance.burn.is_complete) { continue }
+    expect has_leak_row(findings)
   }
 }
 
