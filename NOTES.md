@@ -53,7 +53,7 @@
 - An engine log has a gap if some moment of a drive is more than half of `--engine-gap` from any row. A drive reaches to the readings at rest on either side of it. One gap also keeps the truck's total from being judged.
 - A drain that's beyond its uncertainty by less than an engine row may be missed. None is looked for in a trip whose engine log has a gap.
 - A stand is measured against a loss's exact times, though the report shows them without their seconds.
-- A truck whose total is a loss, though no one trip is, is listed as losing "a little at a time".
+- Consecutive trips with no loss or gap are also judged together, as one trip is. The trips on either side of such a loss are then judged again. A drain across trips allows for a sensor that reads 2% high, unless the sensor was found to be high or low.
 
 **Sensors**
 - "High" and "low" mean that the sensor overstates or understates changes of level. A constant offset cancels out of every balance, and can't be seen in this data.

@@ -22,6 +22,9 @@ pub type Excess = Int where it > -basis_points_in_whole
 // `by_receipts` and `by_engine` are the medians of the two kinds of evidence.
 pub data Bias { excess: Excess, by_receipts: Excess, by_engine: Excess, fill_up_count: Size }
 
+// About as high as a sensor can read without being found.
+pub const unnoticed = Bias { excess: min_bias, by_receipts: 0, by_engine: 0, fill_up_count: 0 }
+
 // How far off a change that the sensor measured is, rounded up.
 pub fn Bias.error_in(self, measured_change: Int) -> Int {
   measured_change.abs().mul_div(@excess.abs(), basis_points_in_whole + @excess, :ceiling)

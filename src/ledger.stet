@@ -2,7 +2,7 @@
 part proofs/ledger
 
 import ./balance { Balance, Intake }
-import ./bias { Bias }
+import ./bias { Bias, unnoticed }
 import ./drains { is_drain, no_intake }
 import ./engine { Engine, logged_between }
 import ./fill_ups { FillUp, are_among }
@@ -63,7 +63,7 @@ spec fn Ledger.can_cut_at(self, level: Level) -> Bool {
   }
 }
 
-spec fn Ledger.is_trip(self, trip: Balance) -> Bool {
+pub spec fn Ledger.is_trip(self, trip: Balance) -> Bool {
   @can_cut_at(trip.opening)
     and @can_cut_at(trip.closing)
     and trip.opening.time < trip.closing.time
@@ -216,8 +216,8 @@ pub spec fn is_loss_in(loss: Balance, whole: Balance, levels: [Level], engine: E
 }
 
 // A surplus or the uncertainty in one part of a balance can hide a theft in another. So its loss is
-// its largest drain, if that's surely more than it shows as a whole.
-pub fn Ledger.loss_in(self, whole: Balance) -> Balance? {
+// its largest drain, if that's surely more than it shows as a whole. The drain allows for `bias`.
+pub fn Ledger.loss_in(self, whole: Balance, bias: Bias?) -> Balance? {
   proved require @is_consistent()
   claim if result is some(loss) { is_loss_in(loss, whole, @levels, @engine) }
   claim if whole.verdict() is :loss {
@@ -226,9 +226,36 @@ pub fn Ledger.loss_in(self, whole: Balance) -> Balance? {
 
   if not whole.burn.is_complete { return none }
   shown = if whole.verdict() is :loss { whole } else { none }
-  drain = drains.largest(levels_from_to(@levels, whole.opening, whole.closing), @engine, @bias)
+  drain = drains.largest(levels_from_to(@levels, whole.opening, whole.closing), @engine, bias)
     else return shown
   if drain.surely_missing() > (shown?.unexplained else 0) { drain } else { shown }
+}
+
+// The losses that only show over several of these consecutive trips, in order. No two share a trip.
+pub fn Ledger.leaks(self, trips: [Balance]) -> List<Balance> {
+  proved require @is_consistent(),
+    every trip in trips { @can_cut_at(trip.opening) and @can_cut_at(trip.closing) }
+  claim every leak in result { leak.verdict() is :loss }
+  claim if trips.size > 0
+      and @balance(trips[0].opening, trips[trips.size - 1].closing).verdict() is :loss {
+    result.size > 0
+  }
+
+  if trips.is_empty() { return [] }
+
+  // A drain over several trips can take in a whole tankful, where even a slight excess adds up.
+  whole = @balance(trips[0].opening, trips[trips.size - 1].closing)
+  leak = @loss_in(whole, @bias else unnoticed) else return []
+  (start, end) = trips_sharing(trips, leak)
+  @leaks(trips[..start]) + [leak] + @leaks(trips[end..])
+}
+
+// The trips that have a part of this balance's time are from the first position up to the second.
+pub fn trips_sharing(trips: [Balance], balance: Balance) -> (Size, Size) {
+  (
+    trips.partition_point(trip => trip.closing.time <= balance.opening.time),
+    trips.partition_point(trip => trip.opening.time < balance.closing.time),
+  )
 }
 
 pub type Place =

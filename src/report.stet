@@ -5,7 +5,7 @@ import ./balance { Balance, Verdict }
 import ./cells { Column, date_and_time, liters, numbers, section, words }
 import ./fill_ups { FillUp }
 import ./fleet { Fleet, Truck }
-import ./ledger { Place }
+import ./ledger { Place, trips_sharing }
 import ./matching { Receipt, Refueling, volume_of }
 import ./truck { Trip }
 
@@ -156,15 +156,19 @@ spec fn lists(rows: [List<Text>], truck: Truck, trip: Int, balance: Balance, col
 }
 
 fn loss_rows(truck: Truck) -> List<List<Text>> {
-  // Each loss is listed, and nothing else is but a truck's total.
+  // Each loss and leak is listed, and nothing else is.
   claim every i, trip in truck.findings.trips {
     if trip.loss is some(loss) { lists(result, truck, i, loss.balance, 2) }
   }
 
-  claim result.size == max(
-    truck.findings.trips.count(trip => trip.loss is not none),
-    Int(truck.findings.overall is some(whole) and whole.verdict() is :loss),
-  )
+  claim every leak in truck.findings.leaks {
+    any row in result {
+      row.get(0) == truck.name and row.get(2) == liters(leak.unexplained)
+    }
+  }
+
+  claim result.size
+    == truck.findings.trips.count(trip => trip.loss is not none) + truck.findings.leaks.size
 
   var rows = List<List<Text>>()
   for i, trip in truck.findings.trips {
@@ -181,15 +185,16 @@ fn loss_rows(truck: Truck) -> List<List<Text>> {
     }
   }
 
-  // A truck that's short overall is listed even if no one trip accounts for it.
-  if rows.is_empty() and truck.findings.overall is some(overall) and overall.verdict() is :loss {
+  balances = truck.findings.trips.map(trip => trip.balance)
+  for leak in truck.findings.leaks {
+    (start, end) = trips_sharing(balances, leak)
     rows.push([
       truck.name,
-      "all",
-      liters(overall.unexplained),
-      liters(overall.uncertainty),
-      date_and_time(overall.opening.time),
-      date_and_time(overall.closing.time),
+      if end - start == balances.size { "all" } else { "{start + 1}-{end}" },
+      liters(leak.unexplained),
+      liters(leak.uncertainty),
+      date_and_time(leak.opening.time),
+      date_and_time(leak.closing.time),
       "a little at a time",
     ])
   }

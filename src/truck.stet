@@ -21,9 +21,13 @@ pub data Limits {
 
 pub data Trip { balance: Balance, loss: Loss? }
 
-// `overall` is none, and there are no trips, if the log has fewer than two steady levels.
+fn Trip.has_loss_or_gap(self) -> Bool { @loss is not none or not @balance.burn.is_complete }
+
+// `overall` is none, and there are no trips, if the log has fewer than two steady levels. `leaks`
+// are the losses that only show over several trips, of which none has a loss or a gap.
 pub data Findings {
   trips: List<Trip>,
+  leaks: List<Balance>,
   overall: Balance?,
   refuelings: List<Refueling>,
   unmatched: List<Receipt>,
@@ -57,6 +61,12 @@ pub fn reconcile(
     if trip.loss is some(loss) {
       is_loss_in(loss.balance, trip.balance, survey.measured.levels, engine)
     }
+  }
+
+  // So is every leak, and a truck that's short overall has something to be listed for.
+  claim every leak in result.leaks { leak.verdict() is :loss }
+  claim if result.overall is some(whole) and whole.verdict() is :loss {
+    result.leaks.size > 0 or result.trips.any(trip => trip.has_loss_or_gap())
   }
 
   // A loss is never put down to the road alone, or a fill-up alone, if the truck stood for long.
@@ -98,17 +108,43 @@ pub fn reconcile(
   proof nothing_falls_between_trips(ledger, accounts)
   trips = accounts.map(balance => Trip {
     balance,
-    loss: ledger.loss_in(balance).map(loss => ledger.locate_loss(loss, motion)),
+    loss: ledger.loss_in(balance, ledger.bias).map(loss => ledger.locate_loss(loss, motion)),
   })
 
   prove trips.map(trip => trip.balance) == accounts
+  leaks = leaks_among(trips, ledger)
   Findings {
     trips,
+    leaks,
     overall: ledger.overall(),
     refuelings: ledger.refuelings,
     unmatched: matches.unmatched,
     bias: ledger.bias,
   }
+}
+
+fn leaks_among(trips: [Trip], ledger: Ledger) -> List<Balance> {
+  proved require ledger.is_consistent(), every trip in trips { ledger.is_trip(trip.balance) }
+  proved require are_chained(trips.map(trip => trip.balance), ledger.levels)
+  claim every leak in result { leak.verdict() is :loss }
+  claim if ledger.overall() is some(whole) and whole.verdict() is :loss {
+    result.size > 0 or trips.any(trip => trip.has_loss_or_gap())
+  }
+
+  var leaks = List<Balance>(), start = 0
+  while start < trips.size {
+    invariant 0 <= start, every leak in leaks { leak.verdict() is :loss }
+    invariant if start > 0 and ledger.overall() is some(whole) and whole.verdict() is :loss {
+      leaks.size > 0 or trips.any(trip => trip.has_loss_or_gap())
+    }
+
+    rest = trips[start..]
+    run = rest[..(rest.find_where(trip => trip.has_loss_or_gap()) else rest.size)]
+    leaks.append(ledger.leaks(run.map(trip => trip.balance)))
+    start += run.size + 1
+  }
+
+  leaks
 }
 
 // A level that merely fell too little on a drive may be a stuck float. It takes a receipt or a

@@ -1,10 +1,8 @@
 import ./engine { EngineLog }
 import ./fill_ups { FillUp }
-import ./fleet { Fleet, Truck }
 import ./helpers { box_tank, engine_of, level, minute, survey_of }
 import ./ledger { Place }
 import ./plain { LevelLog }
-import ./report
 import ./simulator { Simulator }
 import ./units { Span }
 
@@ -73,6 +71,7 @@ test "an honest driver is never blamed" (seed: u32, meter_excess: i8, legs: Legs
   findings = findings_of(truck)
   expect findings.trips.all(trip => trip.balance.verdict() == :within_uncertainty)
   expect findings.overall?.verdict() == :within_uncertainty
+  expect losses(findings).is_empty() and findings.leaks.is_empty()
   for refueling in findings.refuelings {
     // A rise that's only seen after a drive may be the second tank of the fill-up before it, so
     // the two are joined, and may then have two receipts.
@@ -186,11 +185,6 @@ test "whatever is surely missing between two levels of a trip is listed" (
   }
 }
 
-fn has_leak_row(findings: Findings) -> Bool {
-  fleet = Fleet { trucks: [Truck { name: "A", findings }], strays: Map() }
-  report.write(fleet, true).contains("a little at a time")
-}
-
 // A short drive, and a stop at which a few liters may go.
 data Errand { drive: u8, skimmed: u8, incident: Incident? }
 type Incident = theft | engine_gap | unpaid_top_up
@@ -210,10 +204,21 @@ test "whatever surely leaks away over trips with no finding of their own is list
   }
 
   findings = findings_of(truck)
-  for (span, _) in sure_losses(truck, findings.bias) {
+  for (span, _) in sure_losses(truck, findings.bias else bias.unnoticed) {
     trips = findings.trips.filter(trip => overlaps(trip.balance, span))
     if trips.any(trip => trip.loss is not none or not trip.balance.burn.is_complete) { continue }
-    expect has_leak_row(findings)
+    shared = Span {
+      from: trips[0].balance.opening.time,
+      to: trips[trips.size - 1].balance.closing.time,
+    }
+
+    expect findings.leaks.any(leak => overlaps(leak, shared))
+  }
+
+  // No fuel is listed twice.
+  for trip in findings.trips {
+    span = Span { from: trip.balance.opening.time, to: trip.balance.closing.time }
+    expect findings.leaks.count(leak => overlaps(leak, span)) + Int(trip.loss is not none) <= 1
   }
 }
 
@@ -299,7 +304,7 @@ test "a sensor that's 3% to 12% off is found, and nobody is blamed" (
 
   findings = findings_of(truck)
   expect findings.bias is some(found) and (found.excess - sensor_excess).abs() <= 100
-  expect losses(findings).is_empty() and findings.unmatched.is_empty()
+  expect losses(findings).is_empty() and findings.leaks.is_empty() and findings.unmatched.is_empty()
 }
 
 test "large thefts from full tanks don't hide a sensor that reads high" (seed: u32, extra: u8) {
@@ -590,8 +595,14 @@ test "a truck that never stops has no trips, and its receipts are unmatched" {
   var truck = Simulator(1)
   truck.drive(60)
   truck.pay(100)
-  expect findings_of(truck)
-    == Findings { trips: [], overall: none, refuelings: [], unmatched: truck.receipts, bias: none }
+  expect findings_of(truck) == Findings {
+    trips: [],
+    leaks: [],
+    overall: none,
+    refuelings: [],
+    unmatched: truck.receipts,
+    bias: none,
+  }
 }
 
 // A meter that has no value sends the largest amount that a row can have. This logs as many
