@@ -231,6 +231,15 @@ test "with no theft there's no drain, however the fuel went in and was paid for"
   expect losses(findings).all(trip => trip.loss?.balance == trip.balance)
 }
 
+test "the last of the slosh makes no drain, even if its readings all fall on one side" {
+  // With this seed, the last stop's first level is 7.3 liters low, and uncertain by 5.2.
+  calls = [(11, false), (9, true), (11, false)].map(((drive, pumps_at_once)) => {
+    Call { drive: u8(drive), pumped: [none; 2], stolen: [none; 2], paid: 0, pumps_at_once }
+  })
+
+  expect losses(findings_of(after_calls(2, 0, calls))).is_empty()
+}
+
 // The times between two rows. Their sums often fall on half an hour, or just beside it.
 table Wait         | length: Duration {
   second           | 1s
