@@ -55,15 +55,26 @@ fn extremes(levels: [Level], engine: Engine) -> List<Level> {
 
   if levels.is_empty() { return [] }
   var kept = List<Level>(), next_row: Moment? = levels[0].time, highest = 0, lowest = 0
-  for level in levels {
+  for i, level in levels {
     (least, most) = (level.volume - level.uncertainty, level.volume + level.uncertainty)
     follows_a_row = next_row is some(time) and time <= level.time
-    if follows_a_row { next_row = engine.next_row_time(level.time) }
-    if follows_a_row or least > highest { highest = least } else if most >= lowest { continue }
+    is_highest = follows_a_row or least > highest
+    if not is_highest and most >= lowest { continue }
+    if levels.get(i + 1) is some(next) and is_corrected_by(level, next) { continue }
 
+    if follows_a_row { next_row = engine.next_row_time(level.time) }
+    if is_highest { highest = least }
     lowest = most
     kept.push(level)
   }
 
   kept
+}
+
+// The readings of a dying wave can all fall on one side. Such a level is rare, but a search for
+// extremes would find it. So it gives way to a surer one that shows no change.
+fn is_corrected_by(level: Level, next: Level) -> Bool {
+  next.stop == level.stop
+    and next.uncertainty < level.uncertainty
+    and (next.volume - level.volume).abs() <= level.uncertainty + next.uncertainty
 }

@@ -1,10 +1,11 @@
 import ./engine { EngineLog }
 import ./helpers { engine_of, measured_at, minute }
+import ./plain
 
-data Step { liters: u8, uncertainty: u8, burned: u8? }
+data Step { liters: u8, uncertainty: u8, burned: u8?, has_moved: Bool }
 
-test "the largest drain is the largest of every two levels" (steps: List<Step>) {
-  var levels = List<Level>(), log = EngineLog { times: [], used: [] }
+test "the largest drain is the largest of every two settled levels" (steps: List<Step>) {
+  var levels = List<Level>(), log = EngineLog { times: [], used: [] }, stop = 0
   for i, step in steps {
     // The empty row keeps the next from straddling the level before it.
     if step.burned is some(tenths) {
@@ -13,13 +14,15 @@ test "the largest drain is the largest of every two levels" (steps: List<Step>) 
     }
 
     (volume, uncertainty) = (1000 * Int(step.liters), 100 * Int(step.uncertainty))
-    levels.push(Level { time: minute(10 * i), stop: 0, volume, uncertainty })
+    stop += Int(step.has_moved)
+    levels.push(Level { time: minute(10 * i), stop, volume, uncertainty })
   }
 
   engine = engine_of(log, measured_at(log.times), [], 2, 5m)
   var expected = 0
-  for i, closing in levels {
-    for opening in levels[..i] {
+  settled = plain.settled(levels)
+  for i, closing in settled {
+    for opening in settled[..i] {
       drain = between(opening, closing, engine, none)
       expected = max(expected, drain.unexplained - drain.uncertainty)
     }

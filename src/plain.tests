@@ -84,6 +84,21 @@ fn measure(
   }
 }
 
+// Leaves out each level whose stop's next one is surer, and allows some of the same volumes.
+pub fn settled(levels: [Level]) -> List<Level> {
+  var found = List<Level>()
+  for i, level in levels {
+    gives_way = levels.get(i + 1) is some(next)
+      and next.stop == level.stop
+      and next.uncertainty < level.uncertainty
+      and next.volume - next.uncertainty <= level.volume + level.uncertainty
+      and level.volume - level.uncertainty <= next.volume + next.uncertainty
+    if not gives_way { found.push(level) }
+  }
+
+  found
+}
+
 // Whether every moment of the drive is within `reach` of a row.
 pub fn covers(log: EngineLog, drive: Span, reach: Duration) -> Bool {
   var covered_to = drive.from

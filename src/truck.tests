@@ -148,7 +148,7 @@ fn after_calls(seed: Int, sensor_excess: Int, calls: [Call]) -> Simulator {
 
 // For every two good levels, the fuel that went between them beyond all that could explain it.
 fn sure_losses(truck: Simulator, bias: Bias?) -> List<(Span, Int)> {
-  good = plain.measurements(truck.level_log, [box_tank()], limits.max_slosh).levels
+  good = plain.settled(plain.measurements(truck.level_log, [box_tank()], limits.max_slosh).levels)
   burned_by = good.map(each => plain.volume_burned(truck.engine_log, minute(-1), each.time))
   largest_row = Int(truck.engine_log.used.max() else 0)
   var found = List<(Span, Int)>()
