@@ -105,6 +105,35 @@ test "one trip's loss doesn't hide a slow leak in the others" with scenarios {
   })
 }
 
+test "leaks on both sides of a larger one are listed too" with scenarios {
+  // A surplus follows each leak, so that the total is ok.
+  stops: List<(Int, Int)> = [(0, 400), (0, 395), (0, 390), (100, 305), (0, 300), (0, 295), (0, 290)]
+    + [(100, 210), (0, 205), (0, 200)]
+  with_fleet(() => {
+    summary = summary_of_stops(stops)
+    expect ["1-2 10.000", "4-6 15.000", "8-9 10.000"].all(row => summary.contains("WGM1 {row}"))
+  })
+}
+
+test "a log's last row counts without a line ending" with scenarios {
+  with_fleet(() => {
+    rows = steady(0, "400").levels + steady(10, "393").levels
+    write_file("fleet/levels/WGM1.csv", "time,speed_kmh,main\n{rows.trim()}")
+    write_file("fleet/engine/WGM1.csv", "time,used_ml\n{minute(7).seconds()},7000")
+    expect run_command("fleet").stdout.words().list().join(" ").contains(" 7.000 0.000 393.000 ")
+  })
+}
+
+test "a purchase before the first level or after the last is outside the logged time"
+    with scenarios {
+  (clock, is_outside) = each(("00:01", true), ("00:02", false), ("07:17", false), ("07:18", true))
+  with_fleet(() => {
+    write_file("fleet/receipts.csv", "receipt,truck,time,liters\n1,WGM1,2027-01-04 {clock},5")
+    expect run_command("fleet").stdout
+      .contains(if is_outside { "outside the logged time" } else { "no fill-up fits" })
+  })
+}
+
 fn refusal(message: Str) -> CommandResult {
   CommandResult { exit_code: 2, stderr: "fuel: {message}\n" }
 }

@@ -73,6 +73,11 @@ test "so do swapped purchases of which one was split" {
   expect outcome([(0, 227), (40, 276)], [(125, 227), (105, 193), (107, 83)]) == "[a][bc]"
 }
 
+test "a receipt that completes one fill-up isn't then given to the next" {
+  expect outcome([(0, 200), (40, 400), (80, 330)], [(90, 30), (95, 200), (100, 370), (105, 300)])
+    == "[b][ac][d]"
+}
+
 test "with a low sensor, a receipt that happens to fit the next fill-up stays with its own" {
   expect outcome([(0, 366), (390, 378)], [(190, 378), (400, 390)]) == "[a][b]"
 }
