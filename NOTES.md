@@ -1,6 +1,11 @@
 # Notes
 
 ## Open questions about the spec
+- **Should one receipt be able to pay for fuel that went in on both sides of a pause?** Today's rules accuse an honest driver in two ways. With 250 liters, a pause of 20 minutes and 200 more, the 200 are a loss beside a fill-up with no receipt. With 400, a pause of 3 minutes, 35 more and a drive at once that burns 150, the 35 are under a quarter of the burn, so they're a loss and then a surplus. The alternative is to extend a fill-up wherever that makes its receipts fit exactly, which would also take in some drives of a sensor that reads low.
+- **Should the report show the time before a truck's first level and after its last?** Today it's in no balance. If a sensor is unplugged for the rest of the month, the truck is "ok", what it burned is shown nowhere, and its purchases are "outside the logged time" though both logs go on. The alternative is a row to check, and another reason for those purchases.
+- **Should rule 9 come before the rule for joining, if the refill has no receipt?** With 200 liters, 410 bought to the brim, 360 in the morning and an unpaid refill to 590, the loss is listed as 20 and not 250. Cutting there would list it all. But a faulty full reading during an honest fill-up in two parts looks the same, and would become a loss.
+- **Should rule 3 allow for a sensor that's off by too little to be named?** Only a drain across trips does. With a sensor 2% low, 18 of 100 simulated honest trucks got a loss. Adding 2% of each change of level to every uncertainty would allow for that, and would hide 8 liters more at a fill-up of 400.
+- **Should a drive take more than one reading at 2 km/h?** Today a single stray GPS speed at night, with the engine off, is a gap in the engine log. A theft that night is then only a trip to check, and the truck's total isn't judged.
 - **Should rule 10 hold of each unmatched full tank alone?** It holds of them all together. Alone, it has two exceptions, which src/evidence.tests shows.
   - Full tanks in one possible fill-up are matched as one, by the owner's rule. Take 650 liters, a faulty full reading, 400, 300 bought to the brim, and then 50. The joined fill-up is too small for the receipt, so the 300 are an unmatched purchase. Without the faulty reading they're part of the loss. Trying each full tank alone would mend that, but a flickering sensor could then take real fill-ups' receipts and get honest drivers blamed, so it isn't done.
   - An unmatched full tank can change the outcome for two or more others that are within reach of the same receipts. Ruling that out would take a search of every combination.
@@ -58,7 +63,7 @@
 
 **Sensors**
 - "High" and "low" mean that the sensor overstates or understates changes of level. A constant offset cancels out of every balance, and can't be seen in this data.
-- A sensor seems high or low if three in four of at least three fill-ups differ from their receipts by 2% or more in one direction, and the median of at least three stretches between fill-ups differs from the engine in that direction too. Changes under five times their uncertainty don't count, and nor do those across a gap in the engine log.
+- A sensor seems high or low if three in four of at least three fill-ups differ from their receipts by 2% or more in one direction, and the median of at least three stretches between fill-ups differs from the engine in that direction too, by more than its tolerance or half of the receipts' median. Changes under five times their uncertainty don't count, and nor do those across a gap in the engine log.
 - Sensors are judged by good levels alone. A fill-up isn't compared with its receipts if only its full tank brings it within 50% of them, though it still separates two stretches.
 - Twin tanks' sensors are judged together.
 - Such a sensor's amounts aren't corrected. Its error is added to the uncertainty of each balance, as far as the engine confirms it.
