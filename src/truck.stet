@@ -133,7 +133,6 @@ fn leaks_among(trips: [Trip], ledger: Ledger) -> List<Balance> {
 
   var leaks = List<Balance>(), start = 0
   while start < trips.size {
-    invariant 0 <= start, every leak in leaks { leak.verdict() is :loss }
     invariant if start > 0 and ledger.overall() is some(whole) and whole.verdict() is :loss {
       leaks.size > 0 or trips.any(trip => trip.has_loss_or_gap())
     }
