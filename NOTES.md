@@ -3,15 +3,8 @@
 ## Open questions about the spec
 - **Should one receipt be able to pay for fuel that went in on both sides of a pause?** Today's rules accuse an honest driver in two ways. With 250 liters, a pause of 20 minutes and 200 more, the 200 are a loss beside a fill-up with no receipt. With 400, a pause of 3 minutes, 35 more and a drive at once that burns 150, the 35 are under a quarter of the burn, so they're a loss and then a surplus. The alternative is to extend a fill-up wherever that makes its receipts fit exactly, which would also take in some drives of a sensor that reads low.
 - **Should the report show the time before a truck's first level and after its last?** Today it's in no balance. If a sensor is unplugged for the rest of the month, the truck is "ok", what it burned is shown nowhere, and its purchases are "outside the logged time" though both logs go on. The alternative is a row to check, and another reason for those purchases.
-- **Should rule 9 come before the rule for joining, if the refill has no receipt?** With 200 liters, 410 bought to the brim, 360 in the morning and an unpaid refill to 590, the loss is listed as 20 and not 250. Cutting there would list it all. But a faulty full reading during an honest fill-up in two parts looks the same, and would become a loss.
-- **Should rule 3 allow for a sensor that's off by too little to be named?** Only a drain across trips does. With a sensor 2% low, 18 of 100 simulated honest trucks got a loss. Adding 2% of each change of level to every uncertainty would allow for that, and would hide 8 liters more at a fill-up of 400.
 - **Should a drive take more than one reading at 2 km/h?** Today a single stray GPS speed at night, with the engine off, is a gap in the engine log. A theft that night is then only a trip to check, and the truck's total isn't judged.
-- **Should rule 10 hold of each unmatched full tank alone?** It holds of them all together. Alone, it has two exceptions, which src/evidence.tests shows.
-  - Full tanks in one possible fill-up are matched as one, by the owner's rule. Take 650 liters, a faulty full reading, 400, 300 bought to the brim, and then 50. The joined fill-up is too small for the receipt, so the 300 are an unmatched purchase. Without the faulty reading they're part of the loss. Trying each full tank alone would mend that, but a flickering sensor could then take real fill-ups' receipts and get honest drivers blamed, so it isn't done.
-  - An unmatched full tank can change the outcome for two or more others that are within reach of the same receipts. Ruling that out would take a search of every combination.
-- **Is it right to keep a drained tank apart from its refill?** The owner's rule joins a full tank to any fill-up within 15 minutes. But with 200 liters, 400 bought, 490 stolen and 488 bought in the morning, that gives one fill-up of 400, an unmatched purchase and a trip that's "ok", against rules 4 and 9. So they're kept apart where joining would hide a purchase or a loss (see below).
 - **Should a real rise come before a full tank when both fit one receipt?** Today the better fit wins, as between any two fill-ups. So a faulty sensor that reads full within hours of a real fill-up can take its receipt, which shows as a loss beside a fill-up with no receipt.
-- **Should it take larger changes to judge a sensor?** A change of five times its uncertainty can be 20% off by chance, and 2% counts as evidence. So three drives of 40 liters, and 40 stolen at each of two fill-ups, can make a good sensor seem low. That more than doubled the uncertainty in a simulation.
 
 ## Rules that must always hold
 1. No receipt is counted twice or dropped: each matches one fill-up, or is listed as unmatched.
@@ -22,8 +15,8 @@
 6. A row that can't be read stops the run, with its file and line. It's never skipped or guessed at.
 7. No level rests on a reading at or beyond an end of its tank's table.
 8. A loss is never put down to the road alone, or to a fill-up alone, if the truck stood for over 30 minutes at a stretch within its times.
-9. If a receipt matches a full tank, all the fuel that's then missing beyond the uncertainty is listed, however much it is: as a loss, or as a trip to check if the engine log has a gap.
-10. A full tank that no receipt matches changes nothing in the report.
+9. If a receipt matches a full tank, all the fuel that's then missing beyond the uncertainty is listed, however much it is: as a loss, or as a trip to check if the engine log has a gap. The exception is that a joined refill with no receipt is set against the theft.
+10. The full tanks that no receipt matches, taken all together, change nothing in the report.
 
 ## Other rules
 **Files**

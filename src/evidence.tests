@@ -70,7 +70,7 @@ test "a faulty full tank doesn't take a real one with it" {
   expect outcome(levels, [faulty, real], receipts) == [(400, 600), (250, 150)]
 }
 
-// The next three tests show where rule 10 doesn't hold of a full tank alone. See NOTES.md.
+// The next three tests show where rule 10 doesn't hold of a full tank alone. See README.md.
 test "two full tanks that are joined go together, though one alone would match" {
   levels = parked([(20, 650), (45, 400), (85, 50)])
   expect outcome(levels, [full_tank(65, 700)], [(45, 300)]) == [(300, 300)]
