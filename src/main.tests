@@ -220,6 +220,22 @@ fn driving(from_minute: Int, to_minute: Int, tank_count: Int = 1) -> LogRows {
   rows
 }
 
+// The engine logs this much every five minutes, and the sensor just a row near each end.
+fn drive_burning(from_minute: Int, to_minute: Int, milliliters: Int) -> LogRows {
+  var rows = LogRows { engine: "{minute(from_minute).seconds()},0\n" }
+  for now in [from_minute + 1, to_minute - 1] { rows.levels.add("{minute(now).seconds()},80,\n") }
+  for now in from_minute + 5..=to_minute by 5 {
+    rows.engine.add("{minute(now).seconds()},{milliliters}\n")
+  }
+
+  rows
+}
+
+// A truck that doesn't move, with a level from each (minute, height).
+fn parked(levels: [(Int, Int)]) -> List<LogRows> {
+  levels.map(((from_minute, height)) => steady(from_minute, "{height}"))
+}
+
 const golden = embed "../test/golden/"
 
 // The trucks are named WA1, WA2 and so on. Their tanks have a liter for each millimeter, and a
@@ -230,6 +246,7 @@ fn expect_report(
   receipt_rows: Str = "",
   tank_names: Str = "main",
   bottom_mm: Int = 0,
+  command: Str = "fleet",
 ) {
   (_, expected) = golden.first_where(file => file.0 == golden_name) else panic("no such report")
   with_fleet(() => {
@@ -247,7 +264,7 @@ fn expect_report(
     write_file("fleet/shapes.csv", "shape,height_mm,liters\n{shape_rows}")
     write_file("fleet/tanks.csv", "truck,tank,shape,accuracy_mm\n{tank_rows}")
     write_file("fleet/receipts.csv", "receipt,truck,time,liters,place\n{receipt_rows}")
-    expect run_command("fleet") == CommandResult { stdout: expected.utf8_lossy() }
+    expect run_command(command) == CommandResult { stdout: expected.utf8_lossy() }
   })
 }
 
@@ -426,4 +443,40 @@ test "every section has the rows of every truck, and every stray receipt" with s
     [with_every_finding(106, 105), with_every_finding(93, 95)],
     bought,
   )
+}
+
+test "one receipt pays for the fuel on both sides of a pause" with scenarios {
+  trucks = [
+    parked([(0, 100), (10, 350), (30, 350), (40, 550)]),
+    parked([(0, 100), (10, 300), (70, 300), (80, 548)]),
+  ]
+  bought = "R1,WA1,2027-01-04 00:45,450,Kutno\nR2,WA2,2027-01-04 01:25,450,Kutno\n"
+  expect_report("pause-at-the-pump.txt", trucks, bought)
+}
+
+// It takes on 400 liters, burns 150, and then reads `height`.
+fn filled_and_driven(height: Str) -> List<LogRows> {
+  [steady(0, "100"), steady(10, "500"), drive_burning(15, 255, 3125), steady(255, height)]
+}
+
+test "and for a last top-up that only shows after a long drive" with scenarios {
+  expect_report(
+    "last-top-up.txt",
+    [filled_and_driven("385")],
+    "R1,WA1,2027-01-04 00:15,435,Kutno\n",
+  )
+}
+
+test "but not after over an hour, or if it wouldn't fit, or if nothing was gained" with scenarios {
+  trucks = [
+    parked([(0, 100), (10, 350), (71, 350), (81, 550)]),
+    parked([(0, 100), (10, 350), (30, 350), (40, 550)]),
+    filled_and_driven("350"),
+  ]
+  bought = """
+    R1,WA1,2027-01-04 01:25,450,Kutno
+    R2,WA2,2027-01-04 00:15,300,Kutno
+    R3,WA3,2027-01-04 00:15,410,Kutno
+    """
+  expect_report("gains-left-out.txt", trucks, bought, command: "fleet --summary")
 }
