@@ -83,6 +83,44 @@ test "an honest driver is never blamed" (seed: u32, meter_excess: i8, legs: Legs
   expect findings.bias is none
 }
 
+// One purchase that goes in at two goes. The driver may move to another pump between them, and may
+// not let the fuel settle before the first or after the second.
+data TwoGoes {
+  larger: u8,
+  smaller: u8,
+  is_larger_first: Bool,
+  pause: u8,
+  moves_pump: Bool,
+  pumps_at_once: Bool,
+  leaves_at_once: Bool,
+  drive: u8,
+}
+
+test "nor is one who pumps at two goes, up to an hour apart" (seed: u32, goes: TwoGoes) {
+  (larger, smaller) = (130 + Int(goes.larger) % 170, 30 + Int(goes.smaller) % 100)
+  var truck = Simulator { ..Simulator(seed), fuel: 250_000 }
+  truck.park(5)
+  truck.drive(10 + Int(goes.drive) % 190)
+  if not goes.pumps_at_once { truck.park(5) }
+  truck.pump(if goes.is_larger_first { larger } else { smaller })
+  truck.park(5 + Int(goes.pause) % 45)
+  if goes.moves_pump {
+    truck.drive(3)
+    truck.park(5)
+  }
+
+  truck.pump(if goes.is_larger_first { smaller } else { larger })
+  truck.pay(larger + smaller)
+  if not goes.leaves_at_once { truck.park(5) }
+  truck.drive(10 + Int(goes.drive) % 190)
+  truck.park(10)
+
+  findings = findings_of(truck)
+  expect losses(findings).is_empty() and findings.leaks.is_empty()
+  expect findings.refuelings.map(refueling => refueling.receipts) == [truck.receipts]
+  expect findings.trips.all(trip => trip.balance.verdict() == :within_uncertainty)
+}
+
 test "a theft is found, measured and placed" (seed: u32, extra: u8, legs: Legs) {
   stolen = 30 + Int(extra) % 100
   var truck = parked_truck(seed)
