@@ -1,7 +1,6 @@
 # Notes
 
 ## Open questions about the spec
-- **Should one receipt be able to pay for fuel that went in on both sides of a pause?** Today's rules accuse an honest driver in two ways. With 250 liters, a pause of 20 minutes and 200 more, the 200 are a loss beside a fill-up with no receipt. With 400, a pause of 3 minutes, 35 more and a drive at once that burns 150, the 35 are under a quarter of the burn, so they're a loss and then a surplus. The alternative is to extend a fill-up wherever that makes its receipts fit exactly, which would also take in some drives of a sensor that reads low.
 - **Should the report show the time before a truck's first level and after its last?** Today it's in no balance. If a sensor is unplugged for the rest of the month, the truck is "ok", what it burned is shown nowhere, and its purchases are "outside the logged time" though both logs go on. The alternative is a row to check, and another reason for those purchases.
 - **Should a drive take more than one reading at 2 km/h?** Today a single stray GPS speed at night, with the engine off, is a gap in the engine log. A theft that night is then only a trip to check, and the truck's total isn't judged.
 - **Should a real rise come before a full tank when both fit one receipt?** Today the better fit wins, as between any two fill-ups. So a faulty sensor that reads full within hours of a real fill-up can take its receipt, which shows as a loss beside a fill-up with no receipt.
@@ -32,7 +31,10 @@
 **Fill-ups and receipts**
 - A fill-up is a gain beyond the uncertainty. Across a drive, one with no full tank also has to exceed a quarter of the fuel burned, and either have a receipt or really raise the level.
 - A fill-up may have several receipts, since a card limit or a second tank often splits a purchase.
-- Fill-ups within 15 minutes of each other are one, if each is beyond its own uncertainty. A longer pause makes two, and only one of them can have the receipt.
+- Fill-ups within 15 minutes of each other are one, if each is beyond its own uncertainty. A longer pause makes two.
+- A fill-up whose receipts are too large to fit it exactly takes in the next gain, or else the previous one, if they then fit exactly by its good levels alone. Exactly means within its uncertainty plus 0.5% of the receipts.
+- That gain is a fill-up with no receipt, or a gain across a drive that's beyond its own uncertainty, even if under a quarter of the burn. At most 60 minutes may separate the two, from level to level. A fill-up with a full tank takes in no later gain.
+- If two fill-ups could take in the same gain, the earlier one does.
 - A fill-up's uncertainty comes from its two levels and the burn between them. A full tank adds none.
 - If a joined fill-up has no receipt, none of its full tanks counts.
 - A fill-up whose full tanks were dropped is tried again beside those that are believed, in order of time. It's believed after all if every one of them then has a receipt.
@@ -58,5 +60,6 @@
 - "High" and "low" mean that the sensor overstates or understates changes of level. A constant offset cancels out of every balance, and can't be seen in this data.
 - A sensor seems high or low if three in four of at least three fill-ups differ from their receipts by 2% or more in one direction, and the median of at least three stretches between fill-ups differs from the engine in that direction too, by more than its tolerance or half of the receipts' median. Changes under five times their uncertainty don't count, and nor do those across a gap in the engine log.
 - Sensors are judged by good levels alone. A fill-up isn't compared with its receipts if only its full tank brings it within 50% of them, though it still separates two stretches.
+- Sensors are judged by the fill-ups as they were before taking in any gain. A low sensor makes gains on long drives, and those would cancel the evidence against it.
 - Twin tanks' sensors are judged together.
 - Such a sensor's amounts aren't corrected. Its error is added to the uncertainty of each balance, as far as the engine confirms it.

@@ -60,7 +60,7 @@ fn excess_at_fill_up(refueling: Refueling, engine: Engine) -> Excess? {
   proved require engine.knows(refueling.fill_up.before.time),
     engine.knows(refueling.fill_up.after.time)
 
-  if refueling.receipts.is_empty() or not refueling.fits_its_levels() { return none }
+  if refueling.receipts.is_empty() or not refueling.fits_its_levels(:far) { return none }
   fill_up = refueling.fill_up
   if not engine.burned(fill_up.before.time, fill_up.after.time).is_complete { return none }
   excess_of(fill_up.rise(), refueling.bought() - fill_up.burned, fill_up.uncertainty)

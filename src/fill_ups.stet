@@ -73,6 +73,25 @@ fn FillUp.extended_to(self, after: Level, full_tanks: [FullTank], engine: Engine
   }
 }
 
+// What two levels show by themselves, which may be no gain at all.
+pub fn FillUp.between(before: Level, after: Level, engine: Engine) -> FillUp {
+  proved require engine.knows(before.time), engine.knows(after.time)
+
+  FillUp.at(before).extended_to(after, [], engine)
+}
+
+// This fill-up between two levels that are further apart, with no full tank but its own.
+pub fn FillUp.widened_to(self, before: Level, after: Level, engine: Engine) -> FillUp {
+  proved require engine.knows(before.time), engine.knows(@before.time), engine.knows(after.time)
+  claim result.before == before, result.after == after
+
+  earlier_gain = FillUp.between(before, @before, engine).gain()
+  FillUp {
+    ..FillUp.between(before, after, engine),
+    gain_when_full: @gain_when_full.map(gain => earlier_gain + gain),
+  }
+}
+
 // The full tanks have to be in order of time.
 pub fn full_tanks_between(full_tanks: [FullTank], from: Level, to: Level) -> [FullTank] {
   start = full_tanks.partition_point(full_tank => full_tank.time < from.time)
@@ -211,7 +230,7 @@ pub fn FillUp.largest_loss(self, levels: [Level], engine: Engine) -> Int {
   own = levels_from_to(levels, @before, @after)
   var largest = 0, missing = 0
   for i in 1..own.size {
-    missing = max(missing - FillUp.at(own[i - 1]).extended_to(own[i], [], engine).gain(), 0)
+    missing = max(missing - FillUp.between(own[i - 1], own[i], engine).gain(), 0)
     largest = max(largest, missing)
   }
 

@@ -31,10 +31,10 @@ pub fn Receipt.is_near(self, fill_up: FillUp, reach: Duration) -> Bool {
 }
 
 // How far the volumes may disagree beyond their uncertainty, as a share of the larger.
-table Fit | slack: Percent {
-  exact   | 0
-  near    | 15  // as with a sensor that reads high or low
-  far     | 50  // as when some of the fuel went into cans
+pub table Fit | slack: Percent {
+  exact       | 0
+  near        | 15  // as with a sensor that reads high or low
+  far         | 50  // as when some of the fuel went into cans
 }
 
 fn Fit.accepts(self, fill_up: FillUp, bought: Int) -> Bool {
@@ -44,9 +44,14 @@ fn Fit.accepts(self, fill_up: FillUp, bought: Int) -> Bool {
   (bought - fill_up.added()).abs() <= allowed
 }
 
-// Whether the receipts are within the limits of the gain that the two levels show by themselves.
-pub fn Refueling.fits_its_levels(self) -> Bool {
-  Fit.far.accepts(FillUp { ..@fill_up, gain_when_full: none }, @bought())
+// Whether the receipts fit the gain that the two levels show by themselves.
+pub fn Refueling.fits_its_levels(self, fit: Fit) -> Bool {
+  fit.accepts(FillUp { ..@fill_up, gain_when_full: none }, @bought())
+}
+
+// Whether the receipts are too large to fit exactly.
+pub fn Refueling.is_overpaid(self) -> Bool {
+  @bought() > @fill_up.added() and not Fit.exact.accepts(@fill_up, @bought())
 }
 
 pub spec fn times_used(receipt: Receipt, refuelings: [Refueling], unmatched: [Receipt]) -> Int {

@@ -3,6 +3,7 @@ import ./balance { Balance }
 import ./bias { Bias }
 import ./engine { Engine }
 import ./evidence
+import ./gains
 import ./ledger {
   Ledger, Loss, are_chained, counts_its_own, has_fill_up, is_loss_in, nothing_falls_between_trips,
   share_everything,
@@ -103,7 +104,15 @@ pub fn reconcile(
   matches = evidence.match_fill_ups(measured, engine, receipts, limits.max_clock_difference)
   refuelings = matches.refuelings.filter(refueling => is_confirmed(refueling))
   levels = take measured.levels
-  ledger = Ledger { bias: bias.find(levels, refuelings, engine), levels, refuelings, engine }
+
+  // A low sensor makes gains of its own, and taking those in would cancel the evidence against it.
+  ledger = Ledger {
+    bias: bias.find(levels, refuelings, engine),
+    refuelings: gains.take_in(refuelings, levels, engine),
+    levels,
+    engine,
+  }
+
   accounts = ledger.trips()
   proof nothing_falls_between_trips(ledger, accounts)
   trips = accounts.map(balance => Trip {

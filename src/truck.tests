@@ -354,6 +354,23 @@ test "a sensor that's 3% to 12% off is found, and nobody is blamed" (
   expect losses(findings).is_empty() and findings.leaks.is_empty() and findings.unmatched.is_empty()
 }
 
+test "a low sensor is found even if its fill-ups take in the drives beside them" {
+  var truck = Simulator { ..Simulator(1), sensor_excess: -800 }
+  truck.park(5)
+  for _ in 0..5 {
+    truck.drive(200)
+    truck.park(5)
+    truck.pump(200)
+    truck.pay(200)
+    truck.park(5)
+  }
+
+  findings = findings_of(truck)
+  expect findings.refuelings.count(each => each.fill_up.burned > 0) >= 3
+  expect findings.bias is some(found) and (found.excess + 800).abs() <= 100
+  expect losses(findings).is_empty() and findings.leaks.is_empty()
+}
+
 test "large thefts from full tanks don't hide a sensor that reads high" (seed: u32, extra: u8) {
   var truck = Simulator { ..Simulator(seed), sensor_excess: 600 }
   truck.park(5)
