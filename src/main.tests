@@ -480,3 +480,36 @@ test "but not after over an hour, or if it wouldn't fit, or if nothing was gaine
     """
   expect_report("gains-left-out.txt", trucks, bought, command: "fleet --summary")
 }
+
+// The summary of one truck with these logs and one receipt. Runs of spaces are squeezed to one.
+fn summary_of(parts: [LogRows], liters: Int) -> Text {
+  write_file("fleet/levels/WGM1.csv", "time,speed_kmh,main\n" + parts.map(p => p.levels).join(""))
+  write_file("fleet/engine/WGM1.csv", "time,used_ml\n" + parts.map(p => p.engine).join(""))
+  write_file("fleet/receipts.csv", "receipt,truck,time,liters\n1,WGM1,2027-01-04 00:15,{liters}")
+  run_command("fleet --summary").stdout.words().list().join(" ")
+}
+
+test "a theft during the pause is listed, unless a larger one would take its row" with scenarios {
+  robbed = parked([(0, 100), (10, 400), (20, 350), (30, 350), (40, 450)])
+  with_fleet(() => {
+    summary = summary_of(robbed, 350)
+    expect summary.contains("WGM1 1 50.000 6.400") and summary.contains("no receipt: none")
+    expect summary_of(robbed + [steady(300, "370")], 350).contains("WGM1 1 180.000 14.550")
+  })
+}
+
+test "a gain across an engine log gap is taken in, unless that hides a drain" with scenarios {
+  unlogged = [steady(20, "500"), LogRows { ..driving(25, 30), engine: "" }, steady(31, "535")]
+  with_fleet(() => {
+    expect summary_of([steady(10, "100")] + unlogged, 435).contains("losses: none")
+    expect summary_of(parked([(0, 150), (10, 100)]) + unlogged, 435).contains("WGM1 1 85.000")
+  })
+}
+
+test "nor is a gain taken in if a leak would then be lost in a gap" with scenarios {
+  logs = [steady(0, "100"), LogRows { ..driving(5, 10), engine: "" }]
+    + parked([(11, 100), (20, 500)])
+    + [drive_burning(25, 265, 3125), steady(265, "385"), steady(275, "380")]
+    + [drive_burning(280, 285, 0), steady(285, "380"), steady(295, "375")]
+  with_fleet(() => { expect summary_of(logs, 435).contains("WGM1 2-3 10.000") })
+}

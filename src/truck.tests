@@ -223,6 +223,52 @@ test "whatever is surely missing between two levels of a trip is listed" (
   }
 }
 
+// Fuel goes before, during or after a purchase that's pumped at two goes. The engine log may miss
+// the drive before it or the one after.
+data Thefts { before: Theft?, in_pause: Theft?, at_night: Theft?, unlogged_drive: Drive? }
+type Theft = Int where 30 <= it <= 80
+type Drive = arriving | leaving
+
+test "taking in a gain hides no theft that the levels show" (
+  seed: u32,
+  thefts: Thefts,
+  leaves_at_once: Bool,
+) {
+  (before, in_pause, at_night) =
+    (thefts.before else 0, thefts.in_pause else 0, thefts.at_night else 0)
+  var truck = Simulator {
+    ..parked_truck(seed),
+    is_engine_logged: thefts.unlogged_drive != :arriving,
+  }
+
+  truck.drive(10)
+  truck.park(10)
+  truck.siphon(before)
+  truck.park(5)
+  truck.pump(250)
+  truck.park(5)
+  truck.siphon(in_pause)
+  truck.park(20)
+  truck.pump(40 + in_pause)
+  truck.pay(290)
+  if not leaves_at_once { truck.park(5) }
+  truck.is_engine_logged = thefts.unlogged_drive != :leaving
+  truck.drive(if truck.is_engine_logged { 200 } else { 6 })
+  truck.park(10)
+  truck.siphon(at_night)
+  truck.park(10)
+
+  // A theft can be judged if the log has the drive to its stop. Each is measured to 10 liters.
+  shown: List<Int> = match thefts.unlogged_drive {
+    some(:arriving) => [at_night]
+    some(:leaving) => [before, in_pause]
+    none => [before, in_pause, at_night]
+  }
+
+  expect losses(findings_of(truck)).sum(trip => trip.loss?.balance.unexplained else 0)
+    >= shown.sum(liters => 1000 * max(liters - 10, 0))
+}
+
 // A short drive, and a stop at which a few liters may go.
 data Errand { drive: u8, skimmed: u8, incident: Incident? }
 type Incident = theft | engine_gap | unpaid_top_up
