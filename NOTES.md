@@ -16,6 +16,7 @@
 8. A loss is never put down to the road alone, or to a fill-up alone, if the truck stood for over 30 minutes at a stretch within its times.
 9. If a receipt matches a full tank, all the fuel that's then missing beyond the uncertainty is listed, however much it is: as a loss, or as a trip to check if the engine log has a gap. The exception is that a joined refill with no receipt is set against the theft.
 10. The full tanks that no receipt matches, taken all together, change nothing in the report.
+11. Taking in a gain never hides a drain.
 
 ## Other rules
 **Files**
@@ -34,6 +35,7 @@
 - Fill-ups within 15 minutes of each other are one, if each is beyond its own uncertainty. A longer pause makes two.
 - A fill-up whose receipts are too large to fit it exactly takes in the next gain, or else the previous one, if they then fit exactly by its good levels alone. Exactly means within its uncertainty plus 0.5% of the receipts.
 - That gain is a fill-up with no receipt, or a gain across a drive that's beyond its own uncertainty, even if under a quarter of the burn. At most 60 minutes may separate the two, from level to level. A fill-up with a full tank takes in no later gain.
+- No gain is taken in within a trip that would then list less than its drains surely show. That can happen if it has an engine log gap, two drains, or a part of a leak.
 - If two fill-ups could take in the same gain, the earlier one does.
 - A fill-up's uncertainty comes from its two levels and the burn between them. A full tank adds none.
 - If a joined fill-up has no receipt, none of its full tanks counts.

@@ -1,6 +1,7 @@
 // The account of the fuel between two steady levels, and whether it shows a loss.
 import ./engine { Burn }
 import ./levels { Level }
+import ./units { Span }
 
 // The fuel that went in, in milliliters. `bought` is from receipts, and `unreceipted` is what the
 // sensor saw at fill-ups that have none.
@@ -57,6 +58,8 @@ pub fn Balance.new(
 
 // What's missing even if every part of the account is off. It may be negative.
 pub fn Balance.surely_missing(self) -> Int { @unexplained - @uncertainty }
+
+pub fn Balance.span(self) -> Span { Span { from: @opening.time, to: @closing.time } }
 
 pub type Verdict = within_uncertainty | loss | surplus | engine_log_gap
 

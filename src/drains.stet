@@ -47,6 +47,24 @@ pub fn largest(levels: [Level], engine: Engine, bias: Bias?) -> Balance? {
   found
 }
 
+// The most that's surely missing in drains that don't overlap.
+pub fn surely_missing(levels: [Level], engine: Engine, bias: Bias?) -> Int {
+  proved require engine.knows_all(levels, [])
+
+  var opening: Level? = none, total = 0, total_by_opening = 0
+  for i, level in levels {
+    if levels.get(i + 1) is some(next) and is_corrected_by(level, next) { continue }
+    with_drain =
+      total_by_opening + between(opening else level, level, engine, bias).surely_missing()
+    total = max(total, with_drain)
+    if with_drain <= total + between(level, level, engine, bias).surely_missing() {
+      (opening, total_by_opening) = (level, total)
+    }
+  }
+
+  total
+}
+
 // Most levels are a parked truck's, and say nothing new. Among those with no engine row between
 // them, this keeps each that's the highest so far, or the lowest since the highest.
 fn extremes(levels: [Level], engine: Engine) -> List<Level> {

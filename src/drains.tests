@@ -4,7 +4,9 @@ import ./plain
 
 data Step { liters: u8, uncertainty: u8, burned: u8?, has_moved: Bool }
 
-test "the largest drain is the largest of every two settled levels" (steps: List<Step>) {
+test "the largest drain, and the most in several, are those of every two settled levels" (
+  steps: List<Step>,
+) {
   var levels = List<Level>(), log = EngineLog { times: [], used: [] }, stop = 0
   for i, step in steps {
     // The empty row keeps the next from straddling the level before it.
@@ -19,15 +21,20 @@ test "the largest drain is the largest of every two settled levels" (steps: List
   }
 
   engine = engine_of(log, measured_at(log.times), [], 2, 5m)
-  var expected = 0
+  var expected = 0, most_by = List<Int>()
   settled = plain.settled(levels)
   for i, closing in settled {
-    for opening in settled[..i] {
+    var most = most_by.last() else 0
+    for k, opening in settled[..i] {
       drain = between(opening, closing, engine, none)
       expected = max(expected, drain.unexplained - drain.uncertainty)
+      most = max(most, most_by[k] + drain.unexplained - drain.uncertainty)
     }
+
+    most_by.push(most)
   }
 
+  expect surely_missing(levels, engine, none) == (most_by.last() else 0)
   expect largest(levels, engine, none)?.surely_missing()
     == if expected > 0 { expected } else { none }
 }

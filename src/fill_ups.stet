@@ -3,7 +3,7 @@ part proofs/fill_ups
 
 import ./engine { Engine, logged_between }
 import ./levels { FullTank, Level, full_tanks_are_in_order, levels_from_to }
-import ./units { Percent, share_of }
+import ./units { Percent, Span, share_of }
 
 // Rises this close together are one fill-up, as when the driver moves on to the second tank.
 const max_pause = 15m
@@ -99,6 +99,7 @@ pub fn full_tanks_between(full_tanks: [FullTank], from: Level, to: Level) -> [Fu
   full_tanks[start..end]
 }
 
+pub fn FillUp.span(self) -> Span { Span { from: @before.time, to: @after.time } }
 pub fn FillUp.has_full_tank(self) -> Bool { @gain_when_full is not none }
 
 // How much the level itself rose, which is negative if more went out than in.

@@ -4,11 +4,18 @@ import ./engine { Engine }
 import ./fill_ups { FillUp, are_among }
 import ./levels { Level, levels_from_to }
 import ./matching { Receipt, Refueling, fill_ups_of, times_used }
+import ./units { Span }
 
 // The longest time from a fill-up's level to that of a gain that it takes in.
 const max_separation = 60m
 
-pub fn take_in(refuelings: [Refueling], levels: [Level], engine: Engine) -> List<Refueling> {
+// No fill-up that takes in a gain overlaps any of the `spared` times.
+pub fn take_in(
+  refuelings: [Refueling],
+  spared: [Span],
+  levels: [Level],
+  engine: Engine,
+) -> List<Refueling> {
   proved require engine.knows_all(levels, []), are_among(fill_ups_of(refuelings), levels)
   claim are_among(fill_ups_of(result), levels)
   claim every receipt: Receipt {
@@ -21,7 +28,17 @@ pub fn take_in(refuelings: [Refueling], levels: [Level], engine: Engine) -> List
 
   var all = copy refuelings, i = 0
   while i < all.size {
-    if widened(all[i], all.get(i - 1), all.get(i + 1), levels, engine) is some(wider) {
+    invariant 0 <= i, are_among(fill_ups_of(all), levels)
+    invariant every receipt: Receipt {
+      times_used(receipt, all, []) == times_used(receipt, refuelings, [])
+    }
+
+    invariant every each in all {
+      if each.receipts.is_empty() { refuelings.has(each) }
+    }
+
+    if widened(all[i], all.get(i - 1), all.get(i + 1), levels, engine) is some(wider)
+        and not spared.any(span => span.overlaps(wider.span())) {
       if all.get(i + 1) is some(next) and next.fill_up.before.time < wider.after.time {
         _ = all.remove(i + 1)
       }
@@ -40,6 +57,11 @@ pub fn take_in(refuelings: [Refueling], levels: [Level], engine: Engine) -> List
   all
 }
 
+spec fn are_beside(previous: Refueling?, own: FillUp, next: Refueling?, levels: [Level]) -> Bool {
+  (previous is not some(earlier) or are_among([earlier.fill_up, own], levels))
+    and (next is not some(later) or are_among([own, later.fill_up], levels))
+}
+
 // The fill-up with the next gain, or else the previous one, if its receipts then fit exactly.
 fn widened(
   own: Refueling,
@@ -49,6 +71,23 @@ fn widened(
   engine: Engine,
 ) -> FillUp? {
   proved require engine.knows_all(levels, []), own.fill_up.is_among(levels)
+  proved require are_beside(previous, own.fill_up, next, levels)
+  claim if result is some(wider) {
+    wider.is_among(levels) and wider.spans([own.fill_up]) and not own.receipts.is_empty()
+  }
+
+  // It takes in all of a neighbor that has no receipt, or none of it.
+  claim if result is some(wider)
+      and previous is some(each)
+      and wider.before.time < each.fill_up.after.time {
+    each.receipts.is_empty() and each.fill_up.before == wider.before
+  }
+
+  claim if result is some(wider)
+      and next is some(each)
+      and each.fill_up.before.time < wider.after.time {
+    each.receipts.is_empty() and each.fill_up.after == wider.after
+  }
 
   if not own.is_overpaid() { return none }
   fill_up = own.fill_up

@@ -499,7 +499,8 @@ test "a theft during the pause is listed, unless a larger one would take its row
 }
 
 test "a gain across an engine log gap is taken in, unless that hides a drain" with scenarios {
-  unlogged = [steady(20, "500"), LogRows { ..driving(25, 30), engine: "" }, steady(31, "535")]
+  unlogged =
+    parked([(20, 500), (40, 500)]) + [LogRows { ..driving(45, 50), engine: "" }, steady(51, "535")]
   with_fleet(() => {
     expect summary_of([steady(10, "100")] + unlogged, 435).contains("losses: none")
     expect summary_of(parked([(0, 150), (10, 100)]) + unlogged, 435).contains("WGM1 1 85.000")

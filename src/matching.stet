@@ -51,7 +51,9 @@ pub fn Refueling.fits_its_levels(self, fit: Fit) -> Bool {
 
 // Whether the receipts are too large to fit exactly.
 pub fn Refueling.is_overpaid(self) -> Bool {
-  @bought() > @fill_up.added() and not Fit.exact.accepts(@fill_up, @bought())
+  not @receipts.is_empty()
+    and @bought() > @fill_up.added()
+    and not Fit.exact.accepts(@fill_up, @bought())
 }
 
 pub spec fn times_used(receipt: Receipt, refuelings: [Refueling], unmatched: [Receipt]) -> Int {

@@ -1,6 +1,7 @@
 // Reconciles one truck, from its logs and receipts to its findings.
 import ./balance { Balance }
 import ./bias { Bias }
+import ./drains
 import ./engine { Engine }
 import ./evidence
 import ./gains
@@ -8,10 +9,10 @@ import ./ledger {
   Ledger, Loss, are_chained, counts_its_own, has_fill_up, is_loss_in, nothing_falls_between_trips,
   share_everything,
 }
-import ./levels { Survey }
+import ./levels { Survey, levels_from_to }
 import ./matching { Receipt, Refueling, times_used }
-import ./motion { stood_long }
-import ./units { Height, Percent }
+import ./motion { Motion, stood_long }
+import ./units { Height, Percent, Span }
 
 pub data Limits {
   max_clock_difference: Duration,
@@ -106,21 +107,10 @@ pub fn reconcile(
   levels = take measured.levels
 
   // A low sensor makes gains of its own, and taking those in would cancel the evidence against it.
-  ledger = Ledger {
-    bias: bias.find(levels, refuelings, engine),
-    refuelings: gains.take_in(refuelings, levels, engine),
-    levels,
-    engine,
-  }
-
-  accounts = ledger.trips()
-  proof nothing_falls_between_trips(ledger, accounts)
-  trips = accounts.map(balance => Trip {
-    balance,
-    loss: ledger.loss_in(balance, ledger.bias).map(loss => ledger.locate_loss(loss, motion)),
-  })
-
-  prove trips.map(trip => trip.balance) == accounts
+  var ledger = Ledger { bias: bias.find(levels, refuelings, engine), levels, refuelings, engine }
+  take_in_gains(edit ledger, motion)
+  trips = trips_in(ledger, motion)
+  proof nothing_falls_between_trips(ledger, trips.map(trip => trip.balance))
   leaks = leaks_among(trips, ledger)
   Findings {
     trips,
@@ -130,6 +120,24 @@ pub fn reconcile(
     unmatched: matches.unmatched,
     bias: ledger.bias,
   }
+}
+
+spec fn Trip.has_its_loss(self, ledger: Ledger, motion: Motion) -> Bool {
+  loss = @loss else return @balance.verdict() is not :loss
+  is_loss_in(loss.balance, @balance, ledger.levels, ledger.engine)
+    and (@balance.verdict() is not :loss or loss.balance.unexplained >= @balance.unexplained)
+    and not (stood_long(motion.rows, loss.span) and loss.place is :on_the_road | :at_a_fill_up)
+}
+
+fn trips_in(ledger: Ledger, motion: Motion) -> List<Trip> {
+  proved require ledger.is_consistent()
+  claim result.map(trip => trip.balance) == ledger.trips()
+  claim every trip in result { trip.has_its_loss(ledger, motion) }
+
+  ledger.trips().map(balance => Trip {
+    balance,
+    loss: ledger.loss_in(balance, ledger.bias).map(loss => ledger.locate_loss(loss, motion)),
+  })
 }
 
 fn leaks_among(trips: [Trip], ledger: Ledger) -> List<Balance> {
@@ -153,6 +161,67 @@ fn leaks_among(trips: [Trip], ledger: Ledger) -> List<Balance> {
   }
 
   leaks
+}
+
+// Taking in a gain can join trips. But a trip has only one row among the losses, and none if its
+// engine log has a gap. So wherever that would hide a drain, the fill-ups stay as they were found.
+fn take_in_gains(edit ledger: Ledger, motion: Motion) {
+  proved require ledger.is_consistent()
+  claim ledger.is_consistent(),
+    ledger.levels == old ledger.levels,
+    identical(ledger.engine, old ledger.engine)
+  claim every receipt: Receipt {
+    times_used(receipt, ledger.refuelings, []) == times_used(receipt, old ledger.refuelings, [])
+  }
+
+  claim every each in ledger.refuelings {
+    if each.receipts.is_empty() { (old ledger.refuelings).has(each) }
+  }
+
+  if not ledger.refuelings.any(refueling => refueling.is_overpaid()) { return }
+  found = copy ledger.refuelings
+  drained = listed_losses(ledger, motion).map(loss => drained_part(loss, ledger))
+  var spared = List<Span>()
+  loop {
+    ledger.refuelings = gains.take_in(found, spared, ledger.levels, ledger.engine)
+    listed = listed_losses(ledger, motion)
+    hiding = ledger.trips()
+      .map(trip => trip.span())
+      .filter(trip => not spared.has(trip) and hides_a_drain(trip, drained, listed))
+    if hiding.is_empty() { return }
+    spared.append(hiding)
+  }
+}
+
+// An amount that's missing in a trip or a leak.
+data Missing { within: Balance, volume: Int }
+
+fn listed_losses(ledger: Ledger, motion: Motion) -> List<Missing> {
+  proved require ledger.is_consistent()
+
+  trips = trips_in(ledger, motion)
+  trips.filter_map(trip => Missing {
+    within: trip.balance,
+    volume: try trip.loss?.balance.unexplained,
+  }) + leaks_among(trips, ledger).map(leak => Missing { within: leak, volume: leak.unexplained })
+}
+
+// As much of a loss as drains surely show.
+fn drained_part(loss: Missing, ledger: Ledger) -> Missing {
+  proved require ledger.is_consistent()
+
+  levels = levels_from_to(ledger.levels, loss.within.opening, loss.within.closing)
+  Missing {
+    ..loss,
+    volume: min(loss.volume, drains.surely_missing(levels, ledger.engine, ledger.bias)),
+  }
+}
+
+// Whether less is listed for the drains that reach into this trip than they surely show.
+fn hides_a_drain(trip: Span, drained: [Missing], listed: [Missing]) -> Bool {
+  own = drained.filter(each => each.within.span().overlaps(trip))
+  shown = listed.filter(loss => own.any(each => each.within.span().overlaps(loss.within.span())))
+  shown.sum(loss => loss.volume) < own.sum(each => each.volume)
 }
 
 // A level that merely fell too little on a drive may be a stuck float. It takes a receipt or a

@@ -17,6 +17,9 @@ pub const basis_points_in_whole = 10_000
 // A stretch of time, including both ends.
 pub data Span { from: Moment, to: Moment }
 
+// Whether they share more than an end.
+pub fn Span.overlaps(self, other: Span) -> Bool { @from < other.to and other.from < @to }
+
 // The given share of an amount, rounded up, so that an allowance is never too small.
 pub fn share_of(amount: Int, share: Percent) -> Int {
   claim 10_000 * (result - 1) < amount * share.units <= 10_000 * result
