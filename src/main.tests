@@ -380,6 +380,15 @@ test "nor does it keep a smaller fill-up from its receipt" with scenarios {
   expect_report("false-full-at-fill-up.txt", [logs], "R1,WA1,2027-01-04 00:17,100,Kutno\n")
 }
 
+test "nor does it take the receipt of a real fill-up that fits it less well" with scenarios {
+  honest = parked([(0, 200), (5, 600), (10, 200), (60, 200), (70, 596)])
+  robbed = parked([(0, 200), (10, 560), (60, 560)])
+    + [drive_burning(65, 185, 2500)]
+    + parked([(185, 500), (190, 200), (195, 600), (200, 200)])
+  bought = "R1,WA1,2027-01-04 01:15,400,Kutno\nR2,WA2,2027-01-04 00:15,400,Kutno\n"
+  expect_report("false-full-near-fill-up.txt", [honest, robbed], bought)
+}
+
 test "slosh that touches the top isn't a full tank" with scenarios {
   logs = [steady(0, "540"), standing(10, "600 560 600 540 600"), steady(20, "540")]
   expect_report("slosh-at-the-top.txt", [logs], "R1,WA1,2027-01-04 00:12,50,Kutno\n")
