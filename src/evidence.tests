@@ -113,7 +113,8 @@ fn believes(matches: Matching, full: FullTank) -> Bool {
   )
 }
 
-test "each unmatched full tank changes nothing by itself" (events: [Event; 7]) {
+// The levels, the full tanks and the receipts.
+fn logs_of(events: [Event]) -> (List<Level>, List<FullTank>, List<(Int, Int)>) {
   var levels = List<Level>(), full_tanks = List<FullTank>(), receipts = List<(Int, Int)>(), now = 0
   for event in events {
     now += event.pause.minutes
@@ -121,6 +122,13 @@ test "each unmatched full tank changes nothing by itself" (events: [Event; 7]) {
     if event.bought is some(fifties) { receipts.push((now, 50 * fifties)) }
     if event.is_full { full_tanks.push(full_tank(now - 1, 700)) }
   }
+
+  (levels, full_tanks, receipts)
+}
+
+test "each unmatched full tank changes nothing by itself" (events: [Event; 7]) {
+  (levels, all_full_tanks, receipts) = logs_of(events)
+  var full_tanks = all_full_tanks
 
   // This leaves out the first case above.
   while joined_full_tank(levels, full_tanks) is some(joined) {
@@ -145,4 +153,28 @@ fn joined_full_tank(levels: [Level], full_tanks: [FullTank]) -> FullTank? {
   }
 
   none
+}
+
+// Whether the receipts are within 15% of what its good levels show, beyond the uncertainty.
+fn levels_show(fill_up: FillUp, receipts: [Receipt]) -> Bool {
+  (bought, rise) = (receipts.sum(receipt => Int(receipt.volume)), fill_up.rise())
+  (bought - rise).abs() <= 6000 + bought / 200 + max(bought, rise) * 15 / 100
+}
+
+test "no full tank keeps receipts that only an unpaid fill-up's levels show" (events: [Event; 9]) {
+  (levels, full_tanks, receipts) = logs_of(events)
+  refuelings = matches_of(levels, full_tanks, receipts).refuelings
+  unpaid = refuelings.filter(each => each.receipts.is_empty()).map(each => each.fill_up)
+  for full in refuelings.filter(each => each.fill_up.has_full_tank()) {
+    if levels_show(full.fill_up, full.receipts) { continue }
+    for start in 0..full.receipts.size {
+      for end in start + 1..=full.receipts.size {
+        kept = full.receipts[start..end]
+        expect levels_show(full.fill_up, kept) or not unpaid.any(other => {
+          levels_show(other, kept)
+            and kept.all(each => other.before.time - 4h <= each.time <= other.after.time + 4h)
+        })
+      }
+    }
+  }
 }
