@@ -3,7 +3,6 @@
 ## Open questions about the spec
 - **Should the report show the time before a truck's first level and after its last?** Today it's in no balance. If a sensor is unplugged for the rest of the month, the truck is "ok", what it burned is shown nowhere, and its purchases are "outside the logged time" though both logs go on. The alternative is a row to check, and another reason for those purchases.
 - **Should a drive take more than one reading at 2 km/h?** Today a single stray GPS speed at night, with the engine off, is a gap in the engine log. A theft that night is then only a trip to check, and the truck's total isn't judged.
-- **Should a real rise come before a full tank when both fit one receipt?** Today the better fit wins, as between any two fill-ups. So a faulty sensor that reads full within hours of a real fill-up can take its receipt, which shows as a loss beside a fill-up with no receipt.
 
 ## Rules that must always hold
 1. No receipt is counted twice or dropped: each matches one fill-up, or is listed as unmatched.
@@ -42,6 +41,7 @@
 - A fill-up whose full tanks were dropped is tried again beside those that are believed, in order of time. It's believed after all if every one of them then has a receipt.
 - A joined fill-up is cut at each level where fuel is missing from its full tank, if every part then has a receipt and fewer are unmatched, or if its levels show a larger loss than it would whole. Otherwise a refill with no receipt is set against the theft.
 - Receipts match a fill-up if their volume is within 15% of it, beyond the uncertainty. What's left then matches within 50%. The trip counts the receipts' volume, so a shortfall shows as a loss at the fill-up.
+- A full tank never keeps receipts that fit the good levels of another fill-up, within their reach, that would be left with none, unless they fit its own good levels too. Here, fit means the 15% limit. That goes for any consecutive ones among its receipts, unless all of them together fit its own good levels.
 - Two neighboring fill-ups that don't both fit their receipts exactly share them out again, if that makes both exact. Unmatched receipts within reach may join in.
 - An unmatched purchase is in no trip's balance.
 - A till's time with no zone is read and shown as if it were UTC.

@@ -70,6 +70,40 @@ test "a faulty full tank doesn't take a real one with it" {
   expect outcome(levels, [faulty, real], receipts) == [(400, 600), (250, 150)]
 }
 
+// A real rise of 396 liters, and an hour before it a full reading that would be one of 400.
+fn rivals(after_full: Int, receipts: [(Int, Int)]) -> List<(Int, Int)> {
+  levels = parked([(0, 200), (10, after_full), (60, 200), (70, 596)])
+  outcome(levels, [full_tank(5, 600)], receipts)
+}
+
+test "a full tank keeps receipts that fit its own good levels, or that are out of the rise's reach" {
+  expect rivals(200, [(5, 400)]) == [(396, 400)]
+  expect rivals(532, [(5, 400)]) == [(400, 400), (396, 0)]
+  expect rivals(531, [(5, 400)]) == [(331, 0), (396, 400)]
+  expect rivals(200, [(-180, 400)]) == [(396, 400)]
+  expect rivals(200, [(-181, 400)]) == [(400, 400), (396, 0)]
+}
+
+test "it gives up a split purchase whole, and may still have another receipt" {
+  expect rivals(200, [(5, 360), (6, 40)]) == [(396, 400)]
+  expect rivals(200, [(5, 400), (-200, 450)]) == [(400, 450), (396, 400)]
+}
+
+test "it gives up the part of its receipts that a rise shows, but only within 15%" {
+  (rise, expected) = each((300, "[(300, 300)]"), (240, "[(400, 400), (240, 0)]"))
+  levels = parked([(0, 200), (10, 200), (260, 200), (270, 200 + rise)])
+  expect "{outcome(levels, [full_tank(5, 600)], [(4, 100), (30, 300)])}" == expected
+}
+
+test "a top-up to the brim before a long drive gets its receipt back too" {
+  levels = [level(0, 0, 572), level(10, 0, 572), level(60, 0, 572), level(300, 1, 455)]
+  measured = Measurements { levels, full_tanks: [full_tank(5, 600), full_tank(65, 600)] }
+  receipt = Receipt { id: "R1", place: "", time: minute(5), volume: 30_000 }
+  matches = match_fill_ups(measured, engine_burning([(70, 0), (300, 150)]), [receipt], 4h)
+  expect matches.refuelings.map(each => (each.fill_up.after, each.bought()))
+    == [(levels[3], 30_000)]
+}
+
 // The next three tests show where rule 10 doesn't hold of a full tank alone. See README.md.
 test "two full tanks that are joined go together, though one alone would match" {
   levels = parked([(20, 650), (45, 400), (85, 50)])

@@ -102,6 +102,8 @@ pub fn full_tanks_between(full_tanks: [FullTank], from: Level, to: Level) -> [Fu
 pub fn FillUp.span(self) -> Span { Span { from: @before.time, to: @after.time } }
 pub fn FillUp.has_full_tank(self) -> Bool { @gain_when_full is not none }
 
+pub fn FillUp.by_its_levels(self) -> FillUp { FillUp { ..self, gain_when_full: none } }
+
 // How much the level itself rose, which is negative if more went out than in.
 pub fn FillUp.rise(self) -> Int { @after.volume - @before.volume }
 

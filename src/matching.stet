@@ -46,7 +46,7 @@ fn Fit.accepts(self, fill_up: FillUp, bought: Int) -> Bool {
 
 // Whether the receipts fit the gain that the two levels show by themselves.
 pub fn Refueling.fits_its_levels(self, fit: Fit) -> Bool {
-  fit.accepts(FillUp { ..@fill_up, gain_when_full: none }, @bought())
+  fit.accepts(@fill_up.by_its_levels(), @bought())
 }
 
 // Whether the receipts are too large to fit exactly.
@@ -99,9 +99,31 @@ pub fn match_receipts(
 
 // Returns the position of each receipt's fill-up, if it has one.
 fn choose_owners(fill_ups: [FillUp], receipts: [Receipt], reach: Duration) -> List<Size?> {
-  var groups = List.filled(fill_ups.size, List<Int>())
-  var open_fill_ups = List.filled_by(fill_ups.size, i => i)
-  var open_receipts = List.filled_by(receipts.size, i => i)
+  var reserved = List.filled(fill_ups.size, List<Int>())
+  var groups = choose_groups(fill_ups, receipts, reserved, reach)
+  while reserve_from_full_tanks(edit reserved, groups, fill_ups, receipts, reach) {
+    groups = choose_groups(fill_ups, receipts, reserved, reach)
+  }
+
+  var owners = List<Size?>.filled(receipts.size, none)
+  for owner, group in groups {
+    for i in group { owners[i] = owner }
+  }
+
+  owners
+}
+
+// Returns the positions of each fill-up's receipts. One that has any `reserved` gets just those.
+fn choose_groups(
+  fill_ups: [FillUp],
+  receipts: [Receipt],
+  reserved: [List<Int>],
+  reach: Duration,
+) -> List<List<Int>> {
+  var groups = copy reserved
+  var open_fill_ups = List.filled_by(fill_ups.size, i => i).filter(i => reserved[i].is_empty())
+  taken = Set.of(reserved.flat_map(group => group))
+  var open_receipts = List.filled_by(receipts.size, i => i).filter(n => not taken.has(n))
 
   // Far fits come last, so that a doubtful match never takes a receipt from a sure one. Exact fits
   // don't come first, since a sensor that's off makes the wrong receipt fit exactly now and then.
@@ -123,7 +145,7 @@ fn choose_owners(fill_ups: [FillUp], receipts: [Receipt], reach: Duration) -> Li
   for i in 1..groups.size {
     (earlier, later) = (fill_ups[i - 1], fill_ups[i])
     own = groups[i - 1] + groups[i]
-    if own.is_empty() { continue }
+    if own.is_empty() or not reserved[i - 1].is_empty() or not reserved[i].is_empty() { continue }
     if is_exact(earlier, groups[i - 1], receipts, reach)
         and is_exact(later, groups[i], receipts, reach) {
       continue
@@ -138,12 +160,56 @@ fn choose_owners(fill_ups: [FillUp], receipts: [Receipt], reach: Duration) -> Li
     (groups[i - 1], groups[i]) = (first, second)
   }
 
-  var owners = List<Size?>.filled(receipts.size, none)
-  for owner, group in groups {
-    for i in group { owners[i] = owner }
+  groups
+}
+
+// A faulty sensor can read full, so good levels have the better right to a receipt. This reserves
+// the receipts of full tanks for unpaid fill-ups that have that right, and says if there were any.
+fn reserve_from_full_tanks(
+  edit reserved: List<List<Int>>,
+  groups: [List<Int>],
+  fill_ups: [FillUp],
+  receipts: [Receipt],
+  reach: Duration,
+) -> Bool {
+  var unpaid = List.filled_by(groups.size, i => i).filter(i => groups[i].is_empty())
+  count = unpaid.size
+  for i, group in groups {
+    if group.is_empty() or not fill_ups[i].has_full_tank() { continue }
+    full = Refueling { fill_up: fill_ups[i], receipts: group.map(n => receipts[n]) }
+    pair = best_rival(full, unpaid, fill_ups, reach) else continue
+    reserved[pair.fill_up] = copy group[pair.start..pair.end]
+    unpaid.retain(each => each != pair.fill_up)
   }
 
-  owners
+  unpaid.size < count
+}
+
+// The best match of an unpaid fill-up's good levels with a run of a full tank's receipts. The full
+// tank keeps any that fit its own good levels, as a run or all together.
+fn best_rival(full: Refueling, unpaid: [Int], fill_ups: [FillUp], reach: Duration) -> Pair? {
+  if full.fits_its_levels(:near) { return none }
+  var rivals = List<(Pair, Int)>()
+  for start in 0..full.receipts.size {
+    for end in start + 1..=full.receipts.size {
+      (first, last) = (full.receipts[start], full.receipts[end - 1])
+      bought = volume_of(full.receipts[start..end])
+      if Fit.near.accepts(full.fill_up.by_its_levels(), bought) { continue }
+      for i in unpaid {
+        if not first.is_near(fill_ups[i], reach) or not last.is_near(fill_ups[i], reach) {
+          continue
+        }
+
+        // If it has a full tank of its own, that mustn't make it too large to match at all.
+        by_levels = fill_ups[i].by_its_levels()
+        if Fit.near.accepts(by_levels, bought) and Fit.far.accepts(fill_ups[i], bought) {
+          rivals.push((Pair { fill_up: i, start, end }, cost(by_levels, bought, first, last)))
+        }
+      }
+    }
+  }
+
+  rivals.min_by(rival => rival.1)?.0
 }
 
 // `group` has positions in `receipts`.
