@@ -523,3 +523,24 @@ test "nor is a gain taken in if a leak would then be lost in a gap" with scenari
     + [drive_burning(280, 285, 0), steady(285, "380"), steady(295, "375")]
   with_fleet(() => { expect summary_of(logs, 435).contains("WGM1 2-3 10.000") })
 }
+
+// Five rows at rest, with no reading of the tank.
+fn unplugged(from_minute: Int) -> LogRows { steady(from_minute, "-") }
+
+test "what's burned after the sensor is unplugged is listed" with scenarios {
+  logs =
+    parked([(0, 500), (10, 500)]) + [drive_burning(60, 300, 3125), unplugged(300), unplugged(596)]
+  bought = "R1,WA1,2027-01-04 05:10,200,Kutno\nR2,WA1,2027-01-05 09:20,300,Kutno\n"
+  expect_report("unplugged.txt", [logs], bought)
+}
+
+test "so is the time before the first level, or with none at all, if it's over six hours"
+    with scenarios {
+  trucks: List<List<LogRows>> = [
+    [LogRows { ..drive_burning(0, 60, 2500), levels: "" }, steady(359, "500"), steady(369, "400")],
+    [steady(0, "500"), steady(10, "500"), unplugged(368)],
+    [unplugged(0), unplugged(416)],
+  ]
+  bought = "R1,WA2,2027-01-04 03:20,80,Kutno\nR2,WA3,2027-01-04 03:20,90,Kutno\n"
+  expect_report("no-level.txt", trucks, bought, command: "fleet --summary")
+}
