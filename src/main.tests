@@ -1,5 +1,6 @@
 // These tests run the real main on a simulated machine.
 import server/scenarios { CommandResult, run_command, start_command, write_file }
+import ./cells { date_and_time }
 import ./helpers { minute }
 
 const shapes = "shape,height_mm,liters\nbox,0,0\nbox,700,700\n"
@@ -491,10 +492,10 @@ test "but not after over an hour, or if it wouldn't fit, or if nothing was gaine
 }
 
 // The summary of one truck with these logs and one receipt. Runs of spaces are squeezed to one.
-fn summary_of(parts: [LogRows], liters: Int) -> Text {
+fn summary_of(parts: [LogRows], liters: Int, bought_at: Int = 15) -> Text {
   write_file("fleet/levels/WGM1.csv", "time,speed_kmh,main\n" + parts.map(p => p.levels).join(""))
   write_file("fleet/engine/WGM1.csv", "time,used_ml\n" + parts.map(p => p.engine).join(""))
-  write_file("fleet/receipts.csv", "receipt,truck,time,liters\n1,WGM1,2027-01-04 00:15,{liters}")
+  write_file("fleet/receipts.csv", "receipt,truck,time,liters\n1,WGM1,{minute(bought_at)},{liters}")
   run_command("fleet --summary").stdout.words().list().join(" ")
 }
 
@@ -543,4 +544,55 @@ test "so is the time before the first level, or with none at all, if it's over s
   ]
   bought = "R1,WA2,2027-01-04 03:20,80,Kutno\nR2,WA3,2027-01-04 03:20,90,Kutno\n"
   expect_report("no-level.txt", trucks, bought, command: "fleet --summary")
+}
+
+// Where a log's first and last rows are, in hours before the first level and after the last.
+data Reach { before: Hours, after: Hours }
+type Hours = Int where 1 <= it <= 8
+type LevelCount = Int where 0 <= it <= 2
+
+test "over six logged hours beyond the levels are listed, with their burn and purchases" (
+  sensor: Reach,
+  engine: Reach?,
+  level_count: LevelCount,
+  purchase: Hours,
+) with scenarios {
+  // The levels are at minutes 600 and 610, and the engine burns a liter in each hour.
+  (first, last) = (600, 590 + 10 * max(level_count, 1))
+  (before, after) =
+    (max(sensor.before, engine?.before else 0), max(sensor.after, engine?.after else 0))
+  engine_rows = if engine is some(reach) {
+    List.filled_by(reach.before, i => first - 60 * (reach.before - i))
+      + List.filled_by(reach.after, i => last + 60 * (i + 1))
+  } else {
+    List<Int>()
+  }
+
+  logs = [standing(first - 60 * sensor.before, "-")]
+    + parked([(598, 500), (608, 500)][..level_count])
+    + [standing(last + 60 * sensor.after, "-")]
+    + engine_rows.map(at => LogRows { engine: "{minute(at).seconds()},1000\n" })
+  (from, to) = (first - 60 * before, last + 60 * after)
+  stretches: List<(Int, Int)> = if level_count == 0 {
+    [(from, to)]
+  } else {
+    [(from, first), (last, to)]
+  }
+
+  listed = stretches.filter(((start, end)) => end - start > 360)
+  rows = listed.map(((start, end)) => {
+    times = "{date_and_time(minute(start))} {date_and_time(minute(end))}"
+    "WGM1 {times} no level, {engine_rows.count(at => start < at <= end)}.000 burned "
+  })
+
+  bought_at = last + 60 * purchase
+  with_fleet(() => {
+    summary = summary_of(logs, 100, bought_at)
+    expect summary.contains(
+      if rows.is_empty() { "check: none" } else { "Why {rows.join("")}Sensors" }
+    )
+    is_listed = listed.any(((start, end)) => start <= bought_at <= end)
+    expect summary.contains(if is_listed { "100.000 no level" } else { "outside the logged time" })
+    expect summary.contains("ok in part") == (level_count == 2 and not rows.is_empty())
+  })
 }
