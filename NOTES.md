@@ -1,7 +1,6 @@
 # Notes
 
 ## Open questions about the spec
-- **Should the report show the time before a truck's first level and after its last?** Today it's in no balance. If a sensor is unplugged for the rest of the month, the truck is "ok", what it burned is shown nowhere, and its purchases are "outside the logged time" though both logs go on. The alternative is a row to check, and another reason for those purchases.
 - **Should a drive take more than one reading at 2 km/h?** Today a single stray GPS speed at night, with the engine off, is a gap in the engine log. A theft that night is then only a trip to check, and the truck's total isn't judged.
 
 ## Rules that must always hold
@@ -16,6 +15,7 @@
 9. If a receipt matches a full tank, all the fuel that's then missing beyond the uncertainty is listed, however much it is: as a loss, or as a trip to check if the engine log has a gap. The exception is that a joined refill with no receipt is set against the theft.
 10. The full tanks that no receipt matches, taken all together, change nothing in the report.
 11. Taking in a gain never hides a drain.
+12. Over six logged hours before a truck's first level, or after its last, are always listed.
 
 ## Other rules
 **Files**

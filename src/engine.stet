@@ -67,12 +67,19 @@ spec fn are_from(checkpoints: [Checkpoint], rows: [EngineRow]) -> Bool {
     }
 }
 
+spec fn begin_with_first_row(checkpoints: [Checkpoint], rows: [EngineRow]) -> Bool {
+  rows.size == 0
+    or checkpoints.size > 0
+      and checkpoints[0].time == rows[0].time
+      and checkpoints[0].previous_row is none
+}
+
 spec fn is_kept(checkpoints: [Checkpoint], moment: Moment) -> Bool {
   any checkpoint in checkpoints { checkpoint.follows(moment) }
 }
 
-// An engine can only be asked about the times of its truck's levels and full tanks. It has a
-// checkpoint for the first row at or after each of those, and one for the last row.
+// Within its log, an engine can only be asked about the times of its truck's levels and full tanks.
+// It has a checkpoint for the first row at or after each of those, and for both ends of the log.
 // `unmetered_drives` are those that the log misses a part of, in order.
 pub type Engine {
   checkpoints: List<Checkpoint>,
@@ -81,6 +88,7 @@ pub type Engine {
   log: WholeLog,
 }
   claim are_from(@checkpoints, @log.rows), @checkpoints.last()?.time == @log.rows.last()?.time
+  claim begin_with_first_row(@checkpoints, @log.rows)
 
 pub spec fn Engine.rows(self) -> [EngineRow] { @log.rows }
 
@@ -120,6 +128,7 @@ spec fn has_added(rows: [EngineRow], checkpoints: [Checkpoint], last_row: Checkp
   last = last_row else return rows.size == 0 and checkpoints.size == 0
   last.is_row(rows, rows.size - 1)
     and are_from(checkpoints, rows)
+    and begin_with_first_row(checkpoints, rows)
     and every each in checkpoints { each.time <= last.time }
 }
 
@@ -166,7 +175,10 @@ pub fn Meter.add(edit self, rows: EngineLog) {
       has_added(all[..earlier + start], @checkpoints, @last_row)
     invariant has_kept(@measured, @checkpoints, @last_row, @next_measured)
 
-    end = if @next_measured is some(moment) {
+    is_first = @last_row is none
+    end = if is_first {
+      start + 1
+    } else if @next_measured is some(moment) {
       min(rows.times.partition_point(time => time < moment) + 1, rows.times.size)
     } else {
       rows.times.size
@@ -182,7 +194,7 @@ pub fn Meter.add(edit self, rows: EngineLog) {
     prove start < end
     proof total_goes_on(all, earlier + start, rows.used[start..end])
     proof checkpoints_stay(@checkpoints, row, all[..earlier + start], all[..earlier + end])
-    if @next_measured is some(moment) and moment <= row.time {
+    if is_first or @next_measured is some(moment) and moment <= row.time {
       @checkpoints.push(row)
       @next_measured = @measured.next_time(row.time)
     }
@@ -248,6 +260,16 @@ fn Engine.first_row_from(self, moment: Moment) -> Checkpoint? {
 
   at = @checkpoints.partition_point(each => each.time < moment)
   @checkpoints.get(at)
+}
+
+// From the log's first row to its last. It can be asked about those, and any moment beyond them.
+pub fn Engine.logged(self) -> Span? {
+  claim result?.from == @rows().first()?.time, result?.to == @rows().last()?.time
+  claim every moment: Moment {
+    @knows(moment) or result is some(span) and span.from < moment < span.to
+  }
+
+  Span { from: try @checkpoints.first()?.time, to: try @checkpoints.last()?.time }
 }
 
 // The time of the first row at or after this moment.

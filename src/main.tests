@@ -568,7 +568,7 @@ test "over six logged hours beyond the levels are listed, with their burn and pu
     List<Int>()
   }
 
-  logs = [standing(first - 60 * sensor.before, "-")]
+  logs = [unplugged(first - 60 * sensor.before)]
     + parked([(598, 500), (608, 500)][..level_count])
     + [standing(last + 60 * sensor.after, "-")]
     + engine_rows.map(at => LogRows { engine: "{minute(at).seconds()},1000\n" })
@@ -594,5 +594,23 @@ test "over six logged hours beyond the levels are listed, with their burn and pu
     is_listed = listed.any(((start, end)) => start <= bought_at <= end)
     expect summary.contains(if is_listed { "100.000 no level" } else { "outside the logged time" })
     expect summary.contains("ok in part") == (level_count == 2 and not rows.is_empty())
+  })
+}
+
+test "the stretches with no level come before and after the trips to check" with scenarios {
+  logs = [
+    unplugged(0),
+    steady(400, "500"),
+    LogRows { ..driving(410, 420), engine: "" },
+    steady(421, "490"),
+    unplugged(800),
+  ]
+  with_fleet(() => {
+    summary = summary_of(logs, 100, 423)
+    expect summary.contains(
+      "06:42 no level, 0.000 burned WGM1 1 2027-01-04 06:42 2027-01-04 07:03 10.000 engine log gap"
+        + " WGM1 2027-01-04 07:03 2027-01-04 13:24 no level"
+    )
+    expect summary.contains("no fill-up fits") and not summary.contains("ok in part")
   })
 }

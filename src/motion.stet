@@ -12,7 +12,7 @@ spec data Stretch { first: Int, last: Int }
 // the last of consecutive rows at rest. Only proofs have the `rows`, and each stand's stretch of
 // them.
 pub type Motion {
-  logged: Span? = none,
+  pub readonly logged: Span? = none,
   pub readonly stands: List<Span> = [],
   pub readonly rows: ProofOnly<List<SensorRow>> = proof_only([]),
   stretches: ProofOnly<List<Stretch>> = proof_only([]),

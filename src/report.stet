@@ -7,7 +7,8 @@ import ./fill_ups { FillUp }
 import ./fleet { Fleet, Truck }
 import ./ledger { Place, trips_sharing }
 import ./matching { Receipt, Refueling, volume_of }
-import ./truck { Trip }
+import ./truck { Findings, Trip }
+import ./unmeasured { Stretch }
 
 const preamble = "Amounts are in liters, and times in UTC by the truck's clock.\n"
   + "Opening + Bought + No receipt - Burned - Unexplained = Closing\n"
@@ -206,10 +207,7 @@ fn unmatched_purchases(fleet: Fleet) -> Text {
   var rows = List<List<Text>>()
   for truck in fleet.trucks {
     for receipt in truck.findings.unmatched {
-      is_logged = truck.findings.overall is some(overall)
-        and overall.opening.time <= receipt.time <= overall.closing.time
-      reason = if is_logged { "no fill-up fits" } else { "outside the logged time" }
-      rows.push(unmatched_row(truck.name, receipt, reason))
+      rows.push(unmatched_row(truck.name, receipt, why_unmatched(receipt, truck.findings)))
     }
   }
 
@@ -229,6 +227,18 @@ fn unmatched_purchases(fleet: Fleet) -> Text {
     ],
     rows,
   )
+}
+
+fn why_unmatched(receipt: Receipt, findings: Findings) -> Text {
+  if findings.overall is some(overall) and overall.span().has(receipt.time) {
+    return "no fill-up fits"
+  }
+
+  if findings.unmeasured.stretches().any(stretch => stretch.span.has(receipt.time)) {
+    return "no level"
+  }
+
+  "outside the logged time"
 }
 
 fn unmatched_row(truck_name: Str, receipt: Receipt, reason: Str) -> List<Text> {
@@ -282,6 +292,33 @@ fn doubtful_rows(truck: Truck) -> List<List<Text>> {
   rows
 }
 
+// In order of time.
+fn rows_to_check(truck: Truck) -> List<List<Text>> {
+  spec ends = truck.findings.unmeasured
+  claim every row in doubtful_rows(truck) { result.has(row) }
+  claim if ends.before is some(stretch) { result.first() == unmeasured_row(truck, stretch) }
+  claim if ends.after is some(stretch) { result.last() == unmeasured_row(truck, stretch) }
+
+  var rows = doubtful_rows(truck)
+  if truck.findings.unmeasured.before is some(stretch) {
+    rows.insert(0, unmeasured_row(truck, stretch))
+  }
+
+  if truck.findings.unmeasured.after is some(stretch) { rows.push(unmeasured_row(truck, stretch)) }
+  rows
+}
+
+fn unmeasured_row(truck: Truck, stretch: Stretch) -> List<Text> {
+  [
+    truck.name,
+    "",
+    date_and_time(stretch.span.from),
+    date_and_time(stretch.span.to),
+    "",
+    "no level, {liters(stretch.burned)} burned",
+  ]
+}
+
 fn doubtful_trips(fleet: Fleet) -> Text {
   section(
     "Other trips to check",
@@ -293,7 +330,7 @@ fn doubtful_trips(fleet: Fleet) -> Text {
       numbers("Unexplained"),
       words("Why"),
     ],
-    fleet.trucks.flat_map(truck => doubtful_rows(truck)),
+    fleet.trucks.flat_map(truck => rows_to_check(truck)),
   )
 }
 
@@ -330,7 +367,14 @@ fn totals(fleet: Fleet) -> Text {
   for truck in fleet.trucks {
     var row: List<Text> = [truck.name, liters(volume_of(truck.findings.unmatched))]
     if truck.findings.overall is some(overall) {
-      row.append(balance_cells(overall, verdict_text(overall.verdict())))
+      is_partial = overall.verdict() is :within_uncertainty
+        and not truck.findings.unmeasured.stretches().is_empty()
+      row.append(
+        balance_cells(
+          overall,
+          if is_partial { "ok in part" } else { verdict_text(overall.verdict()) },
+        )
+      )
     } else {
       row.append(blank_balance_cells("too few steady levels"))
     }

@@ -13,6 +13,7 @@ import ./levels { Survey, levels_from_to }
 import ./matching { Receipt, Refueling, times_used }
 import ./motion { Motion, stood_long }
 import ./units { Height, Percent, Span }
+import ./unmeasured { Unmeasured }
 
 pub data Limits {
   max_clock_difference: Duration,
@@ -31,6 +32,7 @@ pub data Findings {
   trips: List<Trip>,
   leaks: List<Balance>,
   overall: Balance?,
+  unmeasured: Unmeasured,
   refuelings: List<Refueling>,
   unmatched: List<Receipt>,
   bias: Bias?,
@@ -96,6 +98,9 @@ pub fn reconcile(
     result.trips.is_empty()
   }
 
+  // Over six logged hours before the first level, or after the last, are kept to be listed.
+  claim result.unmeasured.misses_nothing(survey.measured.levels, survey.motion, engine)
+
   // A fill-up with no receipt rests on its two levels alone.
   claim every refueling in result.refuelings {
     if refueling.receipts.is_empty() { refueling.fill_up.gain_when_full is none }
@@ -116,6 +121,7 @@ pub fn reconcile(
     trips,
     leaks,
     overall: ledger.overall(),
+    unmeasured: unmeasured.find(ledger.levels, motion, ledger.engine),
     refuelings: ledger.refuelings,
     unmatched: matches.unmatched,
     bias: ledger.bias,

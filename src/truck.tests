@@ -709,6 +709,7 @@ test "a truck that never stops has no trips, and its receipts are unmatched" {
     trips: [],
     leaks: [],
     overall: none,
+    unmeasured: Unmeasured {},
     refuelings: [],
     unmatched: truck.receipts,
     bias: none,

@@ -17,6 +17,8 @@ pub const basis_points_in_whole = 10_000
 // A stretch of time, including both ends.
 pub data Span { from: Moment, to: Moment }
 
+pub fn Span.has(self, moment: Moment) -> Bool { @from <= moment <= @to }
+
 // Whether they share more than an end.
 pub fn Span.overlaps(self, other: Span) -> Bool { @from < other.to and other.from < @to }
 
