@@ -614,3 +614,15 @@ test "the stretches with no level come before and after the trips to check" with
     expect summary.contains("no fill-up fits") and not summary.contains("ok in part")
   })
 }
+
+// With its engine off, the truck reads 3 km/h for this many minutes. Later, 100 liters go.
+fn robbed_after_stray_speeds(count: Int) -> List<LogRows> {
+  strays = List.filled_by(count, i => LogRows { levels: "{minute(105 + i).seconds()},3,500\n" })
+  [LogRows { ..steady(0, "500"), engine: "{minute(0).seconds()},0\n" }, steady(100, "500")]
+    + strays
+    + parked([(105 + count, 500), (300, 500), (310, 400)])
+}
+
+test "a stray speed makes no gap, but a drive of three minutes does" with scenarios {
+  expect_report("stray-speed.txt", [robbed_after_stray_speeds(1), robbed_after_stray_speeds(2)])
+}
