@@ -1,3 +1,4 @@
+import ./balance { Verdict }
 import ./engine { EngineLog }
 import ./fill_ups { FillUp }
 import ./helpers { box_tank, engine_of, level, minute, survey_of }
@@ -641,6 +642,31 @@ test "the full tanks that no receipt matches might as well not be logged" (group
 
     findings_of(bare) == findings
   })
+}
+
+// Consecutive readings that say that a parked truck moves. They're ten seconds apart.
+data Strays { count: StrayCount, wait: u8 }
+type StrayCount = Int where 1 <= it <= 12
+type Night = List<Strays> where it.size <= 4
+
+test "stray speeds hide no theft, unless they last over two minutes" (seed: u32, night: Night) {
+  var truck = parked_truck(seed)
+  for strays in night {
+    truck.park(5 + Int(strays.wait))
+    last = truck.level_log.times.size - 1
+    for row in last - strays.count..last { truck.level_log.is_moving[row] = true }
+    truck.park(5)
+    truck.siphon(50)
+    truck.park(5)
+  }
+
+  // Each run of them divides the stop, and reaches to the readings at rest on either side.
+  expect findings_of(truck).trips[1..].map(trip => trip.balance.verdict())
+    == night.map(strays => if 10s * (strays.count + 1) <= 2m {
+      Verdict.loss
+    } else {
+      :engine_log_gap
+    })
 }
 
 test "a drive that the engine log missed is no loss" {
