@@ -1,7 +1,6 @@
 # Notes
 
 ## Open questions about the spec
-- **Should a drive take more than one reading at 2 km/h?** Today a single stray GPS speed at night, with the engine off, is a gap in the engine log. A theft that night is then only a trip to check, and the truck's total isn't judged.
 
 ## Rules that must always hold
 1. No receipt is counted twice or dropped: each matches one fill-up, or is listed as unmatched.
@@ -52,7 +51,7 @@
 - Fuel that no meter sees is a loss once it exceeds the uncertainty. That includes a cab heater's, and idling that the engine log misses.
 - A balance's uncertainty adds up those of its two levels, 0.5% of what was bought, the engine's tolerance, an engine row that straddles one of its ends, and the uncertainty of each fill-up with no receipt.
 - The first trip runs from the first steady level to leaving that stop. A trip never ends in the middle of a fill-up.
-- An engine log has a gap if some moment of a drive is more than half of `--engine-gap` from any row. A drive reaches to the readings at rest on either side of it. One gap also keeps the truck's total from being judged.
+- An engine log has a gap if some moment of a drive is more than half of `--engine-gap` from any row. A drive reaches to the readings at rest on either side of it. One of at most two minutes between two such readings never makes a gap, but it still divides the stop. One gap also keeps the truck's total from being judged.
 - No drain begins or ends at a level if the next one at its stop is surer, and agrees with it within their uncertainties.
 - A drain that's beyond its uncertainty by less than an engine row may be missed. None is looked for in a trip whose engine log has a gap.
 - A stand is measured against a loss's exact times, though the report shows them without their seconds.

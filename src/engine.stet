@@ -229,11 +229,16 @@ simd fn longest_wait(times: [Moment]) -> Int {
   longest
 }
 
+// A drive of up to this long between two readings at rest may be a stray GPS speed, so it needs no
+// rows. One at an end of the sensor log is let off too, since it's in no balance anyway.
+const max_stray_drive = 2m
+
 // `tolerance` is how far off the engine's meter may be.
 pub fn Meter.finish(take self, drives: [Span], tolerance: Percent) -> Engine {
   claim result.rows() == @rows(), result.knows_all(@measured.levels, @measured.full_tanks)
 
-  unmetered_drives = drives.filter(drive => not @covers(drive))
+  unmetered_drives =
+    drives.filter(drive => drive.to - drive.from > max_stray_drive and not @covers(drive))
   var checkpoints = take @checkpoints
   if @last_row is some(row) and checkpoints.last() != row { checkpoints.push(row) }
 

@@ -86,7 +86,7 @@ test "a meter matches the plain version, whichever rows it keeps and however the
     for to in moments[i..] {
       drive = Span { from, to }
       engine = (copy meter).finish([drive], 0)
-      expect engine.unmetered_drives.is_empty() == plain.covers(log, drive, gap / 2)
+      expect engine.unmetered_drives.is_empty() == not plain.has_gap(log, drive, gap)
       expect engine.volume_burned(from, to) == plain.volume_burned(log, from, to)
       expect engine.burned(from, to).uncertainty
         == max(plain.pending_at(log, from), plain.pending_at(log, to))

@@ -99,8 +99,12 @@ pub fn settled(levels: [Level]) -> List<Level> {
   found
 }
 
+pub fn has_gap(log: EngineLog, drive: Span, max_gap: Duration) -> Bool {
+  drive.to - drive.from > 2m and not covers(log, drive, max_gap / 2)
+}
+
 // Whether every moment of the drive is within `reach` of a row.
-pub fn covers(log: EngineLog, drive: Span, reach: Duration) -> Bool {
+fn covers(log: EngineLog, drive: Span, reach: Duration) -> Bool {
   var covered_to = drive.from
   for time in log.times[log.times.partition_point(time => time < drive.from - reach)..] {
     if time - reach > covered_to { return false }
