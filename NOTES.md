@@ -15,6 +15,7 @@
 10. The full tanks that no receipt matches, taken all together, change nothing in the report.
 11. Taking in a gain never hides a drain.
 12. Over six logged hours before a truck's first level, or after its last, are always listed.
+13. No two of a truck's listed losses share a trip.
 
 ## Other rules
 **Files**

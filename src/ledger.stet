@@ -149,6 +149,7 @@ pub fn Ledger.overall(self) -> Balance? {
 pub fn Ledger.trips(self) -> List<Balance> {
   proved require @is_consistent()
   claim are_chained(result, @levels), every trip in result { @is_trip(trip) }
+  claim follow_each_other(result)
 
   var trips = List<Balance>()
   if @levels.size < 2 { return trips }
@@ -161,6 +162,7 @@ pub fn Ledger.trips(self) -> List<Balance> {
       trips[0].opening == @levels[0] and trips[trips.size - 1].closing == opening
     }
 
+    invariant follow_each_other(trips), every trip in trips { trip.closing.time <= opening.time }
     invariant every k in 1..trips.size { trips[k].opening == trips[k - 1].closing }
 
     level = @levels[i]
@@ -231,11 +233,47 @@ pub fn Ledger.loss_in(self, whole: Balance, bias: Bias?) -> Balance? {
   if drain.surely_missing() > (shown?.unexplained else 0) { drain } else { shown }
 }
 
-// The losses that only show over several of these consecutive trips, in order. No two share a trip.
+// Whether each lasts a while, and opens no earlier than those before it have closed.
+pub spec fn follow_each_other(balances: [Balance]) -> Bool {
+  (every each in balances { each.opening.time < each.closing.time })
+    and every later in 0..balances.size {
+      every earlier in 0..later {
+        balances[earlier].closing.time <= balances[later].opening.time
+      }
+    }
+}
+
+// Whether the two have some of the same time.
+pub spec fn overlap(first: Balance, second: Balance) -> Bool {
+  first.opening.time < second.closing.time and second.opening.time < first.closing.time
+}
+
+// Whether it lasts a while, from within one of the trips to within the same or a later one.
+pub spec fn is_within(leak: Balance, trips: [Balance]) -> Bool {
+  trips.size > 0
+    and trips[0].opening.time
+      <= leak.opening.time
+      < leak.closing.time
+      <= trips[trips.size - 1].closing.time
+}
+
+pub spec fn share_no_trip(leaks: [Balance], trips: [Balance]) -> Bool {
+  every trip in trips {
+    every later in 0..leaks.size {
+      every earlier in 0..later {
+        not (overlap(leaks[earlier], trip) and overlap(leaks[later], trip))
+      }
+    }
+  }
+}
+
+// The losses that only show over several of these consecutive trips, in order.
 pub fn Ledger.leaks(self, trips: [Balance]) -> List<Balance> {
   proved require @is_consistent(),
     every trip in trips { @can_cut_at(trip.opening) and @can_cut_at(trip.closing) }
-  claim every leak in result { leak.verdict() is :loss }
+  proved require follow_each_other(trips)
+  claim every leak in result { leak.verdict() is :loss and is_within(leak, trips) }
+  claim share_no_trip(result, trips)
   claim if trips.size > 0
       and @balance(trips[0].opening, trips[trips.size - 1].closing).verdict() is :loss {
     result.size > 0
@@ -252,6 +290,12 @@ pub fn Ledger.leaks(self, trips: [Balance]) -> List<Balance> {
 
 // The trips that have a part of this balance's time are from the first position up to the second.
 pub fn trips_sharing(trips: [Balance], balance: Balance) -> (Size, Size) {
+  claim if follow_each_other(trips) {
+    result.0 <= trips.size
+      and result.1 <= trips.size
+      and every i, trip in trips { (result.0 <= i < result.1) == overlap(balance, trip) }
+  }
+
   (
     trips.partition_point(trip => trip.closing.time <= balance.opening.time),
     trips.partition_point(trip => trip.opening.time < balance.closing.time),

@@ -626,3 +626,15 @@ fn robbed_after_stray_speeds(count: Int) -> List<LogRows> {
 test "a stray speed makes no gap, but a drive of three minutes does" with scenarios {
   expect_report("stray-speed.txt", [robbed_after_stray_speeds(1), robbed_after_stray_speeds(2)])
 }
+
+test "each trip is in at most one of the listed losses" with scenarios {
+  var logs: List<LogRows> = [steady(0, "500")], height = 500
+  for i, skimmed in [5, 5, 5, 12, 5, 5, 5] {
+    start = 5 + 30 * i
+    logs.push(drive_burning(start, start + 10, 5000))
+    logs.append(parked([(start + 10, height - 10), (start + 25, height - 10 - skimmed)]))
+    height -= 10 + skimmed
+  }
+
+  expect_report("leaks-beside-a-loss.txt", [logs])
+}

@@ -162,10 +162,11 @@ fn loss_rows(truck: Truck) -> List<List<Text>> {
     if trip.loss is some(loss) { lists(result, truck, i, loss.balance, 2) }
   }
 
-  claim every leak in truck.findings.leaks {
-    any row in result {
-      row.get(0) == truck.name and row.get(2) == liters(leak.unexplained)
-    }
+  // The leaks come last, each with a row of its own.
+  claim every i, leak in truck.findings.leaks {
+    result.get(result.size - truck.findings.leaks.size + i) is some(row)
+      and row.get(0) == truck.name
+      and row.get(2) == liters(leak.unexplained)
   }
 
   claim result.size

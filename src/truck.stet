@@ -6,8 +6,8 @@ import ./engine { Engine }
 import ./evidence
 import ./gains
 import ./ledger {
-  Ledger, Loss, are_chained, counts_its_own, has_fill_up, is_loss_in, nothing_falls_between_trips,
-  share_everything,
+  Ledger, Loss, are_chained, counts_its_own, follow_each_other, is_within, overlap, share_no_trip,
+  has_fill_up, is_loss_in, nothing_falls_between_trips, share_everything,
 }
 import ./levels { Survey, levels_from_to }
 import ./matching { Receipt, Refueling, times_used }
@@ -72,6 +72,14 @@ pub fn reconcile(
   claim if result.overall is some(whole) and whole.verdict() is :loss {
     result.leaks.size > 0 or result.trips.any(trip => trip.has_loss_or_gap())
   }
+
+  // No two losses share a trip. Each trip's own is within it, as above, and a leak reaches only
+  // into trips that have no loss of their own, and no other leak.
+  claim every leak in result.leaks {
+    is_within(leak, balances) and has_only_quiet_trips(leak, result.trips)
+  }
+
+  claim follow_each_other(balances), share_no_trip(result.leaks, balances)
 
   // A loss is never put down to the road alone, or a fill-up alone, if the truck stood for long.
   claim every trip in result.trips {
@@ -146,16 +154,33 @@ fn trips_in(ledger: Ledger, motion: Motion) -> List<Trip> {
   })
 }
 
+spec fn has_only_quiet_trips(leak: Balance, trips: [Trip]) -> Bool {
+  every trip in trips { not (overlap(leak, trip.balance) and trip.has_loss_or_gap()) }
+}
+
 fn leaks_among(trips: [Trip], ledger: Ledger) -> List<Balance> {
+  spec balances = trips.map(trip => trip.balance)
   proved require ledger.is_consistent(), every trip in trips { ledger.is_trip(trip.balance) }
-  proved require are_chained(trips.map(trip => trip.balance), ledger.levels)
+  proved require are_chained(balances, ledger.levels), follow_each_other(balances)
   claim every leak in result { leak.verdict() is :loss }
+  claim every leak in result {
+    is_within(leak, balances) and has_only_quiet_trips(leak, trips)
+  }
+
+  claim share_no_trip(result, balances)
   claim if ledger.overall() is some(whole) and whole.verdict() is :loss {
     result.size > 0 or trips.any(trip => trip.has_loss_or_gap())
   }
 
   var leaks = List<Balance>(), start = 0
   while start < trips.size {
+    invariant share_no_trip(leaks, balances)
+    invariant every leak in leaks {
+      is_within(leak, balances)
+        and has_only_quiet_trips(leak, trips)
+        and (start >= trips.size or leak.closing.time <= trips[start].balance.opening.time)
+    }
+
     invariant if start > 0 and ledger.overall() is some(whole) and whole.verdict() is :loss {
       leaks.size > 0 or trips.any(trip => trip.has_loss_or_gap())
     }
