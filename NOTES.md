@@ -1,6 +1,8 @@
 # Notes
 
 ## Open questions about the spec
+- **Should rule 9's exception cover a gain that came before the full tank?** Today it does, since a fill-up takes in the previous gain by its good levels alone. With 100 liters, 100 more with no receipt, a pause of 20 minutes, 410 bought to the brim at 600, and 510 in the morning, the trip is "ok" where it was a loss of 100. Refusing that gain would list the theft. But a faulty full reading during an honest fill-up with a pause looks the same, and would be a loss.
+- **Should a false full reading also give up receipts that fit a real fill-up only with something else?** Today it keeps a receipt for 450 beside an honest 250 and 200 with a pause between them, since neither alone is within 15%. It also keeps one half of a split purchase, if the real fill-up has the other. Both show as a loss.
 
 ## Rules that must always hold
 1. No receipt is counted twice or dropped: each matches one fill-up, or is listed as unmatched.

@@ -104,6 +104,14 @@ test "a top-up to the brim before a long drive gets its receipt back too" {
     == [(levels[3], 30_000)]
 }
 
+// NOTES.md asks about these.
+test "it keeps receipts that a real fill-up only fits with a second rise or another receipt" {
+  paused = parked([(0, 150), (10, 150), (60, 150), (70, 400), (90, 400), (100, 600)])
+  expect outcome(paused, [full_tank(5, 600)], [(100, 450)]) == [(450, 450), (250, 0), (200, 0)]
+  split = parked([(0, 400), (10, 400), (30, 200), (60, 200), (70, 590)])
+  expect outcome(split, [full_tank(5, 600)], [(10, 200), (12, 200)]) == [(200, 200), (390, 200)]
+}
+
 // The next three tests show where rule 10 doesn't hold of a full tank alone. See README.md.
 test "two full tanks that are joined go together, though one alone would match" {
   levels = parked([(20, 650), (45, 400), (85, 50)])

@@ -88,3 +88,9 @@ test "a fill-up with a full tank takes in an earlier gain by its good levels, bu
   expect outcome(pumping([300, 100]), [(5, 400)], full_tanks: [full_tank(5, 370)])
     == [(0, 10, 320, 400), (30, 40, 100, 0)]
 }
+
+// NOTES.md asks about this.
+test "an earlier gain is set against a theft from the full tank" {
+  levels = [level(0, 0, 100), level(10, 0, 200), level(30, 0, 200), level(600, 0, 510)]
+  expect outcome(levels, [(35, 410)], full_tanks: [full_tank(40, 600)]) == [(0, 600, 500, 410)]
+}
