@@ -6,8 +6,8 @@ import ./engine { Engine }
 import ./evidence
 import ./gains
 import ./ledger {
-  Ledger, Loss, are_chained, counts_its_own, follow_each_other, is_within, overlap, share_no_trip,
-  has_fill_up, is_loss_in, nothing_falls_between_trips, share_everything,
+  Ledger, Loss, are_chained, counts_its_own, follow_each_other, has_fill_up, is_loss_in, is_within,
+  nothing_falls_between_trips, overlap, share_everything, share_no_trip,
 }
 import ./levels { Survey, levels_from_to }
 import ./matching { Receipt, Refueling, times_used }
@@ -108,6 +108,7 @@ pub fn reconcile(
 
   // Over six logged hours before the first level, or after the last, are kept to be listed.
   claim result.unmeasured.misses_nothing(survey.measured.levels, survey.motion, engine)
+  claim result.unmeasured.are_sound(engine)
 
   // A fill-up with no receipt rests on its two levels alone.
   claim every refueling in result.refuelings {

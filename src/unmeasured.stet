@@ -45,15 +45,19 @@ pub spec fn Unmeasured.misses_nothing(
 }
 
 // Whether it's over six hours long, and has just the engine rows of its time.
-pub spec fn Stretch.is_sound(self, engine: Engine) -> Bool {
+spec fn Stretch.is_sound(self, engine: Engine) -> Bool {
   @span.to - @span.from > 6h and @burned == logged_between(engine.rows(), @span.from, @span.to)
+}
+
+pub spec fn Unmeasured.are_sound(self, engine: Engine) -> Bool {
+  (@before is not some(first) or first.is_sound(engine))
+    and (@after is not some(last) or last.is_sound(engine))
 }
 
 pub fn find(levels: [Level], motion: Motion, engine: Engine) -> Unmeasured {
   proved require engine.knows_all(levels, [])
   claim result.misses_nothing(levels, motion, engine)
-  claim if result.before is some(stretch) { stretch.is_sound(engine) }
-  claim if result.after is some(stretch) { stretch.is_sound(engine) }
+  claim result.are_sound(engine)
 
   logged = motion.logged else engine.logged() else return Unmeasured {}
   from = min(logged.from, engine.logged()?.from else logged.from)
