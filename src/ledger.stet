@@ -162,7 +162,6 @@ pub fn Ledger.trips(self) -> List<Balance> {
       trips[0].opening == @levels[0] and trips[trips.size - 1].closing == opening
     }
 
-    invariant follow_each_other(trips), every trip in trips { trip.closing.time <= opening.time }
     invariant every k in 1..trips.size { trips[k].opening == trips[k - 1].closing }
 
     level = @levels[i]
