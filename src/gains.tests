@@ -43,6 +43,11 @@ test "a gain on either side is taken in, up to an hour away" {
   expect outcome(pumping([100, 300], 61), [(5, 400)]) == [(0, 10, 100, 0), (71, 81, 300, 400)]
 }
 
+test "the receipt has to reach a fill-up that it matches, and not just the gain" {
+  expect outcome(pumping([130, 100], 50), [(250, 230)]) == [(0, 70, 230, 230)]
+  expect outcome(pumping([130, 100], 50), [(251, 230)]) == [(0, 10, 130, 0), (60, 70, 100, 0)]
+}
+
 test "the receipts have to be too large before, and exact after" {
   expect [392, 393, 408, 409].map(liters => outcome(pumping([300, 100]), [(5, liters)]).size)
     == [2, 1, 1, 2]

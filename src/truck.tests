@@ -116,7 +116,9 @@ test "nor is one who pumps at two goes, up to an hour apart" (seed: u32, goes: T
   truck.drive(10 + Int(goes.drive) % 190)
   truck.park(10)
 
-  findings = findings_of(truck)
+  // The receipt has to reach the larger go, so the pause adds to the clocks' difference.
+  given = Limits { ..limits, max_clock_difference: 5h }
+  findings = reconcile_logs(truck.level_log, truck.engine_log, truck.receipts, given)
   expect losses(findings).is_empty() and findings.leaks.is_empty()
   expect findings.refuelings.map(refueling => refueling.receipts) == [truck.receipts]
   expect findings.trips.all(trip => trip.balance.verdict() == :within_uncertainty)
