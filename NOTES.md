@@ -1,8 +1,7 @@
 # Notes
 
 ## Open questions about the spec
-- **Should rule 9's exception cover a gain that came before the full tank?** Today it does, since a fill-up takes in the previous gain by its good levels alone. With 100 liters, 100 more with no receipt, a pause of 20 minutes, 410 bought to the brim at 600, and 510 in the morning, the trip is "ok" where it was a loss of 100. Refusing that gain would list the theft. But a faulty full reading during an honest fill-up with a pause looks the same, and would be a loss.
-- **Should a false full reading also give up receipts that fit a real fill-up only with something else?** Today it keeps a receipt for 450 beside an honest 250 and 200 with a pause between them, since neither alone is within 15%. It also keeps one half of a split purchase, if the real fill-up has the other. Both show as a loss.
+None.
 
 ## Rules that must always hold
 1. No receipt is counted twice or dropped: each matches one fill-up, or is listed as unmatched.
@@ -13,11 +12,13 @@
 6. A row that can't be read stops the run, with its file and line. It's never skipped or guessed at.
 7. No level rests on a reading at or beyond an end of its tank's table.
 8. A loss is never put down to the road alone, or to a fill-up alone, if the truck stood for over 30 minutes at a stretch within its times.
-9. If a receipt matches a full tank, all the fuel that's then missing beyond the uncertainty is listed, however much it is: as a loss, or as a trip to check if the engine log has a gap. The exception is that a joined refill with no receipt is set against the theft.
+9. If a receipt matches a full tank, all the fuel that's then missing beyond the uncertainty is listed, however much it is: as a loss, or as a trip to check if the engine log has a gap. The exception is that a joined refill with no receipt, or an earlier gain that the fill-up takes in, is set against the theft.
 10. The full tanks that no receipt matches, taken all together, change nothing in the report.
 11. Taking in a gain never hides a drain.
 12. Over six logged hours before a truck's first level, or after its last, are always listed.
 13. No two of a truck's listed losses share a trip.
+14. Fuel that only warms or cools in a tank is never a loss, if each level's sensors are as accurate as stated and its temperatures are within their ranges.
+15. A trip that opens or closes without a temperature, on a truck with a temperature log, is always listed, as a loss or to check.
 
 ## Other rules
 **Files**
@@ -26,9 +27,16 @@
 **Levels**
 - A stop is at least 3 minutes under 2 km/h. A gap in the log between two such readings is part of the stop.
 - A level is the mean of at least a minute and five readings at a stop. Every tank has to be steady. One reading at or beyond an end of its tank's table spoils the whole level, but a missing one (empty or 0) is just left out.
-- A level's uncertainty is the volume of the sensor's accuracy, plus one standard deviation, plus 0.2 mm for rounding. The owner states the accuracy. The logs have no tilt or temperature, so it has to cover parking on a slope and diesel that expands.
+- A level's uncertainty is the volume of the sensor's accuracy, plus one standard deviation, plus 0.2 mm for rounding. The owner states the accuracy. The logs have no tilt, so it has to cover parking on a slope. On a truck with no temperature log, it has to cover diesel that expands too.
 - A log row with the same time as the one before is taken as resent, and left out. In an engine log, it's refused if its amount differs.
-- Logs of trucks that aren't in tanks.csv are ignored. A truck that's there needs both of its logs.
+- Logs of trucks that aren't in tanks.csv are ignored. A truck that's there needs its sensor and engine logs.
+
+**Temperatures**
+- A temperature is digits, with an optional minus sign and at most one decimal, from -50 to 100. A resent row has to be valid, but counts for nothing, even in Coldest and Warmest.
+- A tank's range of temperatures at a level comes from its last reading at or before the level, and its first at or after it, leaving out any that's over 15 minutes away. It runs from the colder less the thermometer's accuracy to the warmer plus it. With no reading it's -25 to 55, and the level lacks a temperature.
+- V liters at T degrees count as V × (1 − 0.00085 × (T − 15)). Each tank is corrected at the middle of its range, to the nearest milliliter, halves up. Its uncertainty is the furthest that this could be off, for any volume within the old uncertainty and any temperature in the range, rounded up.
+- Full tanks are corrected too, and add no uncertainty. Steadiness and a table's ends go by the heights as read. Everything else uses the corrected amounts, and takes receipts and engine amounts as already at 15 degrees.
+- Only an "ok" trip is listed as "no temperature", and only that makes a total "ok in part". A surplus, a gap or a "LOSS in part" keeps its one row.
 
 **Fill-ups and receipts**
 - A fill-up is a gain beyond the uncertainty. Across a drive, one with no full tank also has to exceed a quarter of the fuel burned, and either have a receipt or really raise the level.
