@@ -10,6 +10,13 @@ pub type Milliliters = u32
 pub type Millimeters = Decimal(1) where 0 <= it <= 6553.5, "must be from 0 to 6553.5"
 pub type Liters = Decimal(3) where 0 <= it <= 1_000_000, "must be from 0 to 1000000"
 
+// Milliliters, give or take `uncertainty`.
+pub data Amount { volume: Int, uncertainty: Size }
+
+// A thermometer's reading, and how far off it may be, in tenths of a degree Celsius.
+pub type Temperature = Int where -500 <= it <= 1000
+pub type TemperatureError = Int where 0 <= it <= 200
+
 // A share of something. Its `units` are basis points, which are hundredths of a percent.
 pub type Percent = Decimal(2) where 0 <= it <= 100, "must be from 0 to 100"
 pub const basis_points_in_whole = 10_000
