@@ -1,7 +1,9 @@
 // The plain version of the work on a truck's logs, which keeps every row in memory. Tests compare
 // the program's own version with it.
 import ./engine { EngineLog }
+import ./expansion { Range }
 import ./levels { FullTank, Level, Measurements, Tank }
+import ./thermometer { Reading }
 import ./units { Height, Span }
 
 // A whole sensor log. `heights` has a column for each tank, with 0 where there's no reading.
@@ -128,4 +130,18 @@ pub fn pending_at(log: EngineLog, moment: Moment) -> Size {
 
 pub fn volume_burned(log: EngineLog, from: Moment, to: Moment) -> Int {
   log.used[first_row_after(log, from)..first_row_after(log, to)].sum(used => Int(used))
+}
+
+// A tank's range of temperatures at a level's time, or none if it lacks a temperature.
+pub fn range_at(readings: [Reading], time: Moment, accuracy: Int) -> Range? {
+  before = readings
+    .filter(reading => time - 15m <= reading.time <= time)
+    .last_items(1)
+    .map(each => each.temperature)
+  after = readings
+    .filter(reading => time <= reading.time <= time + 15m)
+    .first_items(1)
+    .map(each => each.temperature)
+  both = before + after
+  Range { coldest: try both.min() - accuracy, warmest: try both.max() + accuracy }
 }
