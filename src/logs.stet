@@ -1,11 +1,12 @@
-// Reads the sensor and engine logs. They can have millions of rows, so they're read a piece at a
-// time, and each piece's rows are passed on before the next.
+// Reads the sensor, engine and temperature logs. They can have millions of rows, so they're read a
+// piece at a time, and each piece's rows are passed on before the next.
 import ./engine { EngineLog, Meter }
 import ./levels { Readings, Survey, Surveyor, Tank }
 import ./patterns { Block, Pattern, Run }
 import ./row_format { SensorRow, time_of_row }
 import ./rows { EngineRow, LevelRow, RowProblem }
-import ./units { Height, Span }
+import ./thermometer { Reading, Thermometer }
+import ./units { Height, Span, Temperature, TemperatureError }
 
 must only panic explicitly
 
@@ -299,4 +300,43 @@ pub fn EngineSink.into_meter(take self) -> Meter {
 
   @flush()
   take @meter
+}
+
+// It has a thermometer for each tank. `cells` has the readings of the row that's being read.
+pub type TemperatureSink {
+  pub readonly thermometers: List<Thermometer>,
+  cells: List<Temperature?>,
+  last_time: Moment? = none,
+}
+  claim @cells.size == @thermometers.size
+
+// `times` are those that a temperature is wanted for, in order.
+pub fn temperature_reader(
+  tanks: [Tank],
+  times: [Moment],
+  accuracy: TemperatureError,
+) -> LogReader<TemperatureSink> {
+  LogReader {
+    header: "time,{tanks.map(tank => tank.name).join(",")}",
+    sink: TemperatureSink {
+      thermometers: tanks.map(_ => Thermometer(times, accuracy)),
+      cells: List.filled(tanks.size, none),
+    },
+  }
+}
+
+// It makes no patterns, so every row is read a byte at a time.
+pub TemperatureSink is Sink {
+  fn add_row(edit self, row: [u8]) {
+    time = rows.read_temperature_row(row, @last_time, edit @cells) else return
+    @last_time = time
+    for tank, cell in @cells {
+      if cell is some(temperature) { @thermometers[tank].add(Reading { time, temperature }) }
+    }
+  }
+
+  spec fn has_just_read(self, _row: [u8]) -> Bool { true }
+  fn pattern_of(self, _row: [u8], _has_return: Bool) -> Pattern? { none }
+  fn add_run(edit self, _pattern: Pattern, _text: [u8], edit _scratch: Block) -> Run? { none }
+  fn flush(edit self) {}
 }

@@ -309,3 +309,54 @@ test "the shortest rows that fit a pattern fill many blocks, and one wide amount
   text = "time,used_ml\n{lines.join("")}"
   expect agrees_with_plain(engine_reader(Meter(no_levels, 5m)), text, text.size)
 }
+
+// Each tank's coldest and warmest readings.
+fn temperature_extremes(text: Str, tank_names: [Text] = ["main"]) -> List<(Int, Int)?> {
+  (tanks, times) = (tank_names.map(name => Tank { ..box_tank(), name }), List<Moment>())
+  read_all(temperature_reader(tanks, times, 0), text).thermometers
+    .map(each => each.extremes.map(range => (Int(range.coldest), Int(range.warmest))))
+}
+
+test "a temperature log with every kind of cell" {
+  text = "\u{feff}time,a,b,c\r\n1799020800,-0.5,0,\r\n\n2027-01-04T01:01:00+01:00,021,,\n"
+  expect temperature_extremes(text, ["a", "b", "c"]) == [(-5, 210), (0, 0), none]
+}
+
+test "every temperature reads back as it's written" (tenths: Temperature) {
+  cell = "{if tenths < 0 { "-" } else { "" }}{tenths.abs() / 10}.{tenths.abs() % 10}"
+  expect temperature_extremes("time,main\n60,{cell}") == [(tenths, tenths)]
+}
+
+test "a resent temperature is left out, even if the first row had none" {
+  expect temperature_extremes("time,main\n60,5\n60,99\n70,\n70,-9\n") == [(50, 50)]
+}
+
+test "a bad temperature is refused, even in a resent row" {
+  cell = each(
+    "100.1",
+    "-50.1",
+    "1.25",
+    "1.50",
+    "5.",
+    ".5",
+    "-",
+    "--5",
+    "+5",
+    " 5",
+    "1e1",
+    "9".repeat(30),
+  )
+  time = each(60, 61)
+  expect temperature_extremes("time,main\n60,5\n{time},{cell}\n") fails BadLine {
+    line: 3,
+    problem: "a temperature should be empty, or from -50 to 100 with at most one decimal",
+  }
+}
+
+test "so is a temperature log's bad header, time or width" {
+  expect temperature_extremes(each("", "time,b,a\n", "time,speed_kmh,a,b\n"), [
+    "a", "b",
+  ]) fails BadLine { line: 1, problem: "the header should be time,a,b" }
+  row = each("59,1,1", "noon,1,1", "61", "61,1", "61,1,1,", "60,1")
+  expect temperature_extremes("time,a,b\n60,1,1\n{row}\n", ["a", "b"]) fails BadLine { line: 3, .. }
+}

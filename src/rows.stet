@@ -3,7 +3,7 @@ import time
 import ./row_format {
   amount_of_row, cell_end, cell_start, digits_end, height_at, is_sensor_row, tenths_at, time_of_row,
 }
-import ./units { Height, Milliliters }
+import ./units { Height, Milliliters, Temperature }
 
 must only panic explicitly
 
@@ -17,6 +17,7 @@ pub table RowProblem | message: Str {
   bad_speed          | "the speed should be a number of km/h, like 82.5"
   bad_height         | "a height should be empty, or a number of millimeters from 0 to 6553.5"
   bad_amount         | "the fuel used should be a whole number of milliliters, up to 4294967295"
+  bad_temperature    | "a temperature should be empty, or from -50 to 100 with at most one decimal"
   wrong_width        | "the row doesn't have a cell for each column of the header"
 }
 
@@ -115,6 +116,28 @@ pub inline fn read_engine_row(row: [u8], last_row: EngineRow?) -> EngineRow? {
   none
 }
 
+// Returns the row's time, or none if that repeats. `cells` gets each tank's reading, if it has one.
+pub inline fn read_temperature_row(
+  row: [u8],
+  last_time: Moment?,
+  edit cells: [Temperature?],
+) -> Moment? {
+  var at: Size = 0
+  moment = read_time(row, edit at)
+  is_repeat = repeats_last(last_time, moment)
+  for tank in 0..cells.size {
+    skip_comma(row, edit at)
+    cells[tank] = if ends_cell(row, at) {
+      none
+    } else {
+      read_temperature(row, edit at) else fail RowProblem.bad_temperature
+    }
+  }
+
+  if at < row.size { fail RowProblem.wrong_width }
+  if is_repeat { none } else { moment }
+}
+
 inline fn repeats_last(last_time: Moment?, moment: Moment) -> Bool {
   last = last_time else return false
   if moment < last { fail RowProblem.time_goes_back }
@@ -163,6 +186,23 @@ inline fn read_tenths(row: [u8], edit at: Size) -> Int? {
   }
 
   if ends_cell(row, at) { tenths } else { none }
+}
+
+// Reads a whole cell such as 21 or -5.5.
+inline fn read_temperature(row: [u8], edit at: Size) -> Temperature? {
+  is_negative = row.get(at) == '-'
+  if is_negative { at += 1 }
+  var tenths = 10 * try read_digits(row, edit at)
+  if at + 1 < row.size and row[at] == '.' and row[at + 1].is_digit() {
+    tenths += row[at + 1] - '0'
+    at += 2
+  }
+
+  if ends_cell(row, at) {
+    Temperature.of(if is_negative { -tenths } else { tenths })
+  } else {
+    none
+  }
 }
 
 // No cell can validly hold a number this large, and ten times it still fits in an Int.
