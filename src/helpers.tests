@@ -68,8 +68,9 @@ pub fn survey_of(
   tanks: [Tank],
   max_slosh: u16 = 30,
   batch_size: Int = 50,
+  keeps_breakdowns: Bool = false,
 ) -> Survey {
-  var surveyor = Surveyor(tanks, max_slosh)
+  var surveyor = Surveyor(tanks, max_slosh, keeps_breakdowns)
   for i, time in log.times {
     if log.is_moving[i] {
       surveyor.drive(Span { from: time, to: time }, proof_only([]))

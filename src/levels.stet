@@ -5,7 +5,7 @@ import ./motion { Motion, span_of, times_rise }
 import ./row_format { SensorRow }
 import ./shape { Shape }
 import ./stats
-import ./units { Height, Span }
+import ./units { Amount, Height, Span }
 
 // A shorter halt, such as one at a traffic light, gives no level.
 const min_stop = 3m
@@ -105,9 +105,13 @@ pub fn Measurements.next_time(self, after: Moment?) -> Moment? {
   min(full_tank.time, level?.time else full_tank.time)
 }
 
-// All that's kept of a truck's sensor log.
+// What each tank adds to the level or full tank at this time.
+pub data Breakdown { time: Moment, amounts: List<Amount> }
+
+// All that's kept of a truck's sensor log. `breakdowns` is empty unless they were asked for.
 pub type Survey {
   pub readonly measured: Measurements,
+  pub readonly breakdowns: List<Breakdown>,
   pub readonly motion: Motion,
   pub readonly tanks: ProofOnly<List<Tank>>,
 }
@@ -123,6 +127,14 @@ pub fn Survey.into_parts(take self) -> (Measurements, Motion) {
 }
 
 type Measurement = level(Level) | full_tank(FullTank) | unusable
+
+fn Measurement.time(self) -> Moment? {
+  match self {
+    :level(level) => level.time
+    :full_tank(full_tank) => full_tank.time
+    :unusable => none
+  }
+}
 
 spec fn Measurements.come_from(self, log: [SensorRow], tanks: [Tank]) -> Bool {
   (every level in @levels { Measurement.level(level).comes_from(log, tanks) })
@@ -205,6 +217,8 @@ pub type Surveyor {
   max_slosh: Height,
   pub waiting: Readings,
   measured: Measurements,
+  keeps_breakdowns: Bool,
+  breakdowns: List<Breakdown> = [],
   motion: Motion = Motion(),
   usual_window_size: WindowSize = min_readings,
 }
@@ -212,7 +226,7 @@ pub type Surveyor {
 
 // A window is only measured if no tank's readings have a standard deviation above `max_slosh`.
 // That leaves out the slosh after braking, and fuel that's going in or out.
-pub fn Surveyor.new(tanks: [Tank], max_slosh: Height) -> Surveyor {
+pub fn Surveyor.new(tanks: [Tank], max_slosh: Height, keeps_breakdowns: Bool = false) -> Surveyor {
   claim result.is_ready(), result.log().size == 0
 
   var levels = List<Level>()
@@ -222,6 +236,7 @@ pub fn Surveyor.new(tanks: [Tank], max_slosh: Height) -> Surveyor {
     max_slosh,
     waiting: Readings { times: [], heights: tanks.map(_ => List<Height>()) },
     measured: Measurements { levels, full_tanks: [] },
+    keeps_breakdowns,
   }
 }
 
@@ -259,18 +274,22 @@ pub fn Surveyor.measure_waiting(edit self) {
 
   spec log = @log()
   spec passed = @motion.rows.size
-  var start = 0
+  var start = 0, amounts = List.filled(@tanks.size, Amount { volume: 0, uncertainty: 0 })
   while @waiting.first_window(start, @usual_window_size) is some(window) {
     invariant 0 <= start <= @waiting.times.size,
       @measured.is_in_order(),
       @measured.come_from(log[..passed + start], @tanks)
 
-    measurement = @waiting.measure(window, stop, @tanks, @max_slosh)
+    measurement = @waiting.measure(window, stop, @tanks, @max_slosh, edit amounts)
     proof next_window(@measured, measurement, log, passed + start, passed + window.end, @tanks)
     match measurement {
       :level(level) => @measured.levels.push(level)
       :full_tank(full_tank) => @measured.full_tanks.push(full_tank)
       :unusable => {}
+    }
+
+    if @keeps_breakdowns and measurement.time() is some(time) {
+      @breakdowns.push(Breakdown { time, amounts })
     }
 
     @usual_window_size = window.end - start
@@ -299,7 +318,12 @@ pub fn Surveyor.finish(take self) -> Survey {
   claim result.motion.rows == @log(), result.tanks == @tanks
 
   @end_stop()
-  Survey { measured: take @measured, motion: take @motion, tanks: proof_only(@tanks) }
+  Survey {
+    measured: take @measured,
+    breakdowns: take @breakdowns,
+    motion: take @motion,
+    tanks: proof_only(@tanks),
+  }
 }
 
 // Removes the first rows, and adds them to the motion, so that it gets each row of the log once.
@@ -337,12 +361,14 @@ fn Readings.first_window(self, start: Size, likely_size: WindowSize) -> Rows? {
   none
 }
 
+// Unless the window is unusable, `amounts` gets each tank's part.
 fn Readings.measure(
   self,
   window: Rows,
   stop: Int,
   tanks: [Tank],
   max_slosh: Height,
+  edit amounts: [Amount],
 ) -> Measurement {
   spec rows = @rows()[window.start..window.end]
   proved require @has_columns(tanks.size), window.start + 5 <= window.end <= @times.size
@@ -386,6 +412,7 @@ fn Readings.measure(
       stats.rounding_is_covered(found.sums, readings, height, slosh, truth, tank.accuracy + 1)
     }
 
+    amounts[i] = Amount { volume: amount, uncertainty: error }
     volume += amount
     uncertainty += error
   }

@@ -138,6 +138,25 @@ test "twin tanks are added up, and both have to be steady" {
   expect found.map(level => (level.volume, level.uncertainty)) == [(500_000, 6400), (500_000, 6400)]
 }
 
+test "each tank's part of a level or a full tank is kept, if that's asked for" {
+  var log = empty_log()
+  log.add(false, 21, _ => 4000)
+  log.heights.push(List.filled_by(21, i => u16([1000, 0, 7000][i / 7])))
+  tanks = [box_tank(), Tank { ..box_tank(), accuracy: 10 }]
+  first = Amount { volume: 400_000, uncertainty: 3200 }
+  expect survey_of(log, tanks).breakdowns == []
+  expect survey_of(log, tanks, keeps_breakdowns: true).breakdowns == [
+    Breakdown {
+      time: log.times[3],
+      amounts: [first, Amount { volume: 100_000, uncertainty: 1200 }],
+    },
+    Breakdown {
+      time: log.times[17],
+      amounts: [first, Amount { volume: 700_000, uncertainty: 1200 }],
+    },
+  ]
+}
+
 test "a logger that reads every ten minutes gets longer windows" {
   log = LevelLog {
     times: List.filled_by(11, i => minute(10 * i)),

@@ -129,10 +129,14 @@ spec fn LevelSink.rows_since(self, before: LevelSink) -> List<SensorRow>? {
   if earlier.is_prefix_of(now) { now[earlier.size..] } else { none }
 }
 
-pub fn level_reader(tanks: [Tank], max_slosh: Height) -> LogReader<LevelSink> {
+pub fn level_reader(
+  tanks: [Tank],
+  max_slosh: Height,
+  keeps_breakdowns: Bool = false,
+) -> LogReader<LevelSink> {
   LogReader {
     header: "time,speed_kmh,{tanks.map(tank => tank.name).join(",")}",
-    sink: LevelSink { surveyor: Surveyor(tanks, max_slosh) },
+    sink: LevelSink { surveyor: Surveyor(tanks, max_slosh, keeps_breakdowns) },
   }
 }
 

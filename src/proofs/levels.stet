@@ -11,14 +11,6 @@ proof fn more_rows_change_nothing(
   claim measured.come_from(longer, tanks)
 }
 
-spec fn Measurement.time(self) -> Moment? {
-  match self {
-    :level(level) => level.time
-    :full_tank(full_tank) => full_tank.time
-    :unusable => none
-  }
-}
-
 proof fn next_window(
   measured: Measurements,
   next: Measurement,
