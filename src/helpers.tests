@@ -1,9 +1,11 @@
 // What the tests of several modules share.
+import ./correction
 import ./engine { Engine, EngineLog, Meter }
 import ./levels { FullTank, Level, Measurements, Survey, Surveyor, Tank }
 import ./plain { LevelLog }
 import ./shape { Point, Shape }
-import ./units { Percent, Span }
+import ./thermometer { Reading, Thermometer }
+import ./units { Percent, Span, TemperatureError }
 
 // Tests count time in minutes from midnight on Monday 2027-01-04.
 pub fn minute(n: Int) -> Moment { Moment.from_seconds(1_799_020_800 + 60 * n) }
@@ -83,4 +85,19 @@ pub fn survey_of(
   }
 
   surveyor.finish()
+}
+
+// The survey has to have its breakdowns. `readings` has a list for each tank.
+pub fn corrected_survey(
+  survey: Survey,
+  readings: [List<Reading>],
+  accuracy: TemperatureError,
+) -> Measurements {
+  times = survey.breakdowns.map(each => each.time)
+  var thermometers = readings.map(_ => Thermometer(times, accuracy))
+  for tank, own in readings {
+    for reading in own { thermometers[tank].add(reading) }
+  }
+
+  correction.corrected(survey.measured, survey.breakdowns, thermometers)
 }

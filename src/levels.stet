@@ -47,8 +47,14 @@ pub spec fn Readings.has_columns(self, count: Int) -> Bool {
 }
 
 // The fuel in all of a truck's tanks, in milliliters, give or take `uncertainty`. Levels from the
-// same stop have the same `stop`.
-pub data Level { time: Moment, stop: Int, volume: Int, uncertainty: Size }
+// same stop have the same `stop`. Only a truck with a temperature log can lack a temperature.
+pub data Level {
+  time: Moment,
+  stop: Int,
+  volume: Int,
+  uncertainty: Size,
+  lacks_temperature: Bool = false,
+}
 
 // What would have been a level, but for readings at or above the top of a tank's table. There may
 // be more fuel than `volume`, or the sensor may be faulty, so no balance can rest on it.

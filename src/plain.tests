@@ -37,14 +37,22 @@ pub fn stood_long(log: LevelLog, span: Span) -> Bool {
   })
 }
 
-pub fn measurements(log: LevelLog, tanks: [Tank], max_slosh: Height) -> Measurements {
+// A whole temperature log, with a list for each tank.
+pub data Temperatures { readings: List<List<Reading>>, accuracy: Int }
+
+pub fn measurements(
+  log: LevelLog,
+  tanks: [Tank],
+  max_slosh: Height,
+  temperatures: Temperatures? = none,
+) -> Measurements {
   var found = Measurements { levels: [], full_tanks: [] }
   for stop, rows in runs(log, false) {
     if log.times[rows.end - 1] - log.times[rows.start] < 3m { continue }
     var start = rows.start
     for last in rows.start..rows.end {
       if last - start < 4 or log.times[last] - log.times[start] < 1m { continue }
-      measure(edit found, log, Rows { start, end: last + 1 }, stop, tanks, max_slosh)
+      measure(edit found, log, Rows { start, end: last + 1 }, stop, tanks, max_slosh, temperatures)
       start = last + 1
     }
   }
@@ -59,8 +67,10 @@ fn measure(
   stop: Int,
   tanks: [Tank],
   max_slosh: Height,
+  temperatures: Temperatures?,
 ) {
-  var volume = 0, uncertainty = 0, is_full = false
+  time = log.times[(window.start + window.end) / 2]
+  var volume = 0, uncertainty = 0, is_full = false, lacks_temperature = false
   for i, tank in tanks {
     readings = log.heights[i][window.start..window.end].filter(reading => reading != 0)
     count = readings.size
@@ -74,15 +84,23 @@ fn measure(
     if slosh > max_slosh { return }
 
     height = (sum + count / 2) / count
-    volume += tank.shape.volume_at(height)
-    uncertainty += tank.shape.volume_error(height, tank.accuracy + slosh + 2)
+    var amount = tank.shape.volume_at(height)
+    var error = tank.shape.volume_error(height, tank.accuracy + slosh + 2)
+    if temperatures is some(logged) {
+      range = range_at(logged.readings[i], time, logged.accuracy)
+      lacks_temperature = lacks_temperature or range is none
+      (amount, error) =
+        at_15_degrees(amount, error, range?.coldest else -250, range?.warmest else 550)
+    }
+
+    volume += amount
+    uncertainty += error
   }
 
-  time = log.times[(window.start + window.end) / 2]
   if is_full {
     found.full_tanks.push(FullTank { time, volume })
   } else {
-    found.levels.push(Level { time, stop, volume, uncertainty })
+    found.levels.push(Level { time, stop, volume, uncertainty, lacks_temperature })
   }
 }
 
@@ -144,4 +162,19 @@ pub fn range_at(readings: [Reading], time: Moment, accuracy: Int) -> Range? {
     .map(each => each.temperature)
   both = before + after
   Range { coldest: try both.min() - accuracy, warmest: try both.max() + accuracy }
+}
+
+// This counts in ten-millionths of a milliliter, and tries each tenth of a degree in the range.
+fn at_15_degrees(volume: Int, error: Int, coldest: Int, warmest: Int) -> (Int, Int) {
+  whole = 10_000_000
+  middle = 5 * (coldest + warmest)  // in hundredths of a degree
+  amount = (volume * (whole - 85 * (middle - 1500)) + whole / 2) / whole
+  var furthest = 0
+  for tenths in coldest..=warmest {
+    for truth in [volume - error, volume, volume + error] {
+      furthest = max(furthest, (truth * (whole - 850 * (tenths - 150)) - amount * whole).abs())
+    }
+  }
+
+  (amount, furthest.ceil_div(whole))
 }
