@@ -1,11 +1,14 @@
 // How values and tables look in the report.
 import time
 import unicode { Align }
+import ./units { Degrees }
 
 type SignedLiters = Decimal(3)
 
 // Shows milliliters as liters, with every digit, so that the columns add up as they're printed.
 pub fn liters(milliliters: Int) -> Text { SignedLiters.units(milliliters).text() }
+
+pub fn degrees(tenths: Int) -> Text { Degrees.units(tenths).text() }
 
 // In UTC, to the minute.
 pub fn date_and_time(moment: Moment) -> Text {

@@ -7,6 +7,28 @@ import ./units { Amount }
 // What's assumed of a tank that has no reading near a level.
 const any_temperature = Range { coldest: -250, warmest: 550 }
 
+// What the report says of a truck with a temperature log. `extremes` are none if that has no
+// readings. `as_read` has the volumes of the total's two levels, if there's a total.
+pub data Summary { extremes: Range?, as_read: (Int, Int)? }
+
+pub fn summary(as_read: [Level], thermometers: [Thermometer]) -> Summary {
+  Summary {
+    extremes: widest(thermometers.filter_map(thermometer => thermometer.extremes)),
+    as_read: if as_read.size < 2 {
+      none
+    } else {
+      (as_read[0].volume, as_read[as_read.size - 1].volume)
+    },
+  }
+}
+
+fn widest(ranges: [Range]) -> Range? {
+  Range {
+    coldest: try ranges.map(range => range.coldest).min(),
+    warmest: try ranges.map(range => range.warmest).max(),
+  }
+}
+
 // Each tank has a thermometer, whose times are those of the breakdowns.
 pub fn corrected(
   as_read: Measurements,

@@ -1,15 +1,18 @@
 // Reads a fleet's folder, and reconciles its trucks on all cores.
 import cores
 import io
+import ./correction { Summary }
 import ./engine { Meter }
-import ./levels { Tank }
+import ./levels { Measurements, Survey, Tank }
 import ./logs { BadLine }
 import ./matching { Receipt, times_used }
 import ./pieces
 import ./tables
 import ./truck { Findings, Limits }
+import ./units { TemperatureError }
 
-pub data Truck { name: Text, findings: Findings }
+// `temperatures` is none if it has no temperature log.
+pub data Truck { name: Text, findings: Findings, temperatures: Summary? }
 
 // `strays` has the receipts of trucks that aren't in tanks.csv, by the name on the receipt.
 pub data Fleet { trucks: List<Truck>, strays: Map<Text, List<Receipt>> }
@@ -101,19 +104,55 @@ fn reconcile_truck(
   }
 
   file = "{name}.csv"
+
+  // If it can't even be looked for, reading it says why, after any fault in the sensor log.
+  has_temperatures = io.exists("{folder}/temperatures/{file}") catch _ { true }
   survey = reading("levels/{file}", () => {
-    var reader = logs.level_reader(tanks, limits.max_slosh)
+    var reader = logs.level_reader(tanks, limits.max_slosh, keeps_breakdowns: has_temperatures)
     last_line = pieces.read("{folder}/levels/{file}", text => reader.add(text))
     reader.finish(last_line).into_survey()
   })
 
+  var temperatures: Summary? = none
+  (measured, motion) = if has_temperatures {
+    (corrected, summary) = correct(folder, file, survey, tanks, limits.thermometer_accuracy)
+    temperatures = summary
+    (corrected, survey.into_parts().1)
+  } else {
+    survey.into_parts()
+  }
+
   engine = reading("engine/{file}", () => {
-    var reader = logs.engine_reader(Meter(survey.measured, limits.max_engine_gap))
+    var reader = logs.engine_reader(Meter(measured, limits.max_engine_gap))
     last_line = pieces.read("{folder}/engine/{file}", text => reader.add(text))
-    reader.finish(last_line).into_meter().finish(survey.motion.drives(), limits.engine_tolerance)
+    reader.finish(last_line).into_meter().finish(motion.drives(), limits.engine_tolerance)
   })
 
-  Truck { name, findings: truck.reconcile(survey, engine, receipts, limits) }
+  Truck {
+    name,
+    findings: truck.reconcile(measured, motion, engine, receipts, limits),
+    temperatures,
+  }
+}
+
+// Reads a truck's temperature log, and corrects its survey by it.
+fn correct(
+  folder: Path,
+  file: Str,
+  survey: Survey,
+  tanks: [Tank],
+  accuracy: TemperatureError,
+) -> (Measurements, Summary) {
+  times = survey.breakdowns.map(each => each.time)
+  reading("temperatures/{file}", () => {
+    var reader = logs.temperature_reader(tanks, times, accuracy)
+    last_line = pieces.read("{folder}/temperatures/{file}", text => reader.add(text))
+    thermometers = reader.finish(last_line).thermometers
+    (
+      correction.corrected(survey.measured, survey.breakdowns, thermometers),
+      correction.summary(survey.measured.levels, thermometers),
+    )
+  })
 }
 
 // Adds the file's name to a failure that only knows its line.

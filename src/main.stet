@@ -8,9 +8,25 @@ import system
 import ./fleet { BadFile }
 import ./report
 import ./truck { Limits }
-import ./units { Height, Millimeters, Percent }
+import ./units { Degrees, Height, Millimeters, Percent, TemperatureError }
 
 type Interval = Duration where it >= 0s, "can't be negative"
+
+// A Decimal by itself would also take 2.50.
+data Accuracy { tenths: TemperatureError }
+
+Accuracy is Shown {
+  fn text(self) -> Text { Degrees.units(@tenths).text() }
+}
+
+Accuracy is FromText {
+  misfit = "must be from 0 to 20, with at most one decimal"
+
+  fn read(text: Str) -> Accuracy? {
+    if text.cut('.').1 is some(decimals) and decimals.size > 1 { return none }
+    Accuracy { tenths: try TemperatureError.of(try Degrees.read(text)?.units) }
+  }
+}
 
 // Reconciles a fleet's tank levels with its fuel receipts and engine consumption.
 data Options {
@@ -20,12 +36,15 @@ data Options {
   max_slosh: Millimeters = 3,       // the largest standard deviation of a steady level
   engine_tolerance: Percent = 2,    // how far off an engine's fuel meter may be
   engine_gap: Interval = 5m,        // the longest that an engine log is silent during a drive
+  // how far off a tank's thermometer may be
+  thermometer_accuracy: Accuracy = Accuracy { tenths: 20 },
 }
 
 Options is cli.Cli {
   folder as "FOLDER",
   max_slosh as "--max-slosh MM",
-  engine_tolerance as "--engine-tolerance PERCENT"
+  engine_tolerance as "--engine-tolerance PERCENT",
+  thermometer_accuracy as "--thermometer-accuracy DEGREES"
 }
 
 fn Options.limits(self) -> Limits {
@@ -34,6 +53,7 @@ fn Options.limits(self) -> Limits {
     max_slosh: Height(@max_slosh.units),
     engine_tolerance: @engine_tolerance,
     max_engine_gap: @engine_gap,
+    thermometer_accuracy: @thermometer_accuracy.tenths,
   }
 }
 

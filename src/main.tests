@@ -190,8 +190,8 @@ test "a reader that goes away ends the tool with 141" with scenarios {
   })
 }
 
-// A part of a truck's logs, without their headers.
-data LogRows { levels: Text = "", engine: Text = "" }
+// A part of a truck's logs, without their headers. It has a temperature log if any part has one.
+data LogRows { levels: Text = "", engine: Text = "", temperatures: Text? = none }
 
 // Each word of `readings` has the heights of one row, with - for an empty cell.
 fn standing(from_minute: Int, readings: Str, interval: Duration = 1m) -> LogRows {
@@ -259,6 +259,10 @@ fn expect_report(
       engine = parts.map(rows => rows.engine).join("")
       write_file("fleet/levels/{name}.csv", "time,speed_kmh,{tank_names}\n{levels}")
       write_file("fleet/engine/{name}.csv", "time,used_ml\n{engine}")
+      temperatures = parts.filter_map(rows => rows.temperatures)
+      if not temperatures.is_empty() {
+        write_file("fleet/temperatures/{name}.csv", "time,{tank_names}\n{temperatures.join("")}")
+      }
     }
 
     shape_rows = "box,{bottom_mm},{bottom_mm}\nbox,600,600\n"
@@ -637,4 +641,84 @@ test "each trip is in at most one of the listed losses" with scenarios {
   }
 
   expect_report("leaks-beside-a-loss.txt", [logs])
+}
+
+// Each row is a minute and its cells.
+fn temperatures_at(rows: [(Int, Str)]) -> LogRows {
+  LogRows { temperatures: rows.map(((at, cells)) => "{minute(at).seconds()},{cells}\n").join("") }
+}
+
+test "fuel that cools overnight is no loss, on a truck with a temperature log" with scenarios {
+  night: List<LogRows> = [steady(0, "500"), steady(600, "487.3")]
+  expect_report("cooling.txt", [night + [temperatures_at([(2, "40"), (602, "10")])], night])
+}
+
+test "fuel that warms on the road hides no theft" with scenarios {
+  logs = [
+    LogRows { ..steady(0, "500"), engine: "{minute(2).seconds()},0\n" },
+    driving(5, 60),
+    steady(62, "464.3"),
+    temperatures_at([(2, "0"), (30, "20"), (64, "35")]),
+  ]
+  expect_report("warming.txt", [logs], command: "fleet --summary")
+}
+
+test "a level goes by the nearest reading on each side, up to 15 minutes away" with scenarios {
+  first = parked([(20, 500), (600, 491)]) + [
+    temperatures_at([(0, "60"), (7, "20"), (21, ""), (30, "30"), (31, "90")]),
+    LogRows { temperatures: "{(minute(602) - 901s).seconds()},50\n" },
+    temperatures_at([(603, "-5.5"), (603, "99"), (604, "-20"), (2000, "5")]),
+  ]
+  second = parked([(0, 500), (60, 500)])
+    + [temperatures_at([(1, "-50"), (2, "25"), (3, "100"), (62, "25")])]
+  expect_report("nearest-temperatures.txt", [first, second])
+}
+
+test "fill-ups are measured at 15 degrees, and a table's top as it's read" with scenarios {
+  trucks = [
+    parked([(0, 200), (10, 590)]) + [temperatures_at([(2, "35"), (12, "10")])],
+    parked([(0, 200), (10, 598)]) + [temperatures_at([(5, "-15")])],
+  ]
+  bought = "R1,WA1,2027-01-04 00:08,396,Kutno\nR2,WA2,2027-01-04 00:08,408,Kutno\n"
+  expect_report("corrected-fill-ups.txt", trucks, bought)
+}
+
+test "a full tank is corrected too" with scenarios {
+  logs = parked([(0, 200), (10, 600), (300, 500)])
+    + [temperatures_at([(2, "-15"), (12, "-15"), (302, "-15")])]
+  expect_report("corrected-full-tank.txt", [logs], "R1,WA1,2027-01-04 00:08,410,Kutno\n")
+}
+
+test "a bad temperature log stops the run, even after the last level" with scenarios {
+  with_fleet(() => {
+    write_file("fleet/temperatures/WGM1.csv", "time,main\n1799020920,15\n1799056920,100.1\n")
+    expect run_command("fleet") == refusal(
+      "temperatures/WGM1.csv, line 3: a temperature should be empty, or from -50 to 100 with at most one decimal"
+    )
+    write_file("fleet/temperatures/WGM1.csv", "")
+    expect run_command("fleet")
+      == refusal("temperatures/WGM1.csv, line 1: the header should be time,main")
+  })
+}
+
+test "a truck's report doesn't change unless the temperature log is its own" with scenarios {
+  file = each("temperatures", "temperatures/WGM9.csv")
+  with_fleet(() => {
+    write_file("fleet/{file}", "not a log")
+    expect run_command("fleet") == CommandResult { stdout: expected_report.utf8_lossy() }
+  })
+}
+
+test "--thermometer-accuracy is from 0 to 20, with at most one decimal" with scenarios {
+  with_fleet(() => {
+    for good in ["0", "0.5", "20", "20.0"] {
+      expect run_command("fleet --thermometer-accuracy {good}").exit_code == 0
+    }
+
+    for bad in ["-0.1", "20.1", "1.25", "2.50", "warm"] {
+      result = run_command("fleet --thermometer-accuracy {bad}")
+      expect result.exit_code == 2 and result.stdout == ""
+      expect result.stderr.contains("from 0 to 20, with at most one decimal")
+    }
+  })
 }

@@ -26,8 +26,9 @@ pub fn write(fleet: Fleet, is_summary: Bool) -> Text {
     unreceipted_fill_ups(fleet),
     doubtful_trips(fleet),
     sensors(fleet),
-    totals(fleet),
   ])
+  if fleet.trucks.any(truck => truck.temperatures is not none) { sections.push(corrections(fleet)) }
+  sections.push(totals(fleet))
   sections.join("\n")
 }
 
@@ -357,6 +358,33 @@ fn sensors(fleet: Fleet) -> Text {
       numbers("Against receipts"),
       numbers("Against engine"),
       numbers("Fill-ups"),
+    ],
+    rows,
+  )
+}
+
+fn corrections(fleet: Fleet) -> Text {
+  var rows = List<List<Text>>()
+  for truck in fleet.trucks {
+    summary = truck.temperatures else continue
+    (extremes, as_read) = (summary.extremes, summary.as_read)
+    rows.push([
+      truck.name,
+      extremes.map(range => cells.degrees(range.coldest)) else "",
+      extremes.map(range => cells.degrees(range.warmest)) else "",
+      as_read.map(((opening, _)) => liters(opening)) else "",
+      as_read.map(((_, closing)) => liters(closing)) else "",
+    ])
+  }
+
+  section(
+    "Corrected to 15 degrees",
+    [
+      words("Truck"),
+      numbers("Coldest"),
+      numbers("Warmest"),
+      numbers("Opening as read"),
+      numbers("Closing as read"),
     ],
     rows,
   )

@@ -9,10 +9,10 @@ import ./ledger {
   Ledger, Loss, are_chained, counts_its_own, follow_each_other, has_fill_up, is_loss_in, is_within,
   nothing_falls_between_trips, overlap, share_everything, share_no_trip,
 }
-import ./levels { Survey, levels_from_to }
+import ./levels { Measurements, levels_from_to }
 import ./matching { Receipt, Refueling, times_used }
 import ./motion { Motion, stood_long }
-import ./units { Height, Percent, Span }
+import ./units { Height, Percent, Span, TemperatureError }
 import ./unmeasured { Unmeasured }
 
 pub data Limits {
@@ -20,6 +20,7 @@ pub data Limits {
   max_slosh: Height,
   engine_tolerance: Percent,
   max_engine_gap: Duration,
+  thermometer_accuracy: TemperatureError,
 }
 
 pub data Trip { balance: Balance, loss: Loss? }
@@ -39,13 +40,14 @@ pub data Findings {
 }
 
 pub fn reconcile(
-  take survey: Survey,
+  take measured: Measurements,
+  motion: Motion,
   take engine: Engine,
   receipts: [Receipt],
   limits: Limits,
 ) -> Findings {
   spec balances = result.trips.map(trip => trip.balance)
-  proved require engine.knows_all(survey.measured.levels, survey.measured.full_tanks)
+  proved require engine.knows_all(measured.levels, measured.full_tanks)
 
   // No receipt is counted twice or dropped.
   claim every receipt: Receipt {
@@ -63,7 +65,7 @@ pub fn reconcile(
   // Every loss is beyond the uncertainty, either of its trip or of a drain within it.
   claim every trip in result.trips {
     if trip.loss is some(loss) {
-      is_loss_in(loss.balance, trip.balance, survey.measured.levels, engine)
+      is_loss_in(loss.balance, trip.balance, measured.levels, engine)
     }
   }
 
@@ -83,23 +85,23 @@ pub fn reconcile(
 
   // A loss is never put down to the road alone, or a fill-up alone, if the truck stood for long.
   claim every trip in result.trips {
-    if trip.loss is some(loss) and stood_long(survey.motion.rows, loss.span) {
+    if trip.loss is some(loss) and stood_long(motion.rows, loss.span) {
       loss.place is not :on_the_road | :at_a_fill_up
     }
   }
 
   // No fuel falls between trips. They reach from the first level to the last, each fill-up and
   // engine row of that time is in exactly one, and each counts just its own.
-  claim are_chained(balances, survey.measured.levels)
-  claim share_everything(balances, survey.measured.levels, result.refuelings)
+  claim are_chained(balances, measured.levels)
+  claim share_everything(balances, measured.levels, result.refuelings)
   claim every trip in balances { counts_its_own(trip, result.refuelings, engine.rows()) }
 
   // No trip ends at a full tank, so what's missing after one is measured from its receipts.
-  claim every trip in balances { survey.measured.levels.has(trip.closing) }
+  claim every trip in balances { measured.levels.has(trip.closing) }
 
   // The truck's total counts all of them.
   claim if result.overall is some(whole) {
-    are_chained([whole], survey.measured.levels)
+    are_chained([whole], measured.levels)
       and counts_its_own(whole, result.refuelings, engine.rows())
       and every each in result.refuelings { has_fill_up(whole, each.fill_up) }
   } else {
@@ -107,7 +109,7 @@ pub fn reconcile(
   }
 
   // Over six logged hours before the first level, or after the last, are kept to be listed.
-  claim result.unmeasured.misses_nothing(survey.measured.levels, survey.motion, engine)
+  claim result.unmeasured.misses_nothing(measured.levels, motion, engine)
   claim result.unmeasured.are_sound(engine)
 
   // A fill-up with no receipt rests on its two levels alone.
@@ -115,7 +117,6 @@ pub fn reconcile(
     if refueling.receipts.is_empty() { refueling.fill_up.gain_when_full is none }
   }
 
-  (measured, motion) = survey.into_parts()
   matches = evidence.match_fill_ups(measured, engine, receipts, limits.max_clock_difference)
   refuelings = matches.refuelings.filter(refueling => is_confirmed(refueling))
   levels = take measured.levels

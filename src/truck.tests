@@ -12,6 +12,7 @@ const limits = Limits {
   max_slosh: 30,
   engine_tolerance: 2,
   max_engine_gap: 5m,
+  thermometer_accuracy: 20,
 }
 
 fn reconcile_logs(
@@ -23,7 +24,7 @@ fn reconcile_logs(
   survey = survey_of(level_log, [box_tank()], given.max_slosh)
   (measured, drives) = (survey.measured, survey.motion.drives())
   engine = engine_of(engine_log, measured, drives, given.engine_tolerance, given.max_engine_gap)
-  reconcile(survey, engine, receipts, given)
+  reconcile(measured, survey.motion, engine, receipts, given)
 }
 
 fn findings_of(truck: Simulator) -> Findings {

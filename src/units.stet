@@ -17,6 +17,9 @@ pub data Amount { volume: Int, uncertainty: Size }
 pub type Temperature = Int where -500 <= it <= 1000
 pub type TemperatureError = Int where 0 <= it <= 200
 
+// The form that people write those in. Its `units` are tenths.
+pub type Degrees = Decimal(1)
+
 // A share of something. Its `units` are basis points, which are hundredths of a percent.
 pub type Percent = Decimal(2) where 0 <= it <= 100, "must be from 0 to 100"
 pub const basis_points_in_whole = 10_000
