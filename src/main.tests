@@ -722,3 +722,78 @@ test "--thermometer-accuracy is from 0 to 20, with at most one decimal" with sce
     }
   })
 }
+
+test "a trip that closes without a temperature is listed, as a loss or to check" with scenarios {
+  trucks = [
+    parked([(0, 500), (600, 480)]) + [temperatures_at([(2, "15"), (602, "")])],
+    parked([(0, 500), (600, 440)]) + [temperatures_at([])],
+    parked([(0, 500)]) + [temperatures_at([(2, "-0.5")])],
+  ]
+  expect_report("no-temperature.txt", trucks)
+}
+
+test "twin tanks are corrected apart, and each needs a temperature" with scenarios {
+  trucks: List<List<LogRows>> = [
+    [
+      steady(0, "400,300"),
+      steady(600, "389.6,296.2"),
+      temperatures_at([(2, "40,25"), (602, "10,10")]),
+    ],
+    [steady(0, "400,300"), steady(600, "400,300"), temperatures_at([(2, "15,15"), (602, "15,")])],
+  ]
+  expect_report(
+    "twin-temperatures.txt",
+    trucks,
+    tank_names: "left,right",
+    command: "fleet --thermometer-accuracy 0.5",
+  )
+}
+
+// As `summary_of`, with readings of 15 degrees at these minutes.
+fn summary_at_15_degrees(
+  parts: [LogRows],
+  minutes: [Int],
+  liters: Int = 1,
+  bought_at: Int = -900,
+) -> Text {
+  rows = minutes.map(at => "{minute(at).seconds()},15\n").join("")
+  write_file("fleet/temperatures/WGM1.csv", "time,main\n{rows}")
+  summary_of(parts, liters, bought_at)
+}
+
+test "trips with no temperature are in order among the others to check, each once" with scenarios {
+  // Only the third and fourth stops have a temperature.
+  var logs: List<LogRows> = [steady(0, "500")]
+  for (start, height) in [(45, 490), (90, 430), (135, 420), (180, 410)] {
+    logs.extend([
+      drive_burning(start - 40, start, if start == 90 { 20_000 } else { 1250 }),
+      steady(start, "{height}"),
+    ])
+  }
+
+  with_fleet(() => {
+    expect summary_at_15_degrees(logs, [92, 137]).contains(
+      "Why WGM1 1 2027-01-04 00:02 2027-01-04 00:47 0.000 no temperature"
+        + " WGM1 2 2027-01-04 00:47 2027-01-04 01:32 -100.000 surplus"
+        + " WGM1 4 2027-01-04 02:17 2027-01-04 03:02 0.000 no temperature Sensors"
+    )
+  })
+}
+
+test "only an ok trip's own two levels make it one with no temperature" with scenarios {
+  with_fleet(() => {
+    quiet = parked([(0, 500), (100, 500), (200, 500)])
+    for minutes in [[2, 102], [102, 202]] {
+      summary = summary_at_15_degrees(quiet, minutes)
+      expect summary.contains("no temperature") and summary.contains("ok in part")
+    }
+
+    in_the_middle = summary_at_15_degrees(quiet, [2, 202])
+    expect in_the_middle.contains("check: none") and not in_the_middle.contains("ok in part")
+
+    // This trip is a "LOSS in part".
+    drained = summary_at_15_degrees(parked([(0, 500), (100, 485), (200, 485)]), [2, 102])
+    expect drained.contains("WGM1 1 15.000") and drained.contains("check: none")
+    expect not drained.contains("ok in part")
+  })
+}

@@ -271,22 +271,44 @@ fn unreceipted_fill_ups(fleet: Fleet) -> Text {
   )
 }
 
+// Whether it's "ok", but only with the wide uncertainty of an unknown temperature.
+fn is_ok_without_temperature(trip: Trip) -> Bool {
+  trip.balance.verdict() is :within_uncertainty
+    and trip.loss is none
+    and (trip.balance.opening.lacks_temperature or trip.balance.closing.lacks_temperature)
+}
+
+fn why_doubtful(trip: Trip) -> Str? {
+  verdict = trip.balance.verdict()
+  if verdict is :surplus | :engine_log_gap { return verdict_text(verdict) }
+  if is_ok_without_temperature(trip) { "no temperature" } else { none }
+}
+
 fn doubtful_rows(truck: Truck) -> List<List<Text>> {
   // A trip that can't be judged is listed too.
   claim every i, trip in truck.findings.trips {
     trip.balance.burn.is_complete or lists(result, truck, i, trip.balance, 4)
   }
 
+  // So is one that opens or closes without a temperature, unless it's among the losses.
+  claim every i, trip in truck.findings.trips {
+    if trip.balance.opening.lacks_temperature or trip.balance.closing.lacks_temperature {
+      trip.loss is not none
+        or trip.balance.verdict() is :loss
+        or lists(result, truck, i, trip.balance, 4)
+    }
+  }
+
   var rows = List<List<Text>>()
   for i, trip in truck.findings.trips {
-    if trip.balance.verdict() is :surplus | :engine_log_gap {
+    if why_doubtful(trip) is some(why) {
       rows.push([
         truck.name,
         "{i + 1}",
         date_and_time(trip.balance.opening.time),
         date_and_time(trip.balance.closing.time),
         liters(trip.balance.unexplained),
-        verdict_text(trip.balance.verdict()),
+        why,
       ])
     }
   }
@@ -397,7 +419,8 @@ fn totals(fleet: Fleet) -> Text {
     var row: List<Text> = [truck.name, liters(volume_of(truck.findings.unmatched))]
     if truck.findings.overall is some(overall) {
       is_partial = overall.verdict() is :within_uncertainty
-        and not truck.findings.unmeasured.stretches().is_empty()
+        and (not truck.findings.unmeasured.stretches().is_empty()
+          or truck.findings.trips.any(trip => is_ok_without_temperature(trip)))
       row.append(
         balance_cells(
           overall,
