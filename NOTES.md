@@ -63,7 +63,7 @@ None.
 - A balance's uncertainty adds up those of its two levels, 0.5% of what was bought, the engine's tolerance, an engine row that straddles one of its ends, and the uncertainty of each fill-up with no receipt.
 - The first trip runs from the first steady level to leaving that stop. A trip never ends in the middle of a fill-up.
 - An engine log has a gap if some moment of a drive is more than half of `--engine-gap` from any row. A drive reaches to the readings at rest on either side of it. One of at most two minutes between two such readings never makes a gap, but it still divides the stop. One gap also keeps the truck's total from being judged.
-- No drain begins or ends at a level if the next one at its stop is surer, and agrees with it within their uncertainties.
+- No drain begins or ends at a level if the next one at its stop is surer, and agrees with it within their uncertainties. With a temperature log, it has to be surer both as read and as corrected.
 - A drain that's beyond its uncertainty by less than an engine row may be missed. None is looked for in a trip whose engine log has a gap.
 - A stand is measured against a loss's exact times, though the report shows them without their seconds.
 - Consecutive trips with no loss or gap are also judged together, as one trip is. The trips on either side of such a loss are then judged again. A drain across trips allows for a sensor that reads 2% high, unless the sensor was found to be high or low.

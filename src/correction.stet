@@ -37,7 +37,13 @@ pub fn corrected(
 ) -> Measurements {
   levels = as_read.levels.map(level => {
     (amount, lacks_temperature) = corrected_at(level.time, breakdowns, thermometers)
-    Level { ..level, volume: amount.volume, uncertainty: amount.uncertainty, lacks_temperature }
+    Level {
+      ..level,
+      volume: amount.volume,
+      uncertainty: amount.uncertainty,
+      added_uncertainty: amount.uncertainty - level.uncertainty,
+      lacks_temperature,
+    }
   })
 
   full_tanks = as_read.full_tanks.map(full_tank => {

@@ -90,9 +90,11 @@ fn extremes(levels: [Level], engine: Engine) -> List<Level> {
 }
 
 // The readings of a dying wave can all fall on one side. Such a level is rare, but a search for
-// extremes would find it. So it gives way to a surer one that shows no change.
+// extremes would find it. So it gives way to a surer one that shows no change. It has to be surer
+// as read too, since the correction makes each level of a slow theft a little surer than the last.
 fn is_corrected_by(level: Level, next: Level) -> Bool {
   next.stop == level.stop
     and next.uncertainty < level.uncertainty
+    and next.uncertainty_as_read() < level.uncertainty_as_read()
     and (next.volume - level.volume).abs() <= level.uncertainty + next.uncertainty
 }

@@ -2,7 +2,7 @@ import ./engine { EngineLog }
 import ./helpers { engine_of, measured_at, minute }
 import ./plain
 
-data Step { liters: u8, uncertainty: u8, burned: u8?, has_moved: Bool }
+data Step { liters: u8, uncertainty: u8, added: u8?, burned: u8?, has_moved: Bool }
 
 test "the largest drain, and the most in several, are those of every two settled levels" (
   steps: List<Step>,
@@ -16,8 +16,15 @@ test "the largest drain, and the most in several, are those of every two settled
     }
 
     (volume, uncertainty) = (1000 * Int(step.liters), 100 * Int(step.uncertainty))
+    added_uncertainty = 100 * Int(step.added else 0)
     stop += Int(step.has_moved)
-    levels.push(Level { time: minute(10 * i), stop, volume, uncertainty })
+    levels.push(Level {
+      time: minute(10 * i),
+      stop,
+      volume,
+      uncertainty: uncertainty + added_uncertainty,
+      added_uncertainty,
+    })
   }
 
   engine = engine_of(log, measured_at(log.times), [], 2, 5m)

@@ -47,14 +47,17 @@ pub spec fn Readings.has_columns(self, count: Int) -> Bool {
 }
 
 // The fuel in all of a truck's tanks, in milliliters, give or take `uncertainty`. Levels from the
-// same stop have the same `stop`. Only a truck with a temperature log can lack a temperature.
+// same stop have the same `stop`. The last two fields come from correcting it to 15 degrees.
 pub data Level {
   time: Moment,
   stop: Int,
   volume: Int,
   uncertainty: Size,
+  added_uncertainty: Int = 0,
   lacks_temperature: Bool = false,
 }
+
+pub fn Level.uncertainty_as_read(self) -> Int { @uncertainty - @added_uncertainty }
 
 // What would have been a level, but for readings at or above the top of a tank's table. There may
 // be more fuel than `volume`, or the sensor may be faulty, so no balance can rest on it.

@@ -797,3 +797,14 @@ test "only an ok trip's own two levels make it one with no temperature" with sce
     expect not drained.contains("ok in part")
   })
 }
+
+// Less fuel is surer at 15 degrees, since the thermometer's error counts for less.
+test "a slow theft is listed whole, though the correction makes each level surer than the last"
+    with scenarios {
+  siphoned = parked([(0, 150), (10, 550), (40, 544), (50, 538), (60, 532), (70, 526)])
+  with_fleet(() => {
+    expect summary_of(siphoned, 380).contains("WGM1 1 24.000 6.400")
+    expect summary_at_15_degrees(siphoned, [2, 12, 42, 52, 62, 72], 380, 15)
+      .contains("WGM1 1 24.000 8.241")
+  })
+}

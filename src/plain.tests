@@ -70,7 +70,7 @@ fn measure(
   temperatures: Temperatures?,
 ) {
   time = log.times[(window.start + window.end) / 2]
-  var volume = 0, uncertainty = 0, is_full = false, lacks_temperature = false
+  var volume = 0, uncertainty = 0, as_read = 0, is_full = false, lacks_temperature = false
   for i, tank in tanks {
     readings = log.heights[i][window.start..window.end].filter(reading => reading != 0)
     count = readings.size
@@ -86,6 +86,7 @@ fn measure(
     height = (sum + count / 2) / count
     var amount = tank.shape.volume_at(height)
     var error = tank.shape.volume_error(height, tank.accuracy + slosh + 2)
+    as_read += error
     if temperatures is some(logged) {
       range = range_at(logged.readings[i], time, logged.accuracy)
       lacks_temperature = lacks_temperature or range is none
@@ -100,17 +101,26 @@ fn measure(
   if is_full {
     found.full_tanks.push(FullTank { time, volume })
   } else {
-    found.levels.push(Level { time, stop, volume, uncertainty, lacks_temperature })
+    found.levels.push(Level {
+      time,
+      stop,
+      volume,
+      uncertainty,
+      added_uncertainty: uncertainty - as_read,
+      lacks_temperature,
+    })
   }
 }
 
-// Leaves out each level whose stop's next one is surer, and allows some of the same volumes.
+// Leaves out each level whose stop's next one is surer, both as read and as corrected, and allows
+// some of the same volumes.
 pub fn settled(levels: [Level]) -> List<Level> {
   var found = List<Level>()
   for i, level in levels {
     gives_way = levels.get(i + 1) is some(next)
       and next.stop == level.stop
       and next.uncertainty < level.uncertainty
+      and next.uncertainty - next.added_uncertainty < level.uncertainty - level.added_uncertainty
       and next.volume - next.uncertainty <= level.volume + level.uncertainty
       and level.volume - level.uncertainty <= next.volume + next.uncertainty
     if not gives_way { found.push(level) }
