@@ -5,12 +5,14 @@ import ./engine { EngineLog }
 import ./helpers { minute }
 import ./matching { Receipt }
 import ./plain { LevelLog }
+import ./thermometer { Reading }
 
 const seconds_per_reading = 10
 const readings_per_minute = 60 / seconds_per_reading
 
 // `fuel` is in milliliters, `tilt` and `slosh` in tenths of a millimeter, and the excesses in
-// basis points.
+// basis points. `fuel` is as at 15 degrees. Temperatures are in tenths of a degree, and the fuel's
+// moves toward `heading_for` by 3 degrees an hour.
 pub data Simulator {
   rng: random.Rng,
   sensor_excess: Int = 0,
@@ -19,6 +21,11 @@ pub data Simulator {
   fuel: Int = 400_000,
   tilt: Int = 0,
   slosh: Int = 0,
+  temperature: Int = 150,
+  heading_for: Int = 150,
+  thermometer_error: Int = 0,
+  is_temperature_logged: Bool = false,
+  temperature_log: List<Reading> = [],
   level_log: LevelLog = LevelLog { times: [], is_moving: [], heights: [[]] },
   engine_log: EngineLog = EngineLog { times: [], used: [] },
   receipts: List<Receipt> = [],
@@ -33,8 +40,17 @@ pub fn Simulator.now(self) -> Moment {
 fn Simulator.tick(edit self, is_moving: Bool, burned: Int, added: Int) {
   @fuel += added - burned
   @slosh = if is_moving { 400 } else { @slosh * 2 / 3 }
+  if @level_log.times.size % (2 * readings_per_minute) == 0 {
+    @temperature += (@heading_for - @temperature).sign()
+  }
+
+  if @is_temperature_logged {
+    @temperature_log.push(Reading { time: @now(), temperature: @temperature + @thermometer_error })
+  }
+
+  volume = @fuel * 1_000_000 / (1_000_000 - 85 * (@temperature - 150))
   height =
-    @fuel * (10_000 + @sensor_excess) / 1_000_000 + @tilt + @rng.between(-@slosh - 8, @slosh + 8)
+    volume * (10_000 + @sensor_excess) / 1_000_000 + @tilt + @rng.between(-@slosh - 8, @slosh + 8)
   if burned > 0 and @is_engine_logged {
     @engine_log.times.push(@now())
     @engine_log.used.push(u32(burned * (10_000 + @meter_excess) / 10_000))

@@ -1,7 +1,7 @@
 import ./balance { Verdict }
 import ./engine { EngineLog }
 import ./fill_ups { FillUp }
-import ./helpers { box_tank, engine_of, level, minute, survey_of }
+import ./helpers { box_tank, corrected_survey, engine_of, level, minute, survey_of }
 import ./ledger { Place }
 import ./plain { LevelLog }
 import ./simulator { Simulator }
@@ -781,4 +781,75 @@ test "a month of the largest amounts is accounted for, wherever it falls" {
   expect whole.burn.volume == truck.engine_log.used.sum(used => Int(used))
   expect findings.trips.sum(trip => trip.balance.unexplained) == whole.unexplained
   expect findings.bias is some(found) and (found.excess - 1200).abs() <= 100
+}
+
+fn corrected_findings(truck: Simulator) -> Findings {
+  survey = survey_of(truck.level_log, [box_tank()], keeps_breakdowns: true)
+  measured = corrected_survey(survey, [truck.temperature_log], limits.thermometer_accuracy)
+  engine = engine_of(truck.engine_log, measured, survey.motion.drives(), 2, 5m)
+  reconcile(measured, survey.motion, engine, truck.receipts, limits)
+}
+
+// With the change in the 15 minutes that a lone reading may be away, this is within its accuracy.
+type ThermometerError = Int where -12 <= it <= 12
+type Weather = Int where -250 <= it <= 550
+
+// A leg, and a rest of up to ten hours after it. The thermometer may be silent for either.
+data Shift { leg: Leg, rest: u8, air: Weather, is_silent: [Bool; 2] }
+type Shifts = List<Shift> where it.size <= 4
+
+test "fuel that warms or cools is no loss, with or without readings" (
+  seed: u32,
+  temperature: Weather,
+  thermometer_error: ThermometerError,
+  shifts: Shifts,
+) {
+  var truck = Simulator { ..Simulator(seed), temperature, thermometer_error }
+  truck.park(5)
+  for shift in shifts {
+    (truck.heading_for, truck.is_temperature_logged) = (550, not shift.is_silent[0])
+    travel(edit truck, shift.leg)
+    (truck.heading_for, truck.is_temperature_logged) = (shift.air, not shift.is_silent[1])
+    truck.park(600 - 2 * Int(shift.rest))
+  }
+
+  findings = corrected_findings(truck)
+  expect findings.trips.all(trip => trip.balance.verdict() == :within_uncertainty)
+  expect losses(findings).is_empty() and findings.leaks.is_empty()
+  expect findings.refuelings.flat_map(refueling => refueling.receipts) == truck.receipts
+  expect findings.bias is none
+}
+
+// It stands for ten hours with 600 liters, which go from one temperature to the other.
+fn after_a_night(seed: Int, from: Int, to: Int) -> Simulator {
+  var truck = Simulator {
+    ..Simulator(seed),
+    fuel: 600_000,
+    temperature: from,
+    heading_for: to,
+    is_temperature_logged: true,
+  }
+
+  truck.park(600)
+  truck
+}
+
+test "a cold night is a loss only without the temperature log" (seed: u32) {
+  truck = after_a_night(seed, 350, 50)
+  expect losses(findings_of(truck)).size == 1
+  expect losses(corrected_findings(truck)).is_empty()
+}
+
+test "a theft is measured as at 15 degrees, whether the fuel warms or cools" (
+  seed: u32,
+  is_warming: Bool,
+  extra: u8,
+) {
+  stolen = 15 + Int(extra) % 50
+  var truck = if is_warming { after_a_night(seed, 50, 350) } else { after_a_night(seed, 350, 50) }
+  truck.siphon(stolen)
+  truck.park(10)
+  [trip] = losses(corrected_findings(truck)) else panic("there should be one loss")
+  expect (trip.balance.unexplained - 1000 * stolen).abs() <= 2000
+  expect trip.loss?.place == :parked
 }
