@@ -117,6 +117,38 @@ pub fn Measurements.next_time(self, after: Moment?) -> Moment? {
 // What each tank adds to the level or full tank at this time.
 pub data Breakdown { time: Moment, amounts: List<Amount> }
 
+// Whether they're in order of time, and each comes from a window of the log's rows.
+spec fn all_come_from(breakdowns: [Breakdown], log: [SensorRow], tanks: [Tank]) -> Bool {
+  (every each in breakdowns { each.comes_from(log, tanks) }) and every later in 0..breakdowns.size {
+    every earlier in 0..later { breakdowns[earlier].time < breakdowns[later].time }
+  }
+}
+
+spec fn Breakdown.comes_from(self, log: [SensorRow], tanks: [Tank]) -> Bool {
+  opaque
+  any end in 0..=log.size {
+    any start in 0..end { @is_shown_by(log[start..end], tanks) }
+  }
+}
+
+// Whether it has the middle row's time, and each amount covers all that its tank's readings allow.
+spec fn Breakdown.is_shown_by(self, rows: [SensorRow], tanks: [Tank]) -> Bool {
+  opaque
+  rows.size >= 5
+    and rows[rows.size / 2].time == @time
+    and @amounts.size == tanks.size
+    and every i, tank in tanks { tank.is_covered_by(@amounts[i], readings_of(rows, i)) }
+}
+
+spec fn Tank.is_covered_by(self, amount: Amount, readings: [Height]) -> Bool {
+  opaque
+  every truth: Height {
+    if stats.is_near_mean(truth, readings, @accuracy + 1) {
+      (@shape.volume_at(truth) - amount.volume).abs() <= amount.uncertainty
+    }
+  }
+}
+
 // All that's kept of a truck's sensor log. `breakdowns` is empty unless they were asked for.
 pub type Survey {
   pub readonly measured: Measurements,
@@ -128,6 +160,7 @@ pub type Survey {
 
   // Each level and full tank comes from a window of the log's rows that shows it.
   claim @measured.come_from(@motion.rows, @tanks)
+  claim all_come_from(@breakdowns, @motion.rows, @tanks)
 
 pub fn Survey.into_parts(take self) -> (Measurements, Motion) {
   claim result.0 == @measured, result.1.rows == @motion.rows
@@ -232,6 +265,7 @@ pub type Surveyor {
   usual_window_size: WindowSize = min_readings,
 }
   claim @measured.is_in_order(), @measured.come_from(@motion.rows, @tanks)
+  claim all_come_from(@breakdowns, @motion.rows, @tanks)
 
 // A window is only measured if no tank's readings have a standard deviation above `max_slosh`.
 // That leaves out the slosh after braking, and fuel that's going in or out.
@@ -266,7 +300,7 @@ pub fn Surveyor.drive(edit self, span: Span, rows: ProofOnly<List<SensorRow>>) {
   claim @is_ready(), @log() == (old self).log() + rows, @tanks == old @tanks
 
   @end_stop()
-  proof more_rows_change_nothing(@measured, @motion.rows, @motion.rows + rows, @tanks)
+  proof more_rows_change_nothing(@measured, @breakdowns, @motion.rows, @motion.rows + rows, @tanks)
   @motion.add(span, true, rows)
 }
 
@@ -288,6 +322,7 @@ pub fn Surveyor.measure_waiting(edit self) {
     invariant 0 <= start <= @waiting.times.size,
       @measured.is_in_order(),
       @measured.come_from(log[..passed + start], @tanks)
+    invariant amounts.size == @tanks.size, all_come_from(@breakdowns, log[..passed + start], @tanks)
 
     measurement = @waiting.measure(window, stop, @tanks, @max_slosh, edit amounts)
     proof next_window(@measured, measurement, log, passed + start, passed + window.end, @tanks)
@@ -297,8 +332,11 @@ pub fn Surveyor.measure_waiting(edit self) {
       :unusable => {}
     }
 
+    proof breakdowns_stay(@breakdowns, log[..passed + start], log[..passed + window.end], @tanks)
     if @keeps_breakdowns and measurement.time() is some(time) {
-      @breakdowns.push(Breakdown { time, amounts })
+      breakdown = Breakdown { time, amounts }
+      proof next_breakdown(@breakdowns, breakdown, log, passed + start, passed + window.end, @tanks)
+      @breakdowns.push(breakdown)
     }
 
     @usual_window_size = window.end - start
@@ -318,7 +356,7 @@ fn Surveyor.end_stop(edit self) {
 
   if @waiting.times.is_empty() { return }
   @measure_waiting()
-  proof more_rows_change_nothing(@measured, @motion.rows, @log(), @tanks)
+  proof more_rows_change_nothing(@measured, @breakdowns, @motion.rows, @log(), @tanks)
   @waiting.pass_on(@waiting.times.size, edit @motion)
 }
 
@@ -381,7 +419,9 @@ fn Readings.measure(
 ) -> Measurement {
   spec rows = @rows()[window.start..window.end]
   proved require @has_columns(tanks.size), window.start + 5 <= window.end <= @times.size
+  proved require amounts.size == tanks.size
   claim result.is_shown_by(rows, tanks)
+  claim if result.time() is some(time) { Breakdown { time, amounts }.is_shown_by(rows, tanks) }
 
   var volume = 0, uncertainty = 0, is_full = false
   for i, tank in tanks {
@@ -395,6 +435,10 @@ fn Readings.measure(
       if allow(rows, tanks, heights) {
         (fuel_in(tanks[..i], heights) - volume).abs() <= uncertainty
       }
+    }
+
+    invariant every done in 0..i {
+      tanks[done].is_covered_by(amounts[done], readings_of(rows, done))
     }
 
     prove readings_of(rows, i) == @heights[i][window.start..window.end]
@@ -422,6 +466,7 @@ fn Readings.measure(
     }
 
     amounts[i] = Amount { volume: amount, uncertainty: error }
+    prove tank.is_covered_by(amounts[i], readings)
     volume += amount
     uncertainty += error
   }

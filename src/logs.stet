@@ -313,13 +313,28 @@ pub type TemperatureSink {
   last_time: Moment? = none,
 }
   claim @cells.size == @thermometers.size
+  claim every each in @thermometers {
+    every reading in each.readings { @last_time is some(last) and reading.time <= last }
+  }
 
-// `times` are those that a temperature is wanted for, in order.
+// Whether a thermometer has gained just the reading, if any, that its tank's cell of this row has.
+spec fn has_read(now: Thermometer, before: Thermometer, row: [u8], tank: Int) -> Bool {
+  tenths = row_format.temperature_at(row, row_format.cell_start(row, tank + 1))
+    else return now.readings == before.readings
+  now.readings.last() is some(added)
+    and now.readings == before.readings + [added]
+    and added.temperature == tenths
+    and time_of_row(row) == added.time.micros()
+}
+
+// `times` are those that a temperature is wanted for.
 pub fn temperature_reader(
   tanks: [Tank],
   times: [Moment],
   accuracy: TemperatureError,
 ) -> LogReader<TemperatureSink> {
+  proved require times.is_sorted()
+
   LogReader {
     header: "time,{tanks.map(tank => tank.name).join(",")}",
     sink: TemperatureSink {
@@ -332,9 +347,27 @@ pub fn temperature_reader(
 // It makes no patterns, so every row is read a byte at a time.
 pub TemperatureSink is Sink {
   fn add_row(edit self, row: [u8]) {
+    // Each tank gets its own reading as it's written, unless the row's time repeats or it's
+    // refused.
+    claim @thermometers.size == old @thermometers.size and every tank, now in @thermometers {
+      if fails or @last_time == old @last_time {
+        now.readings == (old @thermometers)[tank].readings
+      } else {
+        has_read(now, (old @thermometers)[tank], row, tank)
+      }
+    }
+
     time = rows.read_temperature_row(row, @last_time, edit @cells) else return
     @last_time = time
     for tank, cell in @cells {
+      invariant @thermometers.size == @cells.size and every other, now in @thermometers {
+        if other < tank {
+          has_read(now, (old @thermometers)[other], row, other)
+        } else {
+          now.readings == (old @thermometers)[other].readings
+        }
+      }
+
       if cell is some(temperature) { @thermometers[tank].add(Reading { time, temperature }) }
     }
   }

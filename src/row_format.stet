@@ -42,6 +42,27 @@ pub spec fn amount_of_row(row: [u8]) -> Int? {
   if number(row, start, row.size) < 1 << 32 { number(row, start, row.size) } else { none }
 }
 
+// Whether this is a valid row of a temperature log.
+pub spec fn is_temperature_row(row: [u8], tank_count: Int) -> Bool {
+  time_of_row(row) is not none
+    and (every tank in 0..tank_count { is_temperature_cell(row, cell_start(row, tank + 1)) })
+    and cell_start(row, tank_count + 1) == row.size + 1
+}
+
+pub spec fn is_temperature_cell(row: [u8], start: Int) -> Bool {
+  0 <= start <= row.size and (ends_cell(row, start) or temperature_at(row, start) is not none)
+}
+
+// The tenths of a degree in the cell that begins at `start`, or none if it's empty or isn't valid.
+pub spec fn temperature_at(row: [u8], start: Int) -> Int? {
+  if not 0 <= start < row.size { return none }
+  first_digit = start + Int(row[start] == '-')
+  tenths = try tenths_at(row, first_digit)
+  if cell_end(row, first_digit) > digits_end(row, first_digit) + 2 { return none }
+  signed = if row[start] == '-' { -tenths } else { tenths }
+  if -500 <= signed <= 1000 { signed } else { none }
+}
+
 // A line without its line feed, or a carriage return before that. It's empty if there's no line
 // feed.
 spec fn row_of(line: [u8]) -> [u8] {

@@ -1,7 +1,8 @@
 // Reads one row of a log. This decides which rows are valid, and what's wrong with the others.
 import time
 import ./row_format {
-  amount_of_row, cell_end, cell_start, digits_end, height_at, is_sensor_row, tenths_at, time_of_row,
+  amount_of_row, cell_end, cell_start, digits_end, height_at, is_sensor_row, is_temperature_cell,
+  is_temperature_row, temperature_at, tenths_at, time_of_row,
 }
 import ./units { Height, Milliliters, Temperature }
 
@@ -122,10 +123,28 @@ pub inline fn read_temperature_row(
   last_time: Moment?,
   edit cells: [Temperature?],
 ) -> Moment? {
+  claim cells.size == old cells.size
+
+  // It accepts just the valid rows whose time doesn't go back, and reads what they say.
+  claim succeeds == (is_temperature_row(row, cells.size) and not goes_back(row, last_time))
+  claim if succeeds {
+    time_of_row(row) == (result else last_time).map(time => time.micros())
+      and (result is none or result != last_time)
+      and every tank, cell in cells {
+        is_temperature(cell, temperature_at(row, cell_start(row, tank + 1)))
+      }
+  }
+
   var at: Size = 0
   moment = read_time(row, edit at)
   is_repeat = repeats_last(last_time, moment)
   for tank in 0..cells.size {
+    invariant at <= row.size, at + 1 == cell_start(row, tank + 1)
+    invariant every done in 0..tank {
+      is_temperature_cell(row, cell_start(row, done + 1))
+        and is_temperature(cells[done], temperature_at(row, cell_start(row, done + 1)))
+    }
+
     skip_comma(row, edit at)
     cells[tank] = if ends_cell(row, at) {
       none
@@ -136,6 +155,10 @@ pub inline fn read_temperature_row(
 
   if at < row.size { fail RowProblem.wrong_width }
   if is_repeat { none } else { moment }
+}
+
+pub spec fn is_temperature(cell: Temperature?, tenths: Int?) -> Bool {
+  if cell is some(temperature) { tenths == Int(temperature) } else { tenths is none }
 }
 
 inline fn repeats_last(last_time: Moment?, moment: Moment) -> Bool {
@@ -190,7 +213,11 @@ inline fn read_tenths(row: [u8], edit at: Size) -> Int? {
 
 // Reads a whole cell such as 21 or -5.5.
 inline fn read_temperature(row: [u8], edit at: Size) -> Temperature? {
-  is_negative = row.get(at) == '-'
+  proved require at < row.size
+  claim is_temperature(result, temperature_at(row, old at))
+  claim if result is not none { at == cell_end(row, old at) }
+
+  is_negative = row[at] == '-'
   if is_negative { at += 1 }
   var tenths = 10 * try read_digits(row, edit at)
   if at + 1 < row.size and row[at] == '.' and row[at + 1].is_digit() {

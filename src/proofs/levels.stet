@@ -3,12 +3,26 @@ part of levels
 
 proof fn more_rows_change_nothing(
   measured: Measurements,
+  breakdowns: [Breakdown],
   rows: [SensorRow],
   longer: [SensorRow],
   tanks: [Tank],
 ) {
   require measured.come_from(rows, tanks), rows.is_prefix_of(longer)
-  claim measured.come_from(longer, tanks)
+  require all_come_from(breakdowns, rows, tanks)
+  claim measured.come_from(longer, tanks), all_come_from(breakdowns, longer, tanks)
+
+  breakdowns_stay(breakdowns, rows, longer, tanks)
+}
+
+proof fn breakdowns_stay(
+  breakdowns: [Breakdown],
+  rows: [SensorRow],
+  longer: [SensorRow],
+  tanks: [Tank],
+) {
+  require all_come_from(breakdowns, rows, tanks), rows.is_prefix_of(longer)
+  claim all_come_from(breakdowns, longer, tanks)
 }
 
 proof fn next_window(
@@ -26,4 +40,17 @@ proof fn next_window(
     (every level in measured.levels { level.time < time })
       and every full in measured.full_tanks { full.time < time }
   }
+}
+
+proof fn next_breakdown(
+  breakdowns: [Breakdown],
+  next: Breakdown,
+  log: [SensorRow],
+  start: Int,
+  end: Int,
+  tanks: [Tank],
+) {
+  require 0 <= start < end <= log.size, times_rise(log)
+  require all_come_from(breakdowns, log[..start], tanks), next.is_shown_by(log[start..end], tanks)
+  claim next.comes_from(log[..end], tanks), every each in breakdowns { each.time < next.time }
 }
