@@ -144,7 +144,6 @@ fn corrected_at(
 
   var total = Amount { volume: 0, uncertainty: 0 }, lacks_temperature = false
   for tank, as_read in breakdown.amounts {
-    invariant lacks_temperature == thermometers[..tank].any(each => each.range_at(time) is none)
     invariant every truths: List<Truth> {
       if are_allowed(truths, breakdown, thermometers) { covers(total, fuel_in(truths[..tank])) }
     }

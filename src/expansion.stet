@@ -91,6 +91,7 @@ proof fn corners_cover_all(amount: Amount, as_read: Amount, range: Range) {
       }
     }
   } by {
+    // The truth lies between the least and the most, and each of those between the range's ends.
     more_stays_more(least, volume, temperature)
     more_stays_more(volume, most, temperature)
     lies_between_ends(least, temperature, range)

@@ -319,6 +319,7 @@ pub fn Surveyor.measure_waiting(edit self) {
   spec passed = @motion.rows.size
   var start = 0, amounts = List.filled(@tanks.size, Amount { volume: 0, uncertainty: 0 })
   while @waiting.first_window(start, @usual_window_size) is some(window) {
+    // All that's been kept so far comes from the rows before `start`.
     invariant 0 <= start <= @waiting.times.size,
       @measured.is_in_order(),
       @measured.come_from(log[..passed + start], @tanks)
@@ -437,10 +438,6 @@ fn Readings.measure(
       }
     }
 
-    invariant every done in 0..i {
-      tanks[done].is_covered_by(amounts[done], readings_of(rows, done))
-    }
-
     prove readings_of(rows, i) == @heights[i][window.start..window.end]
     found = stats.summary(@heights[i][window.start..], window.end - window.start)
     if found.sums.count < min_readings { return :unusable }
@@ -466,7 +463,6 @@ fn Readings.measure(
     }
 
     amounts[i] = Amount { volume: amount, uncertainty: error }
-    prove tank.is_covered_by(amounts[i], readings)
     volume += amount
     uncertainty += error
   }

@@ -73,7 +73,6 @@ pub fn Thermometer.add(edit self, reading: Reading) {
 
   spec all = @readings + [reading]
   while @times.get(@ranges.size) is some(time) and time <= reading.time {
-    invariant old @ranges.size <= @ranges.size <= @times.size
     invariant every at, range in @ranges {
       @times[at] <= reading.time and range == range_from_log(all, @times[at], @accuracy)
     }

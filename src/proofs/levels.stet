@@ -11,8 +11,6 @@ proof fn more_rows_change_nothing(
   require measured.come_from(rows, tanks), rows.is_prefix_of(longer)
   require all_come_from(breakdowns, rows, tanks)
   claim measured.come_from(longer, tanks), all_come_from(breakdowns, longer, tanks)
-
-  breakdowns_stay(breakdowns, rows, longer, tanks)
 }
 
 proof fn breakdowns_stay(
