@@ -808,3 +808,15 @@ test "a slow theft is listed whole, though the correction makes each level surer
       .contains("WGM1 1 24.000 8.241")
   })
 }
+
+test "fuel that warms to the brim is no loss, unless a receipt fits it and it has no temperature"
+    with scenarios {
+  logs = parked([(0, 677), (300, 700), (600, 677)])
+  with_fleet(() => {
+    expect summary_at_15_degrees(logs, [2, 602]).contains("losses: none")
+    expect summary_at_15_degrees(logs, [2, 602], 20, 300).contains("WGM1 1 20.000")
+    rows = temperatures_at([(2, "15"), (302, "54"), (602, "15")]).temperatures else ""
+    write_file("fleet/temperatures/WGM1.csv", "time,main\n{rows}")
+    expect summary_of(logs, 20, 300).contains("losses: none")
+  })
+}
