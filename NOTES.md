@@ -1,7 +1,7 @@
 # Notes
 
 ## Open questions about the spec
-None.
+- **Should a full tank that lacks a temperature be able to take a small receipt?** Today it can, since a full tank adds no uncertainty. 677 liters that warm to a brim of 700 and cool again look like a top-up of 23. A receipt for 20 that went elsewhere then shows as a loss, as rule 9 asks, and not as unmatched. Without a receipt there's no loss, as rule 14 asks.
 
 ## Rules that must always hold
 1. No receipt is counted twice or dropped: each matches one fill-up, or is listed as unmatched.
