@@ -357,6 +357,8 @@ pub TemperatureSink is Sink {
       }
     }
 
+    claim if succeeds { time_of_row(row) == @last_time.map(time => time.micros()) }
+
     time = rows.read_temperature_row(row, @last_time, edit @cells) else return
     @last_time = time
     for tank, cell in @cells {
