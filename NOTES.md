@@ -1,7 +1,7 @@
 # Notes
 
 ## Open questions about the spec
-- **Should a full tank that lacks a temperature be able to take a small receipt?** Today it can, since a full tank adds no uncertainty. 677 liters that warm to a brim of 700 and cool again look like a top-up of 23. A receipt for 20 that went elsewhere then shows as a loss, as rule 9 asks, and not as unmatched. Without a receipt there's no loss, as rule 14 asks.
+- **Do a table's ends go by a reading as it is, or with its sensor's stated error taken out?** Today both count, so either one at an end gives no level. With a table that ends at 600 mm and an error of -6, a reading of 580 is really 617, which the table has no volume for. With +5, a reading of 600 is really 571, but the sensor may be at the end of its range. Taking either for a level could blame an honest driver, against rules 3 and 7, so both are full tanks.
 
 ## Rules that must always hold
 1. No receipt is counted twice or dropped: each matches one fill-up, or is listed as unmatched.
@@ -10,7 +10,7 @@
 4. Fuel that's missing beyond the uncertainty between two good levels is always listed: as a loss, or as a trip to check if the engine log has a gap.
 5. The vector code's integer sums are exactly those of a plain loop.
 6. A row that can't be read stops the run, with its file and line. It's never skipped or guessed at.
-7. No level rests on a reading at or beyond an end of its tank's table.
+7. No level rests on a reading at or beyond an end of its tank's table, either as it is or with its sensor's stated error taken out.
 8. A loss is never put down to the road alone, or to a fill-up alone, if the truck stood for over 30 minutes at a stretch within its times.
 9. If a receipt matches a full tank, all the fuel that's then missing beyond the uncertainty is listed, however much it is: as a loss, or as a trip to check if the engine log has a gap. The exception is that a joined refill with no receipt, or an earlier gain that the fill-up takes in, is set against the theft.
 10. The full tanks that no receipt matches, taken all together, change nothing in the report.
@@ -31,11 +31,17 @@
 - A log row with the same time as the one before is taken as resent, and left out. In an engine log, it's refused if its amount differs.
 - Logs of trucks that aren't in tanks.csv are ignored. A truck that's there needs its sensor and engine logs.
 
+**Stated errors**
+- `error_percent` is from -20 to 20, with an optional sign and at most one decimal, so 6.10 is refused. An empty cell, or no such column, means 0. A sensor with error E shows (100 + E)% of the true height.
+- A tank's height is its exact mean reading divided by (1 + E/100), to the nearest tenth of a millimeter, halves up. The millimeters behind its uncertainty are added up and divided likewise, rounding up to a tenth.
+- Steadiness goes by the readings as they are. Against a table's ends, each reading counts both as it is and divided, to the nearest tenth.
+- Correcting to 15 degrees comes afterward, so "Opening as read" and "Closing as read" have the stated error taken out. Sensors are judged with it taken out too.
+
 **Temperatures**
 - A temperature is digits, with an optional minus sign and at most one decimal, from -50 to 100. A resent row has to be valid, but counts for nothing, even in Coldest and Warmest.
 - A tank's range of temperatures at a level comes from its last reading at or before the level, and its first at or after it, leaving out any that's over 15 minutes away. It runs from the colder less the thermometer's accuracy to the warmer plus it. With no reading it's -25 to 55, and the level lacks a temperature.
 - V liters at T degrees count as V × (1 − 0.00085 × (T − 15)). Each tank is corrected at the middle of its range, to the nearest milliliter, halves up. Its uncertainty is the furthest that this could be off, for any volume within the old uncertainty and any temperature in the range, rounded up.
-- Full tanks are corrected too, and add no uncertainty. Steadiness and a table's ends go by the heights as read. Everything else uses the corrected amounts, and takes receipts and engine amounts as already at 15 degrees.
+- Full tanks are corrected too, and add no uncertainty, even if they lack a temperature. So one that only warmed to the brim can take a small receipt. Temperatures play no part in steadiness or a table's ends. Everything else uses the corrected amounts, and takes receipts and engine amounts as already at 15 degrees.
 - Only an "ok" trip is listed as "no temperature", and only that makes a total "ok in part". A surplus, a gap or a "LOSS in part" keeps its one row.
 
 **Fill-ups and receipts**
@@ -74,4 +80,4 @@
 - Sensors are judged by good levels alone. A fill-up isn't compared with its receipts if only its full tank brings it within 50% of them, though it still separates two stretches.
 - Sensors are judged by the fill-ups as they were before taking in any gain. A low sensor makes gains on long drives, and those would cancel the evidence against it.
 - Twin tanks' sensors are judged together.
-- Such a sensor's amounts aren't corrected. Its error is added to the uncertainty of each balance, as far as the engine confirms it.
+- An error that's found this way isn't taken out of the amounts, as a stated one is. It is added to the uncertainty of each balance, as far as the engine confirms it.
