@@ -3,7 +3,7 @@ import ./helpers { box_tank, corrected_survey, minute, survey_of }
 import ./levels { Tank }
 import ./plain { LevelLog }
 import ./thermometer { Reading }
-import ./units { Temperature, TemperatureError }
+import ./units { Scale, Temperature, TemperatureError, true_scale }
 
 // Five rows at rest, with the heights of twin tanks, and what their thermometers read meanwhile.
 data Window { heights: [u16; 2], temperatures: [Temperature?; 2], pace: u8 }
@@ -12,6 +12,7 @@ test "levels and full tanks are corrected as the plain version corrects them" (
   seed: u32,
   windows: List<Window>,
   accuracy: TemperatureError,
+  scale: Scale?,
 ) {
   var log = LevelLog { times: [], is_moving: [], heights: [[], []] }, now = minute(0)
   var readings = List.filled(2, List<Reading>()), rng = random.new(seed)
@@ -30,7 +31,7 @@ test "levels and full tanks are corrected as the plain version corrects them" (
     }
   }
 
-  tanks = [box_tank(), Tank { ..box_tank(), accuracy: 55 }]
+  tanks = [box_tank(), Tank { ..box_tank(), accuracy: 55, scale: scale else true_scale }]
   survey = survey_of(log, tanks, keeps_breakdowns: true)
   expect corrected_survey(survey, readings, accuracy)
     == plain.measurements(log, tanks, 30, plain.Temperatures { readings, accuracy })

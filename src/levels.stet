@@ -5,7 +5,7 @@ import ./motion { Motion, span_of, times_rise }
 import ./row_format { SensorRow }
 import ./shape { Shape }
 import ./stats
-import ./units { Amount, Height, Span }
+import ./units { Amount, Height, Scale, Span, true_scale }
 
 // A shorter halt, such as one at a traffic light, gives no level.
 const min_stop = 3m
@@ -17,8 +17,18 @@ const min_readings = 5
 // Heights are read to a tenth of a millimeter, and their mean is rounded to one.
 const rounding_margin = 2
 
-// The sensor's reading may be off by `accuracy` either way, even when the fuel is still.
-pub data Tank { name: Text, shape: Shape, accuracy: Height }
+// The sensor's reading may be off by `accuracy` either way, even when the fuel is still. That's
+// besides its stated error, which `scale` has.
+pub data Tank { name: Text, shape: Shape, accuracy: Height, scale: Scale = true_scale }
+
+// How far off the true height may be, if the readings have this deviation. It's rounded up.
+fn Tank.margin(self, slosh: Height) -> Size {
+  claim (result - 1) * @scale < 1000 * (@accuracy + slosh + 2) <= result * @scale
+
+  // Waves aren't independent samples, so the deviation isn't divided by the root of the count.
+  as_shown = Int(@accuracy) + slosh + rounding_margin
+  (true_scale * as_shown).ceil_div(@scale)
+}
 
 // The fuel in these tanks, if it stands at these heights.
 spec fn fuel_in(tanks: [Tank], heights: [Height]) -> Int {
@@ -143,7 +153,7 @@ spec fn Breakdown.is_shown_by(self, rows: [SensorRow], tanks: [Tank]) -> Bool {
 spec fn Tank.is_covered_by(self, amount: Amount, readings: [Height]) -> Bool {
   opaque
   every truth: Height {
-    if stats.is_near_mean(truth, readings, @accuracy + 1) {
+    if stats.is_near_mean(truth, @scale, readings, @accuracy + 1) {
       (@shape.volume_at(truth) - amount.volume).abs() <= amount.uncertainty
     }
   }
@@ -234,12 +244,12 @@ spec fn Level.covers(self, rows: [SensorRow], tanks: [Tank]) -> Bool {
   }
 }
 
-// Whether each tank's fuel may stand at its height: one that differs from the mean of its readings
-// by no more than the sensor's accuracy, a standard deviation and the tenth that reading them
-// drops.
+// Whether each tank's fuel may stand at its height: one that, with the sensor's stated error,
+// differs from the mean of its readings by no more than the sensor's accuracy, a standard deviation
+// and the tenth that reading them drops.
 spec fn allow(rows: [SensorRow], tanks: [Tank], heights: [Height]) -> Bool {
   heights.size == tanks.size and every i, tank in tanks {
-    stats.is_near_mean(heights[i], readings_of(rows, i), tank.accuracy + 1)
+    stats.is_near_mean(heights[i], tank.scale, readings_of(rows, i), tank.accuracy + 1)
   }
 }
 
@@ -446,20 +456,27 @@ fn Readings.measure(
     if tank.shape.bottoms_out(found.lowest) { return :unusable }
     if not tank.shape.can_measure(found.highest) { is_full = true }
 
-    height = found.sums.mean()
+    height = found.sums.mean(tank.scale)
     slosh = found.sums.deviation()
     if slosh > max_slosh { return :unusable }
 
-    // Waves aren't independent samples, so the deviation isn't divided by the root of the count.
-    (amount, error) = tank.shape.volume_and_error(height, tank.accuracy + slosh + rounding_margin)
+    (amount, error) = tank.shape.volume_and_error(height, tank.margin(Height(slosh)))
     spec readings = @heights[i][window.start..window.end]
     proof stats.variance_is_mean_squared_distance(found.sums, readings)
     prove every truth: Height {
-      if stats.is_near_mean(truth, readings, tank.accuracy + 1) {
+      if stats.is_near_mean(truth, tank.scale, readings, tank.accuracy + 1) {
         (tank.shape.volume_at(truth) - amount).abs() <= error
       }
     } by {
-      stats.rounding_is_covered(found.sums, readings, height, slosh, truth, tank.accuracy + 1)
+      stats.rounding_is_covered(
+        found.sums,
+        readings,
+        height,
+        slosh,
+        truth,
+        tank.scale,
+        tank.accuracy + 1,
+      )
     }
 
     amounts[i] = Amount { volume: amount, uncertainty: error }

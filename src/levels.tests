@@ -61,6 +61,24 @@ test "the slosh that remains adds to the uncertainty, up to the limit" {
   }
 }
 
+test "a stated error is taken out of a level and its uncertainty, but not out of its slosh" {
+  (scale, wave, expected) = each(
+    (940, 0, [(500_000, 3500)]),
+    (1200, 0, [(391_700, 2700)]),
+    (800, 32, [(587_500, 7800)]),
+    (1200, 33, []),
+  )
+  var log = empty_log()
+  log.add(false, 21, i => if i < 7 {
+    4700 + [wave, -wave, wave, -wave, wave, -wave, 0][i]
+  } else {
+    0
+  })
+
+  levels = log.measurements([Tank { ..box_tank(), scale }], max_slosh).levels
+  expect levels.map(level => (level.volume, Int(level.uncertainty))) == expected
+}
+
 test "missing readings are skipped, but a window needs five" {
   var log = empty_log()
   log.add(false, 7, i => if i < 2 { 0 } else { 4000 })
@@ -203,6 +221,7 @@ test "a survey matches the plain version, however often it's brought up to date"
   batch_size: u8,
   from: u8,
   length: u8,
+  scales: [Scale?; 2],
 ) {
   var log = LevelLog { times: [], is_moving: [], heights: [[], []] }, now = minute(0)
   var rng = random.new(Int(from))
@@ -222,7 +241,10 @@ test "a survey matches the plain version, however often it's brought up to date"
   points = [(2, 0), (4010, 300_000), (4050, 301_777), (7100, 500_000)]
   shape = Shape.of(points.map(point => Point { height: u16(point.0), volume: u32(point.1) }))
     else panic("the points rise")
-  tanks = [box_tank(), Tank { ..box_tank(), shape }]
+  tanks = [
+    Tank { ..box_tank(), scale: scales[0] else true_scale },
+    Tank { ..box_tank(), shape, scale: scales[1] else true_scale },
+  ]
   survey = survey_of(log, tanks, max_slosh, 1 + Int(batch_size))
   span = Span { from: minute(from), to: minute(Int(from) + length) }
   expect survey.measured == plain.measurements(log, tanks, max_slosh)

@@ -83,9 +83,10 @@ fn measure(
     slosh = if variance == 0 { 0 } else { (variance - 1).isqrt() + 1 }
     if slosh > max_slosh { return }
 
-    height = (sum + count / 2) / count
+    height = without_error(sum, count, tank, :half_up)
     var amount = tank.shape.volume_at(height)
-    var error = tank.shape.volume_error(height, tank.accuracy + slosh + 2)
+    margin = without_error(tank.accuracy + slosh + 2, 1, tank, :ceiling)
+    var error = tank.shape.volume_error(height, margin)
     as_read += error
     if temperatures is some(logged) {
       range = range_at(logged.readings[i], time, logged.accuracy)
@@ -110,6 +111,11 @@ fn measure(
       lacks_temperature,
     })
   }
+}
+
+// The mean of `count` heights with this sum, divided by (1 + E/100).
+fn without_error(sum: Int, count: Int, tank: Tank, rounding: Round) -> Int {
+  sum.mul_div(1000, count * tank.scale, rounding) else panic("a height is small")
 }
 
 // Leaves out each level whose stop's next one is surer, both as read and as corrected, and allows

@@ -1,4 +1,5 @@
 // The vector kernels: exact integer sums, and the mean and variance that follow from them.
+import ./units { Scale, true_scale }
 
 // The sums over a window of sensor readings. A reading of 0 means that the sensor gave none. It
 // adds nothing to `sum` or `squares`, so only `count` has to leave it out, and no lane branches.
@@ -108,17 +109,18 @@ inline fn extremes(readings: [u16]) -> (Int, Int) {
   (Int(below_lowest) + 1, highest)
 }
 
-// Whether this is within a half of the exact mean.
-pub spec fn Sums.has_mean(self, mean: Int) -> Bool {
-  (2 * mean - 1) * @count <= 2 * @sum < (2 * mean + 1) * @count
+// Whether this is within a half of the exact mean divided by the scale, with halves going up.
+pub spec fn Sums.has_mean(self, mean: Int, scale: Scale) -> Bool {
+  (2 * mean - 1) * @count * scale <= 2000 * @sum < (2 * mean + 1) * @count * scale
 }
 
-// The mean, rounded to the nearest whole number.
-pub fn Sums.mean(self) -> Int {
+// The mean, divided by the sensor's scale, and only then rounded to the nearest whole number.
+pub fn Sums.mean(self, scale: Scale = true_scale) -> Int {
   require @count > 0
-  claim if @sum >= 0 { @has_mean(result) }
+  claim if @sum >= 0 { @has_mean(result, scale) }
 
-  (@sum + @count / 2) / @count
+  divisor = @count * scale
+  (true_scale * @sum + divisor / 2) / divisor
 }
 
 // The variance times the square of the count, which makes it a whole number.
@@ -186,14 +188,14 @@ pub fn Sums.deviation(self) -> Int {
   if root * root == variance { root } else { root + 1 }
 }
 
-// Whether `value` is no further from the readings' exact mean than `slack` plus their exact
-// standard deviation.
-pub spec fn is_near_mean(value: Int, readings: [u16], slack: Int) -> Bool {
+// Whether `value`, as a sensor with this scale shows it, is no further from the readings' exact
+// mean than `slack` plus their exact standard deviation.
+pub spec fn is_near_mean(value: Int, scale: Scale, readings: [u16], slack: Int) -> Bool {
   opaque
   count = readings.count(reading => reading != 0)
   squares = readings.sum(reading => Int(reading) * Int(reading))
-  beyond = (value * count - readings.sum()).abs() - slack * count
-  beyond <= 0 or square(beyond) <= count * squares - square(readings.sum())
+  beyond = (value * scale * count - 1000 * readings.sum()).abs() - 1000 * slack * count
+  beyond <= 0 or square(beyond) <= square(1000) * (count * squares - square(readings.sum()))
 }
 
 // Rounding the mean and the deviation takes at most one more unit of slack.
@@ -203,17 +205,18 @@ pub proof fn rounding_is_covered(
   mean: Int,
   deviation: Int,
   value: Int,
+  scale: Scale,
   slack: Int,
 ) {
   require found.are_of(readings),
     found.count > 0,
-    found.has_mean(mean),
+    found.has_mean(mean, scale),
     found.has_deviation(deviation)
-  require is_near_mean(value, readings, slack)
-  claim (value - mean).abs() <= slack + deviation + 1
+  require is_near_mean(value, scale, readings, slack)
+  claim (value - mean).abs() * scale <= 1000 * (slack + deviation + 1)
 
-  beyond = (value * found.count - found.sum).abs() - slack * found.count
-  if beyond > 0 { smaller_square(beyond, deviation * found.count) }
+  beyond = (value * scale * found.count - 1000 * found.sum).abs() - 1000 * slack * found.count
+  if beyond > 0 { smaller_square(beyond, 1000 * deviation * found.count) }
 }
 
 proof fn smaller_square(a: Int, b: Int) {

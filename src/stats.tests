@@ -55,6 +55,13 @@ test "a mean and a variance, worked by hand" {
   expect (window.mean(), window.variance(), window.deviation()) == (5, 4, 2)
 }
 
+test "a mean is divided by the scale before it's rounded, and a half goes up" {
+  expect sums([4700]).mean(940) == 5000
+  expect sums([3003]).mean(1200) == 2503
+  expect sums([3003, 3003, 3003, 3003, 3002]).mean(1200) == 2502
+  expect sums([65_535]).mean(800) == 81_919
+}
+
 test "missing readings don't pull the mean down" {
   window = sums([500, 0, 0, 500])
   expect (window.count, window.mean(), window.variance()) == (2, 500, 0)

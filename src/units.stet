@@ -3,6 +3,10 @@
 // A height of fuel, in tenths of a millimeter.
 pub type Height = u16
 
+// How much of the true height a sensor shows, in thousandths. An error of -6% makes it 940.
+pub type Scale = Int where 800 <= it <= 1200
+pub const true_scale = 1000
+
 // A volume that one row of input gives, in milliliters. Sums and differences are Ints.
 pub type Milliliters = u32
 
