@@ -21,6 +21,25 @@ const rounding_margin = 2
 // besides its stated error, which `scale` has.
 pub data Tank { name: Text, shape: Shape, accuracy: Height, scale: Scale = true_scale }
 
+// The height that one reading stands for, to the nearest tenth of a millimeter.
+fn Tank.true_height(self, reading: Int) -> Int {
+  claim if reading >= 0 {
+    (2 * result - 1) * @scale <= 2000 * reading < (2 * result + 1) * @scale
+  }
+
+  (true_scale * reading + @scale / 2) / @scale
+}
+
+// A reading has to be inside the table as it is, or the sensor may be at the end of its range. So
+// does the height that it stands for, or the table has no volume for it.
+fn Tank.bottoms_out(self, reading: Int) -> Bool {
+  @shape.bottoms_out(reading) or @shape.bottoms_out(@true_height(reading))
+}
+
+fn Tank.can_measure(self, reading: Int) -> Bool {
+  @shape.can_measure(reading) and @shape.can_measure(@true_height(reading))
+}
+
 // How far off the true height may be, if the readings have this deviation. It's rounded up.
 fn Tank.margin(self, slosh: Height) -> Size {
   claim (result - 1) * @scale < 1000 * (@accuracy + slosh + 2) <= result * @scale
@@ -218,21 +237,32 @@ spec fn readings_of(rows: [SensorRow], tank: Int) -> [Height] {
   rows.map(row => row.heights.get(tank) else 0)
 }
 
-// No reading is at or beyond an end of its tank's table.
+// A reading with its sensor's stated error taken out, to the nearest tenth, halves up.
+spec fn Tank.without_error(self, reading: Int) -> Int { (2000 * reading + @scale) / (2 * @scale) }
+
+// No reading is at or beyond an end of its tank's table, with or without the stated error.
 spec fn are_inside_tables(rows: [SensorRow], tanks: [Tank]) -> Bool {
   every i, tank in tanks {
-    every reading in readings_of(rows, i) { reading == 0 or tank.shape.surrounds(reading) }
+    every reading in readings_of(rows, i) {
+      reading == 0
+        or tank.shape.surrounds(reading) and tank.shape.surrounds(tank.without_error(reading))
+    }
   }
 }
 
-// Some reading is at or above the top of its table, and none is at or below the bottom.
+// Some reading is at or above the top of its table, with or without the stated error, and none is
+// at or below the bottom.
 spec fn reach_only_a_top(rows: [SensorRow], tanks: [Tank]) -> Bool {
   (any i, tank in tanks {
-    any reading in readings_of(rows, i) { tank.shape.ends_by(reading) }
+    any reading in readings_of(rows, i) {
+      tank.shape.ends_by(reading) or tank.shape.ends_by(tank.without_error(reading))
+    }
   })
     and every i, tank in tanks {
       every reading in readings_of(rows, i) {
-        reading == 0 or tank.shape.surrounds(reading) or tank.shape.ends_by(reading)
+        reading == 0
+          or tank.shape.begins_below(reading)
+            and tank.shape.begins_below(tank.without_error(reading))
       }
     }
 }
@@ -453,8 +483,8 @@ fn Readings.measure(
     if found.sums.count < min_readings { return :unusable }
 
     // A sensor flickers at the end of its range, so its mean can be inside the table even then.
-    if tank.shape.bottoms_out(found.lowest) { return :unusable }
-    if not tank.shape.can_measure(found.highest) { is_full = true }
+    if tank.bottoms_out(found.lowest) { return :unusable }
+    if not tank.can_measure(found.highest) { is_full = true }
 
     height = found.sums.mean(tank.scale)
     slosh = found.sums.deviation()

@@ -105,6 +105,27 @@ test "a full tank has to be steady, and its mean counts for no more than the tab
   ]
 }
 
+test "a reading reaches an end of its table as it is, or with the stated error taken out" {
+  (scale, first, others, levels, full_tanks) = each(
+    (940, 5639, 5639, [599_900], []),
+    (940, 5640, 5639, [], [599_900]),
+    (940, 5800, 5800, [], [600_000]),
+    (1050, 5999, 5999, [571_300], []),
+    (1050, 6000, 5999, [], [571_300]),
+    (940, 501, 501, [53_300], []),
+    (940, 500, 501, [], []),
+    (1200, 601, 601, [50_100], []),
+    (1200, 600, 601, [], []),
+  )
+  ends = [Point { height: 500, volume: 50_000 }, Point { height: 6000, volume: 600_000 }]
+  tank = Tank { ..box_tank(), shape: Shape.of(ends) else panic("the points rise"), scale }
+  var log = empty_log()
+  log.add(false, 21, i => if i == 0 { first } else if i < 7 { others } else { 0 })
+  found = log.measurements([tank], max_slosh)
+  expect found.levels.map(level => level.volume) == levels
+  expect found.full_tanks.map(full => full.volume) == full_tanks
+}
+
 // A reading near an end of the table, and how far inside that end it is.
 data Flicker { tank: TankIndex, row: RowIndex, inside_by: Margin? }
 type TankIndex = Int where 0 <= it < 2

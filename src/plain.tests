@@ -74,8 +74,9 @@ fn measure(
   for i, tank in tanks {
     readings = log.heights[i][window.start..window.end].filter(reading => reading != 0)
     count = readings.size
-    if count < 5 or readings.any(reading => tank.shape.bottoms_out(reading)) { return }
-    if readings.any(reading => not tank.shape.can_measure(reading)) { is_full = true }
+    both_ways = readings.flat_map(each => [Int(each), without_error(each, 1, tank, :half_up)])
+    if count < 5 or both_ways.any(reading => tank.shape.bottoms_out(reading)) { return }
+    if both_ways.any(reading => not tank.shape.can_measure(reading)) { is_full = true }
 
     sum = readings.sum(reading => Int(reading))
     squares = readings.sum(reading => Int(reading) * Int(reading))
