@@ -5,26 +5,41 @@ import ./levels { Tank }
 import ./logs { BadLine }
 import ./matching { Receipt }
 import ./shape { Point, Shape }
-import ./units { Height, Liters, Millimeters, Milliliters }
+import ./units { Height, Liters, Millimeters, Milliliters, Scale, true_scale }
 
 type Name = Text where not it.is_empty(), "can't be blank"
 
+// Its `units` are thousandths of the true height.
+type ErrorPercent = Decimal(1)
+
 data ShapeRow { shape: Name, height_mm: Millimeters, liters: Liters }
-data TankRow { truck: Name, tank: Name, shape: Name, accuracy_mm: Millimeters }
+
+data TankRow {
+  truck: Name,
+  tank: Name,
+  shape: Name,
+  accuracy_mm: Millimeters,
+  error_percent: Text = "",
+}
+
 data ReceiptRow { receipt: Name, truck: Name, time: Text, liters: Liters, place: Text = "" }
 
 ShapeRow is csv.Csv
 TankRow is csv.Csv
 ReceiptRow is csv.Csv
 
-// Returns each row with its line. A Polish spreadsheet puts semicolons between cells, and then
-// writes a decimal comma.
+// A Polish spreadsheet puts semicolons between cells, and then writes a decimal comma.
+fn decimal_mark_of(text: Str) -> csv.DecimalMark {
+  if csv.guess_separator(text) == ';' { :comma } else { :point }
+}
+
+// Returns each row with its line.
 fn rows_of<T: csv.Csv + Owned>(text: Str) -> List<(Int, T)> {
   separator = csv.guess_separator(text)
   options = csv.RecordOptions {
-    allow_missing: ["place"],
+    allow_missing: ["place", "error_percent"],
     trim_cells: true,
-    decimal_mark: if separator == ';' { :comma } else { :point },
+    decimal_mark: decimal_mark_of(text),
   }
 
   var rows = List<(Int, T)>()
@@ -77,6 +92,7 @@ pub fn read_shapes(text: Str) -> Map<Text, Shape> {
 
 // Returns each truck's tanks.
 pub fn read_tanks(text: Str, shapes: Map<Text, Shape>) -> Map<Text, List<Tank>> {
+  decimal_mark = decimal_mark_of(text)
   var trucks = Map<Text, List<Tank>>()
   for (line, row) in rows_of<TankRow>(text) {
     shape = shapes.get(row.shape)
@@ -86,10 +102,25 @@ pub fn read_tanks(text: Str, shapes: Map<Text, Shape>) -> Map<Text, List<Tank>> 
       fail BadLine { line, problem: "{row.truck} already has a tank called {row.tank}" }
     }
 
-    tanks.push(Tank { name: row.tank, shape, accuracy: Height(row.accuracy_mm.units) })
+    scale = parse_error_percent(row.error_percent, decimal_mark) else fail BadLine {
+      line,
+      problem: "error_percent: must be from -20 to 20, with at most one decimal",
+    }
+
+    tanks.push(Tank { name: row.tank, shape, accuracy: Height(row.accuracy_mm.units), scale })
   }
 
   trucks
+}
+
+// A Decimal column would also take 6.10.
+fn parse_error_percent(cell: Str, decimal_mark: csv.DecimalMark) -> Scale? {
+  if cell.is_empty() { return true_scale }
+  (whole, fraction) = cell.cut(if decimal_mark == :comma { ',' } else { '.' })
+  decimals = fraction else ""
+  if decimals.size > 1 { return none }
+  error = try ErrorPercent.read("{whole}.{decimals}")
+  Scale.of(try error.units.checked_add(true_scale))
 }
 
 // Returns each truck's receipts. Two stations may use the same number, but a receipt that's

@@ -17,6 +17,36 @@ test "tanks get their shapes, and are grouped by truck" {
   expect trucks["A"] == [box_tank(), Tank { ..box_tank(), name: "aux", accuracy: 15 }]
 }
 
+// The scale of a sensor with this error, or why it's refused.
+fn scale_for(cell: Str, separator: Str) -> Text {
+  text = "truck,tank,shape,accuracy_mm,error_percent\nA,main,box,3,".replace(",", separator)
+  trucks = read_tanks("{text}{cell}\n", read_shapes(box)) catch e { return "{e.line}: {e.problem}" }
+
+  "{trucks["A"][0].scale}"
+}
+
+test "a stated error is from -20 to 20, with at most one decimal and the table's own mark" {
+  (separator, mark, other_mark) = each((",", ".", ","), (";", ",", "."))
+  good = ["", " ", "0", "-0", "-6", " -6.1 ", "+5.0", "-0.5", "-20", "20.0"]
+  expect good.map(cell => scale_for(cell.replace(".", mark), separator))
+    == ["1000", "1000", "1000", "1000", "940", "939", "1050", "995", "800", "1200"]
+
+  bad: List<Str> = [
+    "-20.1", "20.1", "6.15", "6.10", "6%", "low", "+", "-", ".", "+-6", "- 6", "1e1", "1.e",
+  ] + ["922337203685477580.7", "99999999999999999999"]
+  for cell in bad.map(cell => cell.replace(".", mark)) + ["\"6{other_mark}1\""] {
+    expect scale_for(cell, separator)
+      == "2: error_percent: must be from -20 to 20, with at most one decimal"
+  }
+}
+
+test "every error in the range is read exactly" {
+  for tenths in 0..=200 {
+    expect scale_for("{tenths / 10}.{tenths % 10}", ",") == "{1000 + tenths}"
+    expect scale_for("-{tenths / 10},{tenths % 10}", ";") == "{1000 - tenths}"
+  }
+}
+
 test "a Polish spreadsheet's receipts are read" {
   text =
     "\u{feff}truck;receipt;liters;time;place\r\nA;7/27;412,53;2027-01-04 01:30;\"Łódź; A1\"\r\n"
