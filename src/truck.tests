@@ -3,9 +3,10 @@ import ./engine { EngineLog }
 import ./fill_ups { FillUp }
 import ./helpers { box_tank, corrected_survey, engine_of, level, minute, survey_of }
 import ./ledger { Place }
+import ./levels { Tank }
 import ./plain { LevelLog }
 import ./simulator { Simulator }
-import ./units { Span }
+import ./units { Scale, Span, true_scale }
 
 const limits = Limits {
   max_clock_difference: 4h,
@@ -20,15 +21,16 @@ fn reconcile_logs(
   engine_log: EngineLog,
   receipts: [Receipt],
   given: Limits,
+  stated: Scale = true_scale,
 ) -> Findings {
-  survey = survey_of(level_log, [box_tank()], given.max_slosh)
+  survey = survey_of(level_log, [Tank { ..box_tank(), scale: stated }], given.max_slosh)
   (measured, drives) = (survey.measured, survey.motion.drives())
   engine = engine_of(engine_log, measured, drives, given.engine_tolerance, given.max_engine_gap)
   reconcile(measured, survey.motion, engine, receipts, given)
 }
 
-fn findings_of(truck: Simulator) -> Findings {
-  reconcile_logs(truck.level_log, truck.engine_log, truck.receipts, limits)
+fn findings_of(truck: Simulator, stated: Scale = true_scale) -> Findings {
+  reconcile_logs(truck.level_log, truck.engine_log, truck.receipts, limits, stated)
 }
 
 fn losses(findings: Findings) -> List<Trip> { findings.trips.filter(trip => trip.loss is not none) }
@@ -852,4 +854,63 @@ test "a theft is measured as at 15 degrees, whether the fuel warms or cools" (
   [trip] = losses(corrected_findings(truck)) else panic("there should be one loss")
   expect (trip.balance.unexplained - 1000 * stolen).abs() <= 2000
   expect trip.loss?.place == :parked
+}
+
+fn parked_with_sensor(seed: Int, scale: Scale) -> Simulator {
+  var truck = Simulator { ..Simulator(seed), sensor_excess: 10 * (scale - true_scale) }
+  truck.park(5)
+  truck
+}
+
+test "with its error rightly stated, a sensor blames nobody and isn't listed" (
+  seed: u32,
+  scale: Scale,
+  legs: Legs,
+) {
+  var truck = parked_with_sensor(seed, scale)
+  for leg in [long_leg] + legs { travel(edit truck, leg) }
+
+  // A high sensor may be covered after a fill-up, and gives no level until some fuel is burned.
+  truck.drive(60)
+  truck.park(10)
+
+  findings = findings_of(truck, scale)
+  expect findings.trips.all(trip => trip.balance.verdict() == :within_uncertainty)
+  expect findings.overall?.verdict() == :within_uncertainty
+  expect losses(findings).is_empty() and findings.leaks.is_empty()
+  expect findings.refuelings.flat_map(refueling => refueling.receipts) == truck.receipts
+  expect findings.bias is none
+}
+
+test "a theft is measured in true liters, if the sensor's error is stated" (
+  seed: u32,
+  scale: Scale,
+  extra: u8,
+) {
+  stolen = 30 + Int(extra)
+  var truck = parked_with_sensor(seed, scale)
+  truck.drive(20)
+  truck.park(30)
+  truck.siphon(stolen)
+  truck.park(30)
+
+  [trip] = losses(findings_of(truck, scale)) else panic("there should be one loss")
+  expect (trip.balance.unexplained - stolen * 1000).abs() <= trip.balance.uncertainty < 12_000
+}
+
+test "a wrongly stated error can make a loss at the pump, or hide one" (seed: u32) {
+  (in_cans, wrong) = each((0, 1060), (18, 940))
+  var truck = parked_truck(seed)
+  truck.pump(250)
+  truck.pay(250 + in_cans)
+  truck.park(10)
+  expect losses(findings_of(truck)).size == Int(in_cans > 0)
+  expect losses(findings_of(truck, wrong)).size == Int(in_cans == 0)
+}
+
+test "a sensor is judged by what's left of its error" (seed: u32) {
+  var truck = parked_with_sensor(seed, 900)
+  for _ in 0..10 { travel(edit truck, long_leg) }
+  expect findings_of(truck, 900).bias is none
+  expect findings_of(truck, 950).bias is some(found) and (found.excess + 526).abs() <= 100
 }
