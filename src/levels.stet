@@ -23,9 +23,7 @@ pub data Tank { name: Text, shape: Shape, accuracy: Height, scale: Scale = true_
 
 // The height that one reading stands for, to the nearest tenth of a millimeter.
 fn Tank.true_height(self, reading: Int) -> Int {
-  claim if reading >= 0 {
-    (2 * result - 1) * @scale <= 2000 * reading < (2 * result + 1) * @scale
-  }
+  claim if reading >= 0 { result == @without_error(reading) }
 
   (true_scale * reading + @scale / 2) / @scale
 }
@@ -238,7 +236,10 @@ spec fn readings_of(rows: [SensorRow], tank: Int) -> [Height] {
 }
 
 // A reading with its sensor's stated error taken out, to the nearest tenth, halves up.
-spec fn Tank.without_error(self, reading: Int) -> Int { (2000 * reading + @scale) / (2 * @scale) }
+spec fn Tank.without_error(self, reading: Int) -> Int {
+  opaque
+  (2000 * reading + @scale) / (2 * @scale)
+}
 
 // No reading is at or beyond an end of its tank's table, with or without the stated error.
 spec fn are_inside_tables(rows: [SensorRow], tanks: [Tank]) -> Bool {
@@ -485,6 +486,7 @@ fn Readings.measure(
     // A sensor flickers at the end of its range, so its mean can be inside the table even then.
     if tank.bottoms_out(found.lowest) { return :unusable }
     if not tank.can_measure(found.highest) { is_full = true }
+    proof extremes_stay_extreme(tank, readings_of(rows, i), found.lowest, found.highest)
 
     height = found.sums.mean(tank.scale)
     slosh = found.sums.deviation()

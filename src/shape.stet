@@ -30,8 +30,10 @@ pub spec fn Shape.surrounds(self, height: Int) -> Bool {
   @points.any(point => point.height < height) and @points.any(point => point.height > height)
 }
 
-// Whether the table's first row is below this height.
-pub spec fn Shape.begins_below(self, height: Int) -> Bool { @points[0].height < height }
+// Whether the table has a row below this height.
+pub spec fn Shape.begins_below(self, height: Int) -> Bool {
+  @points.any(point => point.height < height)
+}
 
 // Whether the table's last row is at or below this height.
 pub spec fn Shape.ends_by(self, height: Int) -> Bool { @points[@points.size - 1].height <= height }

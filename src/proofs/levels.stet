@@ -52,3 +52,12 @@ proof fn next_breakdown(
   require all_come_from(breakdowns, log[..start], tanks), next.is_shown_by(log[start..end], tanks)
   claim next.comes_from(log[..end], tanks), every each in breakdowns { each.time < next.time }
 }
+
+// So only the lowest and the highest reading have to be compared with the table's ends.
+proof fn extremes_stay_extreme(tank: Tank, readings: [Height], lowest: Int, highest: Int) {
+  require every reading in readings { reading == 0 or lowest <= reading <= highest }
+  claim every reading in readings {
+    reading == 0
+      or tank.without_error(lowest) <= tank.without_error(reading) <= tank.without_error(highest)
+  }
+}
