@@ -69,3 +69,57 @@ These may be deliberate, but each could hurt someone. I saw each of them.
 5. **Are these wrong labels acceptable?** A false full reading leaves an honest top-up of 50 unmatched. A receipt for 20 that never went in is a loss if fuel warms to the brim. Short drives and thefts at fill-ups make a good sensor "low".
 
 Also, a file or subfolder that's a link to somewhere outside the fleet's folder stops the run with "access is denied". So months can't share one shapes.csv that way.
+
+## 2027-01-08, a second review, of 6eeb2b2
+Three more bugs were found. The code is the same as above, so bugs 1 to 3 are still open, and the numbers go on from there.
+
+### What was tried
+- Simulated trucks with twin and round tanks, slosh, slopes, idling, missing readings, short stops at the pump, and a row every 10 to 120 seconds. None panicked.
+  - Of 4,000 honest ones, none got a loss. 60 had a purchase unmatched, as in question 8.
+  - Of 800 with a rightly stated error, one got a loss, which is bug 6. The same 800 with none stated led to question 6.
+  - 2,000 had thefts at night and into cans. 16 had much less listed than was stolen, and each of those had a real purchase unmatched. That led to bug 4.
+- Stray receipts among real ones, receipts with equal times, a stuck float, an emptied tank, and a sensor log that misses a drive.
+- 30 odd forms of receipts.csv, such as other encodings and separators, quotes, and a doubled or cut file. Also odd paths for the folder, a dangling link and a pipe.
+- A year each of leaks, a stuck float, an unplugged sensor, a twin at the brim, and daily brimming with thefts. Each took under half a second.
+
+### Bugs
+The inputs are written as above. Twin tanks are two such boxes, and "300/600" gives their two readings.
+
+#### 4. A theft from full twin tanks is no loss if one stays at the brim until a paid refill
+**Input:** 200/200 at 00:00. A receipt for 800 at 00:10, and 600/600 at 00:10. 300/600 at 05:00. A receipt for 300 at 10:00, and 600/600 at 10:00. A drive from 10:05 to 13:24 burns 100. 550/550 at 13:25.
+
+**Right answer:** a loss of 300, with both receipts matched. The log shows the left tank fall by 300 while parked, and rise by 300 at the second receipt's time. Rule 9 says that all that's missing after a full tank with a receipt is listed. Its exception is for a refill with no receipt, and this one has one. README.md's limit is for when no full tank is logged between a purchase and a theft, and here one is.
+
+**The program** lists no loss, and calls the trip and the total "ok". It lists the honest refill as an unmatched purchase, with "no fill-up fits", so the driver seems to have handed in a false receipt. If the right tank is filled to 590 and not 600, it lists the loss of 300 and matches both.
+
+The same goes for a truck that keeps one tank full in reserve. With 100 stolen from the other on each of five nights, it lists a loss of 150, and a real purchase of 350 as unmatched.
+
+#### 5. A stray receipt between the parts of a split purchase is matched, and a real part isn't
+**Input:** 100 at 00:00, and 550 at 00:20. Receipts for 300 at 00:10, 200 at 00:12 and 150 at 00:14. The 200 never went into this tank, as with a trailer's fridge, or another truck on the same card.
+
+**Right answer:** no loss, and the 200 is the unmatched purchase. NOTES.md lets a fill-up have several receipts, and 300 and 150 fit its 450 to the milliliter.
+
+**The program** matches 300 and 200. It lists a loss of 50.000 "at a fill-up", and the real 150 as unmatched, so the owner looks into the wrong receipt. If all three are at 00:10, the order of the rows in receipts.csv decides: 300, 200, 150 gives that loss, and 300, 150, 200 gives the right answer.
+
+#### 6. An honest driver gets a loss if time zones swap two receipts of nearly the same size
+**Input:** 102 at 00:00, and 192 at 00:10. A drive from 00:15 to 00:44 burns 15. 173 at 00:45, and 257 at 00:55. The first till is an hour ahead, so the receipts are for 90 at 01:10, and 84 at 00:55. The true levels are 100, 190, 175 and 259, so each reading is 2 mm off, within the accuracy of 3.
+
+**Right answer:** no loss, as when the first till's clock is right. Each receipt is its own fill-up's size to the milliliter. SPEC.md has receipts matched "despite clock differences", and never reports a difference within the sensor's uncertainty as a loss.
+
+**The program** gives the fill-up of 90 the receipt for 84, and that of 84 the one for 90. It lists a loss of 10.000 "at a fill-up", with an uncertainty of 7.650. Unlike bug 3, this has no split or third receipt, and NOTES.md's rule on sharing out again doesn't apply, since the swapped receipts count as exact too.
+
+### For the owner to decide
+I saw each of these too.
+
+6. **Should a round tank's sensor be judged by height?** These are ten honest days with a lying cylinder of 600 mm and 600 liters, whose sensor shows 6% too little height. README.md only says that the percentages don't carry over "exactly".
+   - Filled from 400 to 590 mm each day, it's listed as "high, +6.1%", which is the opposite sign. With that stated, it's "high, +7.5%". The right figure is -6.
+   - Filled from 200 to 590 mm, it isn't listed at all, and the driver gets ten losses of 12 "on the road".
+7. **Should these be listed as what they are?**
+   - A tank of 400 is siphoned to below its table, reads so for five hours, and is refilled with a receipt for 500. There's no loss, and the trip is "ok". The real purchase is unmatched, beside a fill-up of 115 with no receipt.
+   - 120 go into cans from two receipts of 200. That's an unmatched 200 and a surplus of 80. With one receipt for 400, it's a loss of 120.
+   - A float is stuck at 400 for four days. Its drives of 250 take the receipts, and each one for 330 is a loss of 80 "at a fill-up". Nothing points to the sensor.
+8. **Are these labels acceptable?**
+   - An honest top-up of 50 with no level beside it, within a drive that burns 240, is an unmatched purchase, and its trip a surplus of 50.
+   - A loss is "parked" though the engine burned 120 in its four hours, if the sensor log misses the drive. README.md says that this means the truck didn't move.
+   - A truck's total is "ok" while a loss of 80 is listed for it, since 20 days have an uncertainty of 132.
+9. **Should receipts.csv be read more strictly?** A lone `"` as a ditto mark, in the place of two rows, makes them one row. That's valid CSV, but the second receipt is then in no list or total. Also, a file in Windows-1250, as a Polish spreadsheet may save it, is refused without the line that rule 6 promises.
