@@ -917,3 +917,47 @@ test "filling beyond the table is no loss, whichever way the sensor is off" with
     expect summary.contains("WA1 0.000 200.000 420.000 0.000 120.000 0.000 500.000")
   })
 }
+
+// Both logs have a row for each minute, including both ends.
+fn drive_by_minute(from: Int, to: Int, milliliters: Int = 500, tank_count: Int = 1) -> LogRows {
+  var rows = LogRows {}
+  for now in from..=to {
+    rows.levels.add("{minute(now).seconds()},80{",".repeat(tank_count)}\n")
+    rows.engine.add("{minute(now).seconds()},{milliliters}\n")
+  }
+
+  rows
+}
+
+// The level falls by 70 liters less than the engine burns.
+fn after_a_gain_of_70() -> List<LogRows> {
+  [steady(0, "400"), drive_by_minute(5, 604), steady(605, "170")]
+}
+
+test "a drive's surplus hides no theft at the pump" with scenarios {
+  over_metered: List<LogRows> = [steady(0, "550"), drive_by_minute(5, 604, 680), steady(605, "150")]
+  trucks = [
+    after_a_gain_of_70() + parked([(1150, 170), (1160, 500)]),
+    over_metered + [steady(615, "526")],
+    over_metered + [steady(615, "541.6")],
+  ]
+  bought = """
+    R1,WA1,2027-01-04 19:20,400,Kutno
+    R2,WA2,2027-01-04 10:15,400,Kutno
+    R3,WA3,2027-01-04 10:15,400,Kutno
+    """
+  expect_report("short-after-a-surplus.txt", trucks, bought)
+}
+
+test "nor does another fill-up's, and none hides a theft from a full tank" with scenarios {
+  trucks = [
+    parked([(0, 50), (10, 350), (555, 350), (565, 550)]),
+    after_a_gain_of_70() + parked([(730, 170), (740, 600), (1285, 530)]),
+  ]
+  bought = """
+    R1,WA1,2027-01-04 00:10,200,Kutno
+    R2,WA1,2027-01-04 09:25,300,Kutno
+    R3,WA2,2027-01-04 12:20,430,Kutno
+    """
+  expect_report("short-beside-a-surplus.txt", trucks, bought)
+}
