@@ -25,8 +25,15 @@ pub data Bias { excess: Excess, by_receipts: Excess, by_engine: Excess, fill_up_
 // About as high as a sensor can read without being found.
 pub const unnoticed = Bias { excess: min_bias, by_receipts: 0, by_engine: 0, fill_up_count: 0 }
 
+pub spec fn Bias.error_bound(self, measured_change: Int) -> Int {
+  opaque
+  (measured_change.abs() * @excess.abs()).ceil_div(10_000 + @excess)
+}
+
 // How far off a change that the sensor measured is, rounded up.
 pub fn Bias.error_in(self, measured_change: Int) -> Int {
+  claim result == @error_bound(measured_change)
+
   measured_change.abs().mul_div(@excess.abs(), basis_points_in_whole + @excess, :ceiling)
     else panic("the true change fits in an Int")
 }

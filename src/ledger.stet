@@ -206,6 +206,23 @@ pub proof fn nothing_falls_between_trips(ledger: Ledger, trips: [Balance]) {
   }
 }
 
+// What was bought at a fill-up and is gone by its last level, beyond all that could explain it.
+// With no receipt or a gap in the engine log, nothing is known to be.
+pub spec fn missing_at(refueling: Refueling, engine: Engine, bias: Bias?) -> Int {
+  (before, after) = (refueling.fill_up.before, refueling.fill_up.after)
+  if not (engine.knows(before.time) and engine.knows(after.time) and before.time < after.time) {
+    return 0
+  }
+
+  burn = engine.burned(before.time, after.time)
+  if refueling.receipts.size == 0 or not burn.is_complete { return 0 }
+  bought = refueling.receipts.sum(receipt => Int(receipt.volume))
+  rise = after.volume - before.volume
+  sensor_error = if bias is some(known) { known.error_bound(rise) } else { 0 }
+  uncertainty = before.uncertainty + after.uncertainty + burn.uncertainty + sensor_error
+  bought - bought.ceil_div(200) - burn.volume - rise - uncertainty
+}
+
 // Whether this is a loss, and is either the whole balance or a drain within it.
 pub spec fn is_loss_in(loss: Balance, whole: Balance, levels: [Level], engine: Engine) -> Bool {
   whole.burn.is_complete

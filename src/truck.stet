@@ -7,7 +7,7 @@ import ./evidence
 import ./gains
 import ./ledger {
   Ledger, Loss, are_chained, counts_its_own, follow_each_other, has_fill_up, is_loss_in, is_within,
-  nothing_falls_between_trips, overlap, share_everything, share_no_trip,
+  missing_at, nothing_falls_between_trips, overlap, share_everything, share_no_trip,
 }
 import ./levels { Measurements, levels_from_to }
 import ./matching { Receipt, Refueling, times_used }
@@ -26,6 +26,19 @@ pub data Limits {
 pub data Trip { balance: Balance, loss: Loss? }
 
 fn Trip.has_loss_or_gap(self) -> Bool { @loss is not none or not @balance.burn.is_complete }
+
+spec fn Trip.lists_its_fill_ups(
+  self,
+  refuelings: [Refueling],
+  engine: Engine,
+  bias: Bias?,
+) -> Bool {
+  not @balance.burn.is_complete or every each in refuelings {
+    if has_fill_up(@balance, each.fill_up) {
+      missing_at(each, engine, bias) <= (@loss?.balance.unexplained else 0)
+    }
+  }
+}
 
 // `overall` is none, and there are no trips, if the log has fewer than two steady levels. `leaks`
 // are the losses that only show over several trips, of which none has a loss or a gap.
@@ -60,6 +73,11 @@ pub fn reconcile(
     if trip.balance.burn.is_complete and trip.balance.unexplained > trip.balance.uncertainty {
       trip.loss is some(loss) and loss.balance.unexplained >= trip.balance.unexplained
     }
+  }
+
+  // So is what's surely missing at a fill-up, whatever else happened in its trip.
+  claim every trip in result.trips {
+    trip.lists_its_fill_ups(result.refuelings, engine, result.bias)
   }
 
   // Every loss is beyond the uncertainty, either of its trip or of a drain within it.

@@ -229,6 +229,43 @@ test "whatever is surely missing between two levels of a trip is listed" (
   }
 }
 
+// What a trip may have besides a purchase. Each of them makes a surplus, or adds uncertainty.
+type Cover = stuck_float | long_drive | underpaid_fill_up | unpaid_fill_up | unlogged_drive
+
+test "what goes into cans is listed, whatever else happens in the trip" (
+  seed: u32,
+  covers: [Cover?; 2],
+  extra: u8,
+  is_to_the_brim: Bool,
+) {
+  var truck = Simulator { ..Simulator(seed), fuel: 350_000, meter_excess: 150 }
+  truck.park(5)
+  truck.is_engine_logged = not covers.has(:unlogged_drive)
+  truck.drive(if covers.has(:long_drive) { 300 } else { 200 })
+  if covers.has(:stuck_float) { truck.fuel += 45_000 }
+  truck.park(600)
+  if covers.has(:underpaid_fill_up) or covers.has(:unpaid_fill_up) {
+    truck.pump(150)
+    if covers.has(:underpaid_fill_up) { truck.pay(100) }
+    truck.park(600)
+  }
+
+  in_cans = 20 + Int(extra) % 60
+  liters = (if is_to_the_brim { 710 } else { 650 }) - truck.fuel / 1000
+  truck.pump(liters)
+  truck.pay(liters + in_cans)
+  truck.park(5)
+  if is_to_the_brim { truck.fuel -= 30_000 }
+  truck.park(5)
+
+  trip = findings_of(truck).trips.last() else panic("there are levels")
+  if covers.has(:unlogged_drive) {
+    expect trip.balance.verdict() == :engine_log_gap
+  } else {
+    expect trip.loss is some(loss) and loss.balance.unexplained >= 1000 * (in_cans - 15)
+  }
+}
+
 // Fuel goes before, during or after a purchase that's pumped at two goes. The engine log may miss
 // the drive before it or the one after.
 data Thefts { before: Theft?, in_pause: Theft?, at_night: Theft?, unlogged_drive: Drive? }
