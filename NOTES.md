@@ -19,6 +19,7 @@
 13. No two of a truck's listed losses share a trip.
 14. Fuel that only warms or cools in a tank is never a loss, if each level's sensors are as accurate as stated and its temperatures are within their ranges.
 15. A trip that opens or closes without a temperature, on a truck with a temperature log, is always listed, as a loss or to check.
+16. Fuel that's missing at a fill-up, beyond its uncertainty, is always listed, as a loss or to check, whatever else happened in its trip. A trip has one row (13), so a larger loss there stands for it.
 
 ## Other rules
 **Files**
@@ -71,6 +72,7 @@
 - An engine log has a gap if some moment of a drive is more than half of `--engine-gap` from any row. A drive reaches to the readings at rest on either side of it. One of at most two minutes between two such readings never makes a gap, but it still divides the stop. One gap also keeps the truck's total from being judged.
 - No drain begins or ends at a level if the next one at its stop is surer, and agrees with it within their uncertainties. With a temperature log, it has to be surer both as read and as corrected.
 - A drain that's beyond its uncertainty by less than an engine row may be missed. None is looked for in a trip whose engine log has a gap.
+- A fill-up isn't judged by itself in a trip whose engine log has a gap. If a drain and a fill-up are equally far beyond their uncertainties, the drain is listed.
 - A stand is measured against a loss's exact times, though the report shows them without their seconds.
 - Consecutive trips with no loss or gap are also judged together, as one trip is. The trips on either side of such a loss are then judged again. A drain across trips allows for a sensor that reads 2% high, unless the sensor was found to be high or low.
 

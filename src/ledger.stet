@@ -8,7 +8,7 @@ import ./engine { Engine, logged_between }
 import ./fill_ups { FillUp, are_among }
 import ./levels { Level, levels_from_to }
 import ./matching { Refueling, fill_ups_of, pump_tolerance }
-import ./motion { Motion }
+import ./motion { Motion, stood_long }
 import ./rows { EngineRow }
 import ./units { Span, share_of }
 
@@ -122,7 +122,11 @@ fn Ledger.balance(self, opening: Level, closing: Level) -> Balance {
     @refuelings_done_by(opening),
     @refuelings_done_by(closing),
   )
-  intake = intake_of(@refuelings_between(opening, closing))
+  @balance_with(opening, intake_of(@refuelings_between(opening, closing)), closing)
+}
+
+fn Ledger.balance_with(self, opening: Level, intake: Intake, closing: Level) -> Balance {
+  proved require @engine.knows(opening.time), @engine.knows(closing.time)
 
   // An unreceipted fill-up was measured by the same sensor, so its share of the error cancels out.
   measured_change = closing.volume - opening.volume - intake.unreceipted
@@ -223,30 +227,88 @@ pub spec fn missing_at(refueling: Refueling, engine: Engine, bias: Bias?) -> Int
   bought - bought.ceil_div(200) - burn.volume - rise - uncertainty
 }
 
-// Whether this is a loss, and is either the whole balance or a drain within it.
-pub spec fn is_loss_in(loss: Balance, whole: Balance, levels: [Level], engine: Engine) -> Bool {
+// Whether it runs from a paid fill-up's first level to its last, and counts just that time's fuel.
+spec fn is_balance_of(balance: Balance, refueling: Refueling, engine: Engine) -> Bool {
+  refueling.receipts.size > 0
+    and balance.opening == refueling.fill_up.before
+    and balance.closing == refueling.fill_up.after
+    and is_intake_of(balance.intake, [refueling])
+    and balance.burn.volume
+      == logged_between(engine.rows(), balance.opening.time, balance.closing.time)
+}
+
+// A fill-up with receipts is judged by itself too, as a trip is.
+fn Ledger.loss_at(self, refueling: Refueling) -> Balance? {
+  proved require @is_consistent(), refueling.fill_up.is_among(@levels)
+  claim if result is some(loss) {
+    loss.verdict() is :loss and is_balance_of(loss, refueling, @engine)
+  }
+
+  claim missing_at(refueling, @engine, @bias) <= (result?.surely_missing() else 0)
+
+  if refueling.receipts.is_empty() { return none }
+  fill_up = refueling.fill_up
+  balance = @balance_with(fill_up.before, intake_of([refueling]), fill_up.after)
+  if balance.verdict() is :loss { balance } else { none }
+}
+
+// Whether this is a loss, and is either the whole balance, or a drain or a fill-up within it.
+pub spec fn is_loss_in(
+  loss: Balance,
+  whole: Balance,
+  levels: [Level],
+  refuelings: [Refueling],
+  engine: Engine,
+) -> Bool {
   whole.burn.is_complete
     and loss.burn.is_complete
     and loss.unexplained > loss.uncertainty
     and whole.opening.time <= loss.opening.time
     and loss.closing.time <= whole.closing.time
-    and (loss == whole or is_drain(loss, levels, engine))
+    and (loss == whole
+      or is_drain(loss, levels, engine)
+      or any each in refuelings { is_balance_of(loss, each, engine) })
+}
+
+// The drain or the fill-up within a balance that's furthest beyond its uncertainty, if any is a
+// loss. The drain allows for `bias`.
+fn Ledger.worst_part(self, whole: Balance, bias: Bias?) -> Balance? {
+  proved require @is_consistent(), @can_cut_at(whole.opening), whole.burn.is_complete
+  claim if result is some(loss) { is_loss_in(loss, whole, @levels, @refuelings, @engine) }
+  claim @are_short_by_at_most(whole, result?.surely_missing() else 0)
+
+  var worst = drains.largest(levels_from_to(@levels, whole.opening, whole.closing), @engine, bias)
+  for refueling in @refuelings_between(whole.opening, whole.closing) {
+    if @loss_at(refueling) is some(loss)
+        and loss.surely_missing() > (worst?.surely_missing() else 0) {
+      worst = loss
+    }
+  }
+
+  worst
+}
+
+pub spec fn Ledger.are_short_by_at_most(self, whole: Balance, volume: Int) -> Bool {
+  every each in @refuelings {
+    if has_fill_up(whole, each.fill_up) { missing_at(each, @engine, @bias) <= volume }
+  }
 }
 
 // A surplus or the uncertainty in one part of a balance can hide a theft in another. So its loss is
-// its largest drain, if that's surely more than it shows as a whole. The drain allows for `bias`.
+// that of its worst part, if that's surely more than it shows as a whole.
 pub fn Ledger.loss_in(self, whole: Balance, bias: Bias?) -> Balance? {
-  proved require @is_consistent()
-  claim if result is some(loss) { is_loss_in(loss, whole, @levels, @engine) }
+  proved require @is_consistent(), @can_cut_at(whole.opening)
+  claim if result is some(loss) { is_loss_in(loss, whole, @levels, @refuelings, @engine) }
   claim if whole.verdict() is :loss {
     result is some(loss) and loss.unexplained >= whole.unexplained
   }
 
+  claim if whole.burn.is_complete { @are_short_by_at_most(whole, result?.unexplained else 0) }
+
   if not whole.burn.is_complete { return none }
   shown = if whole.verdict() is :loss { whole } else { none }
-  drain = drains.largest(levels_from_to(@levels, whole.opening, whole.closing), @engine, bias)
-    else return shown
-  if drain.surely_missing() > (shown?.unexplained else 0) { drain } else { shown }
+  part = @worst_part(whole, bias) else return shown
+  if part.surely_missing() > (shown?.unexplained else 0) { part } else { shown }
 }
 
 // Whether each lasts a while, and opens no earlier than those before it have closed.
@@ -328,12 +390,14 @@ pub type Place =
 // The balance that shows a loss, and when and where most of it happened.
 pub data Loss { balance: Balance, span: Span, place: Place }
 
-// Follows the loss of a trip or a drain as it grows, and finds where it goes from a fifth of its
-// final size to four fifths.
+// Follows the loss of a trip or a part of it as it grows, and finds where it goes from a fifth of
+// its final size to four fifths.
 pub fn Ledger.locate_loss(self, loss: Balance, motion: Motion) -> Loss {
   require loss.unexplained > 0
   proved require @is_consistent(), @levels.has(loss.opening)
   proved require loss.intake == no_intake or @can_cut_at(loss.opening)
+  claim result.balance == loss
+  claim if stood_long(motion.rows, result.span) { result.place is not :on_the_road | :at_a_fill_up }
 
   var from = loss.opening, to = loss.closing, levels_passed = 0
   var previous = loss.opening, lost_so_far = 0

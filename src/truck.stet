@@ -80,10 +80,10 @@ pub fn reconcile(
     trip.lists_its_fill_ups(result.refuelings, engine, result.bias)
   }
 
-  // Every loss is beyond the uncertainty, either of its trip or of a drain within it.
+  // Every loss is beyond the uncertainty, either of its trip or of a drain or a fill-up within it.
   claim every trip in result.trips {
     if trip.loss is some(loss) {
-      is_loss_in(loss.balance, trip.balance, measured.levels, engine)
+      is_loss_in(loss.balance, trip.balance, measured.levels, result.refuelings, engine)
     }
   }
 
@@ -158,7 +158,7 @@ pub fn reconcile(
 
 spec fn Trip.has_its_loss(self, ledger: Ledger, motion: Motion) -> Bool {
   loss = @loss else return @balance.verdict() is not :loss
-  is_loss_in(loss.balance, @balance, ledger.levels, ledger.engine)
+  is_loss_in(loss.balance, @balance, ledger.levels, ledger.refuelings, ledger.engine)
     and (@balance.verdict() is not :loss or loss.balance.unexplained >= @balance.unexplained)
     and not (stood_long(motion.rows, loss.span) and loss.place is :on_the_road | :at_a_fill_up)
 }
@@ -167,6 +167,9 @@ fn trips_in(ledger: Ledger, motion: Motion) -> List<Trip> {
   proved require ledger.is_consistent()
   claim result.map(trip => trip.balance) == ledger.trips()
   claim every trip in result { trip.has_its_loss(ledger, motion) }
+  claim every trip in result {
+    trip.lists_its_fill_ups(ledger.refuelings, ledger.engine, ledger.bias)
+  }
 
   ledger.trips().map(balance => Trip {
     balance,

@@ -355,7 +355,14 @@ test "with no theft there's no drain, however the fuel went in and was paid for"
 ) {
   findings =
     findings_of(after_calls(seed, 0, calls.map(call => Call { ..call, stolen: [none; 2] })))
-  expect losses(findings).all(trip => trip.loss?.balance == trip.balance)
+  paid = findings.refuelings.filter(each => each.bought() > 0)
+  for trip in findings.trips {
+    loss = trip.loss?.balance else continue
+    expect loss == trip.balance
+      or paid.any(
+        each => each.fill_up.span() == loss.span() and each.bought() == loss.intake.bought
+      )
+  }
 }
 
 test "the last of the slosh makes no drain, even if its readings all fall on one side" {
