@@ -961,3 +961,38 @@ test "nor does another fill-up's, and none hides a theft from a full tank" with 
     """
   expect_report("short-beside-a-surplus.txt", trucks, bought)
 }
+
+// The tank is at the brim, with a row for each minute, including both ends.
+fn brimming(from: Int, to: Int) -> LogRows { standing(from, "600 ".repeat(to - from + 1)) }
+
+test "a fill-up is unfinished if the logs end before its last level" with scenarios {
+  paused = parked([(0, 200), (10, 450)])
+  trucks = [
+    paused + [brimming(20, 139)],
+    paused + [drive_by_minute(15, 134)],
+    paused + [steady(70, "450"), brimming(80, 88)],
+  ]
+  bought = """
+    R1,WA1,2027-01-04 00:20,400,Kutno
+    R2,WA2,2027-01-04 00:14,350,Kutno
+    R3,WA3,2027-01-04 01:20,400,Kutno
+    """
+  expect_report("unfinished.txt", trucks, bought)
+}
+
+test "but not if they end within 15 minutes, or after an hour's pause, and other losses stand"
+    with scenarios {
+  paused = parked([(0, 200), (10, 450)])
+  trucks = [
+    paused + [brimming(20, 27)],
+    paused + [steady(71, "450"), brimming(80, 139)],
+    parked([(0, 330), (300, 230)])
+      + [drive_by_minute(305, 364), steady(365, "200"), steady(375, "450"), brimming(385, 444)],
+  ]
+  bought = """
+    R1,WA1,2027-01-04 00:20,400,Kutno
+    R2,WA2,2027-01-04 01:20,400,Kutno
+    R3,WA3,2027-01-04 06:25,400,Kutno
+    """
+  expect_report("finished.txt", trucks, bought)
+}
