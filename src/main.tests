@@ -996,3 +996,39 @@ test "but not if they end within 15 minutes, or after an hour's pause, and other
     """
   expect_report("finished.txt", trucks, bought)
 }
+
+// What keeps the logs from having a level once the driver has pumped the rest.
+type Ending = at_the_brim | on_the_road | sensor_unplugged
+
+// A purchase at two goes. The logs go on for `16 + beyond` minutes after the pause's last level.
+data LastPurchase { rest: u8, pause: Pause, ending: Ending, beyond: u8 }
+type Pause = Int where 5 <= it <= 60
+
+// When 50 liters go, if they do.
+type Robbery = trip_before | same_trip
+
+test "fuel that goes in after the last level is to check, and neither makes nor hides a loss" (
+  last: LastPurchase,
+  robbery: Robbery?,
+  has_surplus: Bool,
+) with scenarios {
+  (rest, end) = (10 + Int(last.rest) % 200, 448 + last.pause + Int(last.beyond))
+  left = if robbery == :trip_before { 350 } else { 400 }
+  arrived = left - 200 + if has_surplus { 40 } else { 0 }
+  before = arrived - if robbery == :same_trip { 50 } else { 0 }
+  logs = parked([(0, 400), (10, left)])
+    + [drive_by_minute(15, 414)]
+    + parked([(415, arrived), (425, before), (430, before + 250), (430 + last.pause, before + 250)])
+    + [
+      match last.ending {
+        :at_the_brim => standing(435 + last.pause, "700 ".repeat(end - 434 - last.pause))
+        :on_the_road => drive_by_minute(435 + last.pause, end)
+        :sensor_unplugged => standing(end, "-")
+      },
+    ]
+  with_fleet(() => {
+    summary = summary_of(logs, 250 + rest, 435)
+    expect summary.contains("losses: none") == (robbery is none)
+    expect summary.contains("unfinished fill-up Sensors") == (robbery != :same_trip)
+  })
+}
