@@ -7,7 +7,7 @@
 1. No receipt is counted twice or dropped: each matches one fill-up, or is listed as unmatched.
 2. Every trip balances to the milliliter, with its unexplained amount shown, and no fuel falls between trips.
 3. Nobody is blamed for a difference that's within the sensor's uncertainty.
-4. Fuel that's missing beyond the uncertainty between two good levels is always listed: as a loss, or as a trip to check if the engine log has a gap.
+4. Fuel that's missing beyond the uncertainty between two good levels is always listed: as a loss, or as a trip to check if the engine log has a gap or a fill-up is unfinished.
 5. The vector code's integer sums are exactly those of a plain loop.
 6. A row that can't be read stops the run, with its file and line. It's never skipped or guessed at.
 7. No level rests on a reading at or beyond an end of its tank's table, either as it is or with its sensor's stated error taken out.
@@ -74,7 +74,9 @@
 - A drain that's beyond its uncertainty by less than an engine row may be missed. None is looked for in a trip whose engine log has a gap.
 - A fill-up isn't judged by itself in a trip whose engine log has a gap. If a drain and a fill-up are equally far beyond their uncertainties, the drain is listed.
 - A stand is measured against a loss's exact times, though the report shows them without their seconds.
-- Consecutive trips with no loss or gap are also judged together, as one trip is. The trips on either side of such a loss are then judged again. A drain across trips allows for a sensor that reads 2% high, unless the sensor was found to be high or low.
+- A trip or total has a loss only by its unfinished fill-ups if it's within its own uncertainty once their shortfalls (Bought less Measured) are taken off. A trip must also have no drain, and no other fill-up that's a loss. Otherwise it's judged as usual, with the shortfalls in it.
+- An unfinished trip has one row to check, even if it's also a surplus or lacks a temperature. One with an engine log gap stays that.
+- Consecutive trips that have no loss or gap, and aren't unfinished, are also judged together, as one trip is. The trips on either side of such a loss are then judged again. A drain across trips allows for a sensor that reads 2% high, unless the sensor was found to be high or low.
 
 **Sensors**
 - "High" and "low" mean that the sensor overstates or understates changes of level. A constant offset cancels out of every balance, and can't be seen in this data.

@@ -10,6 +10,7 @@ import ./levels { Level, levels_from_to }
 import ./matching { Refueling, fill_ups_of, pump_tolerance }
 import ./motion { Motion, stood_long }
 import ./rows { EngineRow }
+import ./unfinished
 import ./units { Span, share_of }
 
 pub data Ledger { levels: List<Level>, refuelings: List<Refueling>, engine: Engine, bias: Bias? }
@@ -309,6 +310,21 @@ pub fn Ledger.loss_in(self, whole: Balance, bias: Bias?) -> Balance? {
   shown = if whole.verdict() is :loss { whole } else { none }
   part = @worst_part(whole, bias) else return shown
   if part.surely_missing() > (shown?.unexplained else 0) { part } else { shown }
+}
+
+// Whether the trip has some of these fill-ups, and no loss but by what those are short by.
+pub fn Ledger.loses_only_at(self, cut_short: [Refueling], trip: Balance) -> Bool {
+  proved require @is_consistent(), @can_cut_at(trip.opening)
+  claim if result {
+    any each in cut_short { has_fill_up(trip, each.fill_up) }
+  }
+
+  own = @refuelings_between(trip.opening, trip.closing)
+  excused = own.filter(each => cut_short.has(each))
+  not excused.is_empty()
+    and unfinished.explain(excused, trip)
+    and own.all(each => excused.has(each) or @loss_at(each) is none)
+    and drains.largest(levels_from_to(@levels, trip.opening, trip.closing), @engine, @bias) is none
 }
 
 // Whether each lasts a while, and opens no earlier than those before it have closed.

@@ -1014,11 +1014,13 @@ test "fuel that goes in after the last level is to check, and neither makes nor 
 ) with scenarios {
   (rest, end) = (10 + Int(last.rest) % 200, 448 + last.pause + Int(last.beyond))
   left = if robbery == :trip_before { 350 } else { 400 }
-  arrived = left - 200 + if has_surplus { 40 } else { 0 }
+
+  // The drive's surplus is too long before the purchase to be taken in.
+  arrived = left - 150 + if has_surplus { 30 } else { 0 }
   before = arrived - if robbery == :same_trip { 50 } else { 0 }
   logs = parked([(0, 400), (10, left)])
-    + [drive_by_minute(15, 414)]
-    + parked([(415, arrived), (425, before), (430, before + 250), (430 + last.pause, before + 250)])
+    + [drive_by_minute(15, 314)]
+    + parked([(315, arrived), (425, before), (430, before + 250), (430 + last.pause, before + 250)])
     + [
       match last.ending {
         :at_the_brim => standing(435 + last.pause, "700 ".repeat(end - 434 - last.pause))
@@ -1030,5 +1032,46 @@ test "fuel that goes in after the last level is to check, and neither makes nor 
     summary = summary_of(logs, 250 + rest, 435)
     expect summary.contains("losses: none") == (robbery is none)
     expect summary.contains("unfinished fill-up Sensors") == (robbery != :same_trip)
+  })
+}
+
+// The summary of a truck that buys 400 liters at this minute, and then gives no level for hours.
+fn summary_with_no_last_level(logs: [LogRows], bought_at: Int = 15) -> Text {
+  summary_of(logs + [unplugged(bought_at + 200)], 400, bought_at)
+}
+
+test "a fill-up isn't unfinished if it has a full tank, or a later stop has a level"
+    with scenarios {
+  with_fleet(() => {
+    brimmed = parked([(0, 300), (10, 700), (20, 550)])
+    expect summary_with_no_last_level(brimmed).contains("WGM1 1 150.000 8.400")
+    moved_on = parked([(0, 200), (10, 450)]) + [drive_by_minute(15, 16), steady(17, "449")]
+    expect summary_with_no_last_level(moved_on).contains("WGM1 1 150.000 8.900")
+  })
+}
+
+test "an unfinished trip is in no run of trips, and its total may still be a loss" with scenarios {
+  var logs: List<LogRows> = [steady(0, "300")]
+  for (start, height) in [(10, 295), (20, 290), (30, 290)] {
+    logs.extend([drive_burning(start - 5, start, 0), steady(start, "{height}")])
+  }
+
+  with_fleet(() => {
+    summary = summary_with_no_last_level(logs + [steady(40, "540")], 40)
+    expect summary.contains("WGM1 1-2 10.000 6.400")
+    expect summary.contains("150.000 unfinished fill-up") and summary.contains("8.400 LOSS All")
+  })
+}
+
+test "two fill-ups may be unfinished, but an earlier one's loss stands" with scenarios {
+  (second, is_loss) = each((65, false), (75, true))
+  logs = parked([(0, 100), (10, 300), (second - 10, 300), (second, 550)])
+  with_fleet(() => {
+    write_logs("WGM1", logs + [unplugged(200)])
+    rows = "1,WGM1,{minute(10)},230\n2,WGM1,{minute(second)},400"
+    write_file("fleet/receipts.csv", "receipt,truck,time,liters\n{rows}")
+    summary = run_command("fleet --summary").stdout
+    expect summary.contains("losses: none") != is_loss
+    expect summary.contains("unfinished fill-up") != is_loss
   })
 }

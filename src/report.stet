@@ -39,6 +39,8 @@ table verdict_text(verdict: Verdict) -> Str {
   :engine_log_gap     => "engine log gap"
 }
 
+const unfinished_verdict = "unfinished fill-up"
+
 fn balance_columns() -> List<Column> {
   [
     numbers("Opening"),
@@ -66,6 +68,7 @@ fn balance_cells(balance: Balance, verdict: Str) -> List<Text> {
 }
 
 fn trip_verdict(trip: Trip) -> Str {
+  if trip.is_unfinished { return unfinished_verdict }
   verdict = trip.balance.verdict()
   if trip.loss is not none and verdict is not :loss {
     "LOSS in part"
@@ -275,10 +278,12 @@ fn unreceipted_fill_ups(fleet: Fleet) -> Text {
 fn is_ok_without_temperature(trip: Trip) -> Bool {
   trip.balance.verdict() is :within_uncertainty
     and trip.loss is none
+    and not trip.is_unfinished
     and (trip.balance.opening.lacks_temperature or trip.balance.closing.lacks_temperature)
 }
 
 fn why_doubtful(trip: Trip) -> Str? {
+  if trip.is_unfinished { return unfinished_verdict }
   verdict = trip.balance.verdict()
   if verdict is :surplus | :engine_log_gap { return verdict_text(verdict) }
   if is_ok_without_temperature(trip) { "no temperature" } else { none }
@@ -287,7 +292,9 @@ fn why_doubtful(trip: Trip) -> Str? {
 fn doubtful_rows(truck: Truck) -> List<List<Text>> {
   // A trip that can't be judged is listed too.
   claim every i, trip in truck.findings.trips {
-    trip.balance.burn.is_complete or lists(result, truck, i, trip.balance, 4)
+    if trip.is_unfinished or not trip.balance.burn.is_complete {
+      lists(result, truck, i, trip.balance, 4)
+    }
   }
 
   // So is one that opens or closes without a temperature, unless it's among the losses.
@@ -412,21 +419,21 @@ fn corrections(fleet: Fleet) -> Text {
   )
 }
 
+fn total_verdict(overall: Balance, findings: Findings) -> Str {
+  if findings.is_unfinished { return unfinished_verdict }
+  is_partial = overall.verdict() is :within_uncertainty
+    and (not findings.unmeasured.stretches().is_empty()
+      or findings.trips.any(trip => is_ok_without_temperature(trip)))
+  if is_partial { "ok in part" } else { verdict_text(overall.verdict()) }
+}
+
 // A truck's receipts add up to its Unmatched and Bought.
 fn totals(fleet: Fleet) -> Text {
   var rows = List<List<Text>>()
   for truck in fleet.trucks {
     var row: List<Text> = [truck.name, liters(volume_of(truck.findings.unmatched))]
     if truck.findings.overall is some(overall) {
-      is_partial = overall.verdict() is :within_uncertainty
-        and (not truck.findings.unmeasured.stretches().is_empty()
-          or truck.findings.trips.any(trip => is_ok_without_temperature(trip)))
-      row.append(
-        balance_cells(
-          overall,
-          if is_partial { "ok in part" } else { verdict_text(overall.verdict()) },
-        )
-      )
+      row.append(balance_cells(overall, total_verdict(overall, truck.findings)))
     } else {
       row.append(blank_balance_cells("too few steady levels"))
     }

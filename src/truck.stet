@@ -9,9 +9,10 @@ import ./ledger {
   Ledger, Loss, are_chained, counts_its_own, follow_each_other, has_fill_up, is_loss_in, is_within,
   missing_at, nothing_falls_between_trips, overlap, share_everything, share_no_trip,
 }
-import ./levels { Measurements, levels_from_to }
+import ./levels { Level, Measurements, levels_from_to }
 import ./matching { Receipt, Refueling, times_used }
 import ./motion { Motion, stood_long }
+import ./unfinished { is_cut_short }
 import ./units { Height, Percent, Span, TemperatureError }
 import ./unmeasured { Unmeasured }
 
@@ -23,9 +24,13 @@ pub data Limits {
   thermometer_accuracy: TemperatureError,
 }
 
-pub data Trip { balance: Balance, loss: Loss? }
+// A trip is unfinished, and has no `loss`, if it would have one only by its unfinished fill-ups.
+pub data Trip { balance: Balance, loss: Loss?, is_unfinished: Bool }
 
-fn Trip.has_loss_or_gap(self) -> Bool { @loss is not none or not @balance.burn.is_complete }
+// Such a trip is listed by itself, and is in no run of trips.
+fn Trip.stands_alone(self) -> Bool {
+  @loss is not none or @is_unfinished or not @balance.burn.is_complete
+}
 
 spec fn Trip.lists_its_fill_ups(
   self,
@@ -33,19 +38,27 @@ spec fn Trip.lists_its_fill_ups(
   engine: Engine,
   bias: Bias?,
 ) -> Bool {
-  not @balance.burn.is_complete or every each in refuelings {
+  @is_unfinished or not @balance.burn.is_complete or every each in refuelings {
     if has_fill_up(@balance, each.fill_up) {
       missing_at(each, engine, bias) <= (@loss?.balance.unexplained else 0)
     }
   }
 }
 
+spec fn Trip.is_cut_short(self, refuelings: [Refueling], levels: [Level], motion: Motion) -> Bool {
+  levels.last() is some(last) and any each in refuelings {
+    has_fill_up(@balance, each.fill_up) and is_cut_short(each, last, motion)
+  }
+}
+
 // `overall` is none, and there are no trips, if the log has fewer than two steady levels. `leaks`
-// are the losses that only show over several trips, of which none has a loss or a gap.
+// are the losses that only show over several trips, of which none stands alone. `is_unfinished`
+// says that `overall` is a loss only by the unfinished fill-ups.
 pub data Findings {
   trips: List<Trip>,
   leaks: List<Balance>,
   overall: Balance?,
+  is_unfinished: Bool,
   unmeasured: Unmeasured,
   refuelings: List<Refueling>,
   unmatched: List<Receipt>,
@@ -68,16 +81,25 @@ pub fn reconcile(
       == receipts.count(each => each == receipt)
   }
 
-  // If the engine log covers a trip, and more than the uncertainty is gone, all of that is a loss.
+  // If the engine log covers a trip, and more than the uncertainty is gone, all of that is a loss,
+  // or else the trip is unfinished.
   claim every trip in result.trips {
     if trip.balance.burn.is_complete and trip.balance.unexplained > trip.balance.uncertainty {
-      trip.loss is some(loss) and loss.balance.unexplained >= trip.balance.unexplained
+      trip.is_unfinished
+        or trip.loss is some(loss) and loss.balance.unexplained >= trip.balance.unexplained
     }
   }
 
   // So is what's surely missing at a fill-up, whatever else happened in its trip.
   claim every trip in result.trips {
     trip.lists_its_fill_ups(result.refuelings, engine, result.bias)
+  }
+
+  // Only a trip with a fill-up that the end of the logs cuts short can be unfinished.
+  claim every trip in result.trips {
+    if trip.is_unfinished {
+      trip.is_cut_short(result.refuelings, measured.levels, motion)
+    }
   }
 
   // Every loss is beyond the uncertainty, either of its trip or of a drain or a fill-up within it.
@@ -90,7 +112,7 @@ pub fn reconcile(
   // So is every leak, and a truck that's short overall has something to be listed for.
   claim every leak in result.leaks { leak.verdict() is :loss }
   claim if result.overall is some(whole) and whole.verdict() is :loss {
-    result.leaks.size > 0 or result.trips.any(trip => trip.has_loss_or_gap())
+    result.leaks.size > 0 or result.trips.any(trip => trip.stands_alone())
   }
 
   // No two losses share a trip. Each trip's own is within it, as above, and a leak reaches only
@@ -145,10 +167,14 @@ pub fn reconcile(
   trips = trips_in(ledger, motion)
   proof nothing_falls_between_trips(ledger, trips.map(trip => trip.balance))
   leaks = leaks_among(trips, ledger)
+  overall = ledger.overall()
   Findings {
     trips,
     leaks,
-    overall: ledger.overall(),
+    overall,
+    is_unfinished: overall is some(whole)
+      and whole.verdict() is :loss
+      and unfinished.explain(unfinished.find(ledger.refuelings, ledger.levels, motion), whole),
     unmeasured: unmeasured.find(ledger.levels, motion, ledger.engine),
     refuelings: ledger.refuelings,
     unmatched: matches.unmatched,
@@ -157,7 +183,7 @@ pub fn reconcile(
 }
 
 spec fn Trip.has_its_loss(self, ledger: Ledger, motion: Motion) -> Bool {
-  loss = @loss else return @balance.verdict() is not :loss
+  loss = @loss else return @is_unfinished or @balance.verdict() is not :loss
   is_loss_in(loss.balance, @balance, ledger.levels, ledger.refuelings, ledger.engine)
     and (@balance.verdict() is not :loss or loss.balance.unexplained >= @balance.unexplained)
     and not (stood_long(motion.rows, loss.span) and loss.place is :on_the_road | :at_a_fill_up)
@@ -171,14 +197,24 @@ fn trips_in(ledger: Ledger, motion: Motion) -> List<Trip> {
     trip.lists_its_fill_ups(ledger.refuelings, ledger.engine, ledger.bias)
   }
 
-  ledger.trips().map(balance => Trip {
-    balance,
-    loss: ledger.loss_in(balance, ledger.bias).map(loss => ledger.locate_loss(loss, motion)),
+  claim every trip in result {
+    if trip.is_unfinished { trip.is_cut_short(ledger.refuelings, ledger.levels, motion) }
+  }
+
+  cut_short = unfinished.find(ledger.refuelings, ledger.levels, motion)
+  ledger.trips().map(balance => {
+    loss = ledger.loss_in(balance, ledger.bias)
+      else return Trip { balance, loss: none, is_unfinished: false }
+    if ledger.loses_only_at(cut_short, balance) {
+      Trip { balance, loss: none, is_unfinished: true }
+    } else {
+      Trip { balance, loss: ledger.locate_loss(loss, motion), is_unfinished: false }
+    }
   })
 }
 
 spec fn has_only_quiet_trips(leak: Balance, trips: [Trip]) -> Bool {
-  every trip in trips { not (overlap(leak, trip.balance) and trip.has_loss_or_gap()) }
+  every trip in trips { not (overlap(leak, trip.balance) and trip.stands_alone()) }
 }
 
 fn leaks_among(trips: [Trip], ledger: Ledger) -> List<Balance> {
@@ -192,7 +228,7 @@ fn leaks_among(trips: [Trip], ledger: Ledger) -> List<Balance> {
 
   claim share_no_trip(result, balances)
   claim if ledger.overall() is some(whole) and whole.verdict() is :loss {
-    result.size > 0 or trips.any(trip => trip.has_loss_or_gap())
+    result.size > 0 or trips.any(trip => trip.stands_alone())
   }
 
   var leaks = List<Balance>(), start = 0
@@ -205,11 +241,11 @@ fn leaks_among(trips: [Trip], ledger: Ledger) -> List<Balance> {
     }
 
     invariant if start > 0 and ledger.overall() is some(whole) and whole.verdict() is :loss {
-      leaks.size > 0 or trips.any(trip => trip.has_loss_or_gap())
+      leaks.size > 0 or trips.any(trip => trip.stands_alone())
     }
 
     rest = trips[start..]
-    run = rest[..(rest.find_where(trip => trip.has_loss_or_gap()) else rest.size)]
+    run = rest[..(rest.find_where(trip => trip.stands_alone()) else rest.size)]
     leaks.append(ledger.leaks(run.map(trip => trip.balance)))
     start += run.size + 1
   }

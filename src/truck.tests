@@ -784,6 +784,7 @@ test "a truck that never stops has no trips, and its receipts are unmatched" {
     trips: [],
     leaks: [],
     overall: none,
+    is_unfinished: false,
     unmeasured: Unmeasured {},
     refuelings: [],
     unmatched: truck.receipts,
