@@ -1,4 +1,6 @@
 // Matches a truck's receipts to its fill-ups, although the tills' clocks differ from the truck's.
+part draft
+
 import ./fill_ups { FillUp }
 import ./units { Milliliters, Percent, basis_points, share_of }
 
@@ -120,47 +122,10 @@ fn choose_groups(
   reserved: [List<Int>],
   reach: Duration,
 ) -> List<List<Int>> {
-  var groups = copy reserved
-  var open_fill_ups = List.filled_by(fill_ups.size, i => i).filter(i => reserved[i].is_empty())
-  taken = Set.of(reserved.flat_map(group => group))
-  var open_receipts = List.filled_by(receipts.size, i => i).filter(n => not taken.has(n))
-
-  // Far fits come last, so that a doubtful match never takes a receipt from a sure one. Exact fits
-  // don't come first, since a sensor that's off makes the wrong receipt fit exactly now and then.
-  for fit in [Fit.near, :far] {
-    // One alignment keeps both sides in order. But crossing into another time zone can swap two
-    // receipts, so what's left is aligned again.
-    loop {
-      pairs =
-        align(open_fill_ups.map(i => fill_ups[i]), open_receipts.map(i => receipts[i]), fit, reach)
-      if pairs.is_empty() { break }
-      for pair in reverse pairs {
-        groups[open_fill_ups.remove(pair.fill_up)] = copy open_receipts[pair.start..pair.end]
-        open_receipts.remove_range(pair.start, pair.end)
-      }
-    }
-  }
-
-  // Swapped receipts may also have gone to each other's fill-ups, if they fit those nearly.
-  for i in 1..groups.size {
-    (earlier, later) = (fill_ups[i - 1], fill_ups[i])
-    own = groups[i - 1] + groups[i]
-    if own.is_empty() or not reserved[i - 1].is_empty() or not reserved[i].is_empty() { continue }
-    if is_exact(earlier, groups[i - 1], receipts, reach)
-        and is_exact(later, groups[i], receipts, reach) {
-      continue
-    }
-
-    nearby =
-      open_receipts.filter(n => [earlier, later].any(each => receipts[n].is_near(each, reach)))
-    (first, second) = share_exactly(earlier, later, own.sorted(), receipts, reach)
-      else share_exactly(earlier, later, (own + nearby).sorted(), receipts, reach)
-      else continue
-    open_receipts.retain(n => not first.has(n) and not second.has(n))
-    (groups[i - 1], groups[i]) = (first, second)
-  }
-
-  groups
+  var draft = Draft(receipts, reserved, reach)
+  draft.match_unpaid(fill_ups)
+  draft.share_again(fill_ups, reserved)
+  draft.groups
 }
 
 // A faulty sensor can read full, so good levels have the better right to a receipt. This reserves
@@ -210,40 +175,6 @@ fn best_rival(full: Refueling, unpaid: [Int], fill_ups: [FillUp], reach: Duratio
   }
 
   rivals.min_by(rival => rival.1)?.0
-}
-
-// `group` has positions in `receipts`.
-fn is_exact(fill_up: FillUp, group: [Int], receipts: [Receipt], reach: Duration) -> Bool {
-  Fit.exact.accepts(fill_up, group.sum(n => Int(receipts[n].volume)))
-    and group.all(n => receipts[n].is_near(fill_up, reach))
-}
-
-// Divides all the receipts at these positions between two fill-ups, so that both fit exactly. The
-// earlier gets a run of them, and the later gets the rest.
-fn share_exactly(
-  earlier: FillUp,
-  later: FillUp,
-  positions: [Int],
-  receipts: [Receipt],
-  reach: Duration,
-) -> (List<Int>, List<Int>)? {
-  total = positions.sum(n => Int(receipts[n].volume))
-  for start in 0..positions.size {
-    var bought = 0
-    for end in start + 1..=positions.size {
-      bought += receipts[positions[end - 1]].volume
-      if not Fit.exact.accepts(earlier, bought) or not Fit.exact.accepts(later, total - bought) {
-        continue
-      }
-
-      (run, rest) = (positions[start..end], positions[..start] + positions[end..])
-      if is_exact(earlier, run, receipts, reach) and is_exact(later, rest, receipts, reach) {
-        return (run, rest)
-      }
-    }
-  }
-
-  none
 }
 
 // A fill-up, and the run of receipts from `start` up to `end`, by their positions.

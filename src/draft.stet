@@ -1,0 +1,97 @@
+// Which receipts each fill-up has so far, and the ways to improve on that.
+part of matching
+
+// The receipts are in order of time. `groups` has the positions of each fill-up's, and `open` those
+// of the unmatched ones, all in order.
+data Draft { receipts: [Receipt], reach: Duration, groups: List<List<Int>>, open: List<Int> }
+
+fn Draft.new(receipts: [Receipt], groups: [List<Int>], reach: Duration) -> Draft {
+  taken = Set.of(groups.flat_map(group => group))
+  open = List.filled_by(receipts.size, n => n).filter(n => not taken.has(n))
+  Draft { receipts, reach, groups, open }
+}
+
+fn Draft.bought(self, group: [Int]) -> Int { group.sum(n => Int(@receipts[n].volume)) }
+
+fn Draft.is_exact(self, fill_up: FillUp, group: [Int]) -> Bool {
+  Fit.exact.accepts(fill_up, @bought(group))
+    and group.all(n => @receipts[n].is_near(fill_up, @reach))
+}
+
+// The unmatched receipts that are within reach of a fill-up.
+fn Draft.open_near(self, fill_up: FillUp) -> [Int] {
+  start = @open.partition_point(n => @receipts[n].time < fill_up.before.time - @reach)
+  end = @open.partition_point(n => @receipts[n].time <= fill_up.after.time + @reach)
+  @open[start..end]
+}
+
+// Gives the fill-ups that have no receipt a run of the unmatched ones, where one fits.
+fn Draft.match_unpaid(edit self, fill_ups: [FillUp]) {
+  var unpaid = List.filled_by(fill_ups.size, i => i).filter(i => @groups[i].is_empty())
+
+  // Far fits come last, so that a doubtful match never takes a receipt from a sure one. Exact fits
+  // don't come first, since a sensor that's off makes the wrong receipt fit exactly now and then.
+  for fit in [Fit.near, :far] {
+    // One alignment keeps both sides in order. But crossing into another time zone can swap two
+    // receipts, so what's left is aligned again.
+    loop {
+      pairs = align(unpaid.map(i => fill_ups[i]), @open.map(n => @receipts[n]), fit, @reach)
+      if pairs.is_empty() { break }
+      for pair in reverse pairs {
+        @groups[unpaid.remove(pair.fill_up)] = copy @open[pair.start..pair.end]
+        @open.remove_range(pair.start, pair.end)
+      }
+    }
+  }
+}
+
+// Swapped receipts may have gone to each other's fill-ups, if they fit those nearly.
+fn Draft.share_again(edit self, fill_ups: [FillUp], reserved: [List<Int>]) {
+  for i in 1..fill_ups.size {
+    (earlier, later) = (fill_ups[i - 1], fill_ups[i])
+    own = (@groups[i - 1] + @groups[i]).sorted()
+    if own.is_empty() or not reserved[i - 1].is_empty() or not reserved[i].is_empty() { continue }
+    if @is_exact(earlier, @groups[i - 1]) and @is_exact(later, @groups[i]) { continue }
+
+    nearby = union(@open_near(earlier), @open_near(later))
+    (first, second) = @share_by_runs(earlier, later, own)
+      else @share_by_runs(earlier, later, union(own, nearby))
+      else continue
+    @open = without(@open, first + second)
+    (@groups[i - 1], @groups[i]) = (first, second)
+  }
+}
+
+// Divides all the receipts at these positions between two fill-ups, so that both fit exactly. The
+// earlier gets a run of them, and the later gets the rest.
+fn Draft.share_by_runs(
+  self,
+  earlier: FillUp,
+  later: FillUp,
+  positions: [Int],
+) -> (List<Int>, List<Int>)? {
+  total = @bought(positions)
+  for start in 0..positions.size {
+    var bought = 0
+    for end in start + 1..=positions.size {
+      bought += @receipts[positions[end - 1]].volume
+      if not Fit.exact.accepts(earlier, bought) or not Fit.exact.accepts(later, total - bought) {
+        continue
+      }
+
+      (run, rest) = (positions[start..end], positions[..start] + positions[end..])
+      if @is_exact(earlier, run) and @is_exact(later, rest) { return (run, rest) }
+    }
+  }
+
+  none
+}
+
+// The positions that are in either, in order.
+fn union(first: [Int], second: [Int]) -> List<Int> {
+  var both = (first + second).sorted()
+  both.dedup()
+  both
+}
+
+fn without(positions: [Int], taken: [Int]) -> List<Int> { positions.filter(n => not taken.has(n)) }
