@@ -1075,3 +1075,16 @@ test "two fill-ups may be unfinished, but an earlier one's loss stands" with sce
     expect summary.contains("unfinished fill-up") != is_loss
   })
 }
+
+test "a stray receipt between the parts of a split purchase is the unmatched one" with scenarios {
+  filled = parked([(0, 100), (20, 550)])
+  bought = """
+    R1,WA1,2027-01-04 00:10,300,Kutno
+    R2,WA1,2027-01-04 00:12,200,Kutno
+    R3,WA1,2027-01-04 00:14,150,Kutno
+    R4,WA2,2027-01-04 00:10,300,Kutno
+    R5,WA2,2027-01-04 00:10,200,Kutno
+    R6,WA2,2027-01-04 00:10,150,Kutno
+    """
+  expect_report("stray-receipt.txt", [filled, filled], bought)
+}
