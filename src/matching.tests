@@ -147,3 +147,43 @@ test "two honest purchases are both paid in full, however they're split and what
     expect (each.bought() - each.fill_up.added()).abs() <= 6000 + each.bought() / 200
   }
 }
+
+// Whether it's within the uncertainty of these tests' fill-ups, and the pump's.
+fn fits_exactly(fill_up: FillUp, receipts: [Receipt]) -> Bool {
+  bought = receipts.sum(receipt => Int(receipt.volume))
+  (bought - fill_up.added()).abs() <= 6000 + bought.ceil_div(200)
+    and receipts.all(receipt => fill_up.before.time - 4h <= receipt.time <= fill_up.after.time + 4h)
+}
+
+// Every way to divide the receipts in two.
+fn divisions(receipts: [Receipt]) -> List<(List<Receipt>, List<Receipt>)> {
+  var all: List<(List<Receipt>, List<Receipt>)> = [([], [])]
+  for receipt in receipts {
+    all = all.flat_map(((some_of, rest)) => [
+      (some_of + [receipt], rest),
+      (some_of, rest + [receipt]),
+    ])
+  }
+
+  all
+}
+
+type Buys = List<(u8, u8)> where it.size <= 10
+
+// Up to four fill-ups of any size, and receipts at any time around them.
+fn any_matching(fills: [(u8, u8)], buys: Buys) -> Matching {
+  fill_ups = any_fill_ups(fills.first_items(4)).map(((at, liters)) => (at, 2 * liters))
+  matching_of(fill_ups, buys.map(buy => (2 * Int(buy.0), 1 + Int(buy.1))))
+}
+
+test "no fill-up is left inexact if its own and the unmatched receipts have a choice that isn't" (
+  fills: Events,
+  buys: Buys,
+) {
+  matching = any_matching(fills, buys)
+  for each in matching.refuelings {
+    expect fits_exactly(each.fill_up, each.receipts)
+      or not divisions(each.receipts + matching.unmatched)
+        .any(((choice, _)) => fits_exactly(each.fill_up, choice))
+  }
+}
