@@ -1,6 +1,9 @@
 // Which receipts each fill-up has so far, and the ways to improve on that.
 part of matching
 
+// Every choice is tried from up to this many receipts, and each one more doubles the work.
+const max_in_question = 10
+
 // The receipts are in order of time. `groups` has the positions of each fill-up's, and `open` those
 // of the unmatched ones, all in order.
 data Draft { receipts: [Receipt], reach: Duration, groups: List<List<Int>>, open: List<Int> }
@@ -43,6 +46,42 @@ fn Draft.match_unpaid(edit self, fill_ups: [FillUp]) {
       }
     }
   }
+}
+
+// A stray receipt may lie between the parts of a purchase. So this gives each fill-up that isn't
+// exact a choice that is, from its own receipts and the unmatched ones, and says if there were any.
+fn Draft.choose_again(edit self, fill_ups: [FillUp]) -> Bool {
+  var has_changed = false
+  for i, fill_up in fill_ups {
+    if @is_exact(fill_up, @groups[i]) { continue }
+    in_question = union(@groups[i], @open_near(fill_up))
+    if in_question.size > max_in_question { continue }
+    choice = copy (@exact_choices(fill_up, in_question).first() else continue)
+    @open = without(union(@open, @groups[i]), choice)
+    @groups[i] = choice
+    has_changed = true
+  }
+
+  has_changed
+}
+
+// The choices from these receipts that fit exactly: the closest in volume first, then the fewest,
+// and then the earliest.
+fn Draft.exact_choices(self, fill_up: FillUp, positions: [Int]) -> List<List<Int>> {
+  // The bits of a sum's index say which receipts it has.
+  var sums: List<Int> = [0], choices = List<List<Int>>()
+  for n in positions { sums.append(sums.map(sum => sum + @receipts[n].volume)) }
+  for bits, sum in sums {
+    if not Fit.exact.accepts(fill_up, sum) { continue }
+    var choice = List<Int>()
+    for at, n in positions {
+      if ((bits >> at) & 1) == 1 { choice.push(n) }
+    }
+
+    choices.push(choice)
+  }
+
+  choices.sorted_by(choice => ((@bought(choice) - fill_up.added()).abs(), choice.size, choice[..]))
 }
 
 // Swapped receipts may have gone to each other's fill-ups, if they fit those nearly.

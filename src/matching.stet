@@ -115,7 +115,7 @@ fn choose_owners(fill_ups: [FillUp], receipts: [Receipt], reach: Duration) -> Li
   owners
 }
 
-// Returns the positions of each fill-up's receipts. One that has any `reserved` gets just those.
+// Returns the positions of each fill-up's receipts. One that has any `reserved` starts with those.
 fn choose_groups(
   fill_ups: [FillUp],
   receipts: [Receipt],
@@ -125,6 +125,7 @@ fn choose_groups(
   var draft = Draft(receipts, reserved, reach)
   draft.match_unpaid(fill_ups)
   draft.share_again(fill_ups, reserved)
+  while draft.choose_again(fill_ups) { draft.match_unpaid(fill_ups) }
   draft.groups
 }
 

@@ -86,6 +86,37 @@ test "a doubtful match doesn't take a receipt from a sure one" {
   expect outcome([(0, 300), (200, 400)], [(5, 400), (400, 520)]) == "[][a]b"
 }
 
+// One fill-up of 450 liters, with receipts a minute apart.
+fn chosen_from(liters: [Int]) -> Text {
+  outcome([(0, 450)], List.filled_by(liters.size, i => (i, liters[i])))
+}
+
+test "the exact choice is the closest in volume, then the fewest, and then the earliest" {
+  expect chosen_from([300, 990, 152, 990, 149]) == "[ae]bcd"
+  expect chosen_from([300, 990, 75, 75, 990, 150]) == "[af]bcde"
+  expect chosen_from([300, 990, 250, 990, 200, 990, 150]) == "[ag]bcdef"
+}
+
+test "receipts that fit exactly are kept, though another choice is closer" {
+  expect chosen_from([300, 155, 990, 150]) == "[ab]cd"
+}
+
+test "a fill-up that no run fits gets an exact choice too, from up to ten receipts" {
+  parts: List<Int> = [150, 990, 150, 990, 150]
+  expect chosen_from(parts + List.filled(5, 990)) == "[ace]bdfghij"
+  expect chosen_from(parts + List.filled(6, 990)) == "[]abcdefghijk"
+}
+
+test "the choice is from receipts within reach" {
+  expect [250, 251].map(at => outcome([(0, 450)], [(0, 300), (2, 200), (at, 150)]))
+    == ["[ac]b", "[ab]c"]
+}
+
+test "a receipt that one fill-up gives up may go to another" {
+  expect outcome([(0, 450), (241, 330)], [(-40, 150), (-30, 990), (-20, 300), (1, 200)])
+    == "[ac][d]b"
+}
+
 type Events = List<(u8, u8)> where it.size <= 12
 
 // Spaces the fill-ups out so that they don't overlap, but many are within reach of one receipt.
