@@ -1088,3 +1088,22 @@ test "a stray receipt between the parts of a split purchase is the unmatched one
     """
   expect_report("stray-receipt.txt", [filled, filled], bought)
 }
+
+test "a till's time zone makes no loss, even if it puts a receipt among another fill-up's"
+    with scenarios {
+  trucks = [
+    parked([(0, 100), (10, 400)]) + [drive_by_minute(15, 114)] + parked([(115, 350), (130, 505)]),
+    parked([(0, 170), (10, 600)])
+      + [drive_by_minute(15, 514), steady(515, "350"), standing(525, "470 ".repeat(30))]
+      + [drive_by_minute(555, 594), steady(595, "450"), steady(605, "595")],
+  ]
+  bought = """
+    R1,WA1,2027-01-04 02:10,170,Kutno
+    R2,WA1,2027-01-04 02:20,130,Kutno
+    R3,WA1,2027-01-04 02:11,155,Kutno
+    R4,WA2,2027-01-04 00:10,430,Kutno
+    R5,WA2,2027-01-04 10:45,120,Kutno
+    R6,WA2,2027-01-04 10:05,145,Kutno
+    """
+  expect_report("time-zones.txt", trucks, bought)
+}
