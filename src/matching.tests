@@ -156,8 +156,9 @@ test "true receipts are all found, whatever the clock's offset" (fills: Events, 
     == List.filled_by(fills.size, i => "{Char(u8(97 + i))}")
 }
 
-// What each of its receipts is for, and its till's time zone.
-data Purchase { first: u8, others: [u8?; 2], zone: Zone }
+// What each of its receipts is for, the minutes between them, and its till's time zone.
+data Purchase { first: u8, others: [u8?; 2], wait: Wait, zone: Zone }
+type Wait = Int where 0 <= it <= 30
 type Zone = Int where 0 <= it <= 3
 
 test "two honest purchases are both paid in full, however they're split and whatever their zones" (
@@ -169,7 +170,9 @@ test "two honest purchases are both paid in full, however they're split and what
     at = i * (30 + Int(gap))
     parts = ([purchase.first] + purchase.others.filter_map(part => part)).map(n => 20 + Int(n))
     fill_ups.push((at, parts.sum()))
-    receipts.extend(parts.map(liters => (at + 60 * purchase.zone, liters)))
+    for n, liters in parts {
+      receipts.push((at + 60 * purchase.zone + n * purchase.wait, liters))
+    }
   }
 
   matching = matching_of(fill_ups, receipts)
@@ -216,5 +219,35 @@ test "no fill-up is left inexact if its own and the unmatched receipts have a ch
     expect fits_exactly(each.fill_up, each.receipts)
       or not divisions(each.receipts + matching.unmatched)
         .any(((choice, _)) => fits_exactly(each.fill_up, choice))
+  }
+}
+
+// A receipt for one of three fill-ups, or with an owner of 3, a stray one.
+data Sale { owner: Owner, at: u8, liters: u8 }
+type Owner = Int where 0 <= it <= 3
+
+test "no two neighbors are left inexact if some division of their receipts makes both exact" (
+  gap: u8,
+  sales: [Sale; 7],
+) {
+  // Each fill-up's size is that of the receipts that were drawn for it, whatever their times.
+  fill_ups = List.filled_by(3, i => {
+    own = sales.filter(sale => sale.owner == i)
+    (i * (10 + Int(gap)), max(own.sum(sale => 20 + Int(sale.liters)), 20))
+  })
+
+  matching = matching_of(fill_ups, sales.map(sale => (Int(sale.at), 20 + Int(sale.liters))))
+
+  for i in 1..fill_ups.size {
+    (earlier, later) = (matching.refuelings[i - 1], matching.refuelings[i])
+    are_exact = fits_exactly(earlier.fill_up, earlier.receipts)
+      and fits_exactly(later.fill_up, later.receipts)
+    for (joining, _) in divisions(matching.unmatched) {
+      expect are_exact
+        or not divisions(earlier.receipts + later.receipts + joining).any(
+          ((first, second)) => fits_exactly(earlier.fill_up, first)
+            and fits_exactly(later.fill_up, second)
+        )
+    }
   }
 }
