@@ -59,7 +59,7 @@
 - A joined fill-up is cut at each level where fuel is missing from its full tank, if every part then has a receipt and fewer are unmatched, or if its levels show a larger loss than it would whole. Otherwise a refill with no receipt is set against the theft.
 - Receipts match a fill-up if their volume is within 15% of it, beyond the uncertainty. What's left then matches within 50%. The trip counts the receipts' volume, so a shortfall shows as a loss at the fill-up.
 - A full tank never keeps receipts that fit the good levels of another fill-up, within their reach, that would be left with none, unless they fit its own good levels too. Here, fit means the 15% limit. That goes for any consecutive ones among its receipts, unless all of them together fit its own good levels.
-- Two neighboring fill-ups that don't both fit their receipts exactly share them out again, if that makes both exact. Unmatched receipts within reach may join in.
+- Two neighboring fill-ups that don't both fit their receipts exactly share all of them out again, in any order, if that makes both exact. Unmatched receipts within reach may join in. With over ten receipts in question, the earlier fill-up can only get consecutive ones, and the unmatched ones join in all together or not at all.
 - If a fill-up's receipts don't fit exactly, or it has none, it takes a choice that does from them and the unmatched ones within reach, if those are at most ten in all. That's the closest in volume, then the fewest, then the one whose first receipt is earliest, and so on. What it gives up may match a fill-up that has no receipt.
 - An unmatched purchase is in no trip's balance.
 - A till's time with no zone is read and shown as if it were UTC.

@@ -48,6 +48,19 @@ fn Draft.match_unpaid(edit self, fill_ups: [FillUp]) {
   }
 }
 
+// Each change leaves more fill-ups exact than before. Those that give up no receipt come first, and
+// two fill-ups only pick among the unmatched ones together if neither can by itself.
+fn Draft.make_exact(edit self, fill_ups: [FillUp]) {
+  loop {
+    if @share_again(fill_ups, may_pick: false) { continue }
+    if @choose_again(fill_ups) {
+      @match_unpaid(fill_ups)
+    } else if not @share_again(fill_ups, may_pick: true) {
+      return
+    }
+  }
+}
+
 // A stray receipt may lie between the parts of a purchase. So this gives each fill-up that isn't
 // exact a choice that is, from its own receipts and the unmatched ones, and says if there were any.
 fn Draft.choose_again(edit self, fill_ups: [FillUp]) -> Bool {
@@ -56,7 +69,7 @@ fn Draft.choose_again(edit self, fill_ups: [FillUp]) -> Bool {
     if @is_exact(fill_up, @groups[i]) { continue }
     in_question = union(@groups[i], @open_near(fill_up))
     if in_question.size > max_in_question { continue }
-    choice = copy (@exact_choices(fill_up, in_question).first() else continue)
+    choice = copy (@exact_choices(fill_up, [], in_question).first() else continue)
     @open = without(union(@open, @groups[i]), choice)
     @groups[i] = choice
     has_changed = true
@@ -65,44 +78,69 @@ fn Draft.choose_again(edit self, fill_ups: [FillUp]) -> Bool {
   has_changed
 }
 
-// The choices from these receipts that fit exactly: the closest in volume first, then the fewest,
-// and then the earliest.
-fn Draft.exact_choices(self, fill_up: FillUp, positions: [Int]) -> List<List<Int>> {
-  // The bits of a sum's index say which receipts it has.
-  var sums: List<Int> = [0], choices = List<List<Int>>()
-  for n in positions { sums.append(sums.map(sum => sum + @receipts[n].volume)) }
+// The groups that fit exactly, and have all of `kept` and any of `optional`: the closest in volume
+// first, then the fewest, and then the earliest.
+fn Draft.exact_choices(self, fill_up: FillUp, kept: [Int], optional: [Int]) -> List<List<Int>> {
+  // The bits of a sum's index say which of the optional receipts it has.
+  var sums: List<Int> = [@bought(kept)], choices = List<List<Int>>()
+  for n in optional { sums.append(sums.map(sum => sum + @receipts[n].volume)) }
   for bits, sum in sums {
     if not Fit.exact.accepts(fill_up, sum) { continue }
-    var choice = List<Int>()
-    for at, n in positions {
+    var choice = copy kept
+    for at, n in optional {
       if ((bits >> at) & 1) == 1 { choice.push(n) }
     }
 
-    choices.push(choice)
+    if @is_exact(fill_up, choice) { choices.push(choice.sorted()) }
   }
 
   choices.sorted_by(choice => ((@bought(choice) - fill_up.added()).abs(), choice.size, choice[..]))
 }
 
-// Swapped receipts may have gone to each other's fill-ups, if they fit those nearly.
-fn Draft.share_again(edit self, fill_ups: [FillUp], reserved: [List<Int>]) {
+// Swapped receipts may have gone to each other's fill-ups, if they fit those nearly. So this shares
+// two neighbors' receipts out again if that makes both exact, and says if there were any. The
+// unmatched ones within reach may join in all together, or with `may_pick`, any of them may.
+fn Draft.share_again(edit self, fill_ups: [FillUp], may_pick: Bool) -> Bool {
+  var has_changed = false
   for i in 1..fill_ups.size {
     (earlier, later) = (fill_ups[i - 1], fill_ups[i])
-    own = (@groups[i - 1] + @groups[i]).sorted()
-    if own.is_empty() or not reserved[i - 1].is_empty() or not reserved[i].is_empty() { continue }
+    if @groups[i - 1].is_empty() and @groups[i].is_empty() { continue }
     if @is_exact(earlier, @groups[i - 1]) and @is_exact(later, @groups[i]) { continue }
 
+    own = union(@groups[i - 1], @groups[i])
     nearby = union(@open_near(earlier), @open_near(later))
     (first, second) = @share_by_runs(earlier, later, own)
       else @share_by_runs(earlier, later, union(own, nearby))
+      else @share_in_any_order(earlier, later, own, if may_pick { nearby[..] } else { [] })
       else continue
     @open = without(@open, first + second)
     (@groups[i - 1], @groups[i]) = (first, second)
+    has_changed = true
   }
+
+  has_changed
+}
+
+// Divides all of `own` and any of `optional` between two fill-ups, so that both fit exactly. The
+// earlier one chooses first.
+fn Draft.share_in_any_order(
+  self,
+  earlier: FillUp,
+  later: FillUp,
+  own: [Int],
+  optional: [Int],
+) -> (List<Int>, List<Int>)? {
+  if own.size + optional.size > max_in_question { return none }
+  for first in @exact_choices(earlier, [], own + optional) {
+    seconds = @exact_choices(later, without(own, first), without(optional, first))
+    if seconds.first() is some(second) { return (first, second) }
+  }
+
+  none
 }
 
 // Divides all the receipts at these positions between two fill-ups, so that both fit exactly. The
-// earlier gets a run of them, and the later gets the rest.
+// earlier gets a run of them, and the later gets the rest. That's quick for any number of them.
 fn Draft.share_by_runs(
   self,
   earlier: FillUp,

@@ -124,8 +124,7 @@ fn choose_groups(
 ) -> List<List<Int>> {
   var draft = Draft(receipts, reserved, reach)
   draft.match_unpaid(fill_ups)
-  draft.share_again(fill_ups, reserved)
-  while draft.choose_again(fill_ups) { draft.match_unpaid(fill_ups) }
+  draft.make_exact(fill_ups)
   draft.groups
 }
 

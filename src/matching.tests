@@ -73,6 +73,19 @@ test "so do swapped purchases of which one was split" {
   expect outcome([(0, 227), (40, 276)], [(125, 227), (105, 193), (107, 83)]) == "[a][bc]"
 }
 
+test "two neighbors share their receipts out in any order, and leave a stray one alone" {
+  fill_ups: List<(Int, Int)> = [(0, 300), (120, 155)]
+  swapped: List<(Int, Int)> = [(130, 170), (131, 155), (140, 130)]
+  expect outcome(fill_ups, swapped) == "[ac][b]"
+  expect outcome(fill_ups, swapped + List.filled(9, (200, 990))) == "[ac][b]defghijkl"
+}
+
+test "they may pick among the unmatched receipts together" {
+  // The first gets 200 and 120, and the second 100. Neither is exact with any unmatched one.
+  receipts: List<(Int, Int)> = [(0, 200), (1, 120), (2, 990), (3, 100), (4, 990), (5, 40)]
+  expect outcome([(0, 300), (120, 160)], receipts) == "[ad][bf]ce"
+}
+
 test "a receipt that completes one fill-up isn't then given to the next" {
   expect outcome([(0, 200), (40, 400), (80, 330)], [(90, 30), (95, 200), (100, 370), (105, 300)])
     == "[b][ac][d]"
