@@ -256,13 +256,14 @@ fn write_logs(name: Str, parts: [LogRows], tank_names: Str = "main") {
 }
 
 // The trucks are named WA1, WA2 and so on. Their tanks have a liter for each millimeter, and a
-// table that ends at 600.
+// table that ends at `top_mm`.
 fn expect_report(
   golden_name: Str,
   trucks: [List<LogRows>],
   receipt_rows: Str = "",
   tank_names: Str = "main",
   bottom_mm: Int = 0,
+  top_mm: Int = 600,
   command: Str = "fleet",
 ) {
   with_fleet(() => {
@@ -273,7 +274,7 @@ fn expect_report(
       write_logs(name, parts, tank_names)
     }
 
-    shape_rows = "box,{bottom_mm},{bottom_mm}\nbox,600,600\n"
+    shape_rows = "box,{bottom_mm},{bottom_mm}\nbox,{top_mm},{top_mm}\n"
     write_file("fleet/shapes.csv", "shape,height_mm,liters\n{shape_rows}")
     write_file("fleet/tanks.csv", "truck,tank,shape,accuracy_mm\n{tank_rows}")
     write_file("fleet/receipts.csv", "receipt,truck,time,liters,place\n{receipt_rows}")
@@ -1106,4 +1107,34 @@ test "a till's time zone makes no loss, even if it puts a receipt among another 
     R6,WA2,2027-01-04 10:05,145,Kutno
     """
   expect_report("time-zones.txt", trucks, bought)
+}
+
+test "a paid refill of one full twin shows the theft from it, and an unpaid one doesn't"
+    with scenarios {
+  logs = [
+    steady(0, "200,200"),
+    steady(10, "600,600"),
+    steady(300, "300,600"),
+    steady(600, "600,600"),
+    drive_by_minute(605, 804, tank_count: 2),
+    steady(805, "550,550"),
+  ]
+  bought = """
+    R1,WA1,2027-01-04 00:10,800,Kutno
+    R2,WA1,2027-01-04 10:00,300,Kutno
+    R3,WA2,2027-01-04 00:10,800,Kutno
+    """
+  expect_report("refilled-twin.txt", [logs, logs], bought, tank_names: "left,right")
+}
+
+test "a second purchase to the brim counts, though most of it is above the table" with scenarios {
+  driven = parked([(0, 200), (10, 600)]) + [drive_by_minute(15, 74, 1000), steady(75, "550")]
+  trucks = [driven + parked([(85, 600), (385, 300)]), driven + [steady(385, "550")]]
+  bought = """
+    R1,WA1,2027-01-04 00:10,410,Kutno
+    R2,WA1,2027-01-04 01:25,60,Kutno
+    R3,WA2,2027-01-04 00:10,410,Kutno
+    R4,WA2,2027-01-04 01:25,60,Kutno
+    """
+  expect_report("refilled-above-the-table.txt", trucks, bought, top_mm: 570)
 }
