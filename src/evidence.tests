@@ -1,11 +1,12 @@
 import ./helpers { engine_burning, full_tank, level, minute }
 
+fn receipt_for(at: Int, liters: Int) -> Receipt {
+  Receipt { id: "{at}", place: "", time: minute(at), volume: u32(liters * 1000) }
+}
+
 // The receipts are given as (minute, liters).
 fn matches_of(levels: [Level], full_tanks: [FullTank], receipts: [(Int, Int)]) -> Matching {
-  bought = receipts.map(((at, liters)) => {
-    Receipt { id: "{at}", place: "", time: minute(at), volume: u32(liters * 1000) }
-  })
-
+  bought = receipts.map(((at, liters)) => receipt_for(at, liters))
   match_fill_ups(Measurements { levels, full_tanks }, engine_burning([]), bought, 4h)
 }
 
@@ -219,4 +220,31 @@ test "no full tank keeps receipts that only an unpaid fill-up's levels show" (ev
       }
     }
   }
+}
+
+// While one twin tank stays at the brim, the other loses some fuel, and the truck burns some. The
+// driver then buys all of that again, and pays at a till that's up to three hours ahead.
+data Night { stolen: Stolen?, burned: u8, zone: Zone, is_split: Bool }
+type Stolen = Int where 30 <= it <= 340
+type Zone = Int where 0 <= it <= 3
+type Nights = List<Night> where it.size <= 6
+
+test "every paid refill between full tanks is matched and measured" (nights: Nights) {
+  var full_tanks: List<FullTank> = [full_tank(10, 1200)], burns = List<(Int, Int)>()
+  var receipts: List<Receipt> = [receipt_for(10, 800)]
+  for i, night in nights {
+    (start, stolen, burned) = (600 * (i + 1), night.stolen else 0, 30 + Int(night.burned))
+    burns.extend([(start - 100, 0), (start, burned), (start + 10, 0)])
+    full_tanks.extend([full_tank(start, 1200 - stolen - burned), full_tank(start + 10, 1200)])
+    (paid_at, first) = (start + 60 * night.zone, if night.is_split { 25 } else { 0 })
+    if first > 0 { receipts.push(receipt_for(paid_at, first)) }
+    receipts.push(receipt_for(paid_at + 1, stolen + burned - first))
+  }
+
+  end = 600 * (nights.size + 1)
+  measured = Measurements { levels: [level(0, 0, 400), level(end, 1, 1100)], full_tanks }
+  engine = engine_burning([(0, 0)] + burns + [(end - 100, 0), (end, 100)])
+  matches = match_fill_ups(measured, engine, receipts, 4h)
+  expect matches.refuelings.map(each => (each.fill_up.added(), each.receipts))
+    == [(receipts.sum(receipt => Int(receipt.volume)), receipts)]
 }
