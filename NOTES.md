@@ -61,6 +61,10 @@
 - A full tank never keeps receipts that fit the good levels of another fill-up, within their reach, that would be left with none, unless they fit its own good levels too. Here, fit means the 15% limit. That goes for any consecutive ones among its receipts, unless all of them together fit its own good levels.
 - Two neighboring fill-ups that don't both fit their receipts exactly share all of them out again, in any order, if that makes both exact. Unmatched receipts within reach may join in. With over ten receipts in question, the earlier fill-up can only get consecutive ones, and the unmatched ones join in all together or not at all.
 - If a fill-up's receipts don't fit exactly, or it has none, it takes a choice that does from them and the unmatched ones within reach, if those are at most ten in all. That's the closest in volume, then the fewest, then the one whose first receipt is earliest, and so on. What it gives up may match a fill-up that has no receipt.
+- A refill is a rise after a fall between two full tanks of one fill-up, counting what was burned. The fall may show at a full tank or a good level, and the rise may end at the fill-up's last level. Each has to exceed the uncertainties of the fill-up's two levels.
+- Any fill-up with a full tank and a receipt takes more receipts if its own are too small for its size and all its refills. That comes after any cut, and after the exact choices, which are then tried again. Nearest means in time, and of two that are as near, the earlier.
+- If the receipts within reach run out first, it still takes them if they fit within 15%, unless its own were enough for all that they'd then pay for.
+- Refills count as paid one by one, the best fit first, for as long as that brings "Measured" nearer to what was bought.
 - An unmatched purchase is in no trip's balance.
 - A till's time with no zone is read and shown as if it were UTC.
 - The same receipt number at the same place twice is refused. So is a receipt for no liters, or a credit note.

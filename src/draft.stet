@@ -16,6 +16,26 @@ fn Draft.new(receipts: [Receipt], groups: [List<Int>], reach: Duration) -> Draft
 
 fn Draft.bought(self, group: [Int]) -> Int { group.sum(n => Int(@receipts[n].volume)) }
 
+// The position of each receipt's fill-up, if it has one.
+fn Draft.owners(self) -> List<Size?> {
+  var owners = List<Size?>.filled(@receipts.size, none)
+  for owner, group in @groups {
+    for n in group { owners[n] = owner }
+  }
+
+  owners
+}
+
+// The fill-ups, each with the refills that its receipts pay for.
+fn Draft.measure(self, fill_ups: [FillUp], refills: [List<Int>]) -> List<FillUp> {
+  claim result.size == fill_ups.size
+  claim every i, each in result { each.by_its_levels() == fill_ups[i].by_its_levels() }
+
+  var measured = copy fill_ups
+  for i, own in refills { measured[i] = as_paid(fill_ups[i], own, @bought(@groups[i])) }
+  measured
+}
+
 fn Draft.is_exact(self, fill_up: FillUp, group: [Int]) -> Bool {
   Fit.exact.accepts(fill_up, @bought(group))
     and group.all(n => @receipts[n].is_near(fill_up, @reach))
@@ -46,6 +66,33 @@ fn Draft.match_unpaid(edit self, fill_ups: [FillUp]) {
       }
     }
   }
+}
+
+// A full tank shows only the least that went in. So one whose receipts are too small for that and
+// its refills takes more of them, nearest first. Says if any did.
+fn Draft.pay_for_full_tanks(edit self, fill_ups: [FillUp], refills: [List<Int>]) -> Bool {
+  var has_changed = false
+  for i, own in refills {
+    fill_up = fill_ups[i]
+    if not fill_up.has_full_tank() or @groups[i].is_empty() { continue }
+    (least, had) = (fill_up.with_refills(own.sum()), @bought(@groups[i]))
+    var more = List<Int>(), bought = had
+    for n in @open_near(fill_up).sorted_by(n => @receipts[n].clock_difference(fill_up).abs()) {
+      if not is_underpaid(least, bought) { break }
+      more.push(n)
+      bought += @receipts[n].volume
+    }
+
+    if more.is_empty() or not Fit.near.accepts(least, bought) { continue }
+
+    // Receipts that pay for no refill are only strays beside an unpaid one.
+    if not is_underpaid(as_paid(fill_up, own, bought), had) { continue }
+    @open = without(@open, more)
+    @groups[i] = union(@groups[i], more)
+    has_changed = true
+  }
+
+  has_changed
 }
 
 // Each change leaves more fill-ups exact than before. Those that give up no receipt come first, and

@@ -3,6 +3,7 @@ import ./engine { Engine }
 import ./fill_ups { FillUp, are_among }
 import ./levels { FullTank, Level, Measurements, full_tanks_are_in_order }
 import ./matching { Matching, Receipt, Refueling, fill_ups_of, times_used }
+import ./refills
 
 // Finds the fill-ups, and matches the receipts to them. A till's clock may be off by `reach`.
 pub fn match_fill_ups(
@@ -121,7 +122,9 @@ fn match_with(
     parts.append(parts_of(refueling, joined.unmatched, levels, full_tanks, engine, reach))
   }
 
-  matching.match_receipts(parts, receipts, reach)
+  // Refills only count now, since one that can be a fill-up of its own is better off so.
+  refilled = parts.map(part => refills.find(part, levels, full_tanks, engine))
+  matching.match_receipts(parts, receipts, reach, refilled)
 }
 
 fn without_unpaid(full_tanks: [FullTank], matches: Matching) -> List<FullTank> {

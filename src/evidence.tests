@@ -223,7 +223,8 @@ test "no full tank keeps receipts that only an unpaid fill-up's levels show" (ev
 }
 
 // While one twin tank stays at the brim, the other loses some fuel, and the truck burns some. The
-// driver then buys all of that again, and pays at a till that's up to three hours ahead.
+// driver then buys all of that again, and pays at a till that's up to three hours ahead. Each
+// receipt is for more than the uncertainty, since a fill-up that fits exactly takes no more.
 data Night { stolen: Stolen?, burned: u8, zone: Zone, is_split: Bool }
 type Stolen = Int where 30 <= it <= 340
 type Zone = Int where 0 <= it <= 3
@@ -233,10 +234,10 @@ test "every paid refill between full tanks is matched and measured" (nights: Nig
   var full_tanks: List<FullTank> = [full_tank(10, 1200)], burns = List<(Int, Int)>()
   var receipts: List<Receipt> = [receipt_for(10, 800)]
   for i, night in nights {
-    (start, stolen, burned) = (600 * (i + 1), night.stolen else 0, 30 + Int(night.burned))
+    (start, stolen, burned) = (600 * (i + 1), night.stolen else 0, 70 + Int(night.burned))
     burns.extend([(start - 100, 0), (start, burned), (start + 10, 0)])
     full_tanks.extend([full_tank(start, 1200 - stolen - burned), full_tank(start + 10, 1200)])
-    (paid_at, first) = (start + 60 * night.zone, if night.is_split { 25 } else { 0 })
+    (paid_at, first) = (start + 60 * night.zone, if night.is_split { 35 } else { 0 })
     if first > 0 { receipts.push(receipt_for(paid_at, first)) }
     receipts.push(receipt_for(paid_at + 1, stolen + burned - first))
   }
@@ -247,4 +248,52 @@ test "every paid refill between full tanks is matched and measured" (nights: Nig
   matches = match_fill_ups(measured, engine, receipts, 4h)
   expect matches.refuelings.map(each => (each.fill_up.added(), each.receipts))
     == [(receipts.sum(receipt => Int(receipt.volume)), receipts)]
+}
+
+// Twin tanks with 400 liters read full at each of these amounts, an hour apart, and end with
+// `last`. A receipt for 800 is at the first of them.
+fn twins(amounts: [Int], receipts: [(Int, Int)], last: Int = 1190) -> List<(Int, Int)> {
+  full_tanks = List.filled_by(amounts.size, i => full_tank(10 + 60 * i, amounts[i]))
+  outcome([level(0, 0, 400), level(1000, 0, last)], full_tanks, [(10, 800)] + receipts)
+}
+
+test "a refill counts only if it's paid for, even beside one that is" {
+  expect twins([1200, 1100, 1200], []) == [(800, 800)]
+  expect twins([1200, 1100, 1200], [(130, 20)]) == [(800, 800)]
+  expect twins([1200, 1100, 1200, 900, 1200], [(250, 300)]) == [(1100, 1100)]
+  expect twins([1200, 1100, 1200, 1140, 1200], [(250, 60)]) == [(860, 860)]
+}
+
+test "a refill may end above the last peak, below it, or at the last level" {
+  expect twins([1200, 900, 1300], [(130, 400)]) == [(1200, 1200)]
+  expect twins([1200, 900, 1100], [(130, 200)], last: 1000) == [(1000, 1000)]
+  expect twins([1200, 900], [(130, 290)]) == [(1090, 1090)]
+}
+
+test "the fall may show at a good level between the full tanks" {
+  levels = parked([(0, 200), (300, 550), (600, 300)])
+  expect outcome(levels, [full_tank(10, 570), full_tank(310, 570)], [(10, 380), (310, 60)])
+    == [(390, 440)]
+}
+
+test "a twin whose readings waver within the uncertainty has no refills" {
+  expect twins([1200, 1194, 1200, 1194, 1200, 1194, 1200], [(130, 18)]) == [(800, 800)]
+  expect twins([1200, 1193, 1200, 1193, 1200, 1193, 1200], [(130, 21)]) == [(821, 821)]
+}
+
+test "a full tank takes the nearest receipts within reach, and only until it has enough" {
+  refilled = [1200, 900, 1200]
+  expect twins(refilled, [(1100, 350), (1050, 340)]) == [(1100, 1140)]
+  expect twins(refilled, [(1100, 350), (1050, 170), (130, 170)]) == [(1100, 1140)]
+  expect [1240, 1241].map(at => twins(refilled, [(at, 300)])) == [[(1100, 1100)], [(800, 800)]]
+}
+
+test "it takes none unless they then fit within 15%" {
+  expect twins([1200, 900, 1200], [(130, 250)]) == [(1100, 1050)]
+  expect [508, 509].map(liters => twins([1200, 900, 1200], [(130, liters)])[0].1) == [1308, 800]
+  expect twins([1200, 700, 1200], [(130, 280)]) == [(800, 800)]
+}
+
+test "an exact choice wins over a nearer stray receipt" {
+  expect twins([1200, 900, 1200], [(130, 350), (1050, 300)]) == [(1100, 1100)]
 }

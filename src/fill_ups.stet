@@ -13,8 +13,9 @@ const max_pause = 15m
 const low_sensor_allowance: Percent = 25
 
 // A gain is a rise from `before` plus what was burned meanwhile, in milliliters. `gain_when_full`
-// is the largest gain to a full tank between the two levels, if there is one. The levels may be at
-// different stops, if the driver left the pump before the fuel had settled.
+// is the largest gain to a full tank between the two levels, if there is one, until `with_refills`
+// adds to it. The levels may be at different stops, if the driver left the pump before the fuel had
+// settled.
 pub data FillUp {
   before: Level,
   after: Level,
@@ -103,6 +104,11 @@ pub fn FillUp.span(self) -> Span { Span { from: @before.time, to: @after.time } 
 pub fn FillUp.has_full_tank(self) -> Bool { @gain_when_full is not none }
 
 pub fn FillUp.by_its_levels(self) -> FillUp { FillUp { ..self, gain_when_full: none } }
+
+// This fill-up with that much more in its size. Only one with a full tank has any refills.
+pub fn FillUp.with_refills(self, volume: Int) -> FillUp {
+  FillUp { ..self, gain_when_full: @gain_when_full.map(_ => @added() + volume) }
+}
 
 // How much the level itself rose, which is negative if more went out than in.
 pub fn FillUp.rise(self) -> Int { @after.volume - @before.volume }

@@ -2,6 +2,7 @@
 part draft
 
 import ./fill_ups { FillUp }
+import ./refills { paid_part }
 import ./units { Milliliters, Percent, basis_points, share_of }
 
 // How far off a certified pump may be.
@@ -46,6 +47,16 @@ fn Fit.accepts(self, fill_up: FillUp, bought: Int) -> Bool {
   (bought - fill_up.added()).abs() <= allowed
 }
 
+// Whether receipts for this much are too small to fit exactly.
+fn is_underpaid(fill_up: FillUp, bought: Int) -> Bool {
+  bought < fill_up.added() and not Fit.exact.accepts(fill_up, bought)
+}
+
+// The fill-up with those of its refills that receipts for this much pay for.
+fn as_paid(fill_up: FillUp, refills: [Int], bought: Int) -> FillUp {
+  fill_up.with_refills(paid_part(refills, bought - fill_up.added()))
+}
+
 // Whether the receipts fit the gain that the two levels show by themselves.
 pub fn Refueling.fits_its_levels(self, fit: Fit) -> Bool {
   fit.accepts(@fill_up.by_its_levels(), @bought())
@@ -63,15 +74,19 @@ pub spec fn times_used(receipt: Receipt, refuelings: [Refueling], unmatched: [Re
     + unmatched.count(each => each == receipt)
 }
 
-// The fill-ups have to be in order, and the receipts needn't be.
+// The fill-ups have to be in order, and the receipts needn't be. If `refills` is given, it has a
+// list for each fill-up, and full tanks take the receipts for all that surely went in.
 pub fn match_receipts(
   fill_ups: [FillUp],
   receipts: [Receipt],
   max_clock_difference: Duration,
+  refills: [List<Int>] = [],
 ) -> Matching {
-  // Every fill-up is kept.
+  // Every fill-up is kept, with the same levels.
   claim result.refuelings.size == fill_ups.size
-  claim every i in 0..fill_ups.size { result.refuelings[i].fill_up == fill_ups[i] }
+  claim every i in 0..fill_ups.size {
+    result.refuelings[i].fill_up.by_its_levels() == fill_ups[i].by_its_levels()
+  }
 
   // Every receipt ends up in exactly one place: with one fill-up, or among the unmatched.
   claim every receipt: Receipt {
@@ -80,8 +95,10 @@ pub fn match_receipts(
   }
 
   in_order = receipts.sorted_by(receipt => receipt.time)
-  owners = choose_owners(fill_ups, in_order, max_clock_difference)
-  var refuelings = fill_ups.map(fill_up => Refueling { fill_up, receipts: [] })
+  draft = choose(fill_ups, refills, in_order, max_clock_difference)
+  owners = draft.owners()
+  var refuelings =
+    draft.measure(fill_ups, refills).map(fill_up => Refueling { fill_up, receipts: [] })
   var unmatched = List<Receipt>()
   for i, receipt in in_order {
     invariant every any_receipt: Receipt {
@@ -99,33 +116,21 @@ pub fn match_receipts(
   Matching { refuelings, unmatched }
 }
 
-// Returns the position of each receipt's fill-up, if it has one.
-fn choose_owners(fill_ups: [FillUp], receipts: [Receipt], reach: Duration) -> List<Size?> {
+// Starts again whenever a full tank has to give up receipts, with those reserved for their owner.
+fn choose(fill_ups: [FillUp], refills: [List<Int>], receipts: [Receipt], reach: Duration) -> Draft {
   var reserved = List.filled(fill_ups.size, List<Int>())
-  var groups = choose_groups(fill_ups, receipts, reserved, reach)
-  while reserve_from_full_tanks(edit reserved, groups, fill_ups, receipts, reach) {
-    groups = choose_groups(fill_ups, receipts, reserved, reach)
+  loop {
+    var draft = Draft(receipts, reserved, reach)
+    draft.match_unpaid(fill_ups)
+    draft.make_exact(draft.measure(fill_ups, refills))
+    if draft.pay_for_full_tanks(fill_ups, refills) {
+      draft.make_exact(draft.measure(fill_ups, refills))
+    }
+
+    if not reserve_from_full_tanks(edit reserved, draft.groups, fill_ups, receipts, reach) {
+      return draft
+    }
   }
-
-  var owners = List<Size?>.filled(receipts.size, none)
-  for owner, group in groups {
-    for i in group { owners[i] = owner }
-  }
-
-  owners
-}
-
-// Returns the positions of each fill-up's receipts. One that has any `reserved` starts with those.
-fn choose_groups(
-  fill_ups: [FillUp],
-  receipts: [Receipt],
-  reserved: [List<Int>],
-  reach: Duration,
-) -> List<List<Int>> {
-  var draft = Draft(receipts, reserved, reach)
-  draft.match_unpaid(fill_ups)
-  draft.make_exact(fill_ups)
-  draft.groups
 }
 
 // A faulty sensor can read full, so good levels have the better right to a receipt. This reserves
