@@ -154,8 +154,9 @@ fn Draft.share_again(edit self, fill_ups: [FillUp], may_pick: Bool) -> Bool {
     if @groups[i - 1].is_empty() and @groups[i].is_empty() { continue }
     if @is_exact(earlier, @groups[i - 1]) and @is_exact(later, @groups[i]) { continue }
 
-    own = union(@groups[i - 1], @groups[i])
     nearby = union(@open_near(earlier), @open_near(later))
+    if may_pick and nearby.is_empty() { continue }
+    own = union(@groups[i - 1], @groups[i])
     (first, second) = @share_by_runs(earlier, later, own)
       else @share_by_runs(earlier, later, union(own, nearby))
       else @share_in_any_order(earlier, later, own, if may_pick { nearby[..] } else { [] })
@@ -177,7 +178,7 @@ fn Draft.share_in_any_order(
   own: [Int],
   optional: [Int],
 ) -> (List<Int>, List<Int>)? {
-  if own.size + optional.size > max_in_question { return none }
+  if not 2 <= own.size + optional.size <= max_in_question { return none }
   for first in @exact_choices(earlier, [], own + optional) {
     seconds = @exact_choices(later, without(own, first), without(optional, first))
     if seconds.first() is some(second) { return (first, second) }
