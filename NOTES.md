@@ -2,6 +2,7 @@
 
 ## Open questions about the spec
 - **Do a table's ends go by a reading as it is, or with its sensor's stated error taken out?** Today both count, so either one at an end gives no level. With a table that ends at 600 mm and an error of -6, a reading of 580 is really 617, which the table has no volume for. With +5, a reading of 600 is really 571, but the sensor may be at the end of its range. Taking either for a level could blame an honest driver, against rules 3 and 7, so both are full tanks.
+- **Should a full tank give up a receipt just to fit exactly?** Today it does, as any fill-up does. But a full tank shows only the least that went in, so the receipt may be real. With 800 measured, and receipts for 590, 200 and 30, the 30 is unmatched, and a theft from that tank is listed as 30 less. Keeping it would blame an honest driver whenever it's a stray.
 
 ## Rules that must always hold
 1. No receipt is counted twice or dropped: each matches one fill-up, or is listed as unmatched.

@@ -1,4 +1,5 @@
 # Reviews
+Each review describes the program as it was then. Bugs 1 to 5 have been fixed since, except that logs which begin in a pause still make a loss (bug 2). That, bug 6 and the questions are limits in README.md.
 
 ## 2027-01-08, of d3c15e0
 Three bugs were found. None comes from stated errors, which held up.
