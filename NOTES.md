@@ -1,8 +1,7 @@
 # Notes
 
 ## Open questions about the spec
-- **Do a table's ends go by a reading as it is, or with its sensor's stated error taken out?** Today both count, so either one at an end gives no level. With a table that ends at 600 mm and an error of -6, a reading of 580 is really 617, which the table has no volume for. With +5, a reading of 600 is really 571, but the sensor may be at the end of its range. Taking either for a level could blame an honest driver, against rules 3 and 7, so both are full tanks.
-- **Should a full tank give up a receipt just to fit exactly?** Today it does, as any fill-up does. But a full tank shows only the least that went in, so the receipt may be real. With 800 measured, and receipts for 590, 200 and 30, the 30 is unmatched, and a theft from that tank is listed as 30 less. Keeping it would blame an honest driver whenever it's a stray.
+None.
 
 ## Rules that must always hold
 1. No receipt is counted twice or dropped: each matches one fill-up, or is listed as unmatched.
@@ -61,7 +60,7 @@
 - Receipts match a fill-up if their volume is within 15% of it, beyond the uncertainty. What's left then matches within 50%. The trip counts the receipts' volume, so a shortfall shows as a loss at the fill-up.
 - A full tank never keeps receipts that fit the good levels of another fill-up, within their reach, that would be left with none, unless they fit its own good levels too. Here, fit means the 15% limit. That goes for any consecutive ones among its receipts, unless all of them together fit its own good levels.
 - Two neighboring fill-ups that don't both fit their receipts exactly share all of them out again, in any order, if that makes both exact. Unmatched receipts within reach may join in. With over ten receipts in question, the earlier fill-up can only get consecutive ones, and the unmatched ones join in all together or not at all.
-- If a fill-up's receipts don't fit exactly, or it has none, it takes a choice that does from them and the unmatched ones within reach, if those are at most ten in all. That's the closest in volume, then the fewest, then the one whose first receipt is earliest, and so on. What it gives up may match a fill-up that has no receipt.
+- If a fill-up's receipts don't fit exactly, or it has none, it takes a choice that does from them and the unmatched ones within reach, if those are at most ten in all. That's the closest in volume, then the fewest, then the one whose first receipt is earliest, and so on. What it gives up may match a fill-up that has no receipt. A full tank does this too, though it shows only the least that went in.
 - A refill is a rise after a fall between two full tanks of one fill-up, counting what was burned. The fall may show at a full tank or a good level, and the rise may end at the fill-up's last level. Each has to exceed the uncertainties of the fill-up's two levels.
 - Any fill-up with a full tank and a receipt takes more receipts if its own are too small for its size and all its refills. That comes after any cut, and after the exact choices, which are then tried again. Nearest means in time, and of two that are as near, the earlier.
 - If the receipts within reach run out first, it still takes them if they fit within 15%, unless its own were enough for all that they'd then pay for.
