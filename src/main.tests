@@ -1138,3 +1138,72 @@ test "a second purchase to the brim counts, though most of it is above the table
     """
   expect_report("refilled-above-the-table.txt", trucks, bought, top_mm: 570)
 }
+
+// The nozzle cuts out at 560 liters, and the driver adds 6 once the foam has settled.
+fn topped_up() -> List<LogRows> {
+  parked([(0, 200), (10, 560), (15, 560), (20, 566), (25, 566)])
+}
+
+test "topping up after the foam settles is no loss, but cans beside it are" with scenarios {
+  (report, liters) = each(("foam.txt", 371), ("foam-and-cans.txt", 421))
+  logs = topped_up() + [steady(30, "571")]
+  expect_report(report, [logs], "R1,WA1,2027-01-04 00:30,{liters},Kutno\n")
+}
+
+test "two cards may divide a purchase otherwise than its two goes do" with scenarios {
+  trucks = [400, 350].map(paused_at => {
+    parked([(0, 200), (10, paused_at), (40, paused_at), (50, 500)])
+  })
+
+  bought = """
+    R1,WA1,2027-01-04 00:55,220,Kutno
+    R2,WA1,2027-01-04 00:56,80,Kutno
+    R3,WA2,2027-01-04 00:55,120,Kutno
+    R4,WA2,2027-01-04 00:56,180,Kutno
+    """
+  expect_report("two-cards.txt", trucks, bought)
+}
+
+test "a visit ends at most 60 minutes after its fill-up" with scenarios {
+  trucks = [70, 71].map(last => topped_up() + [steady(last, "572")])
+  bought = "R1,WA1,2027-01-04 00:10,376,Kutno\nR2,WA2,2027-01-04 00:10,376,Kutno\n"
+  expect_report("visit-ends.txt", trucks, bought)
+}
+
+test "a visit is widened to the whole of a fill-up that has a level in it" with scenarios {
+  trucks = [
+    parked([(0, 200), (10, 350), (70, 350), (80, 500)]),
+    parked([(0, 200), (10, 400), (70, 400), (80, 500)]),
+    parked([(0, 200), (10, 350), (71, 350), (81, 500)]),
+  ]
+  bought = """
+    R1,WA1,2027-01-04 01:25,120,Kutno
+    R2,WA1,2027-01-04 01:26,180,Kutno
+    R3,WA2,2027-01-04 01:25,220,Kutno
+    R4,WA2,2027-01-04 01:26,80,Kutno
+    R5,WA3,2027-01-04 01:25,120,Kutno
+    R6,WA3,2027-01-04 01:26,180,Kutno
+    """
+  expect_report("visit-widened.txt", trucks, bought)
+}
+
+test "a visit that's a loss is listed with its own amount, despite its trip's surplus"
+    with scenarios {
+  logs = after_a_gain_of_70()
+    + parked([(730, 170), (740, 500), (745, 500), (750, 506), (755, 506), (760, 511)])
+  expect_report("visit-after-a-surplus.txt", [logs], "R1,WA1,2027-01-04 12:40,400,Kutno\n")
+}
+
+test "a fill-up's loss stands if as much is missing over its visit" with scenarios {
+  trucks = [
+    [steady(0, "200"), drive_by_minute(5, 24, 1000)] + parked([(25, 200), (45, 200), (55, 560)]),
+    parked([(0, 100), (10, 400), (30, 400), (40, 500)]),
+  ]
+  bought = "R1,WA1,2027-01-04 00:55,400,Kutno\nR2,WA2,2027-01-04 00:10,310,Kutno\n"
+  expect_report("visit-no-better.txt", trucks, bought)
+}
+
+test "or if more is" with scenarios {
+  logs = after_a_gain_of_70() + parked([(730, 170), (740, 500), (760, 495)])
+  expect_report("visit-worse.txt", [logs], "R1,WA1,2027-01-04 12:20,360,Kutno\n")
+}

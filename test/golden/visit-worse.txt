@@ -1,0 +1,29 @@
+Amounts are in liters, and times in UTC by the truck's clock.
+Opening + Bought + No receipt - Burned - Unexplained = Closing
+
+Trips of WA1
+Trip  From              To                Opening   Bought  No receipt   Burned  Unexplained  Closing  Uncertainty  Verdict
+   1  2027-01-04 00:02  2027-01-04 12:42  400.000  360.000       0.000  300.000      -35.000  495.000       14.700  LOSS in part
+
+Fill-ups of WA1
+From              To                Measured  Receipt   Bought  Till's clock  Place
+2027-01-04 12:12  2027-01-04 12:22   330.000  R1       360.000         +0:00  Kutno
+
+Unexplained losses
+Truck  Trip  Missing  Uncertainty  Mostly from       To                Where
+WA1       1   30.000        8.200  2027-01-04 12:12  2027-01-04 12:22  at a fill-up
+
+Unmatched purchases: none
+
+Fill-ups with no receipt: none
+
+Other trips to check
+Truck  Trip  From              To                Unexplained  Why
+WA1       1  2027-01-04 00:02  2027-01-04 12:42      -35.000  surplus
+
+Sensors that seem to read high or low: none
+
+Totals
+Truck  Unmatched  Opening   Bought  No receipt   Burned  Unexplained  Closing  Uncertainty  Verdict
+WA1        0.000  400.000  360.000       0.000  300.000      -35.000  495.000       14.700  surplus
+All        0.000  400.000  360.000       0.000  300.000      -35.000  495.000
