@@ -12,6 +12,7 @@ import ./motion { Motion, stood_long }
 import ./rows { EngineRow }
 import ./unfinished
 import ./units { Span, share_of }
+import ./visits { Visit, visit_of }
 
 pub data Ledger { levels: List<Level>, refuelings: List<Refueling>, engine: Engine, bias: Bias? }
 
@@ -253,7 +254,33 @@ fn Ledger.loss_at(self, refueling: Refueling) -> Balance? {
   if balance.verdict() is :loss { balance } else { none }
 }
 
-// Whether this is a loss, and is either the whole balance, or a drain or a fill-up within it.
+// What went in during a visit, and is neither in the tank at its end nor burned.
+spec fn short_over(visit: Visit, refuelings: [Refueling], engine: Engine) -> Int {
+  own = refuelings.filter(each => is_between(each.fill_up, visit.first, visit.last))
+  own.sum(each => each.receipts.sum(receipt => Int(receipt.volume)))
+    + own.sum(each => if each.receipts.is_empty() { each.fill_up.size() } else { 0 })
+    - logged_between(engine.rows(), visit.first.time, visit.last.time)
+    - (visit.last.volume - visit.first.volume)
+}
+
+// Whether it's the balance of this paid fill-up or of its visit, and no more than is missing over
+// that visit. So a fill-up whose visit accounts for all its fuel is never a loss.
+spec fn is_loss_at(
+  loss: Balance,
+  refueling: Refueling,
+  visit: Visit,
+  refuelings: [Refueling],
+  engine: Engine,
+) -> Bool {
+  is_visit = refueling.receipts.size > 0
+    and loss.opening == visit.first
+    and loss.closing == visit.last
+    and counts_its_own(loss, refuelings, engine.rows())
+  (is_visit or is_balance_of(loss, refueling, engine))
+    and loss.unexplained <= short_over(visit, refuelings, engine)
+}
+
+// Whether this is a loss, and is either the whole balance, or a drain, fill-up or visit within it.
 pub spec fn is_loss_in(
   loss: Balance,
   whole: Balance,
@@ -268,7 +295,10 @@ pub spec fn is_loss_in(
     and loss.closing.time <= whole.closing.time
     and (loss == whole
       or is_drain(loss, levels, engine)
-      or any each in refuelings { is_balance_of(loss, each, engine) })
+      or any each in refuelings {
+        visit = visit_of(each.fill_up, whole.span(), levels, refuelings)
+        is_loss_at(loss, each, visit, refuelings, engine)
+      })
 }
 
 // The drain or the fill-up within a balance that's furthest beyond its uncertainty, if any is a

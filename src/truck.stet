@@ -102,7 +102,8 @@ pub fn reconcile(
     }
   }
 
-  // Every loss is beyond the uncertainty, either of its trip or of a drain or a fill-up within it.
+  // Every loss is beyond the uncertainty, either of its trip or of a drain, fill-up or visit within
+  // it. A fill-up's is never more than is missing over its visit.
   claim every trip in result.trips {
     if trip.loss is some(loss) {
       is_loss_in(loss.balance, trip.balance, measured.levels, result.refuelings, engine)

@@ -127,6 +127,56 @@ test "nor is one who pumps at two goes, up to an hour apart" (seed: u32, goes: T
   expect findings.trips.all(trip => trip.balance.verdict() == :within_uncertainty)
 }
 
+// A purchase that's spread over a stop. Each splash is a few liters, and too small for a fill-up.
+// There may be a second go, and then a second card that pays for more or less than that go.
+data Spread { before: Splash?, after: [Splash?; 3], second_go: SecondGo?, leaves_at_once: Bool }
+data Splash { liters: FewLiters, wait: u8 }
+data SecondGo { liters: u8, pause: u8, paid_otherwise: i8 }
+type FewLiters = Int where 2 <= it <= 5
+
+test "however a purchase is spread over its visit, just what goes into cans is a loss" (
+  seed: u32,
+  spread: Spread,
+  has_cans: Bool,
+) {
+  var truck = Simulator { ..Simulator(seed), fuel: 250_000 }
+  truck.park(5)
+  truck.drive(100)
+  truck.park(5)
+  arrived_with = truck.fuel
+  if spread.before is some(splash) { add_splash(edit truck, splash) }
+  truck.pump(250)
+  truck.park(5)
+  for splash in spread.after.filter_map(splash => splash) { add_splash(edit truck, splash) }
+  var on_second_card = 0
+  if spread.second_go is some(go) {
+    liters = 150 + Int(go.liters) % 100
+    truck.park(15 + Int(go.pause) % 10)
+    truck.pump(liters)
+    truck.park(5)
+    on_second_card = liters + Int(go.paid_otherwise) / 4
+  }
+
+  in_cans = if has_cans { 40 } else { 0 }
+  truck.pay((truck.fuel - arrived_with) / 1000 + in_cans - on_second_card)
+  if on_second_card > 0 { truck.pay(on_second_card) }
+  if not spread.leaves_at_once { truck.park(120) }
+  truck.drive(60)
+  truck.park(10)
+
+  findings = findings_of(truck)
+  expect findings.unmatched.is_empty() and findings.leaks.is_empty()
+  expect losses(findings).size == Int(has_cans)
+  for loss in findings.trips.filter_map(trip => trip.loss?.balance) {
+    expect (loss.unexplained - 1000 * in_cans).abs() <= loss.uncertainty
+  }
+}
+
+fn add_splash(edit truck: Simulator, splash: Splash) {
+  truck.pump(splash.liters)
+  truck.park(5 + Int(splash.wait) % 4)
+}
+
 test "a theft is found, measured and placed" (seed: u32, extra: u8, legs: Legs) {
   stolen = 30 + Int(extra) % 100
   var truck = parked_truck(seed)
