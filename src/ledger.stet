@@ -293,23 +293,20 @@ pub spec fn is_loss_in(
     and loss.unexplained > loss.uncertainty
     and whole.opening.time <= loss.opening.time
     and loss.closing.time <= whole.closing.time
-    and (loss == whole
-      or is_drain(loss, levels, engine)
-      or any each in refuelings {
-        visit = visit_of(each.fill_up, whole.span(), levels, refuelings)
-        is_loss_at(loss, each, visit, refuelings, engine)
-      })
+    and (loss == whole or is_drain(loss, levels, engine) or any each in refuelings {
+      visit = visit_of(each.fill_up, whole.span(), levels, refuelings)
+      is_loss_at(loss, each, visit, refuelings, engine)
+    })
 }
 
-// The drain or the fill-up within a balance that's furthest beyond its uncertainty, if any is a
-// loss. The drain allows for `bias`.
-fn Ledger.worst_part(self, whole: Balance, bias: Bias?) -> Balance? {
-  proved require @is_consistent(), @can_cut_at(whole.opening), whole.burn.is_complete
-  claim if result is some(loss) { is_loss_in(loss, whole, @levels, @refuelings, @engine) }
-  claim @are_short_by_at_most(whole, result?.surely_missing() else 0)
+// The drain or the fill-up within a trip that's furthest beyond its uncertainty, if any is a loss.
+fn Ledger.worst_part(self, trip: Balance) -> Balance? {
+  proved require @is_consistent(), @can_cut_at(trip.opening), trip.burn.is_complete
+  claim if result is some(loss) { is_loss_in(loss, trip, @levels, @refuelings, @engine) }
+  claim @are_short_by_at_most(trip, result?.surely_missing() else 0)
 
-  var worst = drains.largest(levels_from_to(@levels, whole.opening, whole.closing), @engine, bias)
-  for refueling in @refuelings_between(whole.opening, whole.closing) {
+  var worst = @largest_drain(trip, @bias)
+  for refueling in @refuelings_between(trip.opening, trip.closing) {
     if @loss_at(refueling) is some(loss)
         and loss.surely_missing() > (worst?.surely_missing() else 0) {
       worst = loss
@@ -317,6 +314,12 @@ fn Ledger.worst_part(self, whole: Balance, bias: Bias?) -> Balance? {
   }
 
   worst
+}
+
+fn Ledger.largest_drain(self, whole: Balance, bias: Bias?) -> Balance? {
+  proved require @is_consistent()
+
+  drains.largest(levels_from_to(@levels, whole.opening, whole.closing), @engine, bias)
 }
 
 pub spec fn Ledger.are_short_by_at_most(self, whole: Balance, volume: Int) -> Bool {
@@ -327,19 +330,22 @@ pub spec fn Ledger.are_short_by_at_most(self, whole: Balance, volume: Int) -> Bo
 
 // A surplus or the uncertainty in one part of a balance can hide a theft in another. So its loss is
 // that of its worst part, if that's surely more than it shows as a whole.
-pub fn Ledger.loss_in(self, whole: Balance, bias: Bias?) -> Balance? {
-  proved require @is_consistent(), @can_cut_at(whole.opening)
-  claim if result is some(loss) { is_loss_in(loss, whole, @levels, @refuelings, @engine) }
-  claim if whole.verdict() is :loss {
-    result is some(loss) and loss.unexplained >= whole.unexplained
+fn loss_of(whole: Balance, worst_part: Balance?) -> Balance? {
+  shown = if whole.verdict() is :loss { whole } else { none }
+  part = worst_part else return shown
+  if part.surely_missing() > (shown?.unexplained else 0) { part } else { shown }
+}
+
+pub fn Ledger.loss_in(self, trip: Balance) -> Balance? {
+  proved require @is_consistent(), @can_cut_at(trip.opening)
+  claim if result is some(loss) { is_loss_in(loss, trip, @levels, @refuelings, @engine) }
+  claim if trip.verdict() is :loss {
+    result is some(loss) and loss.unexplained >= trip.unexplained
   }
 
-  claim if whole.burn.is_complete { @are_short_by_at_most(whole, result?.unexplained else 0) }
+  claim if trip.burn.is_complete { @are_short_by_at_most(trip, result?.unexplained else 0) }
 
-  if not whole.burn.is_complete { return none }
-  shown = if whole.verdict() is :loss { whole } else { none }
-  part = @worst_part(whole, bias) else return shown
-  if part.surely_missing() > (shown?.unexplained else 0) { part } else { shown }
+  if trip.burn.is_complete { loss_of(trip, @worst_part(trip)) } else { none }
 }
 
 // Whether the trip has some of these fill-ups, and no loss but by what those are short by.
@@ -354,7 +360,7 @@ pub fn Ledger.loses_only_at(self, cut_short: [Refueling], trip: Balance) -> Bool
   not excused.is_empty()
     and unfinished.explain(excused, trip)
     and own.all(each => excused.has(each) or @loss_at(each) is none)
-    and drains.largest(levels_from_to(@levels, trip.opening, trip.closing), @engine, @bias) is none
+    and @largest_drain(trip, @bias) is none
 }
 
 // Whether each lasts a while, and opens no earlier than those before it have closed.
@@ -391,7 +397,8 @@ pub spec fn share_no_trip(leaks: [Balance], trips: [Balance]) -> Bool {
   }
 }
 
-// The losses that only show over several of these consecutive trips, in order.
+// The losses that only show over several of these consecutive trips, in order. Their fill-ups have
+// been judged already, each in its own trip.
 pub fn Ledger.leaks(self, trips: [Balance]) -> List<Balance> {
   proved require @is_consistent(),
     every trip in trips { @can_cut_at(trip.opening) and @can_cut_at(trip.closing) }
@@ -407,7 +414,7 @@ pub fn Ledger.leaks(self, trips: [Balance]) -> List<Balance> {
 
   // A drain over several trips can take in a whole tankful, where even a slight excess adds up.
   whole = @balance(trips[0].opening, trips[trips.size - 1].closing)
-  leak = @loss_in(whole, @bias else unnoticed) else return []
+  leak = loss_of(whole, @largest_drain(whole, @bias else unnoticed)) else return []
   (start, end) = trips_sharing(trips, leak)
   @leaks(trips[..start]) + [leak] + @leaks(trips[end..])
 }

@@ -204,8 +204,7 @@ fn trips_in(ledger: Ledger, motion: Motion) -> List<Trip> {
 
   cut_short = unfinished.find(ledger.refuelings, ledger.levels, motion)
   ledger.trips().map(balance => {
-    loss = ledger.loss_in(balance, ledger.bias)
-      else return Trip { balance, loss: none, is_unfinished: false }
+    loss = ledger.loss_in(balance) else return Trip { balance, loss: none, is_unfinished: false }
     if ledger.loses_only_at(cut_short, balance) {
       Trip { balance, loss: none, is_unfinished: true }
     } else {

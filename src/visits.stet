@@ -7,11 +7,17 @@ import ./units { Span }
 
 pub data Visit { first: Level, last: Level }
 
-pub spec fn visit_of(fill_up: FillUp, trip: Span, levels: [Level], refuelings: [Refueling]) -> Visit {
+pub spec fn visit_of(
+  fill_up: FillUp,
+  trip: Span,
+  levels: [Level],
+  refuelings: [Refueling],
+) -> Visit {
   (before, after) = (fill_up.before, fill_up.after)
   first = levels.first_where(level => {
     trip.from <= level.time and level.stop == before.stop and before.time - level.time <= 60m
   }) else before
+
   last = levels.last_where(level => {
     level.time <= trip.to and level.stop == after.stop and level.time - after.time <= 60m
   }) else after
