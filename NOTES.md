@@ -7,7 +7,7 @@ None.
 1. No receipt is counted twice or dropped: each matches one fill-up, or is listed as unmatched.
 2. Every trip balances to the milliliter, with its unexplained amount shown, and no fuel falls between trips.
 3. Nobody is blamed for a difference that's within the sensor's uncertainty.
-4. Fuel that's missing beyond the uncertainty between two good levels is always listed: as a loss, or as a trip to check if the engine log has a gap or a fill-up is unfinished.
+4. Fuel that's missing beyond the uncertainty between two good levels is always listed: as a loss, or as a trip to check if the engine log has a gap or a fill-up is unfinished. What's short at a fill-up counts as missing as 16 says.
 5. The vector code's integer sums are exactly those of a plain loop.
 6. A row that can't be read stops the run, with its file and line. It's never skipped or guessed at.
 7. No level rests on a reading at or beyond an end of its tank's table, either as it is or with its sensor's stated error taken out.
@@ -19,7 +19,8 @@ None.
 13. No two of a truck's listed losses share a trip.
 14. Fuel that only warms or cools in a tank is never a loss, if each level's sensors are as accurate as stated and its temperatures are within their ranges.
 15. A trip that opens or closes without a temperature, on a truck with a temperature log, is always listed, as a loss or to check.
-16. Fuel that's missing at a fill-up, beyond its uncertainty, is always listed, as a loss or to check, whatever else happened in its trip. A trip has one row (13), so a larger loss there stands for it.
+16. Fuel that's missing beyond the uncertainty, both at a fill-up and over its visit, is always listed, as a loss or to check, whatever else happened in its trip. A trip has one row (13), so a larger loss there stands for it.
+17. A fill-up is never a loss by itself if its visit shows that all that was bought is in the tank or burned.
 
 ## Other rules
 **Files**
@@ -78,8 +79,9 @@ None.
 - No drain begins or ends at a level if the next one at its stop is surer, and agrees with it within their uncertainties. With a temperature log, it has to be surer both as read and as corrected.
 - A drain that's beyond its uncertainty by less than an engine row may be missed. None is looked for in a trip whose engine log has a gap.
 - A fill-up isn't judged by itself in a trip whose engine log has a gap. If a drain and a fill-up are equally far beyond their uncertainties, the drain is listed.
+- A visit is balanced as a trip is. So a fill-up with no receipt in it counts as fuel that went in, and makes up for no other's shortfall. Less is missing over a visit if its unexplained amount is smaller, whatever the two uncertainties are.
 - A stand is measured against a loss's exact times, though the report shows them without their seconds.
-- A trip or total has a loss only by its unfinished fill-ups if it's within its own uncertainty once their shortfalls (Bought less Measured) are taken off. A trip must also have no drain, and no other fill-up that's a loss. Otherwise it's judged as usual, with the shortfalls in it.
+- A trip or total has a loss only by its unfinished fill-ups if it's within its own uncertainty once their shortfalls (Bought less Measured) are taken off. A trip must also have no drain, and no other fill-up that's still a loss once its visit is judged. Otherwise it's judged as usual, with the shortfalls in it.
 - An unfinished trip has one row to check, even if it's also a surplus or lacks a temperature. One with an engine log gap stays that.
 - Consecutive trips that have no loss or gap, and aren't unfinished, are also judged together, as one trip is. The trips on either side of such a loss are then judged again. A drain across trips allows for a sensor that reads 2% high, unless the sensor was found to be high or low.
 

@@ -214,7 +214,7 @@ pub proof fn nothing_falls_between_trips(ledger: Ledger, trips: [Balance]) {
 
 // What was bought at a fill-up and is gone by its last level, beyond all that could explain it.
 // With no receipt or a gap in the engine log, nothing is known to be.
-pub spec fn missing_at(refueling: Refueling, engine: Engine, bias: Bias?) -> Int {
+spec fn missing_at(refueling: Refueling, engine: Engine, bias: Bias?) -> Int {
   (before, after) = (refueling.fill_up.before, refueling.fill_up.after)
   if not (engine.knows(before.time) and engine.knows(after.time) and before.time < after.time) {
     return 0
@@ -239,21 +239,6 @@ spec fn is_balance_of(balance: Balance, refueling: Refueling, engine: Engine) ->
       == logged_between(engine.rows(), balance.opening.time, balance.closing.time)
 }
 
-// A fill-up with receipts is judged by itself too, as a trip is.
-fn Ledger.loss_at(self, refueling: Refueling) -> Balance? {
-  proved require @is_consistent(), refueling.fill_up.is_among(@levels)
-  claim if result is some(loss) {
-    loss.verdict() is :loss and is_balance_of(loss, refueling, @engine)
-  }
-
-  claim missing_at(refueling, @engine, @bias) <= (result?.surely_missing() else 0)
-
-  if refueling.receipts.is_empty() { return none }
-  fill_up = refueling.fill_up
-  balance = @balance_with(fill_up.before, intake_of([refueling]), fill_up.after)
-  if balance.verdict() is :loss { balance } else { none }
-}
-
 // What went in during a visit, and is neither in the tank at its end nor burned.
 spec fn short_over(visit: Visit, refuelings: [Refueling], engine: Engine) -> Int {
   own = refuelings.filter(each => is_between(each.fill_up, visit.first, visit.last))
@@ -261,6 +246,33 @@ spec fn short_over(visit: Visit, refuelings: [Refueling], engine: Engine) -> Int
     + own.sum(each => if each.receipts.is_empty() { each.fill_up.size() } else { 0 })
     - logged_between(engine.rows(), visit.first.time, visit.last.time)
     - (visit.last.volume - visit.first.volume)
+}
+
+// As much of that as nothing could explain.
+spec fn missing_over(visit: Visit, refuelings: [Refueling], engine: Engine, bias: Bias?) -> Int {
+  (first, last) = (visit.first, visit.last)
+  if not (engine.knows(first.time) and engine.knows(last.time) and first.time < last.time) {
+    return 0
+  }
+
+  burn = engine.burned(first.time, last.time)
+  if not burn.is_complete { return 0 }
+  own = refuelings.filter(each => is_between(each.fill_up, first, last))
+  bought = own.sum(each => each.receipts.sum(receipt => Int(receipt.volume)))
+  unreceipted = own.sum(each => if each.receipts.is_empty() { each.fill_up.size() } else { 0 })
+  paid_rise = last.volume - first.volume - unreceipted
+  sensor_error = if bias is some(known) { known.error_bound(paid_rise) } else { 0 }
+  intake_error = bought.ceil_div(200)
+    + own.sum(each => if each.receipts.is_empty() { Int(each.fill_up.uncertainty) } else { 0 })
+  uncertainty =
+    first.uncertainty + last.uncertainty + burn.uncertainty + intake_error + sensor_error
+  short_over(visit, refuelings, engine) - uncertainty
+}
+
+// What's missing beyond the uncertainty, both at this fill-up and over its visit.
+spec fn Ledger.owed_for(self, refueling: Refueling, trip: Balance) -> Int {
+  visit = visit_of(refueling.fill_up, trip.span(), @levels, @refuelings)
+  min(missing_at(refueling, @engine, @bias), missing_over(visit, @refuelings, @engine, @bias))
 }
 
 // Whether it's the balance of this paid fill-up or of its visit, and no more than is missing over
@@ -278,6 +290,29 @@ spec fn is_loss_at(
     and counts_its_own(loss, refuelings, engine.rows())
   (is_visit or is_balance_of(loss, refueling, engine))
     and loss.unexplained <= short_over(visit, refuelings, engine)
+}
+
+// A fill-up with receipts is judged by itself too, as a trip is. If that's a loss, and less is
+// missing over its visit, the visit takes its place.
+fn Ledger.loss_at(self, refueling: Refueling, trip: Balance) -> Balance? {
+  spec own_visit = visit_of(refueling.fill_up, trip.span(), @levels, @refuelings)
+  proved require @is_consistent(), @can_cut_at(trip.opening), @can_cut_at(trip.closing)
+  proved require @refuelings.has(refueling), has_fill_up(trip, refueling.fill_up)
+  claim if result is some(loss) {
+    loss.verdict() is :loss and is_loss_at(loss, refueling, own_visit, @refuelings, @engine)
+  }
+
+  claim @owed_for(refueling, trip) <= (result?.surely_missing() else 0)
+
+  if refueling.receipts.is_empty() { return none }
+  fill_up = refueling.fill_up
+  alone = @balance_with(fill_up.before, intake_of([refueling]), fill_up.after)
+  if alone.verdict() is not :loss { return none }
+
+  visit = visits.find(fill_up, trip.span(), @levels, @refuelings)
+  over_visit = @balance(visit.first, visit.last)
+  if over_visit.unexplained >= alone.unexplained { return alone }
+  if over_visit.verdict() is :loss { over_visit } else { none }
 }
 
 // Whether this is a loss, and is either the whole balance, or a drain, fill-up or visit within it.
@@ -299,15 +334,16 @@ pub spec fn is_loss_in(
     })
 }
 
-// The drain or the fill-up within a trip that's furthest beyond its uncertainty, if any is a loss.
+// A trip's drain, fill-up or visit that's furthest beyond its uncertainty, if any is a loss.
 fn Ledger.worst_part(self, trip: Balance) -> Balance? {
-  proved require @is_consistent(), @can_cut_at(trip.opening), trip.burn.is_complete
+  proved require @is_consistent(), @can_cut_at(trip.opening), @can_cut_at(trip.closing)
+  proved require trip.burn.is_complete
   claim if result is some(loss) { is_loss_in(loss, trip, @levels, @refuelings, @engine) }
   claim @are_short_by_at_most(trip, result?.surely_missing() else 0)
 
   var worst = @largest_drain(trip, @bias)
   for refueling in @refuelings_between(trip.opening, trip.closing) {
-    if @loss_at(refueling) is some(loss)
+    if @loss_at(refueling, trip) is some(loss)
         and loss.surely_missing() > (worst?.surely_missing() else 0) {
       worst = loss
     }
@@ -322,9 +358,9 @@ fn Ledger.largest_drain(self, whole: Balance, bias: Bias?) -> Balance? {
   drains.largest(levels_from_to(@levels, whole.opening, whole.closing), @engine, bias)
 }
 
-pub spec fn Ledger.are_short_by_at_most(self, whole: Balance, volume: Int) -> Bool {
+pub spec fn Ledger.are_short_by_at_most(self, trip: Balance, volume: Int) -> Bool {
   every each in @refuelings {
-    if has_fill_up(whole, each.fill_up) { missing_at(each, @engine, @bias) <= volume }
+    if has_fill_up(trip, each.fill_up) { @owed_for(each, trip) <= volume }
   }
 }
 
@@ -337,7 +373,7 @@ fn loss_of(whole: Balance, worst_part: Balance?) -> Balance? {
 }
 
 pub fn Ledger.loss_in(self, trip: Balance) -> Balance? {
-  proved require @is_consistent(), @can_cut_at(trip.opening)
+  proved require @is_consistent(), @can_cut_at(trip.opening), @can_cut_at(trip.closing)
   claim if result is some(loss) { is_loss_in(loss, trip, @levels, @refuelings, @engine) }
   claim if trip.verdict() is :loss {
     result is some(loss) and loss.unexplained >= trip.unexplained
@@ -350,7 +386,7 @@ pub fn Ledger.loss_in(self, trip: Balance) -> Balance? {
 
 // Whether the trip has some of these fill-ups, and no loss but by what those are short by.
 pub fn Ledger.loses_only_at(self, cut_short: [Refueling], trip: Balance) -> Bool {
-  proved require @is_consistent(), @can_cut_at(trip.opening)
+  proved require @is_consistent(), @can_cut_at(trip.opening), @can_cut_at(trip.closing)
   claim if result {
     any each in cut_short { has_fill_up(trip, each.fill_up) }
   }
@@ -359,7 +395,7 @@ pub fn Ledger.loses_only_at(self, cut_short: [Refueling], trip: Balance) -> Bool
   excused = own.filter(each => cut_short.has(each))
   not excused.is_empty()
     and unfinished.explain(excused, trip)
-    and own.all(each => excused.has(each) or @loss_at(each) is none)
+    and own.all(each => excused.has(each) or @loss_at(each, trip) is none)
     and @largest_drain(trip, @bias) is none
 }
 

@@ -7,7 +7,7 @@ import ./evidence
 import ./gains
 import ./ledger {
   Ledger, Loss, are_chained, counts_its_own, follow_each_other, has_fill_up, is_loss_in, is_within,
-  missing_at, nothing_falls_between_trips, overlap, share_everything, share_no_trip,
+  nothing_falls_between_trips, overlap, share_everything, share_no_trip,
 }
 import ./levels { Level, Measurements, levels_from_to }
 import ./matching { Receipt, Refueling, times_used }
@@ -32,17 +32,10 @@ fn Trip.stands_alone(self) -> Bool {
   @loss is not none or @is_unfinished or not @balance.burn.is_complete
 }
 
-spec fn Trip.lists_its_fill_ups(
-  self,
-  refuelings: [Refueling],
-  engine: Engine,
-  bias: Bias?,
-) -> Bool {
-  @is_unfinished or not @balance.burn.is_complete or every each in refuelings {
-    if has_fill_up(@balance, each.fill_up) {
-      missing_at(each, engine, bias) <= (@loss?.balance.unexplained else 0)
-    }
-  }
+spec fn Trip.lists_its_fill_ups(self, ledger: Ledger) -> Bool {
+  @is_unfinished
+    or not @balance.burn.is_complete
+    or ledger.are_short_by_at_most(@balance, @loss?.balance.unexplained else 0)
 }
 
 spec fn Trip.is_cut_short(self, refuelings: [Refueling], levels: [Level], motion: Motion) -> Bool {
@@ -90,9 +83,14 @@ pub fn reconcile(
     }
   }
 
-  // So is what's surely missing at a fill-up, whatever else happened in its trip.
+  // So is what's surely missing at a fill-up and over its visit, whatever else its trip has.
   claim every trip in result.trips {
-    trip.lists_its_fill_ups(result.refuelings, engine, result.bias)
+    trip.lists_its_fill_ups(Ledger {
+      levels: measured.levels,
+      refuelings: result.refuelings,
+      engine,
+      bias: result.bias,
+    })
   }
 
   // Only a trip with a fill-up that the end of the logs cuts short can be unfinished.
@@ -194,10 +192,7 @@ fn trips_in(ledger: Ledger, motion: Motion) -> List<Trip> {
   proved require ledger.is_consistent()
   claim result.map(trip => trip.balance) == ledger.trips()
   claim every trip in result { trip.has_its_loss(ledger, motion) }
-  claim every trip in result {
-    trip.lists_its_fill_ups(ledger.refuelings, ledger.engine, ledger.bias)
-  }
-
+  claim every trip in result { trip.lists_its_fill_ups(ledger) }
   claim every trip in result {
     if trip.is_unfinished { trip.is_cut_short(ledger.refuelings, ledger.levels, motion) }
   }

@@ -7,6 +7,7 @@ import ./levels { Tank }
 import ./plain { LevelLog }
 import ./simulator { Simulator }
 import ./units { Scale, Span, true_scale }
+import ./visits
 
 const limits = Limits {
   max_clock_difference: 4h,
@@ -164,7 +165,9 @@ test "however a purchase is spread over its visit, just what goes into cans is a
   truck.drive(60)
   truck.park(10)
 
-  findings = findings_of(truck)
+  // The receipts are from after the second go, so the pause adds to the clocks' difference.
+  given = Limits { ..limits, max_clock_difference: 5h }
+  findings = reconcile_logs(truck.level_log, truck.engine_log, truck.receipts, given)
   expect findings.unmatched.is_empty() and findings.leaks.is_empty()
   expect losses(findings).size == Int(has_cans)
   for loss in findings.trips.filter_map(trip => trip.loss?.balance) {
@@ -403,15 +406,21 @@ test "with no theft there's no drain, however the fuel went in and was paid for"
   seed: u32,
   calls: Calls,
 ) {
-  findings =
-    findings_of(after_calls(seed, 0, calls.map(call => Call { ..call, stolen: [none; 2] })))
+  truck = after_calls(seed, 0, calls.map(call => Call { ..call, stolen: [none; 2] }))
+  levels = survey_of(truck.level_log, [box_tank()]).measured.levels
+  findings = findings_of(truck)
   paid = findings.refuelings.filter(each => each.bought() > 0)
   for trip in findings.trips {
     loss = trip.loss?.balance else continue
+    own = paid.filter(each => overlaps(loss, each.fill_up.span()))
+    is_fill_up_or_visit = own.any(each => {
+      (before, after) = (each.fill_up.before, each.fill_up.after)
+      visit = visits.find(each.fill_up, trip.balance.span(), levels, findings.refuelings)
+      [(before, after), (visit.first, visit.last)].has((loss.opening, loss.closing))
+    })
+
     expect loss == trip.balance
-      or paid.any(
-        each => each.fill_up.span() == loss.span() and each.bought() == loss.intake.bought
-      )
+      or (is_fill_up_or_visit and own.sum(each => each.bought()) == loss.intake.bought)
   }
 }
 

@@ -1,9 +1,12 @@
 // A fill-up's visit is the time around it in which the rest of its purchase may go in, as when the
 // driver waits for the foam to settle, or pumps at two goes.
-import ./fill_ups { FillUp }
-import ./levels { Level }
-import ./matching { Refueling }
+import ./fill_ups { FillUp, are_among }
+import ./levels { Level, are_in_order }
+import ./matching { Refueling, fill_ups_of }
 import ./units { Span }
+
+// How long before a fill-up its visit may begin, and how long after it end, until it's widened.
+const max_wait = 60m
 
 pub data Visit { first: Level, last: Level }
 
@@ -34,4 +37,34 @@ pub spec fn visit_of(
 
 spec fn joins(fill_up: FillUp, reach: Span, trip: Span) -> Bool {
   trip.from <= fill_up.before.time <= reach.to and reach.from <= fill_up.after.time <= trip.to
+}
+
+// This searches only near the fill-up, since a parked truck's trip can last for months.
+pub fn find(fill_up: FillUp, trip: Span, levels: [Level], refuelings: [Refueling]) -> Visit {
+  proved require are_in_order(levels), are_among(fill_ups_of(refuelings), levels)
+  proved require fill_ups_of(refuelings).has(fill_up)
+  proved require trip.from <= fill_up.before.time, fill_up.after.time <= trip.to
+  claim result == visit_of(fill_up, trip, levels, refuelings)
+
+  (before, after) = (fill_up.before, fill_up.after)
+  (from, to) = (max(trip.from, before.time - max_wait), min(trip.to, after.time + max_wait))
+  start = levels.partition_point(level => level.time < from)
+  end = levels.partition_point(level => level.time <= to)
+  first = levels[start..].first_where(level => level.stop == before.stop) else before
+  last = levels[..end].last_where(level => level.stop == after.stop) else after
+
+  // The fill-up itself is among those that have a level from `first` to `last`.
+  over_by_first = refuelings.partition_point(each => {
+    each.fill_up.after.time < first.time or each.fill_up.after.time <= trip.from
+  })
+
+  begun_by_last = refuelings.partition_point(each => {
+    each.fill_up.before.time <= last.time and each.fill_up.before.time < trip.to
+  })
+
+  (earliest, latest) = (refuelings[over_by_first].fill_up, refuelings[begun_by_last - 1].fill_up)
+  Visit {
+    first: if earliest.before.time < first.time { earliest.before } else { first },
+    last: if latest.after.time > last.time { latest.after } else { last },
+  }
 }
