@@ -1,7 +1,7 @@
 # Notes
 
 ## Open questions about the spec
-None.
+- **May a visit's surplus hide a theft from a full tank?** Today it may not. Rules 9 and 17 clash there, and 9 is kept, since the ticket on visits only gives up cans. With 150 in on a receipt for 120, then 500 to the brim on one for 500, and 30 gone by morning, the 30 is listed. The price is that a false full reading, as from foam, can keep an honest driver's top-ups from counting.
 
 ## Rules that must always hold
 1. No receipt is counted twice or dropped: each matches one fill-up, or is listed as unmatched.
@@ -20,7 +20,7 @@ None.
 14. Fuel that only warms or cools in a tank is never a loss, if each level's sensors are as accurate as stated and its temperatures are within their ranges.
 15. A trip that opens or closes without a temperature, on a truck with a temperature log, is always listed, as a loss or to check.
 16. Fuel that's missing beyond the uncertainty, both at a fill-up and over its visit, is always listed, as a loss or to check, whatever else happened in its trip. A trip has one row (13), so a larger loss there stands for it.
-17. A fill-up is never a loss by itself if its visit shows that all that was bought is in the tank or burned.
+17. A fill-up is never a loss by itself if its visit shows that all that was bought is in the tank or burned. The exception is fuel that's gone from its full tank (9).
 
 ## Other rules
 **Files**
@@ -80,6 +80,7 @@ None.
 - A drain that's beyond its uncertainty by less than an engine row may be missed. None is looked for in a trip whose engine log has a gap.
 - A fill-up isn't judged by itself in a trip whose engine log has a gap. If a drain and a fill-up are equally far beyond their uncertainties, the drain is listed.
 - A visit is balanced as a trip is. So a fill-up with no receipt in it counts as fuel that went in, and makes up for no other's shortfall. Less is missing over a visit if its unexplained amount is smaller, whatever the two uncertainties are.
+- A visit doesn't take a fill-up's place if it would list less than is surely gone from its full tank. That's what both the receipts and the full tank show to have gone in, less the gain to its last level and its uncertainty.
 - A stand is measured against a loss's exact times, though the report shows them without their seconds.
 - A trip or total has a loss only by its unfinished fill-ups if it's within its own uncertainty once their shortfalls (Bought less Measured) are taken off. A trip must also have no drain, and no other fill-up that's still a loss once its visit is judged. Otherwise it's judged as usual, with the shortfalls in it.
 - An unfinished trip has one row to check, even if it's also a surplus or lacks a temperature. One with an engine log gap stays that.

@@ -229,6 +229,13 @@ spec fn missing_at(refueling: Refueling, engine: Engine, bias: Bias?) -> Int {
   bought - bought.ceil_div(200) - burn.volume - rise - uncertainty
 }
 
+// As much of that as a full tank shows to have gone in, and so not into cans.
+spec fn missing_from_full_tank(refueling: Refueling, engine: Engine, bias: Bias?) -> Int {
+  when_full = refueling.fill_up.gain_when_full else return 0
+  bought = refueling.receipts.sum(receipt => Int(receipt.volume))
+  missing_at(refueling, engine, bias) - max(bought - when_full, 0)
+}
+
 // Whether it runs from a paid fill-up's first level to its last, and counts just that time's fuel.
 spec fn is_balance_of(balance: Balance, refueling: Refueling, engine: Engine) -> Bool {
   refueling.receipts.size > 0
@@ -276,33 +283,32 @@ spec fn Ledger.owed_for(self, refueling: Refueling, trip: Balance) -> Int {
 }
 
 // Whether it's the balance of this paid fill-up or of its visit, and no more than is missing over
-// that visit. So a fill-up whose visit accounts for all its fuel is never a loss.
-spec fn is_loss_at(
-  loss: Balance,
-  refueling: Refueling,
-  visit: Visit,
-  refuelings: [Refueling],
-  engine: Engine,
-) -> Bool {
-  is_visit = refueling.receipts.size > 0
-    and loss.opening == visit.first
-    and loss.closing == visit.last
-    and counts_its_own(loss, refuelings, engine.rows())
-  (is_visit or is_balance_of(loss, refueling, engine))
-    and loss.unexplained <= short_over(visit, refuelings, engine)
+// that visit. So a fill-up whose visit accounts for all its fuel is never a loss, unless fuel went
+// from its full tank.
+spec fn Ledger.is_loss_at(self, loss: Balance, refueling: Refueling, trip: Balance) -> Bool {
+  visit = visit_of(refueling.fill_up, trip.span(), @levels, @refuelings)
+  if is_balance_of(loss, refueling, @engine) {
+    loss.unexplained <= short_over(visit, @refuelings, @engine)
+      or missing_from_full_tank(refueling, @engine, @bias) > 0
+  } else {
+    refueling.receipts.size > 0
+      and loss.opening == visit.first
+      and loss.closing == visit.last
+      and counts_its_own(loss, @refuelings, @engine.rows())
+  }
 }
 
 // A fill-up with receipts is judged by itself too, as a trip is. If that's a loss, and less is
 // missing over its visit, the visit takes its place.
 fn Ledger.loss_at(self, refueling: Refueling, trip: Balance) -> Balance? {
-  spec own_visit = visit_of(refueling.fill_up, trip.span(), @levels, @refuelings)
   proved require @is_consistent(), @can_cut_at(trip.opening), @can_cut_at(trip.closing)
   proved require @refuelings.has(refueling), has_fill_up(trip, refueling.fill_up)
   claim if result is some(loss) {
-    loss.verdict() is :loss and is_loss_at(loss, refueling, own_visit, @refuelings, @engine)
+    loss.verdict() is :loss and @is_loss_at(loss, refueling, trip)
   }
 
   claim @owed_for(refueling, trip) <= (result?.surely_missing() else 0)
+  claim missing_from_full_tank(refueling, @engine, @bias) <= (result?.unexplained else 0)
 
   if refueling.receipts.is_empty() { return none }
   fill_up = refueling.fill_up
@@ -312,25 +318,23 @@ fn Ledger.loss_at(self, refueling: Refueling, trip: Balance) -> Balance? {
   visit = visits.find(fill_up, trip.span(), @levels, @refuelings)
   over_visit = @balance(visit.first, visit.last)
   if over_visit.unexplained >= alone.unexplained { return alone }
-  if over_visit.verdict() is :loss { over_visit } else { none }
+  shown = if over_visit.verdict() is :loss { over_visit } else { none }
+
+  // No drain begins at a full tank, so nothing but its fill-up can list a theft from one.
+  when_full = fill_up.gain_when_full else return shown
+  stolen = alone.surely_missing() - max(refueling.bought() - when_full, 0)
+  if stolen > (shown?.unexplained else 0) { alone } else { shown }
 }
 
-// Whether this is a loss, and is either the whole balance, or a drain, fill-up or visit within it.
-pub spec fn is_loss_in(
-  loss: Balance,
-  whole: Balance,
-  levels: [Level],
-  refuelings: [Refueling],
-  engine: Engine,
-) -> Bool {
-  whole.burn.is_complete
+// Whether this is a loss, and is either the whole trip, or a drain, fill-up or visit within it.
+pub spec fn Ledger.is_loss_in(self, loss: Balance, trip: Balance) -> Bool {
+  trip.burn.is_complete
     and loss.burn.is_complete
     and loss.unexplained > loss.uncertainty
-    and whole.opening.time <= loss.opening.time
-    and loss.closing.time <= whole.closing.time
-    and (loss == whole or is_drain(loss, levels, engine) or any each in refuelings {
-      visit = visit_of(each.fill_up, whole.span(), levels, refuelings)
-      is_loss_at(loss, each, visit, refuelings, engine)
+    and trip.opening.time <= loss.opening.time
+    and loss.closing.time <= trip.closing.time
+    and (loss == trip or is_drain(loss, @levels, @engine) or any each in @refuelings {
+      has_fill_up(trip, each.fill_up) and @is_loss_at(loss, each, trip)
     })
 }
 
@@ -338,7 +342,7 @@ pub spec fn is_loss_in(
 fn Ledger.worst_part(self, trip: Balance) -> Balance? {
   proved require @is_consistent(), @can_cut_at(trip.opening), @can_cut_at(trip.closing)
   proved require trip.burn.is_complete
-  claim if result is some(loss) { is_loss_in(loss, trip, @levels, @refuelings, @engine) }
+  claim if result is some(loss) { @is_loss_in(loss, trip) }
   claim @are_short_by_at_most(trip, result?.surely_missing() else 0)
 
   var worst = @largest_drain(trip, @bias)
@@ -360,7 +364,10 @@ fn Ledger.largest_drain(self, whole: Balance, bias: Bias?) -> Balance? {
 
 pub spec fn Ledger.are_short_by_at_most(self, trip: Balance, volume: Int) -> Bool {
   every each in @refuelings {
-    if has_fill_up(trip, each.fill_up) { @owed_for(each, trip) <= volume }
+    if has_fill_up(trip, each.fill_up) {
+      @owed_for(each, trip) <= volume
+        and (volume > 0 or missing_from_full_tank(each, @engine, @bias) <= 0)
+    }
   }
 }
 
@@ -374,7 +381,7 @@ fn loss_of(whole: Balance, worst_part: Balance?) -> Balance? {
 
 pub fn Ledger.loss_in(self, trip: Balance) -> Balance? {
   proved require @is_consistent(), @can_cut_at(trip.opening), @can_cut_at(trip.closing)
-  claim if result is some(loss) { is_loss_in(loss, trip, @levels, @refuelings, @engine) }
+  claim if result is some(loss) { @is_loss_in(loss, trip) }
   claim if trip.verdict() is :loss {
     result is some(loss) and loss.unexplained >= trip.unexplained
   }

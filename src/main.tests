@@ -1207,3 +1207,19 @@ test "or if more is" with scenarios {
   logs = after_a_gain_of_70() + parked([(730, 170), (740, 500), (760, 495)])
   expect_report("visit-worse.txt", [logs], "R1,WA1,2027-01-04 12:20,360,Kutno\n")
 }
+
+// 150 liters go in, and half an hour later the 500 that fill the tank to the brim.
+test "a visit's surplus may explain cards at the brim, but hides no theft from it" with scenarios {
+  (first_card, second_card, left, listed) = each(
+    (120, 530, 699, "losses: none"),
+    (120, 500, 670, "WGM1 1 30.000 8.900"),
+    (120, 500, 600, "WGM1 1 100.000 8.900"),
+    (142, 500, 600, "WGM1 1 92.000 9.610"),
+  )
+  with_fleet(() => {
+    write_logs("WGM1", parked([(0, 50), (10, 200), (40, 200), (50, 700), (600, left)]))
+    rows = "1,WGM1,{minute(10)},{first_card}\n2,WGM1,{minute(50)},{second_card}"
+    write_file("fleet/receipts.csv", "receipt,truck,time,liters\n{rows}")
+    expect run_command("fleet --summary").stdout.words().list().join(" ").contains(listed)
+  })
+}

@@ -6,7 +6,7 @@ import ./engine { Engine }
 import ./evidence
 import ./gains
 import ./ledger {
-  Ledger, Loss, are_chained, counts_its_own, follow_each_other, has_fill_up, is_loss_in, is_within,
+  Ledger, Loss, are_chained, counts_its_own, follow_each_other, has_fill_up, is_within,
   nothing_falls_between_trips, overlap, share_everything, share_no_trip,
 }
 import ./levels { Level, Measurements, levels_from_to }
@@ -66,6 +66,13 @@ pub fn reconcile(
   limits: Limits,
 ) -> Findings {
   spec balances = result.trips.map(trip => trip.balance)
+  spec books = Ledger {
+    levels: (old measured).levels,
+    refuelings: result.refuelings,
+    engine: old engine,
+    bias: result.bias,
+  }
+
   proved require engine.knows_all(measured.levels, measured.full_tanks)
 
   // No receipt is counted twice or dropped.
@@ -83,15 +90,9 @@ pub fn reconcile(
     }
   }
 
-  // So is what's surely missing at a fill-up and over its visit, whatever else its trip has.
-  claim every trip in result.trips {
-    trip.lists_its_fill_ups(Ledger {
-      levels: measured.levels,
-      refuelings: result.refuelings,
-      engine,
-      bias: result.bias,
-    })
-  }
+  // So is what's surely missing at a fill-up and over its visit, whatever else its trip has. No
+  // visit leaves a theft from a paid full tank unlisted.
+  claim every trip in result.trips { trip.lists_its_fill_ups(books) }
 
   // Only a trip with a fill-up that the end of the logs cuts short can be unfinished.
   claim every trip in result.trips {
@@ -101,11 +102,9 @@ pub fn reconcile(
   }
 
   // Every loss is beyond the uncertainty, either of its trip or of a drain, fill-up or visit within
-  // it. A fill-up's is never more than is missing over its visit.
+  // it. A fill-up's is never more than is missing over its visit, but for a theft from a full tank.
   claim every trip in result.trips {
-    if trip.loss is some(loss) {
-      is_loss_in(loss.balance, trip.balance, measured.levels, result.refuelings, engine)
-    }
+    if trip.loss is some(loss) { books.is_loss_in(loss.balance, trip.balance) }
   }
 
   // So is every leak, and a truck that's short overall has something to be listed for.
@@ -183,7 +182,7 @@ pub fn reconcile(
 
 spec fn Trip.has_its_loss(self, ledger: Ledger, motion: Motion) -> Bool {
   loss = @loss else return @is_unfinished or @balance.verdict() is not :loss
-  is_loss_in(loss.balance, @balance, ledger.levels, ledger.refuelings, ledger.engine)
+  ledger.is_loss_in(loss.balance, @balance)
     and (@balance.verdict() is not :loss or loss.balance.unexplained >= @balance.unexplained)
     and not (stood_long(motion.rows, loss.span) and loss.place is :on_the_road | :at_a_fill_up)
 }

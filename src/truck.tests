@@ -611,6 +611,30 @@ test "a theft of any size from a brimming tank is a loss, unless the engine log 
   }
 }
 
+test "no surplus within its visit hides a theft from a paid full tank" (
+  seed: u32,
+  extra: u8,
+  unpaid: u8,
+  splashes: [Splash?; 4],
+) {
+  stolen = 25 + Int(extra) % 100
+  var truck = Simulator { ..Simulator(seed), fuel: 200_000 }
+  truck.park(5)
+  truck.pump(150)
+  truck.pay(150 - Int(unpaid) % 60)
+  truck.park(30)
+  truck.fuel += 360_000
+  truck.pay(360)
+  truck.park(300)
+  truck.fuel -= stolen * 1000
+  truck.park(5)
+  for splash in splashes.filter_map(splash => splash) { add_splash(edit truck, splash) }
+
+  // The last 10 liters were above the table, and the rest is measured to 10.
+  [trip] = losses(findings_of(truck)) else panic("there should be one loss")
+  expect trip.loss is some(loss) and loss.balance.unexplained >= 1000 * (stolen - 20)
+}
+
 test "filling up again at once doesn't hide a theft from a full tank" (
   seed: u32,
   extra: u8,
