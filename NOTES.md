@@ -52,7 +52,7 @@
 - Fill-ups within 15 minutes of each other are one, if each is beyond its own uncertainty. A longer pause makes two.
 - A fill-up whose receipts are too large to fit it exactly takes in the next gain, or else the previous one, if they then fit exactly by its good levels alone. Exactly means within its uncertainty plus 0.5% of the receipts.
 - That gain is a fill-up with no receipt, or a gain across a drive that's beyond its own uncertainty, even if under a quarter of the burn. At most 60 minutes may separate the two, from level to level. A fill-up with a full tank takes in no later gain.
-- No gain is taken in within a trip that would then list less than its drains surely show. That can happen if it has an engine log gap, two drains, or a part of a leak.
+- No gain is taken in within a trip that would then list less than its drains surely show. That can happen if it has an engine log gap, two drains, or a part of a leak. It has to hold both with and without visits.
 - If two fill-ups could take in the same gain, the earlier one does.
 - A fill-up's uncertainty comes from its two levels and the burn between them. A full tank adds none.
 - If a joined fill-up has no receipt, none of its full tanks counts.

@@ -14,7 +14,14 @@ import ./unfinished
 import ./units { Span, share_of }
 import ./visits { Visit, visit_of }
 
-pub data Ledger { levels: List<Level>, refuelings: List<Refueling>, engine: Engine, bias: Bias? }
+// `judges_visits` is false only while it's being settled which gains the fill-ups take in.
+pub data Ledger {
+  levels: List<Level>,
+  refuelings: List<Refueling>,
+  engine: Engine,
+  bias: Bias?,
+  judges_visits: Bool = true,
+}
 
 // The levels' times rise, and the refuelings begin and end at those levels, in order.
 pub spec fn Ledger.is_consistent(self) -> Bool {
@@ -290,6 +297,7 @@ spec fn Ledger.is_loss_at(self, loss: Balance, refueling: Refueling, trip: Balan
   if is_balance_of(loss, refueling, @engine) {
     loss.unexplained <= short_over(visit, @refuelings, @engine)
       or missing_from_full_tank(refueling, @engine, @bias) > 0
+      or not @judges_visits
   } else {
     refueling.receipts.size > 0
       and loss.opening == visit.first
@@ -314,6 +322,7 @@ fn Ledger.loss_at(self, refueling: Refueling, trip: Balance) -> Balance? {
   fill_up = refueling.fill_up
   alone = @balance_with(fill_up.before, intake_of([refueling]), fill_up.after)
   if alone.verdict() is not :loss { return none }
+  if not @judges_visits { return alone }
 
   visit = visits.find(fill_up, trip.span(), @levels, @refuelings)
   over_visit = @balance(visit.first, visit.last)

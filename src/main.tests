@@ -1208,6 +1208,14 @@ test "or if more is" with scenarios {
   expect_report("visit-worse.txt", [logs], "R1,WA1,2027-01-04 12:20,360,Kutno\n")
 }
 
+// The whole report, if the truck has these receipts, given as (minute, liters).
+fn report_of(parts: [LogRows], bought: [(Int, Int)]) -> Text {
+  write_logs("WGM1", parts)
+  rows = bought.map(((at, liters)) => "{at},WGM1,{minute(at)},{liters}\n").join("")
+  write_file("fleet/receipts.csv", "receipt,truck,time,liters\n{rows}")
+  run_command("fleet").stdout.words().list().join(" ")
+}
+
 // 150 liters go in, and half an hour later the 500 that fill the tank to the brim.
 test "a visit's surplus may explain cards at the brim, but hides no theft from it" with scenarios {
   (first_card, second_card, left, listed) = each(
@@ -1216,10 +1224,49 @@ test "a visit's surplus may explain cards at the brim, but hides no theft from i
     (120, 500, 600, "WGM1 1 100.000 8.900"),
     (142, 500, 600, "WGM1 1 92.000 9.610"),
   )
+  logs = parked([(0, 50), (10, 200), (40, 200), (50, 700), (600, left)])
   with_fleet(() => {
-    write_logs("WGM1", parked([(0, 50), (10, 200), (40, 200), (50, 700), (600, left)]))
-    rows = "1,WGM1,{minute(10)},{first_card}\n2,WGM1,{minute(50)},{second_card}"
-    write_file("fleet/receipts.csv", "receipt,truck,time,liters\n{rows}")
-    expect run_command("fleet --summary").stdout.words().list().join(" ").contains(listed)
+    expect report_of(logs, [(10, first_card), (50, second_card)]).contains(listed)
+  })
+}
+
+// In both of these, a surplus cancels two drains of 25 liters, and a fill-up could take in 40 more.
+test "a visit doesn't let a fill-up take in a gain that it otherwise wouldn't" with scenarios {
+  logs = [steady(0, "250"), drive_by_minute(5, 404)]
+    + parked([(405, 90), (415, 290), (445, 290), (455, 590), (800, 565)])
+    + parked([(1200, 565), (1210, 665), (1600, 640)])
+  with_fleet(() => {
+    report = report_of(logs, [(415, 240), (455, 250), (1210, 100)])
+    expect report.contains("06:47 2027-01-04 06:57 200.000")
+    expect report.contains("WGM1 1 25.000 6.400")
+  })
+}
+
+test "but no gain is taken in if a visit would then leave a drain hidden" with scenarios {
+  logs = parked([(0, 50), (10, 200), (40, 200), (50, 240), (400, 215)]) + parked([
+    (800, 215),
+    (810, 265),
+    (840, 265),
+    (850, 465),
+    (1200, 440),
+    (1600, 440),
+    (1610, 640),
+  ])
+  with_fleet(() => {
+    report = report_of(logs, [(10, 190), (810, 90), (850, 160), (1610, 150)])
+    expect report.contains("00:02 2027-01-04 00:12 150.000")
+    expect report.contains("WGM1 1 40.000 15.750")
+  })
+}
+
+test "a fill-up that its visit explains isn't unfinished, and keeps no other from being so"
+    with scenarios {
+  with_fleet(() => {
+    explained = report_of(topped_up() + [steady(30, "571"), unplugged(200)], [(10, 371)])
+    expect explained.contains("losses: none") and explained.contains("check: none")
+
+    logs = topped_up() + parked([(30, 571), (300, 571), (310, 671)]) + [unplugged(400)]
+    report = report_of(logs, [(10, 371), (310, 150)])
+    expect report.contains("losses: none") and report.contains("50.000 unfinished fill-up")
   })
 }

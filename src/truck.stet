@@ -250,8 +250,9 @@ fn leaks_among(trips: [Trip], ledger: Ledger) -> List<Balance> {
 // Taking in a gain can join trips. But a trip has only one row among the losses, and none if its
 // engine log has a gap. So wherever that would hide a drain, the fill-ups stay as they were found.
 fn take_in_gains(edit ledger: Ledger, motion: Motion) {
-  proved require ledger.is_consistent()
+  proved require ledger.is_consistent(), ledger.judges_visits
   claim ledger.is_consistent(),
+    ledger.judges_visits,
     ledger.levels == old ledger.levels,
     identical(ledger.engine, old ledger.engine)
   claim every receipt: Receipt {
@@ -264,16 +265,22 @@ fn take_in_gains(edit ledger: Ledger, motion: Motion) {
 
   if not ledger.refuelings.any(refueling => refueling.is_overpaid()) { return }
   found = copy ledger.refuelings
-  drained = listed_losses(ledger, motion).map(loss => drained_part(loss, ledger))
   var spared = List<Span>()
-  loop {
-    ledger.refuelings = gains.take_in(found, spared, ledger.levels, ledger.engine)
-    listed = listed_losses(ledger, motion)
-    hiding = ledger.trips()
-      .map(trip => trip.span())
-      .filter(trip => not spared.has(trip) and hides_a_drain(trip, drained, listed))
-    if hiding.is_empty() { return }
-    spared.append(hiding)
+
+  // A visit changes no fill-up unless a drain would be hidden, so this first goes without visits.
+  for judges_visits in [false, true] {
+    ledger.refuelings = found
+    ledger.judges_visits = judges_visits
+    drained = listed_losses(ledger, motion).map(loss => drained_part(loss, ledger))
+    loop {
+      ledger.refuelings = gains.take_in(found, spared, ledger.levels, ledger.engine)
+      listed = listed_losses(ledger, motion)
+      hiding = ledger.trips()
+        .map(trip => trip.span())
+        .filter(trip => not spared.has(trip) and hides_a_drain(trip, drained, listed))
+      if hiding.is_empty() { break }
+      spared.append(hiding)
+    }
   }
 }
 
