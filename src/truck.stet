@@ -263,8 +263,8 @@ fn take_in_gains(edit ledger: Ledger, motion: Motion) {
     if each.receipts.is_empty() { (old ledger.refuelings).has(each) }
   }
 
-  if not ledger.refuelings.any(refueling => refueling.is_overpaid()) { return }
   found = copy ledger.refuelings
+  if gains.take_in(found, [], ledger.levels, ledger.engine) == found { return }
   var spared = List<Span>()
 
   // A visit changes no fill-up unless a drain would be hidden, so this first goes without visits.
