@@ -12,7 +12,7 @@ import ./motion { Motion, stood_long }
 import ./rows { EngineRow }
 import ./unfinished
 import ./units { Span, share_of }
-import ./visits { Visit, visit_of }
+import ./visits { Visit, divides_none, visit_of }
 
 // `judges_visits` is false only while it's being settled which gains the fill-ups take in.
 pub data Ledger {
@@ -67,9 +67,7 @@ pub spec fn are_chained(trips: [Balance], levels: [Level]) -> Bool {
 
 // Whether a balance may begin or end here.
 spec fn Ledger.can_cut_at(self, level: Level) -> Bool {
-  @levels.has(level) and every each in @refuelings {
-    not each.fill_up.before.time < level.time < each.fill_up.after.time
-  }
+  @levels.has(level) and divides_none(level.time, @refuelings)
 }
 
 pub spec fn Ledger.is_trip(self, trip: Balance) -> Bool {
@@ -102,8 +100,18 @@ fn Ledger.is_during_fill_up(self, level: Level) -> Bool {
     and next.fill_up.before.time < level.time
 }
 
+spec fn intake_error(refuelings: [Refueling]) -> Int {
+  refuelings.sum(each => each.receipts.sum(receipt => Int(receipt.volume))).ceil_div(200)
+    + refuelings.sum(each => if each.receipts.is_empty() {
+      Int(each.fill_up.uncertainty)
+    } else {
+      0
+    })
+}
+
 fn intake_of(refuelings: [Refueling]) -> Intake {
   claim is_intake_of(result, refuelings)
+  claim result.uncertainty == intake_error(refuelings)
 
   var bought = 0, unreceipted = 0, uncertainty = 0
   for refueling in refuelings {
@@ -238,6 +246,7 @@ spec fn missing_at(refueling: Refueling, engine: Engine, bias: Bias?) -> Int {
 
 // As much of that as a full tank shows to have gone in, and so not into cans.
 spec fn missing_from_full_tank(refueling: Refueling, engine: Engine, bias: Bias?) -> Int {
+  opaque
   when_full = refueling.fill_up.gain_when_full else return 0
   bought = refueling.receipts.sum(receipt => Int(receipt.volume))
   missing_at(refueling, engine, bias) - max(bought - when_full, 0)
@@ -272,19 +281,16 @@ spec fn missing_over(visit: Visit, refuelings: [Refueling], engine: Engine, bias
   burn = engine.burned(first.time, last.time)
   if not burn.is_complete { return 0 }
   own = refuelings.filter(each => is_between(each.fill_up, first, last))
-  bought = own.sum(each => each.receipts.sum(receipt => Int(receipt.volume)))
   unreceipted = own.sum(each => if each.receipts.is_empty() { each.fill_up.size() } else { 0 })
   paid_rise = last.volume - first.volume - unreceipted
   sensor_error = if bias is some(known) { known.error_bound(paid_rise) } else { 0 }
-  intake_error = bought.ceil_div(200)
-    + own.sum(each => if each.receipts.is_empty() { Int(each.fill_up.uncertainty) } else { 0 })
-  uncertainty =
-    first.uncertainty + last.uncertainty + burn.uncertainty + intake_error + sensor_error
-  short_over(visit, refuelings, engine) - uncertainty
+  uncertainty = first.uncertainty + last.uncertainty + burn.uncertainty + sensor_error
+  short_over(visit, refuelings, engine) - intake_error(own) - uncertainty
 }
 
 // What's missing beyond the uncertainty, both at this fill-up and over its visit.
 spec fn Ledger.owed_for(self, refueling: Refueling, trip: Balance) -> Int {
+  opaque
   visit = visit_of(refueling.fill_up, trip.span(), @levels, @refuelings)
   min(missing_at(refueling, @engine, @bias), missing_over(visit, @refuelings, @engine, @bias))
 }
@@ -301,9 +307,38 @@ spec fn Ledger.is_loss_at(self, loss: Balance, refueling: Refueling, trip: Balan
   } else {
     refueling.receipts.size > 0
       and loss.opening == visit.first
+      and @can_cut_at(visit.first)
       and loss.closing == visit.last
       and counts_its_own(loss, @refuelings, @engine.rows())
   }
+}
+
+fn Ledger.balance_at(self, refueling: Refueling) -> Balance {
+  proved require @is_consistent(), refueling.fill_up.is_among(@levels), refueling.receipts.size > 0
+  claim is_balance_of(result, refueling, @engine)
+  claim missing_at(refueling, @engine, @bias)
+    == if result.burn.is_complete { result.surely_missing() } else { 0 }
+
+  @balance_with(refueling.fill_up.before, intake_of([refueling]), refueling.fill_up.after)
+}
+
+fn Ledger.balance_over(self, visit: Visit) -> Balance {
+  proved require @is_consistent(), @can_cut_at(visit.first), @can_cut_at(visit.last)
+  proved require visit.first.time < visit.last.time
+  claim result.opening == visit.first, result.closing == visit.last
+  claim counts_its_own(result, @refuelings, @engine.rows())
+  claim short_over(visit, @refuelings, @engine) == result.unexplained
+  claim missing_over(visit, @refuelings, @engine, @bias)
+    == if result.burn.is_complete { result.surely_missing() } else { 0 }
+
+  proof those_between_are_a_run(
+    @refuelings,
+    visit.first,
+    visit.last,
+    @refuelings_done_by(visit.first),
+    @refuelings_done_by(visit.last),
+  )
+  @balance(visit.first, visit.last)
 }
 
 // A fill-up with receipts is judged by itself too, as a trip is. If that's a loss, and less is
@@ -320,12 +355,11 @@ fn Ledger.loss_at(self, refueling: Refueling, trip: Balance) -> Balance? {
 
   if refueling.receipts.is_empty() { return none }
   fill_up = refueling.fill_up
-  alone = @balance_with(fill_up.before, intake_of([refueling]), fill_up.after)
+  alone = @balance_at(refueling)
   if alone.verdict() is not :loss { return none }
   if not @judges_visits { return alone }
 
-  visit = visits.find(fill_up, trip.span(), @levels, @refuelings)
-  over_visit = @balance(visit.first, visit.last)
+  over_visit = @balance_over(visits.find(fill_up, trip.span(), @levels, @refuelings))
   if over_visit.unexplained >= alone.unexplained { return alone }
   shown = if over_visit.verdict() is :loss { over_visit } else { none }
 
@@ -355,7 +389,13 @@ fn Ledger.worst_part(self, trip: Balance) -> Balance? {
   claim @are_short_by_at_most(trip, result?.surely_missing() else 0)
 
   var worst = @largest_drain(trip, @bias)
-  for refueling in @refuelings_between(trip.opening, trip.closing) {
+  own = @refuelings_between(trip.opening, trip.closing)
+  for i, refueling in own {
+    invariant if worst is some(loss) { @is_loss_in(loss, trip) }
+    invariant every each in own[..i] {
+      @is_short_by_at_most(each, trip, worst?.surely_missing() else 0)
+    }
+
     if @loss_at(refueling, trip) is some(loss)
         and loss.surely_missing() > (worst?.surely_missing() else 0) {
       worst = loss
@@ -371,12 +411,15 @@ fn Ledger.largest_drain(self, whole: Balance, bias: Bias?) -> Balance? {
   drains.largest(levels_from_to(@levels, whole.opening, whole.closing), @engine, bias)
 }
 
+// If the volume is 0, nothing is gone from its full tank either.
+spec fn Ledger.is_short_by_at_most(self, refueling: Refueling, trip: Balance, volume: Int) -> Bool {
+  @owed_for(refueling, trip) <= volume
+    and (volume > 0 or missing_from_full_tank(refueling, @engine, @bias) <= 0)
+}
+
 pub spec fn Ledger.are_short_by_at_most(self, trip: Balance, volume: Int) -> Bool {
   every each in @refuelings {
-    if has_fill_up(trip, each.fill_up) {
-      @owed_for(each, trip) <= volume
-        and (volume > 0 or missing_from_full_tank(each, @engine, @bias) <= 0)
-    }
+    if has_fill_up(trip, each.fill_up) { @is_short_by_at_most(each, trip, volume) }
   }
 }
 
@@ -391,6 +434,10 @@ fn loss_of(whole: Balance, worst_part: Balance?) -> Balance? {
 pub fn Ledger.loss_in(self, trip: Balance) -> Balance? {
   proved require @is_consistent(), @can_cut_at(trip.opening), @can_cut_at(trip.closing)
   claim if result is some(loss) { @is_loss_in(loss, trip) }
+  claim if result is some(loss) {
+    @levels.has(loss.opening) and (loss.intake == no_intake or @can_cut_at(loss.opening))
+  }
+
   claim if trip.verdict() is :loss {
     result is some(loss) and loss.unexplained >= trip.unexplained
   }

@@ -39,12 +39,25 @@ spec fn joins(fill_up: FillUp, reach: Span, trip: Span) -> Bool {
   trip.from <= fill_up.before.time <= reach.to and reach.from <= fill_up.after.time <= trip.to
 }
 
+pub spec fn divides_none(moment: Moment, refuelings: [Refueling]) -> Bool {
+  every each in refuelings {
+    not each.fill_up.before.time < moment < each.fill_up.after.time
+  }
+}
+
 // This searches only near the fill-up, since a parked truck's trip can last for months.
 pub fn find(fill_up: FillUp, trip: Span, levels: [Level], refuelings: [Refueling]) -> Visit {
   proved require are_in_order(levels), are_among(fill_ups_of(refuelings), levels)
   proved require fill_ups_of(refuelings).has(fill_up)
   proved require trip.from <= fill_up.before.time, fill_up.after.time <= trip.to
+  proved require divides_none(trip.from, refuelings), divides_none(trip.to, refuelings)
   claim result == visit_of(fill_up, trip, levels, refuelings)
+
+  // It has the whole fill-up, is within the trip, and can be balanced.
+  claim trip.from <= result.first.time <= fill_up.before.time
+  claim fill_up.after.time <= result.last.time <= trip.to
+  claim levels.has(result.first), divides_none(result.first.time, refuelings)
+  claim levels.has(result.last), divides_none(result.last.time, refuelings)
 
   (before, after) = (fill_up.before, fill_up.after)
   (from, to) = (max(trip.from, before.time - max_wait), min(trip.to, after.time + max_wait))
