@@ -63,8 +63,10 @@ pub fn find(fill_up: FillUp, trip: Span, levels: [Level], refuelings: [Refueling
   (from, to) = (max(trip.from, before.time - max_wait), min(trip.to, after.time + max_wait))
   start = levels.partition_point(level => level.time < from)
   end = levels.partition_point(level => level.time <= to)
-  first = levels[start..].first_where(level => level.stop == before.stop) else before
-  last = levels[..end].last_where(level => level.stop == after.stop) else after
+  first = levels[start..].first_where(level => level.stop == before.stop)
+    else panic("the fill-up's first level is there")
+  last = levels[..end].last_where(level => level.stop == after.stop)
+    else panic("the fill-up's last level is there")
 
   // The fill-up itself is among those that have a level from `first` to `last`.
   over_by_first = refuelings.partition_point(each => {
