@@ -1,8 +1,5 @@
 # Notes
 
-## Open questions about the spec
-- **May a visit's surplus hide a theft from a full tank?** Today it may not. Rules 9 and 17 clash there, and 9 is kept, since the ticket on visits only gives up cans. With 150 in on a receipt for 120, then 500 to the brim on one for 500, and 30 gone by morning, the 30 is listed. The price is that a false full reading, as from foam, can keep an honest driver's top-ups from counting.
-
 ## Rules that must always hold
 1. No receipt is counted twice or dropped: each matches one fill-up, or is listed as unmatched.
 2. Every trip balances to the milliliter, with its unexplained amount shown, and no fuel falls between trips.
@@ -12,9 +9,9 @@
 6. A row that can't be read stops the run, with its file and line. It's never skipped or guessed at.
 7. No level rests on a reading at or beyond an end of its tank's table, either as it is or with its sensor's stated error taken out.
 8. A loss is never put down to the road alone, or to a fill-up alone, if the truck stood for over 30 minutes at a stretch within its times.
-9. If a receipt matches a full tank, all the fuel that's then missing beyond the uncertainty is listed, however much it is: as a loss, or as a trip to check if the engine log has a gap. The exception is that a joined refill with no receipt, or an earlier gain that the fill-up takes in, is set against the theft.
+9. If a receipt matches a full tank, all the fuel that's then missing beyond the uncertainty is listed, however much it is: as a loss, or as a trip to check if the engine log has a gap. No visit hides it. The exception is that a joined refill with no receipt, or an earlier gain that the fill-up takes in, is set against the theft.
 10. The full tanks that no receipt matches, taken all together, change nothing in the report.
-11. Taking in a gain never hides a drain.
+11. Taking in a gain never hides a drain. So a gain is left out if a visit would otherwise leave one hidden.
 12. Over six logged hours before a truck's first level, or after its last, are always listed.
 13. No two of a truck's listed losses share a trip.
 14. Fuel that only warms or cools in a tank is never a loss, if each level's sensors are as accurate as stated and its temperatures are within their ranges.
