@@ -1270,3 +1270,113 @@ test "a fill-up that its visit explains isn't unfinished, and keeps no other fro
     expect report.contains("losses: none") and report.contains("50.000 unfinished fill-up")
   })
 }
+
+test "a visit explains two cards at the brim, but not a theft from that full tank" with scenarios {
+  trucks = [570, 599].map(left => parked([(0, 50), (10, 200), (40, 200), (50, 600), (600, left)]))
+  bought = """
+    R1,WA1,2027-01-04 00:10,120,Kutno
+    R2,WA1,2027-01-04 00:50,400,Kutno
+    R3,WA2,2027-01-04 00:10,120,Kutno
+    R4,WA2,2027-01-04 00:50,430,Kutno
+    """
+  expect_report("visit-at-the-brim.txt", trucks, bought)
+}
+
+test "a gain is left out if it would hide a drain, either without visits or with them"
+    with scenarios {
+  trucks = [
+    [steady(0, "170"), drive_burning(5, 405, 2500)]
+      + parked([(406, 10), (416, 210), (446, 210), (456, 510), (800, 485)])
+      + parked([(1200, 485), (1210, 585), (1600, 560)]),
+    parked([(0, 50), (10, 200), (40, 200), (50, 240), (400, 215), (800, 215), (810, 265)])
+      + parked([(840, 265), (850, 465), (1200, 440), (1600, 440), (1610, 590)]),
+  ]
+  bought = """
+    R1,WA1,2027-01-04 06:56,240,Kutno
+    R2,WA1,2027-01-04 07:36,250,Kutno
+    R3,WA1,2027-01-04 20:10,100,Kutno
+    R4,WA2,2027-01-04 00:10,190,Kutno
+    R5,WA2,2027-01-04 13:30,90,Kutno
+    R6,WA2,2027-01-04 14:10,160,Kutno
+    R7,WA2,2027-01-05 02:50,100,Kutno
+    """
+  expect_report("gains-beside-visits.txt", trucks, bought)
+}
+
+test "a trip and its drain each allow for a sensor that was found to read low" with scenarios {
+  var logs: List<LogRows> = [steady(0, "470")]
+  for start in [0, 756, 1512] {
+    logs.push(drive_burning(start + 5, start + 605, 2500))
+    logs.append(parked([(606, 188), (676, 188), (686, 470), (756, 470)].map(((at, height)) => {
+      (start + at, height)
+    })))
+  }
+
+  logs.extend([drive_burning(2273, 2873, 2500), steady(2874, "188"), steady(3354, "141")])
+  bought = """
+    R1,WA1,2027-01-04 11:26,300,Kutno
+    R2,WA1,2027-01-05 00:02,300,Kutno
+    R3,WA1,2027-01-05 12:38,300,Kutno
+    """
+  expect_report("drain-with-a-low-sensor.txt", [logs], bought)
+}
+
+test "an unfinished trip that lacks a temperature stays unfinished, and one with a gap stays a gap"
+    with scenarios {
+  trucks = [
+    parked([(0, 200), (10, 450)]) + [unplugged(100), temperatures_at([(100, "15")])],
+    [steady(0, "230"), LogRows { ..drive_burning(5, 65, 2500), engine: "" }]
+      + parked([(65, 200), (75, 450)])
+      + [unplugged(165)],
+  ]
+  bought = "R1,WA1,2027-01-04 00:10,400,Kutno\nR2,WA2,2027-01-04 01:15,400,Kutno\n"
+  expect_report("unfinished-or-a-gap.txt", trucks, bought)
+}
+
+test "a leak may run over all the trips, or over those after a surplus" with scenarios {
+  heights: List<List<Int>> = [[486, 472, 458], [500, 485, 470, 455]]
+  trucks = heights.map(at_stops => {
+    var logs: List<LogRows> = [steady(0, "500")]
+    for i, height in at_stops {
+      logs.extend([drive_burning(26 * i + 5, 26 * i + 25, 2500), steady(26 * i + 26, "{height}")])
+    }
+
+    logs
+  })
+
+  expect_report("leaks.txt", trucks)
+}
+
+test "a receipt matches up to the given clock difference, with the engine's options set too"
+    with scenarios {
+  var drive = LogRows { ..drive_burning(5, 205, 0), engine: "{minute(5).seconds()},0\n" }
+  for now in 25..=205 by 20 { drive.engine.add("{minute(now).seconds()},10000\n") }
+  logs = [steady(0, "400"), drive] + parked([(206, 290), (216, 490), (300, 490)])
+  expect_report(
+    "options.txt",
+    [logs, logs],
+    "R1,WA1,2027-01-04 04:08,200,Kutno\nR2,WA2,2027-01-04 04:09,200,Kutno\n",
+    command: "fleet --clock-difference 30m --engine-tolerance 5 --engine-gap 20m",
+  )
+}
+
+test "logs may be in RFC 3339 with different zones, and a total may be a surplus" with scenarios {
+  var rows = LogRows {}
+  for i in 0..5 { rows.levels.add("2027-01-04T01:0{i}:00+01:00,0,400\n") }
+  rows.levels.add("2027-01-04T01:06:00+01:00,80,\n2027-01-04T04:24:00+01:00,80,\n")
+  for i in 26..=30 { rows.levels.add("2027-01-04T04:{i}:00+01:00,0,315\n") }
+  for now in 5..=205 by 5 {
+    rows.engine.add("{minute(now)},{if now == 5 { 0 } else { 2500 }}\n")
+  }
+
+  expect_report("surplus-and-a-stray.txt", [[rows]], "R1,WA9,2027-01-04 01:40,250,Kutno\n")
+}
+
+test "a receipt that's given twice stops the run" with scenarios {
+  row = "R1,WGM1,2027-01-04 00:10,300,Kutno\n"
+  with_fleet(() => {
+    write_logs("WGM1", parked([(0, 200), (10, 500)]))
+    write_file("fleet/receipts.csv", "receipt,truck,time,liters,place\n{row}{row}")
+    expect run_command("fleet") == refusal("receipts.csv, line 3: receipt R1 is already on line 2")
+  })
+}
