@@ -1,4 +1,5 @@
 // The account of the fuel between two steady levels, and whether it shows a loss.
+import ./bias { Bias }
 import ./engine { Burn }
 import ./levels { Level }
 import ./units { Span }
@@ -24,13 +25,13 @@ pub type Balance {
   claim @uncertainty
     >= @opening.uncertainty + @intake.uncertainty + @burn.uncertainty + @closing.uncertainty
 
-// `bias_error` is how far off the change of level is, if the sensor is known to read high or low.
+// With a `bias`, the uncertainty also covers how far off that sensor's change of level is.
 pub fn Balance.new(
   opening: Level,
   intake: Intake,
   burn: Burn,
   closing: Level,
-  bias_error: Size = 0,
+  bias: Bias? = none,
 ) -> Balance {
   claim result.opening == opening, result.intake == intake
   claim result.burn == burn, result.closing == closing
@@ -39,8 +40,15 @@ pub fn Balance.new(
       + intake.uncertainty
       + burn.uncertainty
       + closing.uncertainty
-      + bias_error
+      + if bias is some(known) {
+        known.error_bound(closing.volume - opening.volume - intake.unreceipted)
+      } else {
+        0
+      }
 
+  // An unreceipted fill-up was measured by the same sensor, so its share of the error cancels out.
+  measured_change = closing.volume - opening.volume - intake.unreceipted
+  bias_error = if bias is some(known) { known.error_in(measured_change) } else { 0 }
   expected = opening.volume + intake.bought + intake.unreceipted - burn.volume
   Balance {
     opening,

@@ -20,8 +20,7 @@ pub spec fn is_drain(drain: Balance, levels: [Level], engine: Engine) -> Bool {
 pub fn between(opening: Level, closing: Level, engine: Engine, bias: Bias?) -> Balance {
   proved require engine.knows(opening.time), engine.knows(closing.time)
 
-  bias_error = if bias is some(known) { known.error_in(closing.volume - opening.volume) } else { 0 }
-  Balance(opening, no_intake, engine.burned(opening.time, closing.time), closing, bias_error)
+  Balance(opening, no_intake, engine.burned(opening.time, closing.time), closing, bias)
 }
 
 // The drain that's furthest beyond its uncertainty, if any is a loss.

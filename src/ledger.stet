@@ -139,16 +139,8 @@ fn Ledger.balance(self, opening: Level, closing: Level) -> Balance {
     @refuelings_done_by(opening),
     @refuelings_done_by(closing),
   )
-  @balance_with(opening, intake_of(@refuelings_between(opening, closing)), closing)
-}
-
-fn Ledger.balance_with(self, opening: Level, intake: Intake, closing: Level) -> Balance {
-  proved require @engine.knows(opening.time), @engine.knows(closing.time)
-
-  // An unreceipted fill-up was measured by the same sensor, so its share of the error cancels out.
-  measured_change = closing.volume - opening.volume - intake.unreceipted
-  bias_error = if @bias is some(known) { known.error_in(measured_change) } else { 0 }
-  Balance(opening, intake, @engine.burned(opening.time, closing.time), closing, bias_error)
+  intake = intake_of(@refuelings_between(opening, closing))
+  Balance(opening, intake, @engine.burned(opening.time, closing.time), closing, @bias)
 }
 
 // The balance from the first level to the last. The errors of the levels between them cancel out,
@@ -319,7 +311,8 @@ fn Ledger.balance_at(self, refueling: Refueling) -> Balance {
   claim missing_at(refueling, @engine, @bias)
     == if result.burn.is_complete { result.surely_missing() } else { 0 }
 
-  @balance_with(refueling.fill_up.before, intake_of([refueling]), refueling.fill_up.after)
+  (before, after) = (refueling.fill_up.before, refueling.fill_up.after)
+  Balance(before, intake_of([refueling]), @engine.burned(before.time, after.time), after, @bias)
 }
 
 fn Ledger.balance_over(self, visit: Visit) -> Balance {
