@@ -8,10 +8,9 @@ import ./engine { Engine, logged_between }
 import ./fill_ups { FillUp, are_among }
 import ./levels { Level, levels_from_to }
 import ./matching { Refueling, fill_ups_of, pump_tolerance }
-import ./motion { Motion, stood_long }
 import ./rows { EngineRow }
 import ./unfinished
-import ./units { Span, share_of }
+import ./units { share_of }
 import ./visits { Visit, divides_none, visit_of }
 
 // `judges_visits` is false only while it's being settled which gains the fill-ups take in.
@@ -66,7 +65,7 @@ pub spec fn are_chained(trips: [Balance], levels: [Level]) -> Bool {
 }
 
 // Whether a balance may begin or end here.
-spec fn Ledger.can_cut_at(self, level: Level) -> Bool {
+pub spec fn Ledger.can_cut_at(self, level: Level) -> Bool {
   @levels.has(level) and divides_none(level.time, @refuelings)
 }
 
@@ -85,14 +84,14 @@ fn Ledger.refuelings_done_by(self, level: Level) -> Size {
   @refuelings.partition_point(refueling => refueling.fill_up.after.time <= level.time)
 }
 
-fn Ledger.refuelings_between(self, opening: Level, closing: Level) -> [Refueling] {
+pub fn Ledger.refuelings_between(self, opening: Level, closing: Level) -> [Refueling] {
   proved require @is_consistent()
 
   @refuelings[@refuelings_done_by(opening)..@refuelings_done_by(closing)]
 }
 
 // A balance can't begin or end at such a level, since a receipt can't be divided.
-fn Ledger.is_during_fill_up(self, level: Level) -> Bool {
+pub fn Ledger.is_during_fill_up(self, level: Level) -> Bool {
   proved require @is_consistent(), @levels.has(level)
   claim result == not @can_cut_at(level)
 
@@ -126,7 +125,7 @@ fn intake_of(refuelings: [Refueling]) -> Intake {
   Intake { bought, unreceipted, uncertainty: uncertainty + share_of(bought, pump_tolerance) }
 }
 
-fn Ledger.balance(self, opening: Level, closing: Level) -> Balance {
+pub fn Ledger.balance(self, opening: Level, closing: Level) -> Balance {
   proved require @is_consistent(), @can_cut_at(opening), @can_cut_at(closing)
   claim counts_its_own(result, @refuelings, @engine.rows())
 
@@ -523,59 +522,4 @@ pub fn trips_sharing(trips: [Balance], balance: Balance) -> (Size, Size) {
     trips.partition_point(trip => trip.closing.time <= balance.opening.time),
     trips.partition_point(trip => trip.opening.time < balance.closing.time),
   )
-}
-
-pub type Place =
-  | on_the_road
-  | parked
-  | at_a_fill_up
-  | on_the_road_or_parked
-  | at_a_fill_up_or_parked
-
-// The balance that shows a loss, and when and where most of it happened.
-pub data Loss { balance: Balance, span: Span, place: Place }
-
-// Follows the loss of a trip or a part of it as it grows, and finds where it goes from a fifth of
-// its final size to four fifths.
-pub fn Ledger.locate_loss(self, loss: Balance, motion: Motion) -> Loss {
-  require loss.unexplained > 0
-  proved require @is_consistent(), @levels.has(loss.opening)
-  proved require loss.intake == no_intake or @can_cut_at(loss.opening)
-  claim result.balance == loss
-  claim if stood_long(motion.rows, result.span) { result.place is not :on_the_road | :at_a_fill_up }
-
-  var from = loss.opening, to = loss.closing, levels_passed = 0
-  var previous = loss.opening, lost_so_far = 0
-  for level in @levels[@levels.partition_point(level => level.time <= loss.opening.time)..] {
-    if loss.intake == no_intake {
-      lost_so_far += drains.between(previous, level, @engine, @bias).unexplained
-    } else {
-      if @is_during_fill_up(level) { continue }
-      lost_so_far += @balance(previous, level).unexplained
-    }
-
-    previous = level
-    if 5 * lost_so_far >= 4 * loss.unexplained {
-      to = level
-      break
-    }
-
-    levels_passed += 1
-    if 5 * lost_so_far <= loss.unexplained { (from, levels_passed) = (level, 0) }
-  }
-
-  // The levels don't show a night when the logger was off or the sensor covered, but the log does.
-  span = Span { from: from.time, to: to.time }
-  was_parked = motion.was_parked_during(span)
-  place: Place = if not @refuelings_between(from, to).is_empty() {
-    if was_parked { :at_a_fill_up_or_parked } else { :at_a_fill_up }
-  } else if from.stop == to.stop {
-    :parked
-  } else if levels_passed == 0 and not was_parked {
-    :on_the_road
-  } else {
-    :on_the_road_or_parked
-  }
-
-  Loss { balance: loss, span, place }
 }

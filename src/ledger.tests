@@ -1,9 +1,11 @@
 import ./fill_ups
 import ./helpers { engine_burning, level, minute }
 import ./matching { Receipt }
+import ./motion { Motion }
+import ./places
 
 // The burns and the receipts are given as (minute, liters).
-fn ledger_of(levels: [Level], burns: [(Int, Int)] = [], receipts: [(Int, Int)] = []) -> Ledger {
+pub fn ledger_of(levels: [Level], burns: [(Int, Int)] = [], receipts: [(Int, Int)] = []) -> Ledger {
   engine = engine_burning(burns)
   bought = receipts.map(((at, liters)) => {
     Receipt { id: "{at}", place: "", time: minute(at), volume: u32(liters * 1000) }
@@ -119,32 +121,6 @@ test "a fill-up allows for a sensor that's known to read low" {
   expect Ledger { ..ledger, bias }.loss_in(ledger.trips()[0]) is none
 }
 
-// With this log, a loss's place follows from the levels alone.
-const empty_log = Motion()
-
-// The truck leaves with 400 liters, and then has these at a stop, ten minutes apart.
-fn loss_at(liters: [Int], receipts: [(Int, Int)] = []) -> (Span, Place) {
-  stop = List.filled_by(liters.size, i => level(10 + 10 * i, 1, liters[i]))
-  ledger = ledger_of([level(0, 0, 400)] + stop, receipts: receipts)
-  loss = ledger.locate_loss(ledger.trips()[0], empty_log)
-  (loss.span, loss.place)
-}
-
-fn between(from: Int, to: Int, place: Place) -> (Span, Place) {
-  (Span { from: minute(from), to: minute(to) }, place)
-}
-
-test "a loss is traced to the part of the trip where it grew" {
-  expect loss_at([300, 301, 300]) == between(0, 10, :on_the_road)
-  expect loss_at([399, 400, 370, 340, 301, 300]) == between(20, 50, :parked)
-  expect loss_at([400, 400, 600, 600], [(25, 300)]) == between(20, 30, :at_a_fill_up)
-  expect loss_at([350, 350, 300]) == between(0, 30, :on_the_road_or_parked)
-}
-
-test "a loss is followed through a fill-up that has a pause" {
-  expect loss_at([400, 500, 500, 600, 600, 600, 500], [(25, 200)]) == between(60, 70, :parked)
-}
-
 data Step { minutes: u8, drives: Bool, liters: u8, burned: u8, receipt: u8? }
 
 test "the trips add up to the overall balance, whatever happens" (steps: List<Step>) {
@@ -165,7 +141,7 @@ test "the trips add up to the overall balance, whatever happens" (steps: List<St
   expect trips.sum(trip => trip.burn.volume) == 1000 * burns.sum(burn => burn.1)
   expect trips.sum(trip => trip.intake.bought) == ledger.refuelings.sum(each => each.bought())
   for trip in trips.filter(trip => trip.verdict() == :loss) {
-    span = ledger.locate_loss(trip, empty_log).span
+    span = places.locate(ledger, trip, Motion()).span
     expect trip.opening.time <= span.from < span.to <= trip.closing.time
   }
 }

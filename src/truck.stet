@@ -6,12 +6,13 @@ import ./engine { Engine }
 import ./evidence
 import ./gains
 import ./ledger {
-  Ledger, Loss, are_chained, counts_its_own, follow_each_other, has_fill_up, is_within,
+  Ledger, are_chained, counts_its_own, follow_each_other, has_fill_up, is_within,
   nothing_falls_between_trips, overlap, share_everything, share_no_trip,
 }
 import ./levels { Level, Measurements, levels_from_to }
 import ./matching { Receipt, Refueling, times_used }
 import ./motion { Motion, stood_long }
+import ./places { Loss }
 import ./unfinished { is_cut_short }
 import ./units { Height, Percent, Span, TemperatureError }
 import ./unmeasured { Unmeasured }
@@ -202,7 +203,7 @@ fn trips_in(ledger: Ledger, motion: Motion) -> List<Trip> {
     if ledger.loses_only_at(cut_short, balance) {
       Trip { balance, loss: none, is_unfinished: true }
     } else {
-      Trip { balance, loss: ledger.locate_loss(loss, motion), is_unfinished: false }
+      Trip { balance, loss: places.locate(ledger, loss, motion), is_unfinished: false }
     }
   })
 }

@@ -2,8 +2,8 @@ import ./balance { Verdict }
 import ./engine { EngineLog }
 import ./fill_ups { FillUp }
 import ./helpers { box_tank, corrected_survey, engine_of, level, minute, survey_of }
-import ./ledger { Place }
 import ./levels { Tank }
+import ./places { Place }
 import ./plain { LevelLog }
 import ./simulator { Simulator }
 import ./units { Scale, Span, true_scale }
