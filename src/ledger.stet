@@ -2,7 +2,7 @@
 part proofs/ledger
 
 import ./balance { Balance, Intake }
-import ./bias { Bias, unnoticed }
+import ./bias { Bias }
 import ./drains { is_drain, no_intake }
 import ./engine { Engine, logged_between }
 import ./fill_ups { FillUp, are_among }
@@ -397,7 +397,7 @@ fn Ledger.worst_part(self, trip: Balance) -> Balance? {
   worst
 }
 
-fn Ledger.largest_drain(self, whole: Balance, bias: Bias?) -> Balance? {
+pub fn Ledger.largest_drain(self, whole: Balance, bias: Bias?) -> Balance? {
   proved require @is_consistent()
 
   drains.largest(levels_from_to(@levels, whole.opening, whole.closing), @engine, bias)
@@ -417,7 +417,7 @@ pub spec fn Ledger.are_short_by_at_most(self, trip: Balance, volume: Int) -> Boo
 
 // A surplus or the uncertainty in one part of a balance can hide a theft in another. So its loss is
 // that of its worst part, if that's surely more than it shows as a whole.
-fn loss_of(whole: Balance, worst_part: Balance?) -> Balance? {
+pub fn loss_of(whole: Balance, worst_part: Balance?) -> Balance? {
   shown = if whole.verdict() is :loss { whole } else { none }
   part = worst_part else return shown
   if part.surely_missing() > (shown?.unexplained else 0) { part } else { shown }
@@ -462,64 +462,4 @@ pub spec fn follow_each_other(balances: [Balance]) -> Bool {
         balances[earlier].closing.time <= balances[later].opening.time
       }
     }
-}
-
-// Whether the two have some of the same time.
-pub spec fn overlap(first: Balance, second: Balance) -> Bool {
-  first.opening.time < second.closing.time and second.opening.time < first.closing.time
-}
-
-// Whether it lasts a while, from within one of the trips to within the same or a later one.
-pub spec fn is_within(leak: Balance, trips: [Balance]) -> Bool {
-  trips.size > 0
-    and trips[0].opening.time
-      <= leak.opening.time
-      < leak.closing.time
-      <= trips[trips.size - 1].closing.time
-}
-
-pub spec fn share_no_trip(leaks: [Balance], trips: [Balance]) -> Bool {
-  every trip in trips {
-    every later in 0..leaks.size {
-      every earlier in 0..later {
-        not (overlap(leaks[earlier], trip) and overlap(leaks[later], trip))
-      }
-    }
-  }
-}
-
-// The losses that only show over several of these consecutive trips, in order. Their fill-ups have
-// been judged already, each in its own trip.
-pub fn Ledger.leaks(self, trips: [Balance]) -> List<Balance> {
-  proved require @is_consistent(),
-    every trip in trips { @can_cut_at(trip.opening) and @can_cut_at(trip.closing) }
-  proved require follow_each_other(trips)
-  claim every leak in result { leak.verdict() is :loss and is_within(leak, trips) }
-  claim share_no_trip(result, trips)
-  claim if trips.size > 0
-      and @balance(trips[0].opening, trips[trips.size - 1].closing).verdict() is :loss {
-    result.size > 0
-  }
-
-  if trips.is_empty() { return [] }
-
-  // A drain over several trips can take in a whole tankful, where even a slight excess adds up.
-  whole = @balance(trips[0].opening, trips[trips.size - 1].closing)
-  leak = loss_of(whole, @largest_drain(whole, @bias else unnoticed)) else return []
-  (start, end) = trips_sharing(trips, leak)
-  @leaks(trips[..start]) + [leak] + @leaks(trips[end..])
-}
-
-// The trips that have a part of this balance's time are from the first position up to the second.
-pub fn trips_sharing(trips: [Balance], balance: Balance) -> (Size, Size) {
-  claim if follow_each_other(trips) {
-    result.0 <= trips.size
-      and result.1 <= trips.size
-      and every i, trip in trips { (result.0 <= i < result.1) == overlap(balance, trip) }
-  }
-
-  (
-    trips.partition_point(trip => trip.closing.time <= balance.opening.time),
-    trips.partition_point(trip => trip.opening.time < balance.closing.time),
-  )
 }

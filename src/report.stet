@@ -5,7 +5,7 @@ import ./balance { Balance, Verdict }
 import ./cells { Column, date_and_time, liters, numbers, section, words }
 import ./fill_ups { FillUp }
 import ./fleet { Fleet, Truck }
-import ./ledger { trips_sharing }
+import ./leaks { trips_sharing }
 import ./matching { Receipt, Refueling, volume_of }
 import ./places { Place }
 import ./truck { Findings, Trip }

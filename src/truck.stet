@@ -5,9 +5,10 @@ import ./drains
 import ./engine { Engine }
 import ./evidence
 import ./gains
+import ./leaks { has_only_quiet_trips, is_within, share_no_trip }
 import ./ledger {
-  Ledger, are_chained, counts_its_own, follow_each_other, has_fill_up, is_within,
-  nothing_falls_between_trips, overlap, share_everything, share_no_trip,
+  Ledger, are_chained, counts_its_own, follow_each_other, has_fill_up, nothing_falls_between_trips,
+  share_everything,
 }
 import ./levels { Level, Measurements, levels_from_to }
 import ./matching { Receipt, Refueling, times_used }
@@ -29,7 +30,7 @@ pub data Limits {
 pub data Trip { balance: Balance, loss: Loss?, is_unfinished: Bool }
 
 // Such a trip is listed by itself, and is in no run of trips.
-fn Trip.stands_alone(self) -> Bool {
+pub fn Trip.stands_alone(self) -> Bool {
   @loss is not none or @is_unfinished or not @balance.burn.is_complete
 }
 
@@ -165,11 +166,11 @@ pub fn reconcile(
   take_in_gains(edit ledger, motion)
   trips = trips_in(ledger, motion)
   proof nothing_falls_between_trips(ledger, trips.map(trip => trip.balance))
-  leaks = leaks_among(trips, ledger)
+  leaked = leaks.find(trips, ledger)
   overall = ledger.overall()
   Findings {
     trips,
-    leaks,
+    leaks: leaked,
     overall,
     is_unfinished: overall is some(whole)
       and whole.verdict() is :loss
@@ -206,46 +207,6 @@ fn trips_in(ledger: Ledger, motion: Motion) -> List<Trip> {
       Trip { balance, loss: places.locate(ledger, loss, motion), is_unfinished: false }
     }
   })
-}
-
-spec fn has_only_quiet_trips(leak: Balance, trips: [Trip]) -> Bool {
-  every trip in trips { not (overlap(leak, trip.balance) and trip.stands_alone()) }
-}
-
-fn leaks_among(trips: [Trip], ledger: Ledger) -> List<Balance> {
-  spec balances = trips.map(trip => trip.balance)
-  proved require ledger.is_consistent(), every trip in trips { ledger.is_trip(trip.balance) }
-  proved require are_chained(balances, ledger.levels), follow_each_other(balances)
-  claim every leak in result { leak.verdict() is :loss }
-  claim every leak in result {
-    is_within(leak, balances) and has_only_quiet_trips(leak, trips)
-  }
-
-  claim share_no_trip(result, balances)
-  claim if ledger.overall() is some(whole) and whole.verdict() is :loss {
-    result.size > 0 or trips.any(trip => trip.stands_alone())
-  }
-
-  var leaks = List<Balance>(), start = 0
-  while start < trips.size {
-    invariant share_no_trip(leaks, balances)
-    invariant every leak in leaks {
-      is_within(leak, balances)
-        and has_only_quiet_trips(leak, trips)
-        and (start >= trips.size or leak.closing.time <= trips[start].balance.opening.time)
-    }
-
-    invariant if start > 0 and ledger.overall() is some(whole) and whole.verdict() is :loss {
-      leaks.size > 0 or trips.any(trip => trip.stands_alone())
-    }
-
-    rest = trips[start..]
-    run = rest[..(rest.find_where(trip => trip.stands_alone()) else rest.size)]
-    leaks.append(ledger.leaks(run.map(trip => trip.balance)))
-    start += run.size + 1
-  }
-
-  leaks
 }
 
 // Taking in a gain can join trips. But a trip has only one row among the losses, and none if its
@@ -295,7 +256,7 @@ fn listed_losses(ledger: Ledger, motion: Motion) -> List<Missing> {
   trips.filter_map(trip => Missing {
     within: trip.balance,
     volume: try trip.loss?.balance.unexplained,
-  }) + leaks_among(trips, ledger).map(leak => Missing { within: leak, volume: leak.unexplained })
+  }) + leaks.find(trips, ledger).map(leak => Missing { within: leak, volume: leak.unexplained })
 }
 
 // As much of a loss as drains surely show.
