@@ -9,9 +9,10 @@ import ./fill_ups { FillUp, are_among }
 import ./levels { Level, levels_from_to }
 import ./matching { Refueling, fill_ups_of, pump_tolerance }
 import ./rows { EngineRow }
+import ./shortfalls { are_short_by_at_most, is_loss_at, is_short_by_at_most, loss_at }
 import ./unfinished
 import ./units { share_of }
-import ./visits { Visit, divides_none, visit_of }
+import ./visits { divides_none }
 
 // `judges_visits` is false only while it's being settled which gains the fill-ups take in.
 pub data Ledger {
@@ -36,7 +37,7 @@ pub spec fn has_fill_up(balance: Balance, fill_up: FillUp) -> Bool {
   is_between(fill_up, balance.opening, balance.closing)
 }
 
-spec fn is_between(fill_up: FillUp, opening: Level, closing: Level) -> Bool {
+pub spec fn is_between(fill_up: FillUp, opening: Level, closing: Level) -> Bool {
   opening.time <= fill_up.before.time and fill_up.after.time <= closing.time
 }
 
@@ -48,7 +49,7 @@ pub spec fn counts_its_own(balance: Balance, refuelings: [Refueling], rows: [Eng
     and is_intake_of(balance.intake, own)
 }
 
-spec fn is_intake_of(intake: Intake, refuelings: [Refueling]) -> Bool {
+pub spec fn is_intake_of(intake: Intake, refuelings: [Refueling]) -> Bool {
   intake.bought == refuelings.sum(each => each.receipts.sum(receipt => Int(receipt.volume)))
     and intake.unreceipted
       == refuelings.sum(each => if each.receipts.is_empty() { each.fill_up.size() } else { 0 })
@@ -99,7 +100,7 @@ pub fn Ledger.is_during_fill_up(self, level: Level) -> Bool {
     and next.fill_up.before.time < level.time
 }
 
-spec fn intake_error(refuelings: [Refueling]) -> Int {
+pub spec fn intake_error(refuelings: [Refueling]) -> Int {
   refuelings.sum(each => each.receipts.sum(receipt => Int(receipt.volume))).ceil_div(200)
     + refuelings.sum(each => if each.receipts.is_empty() {
       Int(each.fill_up.uncertainty)
@@ -108,7 +109,7 @@ spec fn intake_error(refuelings: [Refueling]) -> Int {
     })
 }
 
-fn intake_of(refuelings: [Refueling]) -> Intake {
+pub fn intake_of(refuelings: [Refueling]) -> Intake {
   claim is_intake_of(result, refuelings)
   claim result.uncertainty == intake_error(refuelings)
 
@@ -127,9 +128,10 @@ fn intake_of(refuelings: [Refueling]) -> Intake {
 
 pub fn Ledger.balance(self, opening: Level, closing: Level) -> Balance {
   proved require @is_consistent(), @can_cut_at(opening), @can_cut_at(closing)
-  claim counts_its_own(result, @refuelings, @engine.rows())
-
   claim result.opening == opening, result.closing == closing
+  claim counts_its_own(result, @refuelings, @engine.rows())
+  claim result.intake.uncertainty
+    == intake_error(@refuelings.filter(each => is_between(each.fill_up, opening, closing)))
 
   proof those_between_are_a_run(
     @refuelings,
@@ -218,149 +220,6 @@ pub proof fn nothing_falls_between_trips(ledger: Ledger, trips: [Balance]) {
   }
 }
 
-// What was bought at a fill-up and is gone by its last level, beyond all that could explain it.
-// With no receipt or a gap in the engine log, nothing is known to be.
-spec fn missing_at(refueling: Refueling, engine: Engine, bias: Bias?) -> Int {
-  (before, after) = (refueling.fill_up.before, refueling.fill_up.after)
-  if not (engine.knows(before.time) and engine.knows(after.time) and before.time < after.time) {
-    return 0
-  }
-
-  burn = engine.burned(before.time, after.time)
-  if refueling.receipts.size == 0 or not burn.is_complete { return 0 }
-  bought = refueling.receipts.sum(receipt => Int(receipt.volume))
-  rise = after.volume - before.volume
-  sensor_error = if bias is some(known) { known.error_bound(rise) } else { 0 }
-  uncertainty = before.uncertainty + after.uncertainty + burn.uncertainty + sensor_error
-  bought - bought.ceil_div(200) - burn.volume - rise - uncertainty
-}
-
-// As much of that as a full tank shows to have gone in, and so not into cans.
-spec fn missing_from_full_tank(refueling: Refueling, engine: Engine, bias: Bias?) -> Int {
-  opaque
-  when_full = refueling.fill_up.gain_when_full else return 0
-  bought = refueling.receipts.sum(receipt => Int(receipt.volume))
-  missing_at(refueling, engine, bias) - max(bought - when_full, 0)
-}
-
-// Whether it runs from a paid fill-up's first level to its last, and counts just that time's fuel.
-spec fn is_balance_of(balance: Balance, refueling: Refueling, engine: Engine) -> Bool {
-  refueling.receipts.size > 0
-    and balance.opening == refueling.fill_up.before
-    and balance.closing == refueling.fill_up.after
-    and is_intake_of(balance.intake, [refueling])
-    and balance.burn.volume
-      == logged_between(engine.rows(), balance.opening.time, balance.closing.time)
-}
-
-// What went in during a visit, and is neither in the tank at its end nor burned.
-spec fn short_over(visit: Visit, refuelings: [Refueling], engine: Engine) -> Int {
-  own = refuelings.filter(each => is_between(each.fill_up, visit.first, visit.last))
-  own.sum(each => each.receipts.sum(receipt => Int(receipt.volume)))
-    + own.sum(each => if each.receipts.is_empty() { each.fill_up.size() } else { 0 })
-    - logged_between(engine.rows(), visit.first.time, visit.last.time)
-    - (visit.last.volume - visit.first.volume)
-}
-
-// As much of that as nothing could explain.
-spec fn missing_over(visit: Visit, refuelings: [Refueling], engine: Engine, bias: Bias?) -> Int {
-  (first, last) = (visit.first, visit.last)
-  if not (engine.knows(first.time) and engine.knows(last.time) and first.time < last.time) {
-    return 0
-  }
-
-  burn = engine.burned(first.time, last.time)
-  if not burn.is_complete { return 0 }
-  own = refuelings.filter(each => is_between(each.fill_up, first, last))
-  unreceipted = own.sum(each => if each.receipts.is_empty() { each.fill_up.size() } else { 0 })
-  paid_rise = last.volume - first.volume - unreceipted
-  sensor_error = if bias is some(known) { known.error_bound(paid_rise) } else { 0 }
-  uncertainty = first.uncertainty + last.uncertainty + burn.uncertainty + sensor_error
-  short_over(visit, refuelings, engine) - intake_error(own) - uncertainty
-}
-
-// What's missing beyond the uncertainty, both at this fill-up and over its visit.
-spec fn Ledger.owed_for(self, refueling: Refueling, trip: Balance) -> Int {
-  opaque
-  visit = visit_of(refueling.fill_up, trip.span(), @levels, @refuelings)
-  min(missing_at(refueling, @engine, @bias), missing_over(visit, @refuelings, @engine, @bias))
-}
-
-// Whether it's the balance of this paid fill-up or of its visit, and no more than is missing over
-// that visit. So a fill-up whose visit accounts for all its fuel is never a loss, unless fuel went
-// from its full tank.
-spec fn Ledger.is_loss_at(self, loss: Balance, refueling: Refueling, trip: Balance) -> Bool {
-  visit = visit_of(refueling.fill_up, trip.span(), @levels, @refuelings)
-  if is_balance_of(loss, refueling, @engine) {
-    loss.unexplained <= short_over(visit, @refuelings, @engine)
-      or missing_from_full_tank(refueling, @engine, @bias) > 0
-      or not @judges_visits
-  } else {
-    refueling.receipts.size > 0
-      and loss.opening == visit.first
-      and @can_cut_at(visit.first)
-      and loss.closing == visit.last
-      and counts_its_own(loss, @refuelings, @engine.rows())
-  }
-}
-
-fn Ledger.balance_at(self, refueling: Refueling) -> Balance {
-  proved require @is_consistent(), refueling.fill_up.is_among(@levels), refueling.receipts.size > 0
-  claim is_balance_of(result, refueling, @engine)
-  claim missing_at(refueling, @engine, @bias)
-    == if result.burn.is_complete { result.surely_missing() } else { 0 }
-
-  (before, after) = (refueling.fill_up.before, refueling.fill_up.after)
-  Balance(before, intake_of([refueling]), @engine.burned(before.time, after.time), after, @bias)
-}
-
-fn Ledger.balance_over(self, visit: Visit) -> Balance {
-  proved require @is_consistent(), @can_cut_at(visit.first), @can_cut_at(visit.last)
-  proved require visit.first.time < visit.last.time
-  claim result.opening == visit.first, result.closing == visit.last
-  claim counts_its_own(result, @refuelings, @engine.rows())
-  claim short_over(visit, @refuelings, @engine) == result.unexplained
-  claim missing_over(visit, @refuelings, @engine, @bias)
-    == if result.burn.is_complete { result.surely_missing() } else { 0 }
-
-  proof those_between_are_a_run(
-    @refuelings,
-    visit.first,
-    visit.last,
-    @refuelings_done_by(visit.first),
-    @refuelings_done_by(visit.last),
-  )
-  @balance(visit.first, visit.last)
-}
-
-// A fill-up with receipts is judged by itself too, as a trip is. If that's a loss, and less is
-// missing over its visit, the visit takes its place.
-fn Ledger.loss_at(self, refueling: Refueling, trip: Balance) -> Balance? {
-  proved require @is_consistent(), @can_cut_at(trip.opening), @can_cut_at(trip.closing)
-  proved require @refuelings.has(refueling), has_fill_up(trip, refueling.fill_up)
-  claim if result is some(loss) {
-    loss.verdict() is :loss and @is_loss_at(loss, refueling, trip)
-  }
-
-  claim @owed_for(refueling, trip) <= (result?.surely_missing() else 0)
-  claim missing_from_full_tank(refueling, @engine, @bias) <= (result?.unexplained else 0)
-
-  if refueling.receipts.is_empty() { return none }
-  fill_up = refueling.fill_up
-  alone = @balance_at(refueling)
-  if alone.verdict() is not :loss { return none }
-  if not @judges_visits { return alone }
-
-  over_visit = @balance_over(visits.find(fill_up, trip.span(), @levels, @refuelings))
-  if over_visit.unexplained >= alone.unexplained { return alone }
-  shown = if over_visit.verdict() is :loss { over_visit } else { none }
-
-  // No drain begins at a full tank, so nothing but its fill-up can list a theft from one.
-  when_full = fill_up.gain_when_full else return shown
-  stolen = alone.surely_missing() - max(refueling.bought() - when_full, 0)
-  if stolen > (shown?.unexplained else 0) { alone } else { shown }
-}
-
 // Whether this is a loss, and is either the whole trip, or a drain, fill-up or visit within it.
 pub spec fn Ledger.is_loss_in(self, loss: Balance, trip: Balance) -> Bool {
   trip.burn.is_complete
@@ -369,7 +228,7 @@ pub spec fn Ledger.is_loss_in(self, loss: Balance, trip: Balance) -> Bool {
     and trip.opening.time <= loss.opening.time
     and loss.closing.time <= trip.closing.time
     and (loss == trip or is_drain(loss, @levels, @engine) or any each in @refuelings {
-      has_fill_up(trip, each.fill_up) and @is_loss_at(loss, each, trip)
+      has_fill_up(trip, each.fill_up) and is_loss_at(self, loss, each, trip)
     })
 }
 
@@ -378,17 +237,17 @@ fn Ledger.worst_part(self, trip: Balance) -> Balance? {
   proved require @is_consistent(), @can_cut_at(trip.opening), @can_cut_at(trip.closing)
   proved require trip.burn.is_complete
   claim if result is some(loss) { @is_loss_in(loss, trip) }
-  claim @are_short_by_at_most(trip, result?.surely_missing() else 0)
+  claim are_short_by_at_most(self, trip, result?.surely_missing() else 0)
 
   var worst = @largest_drain(trip, @bias)
   own = @refuelings_between(trip.opening, trip.closing)
   for i, refueling in own {
     invariant if worst is some(loss) { @is_loss_in(loss, trip) }
     invariant every each in own[..i] {
-      @is_short_by_at_most(each, trip, worst?.surely_missing() else 0)
+      is_short_by_at_most(self, each, trip, worst?.surely_missing() else 0)
     }
 
-    if @loss_at(refueling, trip) is some(loss)
+    if loss_at(self, refueling, trip) is some(loss)
         and loss.surely_missing() > (worst?.surely_missing() else 0) {
       worst = loss
     }
@@ -401,18 +260,6 @@ pub fn Ledger.largest_drain(self, whole: Balance, bias: Bias?) -> Balance? {
   proved require @is_consistent()
 
   drains.largest(levels_from_to(@levels, whole.opening, whole.closing), @engine, bias)
-}
-
-// If the volume is 0, nothing is gone from its full tank either.
-spec fn Ledger.is_short_by_at_most(self, refueling: Refueling, trip: Balance, volume: Int) -> Bool {
-  @owed_for(refueling, trip) <= volume
-    and (volume > 0 or missing_from_full_tank(refueling, @engine, @bias) <= 0)
-}
-
-pub spec fn Ledger.are_short_by_at_most(self, trip: Balance, volume: Int) -> Bool {
-  every each in @refuelings {
-    if has_fill_up(trip, each.fill_up) { @is_short_by_at_most(each, trip, volume) }
-  }
 }
 
 // A surplus or the uncertainty in one part of a balance can hide a theft in another. So its loss is
@@ -434,7 +281,7 @@ pub fn Ledger.loss_in(self, trip: Balance) -> Balance? {
     result is some(loss) and loss.unexplained >= trip.unexplained
   }
 
-  claim if trip.burn.is_complete { @are_short_by_at_most(trip, result?.unexplained else 0) }
+  claim if trip.burn.is_complete { are_short_by_at_most(self, trip, result?.unexplained else 0) }
 
   if trip.burn.is_complete { loss_of(trip, @worst_part(trip)) } else { none }
 }
@@ -450,7 +297,7 @@ pub fn Ledger.loses_only_at(self, cut_short: [Refueling], trip: Balance) -> Bool
   excused = own.filter(each => cut_short.has(each))
   not excused.is_empty()
     and unfinished.explain(excused, trip)
-    and own.all(each => excused.has(each) or @loss_at(each, trip) is none)
+    and own.all(each => excused.has(each) or loss_at(self, each, trip) is none)
     and @largest_drain(trip, @bias) is none
 }
 

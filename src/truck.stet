@@ -14,6 +14,7 @@ import ./levels { Level, Measurements, levels_from_to }
 import ./matching { Receipt, Refueling, times_used }
 import ./motion { Motion, stood_long }
 import ./places { Loss }
+import ./shortfalls { are_short_by_at_most }
 import ./unfinished { is_cut_short }
 import ./units { Height, Percent, Span, TemperatureError }
 import ./unmeasured { Unmeasured }
@@ -37,7 +38,7 @@ pub fn Trip.stands_alone(self) -> Bool {
 spec fn Trip.lists_its_fill_ups(self, ledger: Ledger) -> Bool {
   @is_unfinished
     or not @balance.burn.is_complete
-    or ledger.are_short_by_at_most(@balance, @loss?.balance.unexplained else 0)
+    or are_short_by_at_most(ledger, @balance, @loss?.balance.unexplained else 0)
 }
 
 spec fn Trip.is_cut_short(self, refuelings: [Refueling], levels: [Level], motion: Motion) -> Bool {
