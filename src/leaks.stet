@@ -3,7 +3,8 @@ part proofs/leaks
 
 import ./balance { Balance }
 import ./bias { unnoticed }
-import ./ledger { Ledger, are_chained, follow_each_other, loss_of }
+import ./ledger { Ledger, are_chained, follow_each_other }
+import ./losses { largest_drain, whole_or_part }
 import ./truck { Trip }
 
 // The leaks in each run of trips that have no finding of their own, in order.
@@ -63,7 +64,8 @@ fn in_run(ledger: Ledger, trips: [Balance]) -> List<Balance> {
 
   // A drain over several trips can take in a whole tankful, where even a slight excess adds up.
   whole = ledger.balance(trips[0].opening, trips[trips.size - 1].closing)
-  leak = loss_of(whole, ledger.largest_drain(whole, ledger.bias else unnoticed)) else return []
+  leak =
+    whole_or_part(whole, largest_drain(ledger, whole, ledger.bias else unnoticed)) else return []
   (start, end) = trips_sharing(trips, leak)
   in_run(ledger, trips[..start]) + [leak] + in_run(ledger, trips[end..])
 }

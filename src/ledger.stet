@@ -3,14 +3,11 @@ part proofs/ledger
 
 import ./balance { Balance, Intake }
 import ./bias { Bias }
-import ./drains { is_drain, no_intake }
 import ./engine { Engine, logged_between }
 import ./fill_ups { FillUp, are_among }
-import ./levels { Level, levels_from_to }
+import ./levels { Level }
 import ./matching { Refueling, fill_ups_of, pump_tolerance }
 import ./rows { EngineRow }
-import ./shortfalls { are_short_by_at_most, is_loss_at, is_short_by_at_most, loss_at }
-import ./unfinished
 import ./units { share_of }
 import ./visits { divides_none }
 
@@ -218,87 +215,6 @@ pub proof fn nothing_falls_between_trips(ledger: Ledger, trips: [Balance]) {
       trip => has_moment(trip, each.fill_up.after.time),
     )
   }
-}
-
-// Whether this is a loss, and is either the whole trip, or a drain, fill-up or visit within it.
-pub spec fn Ledger.is_loss_in(self, loss: Balance, trip: Balance) -> Bool {
-  trip.burn.is_complete
-    and loss.burn.is_complete
-    and loss.unexplained > loss.uncertainty
-    and trip.opening.time <= loss.opening.time
-    and loss.closing.time <= trip.closing.time
-    and (loss == trip or is_drain(loss, @levels, @engine) or any each in @refuelings {
-      has_fill_up(trip, each.fill_up) and is_loss_at(self, loss, each, trip)
-    })
-}
-
-// A trip's drain, fill-up or visit that's furthest beyond its uncertainty, if any is a loss.
-fn Ledger.worst_part(self, trip: Balance) -> Balance? {
-  proved require @is_consistent(), @can_cut_at(trip.opening), @can_cut_at(trip.closing)
-  proved require trip.burn.is_complete
-  claim if result is some(loss) { @is_loss_in(loss, trip) }
-  claim are_short_by_at_most(self, trip, result?.surely_missing() else 0)
-
-  var worst = @largest_drain(trip, @bias)
-  own = @refuelings_between(trip.opening, trip.closing)
-  for i, refueling in own {
-    invariant if worst is some(loss) { @is_loss_in(loss, trip) }
-    invariant every each in own[..i] {
-      is_short_by_at_most(self, each, trip, worst?.surely_missing() else 0)
-    }
-
-    if loss_at(self, refueling, trip) is some(loss)
-        and loss.surely_missing() > (worst?.surely_missing() else 0) {
-      worst = loss
-    }
-  }
-
-  worst
-}
-
-pub fn Ledger.largest_drain(self, whole: Balance, bias: Bias?) -> Balance? {
-  proved require @is_consistent()
-
-  drains.largest(levels_from_to(@levels, whole.opening, whole.closing), @engine, bias)
-}
-
-// A surplus or the uncertainty in one part of a balance can hide a theft in another. So its loss is
-// that of its worst part, if that's surely more than it shows as a whole.
-pub fn loss_of(whole: Balance, worst_part: Balance?) -> Balance? {
-  shown = if whole.verdict() is :loss { whole } else { none }
-  part = worst_part else return shown
-  if part.surely_missing() > (shown?.unexplained else 0) { part } else { shown }
-}
-
-pub fn Ledger.loss_in(self, trip: Balance) -> Balance? {
-  proved require @is_consistent(), @can_cut_at(trip.opening), @can_cut_at(trip.closing)
-  claim if result is some(loss) { @is_loss_in(loss, trip) }
-  claim if result is some(loss) {
-    @levels.has(loss.opening) and (loss.intake == no_intake or @can_cut_at(loss.opening))
-  }
-
-  claim if trip.verdict() is :loss {
-    result is some(loss) and loss.unexplained >= trip.unexplained
-  }
-
-  claim if trip.burn.is_complete { are_short_by_at_most(self, trip, result?.unexplained else 0) }
-
-  if trip.burn.is_complete { loss_of(trip, @worst_part(trip)) } else { none }
-}
-
-// Whether the trip has some of these fill-ups, and no loss but by what those are short by.
-pub fn Ledger.loses_only_at(self, cut_short: [Refueling], trip: Balance) -> Bool {
-  proved require @is_consistent(), @can_cut_at(trip.opening), @can_cut_at(trip.closing)
-  claim if result {
-    any each in cut_short { has_fill_up(trip, each.fill_up) }
-  }
-
-  own = @refuelings_between(trip.opening, trip.closing)
-  excused = own.filter(each => cut_short.has(each))
-  not excused.is_empty()
-    and unfinished.explain(excused, trip)
-    and own.all(each => excused.has(each) or loss_at(self, each, trip) is none)
-    and @largest_drain(trip, @bias) is none
 }
 
 // Whether each lasts a while, and opens no earlier than those before it have closed.

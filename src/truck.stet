@@ -11,6 +11,7 @@ import ./ledger {
   share_everything,
 }
 import ./levels { Level, Measurements, levels_from_to }
+import ./losses { is_loss_in }
 import ./matching { Receipt, Refueling, times_used }
 import ./motion { Motion, stood_long }
 import ./places { Loss }
@@ -107,7 +108,7 @@ pub fn reconcile(
   // Every loss is beyond the uncertainty, either of its trip or of a drain, fill-up or visit within
   // it. A fill-up's is never more than is missing over its visit, but for a theft from a full tank.
   claim every trip in result.trips {
-    if trip.loss is some(loss) { books.is_loss_in(loss.balance, trip.balance) }
+    if trip.loss is some(loss) { is_loss_in(books, loss.balance, trip.balance) }
   }
 
   // So is every leak, and a truck that's short overall has something to be listed for.
@@ -185,7 +186,7 @@ pub fn reconcile(
 
 spec fn Trip.has_its_loss(self, ledger: Ledger, motion: Motion) -> Bool {
   loss = @loss else return @is_unfinished or @balance.verdict() is not :loss
-  ledger.is_loss_in(loss.balance, @balance)
+  is_loss_in(ledger, loss.balance, @balance)
     and (@balance.verdict() is not :loss or loss.balance.unexplained >= @balance.unexplained)
     and not (stood_long(motion.rows, loss.span) and loss.place is :on_the_road | :at_a_fill_up)
 }
@@ -201,8 +202,9 @@ fn trips_in(ledger: Ledger, motion: Motion) -> List<Trip> {
 
   cut_short = unfinished.find(ledger.refuelings, ledger.levels, motion)
   ledger.trips().map(balance => {
-    loss = ledger.loss_in(balance) else return Trip { balance, loss: none, is_unfinished: false }
-    if ledger.loses_only_at(cut_short, balance) {
+    loss = losses.in_trip(ledger, balance)
+      else return Trip { balance, loss: none, is_unfinished: false }
+    if unfinished.loses_only_at(ledger, cut_short, balance) {
       Trip { balance, loss: none, is_unfinished: true }
     } else {
       Trip { balance, loss: places.locate(ledger, loss, motion), is_unfinished: false }
