@@ -20,142 +20,6 @@ pub data Ledger {
   judges_visits: Bool = true,
 }
 
-// The levels' times rise, and the refuelings begin and end at those levels, in order.
-pub spec fn Ledger.is_consistent(self) -> Bool {
-  @engine.knows_all(@levels, []) and are_among(fill_ups_of(@refuelings), @levels)
-}
-
-// A balance has what happens after its opening, up to and including its closing.
-pub spec fn has_moment(balance: Balance, moment: Moment) -> Bool {
-  balance.opening.time < moment <= balance.closing.time
-}
-
-pub spec fn has_fill_up(balance: Balance, fill_up: FillUp) -> Bool {
-  is_between(fill_up, balance.opening, balance.closing)
-}
-
-pub spec fn is_between(fill_up: FillUp, opening: Level, closing: Level) -> Bool {
-  opening.time <= fill_up.before.time and fill_up.after.time <= closing.time
-}
-
-// Whether a balance adds up just the engine rows, receipts and unpaid fill-ups of its own time.
-pub spec fn counts_its_own(balance: Balance, refuelings: [Refueling], rows: [EngineRow]) -> Bool {
-  opaque
-  own = refuelings.filter(each => is_between(each.fill_up, balance.opening, balance.closing))
-  balance.burn.volume == logged_between(rows, balance.opening.time, balance.closing.time)
-    and is_intake_of(balance.intake, own)
-}
-
-pub spec fn is_intake_of(intake: Intake, refuelings: [Refueling]) -> Bool {
-  intake.bought == refuelings.sum(each => each.receipts.sum(receipt => Int(receipt.volume)))
-    and intake.unreceipted
-      == refuelings.sum(each => if each.receipts.is_empty() { each.fill_up.size() } else { 0 })
-}
-
-// Whether the trips reach from the first level to the last, each opening where the one before
-// closed.
-pub spec fn are_chained(trips: [Balance], levels: [Level]) -> Bool {
-  if levels.size < 2 { return trips.size == 0 }
-  trips.size > 0
-    and trips[0].opening == levels[0]
-    and trips[trips.size - 1].closing == levels[levels.size - 1]
-    and every i in 1..trips.size { trips[i].opening == trips[i - 1].closing }
-}
-
-// Whether a balance may begin or end here.
-pub spec fn Ledger.can_cut_at(self, level: Level) -> Bool {
-  @levels.has(level) and divides_none(level.time, @refuelings)
-}
-
-pub spec fn Ledger.is_trip(self, trip: Balance) -> Bool {
-  @can_cut_at(trip.opening)
-    and @can_cut_at(trip.closing)
-    and trip.opening.time < trip.closing.time
-    and counts_its_own(trip, @refuelings, @engine.rows())
-}
-
-fn Ledger.refuelings_done_by(self, level: Level) -> Size {
-  proved require @is_consistent()
-  claim result <= @refuelings.size
-  claim every i, each in @refuelings { (i < result) == (each.fill_up.after.time <= level.time) }
-
-  @refuelings.partition_point(refueling => refueling.fill_up.after.time <= level.time)
-}
-
-pub fn Ledger.refuelings_between(self, opening: Level, closing: Level) -> [Refueling] {
-  proved require @is_consistent()
-
-  @refuelings[@refuelings_done_by(opening)..@refuelings_done_by(closing)]
-}
-
-// A balance can't begin or end at such a level, since a receipt can't be divided.
-pub fn Ledger.is_during_fill_up(self, level: Level) -> Bool {
-  proved require @is_consistent(), @levels.has(level)
-  claim result == not @can_cut_at(level)
-
-  @refuelings.get(@refuelings_done_by(level)) is some(next)
-    and next.fill_up.before.time < level.time
-}
-
-pub spec fn intake_error(refuelings: [Refueling]) -> Int {
-  refuelings.sum(each => each.receipts.sum(receipt => Int(receipt.volume))).ceil_div(200)
-    + refuelings.sum(each => if each.receipts.is_empty() {
-      Int(each.fill_up.uncertainty)
-    } else {
-      0
-    })
-}
-
-pub fn intake_of(refuelings: [Refueling]) -> Intake {
-  claim is_intake_of(result, refuelings)
-  claim result.uncertainty == intake_error(refuelings)
-
-  var bought = 0, unreceipted = 0, uncertainty = 0
-  for refueling in refuelings {
-    if refueling.receipts.is_empty() {
-      unreceipted += refueling.fill_up.added()
-      uncertainty += refueling.fill_up.uncertainty
-    } else {
-      bought += refueling.bought()
-    }
-  }
-
-  Intake { bought, unreceipted, uncertainty: uncertainty + share_of(bought, pump_tolerance) }
-}
-
-pub fn Ledger.balance(self, opening: Level, closing: Level) -> Balance {
-  proved require @is_consistent(), @can_cut_at(opening), @can_cut_at(closing)
-  claim result.opening == opening, result.closing == closing
-  claim counts_its_own(result, @refuelings, @engine.rows())
-  claim result.intake.uncertainty
-    == intake_error(@refuelings.filter(each => is_between(each.fill_up, opening, closing)))
-
-  proof those_between_are_a_run(
-    @refuelings,
-    opening,
-    closing,
-    @refuelings_done_by(opening),
-    @refuelings_done_by(closing),
-  )
-  intake = intake_of(@refuelings_between(opening, closing))
-  Balance(opening, intake, @engine.burned(opening.time, closing.time), closing, @bias)
-}
-
-// The balance from the first level to the last. The errors of the levels between them cancel out,
-// so this can show a steady leak that's too small to see in any one trip.
-pub fn Ledger.overall(self) -> Balance? {
-  proved require @is_consistent()
-  claim if result is some(whole) {
-    are_chained([whole], @levels)
-      and counts_its_own(whole, @refuelings, @engine.rows())
-      and every each in @refuelings { has_fill_up(whole, each.fill_up) }
-  } else {
-    @levels.size < 2
-  }
-
-  if @levels.size < 2 { none } else { @balance(@levels[0], @levels[@levels.size - 1]) }
-}
-
 // A trip ends at the last level of a stop. The first one begins at the first level of all.
 pub fn Ledger.trips(self) -> List<Balance> {
   proved require @is_consistent()
@@ -185,44 +49,75 @@ pub fn Ledger.trips(self) -> List<Balance> {
   trips
 }
 
-// Whether each fill-up, and each moment from the first level to the last, is in exactly one trip.
-pub spec fn share_everything(trips: [Balance], levels: [Level], refuelings: [Refueling]) -> Bool {
-  (every each in refuelings { trips.count(trip => has_fill_up(trip, each.fill_up)) == 1 })
-    and every moment: Moment {
-      trips.count(trip => has_moment(trip, moment))
-        == Int(levels.size > 0 and levels[0].time < moment <= levels[levels.size - 1].time)
-    }
-}
-
-pub proof fn nothing_falls_between_trips(ledger: Ledger, trips: [Balance]) {
-  require ledger.is_consistent(),
-    are_chained(trips, ledger.levels),
-    every trip in trips { ledger.is_trip(trip) }
-  claim share_everything(trips, ledger.levels, ledger.refuelings)
-
-  prove every moment: Moment {
-    trips.count(trip => has_moment(trip, moment)) == Int(reach(trips, moment))
-  } by {
-    one_trip_has_it(trips, moment)
+// The balance from the first level to the last. The errors of the levels between them cancel out,
+// so this can show a steady leak that's too small to see in any one trip.
+pub fn Ledger.overall(self) -> Balance? {
+  proved require @is_consistent()
+  claim if result is some(whole) {
+    are_chained([whole], @levels)
+      and counts_its_own(whole, @refuelings, @engine.rows())
+      and every each in @refuelings { has_fill_up(whole, each.fill_up) }
+  } else {
+    @levels.size < 2
   }
 
-  prove every each in ledger.refuelings {
-    trips.count(trip => has_fill_up(trip, each.fill_up)) == 1
-  } by {
-    count_same(
-      trips,
-      trip => has_fill_up(trip, each.fill_up),
-      trip => has_moment(trip, each.fill_up.after.time),
-    )
-  }
+  if @levels.size < 2 { none } else { @balance(@levels[0], @levels[@levels.size - 1]) }
 }
 
-// Whether each lasts a while, and opens no earlier than those before it have closed.
-pub spec fn follow_each_other(balances: [Balance]) -> Bool {
-  (every each in balances { each.opening.time < each.closing.time })
-    and every later in 0..balances.size {
-      every earlier in 0..later {
-        balances[earlier].closing.time <= balances[later].opening.time
-      }
+pub fn Ledger.balance(self, opening: Level, closing: Level) -> Balance {
+  proved require @is_consistent(), @can_cut_at(opening), @can_cut_at(closing)
+  claim result.opening == opening, result.closing == closing
+  claim counts_its_own(result, @refuelings, @engine.rows())
+  claim result.intake.uncertainty
+    == intake_error(@refuelings.filter(each => is_between(each.fill_up, opening, closing)))
+
+  proof those_between_are_a_run(
+    @refuelings,
+    opening,
+    closing,
+    @refuelings_done_by(opening),
+    @refuelings_done_by(closing),
+  )
+  intake = intake_of(@refuelings_between(opening, closing))
+  Balance(opening, intake, @engine.burned(opening.time, closing.time), closing, @bias)
+}
+
+pub fn intake_of(refuelings: [Refueling]) -> Intake {
+  claim is_intake_of(result, refuelings)
+  claim result.uncertainty == intake_error(refuelings)
+
+  var bought = 0, unreceipted = 0, uncertainty = 0
+  for refueling in refuelings {
+    if refueling.receipts.is_empty() {
+      unreceipted += refueling.fill_up.added()
+      uncertainty += refueling.fill_up.uncertainty
+    } else {
+      bought += refueling.bought()
     }
+  }
+
+  Intake { bought, unreceipted, uncertainty: uncertainty + share_of(bought, pump_tolerance) }
+}
+
+pub fn Ledger.refuelings_between(self, opening: Level, closing: Level) -> [Refueling] {
+  proved require @is_consistent()
+
+  @refuelings[@refuelings_done_by(opening)..@refuelings_done_by(closing)]
+}
+
+// A balance can't begin or end at such a level, since a receipt can't be divided.
+pub fn Ledger.is_during_fill_up(self, level: Level) -> Bool {
+  proved require @is_consistent(), @levels.has(level)
+  claim result == not @can_cut_at(level)
+
+  @refuelings.get(@refuelings_done_by(level)) is some(next)
+    and next.fill_up.before.time < level.time
+}
+
+fn Ledger.refuelings_done_by(self, level: Level) -> Size {
+  proved require @is_consistent()
+  claim result <= @refuelings.size
+  claim every i, each in @refuelings { (i < result) == (each.fill_up.after.time <= level.time) }
+
+  @refuelings.partition_point(refueling => refueling.fill_up.after.time <= level.time)
 }
