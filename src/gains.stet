@@ -1,16 +1,90 @@
 // Lets a fill-up take in a gain beside it, if its receipts paid for that fuel too. A gain is a
 // fill-up with no receipt, or a drive on which the level fell too little.
+import ./balance { Balance }
+import ./drains
 import ./engine { Engine }
 import ./fill_ups { FillUp, are_among }
+import ./leaks
+import ./ledger { Ledger }
 import ./levels { Level, levels_from_to }
 import ./matching { Receipt, Refueling, fill_ups_of, times_used }
+import ./motion { Motion }
+import ./truck { trips_in }
 import ./units { Span }
 
 // The longest time from a fill-up's level to that of a gain that it takes in.
 const max_separation = 60m
 
+// Taking in a gain can join trips. But a trip has only one row among the losses, and none if its
+// engine log has a gap. So wherever that would hide a drain, the fill-ups stay as they were found.
+pub fn take_in(edit ledger: Ledger, motion: Motion) {
+  proved require ledger.is_consistent(), ledger.judges_visits
+  claim ledger.is_consistent(),
+    ledger.judges_visits,
+    ledger.levels == old ledger.levels,
+    identical(ledger.engine, old ledger.engine)
+  claim every receipt: Receipt {
+    times_used(receipt, ledger.refuelings, []) == times_used(receipt, old ledger.refuelings, [])
+  }
+
+  claim every each in ledger.refuelings {
+    if each.receipts.is_empty() { (old ledger.refuelings).has(each) }
+  }
+
+  found = copy ledger.refuelings
+  if with_gains(found, [], ledger.levels, ledger.engine) == found { return }
+  var spared = List<Span>()
+
+  // A visit changes no fill-up unless a drain would be hidden, so this first goes without visits.
+  for judges_visits in [false, true] {
+    ledger.refuelings = found
+    ledger.judges_visits = judges_visits
+    drained = listed_losses(ledger, motion).map(loss => drained_part(loss, ledger))
+    loop {
+      ledger.refuelings = with_gains(found, spared, ledger.levels, ledger.engine)
+      listed = listed_losses(ledger, motion)
+      hiding = ledger.trips()
+        .map(trip => trip.span())
+        .filter(trip => not spared.has(trip) and hides_a_drain(trip, drained, listed))
+      if hiding.is_empty() { break }
+      spared.append(hiding)
+    }
+  }
+}
+
+// An amount that's missing in a trip or a leak.
+data Missing { within: Balance, volume: Int }
+
+fn listed_losses(ledger: Ledger, motion: Motion) -> List<Missing> {
+  proved require ledger.is_consistent()
+
+  trips = trips_in(ledger, motion)
+  trips.filter_map(trip => Missing {
+    within: trip.balance,
+    volume: try trip.loss?.balance.unexplained,
+  }) + leaks.find(trips, ledger).map(leak => Missing { within: leak, volume: leak.unexplained })
+}
+
+// As much of a loss as drains surely show.
+fn drained_part(loss: Missing, ledger: Ledger) -> Missing {
+  proved require ledger.is_consistent()
+
+  levels = levels_from_to(ledger.levels, loss.within.opening, loss.within.closing)
+  Missing {
+    ..loss,
+    volume: min(loss.volume, drains.surely_missing(levels, ledger.engine, ledger.bias)),
+  }
+}
+
+// Whether less is listed for the drains that reach into this trip than they surely show.
+fn hides_a_drain(trip: Span, drained: [Missing], listed: [Missing]) -> Bool {
+  own = drained.filter(each => each.within.span().overlaps(trip))
+  shown = listed.filter(loss => own.any(each => each.within.span().overlaps(loss.within.span())))
+  shown.sum(loss => loss.volume) < own.sum(each => each.volume)
+}
+
 // No fill-up that takes in a gain overlaps any of the `spared` times.
-pub fn take_in(
+fn with_gains(
   refuelings: [Refueling],
   spared: [Span],
   levels: [Level],

@@ -15,7 +15,7 @@ fn outcome(
   })
 
   matches = matching.match_receipts(fill_ups.find(levels, full_tanks, engine), bought, 4h)
-  take_in(matches.refuelings, [], levels, engine).map(
+  with_gains(matches.refuelings, [], levels, engine).map(
     each => (
       (each.fill_up.before.time - minute(0)).seconds() / 60,
       (each.fill_up.after.time - minute(0)).seconds() / 60,

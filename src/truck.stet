@@ -1,7 +1,6 @@
 // Reconciles one truck, from its logs and receipts to its findings.
 import ./balance { Balance }
 import ./bias { Bias }
-import ./drains
 import ./engine { Engine }
 import ./evidence
 import ./gains
@@ -10,14 +9,14 @@ import ./ledger {
   Ledger, are_chained, counts_its_own, follow_each_other, has_fill_up, nothing_falls_between_trips,
   share_everything,
 }
-import ./levels { Level, Measurements, levels_from_to }
+import ./levels { Level, Measurements }
 import ./losses { is_loss_in }
 import ./matching { Receipt, Refueling, times_used }
 import ./motion { Motion, stood_long }
 import ./places { Loss }
 import ./shortfalls { are_short_by_at_most }
 import ./unfinished { is_cut_short }
-import ./units { Height, Percent, Span, TemperatureError }
+import ./units { Height, Percent, TemperatureError }
 import ./unmeasured { Unmeasured }
 
 pub data Limits {
@@ -165,7 +164,7 @@ pub fn reconcile(
 
   // A low sensor makes gains of its own, and taking those in would cancel the evidence against it.
   var ledger = Ledger { bias: bias.find(levels, refuelings, engine), levels, refuelings, engine }
-  take_in_gains(edit ledger, motion)
+  gains.take_in(edit ledger, motion)
   trips = trips_in(ledger, motion)
   proof nothing_falls_between_trips(ledger, trips.map(trip => trip.balance))
   leaked = leaks.find(trips, ledger)
@@ -191,7 +190,7 @@ spec fn Trip.has_its_loss(self, ledger: Ledger, motion: Motion) -> Bool {
     and not (stood_long(motion.rows, loss.span) and loss.place is :on_the_road | :at_a_fill_up)
 }
 
-fn trips_in(ledger: Ledger, motion: Motion) -> List<Trip> {
+pub fn trips_in(ledger: Ledger, motion: Motion) -> List<Trip> {
   proved require ledger.is_consistent()
   claim result.map(trip => trip.balance) == ledger.trips()
   claim every trip in result { trip.has_its_loss(ledger, motion) }
@@ -210,74 +209,6 @@ fn trips_in(ledger: Ledger, motion: Motion) -> List<Trip> {
       Trip { balance, loss: places.locate(ledger, loss, motion), is_unfinished: false }
     }
   })
-}
-
-// Taking in a gain can join trips. But a trip has only one row among the losses, and none if its
-// engine log has a gap. So wherever that would hide a drain, the fill-ups stay as they were found.
-fn take_in_gains(edit ledger: Ledger, motion: Motion) {
-  proved require ledger.is_consistent(), ledger.judges_visits
-  claim ledger.is_consistent(),
-    ledger.judges_visits,
-    ledger.levels == old ledger.levels,
-    identical(ledger.engine, old ledger.engine)
-  claim every receipt: Receipt {
-    times_used(receipt, ledger.refuelings, []) == times_used(receipt, old ledger.refuelings, [])
-  }
-
-  claim every each in ledger.refuelings {
-    if each.receipts.is_empty() { (old ledger.refuelings).has(each) }
-  }
-
-  found = copy ledger.refuelings
-  if gains.take_in(found, [], ledger.levels, ledger.engine) == found { return }
-  var spared = List<Span>()
-
-  // A visit changes no fill-up unless a drain would be hidden, so this first goes without visits.
-  for judges_visits in [false, true] {
-    ledger.refuelings = found
-    ledger.judges_visits = judges_visits
-    drained = listed_losses(ledger, motion).map(loss => drained_part(loss, ledger))
-    loop {
-      ledger.refuelings = gains.take_in(found, spared, ledger.levels, ledger.engine)
-      listed = listed_losses(ledger, motion)
-      hiding = ledger.trips()
-        .map(trip => trip.span())
-        .filter(trip => not spared.has(trip) and hides_a_drain(trip, drained, listed))
-      if hiding.is_empty() { break }
-      spared.append(hiding)
-    }
-  }
-}
-
-// An amount that's missing in a trip or a leak.
-data Missing { within: Balance, volume: Int }
-
-fn listed_losses(ledger: Ledger, motion: Motion) -> List<Missing> {
-  proved require ledger.is_consistent()
-
-  trips = trips_in(ledger, motion)
-  trips.filter_map(trip => Missing {
-    within: trip.balance,
-    volume: try trip.loss?.balance.unexplained,
-  }) + leaks.find(trips, ledger).map(leak => Missing { within: leak, volume: leak.unexplained })
-}
-
-// As much of a loss as drains surely show.
-fn drained_part(loss: Missing, ledger: Ledger) -> Missing {
-  proved require ledger.is_consistent()
-
-  levels = levels_from_to(ledger.levels, loss.within.opening, loss.within.closing)
-  Missing {
-    ..loss,
-    volume: min(loss.volume, drains.surely_missing(levels, ledger.engine, ledger.bias)),
-  }
-}
-
-// Whether less is listed for the drains that reach into this trip than they surely show.
-fn hides_a_drain(trip: Span, drained: [Missing], listed: [Missing]) -> Bool {
-  own = drained.filter(each => each.within.span().overlaps(trip))
-  shown = listed.filter(loss => own.any(each => each.within.span().overlaps(loss.within.span())))
-  shown.sum(loss => loss.volume) < own.sum(each => each.volume)
 }
 
 // A level that merely fell too little on a drive may be a stuck float. It takes a receipt or a
