@@ -1,5 +1,7 @@
 // Lets a fill-up take in a gain beside it, if its receipts paid for that fuel too. A gain is a
 // fill-up with no receipt, or a drive on which the level fell too little.
+part proofs/gains
+
 import ./balance { Balance }
 import ./drains
 import ./engine { Engine }
@@ -9,56 +11,82 @@ import ./ledger { Ledger }
 import ./levels { Level, levels_from_to }
 import ./matching { Receipt, Refueling, fill_ups_of, times_used }
 import ./motion { Motion }
-import ./truck { trips_in }
+import ./shortfalls
+import ./truck { judge }
 import ./units { Span }
 
 // The longest time from a fill-up's level to that of a gain that it takes in.
 const max_separation = 60m
 
 // Taking in a gain can join trips. But a trip has only one row among the losses, and none if its
-// engine log has a gap. So wherever that would hide a drain, the fill-ups stay as they were found.
+// engine log has a gap. So wherever that would hide a drain, the trip is spared, which means that
+// its fill-ups stay as they were found.
 pub fn take_in(edit ledger: Ledger, motion: Motion) {
-  proved require ledger.is_consistent(), ledger.judges_visits
+  proved require ledger.is_consistent()
   claim ledger.is_consistent(),
-    ledger.judges_visits,
     ledger.levels == old ledger.levels,
     identical(ledger.engine, old ledger.engine)
-  claim every receipt: Receipt {
-    times_used(receipt, ledger.refuelings, []) == times_used(receipt, old ledger.refuelings, [])
-  }
-
-  claim every each in ledger.refuelings {
-    if each.receipts.is_empty() { (old ledger.refuelings).has(each) }
-  }
+  claim keep_the_receipts(ledger.refuelings, old ledger.refuelings)
 
   found = copy ledger.refuelings
   if with_gains(found, [], ledger.levels, ledger.engine) == found { return }
-  var spared = List<Span>()
 
-  // A visit changes no fill-up unless a drain would be hidden, so this first goes without visits.
-  for judges_visits in [false, true] {
-    ledger.refuelings = found
-    ledger.judges_visits = judges_visits
-    drained = listed_losses(ledger, motion).map(loss => drained_part(loss, ledger))
-    loop {
-      ledger.refuelings = with_gains(found, spared, ledger.levels, ledger.engine)
-      listed = listed_losses(ledger, motion)
-      hiding = ledger.trips()
-        .map(trip => trip.span())
-        .filter(trip => not spared.has(trip) and hides_a_drain(trip, drained, listed))
-      if hiding.is_empty() { break }
-      spared.append(hiding)
-    }
+  // The first pass protects the fill-ups' sizes from visits. A visit can lower the loss that's
+  // listed for a trip, and so make a gain seem harmless that would otherwise be left out.
+  spared = take_in_where_safe(edit ledger, [], :without_visits, motion)
+
+  // The second protects the drains in the report, which does judge visits. It starts afresh, but
+  // with the first pass's trips still spared, so that a visit can only ever leave more gains out.
+  ledger.refuelings = found
+  _ = take_in_where_safe(edit ledger, spared, :with_visits, motion)
+}
+
+// How a pass judges the fill-ups, when it works out which losses would be listed.
+type Judging = without_visits | with_visits
+
+// Takes in the gains outside the spared trips, and spares more until no drain is hidden. Returns
+// all that are then spared.
+fn take_in_where_safe(
+  edit ledger: Ledger,
+  already_spared: [Span],
+  judging: Judging,
+  motion: Motion,
+) -> List<Span> {
+  proved require ledger.is_consistent()
+  claim ledger.is_consistent(),
+    ledger.levels == old ledger.levels,
+    identical(ledger.engine, old ledger.engine)
+  claim keep_the_receipts(ledger.refuelings, old ledger.refuelings)
+
+  found = copy ledger.refuelings
+  drained = listed_losses(ledger, judging, motion).map(loss => drained_part(loss, ledger))
+  var spared = copy already_spared
+  loop {
+    ledger.refuelings = with_gains(found, spared, ledger.levels, ledger.engine)
+    listed = listed_losses(ledger, judging, motion)
+    hiding = ledger.trips()
+      .map(trip => trip.span())
+      .filter(trip => not spared.has(trip) and hides_a_drain(trip, drained, listed))
+    if hiding.is_empty() { return spared }
+    spared.append(hiding)
   }
 }
 
 // An amount that's missing in a trip or a leak.
 data Missing { within: Balance, volume: Int }
 
-fn listed_losses(ledger: Ledger, motion: Motion) -> List<Missing> {
+fn listed_losses(ledger: Ledger, judging: Judging, motion: Motion) -> List<Missing> {
   proved require ledger.is_consistent()
 
-  trips = trips_in(ledger, motion)
+  trips = ledger.trips().map(trip => {
+    at_fill_ups = match judging {
+      :without_visits => shortfalls.without_visits(ledger, trip)
+      :with_visits => shortfalls.with_visits(ledger, trip)
+    }
+
+    judge(ledger, trip, at_fill_ups, motion)
+  })
+
   trips.filter_map(trip => Missing {
     within: trip.balance,
     volume: try trip.loss?.balance.unexplained,
@@ -92,24 +120,12 @@ fn with_gains(
 ) -> List<Refueling> {
   proved require engine.knows_all(levels, []), are_among(fill_ups_of(refuelings), levels)
   claim are_among(fill_ups_of(result), levels)
-  claim every receipt: Receipt {
-    times_used(receipt, result, []) == times_used(receipt, refuelings, [])
-  }
-
-  claim every each in result {
-    if each.receipts.is_empty() { refuelings.has(each) }
-  }
+  claim keep_the_receipts(result, refuelings)
 
   var all = copy refuelings, i = 0
   while i < all.size {
     invariant 0 <= i, are_among(fill_ups_of(all), levels)
-    invariant every receipt: Receipt {
-      times_used(receipt, all, []) == times_used(receipt, refuelings, [])
-    }
-
-    invariant every each in all {
-      if each.receipts.is_empty() { refuelings.has(each) }
-    }
+    invariant keep_the_receipts(all, refuelings)
 
     if widened(all[i], all.get(i - 1), all.get(i + 1), levels, engine) is some(wider)
         and not spared.any(span => span.overlaps(wider.span())) {
@@ -129,11 +145,6 @@ fn with_gains(
   }
 
   all
-}
-
-spec fn are_beside(previous: Refueling?, own: FillUp, next: Refueling?, levels: [Level]) -> Bool {
-  (previous is not some(earlier) or are_among([earlier.fill_up, own], levels))
-    and (next is not some(later) or are_among([own, later.fill_up], levels))
 }
 
 // The fill-up with the next gain, or else the previous one, if its receipts then fit exactly.

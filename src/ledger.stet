@@ -11,14 +11,7 @@ import ./rows { EngineRow }
 import ./units { share_of }
 import ./visits { divides_none }
 
-// `judges_visits` is false only while it's being settled which gains the fill-ups take in.
-pub data Ledger {
-  levels: List<Level>,
-  refuelings: List<Refueling>,
-  engine: Engine,
-  bias: Bias?,
-  judges_visits: Bool = true,
-}
+pub data Ledger { levels: List<Level>, refuelings: List<Refueling>, engine: Engine, bias: Bias? }
 
 // A trip ends at the last level of a stop. The first one begins at the first level of all.
 pub fn Ledger.trips(self) -> List<Balance> {

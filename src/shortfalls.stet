@@ -5,15 +5,61 @@ part proofs/shortfalls
 import ./balance { Balance }
 import ./bias { Bias }
 import ./engine { Engine, logged_between }
+import ./fill_ups { FillUp }
 import ./ledger {
   Ledger, counts_its_own, has_fill_up, intake_error, intake_of, is_between, is_intake_of,
 }
 import ./matching { Refueling }
 import ./visits { Visit, visit_of }
 
-// A fill-up with receipts is judged by itself too, as a trip is. If that's a loss, and less is
-// missing over its visit, the visit takes its place.
-pub fn loss_at(ledger: Ledger, refueling: Refueling, trip: Balance) -> Balance? {
+// `loss` is the balance of the fill-up, or of the visit that took its place.
+pub data Shortfall { fill_up: FillUp, loss: Balance }
+
+// The shortfalls of a trip, in order. There are none if its engine log has a gap.
+pub fn with_visits(ledger: Ledger, trip: Balance) -> List<Shortfall> {
+  proved require ledger.is_consistent(), ledger.is_trip(trip)
+  claim every each in result {
+    each.is_in(trip, ledger) and is_at_a_fill_up(ledger, each.loss, trip)
+  }
+
+  claim every each in ledger.refuelings {
+    if trip.burn.is_complete and has_fill_up(trip, each.fill_up) {
+      is_covered(ledger, each, trip, result)
+    }
+  }
+
+  if not trip.burn.is_complete { return [] }
+  own = ledger.refuelings_between(trip.opening, trip.closing)
+  var found = List<Shortfall>()
+  for i, refueling in own {
+    invariant every each in found {
+      each.is_in(trip, ledger) and is_at_a_fill_up(ledger, each.loss, trip)
+    }
+
+    invariant every each in own[..i] { is_covered(ledger, each, trip, found) }
+
+    if loss_at(ledger, refueling, trip) is some(loss) {
+      found.push(Shortfall { fill_up: refueling.fill_up, loss })
+    }
+  }
+
+  found
+}
+
+// The shortfalls that a trip would have if no fill-up were judged again. These are never reported,
+// but they have a say in which gains are taken in.
+pub fn without_visits(ledger: Ledger, trip: Balance) -> List<Shortfall> {
+  proved require ledger.is_consistent(), ledger.is_trip(trip)
+  claim every each in result { each.is_in(trip, ledger) }
+
+  if not trip.burn.is_complete { return [] }
+  ledger.refuelings_between(trip.opening, trip.closing).filter_map(refueling => {
+    Shortfall { fill_up: refueling.fill_up, loss: try loss_alone(ledger, refueling) }
+  })
+}
+
+// If a fill-up is a loss by itself, and less is missing over its visit, the visit takes its place.
+fn loss_at(ledger: Ledger, refueling: Refueling, trip: Balance) -> Balance? {
   proved require ledger.is_consistent(),
     ledger.can_cut_at(trip.opening),
     ledger.can_cut_at(trip.closing)
@@ -26,12 +72,8 @@ pub fn loss_at(ledger: Ledger, refueling: Refueling, trip: Balance) -> Balance? 
   claim missing_from_full_tank(refueling, ledger.engine, ledger.bias)
     <= (result?.unexplained else 0)
 
-  if refueling.receipts.is_empty() { return none }
   fill_up = refueling.fill_up
-  alone = balance_at(ledger, refueling)
-  if alone.verdict() is not :loss { return none }
-  if not ledger.judges_visits { return alone }
-
+  alone = try loss_alone(ledger, refueling)
   over_visit =
     balance_over(ledger, visits.find(fill_up, trip.span(), ledger.levels, ledger.refuelings))
   if over_visit.unexplained >= alone.unexplained { return alone }
@@ -43,22 +85,22 @@ pub fn loss_at(ledger: Ledger, refueling: Refueling, trip: Balance) -> Balance? 
   if stolen > (shown?.unexplained else 0) { alone } else { shown }
 }
 
-fn balance_at(ledger: Ledger, refueling: Refueling) -> Balance {
-  proved require ledger.is_consistent(),
-    refueling.fill_up.is_among(ledger.levels),
-    refueling.receipts.size > 0
-  claim is_balance_of(result, refueling, ledger.engine)
-  claim missing_at(refueling, ledger.engine, ledger.bias)
-    == if result.burn.is_complete { result.surely_missing() } else { 0 }
+// A fill-up with receipts is judged by itself, from its first level to its last, as a trip is.
+fn loss_alone(ledger: Ledger, refueling: Refueling) -> Balance? {
+  proved require ledger.is_consistent(), refueling.fill_up.is_among(ledger.levels)
+  claim if result is some(loss) {
+    loss.verdict() is :loss
+      and is_balance_of(loss, refueling, ledger.engine)
+      and missing_at(refueling, ledger.engine, ledger.bias) == loss.surely_missing()
+  } else {
+    missing_at(refueling, ledger.engine, ledger.bias) <= 0
+  }
 
+  if refueling.receipts.is_empty() { return none }
   (before, after) = (refueling.fill_up.before, refueling.fill_up.after)
-  Balance(
-    before,
-    intake_of([refueling]),
-    ledger.engine.burned(before.time, after.time),
-    after,
-    ledger.bias,
-  )
+  burn = ledger.engine.burned(before.time, after.time)
+  alone = Balance(before, intake_of([refueling]), burn, after, ledger.bias)
+  if alone.verdict() is :loss { alone } else { none }
 }
 
 fn balance_over(ledger: Ledger, visit: Visit) -> Balance {

@@ -14,7 +14,7 @@ import ./losses { is_loss_in }
 import ./matching { Receipt, Refueling, times_used }
 import ./motion { Motion, stood_long }
 import ./places { Loss }
-import ./shortfalls { are_short_by_at_most }
+import ./shortfalls { Shortfall, are_short_by_at_most }
 import ./unfinished { is_cut_short }
 import ./units { Height, Percent, TemperatureError }
 import ./unmeasured { Unmeasured }
@@ -190,7 +190,7 @@ spec fn Trip.has_its_loss(self, ledger: Ledger, motion: Motion) -> Bool {
     and not (stood_long(motion.rows, loss.span) and loss.place is :on_the_road | :at_a_fill_up)
 }
 
-pub fn trips_in(ledger: Ledger, motion: Motion) -> List<Trip> {
+fn trips_in(ledger: Ledger, motion: Motion) -> List<Trip> {
   proved require ledger.is_consistent()
   claim result.map(trip => trip.balance) == ledger.trips()
   claim every trip in result { trip.has_its_loss(ledger, motion) }
@@ -199,16 +199,21 @@ pub fn trips_in(ledger: Ledger, motion: Motion) -> List<Trip> {
     if trip.is_unfinished { trip.is_cut_short(ledger.refuelings, ledger.levels, motion) }
   }
 
-  cut_short = unfinished.find(ledger.refuelings, ledger.levels, motion)
-  ledger.trips().map(balance => {
-    loss = losses.in_trip(ledger, balance)
-      else return Trip { balance, loss: none, is_unfinished: false }
-    if unfinished.loses_only_at(ledger, cut_short, balance) {
-      Trip { balance, loss: none, is_unfinished: true }
-    } else {
-      Trip { balance, loss: places.locate(ledger, loss, motion), is_unfinished: false }
-    }
-  })
+  ledger.trips().map(trip => judge(ledger, trip, shortfalls.with_visits(ledger, trip), motion))
+}
+
+pub fn judge(ledger: Ledger, balance: Balance, shortfalls: [Shortfall], motion: Motion) -> Trip {
+  proved require ledger.is_consistent(), ledger.is_trip(balance)
+  proved require every each in shortfalls { each.is_in(balance, ledger) }
+  claim result.balance == balance
+
+  loss = losses.in_trip(ledger, balance, shortfalls)
+    else return Trip { balance, loss: none, is_unfinished: false }
+  if unfinished.loses_only_at(ledger, balance, shortfalls, motion) {
+    Trip { balance, loss: none, is_unfinished: true }
+  } else {
+    Trip { balance, loss: places.locate(ledger, loss, motion), is_unfinished: false }
+  }
 }
 
 // A level that merely fell too little on a drive may be a stuck float. It takes a receipt or a

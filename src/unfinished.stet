@@ -6,7 +6,7 @@ import ./levels { Level }
 import ./losses
 import ./matching { Refueling }
 import ./motion { Motion }
-import ./shortfalls { loss_at }
+import ./shortfalls { Shortfall }
 
 // The longest time from a fill-up's last level to the truck's.
 const max_pause = 60m
@@ -45,19 +45,23 @@ pub fn explain(unfinished: [Refueling], balance: Balance) -> Bool {
   balance.surely_missing() <= unfinished.sum(each => each.bought() - each.fill_up.added())
 }
 
-// Whether the trip has some of these fill-ups, and no loss but by what those are short by.
-pub fn loses_only_at(ledger: Ledger, cut_short: [Refueling], trip: Balance) -> Bool {
-  proved require ledger.is_consistent(),
-    ledger.can_cut_at(trip.opening),
-    ledger.can_cut_at(trip.closing)
+// Whether the trip has unfinished fill-ups, and no loss but by what those are short by.
+pub fn loses_only_at(
+  ledger: Ledger,
+  trip: Balance,
+  shortfalls: [Shortfall],
+  motion: Motion,
+) -> Bool {
+  proved require ledger.is_consistent(), ledger.is_trip(trip)
   claim if result {
-    any each in cut_short { has_fill_up(trip, each.fill_up) }
+    ledger.levels.last() is some(last) and any each in ledger.refuelings {
+      has_fill_up(trip, each.fill_up) and is_cut_short(each, last, motion)
+    }
   }
 
-  own = ledger.refuelings_between(trip.opening, trip.closing)
-  excused = own.filter(each => cut_short.has(each))
-  not excused.is_empty()
-    and explain(excused, trip)
-    and own.all(each => excused.has(each) or loss_at(ledger, each, trip) is none)
+  unfinished = find(ledger.refuelings_between(trip.opening, trip.closing), ledger.levels, motion)
+  not unfinished.is_empty()
+    and explain(unfinished, trip)
+    and shortfalls.all(shortfall => unfinished.any(each => each.fill_up == shortfall.fill_up))
     and losses.largest_drain(ledger, trip, ledger.bias) is none
 }

@@ -75,12 +75,11 @@ spec fn owed_for(ledger: Ledger, refueling: Refueling, trip: Balance) -> Int {
 // Whether it's the balance of this paid fill-up or of its visit, and no more than is missing over
 // that visit. So a fill-up whose visit accounts for all its fuel is never a loss, unless fuel went
 // from its full tank.
-pub spec fn is_loss_at(ledger: Ledger, loss: Balance, refueling: Refueling, trip: Balance) -> Bool {
+spec fn is_loss_at(ledger: Ledger, loss: Balance, refueling: Refueling, trip: Balance) -> Bool {
   visit = visit_of(refueling.fill_up, trip.span(), ledger.levels, ledger.refuelings)
   if is_balance_of(loss, refueling, ledger.engine) {
     loss.unexplained <= short_over(visit, ledger.refuelings, ledger.engine)
       or missing_from_full_tank(refueling, ledger.engine, ledger.bias) > 0
-      or not ledger.judges_visits
   } else {
     refueling.receipts.size > 0
       and loss.opening == visit.first
@@ -91,7 +90,7 @@ pub spec fn is_loss_at(ledger: Ledger, loss: Balance, refueling: Refueling, trip
 }
 
 // If the volume is 0, nothing is gone from its full tank either.
-pub spec fn is_short_by_at_most(
+spec fn is_short_by_at_most(
   ledger: Ledger,
   refueling: Refueling,
   trip: Balance,
@@ -104,5 +103,32 @@ pub spec fn is_short_by_at_most(
 pub spec fn are_short_by_at_most(ledger: Ledger, trip: Balance, volume: Int) -> Bool {
   every each in ledger.refuelings {
     if has_fill_up(trip, each.fill_up) { is_short_by_at_most(ledger, each, trip, volume) }
+  }
+}
+
+// Whether it's a loss within the trip, from a level at which a balance may begin.
+pub spec fn Shortfall.is_in(self, trip: Balance, ledger: Ledger) -> Bool {
+  @loss.verdict() is :loss
+    and ledger.can_cut_at(@loss.opening)
+    and trip.opening.time <= @loss.opening.time
+    and @loss.closing.time <= trip.closing.time
+}
+
+// Whether it's the loss of one of the trip's fill-ups, once that's been judged over its visit.
+pub spec fn is_at_a_fill_up(ledger: Ledger, loss: Balance, trip: Balance) -> Bool {
+  any each in ledger.refuelings {
+    has_fill_up(trip, each.fill_up) and is_loss_at(ledger, loss, each, trip)
+  }
+}
+
+// Whether the fill-up is short by nothing, or by no more than one of the shortfalls surely shows.
+spec fn is_covered(
+  ledger: Ledger,
+  refueling: Refueling,
+  trip: Balance,
+  shortfalls: [Shortfall],
+) -> Bool {
+  is_short_by_at_most(ledger, refueling, trip, 0) or any each in shortfalls {
+    is_short_by_at_most(ledger, refueling, trip, each.loss.surely_missing())
   }
 }
