@@ -11,8 +11,8 @@ import ./ledger { Ledger }
 import ./levels { Level, levels_from_to }
 import ./matching { Receipt, Refueling, fill_ups_of, times_used }
 import ./motion { Motion }
+import ./outcomes
 import ./shortfalls
-import ./truck { judge }
 import ./units { Span }
 
 // The longest time from a fill-up's level to that of a gain that it takes in.
@@ -84,12 +84,12 @@ fn listed_losses(ledger: Ledger, judging: Judging, motion: Motion) -> List<Missi
       :with_visits => shortfalls.with_visits(ledger, trip)
     }
 
-    judge(ledger, trip, at_fill_ups, motion)
+    outcomes.judge(ledger, trip, at_fill_ups, motion)
   })
 
   trips.filter_map(trip => Missing {
     within: trip.balance,
-    volume: try trip.loss?.balance.unexplained,
+    volume: try trip.loss()?.balance.unexplained,
   }) + leaks.find(trips, ledger).map(leak => Missing { within: leak, volume: leak.unexplained })
 }
 

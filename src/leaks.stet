@@ -5,7 +5,7 @@ import ./balance { Balance }
 import ./bias { unnoticed }
 import ./ledger { Ledger, are_chained, follow_each_other }
 import ./losses { largest_drain, whole_or_part }
-import ./truck { Trip }
+import ./outcomes { Trip }
 
 // The leaks in each run of trips that have no finding of their own, in order.
 pub fn find(trips: [Trip], ledger: Ledger) -> List<Balance> {

@@ -1,14 +1,15 @@
 // Writes the report.
 import parallel
 import printf
-import ./balance { Balance, Verdict }
+import ./balance { Balance }
 import ./cells { Column, date_and_time, liters, numbers, section, words }
 import ./fill_ups { FillUp }
 import ./fleet { Fleet, Truck }
 import ./leaks { trips_sharing }
 import ./matching { Receipt, Refueling, volume_of }
+import ./outcomes { Outcome, TotalOutcome }
 import ./places { Place }
-import ./truck { Findings, Trip }
+import ./truck { Findings }
 import ./unmeasured { Stretch }
 
 const preamble = "Amounts are in liters, and times in UTC by the truck's clock.\n"
@@ -33,14 +34,32 @@ pub fn write(fleet: Fleet, is_summary: Bool) -> Text {
   sections.join("\n")
 }
 
-table verdict_text(verdict: Verdict) -> Str {
-  :within_uncertainty => "ok"
-  :loss               => "LOSS"
-  :surplus            => "surplus"
-  :engine_log_gap     => "engine log gap"
+table trip_verdict(outcome: Outcome) -> Str {
+  :ok or :no_temperature                  => "ok"
+  :surplus                                => "surplus"
+  :engine_log_gap                         => "engine log gap"
+  :unfinished                             => "unfinished fill-up"
+  :loss(_)                                => "LOSS"
+  :loss_in_part(_) or :loss_in_surplus(_) => "LOSS in part"
 }
 
-const unfinished_verdict = "unfinished fill-up"
+// Why a trip is among the "Other trips to check", if it is.
+table why_doubtful(outcome: Outcome) -> Str? {
+  :no_temperature                     => "no temperature"
+  :surplus or :loss_in_surplus(_)     => "surplus"
+  :engine_log_gap                     => "engine log gap"
+  :unfinished                         => "unfinished fill-up"
+  :ok or :loss(_) or :loss_in_part(_) => none
+}
+
+table total_verdict(outcome: TotalOutcome) -> Str {
+  :ok             => "ok"
+  :ok_in_part     => "ok in part"
+  :surplus        => "surplus"
+  :engine_log_gap => "engine log gap"
+  :unfinished     => "unfinished fill-up"
+  :loss           => "LOSS"
+}
 
 fn balance_columns() -> List<Column> {
   [
@@ -68,21 +87,11 @@ fn balance_cells(balance: Balance, verdict: Str) -> List<Text> {
   ]
 }
 
-fn trip_verdict(trip: Trip) -> Str {
-  if trip.is_unfinished { return unfinished_verdict }
-  verdict = trip.balance.verdict()
-  if trip.loss is not none and verdict is not :loss {
-    "LOSS in part"
-  } else {
-    verdict_text(verdict)
-  }
-}
-
 fn trips(truck: Truck) -> Text {
   var rows = List<List<Text>>()
   for i, trip in truck.findings.trips {
     times = [trip.balance.opening.time, trip.balance.closing.time].map(time => date_and_time(time))
-    rows.push(["{i + 1}"] + times + balance_cells(trip.balance, trip_verdict(trip)))
+    rows.push(["{i + 1}"] + times + balance_cells(trip.balance, trip_verdict(trip.outcome)))
   }
 
   section(
@@ -164,7 +173,7 @@ spec fn lists(rows: [List<Text>], truck: Truck, trip: Int, balance: Balance, col
 fn loss_rows(truck: Truck) -> List<List<Text>> {
   // Each loss and leak is listed, and nothing else is.
   claim every i, trip in truck.findings.trips {
-    if trip.loss is some(loss) { lists(result, truck, i, loss.balance, 2) }
+    if trip.loss() is some(loss) { lists(result, truck, i, loss.balance, 2) }
   }
 
   // The leaks come last, each with a row of its own.
@@ -175,11 +184,11 @@ fn loss_rows(truck: Truck) -> List<List<Text>> {
   }
 
   claim result.size
-    == truck.findings.trips.count(trip => trip.loss is not none) + truck.findings.leaks.size
+    == truck.findings.trips.count(trip => trip.loss() is not none) + truck.findings.leaks.size
 
   var rows = List<List<Text>>()
   for i, trip in truck.findings.trips {
-    if trip.loss is some(loss) {
+    if trip.loss() is some(loss) {
       rows.push([
         truck.name,
         "{i + 1}",
@@ -236,7 +245,7 @@ fn unmatched_purchases(fleet: Fleet) -> Text {
 }
 
 fn why_unmatched(receipt: Receipt, findings: Findings) -> Text {
-  if findings.overall is some(overall) and overall.span().has(receipt.time) {
+  if findings.total is some(total) and total.balance.span().has(receipt.time) {
     return "no fill-up fits"
   }
 
@@ -275,25 +284,10 @@ fn unreceipted_fill_ups(fleet: Fleet) -> Text {
   )
 }
 
-// Whether it's "ok", but only with the wide uncertainty of an unknown temperature.
-fn is_ok_without_temperature(trip: Trip) -> Bool {
-  trip.balance.verdict() is :within_uncertainty
-    and trip.loss is none
-    and not trip.is_unfinished
-    and (trip.balance.opening.lacks_temperature or trip.balance.closing.lacks_temperature)
-}
-
-fn why_doubtful(trip: Trip) -> Str? {
-  if trip.is_unfinished { return unfinished_verdict }
-  verdict = trip.balance.verdict()
-  if verdict is :surplus | :engine_log_gap { return verdict_text(verdict) }
-  if is_ok_without_temperature(trip) { "no temperature" } else { none }
-}
-
 fn doubtful_rows(truck: Truck) -> List<List<Text>> {
   // A trip that can't be judged is listed too.
   claim every i, trip in truck.findings.trips {
-    if trip.is_unfinished or not trip.balance.burn.is_complete {
+    if trip.outcome is :unfinished or not trip.balance.burn.is_complete {
       lists(result, truck, i, trip.balance, 4)
     }
   }
@@ -301,15 +295,13 @@ fn doubtful_rows(truck: Truck) -> List<List<Text>> {
   // So is one that opens or closes without a temperature, unless it's among the losses.
   claim every i, trip in truck.findings.trips {
     if trip.balance.opening.lacks_temperature or trip.balance.closing.lacks_temperature {
-      trip.loss is not none
-        or trip.balance.verdict() is :loss
-        or lists(result, truck, i, trip.balance, 4)
+      trip.loss() is not none or lists(result, truck, i, trip.balance, 4)
     }
   }
 
   var rows = List<List<Text>>()
   for i, trip in truck.findings.trips {
-    if why_doubtful(trip) is some(why) {
+    if why_doubtful(trip.outcome) is some(why) {
       rows.push([
         truck.name,
         "{i + 1}",
@@ -420,21 +412,13 @@ fn corrections(fleet: Fleet) -> Text {
   )
 }
 
-fn total_verdict(overall: Balance, findings: Findings) -> Str {
-  if findings.is_unfinished { return unfinished_verdict }
-  is_partial = overall.verdict() is :within_uncertainty
-    and (not findings.unmeasured.stretches().is_empty()
-      or findings.trips.any(trip => is_ok_without_temperature(trip)))
-  if is_partial { "ok in part" } else { verdict_text(overall.verdict()) }
-}
-
 // A truck's receipts add up to its Unmatched and Bought.
 fn totals(fleet: Fleet) -> Text {
   var rows = List<List<Text>>()
   for truck in fleet.trucks {
     var row: List<Text> = [truck.name, liters(volume_of(truck.findings.unmatched))]
-    if truck.findings.overall is some(overall) {
-      row.append(balance_cells(overall, total_verdict(overall, truck.findings)))
+    if truck.findings.total is some(total) {
+      row.append(balance_cells(total.balance, total_verdict(total.outcome)))
     } else {
       row.append(blank_balance_cells("too few steady levels"))
     }
@@ -452,7 +436,7 @@ fn totals(fleet: Fleet) -> Text {
 
 // It has no verdict, since one truck's surplus doesn't explain another's loss.
 fn fleet_row(fleet: Fleet) -> List<Text> {
-  balances = fleet.trucks.filter_map(truck => truck.findings.overall)
+  balances = fleet.trucks.filter_map(truck => truck.findings.total?.balance)
   unmatched = fleet.trucks.sum(truck => volume_of(truck.findings.unmatched))
     + fleet.strays.values().sum(receipts => volume_of(receipts))
   [

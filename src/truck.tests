@@ -34,7 +34,9 @@ fn findings_of(truck: Simulator, stated: Scale = true_scale) -> Findings {
   reconcile_logs(truck.level_log, truck.engine_log, truck.receipts, limits, stated)
 }
 
-fn losses(findings: Findings) -> List<Trip> { findings.trips.filter(trip => trip.loss is not none) }
+fn losses(findings: Findings) -> List<Trip> {
+  findings.trips.filter(trip => trip.loss() is not none)
+}
 
 // A drive and the stop after it. The driver fills up whenever the tank is low.
 data Leg { drive: u8, rest: u8, is_idling: Bool, pumps_at_once: Bool, leaves_at_once: Bool }
@@ -75,7 +77,7 @@ test "an honest driver is never blamed" (seed: u32, meter_excess: i8, legs: Legs
 
   findings = findings_of(truck)
   expect findings.trips.all(trip => trip.balance.verdict() == :within_uncertainty)
-  expect findings.overall?.verdict() == :within_uncertainty
+  expect findings.total?.balance.verdict() == :within_uncertainty
   expect losses(findings).is_empty() and findings.leaks.is_empty()
   for refueling in findings.refuelings {
     // A rise that's only seen after a drive may be the second tank of the fill-up before it, so
@@ -170,7 +172,7 @@ test "however a purchase is spread over its visit, just what goes into cans is a
   findings = reconcile_logs(truck.level_log, truck.engine_log, truck.receipts, given)
   expect findings.unmatched.is_empty() and findings.leaks.is_empty()
   expect losses(findings).size == Int(has_cans)
-  for loss in findings.trips.filter_map(trip => trip.loss?.balance) {
+  for loss in findings.trips.filter_map(trip => trip.loss()?.balance) {
     expect (loss.unexplained - 1000 * in_cans).abs() <= loss.uncertainty
   }
 }
@@ -194,7 +196,7 @@ test "a theft is found, measured and placed" (seed: u32, extra: u8, legs: Legs) 
 
   [trip] = losses(findings_of(truck)) else panic("there should be one loss")
   expect (trip.balance.unexplained - stolen * 1000).abs() <= trip.balance.uncertainty < 10_000
-  expect trip.loss is some(loss) and loss.span.from < ended and began < loss.span.to
+  expect trip.loss() is some(loss) and loss.span.from < ended and began < loss.span.to
 }
 
 test "fuel that has no receipt doesn't cancel a theft that night" {
@@ -206,7 +208,7 @@ test "fuel that has no receipt doesn't cancel a theft that night" {
   truck.park(300)
   truck.siphon(100)
   truck.park(100)
-  expect losses(findings_of(truck)).map(trip => trip.loss?.place) == [:parked]
+  expect losses(findings_of(truck)).map(trip => trip.loss()?.place) == [:parked]
 }
 
 test "nor does the uncertainty of a long drive" {
@@ -216,7 +218,7 @@ test "nor does the uncertainty of a long drive" {
   truck.park(60)
   truck.siphon(12)
   truck.park(60)
-  expect losses(findings_of(truck)).map(trip => trip.loss?.place) == [:parked]
+  expect losses(findings_of(truck)).map(trip => trip.loss()?.place) == [:parked]
 }
 
 // A drive, and a stop at which the driver may pump twice, with a theft after each time. `paid` is
@@ -278,7 +280,7 @@ test "whatever is surely missing between two levels of a trip is listed" (
   for (span, sure) in sure_losses(truck, findings.bias) {
     [trip] = findings.trips.filter(each => overlaps(each.balance, span)) else continue
 
-    expect trip.loss is some(loss) and loss.balance.unexplained >= sure
+    expect trip.loss() is some(loss) and loss.balance.unexplained >= sure
   }
 }
 
@@ -315,7 +317,7 @@ test "what goes into cans is listed, whatever else happens in the trip" (
   if covers.has(:unlogged_drive) {
     expect trip.balance.verdict() == :engine_log_gap
   } else {
-    expect trip.loss is some(loss) and loss.balance.unexplained >= 1000 * (in_cans - 15)
+    expect trip.loss() is some(loss) and loss.balance.unexplained >= 1000 * (in_cans - 15)
   }
 }
 
@@ -361,7 +363,7 @@ test "taking in a gain hides no theft that the levels show" (
     none => [before, in_pause, at_night]
   }
 
-  expect losses(findings_of(truck)).sum(trip => trip.loss?.balance.unexplained else 0)
+  expect losses(findings_of(truck)).sum(trip => trip.loss()?.balance.unexplained else 0)
     >= shown.sum(liters => 1000 * max(liters - 10, 0))
 }
 
@@ -386,7 +388,7 @@ test "whatever surely leaks away over trips with no finding of their own is list
   findings = findings_of(truck)
   for (span, _) in sure_losses(truck, findings.bias else bias.unnoticed) {
     trips = findings.trips.filter(trip => overlaps(trip.balance, span))
-    if trips.any(trip => trip.loss is not none or not trip.balance.burn.is_complete) { continue }
+    if trips.any(trip => trip.loss() is not none or not trip.balance.burn.is_complete) { continue }
     shared = Span {
       from: trips[0].balance.opening.time,
       to: trips[trips.size - 1].balance.closing.time,
@@ -398,7 +400,7 @@ test "whatever surely leaks away over trips with no finding of their own is list
   // No fuel is listed twice.
   for trip in findings.trips {
     span = Span { from: trip.balance.opening.time, to: trip.balance.closing.time }
-    expect findings.leaks.count(leak => overlaps(leak, span)) + Int(trip.loss is not none) <= 1
+    expect findings.leaks.count(leak => overlaps(leak, span)) + Int(trip.loss() is not none) <= 1
   }
 }
 
@@ -411,7 +413,7 @@ test "with no theft there's no drain, however the fuel went in and was paid for"
   findings = findings_of(truck)
   paid = findings.refuelings.filter(each => each.bought() > 0)
   for trip in findings.trips {
-    loss = trip.loss?.balance else continue
+    loss = trip.loss()?.balance else continue
     own = paid.filter(each => overlaps(loss, each.fill_up.span()))
     is_fill_up_or_visit = own.any(each => {
       (before, after) = (each.fill_up.before, each.fill_up.after)
@@ -470,7 +472,7 @@ test "a loss may be a parked one just if the truck stood for over 30 minutes of 
     Limits { ..limits, max_engine_gap: 10h },
   )
   [trip] = losses(findings) else panic("there should be one loss")
-  loss = trip.loss else panic("a loss has a place")
+  loss = trip.loss() else panic("a loss has a place")
   expect trip.balance.unexplained == 60_000
   expect (loss.span.from, loss.span.to) == (trip.balance.opening.time, trip.balance.closing.time)
 
@@ -606,7 +608,7 @@ test "a theft of any size from a brimming tank is a loss, unless the engine log 
   if drives_off and not is_engine_logged {
     expect trip.balance.verdict() == :engine_log_gap and losses(findings).is_empty()
   } else {
-    expect losses(findings) == [trip] and trip.loss?.place == :at_a_fill_up_or_parked
+    expect losses(findings) == [trip] and trip.loss()?.place == :at_a_fill_up_or_parked
     expect (trip.balance.unexplained - stolen * 1000).abs() <= 10_000
   }
 }
@@ -632,7 +634,7 @@ test "no surplus within its visit hides a theft from a paid full tank" (
 
   // The last 10 liters were above the table, and the rest is measured to 10.
   [trip] = losses(findings_of(truck)) else panic("there should be one loss")
-  expect trip.loss is some(loss) and loss.balance.unexplained >= 1000 * (stolen - 20)
+  expect trip.loss() is some(loss) and loss.balance.unexplained >= 1000 * (stolen - 20)
 }
 
 test "filling up again at once doesn't hide a theft from a full tank" (
@@ -843,7 +845,7 @@ test "a float that sticks for a drive isn't a fill-up, and cancels out overall" 
   findings = findings_of(truck)
   expect findings.refuelings.is_empty()
   expect findings.trips[1].balance.verdict() == :surplus
-  expect findings.overall?.verdict() == :within_uncertainty
+  expect findings.total?.balance.verdict() == :within_uncertainty
 }
 
 test "with no receipt, a fill-up has to raise the level by more than both uncertainties" {
@@ -866,8 +868,7 @@ test "a truck that never stops has no trips, and its receipts are unmatched" {
   expect findings_of(truck) == Findings {
     trips: [],
     leaks: [],
-    overall: none,
-    is_unfinished: false,
+    total: none,
     unmeasured: Unmeasured {},
     refuelings: [],
     unmatched: truck.receipts,
@@ -889,7 +890,7 @@ test "a meter that has no value for days shows as a surplus" {
   truck.drive(60)
   log_no_value(edit truck, 5)
   truck.park(10)
-  expect findings_of(truck).overall?.verdict() == :surplus
+  expect findings_of(truck).total?.balance.verdict() == :surplus
 }
 
 test "a month of the largest amounts is accounted for, wherever it falls" {
@@ -907,7 +908,7 @@ test "a month of the largest amounts is accounted for, wherever it falls" {
 
   given = Limits { ..limits, engine_tolerance: each(2, 60) }
   findings = reconcile_logs(truck.level_log, truck.engine_log, truck.receipts, given)
-  whole = findings.overall else panic("there are levels")
+  whole = findings.total?.balance else panic("there are levels")
   expect whole.burn.volume == truck.engine_log.used.sum(used => Int(used))
   expect findings.trips.sum(trip => trip.balance.unexplained) == whole.unexplained
   expect findings.bias is some(found) and (found.excess - 1200).abs() <= 100
@@ -981,7 +982,7 @@ test "a theft is measured as at 15 degrees, whether the fuel warms or cools" (
   truck.park(10)
   [trip] = losses(corrected_findings(truck)) else panic("there should be one loss")
   expect (trip.balance.unexplained - 1000 * stolen).abs() <= 2000
-  expect trip.loss?.place == :parked
+  expect trip.loss()?.place == :parked
 }
 
 fn parked_with_sensor(seed: Int, scale: Scale) -> Simulator {
@@ -1004,7 +1005,7 @@ test "with its error rightly stated, a sensor blames nobody and isn't listed" (
 
   findings = findings_of(truck, scale)
   expect findings.trips.all(trip => trip.balance.verdict() == :within_uncertainty)
-  expect findings.overall?.verdict() == :within_uncertainty
+  expect findings.total?.balance.verdict() == :within_uncertainty
   expect losses(findings).is_empty() and findings.leaks.is_empty()
   expect findings.refuelings.flat_map(refueling => refueling.receipts) == truck.receipts
   expect findings.bias is none
