@@ -13,14 +13,15 @@ const max_pause = 15m
 const low_sensor_allowance: Percent = 25
 
 // A gain is a rise from `before` plus what was burned meanwhile, in milliliters. `gain_when_full`
-// is the largest gain to a full tank between the two levels, if there is one, until `with_refills`
-// adds to it. The levels may be at different stops, if the driver left the pump before the fuel had
-// settled.
+// is the largest gain to a full tank between the two levels, if there is one. `refilled` is what
+// went in again after a fall between two full tanks, as far as receipts pay for it. The levels may
+// be at different stops, if the driver left the pump before the fuel had settled.
 pub data FillUp {
   before: Level,
   after: Level,
   burned: Size = 0,
   gain_when_full: Int? = none,
+  refilled: Int = 0,
   uncertainty: Size,
 }
 
@@ -90,6 +91,7 @@ pub fn FillUp.widened_to(self, before: Level, after: Level, engine: Engine) -> F
   FillUp {
     ..FillUp.between(before, after, engine),
     gain_when_full: @gain_when_full.map(gain => earlier_gain + gain),
+    refilled: @refilled,
   }
 }
 
@@ -103,12 +105,9 @@ pub fn full_tanks_between(full_tanks: [FullTank], from: Level, to: Level) -> [Fu
 pub fn FillUp.span(self) -> Span { Span { from: @before.time, to: @after.time } }
 pub fn FillUp.has_full_tank(self) -> Bool { @gain_when_full is not none }
 
-pub fn FillUp.by_its_levels(self) -> FillUp { FillUp { ..self, gain_when_full: none } }
+pub fn FillUp.by_its_levels(self) -> FillUp { FillUp { ..self, gain_when_full: none, refilled: 0 } }
 
-// This fill-up with that much more in its size. Only one with a full tank has any refills.
-pub fn FillUp.with_refills(self, volume: Int) -> FillUp {
-  FillUp { ..self, gain_when_full: @gain_when_full.map(_ => @added() + volume) }
-}
+pub fn FillUp.with_refills(self, refilled: Int) -> FillUp { FillUp { ..self, refilled } }
 
 // How much the level itself rose, which is negative if more went out than in.
 pub fn FillUp.rise(self) -> Int { @after.volume - @before.volume }
@@ -116,16 +115,18 @@ pub fn FillUp.rise(self) -> Int { @after.volume - @before.volume }
 // The gain that the two levels show by themselves.
 pub fn FillUp.gain(self) -> Int { @rise() + @burned }
 
-// The fill-up's size, which receipts are matched against.
+// The fill-up's size, which receipts are matched against. Only one with a full tank has refills.
 pub fn FillUp.added(self) -> Int {
   claim result == @size()
 
-  max(@gain(), @gain_when_full else @gain())
+  when_full = @gain_when_full else return @gain()
+  max(@gain(), when_full) + @refilled
 }
 
 pub spec fn FillUp.size(self) -> Int {
   gain = @after.volume - @before.volume + @burned
-  if @gain_when_full is some(when_full) and when_full > gain { when_full } else { gain }
+  when_full = @gain_when_full else return gain
+  @refilled + if when_full > gain { when_full } else { gain }
 }
 
 fn FillUp.is_certain(self) -> Bool {

@@ -80,8 +80,8 @@ fn loss_at(ledger: Ledger, refueling: Refueling, trip: Balance) -> Balance? {
   shown = if over_visit.verdict() is :loss { over_visit } else { none }
 
   // No drain begins at a full tank, so nothing but its fill-up can list a theft from one.
-  when_full = fill_up.gain_when_full else return shown
-  stolen = alone.surely_missing() - max(refueling.bought() - when_full, 0)
+  if not fill_up.has_full_tank() { return shown }
+  stolen = alone.surely_missing() - max(refueling.bought() - fill_up.added(), 0)
   if stolen > (shown?.unexplained else 0) { alone } else { shown }
 }
 

@@ -21,9 +21,9 @@ spec fn missing_at(refueling: Refueling, engine: Engine, bias: Bias?) -> Int {
 // As much of that as a full tank shows to have gone in, and so not into cans.
 spec fn missing_from_full_tank(refueling: Refueling, engine: Engine, bias: Bias?) -> Int {
   opaque
-  when_full = refueling.fill_up.gain_when_full else return 0
+  if refueling.fill_up.gain_when_full is none { return 0 }
   bought = refueling.receipts.sum(receipt => Int(receipt.volume))
-  missing_at(refueling, engine, bias) - max(bought - when_full, 0)
+  missing_at(refueling, engine, bias) - max(bought - refueling.fill_up.size(), 0)
 }
 
 // Whether it runs from a paid fill-up's first level to its last, and counts just that time's fuel.
