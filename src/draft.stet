@@ -99,10 +99,10 @@ fn Draft.pay_for_full_tanks(edit self, fill_ups: [FillUp], refills: [List<Int>])
 // two fill-ups only pick among the unmatched ones together if neither can by itself.
 fn Draft.make_exact(edit self, fill_ups: [FillUp]) {
   loop {
-    if @share_again(fill_ups, may_pick: false) { continue }
+    if @share_again(fill_ups) { continue }
     if @choose_again(fill_ups) {
       @match_unpaid(fill_ups)
-    } else if not @share_again(fill_ups, may_pick: true) {
+    } else if not @pick_together(fill_ups) {
       return
     }
   }
@@ -146,27 +146,70 @@ fn Draft.exact_choices(self, fill_up: FillUp, kept: [Int], optional: [Int]) -> L
 
 // Swapped receipts may have gone to each other's fill-ups, if they fit those nearly. So this shares
 // two neighbors' receipts out again if that makes both exact, and says if there were any. The
-// unmatched ones within reach may join in all together, or with `may_pick`, any of them may.
-fn Draft.share_again(edit self, fill_ups: [FillUp], may_pick: Bool) -> Bool {
+// unmatched ones within reach may join in, but only all together.
+fn Draft.share_again(edit self, fill_ups: [FillUp]) -> Bool {
   var has_changed = false
   for i in 1..fill_ups.size {
     (earlier, later) = (fill_ups[i - 1], fill_ups[i])
-    if @groups[i - 1].is_empty() and @groups[i].is_empty() { continue }
-    if @is_exact(earlier, @groups[i - 1]) and @is_exact(later, @groups[i]) { continue }
-
-    nearby = union(@open_near(earlier), @open_near(later))
-    if may_pick and nearby.is_empty() { continue }
-    own = union(@groups[i - 1], @groups[i])
-    (first, second) = @share_by_runs(earlier, later, own)
-      else @share_by_runs(earlier, later, union(own, nearby))
-      else @share_in_any_order(earlier, later, own, if may_pick { nearby[..] } else { [] })
+    if not @are_worth_sharing(fill_ups, i) { continue }
+    (own, nearby) = (union(@groups[i - 1], @groups[i]), @open_near_either(earlier, later))
+    division = @share_quickly(earlier, later, own, nearby)
+      else @share_in_any_order(earlier, later, own, [])
       else continue
-    @open = without(@open, first + second)
-    (@groups[i - 1], @groups[i]) = (first, second)
+    @give_to_neighbors(i, division)
     has_changed = true
   }
 
   has_changed
+}
+
+// Two neighbors may each lack a receipt that lies among stray ones. So this lets them pick any of
+// the unmatched ones within reach as they share their own out, and says if any did.
+fn Draft.pick_together(edit self, fill_ups: [FillUp]) -> Bool {
+  var has_changed = false
+  for i in 1..fill_ups.size {
+    (earlier, later) = (fill_ups[i - 1], fill_ups[i])
+    if not @are_worth_sharing(fill_ups, i) { continue }
+    nearby = @open_near_either(earlier, later)
+    if nearby.is_empty() { continue }
+
+    // The quick ways are tried again, since the pair before may just have changed these receipts.
+    own = union(@groups[i - 1], @groups[i])
+    division = @share_quickly(earlier, later, own, nearby)
+      else @share_in_any_order(earlier, later, own, nearby)
+      else continue
+    @give_to_neighbors(i, division)
+    has_changed = true
+  }
+
+  has_changed
+}
+
+// Whether the fill-up at `i` and the one before it have some receipt, and aren't both exact.
+fn Draft.are_worth_sharing(self, fill_ups: [FillUp], i: Int) -> Bool {
+  not (@groups[i - 1].is_empty() and @groups[i].is_empty())
+    and not (@is_exact(fill_ups[i - 1], @groups[i - 1]) and @is_exact(fill_ups[i], @groups[i]))
+}
+
+fn Draft.open_near_either(self, earlier: FillUp, later: FillUp) -> List<Int> {
+  union(@open_near(earlier), @open_near(later))
+}
+
+// Gives these receipts to the fill-up before `i`, and to the one at `i`.
+fn Draft.give_to_neighbors(edit self, i: Int, take division: (List<Int>, List<Int>)) {
+  @open = without(@open, division.0 + division.1)
+  (@groups[i - 1], @groups[i]) = division
+}
+
+// Divides `own` by runs, or else `own` together with all of `nearby`.
+fn Draft.share_quickly(
+  self,
+  earlier: FillUp,
+  later: FillUp,
+  own: [Int],
+  nearby: [Int],
+) -> (List<Int>, List<Int>)? {
+  @share_by_runs(earlier, later, own) else @share_by_runs(earlier, later, union(own, nearby))
 }
 
 // Divides all of `own` and any of `optional` between two fill-ups, so that both fit exactly. The
