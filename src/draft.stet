@@ -1,4 +1,5 @@
-// Which receipts each fill-up has so far, and the ways to improve on that.
+// Which receipts each fill-up has so far, and the ways to improve on that. The top of
+// evidence.stet gives their order.
 part of matching
 
 // Every choice is tried from up to this many receipts, and each one more doubles the work.

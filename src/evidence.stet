@@ -1,4 +1,27 @@
 // Decides which full tanks to believe. A faulty sensor can read full too, so it takes a receipt.
+//
+// Matching starts here, and has three layers. Each of them runs the next, often several times.
+//
+// A. `match_fill_ups` chooses the full tanks.
+//    1. It believes them all, and drops those that get no receipt (`drop_unpaid`).
+//    2. It tries each dropped fill-up again, and keeps it if every full tank is then paid.
+//
+// B. `match_with` settles the fill-ups, for one choice of full tanks.
+//    1. It finds them (`fill_ups.find`), and matches them without refills (`match_receipts`).
+//    2. It cuts a joined one where that would hide a purchase or a loss (`parts_of`).
+//    3. It finds each part's refills (`refills.find`), and matches afresh (`match_with_refills`).
+//
+// C. Those two functions of matching.stet give out the receipts, by the steps in draft.stet.
+//    1. Each fill-up gets a run of receipts that fits within 15%, or else 50% (`match_unpaid`).
+//    2. As many as possible are made exact (`make_exact`). It takes the first of these that helps,
+//       until none does: neighbors share theirs out (`share_again`), a fill-up picks among the
+//       unmatched ones (`choose_again`, and then step 1), or two pick together (`pick_together`).
+//    3. In `match_with_refills` only, full tanks take the receipts that they're short of
+//       (`pay_for_full_tanks`). If any does, step 2 runs again.
+//    4. A full tank gives up receipts that an unpaid fill-up has the better right to
+//       (`reserve_from_full_tanks`). If any does, step 1 starts afresh, with those reserved.
+//
+// Gains are taken in afterward, by gains.stet. That changes no fill-up's receipts.
 import ./engine { Engine }
 import ./fill_ups { FillUp, are_among }
 import ./levels { FullTank, Level, Measurements, full_tanks_are_in_order }
@@ -124,7 +147,7 @@ fn match_with(
 
   // Refills only count now, since one that can be a fill-up of its own is better off so.
   refilled = parts.map(part => refills.find(part, levels, full_tanks, engine))
-  matching.match_receipts(parts, receipts, reach, refilled)
+  matching.match_with_refills(parts, refilled, receipts, reach)
 }
 
 fn without_unpaid(full_tanks: [FullTank], matches: Matching) -> List<FullTank> {

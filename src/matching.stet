@@ -1,5 +1,6 @@
 // Matches a truck's receipts to its fill-ups, although the tills' clocks differ from the truck's.
-part draft
+// The top of evidence.stet gives the order of the steps.
+part draft, proofs/matching
 
 import ./fill_ups { FillUp }
 import ./refills { paid_part }
@@ -15,10 +16,6 @@ pub data Receipt { id: Text, place: Text, time: Moment, volume: Milliliters }
 pub data Refueling { fill_up: FillUp, receipts: List<Receipt> }
 
 pub data Matching { refuelings: List<Refueling>, unmatched: List<Receipt> }
-
-pub spec fn fill_ups_of(refuelings: [Refueling]) -> [FillUp] {
-  refuelings.map(refueling => refueling.fill_up)
-}
 
 pub fn volume_of(receipts: [Receipt]) -> Int { receipts.sum(receipt => Int(receipt.volume)) }
 pub fn Refueling.bought(self) -> Int { volume_of(@receipts) }
@@ -69,41 +66,67 @@ pub fn Refueling.is_overpaid(self) -> Bool {
     and not Fit.exact.accepts(@fill_up, @bought())
 }
 
-pub spec fn times_used(receipt: Receipt, refuelings: [Refueling], unmatched: [Receipt]) -> Int {
-  refuelings.sum(refueling => refueling.receipts.count(each => each == receipt))
-    + unmatched.count(each => each == receipt)
-}
-
-// The fill-ups have to be in order, and the receipts needn't be. If `refills` is given, it has a
-// list for each fill-up, and full tanks take the receipts for all that surely went in.
-pub fn match_receipts(
-  fill_ups: [FillUp],
-  receipts: [Receipt],
-  max_clock_difference: Duration,
-  refills: [List<Int>] = [],
-) -> Matching {
-  // Every fill-up is kept, with the same levels.
-  claim result.refuelings.size == fill_ups.size
-  claim every i in 0..fill_ups.size {
-    result.refuelings[i].fill_up.by_its_levels() == fill_ups[i].by_its_levels()
-  }
-
-  // Every receipt ends up in exactly one place: with one fill-up, or among the unmatched.
-  claim every receipt: Receipt {
-    times_used(receipt, result.refuelings, result.unmatched)
-      == receipts.count(each => each == receipt)
-  }
+// Matches receipts to the fill-ups' sizes as they're given. The fill-ups have to be in order, and
+// the receipts needn't be. A till's clock may be off by `reach`.
+pub fn match_receipts(fill_ups: [FillUp], receipts: [Receipt], reach: Duration) -> Matching {
+  claim result.keeps(fill_ups), result.places_each_once(receipts)
 
   in_order = receipts.sorted_by(receipt => receipt.time)
-  draft = choose(fill_ups, refills, in_order, max_clock_difference)
-  owners = draft.owners()
-  var refuelings =
-    draft.measure(fill_ups, refills).map(fill_up => Refueling { fill_up, receipts: [] })
+  draft = choose(fill_ups, in_order, reach, (edit each) => each.make_exact(fill_ups))
+  hand_out(in_order, draft.owners(), fill_ups)
+}
+
+// Matches them so that full tanks also take the receipts for all that surely went in, and count the
+// refills that those pay for. `refills` has a list for each fill-up.
+pub fn match_with_refills(
+  fill_ups: [FillUp],
+  refills: [List<Int>],
+  receipts: [Receipt],
+  reach: Duration,
+) -> Matching {
+  require refills.size == fill_ups.size
+  claim result.keeps(fill_ups), result.places_each_once(receipts)
+
+  in_order = receipts.sorted_by(receipt => receipt.time)
+  draft = choose(fill_ups, in_order, reach, (edit each) => {
+    each.make_exact(each.measure(fill_ups, refills))
+    if each.pay_for_full_tanks(fill_ups, refills) {
+      each.make_exact(each.measure(fill_ups, refills))
+    }
+  })
+
+  hand_out(in_order, draft.owners(), draft.measure(fill_ups, refills))
+}
+
+// Makes a first draft, and lets the caller improve it. Starts again whenever a full tank then has
+// to give up receipts, with those reserved for their owner.
+fn choose(
+  fill_ups: [FillUp],
+  receipts: [Receipt],
+  reach: Duration,
+  improve: fn(edit Draft),
+) -> Draft {
+  var reserved = List.filled(fill_ups.size, List<Int>())
+  loop {
+    var draft = Draft(receipts, reserved, reach)
+    draft.match_unpaid(fill_ups)
+    improve(edit draft)
+    if not reserve_from_full_tanks(edit reserved, draft.groups, fill_ups, receipts, reach) {
+      return draft
+    }
+  }
+}
+
+// `owners` has the position of each receipt's fill-up, if it has one.
+fn hand_out(receipts: [Receipt], owners: [Size?], fill_ups: [FillUp]) -> Matching {
+  claim result.keeps(fill_ups), result.places_each_once(receipts)
+
+  var refuelings = fill_ups.map(fill_up => Refueling { fill_up, receipts: [] })
   var unmatched = List<Receipt>()
-  for i, receipt in in_order {
+  for i, receipt in receipts {
     invariant every any_receipt: Receipt {
       times_used(any_receipt, refuelings, unmatched)
-        == in_order[..i].count(each => each == any_receipt)
+        == receipts[..i].count(each => each == any_receipt)
     }
 
     if owners[i] is some(owner) {
@@ -114,23 +137,6 @@ pub fn match_receipts(
   }
 
   Matching { refuelings, unmatched }
-}
-
-// Starts again whenever a full tank has to give up receipts, with those reserved for their owner.
-fn choose(fill_ups: [FillUp], refills: [List<Int>], receipts: [Receipt], reach: Duration) -> Draft {
-  var reserved = List.filled(fill_ups.size, List<Int>())
-  loop {
-    var draft = Draft(receipts, reserved, reach)
-    draft.match_unpaid(fill_ups)
-    draft.make_exact(draft.measure(fill_ups, refills))
-    if draft.pay_for_full_tanks(fill_ups, refills) {
-      draft.make_exact(draft.measure(fill_ups, refills))
-    }
-
-    if not reserve_from_full_tanks(edit reserved, draft.groups, fill_ups, receipts, reach) {
-      return draft
-    }
-  }
 }
 
 // A faulty sensor can read full, so good levels have the better right to a receipt. This reserves

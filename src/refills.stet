@@ -1,6 +1,6 @@
 // Finds the fuel that went in between a fill-up's full tanks, and that its size leaves out. One
 // twin tank can be drained and filled again while the other stays at the brim, with no level to
-// show it.
+// show it. The top of evidence.stet says where this comes in matching.
 import ./engine { Engine }
 import ./fill_ups { FillUp, full_tanks_between }
 import ./levels { FullTank, Level, levels_from_to }
