@@ -31,7 +31,11 @@ pub fn in_trip(ledger: Ledger, trip: Balance, shortfalls: [Shortfall]) -> Balanc
 
   // The worst part is the one that's furthest beyond its uncertainty.
   var worst = largest_drain(ledger, trip, ledger.bias)
-  for each in shortfalls {
+  for i, each in shortfalls {
+    invariant every earlier in shortfalls[..i] {
+      earlier.loss.surely_missing() <= (worst?.surely_missing() else 0)
+    }
+
     if each.loss.surely_missing() > (worst?.surely_missing() else 0) { worst = each.loss }
   }
 
