@@ -210,23 +210,24 @@ fn steady(from_minute: Int, heights: Str) -> LogRows {
   standing(from_minute, "{heights} ".repeat(5))
 }
 
-// Burns 2.5 liters every five minutes, with no readings of the tanks.
-fn driving(from_minute: Int, to_minute: Int, tank_count: Int = 1) -> LogRows {
+// The engine logs these milliliters every `interval` minutes, including both ends, though its first
+// row may differ. The sensor log has no readings, and leaves the last minute free for a stop.
+fn driving(
+  from_minute: Int,
+  to_minute: Int,
+  milliliters: Int = 2500,
+  interval: Int = 5,
+  first_row: Int? = none,
+  tank_count: Int = 1,
+) -> LogRows {
   var rows = LogRows {}
-  for now in from_minute..=to_minute by 5 {
-    rows.levels.add("{minute(now).seconds()},80{",".repeat(tank_count)}\n")
-    rows.engine.add("{minute(now).seconds()},2500\n")
-  }
-
-  rows
-}
-
-// The engine logs this much every five minutes, and the sensor just a row near each end.
-fn drive_burning(from_minute: Int, to_minute: Int, milliliters: Int) -> LogRows {
-  var rows = LogRows { engine: "{minute(from_minute).seconds()},0\n" }
-  for now in [from_minute + 1, to_minute - 1] { rows.levels.add("{minute(now).seconds()},80,\n") }
-  for now in from_minute + 5..=to_minute by 5 {
-    rows.engine.add("{minute(now).seconds()},{milliliters}\n")
+  for i in 0..=(to_minute - from_minute) / interval {
+    now = from_minute + i * interval
+    used = if i == 0 { first_row else milliliters } else { milliliters }
+    rows.engine.add("{minute(now).seconds()},{used}\n")
+    if now < to_minute {
+      rows.levels.add("{minute(now).seconds()},80{",".repeat(tank_count)}\n")
+    }
   }
 
   rows
@@ -397,7 +398,7 @@ test "nor does it keep a smaller fill-up from its receipt" with scenarios {
 test "nor does it take the receipt of a real fill-up that fits it less well" with scenarios {
   honest = parked([(0, 200), (5, 600), (10, 200), (60, 200), (70, 596)])
   robbed = parked([(0, 200), (10, 560), (60, 560)])
-    + [drive_burning(65, 185, 2500)]
+    + [driving(65, 185, first_row: 0)]
     + parked([(185, 500), (190, 200), (195, 600), (200, 200)])
   bought = "R1,WA1,2027-01-04 01:15,400,Kutno\nR2,WA2,2027-01-04 00:15,400,Kutno\n"
   expect_report("false-full-near-fill-up.txt", [honest, robbed], bought)
@@ -479,7 +480,7 @@ test "one receipt pays for the fuel on both sides of a pause" with scenarios {
 
 // It takes on 400 liters, burns 150, and then reads `height`.
 fn filled_and_driven(height: Str) -> List<LogRows> {
-  [steady(0, "100"), steady(10, "500"), drive_burning(15, 255, 3125), steady(255, height)]
+  [steady(0, "100"), steady(10, "500"), driving(15, 255, 3125, first_row: 0), steady(255, height)]
 }
 
 test "and for a last top-up that only shows after a long drive" with scenarios {
@@ -533,8 +534,8 @@ test "a gain across an engine log gap is taken in, unless that hides a drain" wi
 test "nor is a gain taken in if a leak would then be lost in a gap" with scenarios {
   logs = [steady(0, "100"), LogRows { ..driving(5, 10), engine: "" }]
     + parked([(11, 100), (20, 500)])
-    + [drive_burning(25, 265, 3125), steady(265, "385"), steady(275, "380")]
-    + [drive_burning(280, 285, 0), steady(285, "380"), steady(295, "375")]
+    + [driving(25, 265, 3125, first_row: 0), steady(265, "385"), steady(275, "380")]
+    + [driving(280, 285, 0), steady(285, "380"), steady(295, "375")]
   with_fleet(() => { expect summary_of(logs, 435).contains("WGM1 2-3 10.000") })
 }
 
@@ -542,8 +543,8 @@ test "nor is a gain taken in if a leak would then be lost in a gap" with scenari
 fn unplugged(from_minute: Int) -> LogRows { steady(from_minute, "-") }
 
 test "what's burned after the sensor is unplugged is listed" with scenarios {
-  logs =
-    parked([(0, 500), (10, 500)]) + [drive_burning(60, 300, 3125), unplugged(300), unplugged(596)]
+  logs = parked([(0, 500), (10, 500)])
+    + [driving(60, 300, 3125, first_row: 0), unplugged(300), unplugged(596)]
   bought = "R1,WA1,2027-01-04 05:10,200,Kutno\nR2,WA1,2027-01-05 09:20,300,Kutno\n"
   expect_report("unplugged.txt", [logs], bought)
 }
@@ -551,7 +552,11 @@ test "what's burned after the sensor is unplugged is listed" with scenarios {
 test "so is the time before the first level, or with none at all, if it's over six hours"
     with scenarios {
   trucks: List<List<LogRows>> = [
-    [LogRows { ..drive_burning(0, 60, 2500), levels: "" }, steady(359, "500"), steady(369, "400")],
+    [
+      LogRows { ..driving(0, 60, first_row: 0), levels: "" },
+      steady(359, "500"),
+      steady(369, "400"),
+    ],
     [steady(0, "500"), steady(10, "500"), unplugged(368)],
     [unplugged(0), unplugged(416)],
   ]
@@ -644,7 +649,7 @@ test "each trip is in at most one of the listed losses" with scenarios {
   var logs: List<LogRows> = [steady(0, "500")], height = 500
   for i, skimmed in [5, 5, 5, 12, 5, 5, 5] {
     start = 5 + 30 * i
-    logs.push(drive_burning(start, start + 10, 5000))
+    logs.push(driving(start, start + 10, 5000, first_row: 0))
     logs.append(parked([(start + 10, height - 10), (start + 25, height - 10 - skimmed)]))
     height -= 10 + skimmed
   }
@@ -775,7 +780,7 @@ test "trips with no temperature are in order among the others to check, each onc
   var logs: List<LogRows> = [steady(0, "500")]
   for (start, height) in [(45, 490), (90, 430), (135, 420), (180, 410)] {
     logs.extend([
-      drive_burning(start - 40, start, if start == 90 { 20_000 } else { 1250 }),
+      driving(start - 40, start, if start == 90 { 20_000 } else { 1250 }, first_row: 0),
       steady(start, "{height}"),
     ])
   }
@@ -910,7 +915,12 @@ test "a bad stated error stops the run" with scenarios {
 // beyond the table, and the high one stops at the table's top.
 test "filling beyond the table is no loss, whichever way the sensor is off" with scenarios {
   (error, before, full, after) = each(("-6", "188", "582.8", "470"), ("5", "210", "600", "525"))
-  logs = [steady(0, before), steady(10, full), drive_burning(15, 135, 5000), steady(136, after)]
+  logs = [
+    steady(0, before),
+    steady(10, full),
+    driving(15, 135, 5000, first_row: 0),
+    steady(136, after),
+  ]
   with_stated_errors("WA1,main,box,3,{error}\n", "R1,WA1,2027-01-04 00:07,420,Kutno\n", () => {
     write_logs("WA1", logs)
     summary = run_command("fleet --summary").stdout.words().list().join(" ")
@@ -919,24 +929,17 @@ test "filling beyond the table is no loss, whichever way the sensor is off" with
   })
 }
 
-// Both logs have a row for each minute, including both ends.
-fn drive_by_minute(from: Int, to: Int, milliliters: Int = 500, tank_count: Int = 1) -> LogRows {
-  var rows = LogRows {}
-  for now in from..=to {
-    rows.levels.add("{minute(now).seconds()},80{",".repeat(tank_count)}\n")
-    rows.engine.add("{minute(now).seconds()},{milliliters}\n")
-  }
-
-  rows
-}
-
 // The level falls by 70 liters less than the engine burns.
 fn after_a_gain_of_70() -> List<LogRows> {
-  [steady(0, "400"), drive_by_minute(5, 604), steady(605, "170")]
+  [steady(0, "400"), driving(5, 604, 500, interval: 1), steady(605, "170")]
 }
 
 test "a drive's surplus hides no theft at the pump" with scenarios {
-  over_metered: List<LogRows> = [steady(0, "550"), drive_by_minute(5, 604, 680), steady(605, "150")]
+  over_metered: List<LogRows> = [
+    steady(0, "550"),
+    driving(5, 604, 680, interval: 1),
+    steady(605, "150"),
+  ]
   trucks = [
     after_a_gain_of_70() + parked([(1150, 170), (1160, 500)]),
     over_metered + [steady(615, "526")],
@@ -970,7 +973,7 @@ test "a fill-up is unfinished if the logs end before its last level" with scenar
   paused = parked([(0, 200), (10, 450)])
   trucks = [
     paused + [brimming(20, 139)],
-    paused + [drive_by_minute(15, 134)],
+    paused + [driving(15, 134, 500, interval: 1)],
     paused + [steady(70, "450"), brimming(80, 88)],
   ]
   bought = """
@@ -987,8 +990,12 @@ test "but not if they end within 15 minutes, or after an hour's pause, and other
   trucks = [
     paused + [brimming(20, 27)],
     paused + [steady(71, "450"), brimming(80, 139)],
-    parked([(0, 330), (300, 230)])
-      + [drive_by_minute(305, 364), steady(365, "200"), steady(375, "450"), brimming(385, 444)],
+    parked([(0, 330), (300, 230)]) + [
+      driving(305, 364, 500, interval: 1),
+      steady(365, "200"),
+      steady(375, "450"),
+      brimming(385, 444),
+    ],
   ]
   bought = """
     R1,WA1,2027-01-04 00:20,400,Kutno
@@ -1020,12 +1027,12 @@ test "fuel that goes in after the last level is to check, and neither makes nor 
   arrived = left - 150 + if has_surplus { 30 } else { 0 }
   before = arrived - if robbery == :same_trip { 50 } else { 0 }
   logs = parked([(0, 400), (10, left)])
-    + [drive_by_minute(15, 314)]
+    + [driving(15, 314, 500, interval: 1)]
     + parked([(315, arrived), (425, before), (430, before + 250), (430 + last.pause, before + 250)])
     + [
       match last.ending {
         :at_the_brim => standing(435 + last.pause, "700 ".repeat(end - 434 - last.pause))
-        :on_the_road => drive_by_minute(435 + last.pause, end)
+        :on_the_road => driving(435 + last.pause, end + 1, 500, interval: 1)
         :sensor_unplugged => standing(end, "-")
       },
     ]
@@ -1046,7 +1053,8 @@ test "a fill-up isn't unfinished if it has a full tank, or a later stop has a le
   with_fleet(() => {
     brimmed = parked([(0, 300), (10, 700), (20, 550)])
     expect summary_with_no_last_level(brimmed).contains("WGM1 1 150.000 8.400")
-    moved_on = parked([(0, 200), (10, 450)]) + [drive_by_minute(15, 16), steady(17, "449")]
+    moved_on =
+      parked([(0, 200), (10, 450)]) + [driving(15, 16, 500, interval: 1), steady(17, "449")]
     expect summary_with_no_last_level(moved_on).contains("WGM1 1 150.000 8.900")
   })
 }
@@ -1054,7 +1062,7 @@ test "a fill-up isn't unfinished if it has a full tank, or a later stop has a le
 test "an unfinished trip is in no run of trips, and its total may still be a loss" with scenarios {
   var logs: List<LogRows> = [steady(0, "300")]
   for (start, height) in [(10, 295), (20, 290), (30, 290)] {
-    logs.extend([drive_burning(start - 5, start, 0), steady(start, "{height}")])
+    logs.extend([driving(start - 5, start, 0), steady(start, "{height}")])
   }
 
   with_fleet(() => {
@@ -1093,10 +1101,12 @@ test "a stray receipt between the parts of a split purchase is the unmatched one
 test "a till's time zone makes no loss, even if it puts a receipt among another fill-up's"
     with scenarios {
   trucks = [
-    parked([(0, 100), (10, 400)]) + [drive_by_minute(15, 114)] + parked([(115, 350), (130, 505)]),
+    parked([(0, 100), (10, 400)])
+      + [driving(15, 114, 500, interval: 1)]
+      + parked([(115, 350), (130, 505)]),
     parked([(0, 170), (10, 600)])
-      + [drive_by_minute(15, 514), steady(515, "350"), standing(525, "470 ".repeat(30))]
-      + [drive_by_minute(555, 594), steady(595, "450"), steady(605, "595")],
+      + [driving(15, 514, 500, interval: 1), steady(515, "350"), standing(525, "470 ".repeat(30))]
+      + [driving(555, 594, 500, interval: 1), steady(595, "450"), steady(605, "595")],
   ]
   bought = """
     R1,WA1,2027-01-04 02:10,170,Kutno
@@ -1116,7 +1126,7 @@ test "a paid refill of one full twin shows the theft from it, and an unpaid one 
     steady(10, "600,600"),
     steady(300, "300,600"),
     steady(600, "600,600"),
-    drive_by_minute(605, 804, tank_count: 2),
+    driving(605, 804, 500, interval: 1, tank_count: 2),
     steady(805, "550,550"),
   ]
   bought = """
@@ -1128,7 +1138,7 @@ test "a paid refill of one full twin shows the theft from it, and an unpaid one 
 }
 
 test "a second purchase to the brim counts, though most of it is above the table" with scenarios {
-  driven = parked([(0, 200), (10, 600)]) + [drive_by_minute(15, 74, 1000), steady(75, "550")]
+  driven = parked([(0, 200), (10, 600)]) + [driving(15, 74, 1000, interval: 1), steady(75, "550")]
   trucks = [driven + parked([(85, 600), (385, 300)]), driven + [steady(385, "550")]]
   bought = """
     R1,WA1,2027-01-04 00:10,410,Kutno
@@ -1196,7 +1206,8 @@ test "a visit that's a loss is listed with its own amount, despite its trip's su
 
 test "a fill-up's loss stands if as much is missing over its visit" with scenarios {
   trucks = [
-    [steady(0, "200"), drive_by_minute(5, 24, 1000)] + parked([(25, 200), (45, 200), (55, 560)]),
+    [steady(0, "200"), driving(5, 24, 1000, interval: 1)]
+      + parked([(25, 200), (45, 200), (55, 560)]),
     parked([(0, 100), (10, 400), (30, 400), (40, 500)]),
   ]
   bought = "R1,WA1,2027-01-04 00:55,400,Kutno\nR2,WA2,2027-01-04 00:10,310,Kutno\n"
@@ -1232,7 +1243,7 @@ test "a visit's surplus may explain cards at the brim, but hides no theft from i
 
 // In both of these, a surplus cancels two drains of 25 liters, and a fill-up could take in 40 more.
 test "a visit doesn't let a fill-up take in a gain that it otherwise wouldn't" with scenarios {
-  logs = [steady(0, "250"), drive_by_minute(5, 404)]
+  logs = [steady(0, "250"), driving(5, 404, 500, interval: 1)]
     + parked([(405, 90), (415, 290), (445, 290), (455, 590), (800, 565)])
     + parked([(1200, 565), (1210, 665), (1600, 640)])
   with_fleet(() => {
@@ -1285,7 +1296,7 @@ test "a visit explains two cards at the brim, but not a theft from that full tan
 test "a gain is left out if it would hide a drain, either without visits or with them"
     with scenarios {
   trucks = [
-    [steady(0, "170"), drive_burning(5, 405, 2500)]
+    [steady(0, "170"), driving(5, 405, first_row: 0)]
       + parked([(406, 10), (416, 210), (446, 210), (456, 510), (800, 485)])
       + parked([(1200, 485), (1210, 585), (1600, 560)]),
     parked([(0, 50), (10, 200), (40, 200), (50, 240), (400, 215), (800, 215), (810, 265)])
@@ -1306,13 +1317,13 @@ test "a gain is left out if it would hide a drain, either without visits or with
 test "a trip and its drain each allow for a sensor that was found to read low" with scenarios {
   var logs: List<LogRows> = [steady(0, "470")]
   for start in [0, 756, 1512] {
-    logs.push(drive_burning(start + 5, start + 605, 2500))
+    logs.push(driving(start + 5, start + 605, first_row: 0))
     logs.append(parked([(606, 188), (676, 188), (686, 470), (756, 470)].map(((at, height)) => {
       (start + at, height)
     })))
   }
 
-  logs.extend([drive_burning(2273, 2873, 2500), steady(2874, "188"), steady(3354, "141")])
+  logs.extend([driving(2273, 2873, first_row: 0), steady(2874, "188"), steady(3354, "141")])
   bought = """
     R1,WA1,2027-01-04 11:26,300,Kutno
     R2,WA1,2027-01-05 00:02,300,Kutno
@@ -1325,7 +1336,7 @@ test "an unfinished trip that lacks a temperature stays unfinished, and one with
     with scenarios {
   trucks = [
     parked([(0, 200), (10, 450)]) + [unplugged(100), temperatures_at([(100, "15")])],
-    [steady(0, "230"), LogRows { ..drive_burning(5, 65, 2500), engine: "" }]
+    [steady(0, "230"), LogRows { ..driving(5, 65, first_row: 0), engine: "" }]
       + parked([(65, 200), (75, 450)])
       + [unplugged(165)],
   ]
@@ -1338,7 +1349,7 @@ test "a leak may run over all the trips, or over those after a surplus" with sce
   trucks = heights.map(at_stops => {
     var logs: List<LogRows> = [steady(0, "500")]
     for i, height in at_stops {
-      logs.extend([drive_burning(26 * i + 5, 26 * i + 25, 2500), steady(26 * i + 26, "{height}")])
+      logs.extend([driving(26 * i + 5, 26 * i + 25, first_row: 0), steady(26 * i + 26, "{height}")])
     }
 
     logs
@@ -1349,9 +1360,8 @@ test "a leak may run over all the trips, or over those after a surplus" with sce
 
 test "a receipt matches up to the given clock difference, with the engine's options set too"
     with scenarios {
-  var drive = LogRows { ..drive_burning(5, 205, 0), engine: "{minute(5).seconds()},0\n" }
-  for now in 25..=205 by 20 { drive.engine.add("{minute(now).seconds()},10000\n") }
-  logs = [steady(0, "400"), drive] + parked([(206, 290), (216, 490), (300, 490)])
+  logs = [steady(0, "400"), driving(5, 205, 10_000, interval: 20, first_row: 0)]
+    + parked([(206, 290), (216, 490), (300, 490)])
   expect_report(
     "options.txt",
     [logs, logs],
