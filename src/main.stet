@@ -62,7 +62,7 @@ fn report_error(exit_code: u8, message: Str) -> u8 {
   io.report(exit_code, "fuel: {system.unquoted_line(message)}")
 }
 
-fn main() -> u8 {
+pub fn main() -> u8 {
   options = cli.read<Options>("fuel") catch e { return cli.report(e) }
   results = fleet.reconcile(options.folder.path(), options.limits()) catch e {
     return match e {

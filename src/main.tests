@@ -1,12 +1,14 @@
 // These tests run the real main on a simulated machine.
 import server/scenarios { CommandResult, run_command, start_command, write_file }
 import ./cells { date_and_time }
+import ./end_to_end/fleets { TestFleet, golden_report, one_truck, refusal }
+import ./end_to_end/log_rows {
+  LogRows, after_a_gain_of_70, driving, parked, standing, steady, temperatures_at, unmetered,
+  unplugged,
+}
 import ./helpers { minute }
 
-const shapes = "shape,height_mm,liters\nbox,0,0\nbox,700,700\n"
-const tanks = "truck,tank,shape,accuracy_mm\nWGM1,main,box,3\n"
 const receipts = """
-  receipt,truck,time,liters,place
   PL-1,WGM1,2027-01-04 01:53,250,Kutno
   PL-2,WGM1,2027-01-04 01:55,150.5,Kutno
   DE-1,WGM1,2027-01-04 02:40,90,Forst
@@ -30,45 +32,55 @@ const day = [
 ]
 
 // Both logs have a row for each minute, and the engine burns half a liter in each that it drives.
-fn logs_of_day() -> (Text, Text) {
-  var levels = "time,speed_kmh,main\n", engine = "time,used_ml\n", now = 0
+pub fn fleet_of_a_day() -> TestFleet {
+  var rows = LogRows {}, now = 0
   for (minutes, speed, height) in day {
     for _ in 0..minutes {
-      levels.add("{minute(now).seconds()},{speed},{height}\n")
-      engine.add("{minute(now).seconds()},{if speed > 0 { 500 } else { 0 }}\n")
+      rows.levels.add("{minute(now).seconds()},{speed},{height}\n")
+      rows.engine.add("{minute(now).seconds()},{if speed > 0 { 500 } else { 0 }}\n")
       now += 1
     }
   }
 
-  (levels, engine)
+  TestFleet { trucks: [[rows]], receipts, top_mm: 700, name_prefix: "WGM" }
 }
 
-fn with_fleet(scene: fn()) {
-  (levels, engine) = logs_of_day()
-  files: List<(Str, [u8])> = [
-    ("fleet/shapes.csv", shapes.bytes),
-    ("fleet/tanks.csv", tanks.bytes),
-    ("fleet/receipts.csv", receipts.bytes),
-    ("fleet/levels/WGM1.csv", levels.bytes),
-    ("fleet/engine/WGM1.csv", engine.bytes),
-  ]
-  scenarios.run(main, autostart: false, files: files, scene)
-}
-
-const expected_report: [u8] = embed "../test/golden/day.txt"
+fn with_fleet(scene: fn()) { fleet_of_a_day().on_disk(scene) }
 
 test "the whole report for a day" with scenarios {
-  with_fleet(() => {
-    expect run_command("fleet") == CommandResult { stdout: expected_report.utf8_lossy() }
-  })
+  expect fleet_of_a_day().run() == golden_report("day.txt")
 }
 
 test "a summary is the same, without the trips and fill-ups" with scenarios {
-  sections = expected_report.utf8_lossy().split_text("\n\n").map(section => "{section}")
+  sections = golden_report("day.txt").stdout.split_text("\n\n").map(section => "{section}")
   expected = sections.filter(section => not section.contains(" of WGM1")).join("\n\n")
+  expect fleet_of_a_day().run("--summary") == CommandResult { stdout: expected }
+}
+
+test "a truck's report doesn't change unless the temperature log is its own" with scenarios {
+  file = each("temperatures", "temperatures/WGM9.csv")
   with_fleet(() => {
-    expect run_command("fleet --summary") == CommandResult { stdout: expected }
+    write_file("fleet/{file}", "not a log")
+    expect run_command("fleet") == golden_report("day.txt")
   })
+}
+
+test "a log's last row counts without a line ending" with scenarios {
+  rows = steady(0, "400").levels + steady(10, "393").levels
+  logs = LogRows { levels: rows.trim(), engine: "{minute(7).seconds()},7000" }
+  expect one_truck([logs]).report().contains(" 7.000 0.000 393.000 ")
+}
+
+test "a receipt that's given twice stops the run" with scenarios {
+  row = "R1,WA1,2027-01-04 00:10,300,Kutno\n"
+  expect TestFleet { trucks: [parked([(0, 200), (10, 500)])], receipts: row + row }.run()
+    == refusal("receipts.csv, line 3: receipt R1 is already on line 2")
+}
+
+test "--max-slosh decides which readings are steady" with scenarios {
+  waves = one_truck([standing(0, "396 404 ".repeat(5))])
+  expect waves.report("--max-slosh 3.9").contains("too few steady levels")
+  expect waves.report("--max-slosh 4").contains(" 14.400 ok")
 }
 
 // Replaces the day with long stops, each given as the liters burned on the way and the height in
@@ -116,15 +128,6 @@ test "leaks on both sides of a larger one are listed too" with scenarios {
   })
 }
 
-test "a log's last row counts without a line ending" with scenarios {
-  with_fleet(() => {
-    rows = steady(0, "400").levels + steady(10, "393").levels
-    write_file("fleet/levels/WGM1.csv", "time,speed_kmh,main\n{rows.trim()}")
-    write_file("fleet/engine/WGM1.csv", "time,used_ml\n{minute(7).seconds()},7000")
-    expect run_command("fleet").stdout.words().list().join(" ").contains(" 7.000 0.000 393.000 ")
-  })
-}
-
 test "a purchase before the first level or after the last is outside the logged time"
     with scenarios {
   (clock, is_outside) = each(("00:01", true), ("00:02", false), ("07:17", false), ("07:18", true))
@@ -133,10 +136,6 @@ test "a purchase before the first level or after the last is outside the logged 
     expect run_command("fleet").stdout
       .contains(if is_outside { "outside the logged time" } else { "no fill-up fits" })
   })
-}
-
-fn refusal(message: Str) -> CommandResult {
-  CommandResult { exit_code: 2, stderr: "fuel: {message}\n" }
 }
 
 test "a bad file is named with its line, and there's no report" with scenarios {
@@ -148,7 +147,8 @@ test "a bad file is named with its line, and there's no report" with scenarios {
     write_file("fleet/levels/WGM1.csv", "time,speed_kmh,left\n")
     expect run_command("fleet")
       == refusal("levels/WGM1.csv, line 1: the header should be time,speed_kmh,main")
-    write_file("fleet/receipts.csv", receipts + "\nPL-1,WGM1,2027-01-04 01:53,250,Kutno")
+    repeated = "{receipts}\nPL-1,WGM1,2027-01-04 01:53,250,Kutno"
+    write_file("fleet/receipts.csv", "receipt,truck,time,liters,place\n{repeated}")
     expect run_command("fleet")
       == refusal("receipts.csv, line 7: receipt PL-1 is already on line 2")
   })
@@ -173,76 +173,12 @@ test "the options take effect, and are checked" with scenarios {
   })
 }
 
-test "--max-slosh decides which readings are steady" with scenarios {
-  with_fleet(() => {
-    waves = standing(0, "396 404 ".repeat(5))
-    write_file("fleet/levels/WGM1.csv", "time,speed_kmh,main\n{waves.levels}")
-    expect run_command("fleet --max-slosh 3.9").stdout.contains("too few steady levels")
-    expect run_command("fleet --max-slosh 4").stdout.contains(" 14.400  ok")
-  })
-}
-
 test "a reader that goes away ends the tool with 141" with scenarios {
   with_fleet(() => {
     process = start_command("fleet")
     process.close_output()
     expect process.wait_for_exit(1m) == 141
   })
-}
-
-// A part of a truck's logs, without their headers. It has a temperature log if any part has one.
-data LogRows { levels: Text = "", engine: Text = "", temperatures: Text? = none }
-
-// Each word of `readings` has the heights of one row, with - for an empty cell.
-fn standing(from_minute: Int, readings: Str, interval: Duration = 1m) -> LogRows {
-  var rows = LogRows {}
-  for i, heights in readings.words().list() {
-    rows.levels.add(
-      "{(minute(from_minute) + interval * i).seconds()},0,{heights.replace("-", "")}\n"
-    )
-  }
-
-  rows
-}
-
-// Just enough readings for one level.
-fn steady(from_minute: Int, heights: Str) -> LogRows {
-  standing(from_minute, "{heights} ".repeat(5))
-}
-
-// The engine logs these milliliters every `interval` minutes, including both ends, though its first
-// row may differ. The sensor log has no readings, and leaves the last minute free for a stop.
-fn driving(
-  from_minute: Int,
-  to_minute: Int,
-  milliliters: Int = 2500,
-  interval: Int = 5,
-  first_row: Int? = none,
-  tank_count: Int = 1,
-) -> LogRows {
-  var rows = LogRows {}
-  for i in 0..=(to_minute - from_minute) / interval {
-    now = from_minute + i * interval
-    used = if i == 0 { first_row else milliliters } else { milliliters }
-    rows.engine.add("{minute(now).seconds()},{used}\n")
-    if now < to_minute {
-      rows.levels.add("{minute(now).seconds()},80{",".repeat(tank_count)}\n")
-    }
-  }
-
-  rows
-}
-
-// A truck that doesn't move, with a level from each (minute, height).
-fn parked(levels: [(Int, Int)]) -> List<LogRows> {
-  levels.map(((from_minute, height)) => steady(from_minute, "{height}"))
-}
-
-const golden = embed "../test/golden/"
-
-fn golden_report(name: Str) -> CommandResult {
-  (_, expected) = golden.first_where(file => file.0 == name) else panic("no such report")
-  CommandResult { stdout: expected.utf8_lossy() }
 }
 
 fn write_logs(name: Str, parts: [LogRows], tank_names: Str = "main") {
@@ -360,8 +296,7 @@ test "a full tank that's drained overnight is a loss of all that went" with scen
 
 test "a drained full tank is a trip to check if the engine log misses the drive after it"
     with scenarios {
-  unmetered = LogRows { ..driving(15, 110), engine: "" }
-  logs = [steady(0, "200"), steady(10, "600"), unmetered, steady(111, "110")]
+  logs = [steady(0, "200"), steady(10, "600"), unmetered(15, 110), steady(111, "110")]
   expect_report("drained-with-a-gap.txt", [logs], "R1,WA1,2027-01-04 01:09,410,Kutno\n")
 }
 
@@ -449,7 +384,7 @@ fn with_every_finding(fall: Int, rise: Int) -> List<LogRows> {
   logs + [
     steady(1830, "{height - 80}"),
     steady(1860, "{height - 30}"),
-    LogRows { ..driving(1865, 1900), engine: "" },
+    unmetered(1865, 1900),
     steady(1901, "{height - 50}"),
   ]
 }
@@ -523,8 +458,7 @@ test "a theft during the pause is listed, unless a larger one would take its row
 }
 
 test "a gain across an engine log gap is taken in, unless that hides a drain" with scenarios {
-  unlogged =
-    parked([(20, 500), (40, 500)]) + [LogRows { ..driving(45, 50), engine: "" }, steady(51, "535")]
+  unlogged = parked([(20, 500), (40, 500)]) + [unmetered(45, 50), steady(51, "535")]
   with_fleet(() => {
     expect summary_of([steady(10, "100")] + unlogged, 435).contains("losses: none")
     expect summary_of(parked([(0, 150), (10, 100)]) + unlogged, 435).contains("WGM1 1 85.000")
@@ -532,15 +466,12 @@ test "a gain across an engine log gap is taken in, unless that hides a drain" wi
 }
 
 test "nor is a gain taken in if a leak would then be lost in a gap" with scenarios {
-  logs = [steady(0, "100"), LogRows { ..driving(5, 10), engine: "" }]
+  logs = [steady(0, "100"), unmetered(5, 10)]
     + parked([(11, 100), (20, 500)])
     + [driving(25, 265, 3125, first_row: 0), steady(265, "385"), steady(275, "380")]
     + [driving(280, 285, 0), steady(285, "380"), steady(295, "375")]
   with_fleet(() => { expect summary_of(logs, 435).contains("WGM1 2-3 10.000") })
 }
-
-// Five rows at rest, with no reading of the tank.
-fn unplugged(from_minute: Int) -> LogRows { steady(from_minute, "-") }
 
 test "what's burned after the sensor is unplugged is listed" with scenarios {
   logs = parked([(0, 500), (10, 500)])
@@ -616,13 +547,7 @@ test "over six logged hours beyond the levels are listed, with their burn and pu
 }
 
 test "the stretches with no level come before and after the trips to check" with scenarios {
-  logs = [
-    unplugged(0),
-    steady(400, "500"),
-    LogRows { ..driving(410, 420), engine: "" },
-    steady(421, "490"),
-    unplugged(800),
-  ]
+  logs = [unplugged(0), steady(400, "500"), unmetered(410, 420), steady(421, "490"), unplugged(800)]
   with_fleet(() => {
     summary = summary_of(logs, 100, 423)
     expect summary.contains(
@@ -655,11 +580,6 @@ test "each trip is in at most one of the listed losses" with scenarios {
   }
 
   expect_report("leaks-beside-a-loss.txt", [logs])
-}
-
-// Each row is a minute and its cells.
-fn temperatures_at(rows: [(Int, Str)]) -> LogRows {
-  LogRows { temperatures: rows.map(((at, cells)) => "{minute(at).seconds()},{cells}\n").join("") }
 }
 
 test "fuel that cools overnight is no loss, on a truck with a temperature log" with scenarios {
@@ -712,14 +632,6 @@ test "a bad temperature log stops the run, even after the last level" with scena
     write_file("fleet/temperatures/WGM1.csv", "")
     expect run_command("fleet")
       == refusal("temperatures/WGM1.csv, line 1: the header should be time,main")
-  })
-}
-
-test "a truck's report doesn't change unless the temperature log is its own" with scenarios {
-  file = each("temperatures", "temperatures/WGM9.csv")
-  with_fleet(() => {
-    write_file("fleet/{file}", "not a log")
-    expect run_command("fleet") == CommandResult { stdout: expected_report.utf8_lossy() }
   })
 }
 
@@ -927,11 +839,6 @@ test "filling beyond the table is no loss, whichever way the sensor is off" with
     expect summary.contains("losses: none") and summary.contains("check: none")
     expect summary.contains("WA1 0.000 200.000 420.000 0.000 120.000 0.000 500.000")
   })
-}
-
-// The level falls by 70 liters less than the engine burns.
-fn after_a_gain_of_70() -> List<LogRows> {
-  [steady(0, "400"), driving(5, 604, 500, interval: 1), steady(605, "170")]
 }
 
 test "a drive's surplus hides no theft at the pump" with scenarios {
@@ -1336,9 +1243,7 @@ test "an unfinished trip that lacks a temperature stays unfinished, and one with
     with scenarios {
   trucks = [
     parked([(0, 200), (10, 450)]) + [unplugged(100), temperatures_at([(100, "15")])],
-    [steady(0, "230"), LogRows { ..driving(5, 65, first_row: 0), engine: "" }]
-      + parked([(65, 200), (75, 450)])
-      + [unplugged(165)],
+    [steady(0, "230"), unmetered(5, 65)] + parked([(65, 200), (75, 450)]) + [unplugged(165)],
   ]
   bought = "R1,WA1,2027-01-04 00:10,400,Kutno\nR2,WA2,2027-01-04 01:15,400,Kutno\n"
   expect_report("unfinished-or-a-gap.txt", trucks, bought)
@@ -1380,13 +1285,4 @@ test "logs may be in RFC 3339 with different zones, and a total may be a surplus
   }
 
   expect_report("surplus-and-a-stray.txt", [[rows]], "R1,WA9,2027-01-04 01:40,250,Kutno\n")
-}
-
-test "a receipt that's given twice stops the run" with scenarios {
-  row = "R1,WGM1,2027-01-04 00:10,300,Kutno\n"
-  with_fleet(() => {
-    write_logs("WGM1", parked([(0, 200), (10, 500)]))
-    write_file("fleet/receipts.csv", "receipt,truck,time,liters,place\n{row}{row}")
-    expect run_command("fleet") == refusal("receipts.csv, line 3: receipt R1 is already on line 2")
-  })
 }
