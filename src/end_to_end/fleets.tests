@@ -7,6 +7,8 @@ import ./log_rows { LogRows }
 // A "box" holds a liter for each millimeter. A "step" is narrower below 200 mm, and wider above.
 pub data Tank { name: Text = "main", shape: Text = "box", error_percent: Text? = none }
 
+pub const twins: List<Tank> = [Tank { name: "left" }, Tank { name: "right" }]
+
 // The trucks are named WA1, WA2 and so on, and each is given as the parts of its logs. A truck has
 // one plain box, unless `tanks` has a list for it. `receipts` has the rows of receipts.csv.
 pub data TestFleet {
