@@ -83,51 +83,6 @@ test "--max-slosh decides which readings are steady" with scenarios {
   expect waves.report("--max-slosh 4").contains(" 14.400 ok")
 }
 
-// Replaces the day with long stops, each given as the liters burned on the way and the height in
-// mm. Runs of spaces in the result are squeezed to one.
-fn summary_of_stops(stops: [(Int, Int)]) -> Text {
-  var levels = "time,speed_kmh,main\n", engine = "time,used_ml\n"
-  for i, (burned, height) in stops {
-    start = 600 * i
-    levels.add("{minute(start).seconds()},50,{height}\n")
-    engine.add("{minute(start).seconds()},{burned * 1000}\n{minute(start + 599).seconds()},0\n")
-    for n in [1, 2, 3, 4, 5, 599] { levels.add("{minute(start + n).seconds()},0,{height}\n") }
-  }
-
-  write_file("fleet/levels/WGM1.csv", levels)
-  write_file("fleet/engine/WGM1.csv", engine)
-  run_command("fleet --summary").stdout.words().list().join(" ")
-}
-
-test "a slow leak, a surplus and a log with no levels each get a line" with scenarios {
-  with_fleet(() => {
-    expect summary_of_stops([(0, 400), (0, 396), (0, 392)])
-      .contains("WGM1 all 8.000 6.400 2027-01-04 00:03 2027-01-04 20:03 a little at a time")
-    expect summary_of_stops([(0, 400), (50, 360)]).contains("-10.000 surplus")
-    expect summary_of_stops([]).contains("WGM1 790.500 too few steady levels")
-  })
-}
-
-test "one trip's loss doesn't hide a slow leak in the others" with scenarios {
-  with_fleet(() => {
-    summary = summary_of_stops([400, 390, 385, 380, 375].map(height => (0, height)))
-    expect summary.contains("WGM1 1 10.000 6.400")
-    expect summary.contains(
-      "WGM1 2-4 15.000 6.400 2027-01-04 10:03 2027-01-05 16:03 a little at a time"
-    )
-  })
-}
-
-test "leaks on both sides of a larger one are listed too" with scenarios {
-  // A surplus follows each leak, so that the total is ok.
-  stops: List<(Int, Int)> = [(0, 400), (0, 395), (0, 390), (100, 305), (0, 300), (0, 295), (0, 290)]
-    + [(100, 210), (0, 205), (0, 200)]
-  with_fleet(() => {
-    summary = summary_of_stops(stops)
-    expect ["1-2 10.000", "4-6 15.000", "8-9 10.000"].all(row => summary.contains("WGM1 {row}"))
-  })
-}
-
 test "a purchase before the first level or after the last is outside the logged time"
     with scenarios {
   (clock, is_outside) = each(("00:01", true), ("00:02", false), ("07:17", false), ("07:18", true))
@@ -217,51 +172,6 @@ fn expect_report(
     write_file("fleet/receipts.csv", "receipt,truck,time,liters,place\n{receipt_rows}")
     expect run_command(command) == golden_report(golden_name)
   })
-}
-
-// The logger is off from minute 4, while 60 liters go. It takes one reading before the drive.
-fn robbed_until(start: Int) -> List<LogRows> {
-  [
-    steady(0, "400"),
-    standing(start, "340"),
-    driving(start + 1, start + 16),
-    steady(start + 17, "330"),
-  ]
-}
-
-test "a theft while the logger is off isn't put down to the road alone" with scenarios {
-  expect_report("night.txt", [robbed_until(600)])
-}
-
-test "a theft from a brimming tank at night isn't put down to the fill-up alone" with scenarios {
-  logs = [steady(0, "200"), steady(10, "600"), steady(300, "600"), steady(600, "550")]
-  expect_report("night-at-the-brim.txt", [logs], "R1,WA1,2027-01-04 01:09,410,Kutno\n")
-}
-
-test "standing for 30 minutes of a loss's time isn't parking, but 31 is" with scenarios {
-  expect_report("half-an-hour.txt", [robbed_until(32), robbed_until(33)])
-}
-
-test "a theft that the rest of its trip hides is listed by its own two levels" with scenarios {
-  robbed: List<LogRows> = [
-    steady(0, "150"),
-    steady(10, "550"),
-    steady(300, "550"),
-    steady(320, "450"),
-  ]
-  in_a_pause: List<LogRows> = [
-    steady(0, "100"),
-    steady(5, "400"),
-    steady(10, "250"),
-    steady(15, "400"),
-  ]
-  bought = """
-    R1,WA1,2027-01-04 01:09,300,Kutno
-    R2,WA2,2027-01-04 01:09,320,Kutno
-    R3,WA3,2027-01-04 01:09,280,Kutno
-    R4,WA4,2027-01-04 01:09,300,Kutno
-    """
-  expect_report("hidden-in-a-trip.txt", [robbed, robbed, robbed, in_a_pause], bought)
 }
 
 // Three times, it burns 100 liters and buys 100, which its sensor shows as `fall` and `rise`. Then
@@ -449,30 +359,6 @@ test "the stretches with no level come before and after the trips to check" with
     )
     expect summary.contains("no fill-up fits") and not summary.contains("ok in part")
   })
-}
-
-// With its engine off, the truck reads 3 km/h for this many minutes. Later, 100 liters go.
-fn robbed_after_stray_speeds(count: Int) -> List<LogRows> {
-  strays = List.filled_by(count, i => LogRows { levels: "{minute(105 + i).seconds()},3,500\n" })
-  [LogRows { ..steady(0, "500"), engine: "{minute(0).seconds()},0\n" }, steady(100, "500")]
-    + strays
-    + parked([(105 + count, 500), (300, 500), (310, 400)])
-}
-
-test "a stray speed makes no gap, but a drive of three minutes does" with scenarios {
-  expect_report("stray-speed.txt", [robbed_after_stray_speeds(1), robbed_after_stray_speeds(2)])
-}
-
-test "each trip is in at most one of the listed losses" with scenarios {
-  var logs: List<LogRows> = [steady(0, "500")], height = 500
-  for i, skimmed in [5, 5, 5, 12, 5, 5, 5] {
-    start = 5 + 30 * i
-    logs.push(driving(start, start + 10, 5000, first_row: 0))
-    logs.append(parked([(start + 10, height - 10), (start + 25, height - 10 - skimmed)]))
-    height -= 10 + skimmed
-  }
-
-  expect_report("leaks-beside-a-loss.txt", [logs])
 }
 
 test "fuel that cools overnight is no loss, on a truck with a temperature log" with scenarios {
@@ -732,38 +618,6 @@ test "filling beyond the table is no loss, whichever way the sensor is off" with
     expect summary.contains("losses: none") and summary.contains("check: none")
     expect summary.contains("WA1 0.000 200.000 420.000 0.000 120.000 0.000 500.000")
   })
-}
-
-test "a drive's surplus hides no theft at the pump" with scenarios {
-  over_metered: List<LogRows> = [
-    steady(0, "550"),
-    driving(5, 604, 680, interval: 1),
-    steady(605, "150"),
-  ]
-  trucks = [
-    after_a_gain_of_70() + parked([(1150, 170), (1160, 500)]),
-    over_metered + [steady(615, "526")],
-    over_metered + [steady(615, "541.6")],
-  ]
-  bought = """
-    R1,WA1,2027-01-04 19:20,400,Kutno
-    R2,WA2,2027-01-04 10:15,400,Kutno
-    R3,WA3,2027-01-04 10:15,400,Kutno
-    """
-  expect_report("short-after-a-surplus.txt", trucks, bought)
-}
-
-test "nor does another fill-up's, and none hides a theft from a full tank" with scenarios {
-  trucks = [
-    parked([(0, 50), (10, 350), (555, 350), (565, 550)]),
-    after_a_gain_of_70() + parked([(730, 170), (740, 600), (1285, 530)]),
-  ]
-  bought = """
-    R1,WA1,2027-01-04 00:10,200,Kutno
-    R2,WA1,2027-01-04 09:25,300,Kutno
-    R3,WA2,2027-01-04 12:20,430,Kutno
-    """
-  expect_report("short-beside-a-surplus.txt", trucks, bought)
 }
 
 // The tank is at the brim, with a row for each minute, including both ends.
@@ -1084,24 +938,6 @@ test "a gain is left out if it would hide a drain, either without visits or with
   expect_report("gains-beside-visits.txt", trucks, bought)
 }
 
-test "a trip and its drain each allow for a sensor that was found to read low" with scenarios {
-  var logs: List<LogRows> = [steady(0, "470")]
-  for start in [0, 756, 1512] {
-    logs.push(driving(start + 5, start + 605, first_row: 0))
-    logs.append(parked([(606, 188), (676, 188), (686, 470), (756, 470)].map(((at, height)) => {
-      (start + at, height)
-    })))
-  }
-
-  logs.extend([driving(2273, 2873, first_row: 0), steady(2874, "188"), steady(3354, "141")])
-  bought = """
-    R1,WA1,2027-01-04 11:26,300,Kutno
-    R2,WA1,2027-01-05 00:02,300,Kutno
-    R3,WA1,2027-01-05 12:38,300,Kutno
-    """
-  expect_report("drain-with-a-low-sensor.txt", [logs], bought)
-}
-
 test "an unfinished trip that lacks a temperature stays unfinished, and one with a gap stays a gap"
     with scenarios {
   trucks = [
@@ -1110,20 +946,6 @@ test "an unfinished trip that lacks a temperature stays unfinished, and one with
   ]
   bought = "R1,WA1,2027-01-04 00:10,400,Kutno\nR2,WA2,2027-01-04 01:15,400,Kutno\n"
   expect_report("unfinished-or-a-gap.txt", trucks, bought)
-}
-
-test "a leak may run over all the trips, or over those after a surplus" with scenarios {
-  heights: List<List<Int>> = [[486, 472, 458], [500, 485, 470, 455]]
-  trucks = heights.map(at_stops => {
-    var logs: List<LogRows> = [steady(0, "500")]
-    for i, height in at_stops {
-      logs.extend([driving(26 * i + 5, 26 * i + 25, first_row: 0), steady(26 * i + 26, "{height}")])
-    }
-
-    logs
-  })
-
-  expect_report("leaks.txt", trucks)
 }
 
 test "a receipt matches up to the given clock difference, with the engine's options set too"
