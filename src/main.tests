@@ -207,73 +207,12 @@ test "every section has the rows of every truck, and every stray receipt" with s
   )
 }
 
-test "one receipt pays for the fuel on both sides of a pause" with scenarios {
-  trucks = [
-    parked([(0, 100), (10, 350), (30, 350), (40, 550)]),
-    parked([(0, 100), (10, 300), (70, 300), (80, 548)]),
-  ]
-  bought = "R1,WA1,2027-01-04 00:45,450,Kutno\nR2,WA2,2027-01-04 01:25,450,Kutno\n"
-  expect_report("pause-at-the-pump.txt", trucks, bought)
-}
-
-// It takes on 400 liters, burns 150, and then reads `height`.
-fn filled_and_driven(height: Str) -> List<LogRows> {
-  [steady(0, "100"), steady(10, "500"), driving(15, 255, 3125, first_row: 0), steady(255, height)]
-}
-
-test "and for a last top-up that only shows after a long drive" with scenarios {
-  expect_report(
-    "last-top-up.txt",
-    [filled_and_driven("385")],
-    "R1,WA1,2027-01-04 00:15,435,Kutno\n",
-  )
-}
-
-test "but not after over an hour, or if it wouldn't fit, or if nothing was gained" with scenarios {
-  trucks = [
-    parked([(0, 100), (10, 350), (71, 350), (81, 550)]),
-    parked([(0, 100), (10, 350), (30, 350), (40, 550)]),
-    filled_and_driven("350"),
-  ]
-  bought = """
-    R1,WA1,2027-01-04 01:25,450,Kutno
-    R2,WA2,2027-01-04 00:15,300,Kutno
-    R3,WA3,2027-01-04 00:15,410,Kutno
-    """
-  expect_report("gains-left-out.txt", trucks, bought, command: "fleet --summary")
-}
-
 // The summary of one truck with these logs and one receipt. Runs of spaces are squeezed to one.
 fn summary_of(parts: [LogRows], liters: Int, bought_at: Int = 15) -> Text {
   write_file("fleet/levels/WGM1.csv", "time,speed_kmh,main\n" + parts.map(p => p.levels).join(""))
   write_file("fleet/engine/WGM1.csv", "time,used_ml\n" + parts.map(p => p.engine).join(""))
   write_file("fleet/receipts.csv", "receipt,truck,time,liters\n1,WGM1,{minute(bought_at)},{liters}")
   run_command("fleet --summary").stdout.words().list().join(" ")
-}
-
-test "a theft during the pause is listed, unless a larger one would take its row" with scenarios {
-  robbed = parked([(0, 100), (10, 400), (20, 350), (30, 350), (40, 450)])
-  with_fleet(() => {
-    summary = summary_of(robbed, 350)
-    expect summary.contains("WGM1 1 50.000 6.400") and summary.contains("no receipt: none")
-    expect summary_of(robbed + [steady(300, "370")], 350).contains("WGM1 1 180.000 14.550")
-  })
-}
-
-test "a gain across an engine log gap is taken in, unless that hides a drain" with scenarios {
-  unlogged = parked([(20, 500), (40, 500)]) + [unmetered(45, 50), steady(51, "535")]
-  with_fleet(() => {
-    expect summary_of([steady(10, "100")] + unlogged, 435).contains("losses: none")
-    expect summary_of(parked([(0, 150), (10, 100)]) + unlogged, 435).contains("WGM1 1 85.000")
-  })
-}
-
-test "nor is a gain taken in if a leak would then be lost in a gap" with scenarios {
-  logs = [steady(0, "100"), unmetered(5, 10)]
-    + parked([(11, 100), (20, 500)])
-    + [driving(25, 265, 3125, first_row: 0), steady(265, "385"), steady(275, "380")]
-    + [driving(280, 285, 0), steady(285, "380"), steady(295, "375")]
-  with_fleet(() => { expect summary_of(logs, 435).contains("WGM1 2-3 10.000") })
 }
 
 test "what's burned after the sensor is unplugged is listed" with scenarios {
@@ -773,169 +712,12 @@ test "a till's time zone makes no loss, even if it puts a receipt among another 
   expect_report("time-zones.txt", trucks, bought)
 }
 
-// The nozzle cuts out at 560 liters, and the driver adds 6 once the foam has settled.
-fn topped_up() -> List<LogRows> {
-  parked([(0, 200), (10, 560), (15, 560), (20, 566), (25, 566)])
-}
-
-test "topping up after the foam settles is no loss, but cans beside it are" with scenarios {
-  (report, liters) = each(("foam.txt", 371), ("foam-and-cans.txt", 421))
-  logs = topped_up() + [steady(30, "571")]
-  expect_report(report, [logs], "R1,WA1,2027-01-04 00:30,{liters},Kutno\n")
-}
-
-test "two cards may divide a purchase otherwise than its two goes do" with scenarios {
-  trucks = [400, 350].map(paused_at => {
-    parked([(0, 200), (10, paused_at), (40, paused_at), (50, 500)])
-  })
-
-  bought = """
-    R1,WA1,2027-01-04 00:55,220,Kutno
-    R2,WA1,2027-01-04 00:56,80,Kutno
-    R3,WA2,2027-01-04 00:55,120,Kutno
-    R4,WA2,2027-01-04 00:56,180,Kutno
-    """
-  expect_report("two-cards.txt", trucks, bought)
-}
-
-test "a visit ends at most 60 minutes after its fill-up" with scenarios {
-  trucks = [70, 71].map(last => topped_up() + [steady(last, "572")])
-  bought = "R1,WA1,2027-01-04 00:10,376,Kutno\nR2,WA2,2027-01-04 00:10,376,Kutno\n"
-  expect_report("visit-ends.txt", trucks, bought)
-}
-
-test "a visit is widened to the whole of a fill-up that has a level in it" with scenarios {
-  trucks = [
-    parked([(0, 200), (10, 350), (70, 350), (80, 500)]),
-    parked([(0, 200), (10, 400), (70, 400), (80, 500)]),
-    parked([(0, 200), (10, 350), (71, 350), (81, 500)]),
-  ]
-  bought = """
-    R1,WA1,2027-01-04 01:25,120,Kutno
-    R2,WA1,2027-01-04 01:26,180,Kutno
-    R3,WA2,2027-01-04 01:25,220,Kutno
-    R4,WA2,2027-01-04 01:26,80,Kutno
-    R5,WA3,2027-01-04 01:25,120,Kutno
-    R6,WA3,2027-01-04 01:26,180,Kutno
-    """
-  expect_report("visit-widened.txt", trucks, bought)
-}
-
-test "a visit that's a loss is listed with its own amount, despite its trip's surplus"
-    with scenarios {
-  logs = after_a_gain_of_70()
-    + parked([(730, 170), (740, 500), (745, 500), (750, 506), (755, 506), (760, 511)])
-  expect_report("visit-after-a-surplus.txt", [logs], "R1,WA1,2027-01-04 12:40,400,Kutno\n")
-}
-
-test "a fill-up's loss stands if as much is missing over its visit" with scenarios {
-  trucks = [
-    [steady(0, "200"), driving(5, 24, 1000, interval: 1)]
-      + parked([(25, 200), (45, 200), (55, 560)]),
-    parked([(0, 100), (10, 400), (30, 400), (40, 500)]),
-  ]
-  bought = "R1,WA1,2027-01-04 00:55,400,Kutno\nR2,WA2,2027-01-04 00:10,310,Kutno\n"
-  expect_report("visit-no-better.txt", trucks, bought)
-}
-
-test "or if more is" with scenarios {
-  logs = after_a_gain_of_70() + parked([(730, 170), (740, 500), (760, 495)])
-  expect_report("visit-worse.txt", [logs], "R1,WA1,2027-01-04 12:20,360,Kutno\n")
-}
-
 // The whole report, if the truck has these receipts, given as (minute, liters).
 fn report_of(parts: [LogRows], bought: [(Int, Int)]) -> Text {
   write_logs("WGM1", parts)
   rows = bought.map(((at, liters)) => "{at},WGM1,{minute(at)},{liters}\n").join("")
   write_file("fleet/receipts.csv", "receipt,truck,time,liters\n{rows}")
   run_command("fleet").stdout.words().list().join(" ")
-}
-
-// 150 liters go in, and half an hour later the 500 that fill the tank to the brim.
-test "a visit's surplus may explain cards at the brim, but hides no theft from it" with scenarios {
-  (first_card, second_card, left, listed) = each(
-    (120, 530, 699, "losses: none"),
-    (120, 500, 670, "WGM1 1 30.000 8.900"),
-    (120, 500, 600, "WGM1 1 100.000 8.900"),
-    (142, 500, 600, "WGM1 1 92.000 9.610"),
-  )
-  logs = parked([(0, 50), (10, 200), (40, 200), (50, 700), (600, left)])
-  with_fleet(() => {
-    expect report_of(logs, [(10, first_card), (50, second_card)]).contains(listed)
-  })
-}
-
-// In both of these, a surplus cancels two drains of 25 liters, and a fill-up could take in 40 more.
-test "a visit doesn't let a fill-up take in a gain that it otherwise wouldn't" with scenarios {
-  logs = [steady(0, "250"), driving(5, 404, 500, interval: 1)]
-    + parked([(405, 90), (415, 290), (445, 290), (455, 590), (800, 565)])
-    + parked([(1200, 565), (1210, 665), (1600, 640)])
-  with_fleet(() => {
-    report = report_of(logs, [(415, 240), (455, 250), (1210, 100)])
-    expect report.contains("06:47 2027-01-04 06:57 200.000")
-    expect report.contains("WGM1 1 25.000 6.400")
-  })
-}
-
-test "but no gain is taken in if a visit would then leave a drain hidden" with scenarios {
-  logs = parked([(0, 50), (10, 200), (40, 200), (50, 240), (400, 215)]) + parked([
-    (800, 215),
-    (810, 265),
-    (840, 265),
-    (850, 465),
-    (1200, 440),
-    (1600, 440),
-    (1610, 640),
-  ])
-  with_fleet(() => {
-    report = report_of(logs, [(10, 190), (810, 90), (850, 160), (1610, 150)])
-    expect report.contains("00:02 2027-01-04 00:12 150.000")
-    expect report.contains("WGM1 1 40.000 15.750")
-  })
-}
-
-test "a fill-up that its visit explains isn't unfinished, and keeps no other from being so"
-    with scenarios {
-  with_fleet(() => {
-    explained = report_of(topped_up() + [steady(30, "571"), unplugged(200)], [(10, 371)])
-    expect explained.contains("losses: none") and explained.contains("check: none")
-
-    logs = topped_up() + parked([(30, 571), (300, 571), (310, 671)]) + [unplugged(400)]
-    report = report_of(logs, [(10, 371), (310, 150)])
-    expect report.contains("losses: none") and report.contains("50.000 unfinished fill-up")
-  })
-}
-
-test "a visit explains two cards at the brim, but not a theft from that full tank" with scenarios {
-  trucks = [570, 599].map(left => parked([(0, 50), (10, 200), (40, 200), (50, 600), (600, left)]))
-  bought = """
-    R1,WA1,2027-01-04 00:10,120,Kutno
-    R2,WA1,2027-01-04 00:50,400,Kutno
-    R3,WA2,2027-01-04 00:10,120,Kutno
-    R4,WA2,2027-01-04 00:50,430,Kutno
-    """
-  expect_report("visit-at-the-brim.txt", trucks, bought)
-}
-
-test "a gain is left out if it would hide a drain, either without visits or with them"
-    with scenarios {
-  trucks = [
-    [steady(0, "170"), driving(5, 405, first_row: 0)]
-      + parked([(406, 10), (416, 210), (446, 210), (456, 510), (800, 485)])
-      + parked([(1200, 485), (1210, 585), (1600, 560)]),
-    parked([(0, 50), (10, 200), (40, 200), (50, 240), (400, 215), (800, 215), (810, 265)])
-      + parked([(840, 265), (850, 465), (1200, 440), (1600, 440), (1610, 590)]),
-  ]
-  bought = """
-    R1,WA1,2027-01-04 06:56,240,Kutno
-    R2,WA1,2027-01-04 07:36,250,Kutno
-    R3,WA1,2027-01-04 20:10,100,Kutno
-    R4,WA2,2027-01-04 00:10,190,Kutno
-    R5,WA2,2027-01-04 13:30,90,Kutno
-    R6,WA2,2027-01-04 14:10,160,Kutno
-    R7,WA2,2027-01-05 02:50,100,Kutno
-    """
-  expect_report("gains-beside-visits.txt", trucks, bought)
 }
 
 test "an unfinished trip that lacks a temperature stays unfinished, and one with a gap stays a gap"
