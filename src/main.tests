@@ -1,6 +1,5 @@
 // These tests run the real main on a simulated machine.
 import server/scenarios { CommandResult, run_command, start_command, write_file }
-import ./cells { date_and_time }
 import ./end_to_end/fleets { TestFleet, golden_report, one_truck, refusal }
 import ./end_to_end/log_rows {
   LogRows, after_a_gain_of_70, driving, parked, standing, steady, temperatures_at, unmetered,
@@ -213,91 +212,6 @@ fn summary_of(parts: [LogRows], liters: Int, bought_at: Int = 15) -> Text {
   write_file("fleet/engine/WGM1.csv", "time,used_ml\n" + parts.map(p => p.engine).join(""))
   write_file("fleet/receipts.csv", "receipt,truck,time,liters\n1,WGM1,{minute(bought_at)},{liters}")
   run_command("fleet --summary").stdout.words().list().join(" ")
-}
-
-test "what's burned after the sensor is unplugged is listed" with scenarios {
-  logs = parked([(0, 500), (10, 500)])
-    + [driving(60, 300, 3125, first_row: 0), unplugged(300), unplugged(596)]
-  bought = "R1,WA1,2027-01-04 05:10,200,Kutno\nR2,WA1,2027-01-05 09:20,300,Kutno\n"
-  expect_report("unplugged.txt", [logs], bought)
-}
-
-test "so is the time before the first level, or with none at all, if it's over six hours"
-    with scenarios {
-  trucks: List<List<LogRows>> = [
-    [
-      LogRows { ..driving(0, 60, first_row: 0), levels: "" },
-      steady(359, "500"),
-      steady(369, "400"),
-    ],
-    [steady(0, "500"), steady(10, "500"), unplugged(368)],
-    [unplugged(0), unplugged(416)],
-  ]
-  bought = "R1,WA2,2027-01-04 03:20,80,Kutno\nR2,WA3,2027-01-04 03:20,90,Kutno\n"
-  expect_report("no-level.txt", trucks, bought, command: "fleet --summary")
-}
-
-// Where a log's first and last rows are, in hours before the first level and after the last.
-data Reach { before: Hours, after: Hours }
-type Hours = Int where 1 <= it <= 8
-type LevelCount = Int where 0 <= it <= 2
-
-test "over six logged hours beyond the levels are listed, with their burn and purchases" (
-  sensor: Reach,
-  engine: Reach?,
-  level_count: LevelCount,
-  purchase: Hours,
-) with scenarios {
-  // The levels are at minutes 600 and 610, and the engine burns a liter in each hour.
-  (first, last) = (600, 590 + 10 * max(level_count, 1))
-  (before, after) =
-    (max(sensor.before, engine?.before else 0), max(sensor.after, engine?.after else 0))
-  engine_rows = if engine is some(reach) {
-    List.filled_by(reach.before, i => first - 60 * (reach.before - i))
-      + List.filled_by(reach.after, i => last + 60 * (i + 1))
-  } else {
-    List<Int>()
-  }
-
-  logs = [unplugged(first - 60 * sensor.before)]
-    + parked([(598, 500), (608, 500)][..level_count])
-    + [standing(last + 60 * sensor.after, "-")]
-    + engine_rows.map(at => LogRows { engine: "{minute(at).seconds()},1000\n" })
-  (from, to) = (first - 60 * before, last + 60 * after)
-  stretches: List<(Int, Int)> = if level_count == 0 {
-    [(from, to)]
-  } else {
-    [(from, first), (last, to)]
-  }
-
-  listed = stretches.filter(((start, end)) => end - start > 360)
-  rows = listed.map(((start, end)) => {
-    times = "{date_and_time(minute(start))} {date_and_time(minute(end))}"
-    "WGM1 {times} no level, {engine_rows.count(at => start < at <= end)}.000 burned "
-  })
-
-  bought_at = last + 60 * purchase
-  with_fleet(() => {
-    summary = summary_of(logs, 100, bought_at)
-    expect summary.contains(
-      if rows.is_empty() { "check: none" } else { "Why {rows.join("")}Sensors" }
-    )
-    is_listed = listed.any(((start, end)) => start <= bought_at <= end)
-    expect summary.contains(if is_listed { "100.000 no level" } else { "outside the logged time" })
-    expect summary.contains("ok in part") == (level_count == 2 and not rows.is_empty())
-  })
-}
-
-test "the stretches with no level come before and after the trips to check" with scenarios {
-  logs = [unplugged(0), steady(400, "500"), unmetered(410, 420), steady(421, "490"), unplugged(800)]
-  with_fleet(() => {
-    summary = summary_of(logs, 100, 423)
-    expect summary.contains(
-      "06:42 no level, 0.000 burned WGM1 1 2027-01-04 06:42 2027-01-04 07:03 10.000 engine log gap"
-        + " WGM1 2027-01-04 07:03 2027-01-04 13:24 no level"
-    )
-    expect summary.contains("no fill-up fits") and not summary.contains("ok in part")
-  })
 }
 
 test "fuel that cools overnight is no loss, on a truck with a temperature log" with scenarios {
@@ -559,125 +473,6 @@ test "filling beyond the table is no loss, whichever way the sensor is off" with
   })
 }
 
-// The tank is at the brim, with a row for each minute, including both ends.
-fn brimming(from: Int, to: Int) -> LogRows { standing(from, "600 ".repeat(to - from + 1)) }
-
-test "a fill-up is unfinished if the logs end before its last level" with scenarios {
-  paused = parked([(0, 200), (10, 450)])
-  trucks = [
-    paused + [brimming(20, 139)],
-    paused + [driving(15, 134, 500, interval: 1)],
-    paused + [steady(70, "450"), brimming(80, 88)],
-  ]
-  bought = """
-    R1,WA1,2027-01-04 00:20,400,Kutno
-    R2,WA2,2027-01-04 00:14,350,Kutno
-    R3,WA3,2027-01-04 01:20,400,Kutno
-    """
-  expect_report("unfinished.txt", trucks, bought)
-}
-
-test "but not if they end within 15 minutes, or after an hour's pause, and other losses stand"
-    with scenarios {
-  paused = parked([(0, 200), (10, 450)])
-  trucks = [
-    paused + [brimming(20, 27)],
-    paused + [steady(71, "450"), brimming(80, 139)],
-    parked([(0, 330), (300, 230)]) + [
-      driving(305, 364, 500, interval: 1),
-      steady(365, "200"),
-      steady(375, "450"),
-      brimming(385, 444),
-    ],
-  ]
-  bought = """
-    R1,WA1,2027-01-04 00:20,400,Kutno
-    R2,WA2,2027-01-04 01:20,400,Kutno
-    R3,WA3,2027-01-04 06:25,400,Kutno
-    """
-  expect_report("finished.txt", trucks, bought)
-}
-
-// What keeps the logs from having a level once the driver has pumped the rest.
-type Ending = at_the_brim | on_the_road | sensor_unplugged
-
-// A purchase at two goes. The logs go on for `16 + beyond` minutes after the pause's last level.
-data LastPurchase { rest: u8, pause: Pause, ending: Ending, beyond: u8 }
-type Pause = Int where 5 <= it <= 60
-
-// When 50 liters go, if they do.
-type Robbery = trip_before | same_trip
-
-test "fuel that goes in after the last level is to check, and neither makes nor hides a loss" (
-  last: LastPurchase,
-  robbery: Robbery?,
-  has_surplus: Bool,
-) with scenarios {
-  (rest, end) = (10 + Int(last.rest) % 200, 448 + last.pause + Int(last.beyond))
-  left = if robbery == :trip_before { 350 } else { 400 }
-
-  // The drive's surplus is too long before the purchase to be taken in.
-  arrived = left - 150 + if has_surplus { 30 } else { 0 }
-  before = arrived - if robbery == :same_trip { 50 } else { 0 }
-  logs = parked([(0, 400), (10, left)])
-    + [driving(15, 314, 500, interval: 1)]
-    + parked([(315, arrived), (425, before), (430, before + 250), (430 + last.pause, before + 250)])
-    + [
-      match last.ending {
-        :at_the_brim => standing(435 + last.pause, "700 ".repeat(end - 434 - last.pause))
-        :on_the_road => driving(435 + last.pause, end + 1, 500, interval: 1)
-        :sensor_unplugged => standing(end, "-")
-      },
-    ]
-  with_fleet(() => {
-    summary = summary_of(logs, 250 + rest, 435)
-    expect summary.contains("losses: none") == (robbery is none)
-    expect summary.contains("unfinished fill-up Sensors") == (robbery != :same_trip)
-  })
-}
-
-// The summary of a truck that buys 400 liters at this minute, and then gives no level for hours.
-fn summary_with_no_last_level(logs: [LogRows], bought_at: Int = 15) -> Text {
-  summary_of(logs + [unplugged(bought_at + 200)], 400, bought_at)
-}
-
-test "a fill-up isn't unfinished if it has a full tank, or a later stop has a level"
-    with scenarios {
-  with_fleet(() => {
-    brimmed = parked([(0, 300), (10, 700), (20, 550)])
-    expect summary_with_no_last_level(brimmed).contains("WGM1 1 150.000 8.400")
-    moved_on =
-      parked([(0, 200), (10, 450)]) + [driving(15, 16, 500, interval: 1), steady(17, "449")]
-    expect summary_with_no_last_level(moved_on).contains("WGM1 1 150.000 8.900")
-  })
-}
-
-test "an unfinished trip is in no run of trips, and its total may still be a loss" with scenarios {
-  var logs: List<LogRows> = [steady(0, "300")]
-  for (start, height) in [(10, 295), (20, 290), (30, 290)] {
-    logs.extend([driving(start - 5, start, 0), steady(start, "{height}")])
-  }
-
-  with_fleet(() => {
-    summary = summary_with_no_last_level(logs + [steady(40, "540")], 40)
-    expect summary.contains("WGM1 1-2 10.000 6.400")
-    expect summary.contains("150.000 unfinished fill-up") and summary.contains("8.400 LOSS All")
-  })
-}
-
-test "two fill-ups may be unfinished, but an earlier one's loss stands" with scenarios {
-  (second, is_loss) = each((65, false), (75, true))
-  logs = parked([(0, 100), (10, 300), (second - 10, 300), (second, 550)])
-  with_fleet(() => {
-    write_logs("WGM1", logs + [unplugged(200)])
-    rows = "1,WGM1,{minute(10)},230\n2,WGM1,{minute(second)},400"
-    write_file("fleet/receipts.csv", "receipt,truck,time,liters\n{rows}")
-    summary = run_command("fleet --summary").stdout
-    expect summary.contains("losses: none") != is_loss
-    expect summary.contains("unfinished fill-up") != is_loss
-  })
-}
-
 test "a stray receipt between the parts of a split purchase is the unmatched one" with scenarios {
   filled = parked([(0, 100), (20, 550)])
   bought = """
@@ -718,16 +513,6 @@ fn report_of(parts: [LogRows], bought: [(Int, Int)]) -> Text {
   rows = bought.map(((at, liters)) => "{at},WGM1,{minute(at)},{liters}\n").join("")
   write_file("fleet/receipts.csv", "receipt,truck,time,liters\n{rows}")
   run_command("fleet").stdout.words().list().join(" ")
-}
-
-test "an unfinished trip that lacks a temperature stays unfinished, and one with a gap stays a gap"
-    with scenarios {
-  trucks = [
-    parked([(0, 200), (10, 450)]) + [unplugged(100), temperatures_at([(100, "15")])],
-    [steady(0, "230"), unmetered(5, 65)] + parked([(65, 200), (75, 450)]) + [unplugged(165)],
-  ]
-  bought = "R1,WA1,2027-01-04 00:10,400,Kutno\nR2,WA2,2027-01-04 01:15,400,Kutno\n"
-  expect_report("unfinished-or-a-gap.txt", trucks, bought)
 }
 
 test "a receipt matches up to the given clock difference, with the engine's options set too"

@@ -23,7 +23,7 @@ pub data TestFleet {
 // One truck whose box ends at 700 mm. Its receipts are given as (minute, liters).
 pub fn one_truck(logs: [LogRows], bought: [(Int, Int)] = []) -> TestFleet {
   var receipts = ""
-  for i, (at, liters) in bought { receipts.add("R{i + 1},WA1,{minute(at)},{liters},Kutno\n") }
+  for i, (at, liters) in bought { receipts.add("R{i + 1},WA1,{minute(at)},{liters},\n") }
   TestFleet { trucks: [logs], receipts, top_mm: 700 }
 }
 
