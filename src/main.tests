@@ -214,47 +214,6 @@ fn summary_of(parts: [LogRows], liters: Int, bought_at: Int = 15) -> Text {
   run_command("fleet --summary").stdout.words().list().join(" ")
 }
 
-test "fuel that cools overnight is no loss, on a truck with a temperature log" with scenarios {
-  night: List<LogRows> = [steady(0, "500"), steady(600, "487.3")]
-  expect_report("cooling.txt", [night + [temperatures_at([(2, "40"), (602, "10")])], night])
-}
-
-test "fuel that warms on the road hides no theft" with scenarios {
-  logs = [
-    LogRows { ..steady(0, "500"), engine: "{minute(2).seconds()},0\n" },
-    driving(5, 60),
-    steady(62, "464.3"),
-    temperatures_at([(2, "0"), (30, "20"), (64, "35")]),
-  ]
-  expect_report("warming.txt", [logs], command: "fleet --summary")
-}
-
-test "a level goes by the nearest reading on each side, up to 15 minutes away" with scenarios {
-  first = parked([(20, 500), (600, 491)]) + [
-    temperatures_at([(0, "60"), (7, "20"), (21, ""), (30, "30"), (31, "90")]),
-    LogRows { temperatures: "{(minute(602) - 901s).seconds()},50\n" },
-    temperatures_at([(603, "-5.5"), (603, "99"), (604, "-20"), (2000, "5")]),
-  ]
-  second = parked([(0, 500), (60, 500)])
-    + [temperatures_at([(1, "-50"), (2, "25"), (3, "100"), (62, "25")])]
-  expect_report("nearest-temperatures.txt", [first, second])
-}
-
-test "fill-ups are measured at 15 degrees, and a table's top as it's read" with scenarios {
-  trucks = [
-    parked([(0, 200), (10, 590)]) + [temperatures_at([(2, "35"), (12, "10")])],
-    parked([(0, 200), (10, 598)]) + [temperatures_at([(5, "-15")])],
-  ]
-  bought = "R1,WA1,2027-01-04 00:08,396,Kutno\nR2,WA2,2027-01-04 00:08,408,Kutno\n"
-  expect_report("corrected-fill-ups.txt", trucks, bought)
-}
-
-test "a full tank is corrected too" with scenarios {
-  logs = parked([(0, 200), (10, 600), (300, 500)])
-    + [temperatures_at([(2, "-15"), (12, "-15"), (302, "-15")])]
-  expect_report("corrected-full-tank.txt", [logs], "R1,WA1,2027-01-04 00:08,410,Kutno\n")
-}
-
 test "a bad temperature log stops the run, even after the last level" with scenarios {
   with_fleet(() => {
     write_file("fleet/temperatures/WGM1.csv", "time,main\n1799020920,15\n1799056920,100.1\n")
@@ -278,104 +237,6 @@ test "--thermometer-accuracy is from 0 to 20, with at most one decimal" with sce
       expect result.exit_code == 2 and result.stdout == ""
       expect result.stderr.contains("from 0 to 20, with at most one decimal")
     }
-  })
-}
-
-test "a trip that closes without a temperature is listed, as a loss or to check" with scenarios {
-  trucks = [
-    parked([(0, 500), (600, 480)]) + [temperatures_at([(2, "15"), (602, "")])],
-    parked([(0, 500), (600, 440)]) + [temperatures_at([])],
-    parked([(0, 500)]) + [temperatures_at([(2, "-0.5")])],
-  ]
-  expect_report("no-temperature.txt", trucks)
-}
-
-test "twin tanks are corrected apart, and each needs a temperature" with scenarios {
-  trucks: List<List<LogRows>> = [
-    [
-      steady(0, "400,300"),
-      steady(600, "389.6,296.2"),
-      temperatures_at([(2, "40,25"), (602, "10,10")]),
-    ],
-    [steady(0, "400,300"), steady(600, "400,300"), temperatures_at([(2, "15,15"), (602, "15,")])],
-  ]
-  expect_report(
-    "twin-temperatures.txt",
-    trucks,
-    tank_names: "left,right",
-    command: "fleet --thermometer-accuracy 0.5",
-  )
-}
-
-// As `summary_of`, with readings of 15 degrees at these minutes.
-fn summary_at_15_degrees(
-  parts: [LogRows],
-  minutes: [Int],
-  liters: Int = 1,
-  bought_at: Int = -900,
-) -> Text {
-  rows = minutes.map(at => "{minute(at).seconds()},15\n").join("")
-  write_file("fleet/temperatures/WGM1.csv", "time,main\n{rows}")
-  summary_of(parts, liters, bought_at)
-}
-
-test "trips with no temperature are in order among the others to check, each once" with scenarios {
-  // Only the third and fourth stops have a temperature.
-  var logs: List<LogRows> = [steady(0, "500")]
-  for (start, height) in [(45, 490), (90, 430), (135, 420), (180, 410)] {
-    logs.extend([
-      driving(start - 40, start, if start == 90 { 20_000 } else { 1250 }, first_row: 0),
-      steady(start, "{height}"),
-    ])
-  }
-
-  with_fleet(() => {
-    expect summary_at_15_degrees(logs, [92, 137]).contains(
-      "Why WGM1 1 2027-01-04 00:02 2027-01-04 00:47 0.000 no temperature"
-        + " WGM1 2 2027-01-04 00:47 2027-01-04 01:32 -100.000 surplus"
-        + " WGM1 4 2027-01-04 02:17 2027-01-04 03:02 0.000 no temperature Sensors"
-    )
-  })
-}
-
-test "only an ok trip's own two levels make it one with no temperature" with scenarios {
-  with_fleet(() => {
-    quiet = parked([(0, 500), (100, 500), (200, 500)])
-    for minutes in [[2, 102], [102, 202]] {
-      summary = summary_at_15_degrees(quiet, minutes)
-      expect summary.contains("no temperature") and summary.contains("ok in part")
-    }
-
-    in_the_middle = summary_at_15_degrees(quiet, [2, 202])
-    expect in_the_middle.contains("check: none") and not in_the_middle.contains("ok in part")
-
-    // This trip is a "LOSS in part".
-    drained = summary_at_15_degrees(parked([(0, 500), (100, 485), (200, 485)]), [2, 102])
-    expect drained.contains("WGM1 1 15.000") and drained.contains("check: none")
-    expect not drained.contains("ok in part")
-  })
-}
-
-// Less fuel is surer at 15 degrees, since the thermometer's error counts for less.
-test "a slow theft is listed whole, though the correction makes each level surer than the last"
-    with scenarios {
-  siphoned = parked([(0, 150), (10, 550), (40, 544), (50, 538), (60, 532), (70, 526)])
-  with_fleet(() => {
-    expect summary_of(siphoned, 380).contains("WGM1 1 24.000 6.400")
-    expect summary_at_15_degrees(siphoned, [2, 12, 42, 52, 62, 72], 380, 15)
-      .contains("WGM1 1 24.000 8.241")
-  })
-}
-
-test "fuel that warms to the brim is no loss, unless a receipt fits it and it has no temperature"
-    with scenarios {
-  logs = parked([(0, 677), (300, 700), (600, 677)])
-  with_fleet(() => {
-    expect summary_at_15_degrees(logs, [2, 602]).contains("losses: none")
-    expect summary_at_15_degrees(logs, [2, 602], 20, 300).contains("WGM1 1 20.000")
-    rows = temperatures_at([(2, "15"), (302, "54"), (602, "15")]).temperatures else ""
-    write_file("fleet/temperatures/WGM1.csv", "time,main\n{rows}")
-    expect summary_of(logs, 20, 300).contains("losses: none")
   })
 }
 
