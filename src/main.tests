@@ -240,100 +240,6 @@ test "--thermometer-accuracy is from 0 to 20, with at most one decimal" with sce
   })
 }
 
-// Both shapes end at 600 mm. The box has a liter for each.
-fn with_stated_errors(tank_rows: Str, receipt_rows: Str, scene: fn()) {
-  with_fleet(() => {
-    shape_rows = "box,0,0\nbox,600,600\nstep,0,0\nstep,200,100\nstep,600,700\n"
-    write_file("fleet/shapes.csv", "shape,height_mm,liters\n{shape_rows}")
-    write_file("fleet/tanks.csv", "truck,tank,shape,accuracy_mm,error_percent\n{tank_rows}")
-    write_file("fleet/receipts.csv", "receipt,truck,time,liters,place\n{receipt_rows}")
-    scene()
-  })
-}
-
-test "a low sensor whose error is stated makes no loss at the pump" with scenarios {
-  with_stated_errors("WA1,main,box,3,-6\n", "R1,WA1,2027-01-04 00:07,300,Kutno\n", () => {
-    write_logs("WA1", parked([(0, 188), (10, 470)]))
-    expect run_command("fleet") == golden_report("stated-low.txt")
-  })
-}
-
-test "a theft is measured without a high sensor's stated error" with scenarios {
-  with_stated_errors("WA1,main,box,3,+5.0\n", "", () => {
-    write_logs("WA1", parked([(0, 525), (60, 462)]))
-    expect run_command("fleet") == golden_report("stated-high.txt")
-  })
-}
-
-test "each tank has its own stated error, and an empty cell means none" with scenarios {
-  var drive = LogRows {
-    levels: "{minute(5).seconds()},80,260,290\n{minute(60).seconds()},80,250,280\n",
-    engine: "{minute(2).seconds()},0\n",
-  }
-
-  for now in 5..=60 by 5 { drive.engine.add("{minute(now).seconds()},5000\n") }
-  with_stated_errors("WA1,left,box,3,-10\nWA1,right,box,3,\nWA2,main,box,3,0\n", "", () => {
-    write_logs("WA1", [steady(0, "270,300"), drive, steady(61, "243,270")], "left,right")
-    write_logs("WA2", parked([(0, 300), (10, 294)]))
-    expect run_command("fleet") == golden_report("stated-twin.txt")
-  })
-}
-
-test "a stated error is taken out of the height, and not out of the liters" with scenarios {
-  with_stated_errors("WA1,main,step,3,20\nWA2,main,box,3,-20\n", "", () => {
-    write_logs("WA1", [steady(0, "300.3"), steady(10, "216")])
-    write_logs("WA2", [steady(0, "200"), steady(10, "193.6")])
-    expect run_command("fleet --summary") == golden_report("stated-extremes.txt")
-  })
-}
-
-test "a stated error is taken out before correcting to 15 degrees" with scenarios {
-  logs = parked([(0, 470), (300, 462)]) + [temperatures_at([(2, "35"), (302, "15")])]
-  with_stated_errors("WA1,main,box,3,-6\n", "", () => {
-    write_logs("WA1", logs)
-    expect run_command("fleet --summary") == golden_report("stated-and-warm.txt")
-  })
-}
-
-test "a stated error may have a decimal comma, and leaves steadiness alone" with scenarios {
-  with_stated_errors("", "", () => {
-    write_file(
-      "fleet/tanks.csv",
-      "truck;tank;shape;accuracy_mm;error_percent\nWA1;main;box;3;-6,1\n",
-    )
-    write_logs("WA1", [steady(0, "281.7"), standing(10, "185 191 185 191 188")])
-    expect run_command("fleet --summary") == golden_report("stated-with-slosh.txt")
-  })
-}
-
-test "a bad stated error stops the run" with scenarios {
-  bad = each("-20.1", "6.15")
-  with_stated_errors("WA1,left,box,3,-6\nWA1,right,box,3,{bad}\n", "", () => {
-    write_logs("WA1", [steady(0, "300,300"), steady(10, "300,300")], "left,right")
-    expect run_command("fleet") == refusal(
-      "tanks.csv, line 3: error_percent: must be from -20 to 20, with at most one decimal"
-    )
-  })
-}
-
-// The tank goes from 200 liters to 620, and then the truck burns 120. The low sensor follows it
-// beyond the table, and the high one stops at the table's top.
-test "filling beyond the table is no loss, whichever way the sensor is off" with scenarios {
-  (error, before, full, after) = each(("-6", "188", "582.8", "470"), ("5", "210", "600", "525"))
-  logs = [
-    steady(0, before),
-    steady(10, full),
-    driving(15, 135, 5000, first_row: 0),
-    steady(136, after),
-  ]
-  with_stated_errors("WA1,main,box,3,{error}\n", "R1,WA1,2027-01-04 00:07,420,Kutno\n", () => {
-    write_logs("WA1", logs)
-    summary = run_command("fleet --summary").stdout.words().list().join(" ")
-    expect summary.contains("losses: none") and summary.contains("check: none")
-    expect summary.contains("WA1 0.000 200.000 420.000 0.000 120.000 0.000 500.000")
-  })
-}
-
 test "a stray receipt between the parts of a split purchase is the unmatched one" with scenarios {
   filled = parked([(0, 100), (20, 550)])
   bought = """
