@@ -17,21 +17,25 @@ const limits = Limits {
   thermometer_accuracy: 20,
 }
 
-fn reconcile_logs(
-  level_log: LevelLog,
-  engine_log: EngineLog,
-  receipts: [Receipt],
-  given: Limits,
+// With `is_corrected`, the levels are corrected by the truck's temperature log.
+fn findings_of(
+  truck: Simulator,
   stated: Scale = true_scale,
+  given: Limits = limits,
+  is_corrected: Bool = false,
 ) -> Findings {
-  survey = survey_of(level_log, [Tank { ..box_tank(), scale: stated }], given.max_slosh)
-  (measured, drives) = (survey.measured, survey.motion.drives())
-  engine = engine_of(engine_log, measured, drives, given.engine_tolerance, given.max_engine_gap)
-  reconcile(measured, survey.motion, engine, receipts, given)
-}
+  tanks = [Tank { ..box_tank(), scale: stated }]
+  survey = survey_of(truck.level_log, tanks, given.max_slosh, keeps_breakdowns: is_corrected)
+  measured = if is_corrected {
+    corrected_survey(survey, [truck.temperature_log], given.thermometer_accuracy)
+  } else {
+    survey.measured
+  }
 
-fn findings_of(truck: Simulator, stated: Scale = true_scale) -> Findings {
-  reconcile_logs(truck.level_log, truck.engine_log, truck.receipts, limits, stated)
+  drives = survey.motion.drives()
+  engine =
+    engine_of(truck.engine_log, measured, drives, given.engine_tolerance, given.max_engine_gap)
+  reconcile(measured, survey.motion, engine, truck.receipts, given)
 }
 
 fn losses(findings: Findings) -> List<Trip> {
@@ -65,8 +69,9 @@ const long_leg = Leg {
   leaves_at_once: false,
 }
 
-fn parked_truck(seed: Int) -> Simulator {
-  var truck = Simulator(seed)
+// It has stood just long enough for a level. Its sensor shows `scale` of the true height.
+fn parked_truck(seed: Int, scale: Scale = true_scale) -> Simulator {
+  var truck = Simulator { ..Simulator(seed), sensor_excess: 10 * (scale - true_scale) }
   truck.park(5)
   truck
 }
@@ -124,7 +129,7 @@ test "nor is one who pumps at two goes, up to an hour apart" (seed: u32, goes: T
 
   // The receipt has to reach the larger go, so the pause adds to the clocks' difference.
   given = Limits { ..limits, max_clock_difference: 5h }
-  findings = reconcile_logs(truck.level_log, truck.engine_log, truck.receipts, given)
+  findings = findings_of(truck, given: given)
   expect losses(findings).is_empty() and findings.leaks.is_empty()
   expect findings.refuelings.map(refueling => refueling.receipts) == [truck.receipts]
   expect findings.trips.all(trip => trip.balance.verdict() == :within_uncertainty)
@@ -169,7 +174,7 @@ test "however a purchase is spread over its visit, just what goes into cans is a
 
   // The receipts are from after the second go, so the pause adds to the clocks' difference.
   given = Limits { ..limits, max_clock_difference: 5h }
-  findings = reconcile_logs(truck.level_log, truck.engine_log, truck.receipts, given)
+  findings = findings_of(truck, given: given)
   expect findings.unmatched.is_empty() and findings.leaks.is_empty()
   expect losses(findings).size == Int(has_cans)
   for loss in findings.trips.filter_map(trip => trip.loss()?.balance) {
@@ -266,10 +271,6 @@ fn sure_losses(truck: Simulator, bias: Bias?) -> List<(Span, Int)> {
   found
 }
 
-fn overlaps(balance: Balance, span: Span) -> Bool {
-  balance.opening.time < span.to and span.from < balance.closing.time
-}
-
 test "whatever is surely missing between two levels of a trip is listed" (
   seed: u32,
   sensor_excess: i8,
@@ -278,7 +279,7 @@ test "whatever is surely missing between two levels of a trip is listed" (
   truck = after_calls(seed, 10 * Int(sensor_excess), calls)
   findings = findings_of(truck)
   for (span, sure) in sure_losses(truck, findings.bias) {
-    [trip] = findings.trips.filter(each => overlaps(each.balance, span)) else continue
+    [trip] = findings.trips.filter(each => each.balance.span().overlaps(span)) else continue
 
     expect trip.loss() is some(loss) and loss.balance.unexplained >= sure
   }
@@ -387,20 +388,21 @@ test "whatever surely leaks away over trips with no finding of their own is list
 
   findings = findings_of(truck)
   for (span, _) in sure_losses(truck, findings.bias else bias.unnoticed) {
-    trips = findings.trips.filter(trip => overlaps(trip.balance, span))
+    trips = findings.trips.filter(trip => trip.balance.span().overlaps(span))
     if trips.any(trip => trip.loss() is not none or not trip.balance.burn.is_complete) { continue }
     shared = Span {
       from: trips[0].balance.opening.time,
       to: trips[trips.size - 1].balance.closing.time,
     }
 
-    expect findings.leaks.any(leak => overlaps(leak, shared))
+    expect findings.leaks.any(leak => leak.span().overlaps(shared))
   }
 
   // No fuel is listed twice.
   for trip in findings.trips {
-    span = Span { from: trip.balance.opening.time, to: trip.balance.closing.time }
-    expect findings.leaks.count(leak => overlaps(leak, span)) + Int(trip.loss() is not none) <= 1
+    span = trip.balance.span()
+    expect findings.leaks.count(leak => leak.span().overlaps(span)) + Int(trip.loss() is not none)
+      <= 1
   }
 }
 
@@ -414,7 +416,7 @@ test "with no theft there's no drain, however the fuel went in and was paid for"
   paid = findings.refuelings.filter(each => each.bought() > 0)
   for trip in findings.trips {
     loss = trip.loss()?.balance else continue
-    own = paid.filter(each => overlaps(loss, each.fill_up.span()))
+    own = paid.filter(each => loss.span().overlaps(each.fill_up.span()))
     is_fill_up_or_visit = own.any(each => {
       (before, after) = (each.fill_up.before, each.fill_up.after)
       visit = visits.find(each.fill_up, trip.balance.span(), levels, findings.refuelings)
@@ -465,12 +467,14 @@ test "a loss may be a parked one just if the truck stood for over 30 minutes of 
   }
 
   receipt = Receipt { id: "R1", place: "", time: now, volume: 200_000 }
-  findings = reconcile_logs(
-    log,
-    EngineLog { times: log.times, used: List.filled(rows.size, 0) },
-    List.filled(Int(fills_up), receipt),
-    Limits { ..limits, max_engine_gap: 10h },
-  )
+  truck = Simulator {
+    ..Simulator(0),
+    level_log: log,
+    engine_log: EngineLog { times: log.times, used: List.filled(rows.size, 0) },
+    receipts: List.filled(Int(fills_up), receipt),
+  }
+
+  findings = findings_of(truck, given: Limits { ..limits, max_engine_gap: 10h })
   [trip] = losses(findings) else panic("there should be one loss")
   loss = trip.loss() else panic("a loss has a place")
   expect trip.balance.unexplained == 60_000
@@ -907,18 +911,11 @@ test "a month of the largest amounts is accounted for, wherever it falls" {
   truck.park(20)
 
   given = Limits { ..limits, engine_tolerance: each(2, 60) }
-  findings = reconcile_logs(truck.level_log, truck.engine_log, truck.receipts, given)
+  findings = findings_of(truck, given: given)
   whole = findings.total?.balance else panic("there are levels")
   expect whole.burn.volume == truck.engine_log.used.sum(used => Int(used))
   expect findings.trips.sum(trip => trip.balance.unexplained) == whole.unexplained
   expect findings.bias is some(found) and (found.excess - 1200).abs() <= 100
-}
-
-fn corrected_findings(truck: Simulator) -> Findings {
-  survey = survey_of(truck.level_log, [box_tank()], keeps_breakdowns: true)
-  measured = corrected_survey(survey, [truck.temperature_log], limits.thermometer_accuracy)
-  engine = engine_of(truck.engine_log, measured, survey.motion.drives(), 2, 5m)
-  reconcile(measured, survey.motion, engine, truck.receipts, limits)
 }
 
 // With the change in the 15 minutes that a lone reading may be away, this is within its accuracy.
@@ -944,7 +941,7 @@ test "fuel that warms or cools is no loss, with or without readings" (
     truck.park(600 - 2 * Int(shift.rest))
   }
 
-  findings = corrected_findings(truck)
+  findings = findings_of(truck, is_corrected: true)
   expect findings.trips.all(trip => trip.balance.verdict() == :within_uncertainty)
   expect losses(findings).is_empty() and findings.leaks.is_empty()
   expect findings.refuelings.flat_map(refueling => refueling.receipts) == truck.receipts
@@ -968,7 +965,7 @@ fn after_a_night(seed: Int, from: Int, to: Int) -> Simulator {
 test "a cold night is a loss only without the temperature log" (seed: u32) {
   truck = after_a_night(seed, 350, 50)
   expect losses(findings_of(truck)).size == 1
-  expect losses(corrected_findings(truck)).is_empty()
+  expect losses(findings_of(truck, is_corrected: true)).is_empty()
 }
 
 test "a theft is measured as at 15 degrees, whether the fuel warms or cools" (
@@ -980,15 +977,9 @@ test "a theft is measured as at 15 degrees, whether the fuel warms or cools" (
   var truck = if is_warming { after_a_night(seed, 50, 350) } else { after_a_night(seed, 350, 50) }
   truck.siphon(stolen)
   truck.park(10)
-  [trip] = losses(corrected_findings(truck)) else panic("there should be one loss")
+  [trip] = losses(findings_of(truck, is_corrected: true)) else panic("there should be one loss")
   expect (trip.balance.unexplained - 1000 * stolen).abs() <= 2000
   expect trip.loss()?.place == :parked
-}
-
-fn parked_with_sensor(seed: Int, scale: Scale) -> Simulator {
-  var truck = Simulator { ..Simulator(seed), sensor_excess: 10 * (scale - true_scale) }
-  truck.park(5)
-  truck
 }
 
 test "with its error rightly stated, a sensor blames nobody and isn't listed" (
@@ -996,7 +987,7 @@ test "with its error rightly stated, a sensor blames nobody and isn't listed" (
   scale: Scale,
   legs: Legs,
 ) {
-  var truck = parked_with_sensor(seed, scale)
+  var truck = parked_truck(seed, scale)
   for leg in [long_leg] + legs { travel(edit truck, leg) }
 
   // A high sensor may be covered after a fill-up, and gives no level until some fuel is burned.
@@ -1017,7 +1008,7 @@ test "a theft is measured in true liters, if the sensor's error is stated" (
   extra: u8,
 ) {
   stolen = 30 + Int(extra)
-  var truck = parked_with_sensor(seed, scale)
+  var truck = parked_truck(seed, scale)
   truck.drive(20)
   truck.park(30)
   truck.siphon(stolen)
@@ -1038,7 +1029,7 @@ test "a wrongly stated error can make a loss at the pump, or hide one" (seed: u3
 }
 
 test "a sensor is judged by what's left of its error" (seed: u32) {
-  var truck = parked_with_sensor(seed, 900)
+  var truck = parked_truck(seed, 900)
   for _ in 0..10 { travel(edit truck, long_leg) }
   expect findings_of(truck, 900).bias is none
   expect findings_of(truck, 950).bias is some(found) and (found.excess + 526).abs() <= 100
