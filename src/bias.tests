@@ -1,8 +1,8 @@
 import ./engine { EngineLog }
 import ./fill_ups
-import ./helpers { engine_burning, engine_of, full_tank, level, measured_at, minute }
+import ./helpers { engine_burning, engine_of, full_tank, level, measured_at, minute, receipts_of }
 import ./levels { FullTank }
-import ./matching { Receipt }
+import ./matching
 import ./units { Span }
 
 // In each round, the engine logs 200 liters and then a receipt says that 200 were bought. A round
@@ -10,7 +10,7 @@ import ./units { Span }
 // full tank of that many liters.
 fn bias_after(rounds: [(Int, Int)], full_at: Int? = none) -> Bias? {
   var levels: List<Level> = [level(0, 0, 1000)], liters = 1000
-  var burns = List<(Int, Int)>(), receipts = List<Receipt>(), full_tanks = List<FullTank>()
+  var burns = List<(Int, Int)>(), bought = List<(Int, Int)>(), full_tanks = List<FullTank>()
   for i, (fall, rise) in rounds {
     arrival = 1000 * (i + 1)
     levels.push(level(arrival, i + 1, liters - fall))
@@ -18,10 +18,10 @@ fn bias_after(rounds: [(Int, Int)], full_at: Int? = none) -> Bias? {
     liters += rise - fall
     levels.push(level(arrival + 10, i + 1, liters))
     burns.extend([(arrival - 990, 0), (arrival, 200), (arrival + 9, 0)])
-    receipts.push(Receipt { id: "{i}", place: "", time: minute(arrival), volume: 200_000 })
+    bought.push((arrival, 200))
   }
 
-  engine = engine_burning(burns)
+  (engine, receipts) = (engine_burning(burns), receipts_of(bought))
   find(
     levels,
     matching.match_receipts(fill_ups.find(levels, full_tanks, engine), receipts, 4h).refuelings,

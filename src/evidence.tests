@@ -1,12 +1,8 @@
-import ./helpers { engine_burning, full_tank, level, minute }
-
-fn receipt_for(at: Int, liters: Int) -> Receipt {
-  Receipt { id: "{at}", place: "", time: minute(at), volume: u32(liters * 1000) }
-}
+import ./helpers { engine_burning, full_tank, level, receipts_of }
 
 // The receipts are given as (minute, liters).
 fn matches_of(levels: [Level], full_tanks: [FullTank], receipts: [(Int, Int)]) -> Matching {
-  bought = receipts.map(((at, liters)) => receipt_for(at, liters))
+  bought = receipts_of(receipts)
   match_fill_ups(Measurements { levels, full_tanks }, engine_burning([]), bought, 4h)
 }
 
@@ -99,8 +95,8 @@ test "it gives up the part of its receipts that a rise shows, but only within 15
 test "a top-up to the brim before a long drive gets its receipt back too" {
   levels = [level(0, 0, 572), level(10, 0, 572), level(60, 0, 572), level(300, 1, 455)]
   measured = Measurements { levels, full_tanks: [full_tank(5, 600), full_tank(65, 600)] }
-  receipt = Receipt { id: "R1", place: "", time: minute(5), volume: 30_000 }
-  matches = match_fill_ups(measured, engine_burning([(70, 0), (300, 150)]), [receipt], 4h)
+  receipts = receipts_of([(5, 30)])
+  matches = match_fill_ups(measured, engine_burning([(70, 0), (300, 150)]), receipts, 4h)
   expect matches.refuelings.map(each => (each.fill_up.after, each.bought()))
     == [(levels[3], 30_000)]
 }
@@ -232,19 +228,20 @@ type Nights = List<Night> where it.size <= 6
 
 test "every paid refill between full tanks is matched and measured" (nights: Nights) {
   var full_tanks: List<FullTank> = [full_tank(10, 1200)], burns = List<(Int, Int)>()
-  var receipts: List<Receipt> = [receipt_for(10, 800)]
+  var bought: List<(Int, Int)> = [(10, 800)]
   for i, night in nights {
     (start, stolen, burned) = (600 * (i + 1), night.stolen else 0, 70 + Int(night.burned))
     burns.extend([(start - 100, 0), (start, burned), (start + 10, 0)])
     full_tanks.extend([full_tank(start, 1200 - stolen - burned), full_tank(start + 10, 1200)])
     (paid_at, first) = (start + 60 * night.zone, if night.is_split { 35 } else { 0 })
-    if first > 0 { receipts.push(receipt_for(paid_at, first)) }
-    receipts.push(receipt_for(paid_at + 1, stolen + burned - first))
+    if first > 0 { bought.push((paid_at, first)) }
+    bought.push((paid_at + 1, stolen + burned - first))
   }
 
   end = 600 * (nights.size + 1)
   measured = Measurements { levels: [level(0, 0, 400), level(end, 1, 1100)], full_tanks }
   engine = engine_burning([(0, 0)] + burns + [(end - 100, 0), (end, 100)])
+  receipts = receipts_of(bought)
   matches = match_fill_ups(measured, engine, receipts, 4h)
   expect matches.refuelings.map(each => (each.fill_up.added(), each.receipts))
     == [(receipts.sum(receipt => Int(receipt.volume)), receipts)]

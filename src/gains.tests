@@ -1,4 +1,4 @@
-import ./helpers { engine_burning, full_tank, level, minute }
+import ./helpers { engine_burning, full_tank, level, minute, receipts_of }
 import ./levels { FullTank }
 
 // The receipts and the burns are given as (minute, liters). Returns each fill-up's first and last
@@ -10,10 +10,7 @@ fn outcome(
   full_tanks: [FullTank] = [],
 ) -> List<(Int, Int, Int, Int)> {
   engine = engine_burning(burns)
-  bought = receipts.map(((at, liters)) => {
-    Receipt { id: "{at}", place: "", time: minute(at), volume: u32(liters * 1000) }
-  })
-
+  bought = receipts_of(receipts)
   matches = matching.match_receipts(fill_ups.find(levels, full_tanks, engine), bought, 4h)
   with_gains(matches.refuelings, [], levels, engine).map(
     each => (

@@ -2,6 +2,7 @@
 import ./correction
 import ./engine { Engine, EngineLog, Meter }
 import ./levels { FullTank, Level, Measurements, Survey, Surveyor, Tank }
+import ./matching { Receipt }
 import ./plain { LevelLog }
 import ./shape { Point, Shape }
 import ./thermometer { Reading, Thermometer }
@@ -24,6 +25,19 @@ pub fn level(at_minute: Int, stop: Int, liters: Int) -> Level {
 
 pub fn full_tank(at_minute: Int, liters: Int) -> FullTank {
   FullTank { time: minute(at_minute), volume: liters * 1000 }
+}
+
+// The receipts are given as (minute, liters), and are named a, b, c and so on.
+pub fn receipts_of(bought: [(Int, Int)]) -> List<Receipt> {
+  List.filled_by(bought.size, i => {
+    (at, liters) = bought[i]
+    Receipt {
+      id: "{Char(u8(97 + i % 26))}",
+      place: "",
+      time: minute(at),
+      volume: u32(liters * 1000),
+    }
+  })
 }
 
 // An exact engine, from rows of a minute and the liters burned by then since the last row.

@@ -1,16 +1,13 @@
 import ./fill_ups
-import ./helpers { engine_burning, level, minute }
-import ./matching { Receipt }
+import ./helpers { engine_burning, level, receipts_of }
+import ./matching
 import ./motion { Motion }
 import ./places
 
 // The burns and the receipts are given as (minute, liters).
 pub fn ledger_of(levels: [Level], burns: [(Int, Int)] = [], receipts: [(Int, Int)] = []) -> Ledger {
   engine = engine_burning(burns)
-  bought = receipts.map(((at, liters)) => {
-    Receipt { id: "{at}", place: "", time: minute(at), volume: u32(liters * 1000) }
-  })
-
+  bought = receipts_of(receipts)
   refuelings = matching.match_receipts(fill_ups.find(levels, [], engine), bought, 4h).refuelings
   Ledger { levels, refuelings, engine, bias: none }
 }

@@ -1,4 +1,4 @@
-import ./helpers { level, minute }
+import ./helpers { level, receipts_of }
 
 // A fill-up that takes ten minutes, and is uncertain by 6 liters.
 fn fill_up_at(start: Int, liters: Int) -> FillUp {
@@ -11,12 +11,7 @@ fn fill_up_at(start: Int, liters: Int) -> FillUp {
 
 // Both sides are given as (minute, liters). Receipts are named a, b, c and so on.
 fn matching_of(fill_ups: [(Int, Int)], receipts: [(Int, Int)]) -> Matching {
-  named = List.filled_by(receipts.size, i => {
-    (at, liters) = receipts[i]
-    Receipt { id: "{Char(u8(97 + i))}", place: "", time: minute(at), volume: u32(liters * 1000) }
-  })
-
-  match_receipts(fill_ups.map(((at, liters)) => fill_up_at(at, liters)), named, 4h)
+  match_receipts(fill_ups.map(((at, liters)) => fill_up_at(at, liters)), receipts_of(receipts), 4h)
 }
 
 // Each fill-up's receipts in brackets, and then the unmatched ones.
