@@ -35,14 +35,14 @@ test "a sensor that overstates or understates every change is found" {
   expect bias_after([(188, 188); 4])?.excess == -600
 }
 
-test "it takes three fill-ups and two percent" {
+test "finding a sensor high or low takes three fill-ups and two percent" {
   expect bias_after([]) is none
   expect bias_after([(210, 210); 2]) is none
   expect bias_after([(203, 203); 5]) is none
   expect bias_after([(204, 204); 5])?.excess == 200
 }
 
-test "three fill-ups in four have to agree" {
+test "three fill-ups in four have to agree that a sensor is off" {
   expect bias_after([(210, 210), (210, 210), (210, 210), (200, 200)]) is not none
   expect bias_after([(210, 210), (210, 210), (210, 210), (200, 200), (190, 190)]) is none
 }
@@ -51,7 +51,9 @@ test "skimming every purchase isn't put down to the sensor" {
   expect bias_after([(200, 188); 5]) is none
 }
 
-test "nor is siphoning between every two fill-ups" { expect bias_after([(220, 200); 5]) is none }
+test "siphoning between every two fill-ups isn't put down to the sensor" {
+  expect bias_after([(220, 200); 5]) is none
+}
 
 test "a low sensor only excuses as much as the engine confirms" {
   expect bias_after([(190, 170); 5])?.excess == -500
@@ -61,7 +63,7 @@ test "one theft doesn't hide a low sensor" {
   expect bias_after([(190, 190), (270, 190), (190, 190), (190, 190)])?.excess == -500
 }
 
-test "a stretch whose drive the engine log missed says nothing" {
+test "a stretch whose drive the engine log missed says nothing of the sensor" {
   levels = [level(0, 0, 400), level(100, 1, 190)]
   log = EngineLog { times: [minute(0), minute(100)], used: [0, 200_000] }
   for (max_gap, excesses) in [(100m, "[500]"), (99m, "[]")] {
@@ -76,7 +78,7 @@ test "a stretch whose drive the engine log missed says nothing" {
   }
 }
 
-test "a full tank's volume has no say in it" {
+test "a full tank's volume has no say in judging a sensor" {
   rounds = [(210, 210), (212, 212), (208, 208)]
   expect bias_after(rounds, full_at: 1060) == bias_after(rounds)
 }

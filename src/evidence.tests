@@ -41,12 +41,12 @@ test "a refill with no receipt doesn't cancel a loss that two levels show" {
   expect outcome(paused, [full_tank(10, 600)], [(5, 400)]) == [(400, 400), (480, 0)]
 }
 
-test "such a loss has to exceed the uncertainty and the joined fill-up's own shortfall" {
+test "a loss only cuts a joined fill-up if it exceeds the uncertainty and the whole's shortfall" {
   expect refilled(600, 184, [(5, 400)]) == [(400, 400)]
   expect refilled(600, 183, [(5, 400)]) == [(400, 400), (407, 0)]
 }
 
-test "they stay joined if that hides neither a purchase nor such a loss" {
+test "a drained tank and its refill stay joined if that hides neither a purchase nor a loss" {
   expect refilled(20, 300, [(25, 390)]) == [(400, 390)]
   expect refilled(20, 400, [(15, 200), (25, 190)]) == [(400, 390)]
   expect refilled(20, 110, [(25, 480)]) == [(400, 480)]
@@ -81,18 +81,18 @@ test "a full tank keeps receipts that fit its own good levels, or that are out o
   expect rivals(200, [(-181, 400)]) == [(400, 400), (396, 0)]
 }
 
-test "it gives up a split purchase whole, and may still have another receipt" {
+test "a full tank gives up a split purchase whole, and may still have another receipt" {
   expect rivals(200, [(5, 360), (6, 40)]) == [(396, 400)]
   expect rivals(200, [(5, 400), (-200, 450)]) == [(400, 450), (396, 400)]
 }
 
-test "it gives up the part of its receipts that a rise shows, but only within 15%" {
+test "a full tank gives up the part of its receipts that a rise shows, but only within 15%" {
   (rise, expected) = each((300, "[(300, 300)]"), (240, "[(400, 400), (240, 0)]"))
   levels = parked([(0, 200), (10, 200), (260, 200), (270, 200 + rise)])
   expect "{outcome(levels, [full_tank(5, 600)], [(4, 100), (30, 300)])}" == expected
 }
 
-test "a top-up to the brim before a long drive gets its receipt back too" {
+test "a top-up to the brim before a long drive gets its receipt back from a false full tank" {
   levels = [level(0, 0, 572), level(10, 0, 572), level(60, 0, 572), level(300, 1, 455)]
   measured = Measurements { levels, full_tanks: [full_tank(5, 600), full_tank(65, 600)] }
   receipts = receipts_of([(5, 30)])
@@ -101,8 +101,8 @@ test "a top-up to the brim before a long drive gets its receipt back too" {
     == [(levels[3], 30_000)]
 }
 
-// NOTES.md asks about these.
-test "it keeps receipts that a real fill-up only fits with a second rise or another receipt" {
+// README.md lists both as limits, since they blame an honest driver.
+test "a full tank keeps receipts that a real fill-up only fits with a second rise or receipt" {
   paused = parked([(0, 150), (10, 150), (60, 150), (70, 400), (90, 400), (100, 600)])
   expect outcome(paused, [full_tank(5, 600)], [(100, 450)]) == [(450, 450), (250, 0), (200, 0)]
   split = parked([(0, 400), (10, 400), (30, 200), (60, 200), (70, 590)])
@@ -125,7 +125,7 @@ test "an unmatched full tank can decide which of two others gets a receipt" {
     == [(300, 0), (600, 500), (150, 150)]
 }
 
-test "or keep out two others that only match together" {
+test "an unmatched full tank can keep out two others that only match together" {
   levels =
     parked([(20, 100), (220, 500), (420, 200), (620, 550), (820, 50), (1020, 50), (1040, 200)])
   receipts = [(20, 150), (220, 150), (420, 100), (620, 150), (820, 150)]
@@ -267,7 +267,7 @@ test "a refill may end above the last peak, below it, or at the last level" {
   expect twins([1200, 900], [(130, 290)]) == [(1090, 1090)]
 }
 
-test "the fall may show at a good level between the full tanks" {
+test "the fall before a refill may show at a good level between the full tanks" {
   levels = parked([(0, 200), (300, 550), (600, 300)])
   expect outcome(levels, [full_tank(10, 570), full_tank(310, 570)], [(10, 380), (310, 60)])
     == [(390, 440)]
@@ -285,7 +285,7 @@ test "a full tank takes the nearest receipts within reach, and only until it has
   expect [1240, 1241].map(at => twins(refilled, [(at, 300)])) == [[(1100, 1100)], [(800, 800)]]
 }
 
-test "it takes none unless they then fit within 15%" {
+test "a full tank takes no more receipts unless they then fit within 15%" {
   expect twins([1200, 900, 1200], [(130, 250)]) == [(1100, 1050)]
   expect [508, 509].map(liters => twins([1200, 900, 1200], [(130, liters)])[0].1) == [1308, 800]
   expect twins([1200, 700, 1200], [(130, 280)]) == [(800, 800)]

@@ -12,7 +12,7 @@ test "a rise at a stop is a fill-up" {
   expect added(levels) == [400_000]
 }
 
-test "a rise within the uncertainty isn't one, and nor is a fall" {
+test "neither a rise within the uncertainty nor a fall is a fill-up" {
   expect added([]) == []
   expect added([level(0, 0, 100), level(1, 0, 106), level(2, 0, 50)]) == []
   expect added([level(0, 0, 100), level(1, 0, 107)]) == [7000]
@@ -41,7 +41,7 @@ test "a fill-up is seen at the next stop if the driver left at once" {
   expect added([level(0, 0, 100), level(200, 1, 80)], burns) == [80_000]
 }
 
-test "its uncertainty has the engine's tolerance, and a row that straddles an end" {
+test "a fill-up's uncertainty has the engine's tolerance, and a row that straddles an end" {
   log = EngineLog { times: [minute(1), minute(200)], used: [700, 99_300] }
   engine = engine_of(log, measured_at(log.times), [], 2, 5m)
   expect find([level(0, 0, 100), level(200, 1, 400)], [], engine).map(each => each.uncertainty)

@@ -45,7 +45,7 @@ test "the receipt has to reach a fill-up that it matches, and not just the gain"
   expect outcome(pumping([130, 100], 50), [(251, 230)]) == [(0, 10, 130, 0), (60, 70, 100, 0)]
 }
 
-test "the receipts have to be too large before, and exact after" {
+test "to take in a gain, the receipts have to be too large before, and exact after" {
   expect [392, 393, 408, 409].map(liters => outcome(pumping([300, 100]), [(5, liters)]).size)
     == [2, 1, 1, 2]
   expect [307, 308].map(liters => outcome(pumping([300, 8]), [(5, liters)]).size) == [2, 1]
@@ -91,7 +91,7 @@ test "a fill-up with a full tank takes in an earlier gain by its good levels, bu
     == [(0, 10, 320, 400), (30, 40, 100, 0)]
 }
 
-// NOTES.md asks about this.
+// README.md lists this as a limit, since it misses a theft.
 test "an earlier gain is set against a theft from the full tank" {
   levels = [level(0, 0, 100), level(10, 0, 200), level(30, 0, 200), level(600, 0, 510)]
   expect outcome(levels, [(35, 410)], full_tanks: [full_tank(40, 600)]) == [(0, 600, 500, 410)]

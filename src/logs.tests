@@ -197,7 +197,7 @@ test "a level row that's one byte from fitting a pattern is read as it would be 
   })
 }
 
-test "so is an engine row" {
+test "an engine row that's one byte from fitting a pattern is read as it would be alone" {
   (earlier, later) = neighboring_times[each(0..neighboring_times.size)]
   cell = each(",7\n", ",10\r\n", ",9876\n", ",98765\n")
   var reader = engine_reader(Meter(no_levels, 5m))
@@ -280,7 +280,11 @@ test "a level log is read as the plain version reads it" (
   expect agrees_with_plain(reader, text, 100 + Int(piece_size))
 }
 
-test "so is an engine log" (logger: Logger, level: u8, piece_size: u16) {
+test "an engine log is read as the plain version reads it" (
+  logger: Logger,
+  level: u8,
+  piece_size: u16,
+) {
   usual = [4, 95, 9995, 99_999_995][level % 4]
   text = logger.write("time,used_ml", 1000, (edit rng) => "{usual + rng.below(7)}")
   expect agrees_with_plain(engine_reader(Meter(no_levels, 5m)), text, 100 + Int(piece_size))
@@ -353,7 +357,7 @@ test "a bad temperature is refused, even in a resent row" {
   }
 }
 
-test "so is a temperature log's bad header, time or width" {
+test "a temperature log's bad header, time or width is refused" {
   expect temperature_extremes(each("", "time,b,a\n", "time,speed_kmh,a,b\n"), [
     "a", "b",
   ]) fails BadLine { line: 1, problem: "the header should be time,a,b" }

@@ -23,7 +23,7 @@ fn outcome(fill_ups: [(Int, Int)], receipts: [(Int, Int)]) -> Text {
 
 fn ids(receipts: [Receipt]) -> Text { receipts.map(receipt => receipt.id).join("") }
 
-test "either side may be empty" {
+test "there may be no fill-ups, or no receipts" {
   expect outcome([], []) == ""
   expect outcome([(0, 400)], []) == "[]"
   expect outcome([], [(0, 400)]) == "a"
@@ -64,7 +64,7 @@ test "receipts that a change of time zone swapped still match" {
   expect outcome([(0, 50), (40, 400)], [(125, 50), (105, 400)]) == "[a][b]"
 }
 
-test "so do swapped purchases of which one was split" {
+test "swapped purchases still match if one of them was split" {
   expect outcome([(0, 227), (40, 276)], [(125, 227), (105, 193), (107, 83)]) == "[a][bc]"
 }
 
@@ -75,7 +75,7 @@ test "two neighbors share their receipts out in any order, and leave a stray one
   expect outcome(fill_ups, swapped + List.filled(9, (200, 990))) == "[ac][b]defghijkl"
 }
 
-test "they may pick among the unmatched receipts together" {
+test "two neighbors may pick among the unmatched receipts together" {
   // The first gets 200 and 120, and the second 100. Neither is exact with any unmatched one.
   receipts: List<(Int, Int)> = [(0, 200), (1, 120), (2, 990), (3, 100), (4, 990), (5, 40)]
   expect outcome([(0, 300), (120, 160)], receipts) == "[ad][bf]ce"
@@ -115,7 +115,7 @@ test "a fill-up that no run fits gets an exact choice too, from up to ten receip
   expect chosen_from(parts + List.filled(6, 990)) == "[]abcdefghijk"
 }
 
-test "the choice is from receipts within reach" {
+test "an exact choice is made from the receipts within reach" {
   expect [250, 251].map(at => outcome([(0, 450)], [(0, 300), (2, 200), (at, 150)]))
     == ["[ac]b", "[ab]c"]
 }

@@ -108,7 +108,10 @@ data TwoGoes {
   drive: u8,
 }
 
-test "nor is one who pumps at two goes, up to an hour apart" (seed: u32, goes: TwoGoes) {
+test "a driver who pumps at two goes, up to an hour apart, isn't blamed" (
+  seed: u32,
+  goes: TwoGoes,
+) {
   (larger, smaller) = (130 + Int(goes.larger) % 170, 30 + Int(goes.smaller) % 100)
   var truck = Simulator { ..Simulator(seed), fuel: 250_000 }
   truck.park(5)
@@ -216,7 +219,7 @@ test "fuel that has no receipt doesn't cancel a theft that night" {
   expect losses(findings_of(truck)).map(trip => trip.loss()?.place) == [:parked]
 }
 
-test "nor does the uncertainty of a long drive" {
+test "the uncertainty of a long drive doesn't hide a theft after it" {
   var truck = Simulator { ..parked_truck(1), meter_excess: 150 }
   truck.drive(300)
   truck.tilt = 0

@@ -30,23 +30,23 @@ test "a visit reaches 60 minutes to either side" {
   expect visit_minutes(stops, (39, 171), [(100, 110)]) == (40, 170)
 }
 
-test "it begins at the stop where its fill-up begins, and ends at the one where that ends" {
+test "a visit begins at the stop where its fill-up begins, and ends where that ends" {
   stops = [(0, 0), (10, 1), (20, 1), (30, 1), (40, 2), (50, 2), (60, 3)]
   expect visit_minutes(stops, (0, 60), [(20, 40)]) == (10, 50)
 }
 
-test "it stays within its trip, and takes in no fill-up of the trip before or after" {
+test "a visit stays within its trip, and takes in no fill-up of the trip before or after" {
   stops = [(0, 0), (10, 0), (20, 0), (30, 1), (40, 1), (50, 2)]
   expect visit_minutes(stops, (20, 40), [(10, 20), (20, 30), (40, 50)], own: 1) == (20, 40)
 }
 
-test "it's widened on both sides, but only once" {
+test "a visit is widened on both sides, but only once" {
   stops = at_one_stop([0, 10, 40, 100, 110, 170, 200, 210])
   fill_ups = [(0, 10), (10, 40), (100, 110), (170, 200), (200, 210)]
   expect visit_minutes(stops, (0, 210), fill_ups, own: 2) == (10, 200)
 }
 
-test "widening may take it to another stop" {
+test "widening may take a visit to another stop" {
   stops = [(0, 0), (10, 1), (30, 1), (40, 1), (50, 1)]
   expect visit_minutes(stops, (0, 50), [(0, 10), (30, 40)], own: 1) == (0, 50)
 }
