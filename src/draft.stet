@@ -28,30 +28,25 @@ fn Draft.owners(self) -> List<Size?> {
 }
 
 // The fill-ups, each with the refills that its receipts pay for.
-fn Draft.measure(self, fill_ups: [FillUp], refills: [List<Int>]) -> List<FillUp> {
-  claim result.size == fill_ups.size
-  claim every i, each in result { each.by_its_levels() == fill_ups[i].by_its_levels() }
-
-  var measured = copy fill_ups
-  for i, own in refills { measured[i] = as_paid(fill_ups[i], own, @bought(@groups[i])) }
-  measured
+fn Draft.measure(self, fill_ups: [FillUp], refills: [List<Int>]) -> List<Target> {
+  List.filled_by(fill_ups.size, i => Target.as_paid(fill_ups[i], refills[i], @bought(@groups[i])))
 }
 
-fn Draft.is_exact(self, fill_up: FillUp, group: [Int]) -> Bool {
-  Fit.exact.accepts(fill_up, @bought(group))
-    and group.all(n => @receipts[n].is_near(fill_up, @reach))
+fn Draft.is_exact(self, target: Target, group: [Int]) -> Bool {
+  Fit.exact.accepts(target, @bought(group))
+    and group.all(n => @receipts[n].is_near(target.span, @reach))
 }
 
 // The unmatched receipts that are within reach of a fill-up.
-fn Draft.open_near(self, fill_up: FillUp) -> [Int] {
-  start = @open.partition_point(n => @receipts[n].time < fill_up.before.time - @reach)
-  end = @open.partition_point(n => @receipts[n].time <= fill_up.after.time + @reach)
+fn Draft.open_near(self, target: Target) -> [Int] {
+  start = @open.partition_point(n => @receipts[n].time < target.span.from - @reach)
+  end = @open.partition_point(n => @receipts[n].time <= target.span.to + @reach)
   @open[start..end]
 }
 
 // Gives the fill-ups that have no receipt a run of the unmatched ones, where one fits.
-fn Draft.match_unpaid(edit self, fill_ups: [FillUp]) {
-  var unpaid = List.filled_by(fill_ups.size, i => i).filter(i => @groups[i].is_empty())
+fn Draft.match_unpaid(edit self, targets: [Target]) {
+  var unpaid = List.filled_by(targets.size, i => i).filter(i => @groups[i].is_empty())
 
   // Far fits come last, so that a doubtful match never takes a receipt from a sure one. Exact fits
   // don't come first, since a sensor that's off makes the wrong receipt fit exactly now and then.
@@ -59,7 +54,7 @@ fn Draft.match_unpaid(edit self, fill_ups: [FillUp]) {
     // One alignment keeps both sides in order. But crossing into another time zone can swap two
     // receipts, so what's left is aligned again.
     loop {
-      pairs = align(unpaid.map(i => fill_ups[i]), @open.map(n => @receipts[n]), fit, @reach)
+      pairs = align(unpaid.map(i => targets[i]), @open.map(n => @receipts[n]), fit, @reach)
       if pairs.is_empty() { break }
       for pair in reverse pairs {
         @groups[unpaid.remove(pair.fill_up)] = copy @open[pair.start..pair.end]
@@ -76,9 +71,9 @@ fn Draft.pay_for_full_tanks(edit self, fill_ups: [FillUp], refills: [List<Int>])
   for i, own in refills {
     fill_up = fill_ups[i]
     if not fill_up.has_full_tank() or @groups[i].is_empty() { continue }
-    (least, had) = (fill_up.with_refills(own.sum()), @bought(@groups[i]))
+    (least, had) = (Target.of(fill_up, own.sum()), @bought(@groups[i]))
     var more = List<Int>(), bought = had
-    for n in @open_near(fill_up).sorted_by(n => @receipts[n].clock_difference(fill_up).abs()) {
+    for n in @open_near(least).sorted_by(n => @receipts[n].clock_difference(least.span).abs()) {
       if not is_underpaid(least, bought) { break }
       more.push(n)
       bought += @receipts[n].volume
@@ -87,7 +82,7 @@ fn Draft.pay_for_full_tanks(edit self, fill_ups: [FillUp], refills: [List<Int>])
     if more.is_empty() or not Fit.near.accepts(least, bought) { continue }
 
     // Receipts that pay for no refill are only strays beside an unpaid one.
-    if not is_underpaid(as_paid(fill_up, own, bought), had) { continue }
+    if not is_underpaid(Target.as_paid(fill_up, own, bought), had) { continue }
     @open = without(@open, more)
     @groups[i] = union(@groups[i], more)
     has_changed = true
@@ -98,12 +93,12 @@ fn Draft.pay_for_full_tanks(edit self, fill_ups: [FillUp], refills: [List<Int>])
 
 // Each change leaves more fill-ups exact than before. Those that give up no receipt come first, and
 // two fill-ups only pick among the unmatched ones together if neither can by itself.
-fn Draft.make_exact(edit self, fill_ups: [FillUp]) {
+fn Draft.make_exact(edit self, targets: [Target]) {
   loop {
-    if @share_again(fill_ups) { continue }
-    if @choose_again(fill_ups) {
-      @match_unpaid(fill_ups)
-    } else if not @pick_together(fill_ups) {
+    if @share_again(targets) { continue }
+    if @choose_again(targets) {
+      @match_unpaid(targets)
+    } else if not @pick_together(targets) {
       return
     }
   }
@@ -111,13 +106,13 @@ fn Draft.make_exact(edit self, fill_ups: [FillUp]) {
 
 // A stray receipt may lie between the parts of a purchase. So this gives each fill-up that isn't
 // exact a choice that is, from its own receipts and the unmatched ones, and says if there were any.
-fn Draft.choose_again(edit self, fill_ups: [FillUp]) -> Bool {
+fn Draft.choose_again(edit self, targets: [Target]) -> Bool {
   var has_changed = false
-  for i, fill_up in fill_ups {
-    if @is_exact(fill_up, @groups[i]) { continue }
-    in_question = union(@groups[i], @open_near(fill_up))
+  for i, target in targets {
+    if @is_exact(target, @groups[i]) { continue }
+    in_question = union(@groups[i], @open_near(target))
     if in_question.size > max_in_question { continue }
-    choice = copy (@exact_choices(fill_up, [], in_question).first() else continue)
+    choice = copy (@exact_choices(target, [], in_question).first() else continue)
     @open = without(union(@open, @groups[i]), choice)
     @groups[i] = choice
     has_changed = true
@@ -128,31 +123,31 @@ fn Draft.choose_again(edit self, fill_ups: [FillUp]) -> Bool {
 
 // The groups that fit exactly, and have all of `kept` and any of `optional`: the closest in volume
 // first, then the fewest, and then the earliest.
-fn Draft.exact_choices(self, fill_up: FillUp, kept: [Int], optional: [Int]) -> List<List<Int>> {
+fn Draft.exact_choices(self, target: Target, kept: [Int], optional: [Int]) -> List<List<Int>> {
   // The bits of a sum's index say which of the optional receipts it has.
   var sums: List<Int> = [@bought(kept)], choices = List<List<Int>>()
   for n in optional { sums.append(sums.map(sum => sum + @receipts[n].volume)) }
   for bits, sum in sums {
-    if not Fit.exact.accepts(fill_up, sum) { continue }
+    if not Fit.exact.accepts(target, sum) { continue }
     var choice = copy kept
     for at, n in optional {
       if ((bits >> at) & 1) == 1 { choice.push(n) }
     }
 
-    if @is_exact(fill_up, choice) { choices.push(choice.sorted()) }
+    if @is_exact(target, choice) { choices.push(choice.sorted()) }
   }
 
-  choices.sorted_by(choice => ((@bought(choice) - fill_up.added()).abs(), choice.size, choice[..]))
+  choices.sorted_by(choice => ((@bought(choice) - target.volume).abs(), choice.size, choice[..]))
 }
 
 // Swapped receipts may have gone to each other's fill-ups, if they fit those nearly. So this shares
 // two neighbors' receipts out again if that makes both exact, and says if there were any. The
 // unmatched ones within reach may join in, but only all together.
-fn Draft.share_again(edit self, fill_ups: [FillUp]) -> Bool {
+fn Draft.share_again(edit self, targets: [Target]) -> Bool {
   var has_changed = false
-  for i in 1..fill_ups.size {
-    (earlier, later) = (fill_ups[i - 1], fill_ups[i])
-    if not @are_worth_sharing(fill_ups, i) { continue }
+  for i in 1..targets.size {
+    (earlier, later) = (targets[i - 1], targets[i])
+    if not @are_worth_sharing(targets, i) { continue }
     (own, nearby) = (union(@groups[i - 1], @groups[i]), @open_near_either(earlier, later))
     division = @share_quickly(earlier, later, own, nearby)
       else @share_in_any_order(earlier, later, own, [])
@@ -166,11 +161,11 @@ fn Draft.share_again(edit self, fill_ups: [FillUp]) -> Bool {
 
 // Two neighbors may each lack a receipt that lies among stray ones. So this lets them pick any of
 // the unmatched ones within reach as they share their own out, and says if any did.
-fn Draft.pick_together(edit self, fill_ups: [FillUp]) -> Bool {
+fn Draft.pick_together(edit self, targets: [Target]) -> Bool {
   var has_changed = false
-  for i in 1..fill_ups.size {
-    (earlier, later) = (fill_ups[i - 1], fill_ups[i])
-    if not @are_worth_sharing(fill_ups, i) { continue }
+  for i in 1..targets.size {
+    (earlier, later) = (targets[i - 1], targets[i])
+    if not @are_worth_sharing(targets, i) { continue }
     nearby = @open_near_either(earlier, later)
     if nearby.is_empty() { continue }
 
@@ -187,12 +182,12 @@ fn Draft.pick_together(edit self, fill_ups: [FillUp]) -> Bool {
 }
 
 // Whether the fill-up at `i` and the one before it have some receipt, and aren't both exact.
-fn Draft.are_worth_sharing(self, fill_ups: [FillUp], i: Int) -> Bool {
+fn Draft.are_worth_sharing(self, targets: [Target], i: Int) -> Bool {
   not (@groups[i - 1].is_empty() and @groups[i].is_empty())
-    and not (@is_exact(fill_ups[i - 1], @groups[i - 1]) and @is_exact(fill_ups[i], @groups[i]))
+    and not (@is_exact(targets[i - 1], @groups[i - 1]) and @is_exact(targets[i], @groups[i]))
 }
 
-fn Draft.open_near_either(self, earlier: FillUp, later: FillUp) -> List<Int> {
+fn Draft.open_near_either(self, earlier: Target, later: Target) -> List<Int> {
   union(@open_near(earlier), @open_near(later))
 }
 
@@ -205,8 +200,8 @@ fn Draft.give_to_neighbors(edit self, i: Int, take division: (List<Int>, List<In
 // Divides `own` by runs, or else `own` together with all of `nearby`.
 fn Draft.share_quickly(
   self,
-  earlier: FillUp,
-  later: FillUp,
+  earlier: Target,
+  later: Target,
   own: [Int],
   nearby: [Int],
 ) -> (List<Int>, List<Int>)? {
@@ -217,8 +212,8 @@ fn Draft.share_quickly(
 // earlier one chooses first.
 fn Draft.share_in_any_order(
   self,
-  earlier: FillUp,
-  later: FillUp,
+  earlier: Target,
+  later: Target,
   own: [Int],
   optional: [Int],
 ) -> (List<Int>, List<Int>)? {
@@ -235,8 +230,8 @@ fn Draft.share_in_any_order(
 // earlier gets a run of them, and the later gets the rest. That's quick for any number of them.
 fn Draft.share_by_runs(
   self,
-  earlier: FillUp,
-  later: FillUp,
+  earlier: Target,
+  later: Target,
   positions: [Int],
 ) -> (List<Int>, List<Int>)? {
   total = @bought(positions)

@@ -50,8 +50,9 @@ pub fn match_fill_ups(
 
   // A full tank may have been unpaid only because a faulty one was in the way, and have gone with
   // it. So each fill-up that was dropped is tried again, beside just those that are believed.
-  near_a_receipt = fill_ups.find(levels, full_tanks, engine)
-    .filter(fill_up => { receipts.any(receipt => receipt.is_near(fill_up, reach)) })
+  near_a_receipt = fill_ups.find(levels, full_tanks, engine).filter(fill_up => {
+    receipts.any(receipt => receipt.is_near(fill_up.span(), reach))
+  })
 
   loop {
     invariant belief.is_sound(levels, engine, receipts)

@@ -9,7 +9,7 @@ fn matches_of(levels: [Level], full_tanks: [FullTank], receipts: [(Int, Int)]) -
 // Returns each fill-up's size and what was bought.
 fn outcome(levels: [Level], full_tanks: [FullTank], receipts: [(Int, Int)]) -> List<(Int, Int)> {
   matches = matches_of(levels, full_tanks, receipts)
-  matches.refuelings.map(each => (each.fill_up.added() / 1000, each.bought() / 1000))
+  matches.refuelings.map(each => (each.measured() / 1000, each.bought() / 1000))
 }
 
 test "a full tank that holds a receipt at first, and then loses it, changes nothing" {
@@ -243,7 +243,7 @@ test "every paid refill between full tanks is matched and measured" (nights: Nig
   engine = engine_burning([(0, 0)] + burns + [(end - 100, 0), (end, 100)])
   receipts = receipts_of(bought)
   matches = match_fill_ups(measured, engine, receipts, 4h)
-  expect matches.refuelings.map(each => (each.fill_up.added(), each.receipts))
+  expect matches.refuelings.map(each => (each.measured(), each.receipts))
     == [(receipts.sum(receipt => Int(receipt.volume)), receipts)]
 }
 

@@ -13,15 +13,13 @@ const max_pause = 15m
 const low_sensor_allowance: Percent = 25
 
 // A gain is a rise from `before` plus what was burned meanwhile, in milliliters. `gain_when_full`
-// is the largest gain to a full tank between the two levels, if there is one. `refilled` is what
-// went in again after a fall between two full tanks, as far as receipts pay for it. The levels may
-// be at different stops, if the driver left the pump before the fuel had settled.
+// is the largest gain to a full tank between the two levels, if there is one. The levels may be at
+// different stops, if the driver left the pump before the fuel had settled.
 pub data FillUp {
   before: Level,
   after: Level,
   burned: Size = 0,
   gain_when_full: Int? = none,
-  refilled: Int = 0,
   uncertainty: Size,
 }
 
@@ -91,7 +89,6 @@ pub fn FillUp.widened_to(self, before: Level, after: Level, engine: Engine) -> F
   FillUp {
     ..FillUp.between(before, after, engine),
     gain_when_full: @gain_when_full.map(gain => earlier_gain + gain),
-    refilled: @refilled,
   }
 }
 
@@ -105,9 +102,7 @@ pub fn full_tanks_between(full_tanks: [FullTank], from: Level, to: Level) -> [Fu
 pub fn FillUp.span(self) -> Span { Span { from: @before.time, to: @after.time } }
 pub fn FillUp.has_full_tank(self) -> Bool { @gain_when_full is not none }
 
-pub fn FillUp.by_its_levels(self) -> FillUp { FillUp { ..self, gain_when_full: none, refilled: 0 } }
-
-pub fn FillUp.with_refills(self, refilled: Int) -> FillUp { FillUp { ..self, refilled } }
+pub fn FillUp.by_its_levels(self) -> FillUp { FillUp { ..self, gain_when_full: none } }
 
 // How much the level itself rose, which is negative if more went out than in.
 pub fn FillUp.rise(self) -> Int { @after.volume - @before.volume }
@@ -115,18 +110,16 @@ pub fn FillUp.rise(self) -> Int { @after.volume - @before.volume }
 // The gain that the two levels show by themselves.
 pub fn FillUp.gain(self) -> Int { @rise() + @burned }
 
-// The fill-up's size, which receipts are matched against. Only one with a full tank has refills.
+// The fill-up's size, without any refills.
 pub fn FillUp.added(self) -> Int {
   claim result == @size()
 
-  when_full = @gain_when_full else return @gain()
-  max(@gain(), when_full) + @refilled
+  max(@gain(), @gain_when_full else @gain())
 }
 
 pub spec fn FillUp.size(self) -> Int {
   gain = @after.volume - @before.volume + @burned
-  when_full = @gain_when_full else return gain
-  @refilled + if when_full > gain { when_full } else { gain }
+  if @gain_when_full is some(when_full) and when_full > gain { when_full } else { gain }
 }
 
 fn FillUp.is_certain(self) -> Bool {

@@ -3,7 +3,6 @@ import parallel
 import printf
 import ./balance { Balance }
 import ./cells { Column, date_and_time, liters, numbers, section, words }
-import ./fill_ups { FillUp }
 import ./fleet { Fleet, Truck }
 import ./leaks { trips_sharing }
 import ./matching { Receipt, Refueling, volume_of }
@@ -117,20 +116,20 @@ fn refuelings(truck: Truck) -> Text {
   )
 }
 
-fn fill_up_cells(fill_up: FillUp) -> List<Text> {
-  [date_and_time(fill_up.before.time), date_and_time(fill_up.after.time), liters(fill_up.added())]
+fn fill_up_cells(refueling: Refueling) -> List<Text> {
+  span = refueling.fill_up.span()
+  [date_and_time(span.from), date_and_time(span.to), liters(refueling.measured())]
 }
 
 // A row for each receipt. Only the first shows the fill-up.
 fn refueling_rows(refueling: Refueling) -> List<List<Text>> {
-  fill_up = refueling.fill_up
-  measured = fill_up_cells(fill_up)
+  measured = fill_up_cells(refueling)
   if refueling.receipts.is_empty() { return [measured + ["none"]] }
 
   var rows = List<List<Text>>()
   for receipt in refueling.receipts {
     start: List<Text> = if rows.is_empty() { measured } else { ["", "", ""] }
-    clock = cells.clock_difference(receipt.clock_difference(fill_up))
+    clock = cells.clock_difference(receipt.clock_difference(refueling.fill_up.span()))
     rows.push(start + [receipt.id, liters(receipt.volume), clock, receipt.place])
   }
 
@@ -271,9 +270,7 @@ fn unreceipted_fill_ups(fleet: Fleet) -> Text {
   var rows = List<List<Text>>()
   for truck in fleet.trucks {
     for refueling in truck.findings.refuelings {
-      if refueling.receipts.is_empty() {
-        rows.push([truck.name] + fill_up_cells(refueling.fill_up))
-      }
+      if refueling.receipts.is_empty() { rows.push([truck.name] + fill_up_cells(refueling)) }
     }
   }
 

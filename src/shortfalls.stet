@@ -81,7 +81,7 @@ fn loss_at(ledger: Ledger, refueling: Refueling, trip: Balance) -> Balance? {
 
   // No drain begins at a full tank, so nothing but its fill-up can list a theft from one.
   if not fill_up.has_full_tank() { return shown }
-  stolen = alone.surely_missing() - max(refueling.bought() - fill_up.added(), 0)
+  stolen = alone.surely_missing() - max(refueling.bought() - refueling.measured(), 0)
   if stolen > (shown?.unexplained else 0) { alone } else { shown }
 }
 

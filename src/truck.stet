@@ -131,7 +131,9 @@ pub fn reconcile(
 
   // A fill-up with no receipt rests on its two levels alone.
   claim every refueling in result.refuelings {
-    if refueling.receipts.is_empty() { refueling.fill_up.gain_when_full is none }
+    if refueling.receipts.is_empty() {
+      refueling.fill_up.gain_when_full is none and refueling.refilled == 0
+    }
   }
 
   matches = evidence.match_fill_ups(measured, engine, receipts, limits.max_clock_difference)

@@ -61,5 +61,5 @@ fn find(refuelings: [Refueling], levels: [Level], motion: Motion) -> List<Refuel
 
 // Whether a balance that has these fill-ups would be no loss without what they're short by.
 fn is_short_only_by(unfinished: [Refueling], balance: Balance) -> Bool {
-  balance.surely_missing() <= unfinished.sum(each => each.bought() - each.fill_up.added())
+  balance.surely_missing() <= unfinished.sum(each => each.bought() - each.measured())
 }

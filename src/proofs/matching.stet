@@ -10,11 +10,10 @@ pub spec fn times_used(receipt: Receipt, refuelings: [Refueling], unmatched: [Re
     + unmatched.count(each => each == receipt)
 }
 
-// Whether every fill-up is kept, with the same levels.
+// Whether every fill-up is kept as it is.
 spec fn Matching.keeps(self, fill_ups: [FillUp]) -> Bool {
-  @refuelings.size == fill_ups.size and every i in 0..fill_ups.size {
-    @refuelings[i].fill_up.by_its_levels() == fill_ups[i].by_its_levels()
-  }
+  @refuelings.size == fill_ups.size
+    and every i in 0..fill_ups.size { @refuelings[i].fill_up == fill_ups[i] }
 }
 
 // Whether every receipt ends up in exactly one place: with one fill-up, or among the unmatched.

@@ -23,7 +23,8 @@ spec fn missing_from_full_tank(refueling: Refueling, engine: Engine, bias: Bias?
   opaque
   if refueling.fill_up.gain_when_full is none { return 0 }
   bought = refueling.receipts.sum(receipt => Int(receipt.volume))
-  missing_at(refueling, engine, bias) - max(bought - refueling.fill_up.size(), 0)
+  missing_at(refueling, engine, bias)
+    - max(bought - refueling.fill_up.size() - refueling.refilled, 0)
 }
 
 // Whether it runs from a paid fill-up's first level to its last, and counts just that time's fuel.
