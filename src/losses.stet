@@ -28,8 +28,18 @@ pub fn in_trip(ledger: Ledger, trip: Balance, shortfalls: [Shortfall]) -> Balanc
   }
 
   if not trip.burn.is_complete { return none }
+  whole_or_part(trip, worst_part(ledger, trip, shortfalls))
+}
 
-  // The worst part is the one that's furthest beyond its uncertainty.
+// A trip's drain or shortfall that's furthest beyond its uncertainty, if any is a loss.
+fn worst_part(ledger: Ledger, trip: Balance, shortfalls: [Shortfall]) -> Balance? {
+  proved require ledger.is_consistent(), ledger.is_trip(trip), trip.burn.is_complete
+  proved require every each in shortfalls { each.is_in(trip, ledger) }
+  claim if result is some(loss) { is_chosen_from(ledger, loss, trip, shortfalls) }
+  claim every each in shortfalls {
+    each.loss.surely_missing() <= (result?.surely_missing() else 0)
+  }
+
   var worst = largest_drain(ledger, trip, ledger.bias)
   for i, each in shortfalls {
     invariant every earlier in shortfalls[..i] {
@@ -39,7 +49,7 @@ pub fn in_trip(ledger: Ledger, trip: Balance, shortfalls: [Shortfall]) -> Balanc
     if each.loss.surely_missing() > (worst?.surely_missing() else 0) { worst = each.loss }
   }
 
-  whole_or_part(trip, worst)
+  worst
 }
 
 // A surplus or the uncertainty in one part of a balance can hide a theft in another. So its loss is
