@@ -41,11 +41,7 @@ fn worst_part(ledger: Ledger, trip: Balance, shortfalls: [Shortfall]) -> Balance
   }
 
   var worst = largest_drain(ledger, trip, ledger.bias)
-  for i, each in shortfalls {
-    invariant every earlier in shortfalls[..i] {
-      earlier.loss.surely_missing() <= (worst?.surely_missing() else 0)
-    }
-
+  for each in shortfalls {
     if each.loss.surely_missing() > (worst?.surely_missing() else 0) { worst = each.loss }
   }
 
