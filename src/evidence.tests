@@ -109,7 +109,7 @@ test "a full tank keeps receipts that a real fill-up only fits with a second ris
   expect outcome(split, [full_tank(5, 600)], [(10, 200), (12, 200)]) == [(200, 200), (390, 200)]
 }
 
-// The next three tests show where rule 10 doesn't hold of a full tank alone. See README.md.
+// The next three tests show where rule 9 doesn't hold of a full tank alone. See README.md.
 test "two full tanks that are joined go together, though one alone would match" {
   levels = parked([(20, 650), (45, 400), (85, 50)])
   expect outcome(levels, [full_tank(65, 700)], [(45, 300)]) == [(300, 300)]
